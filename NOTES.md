@@ -1,0 +1,16 @@
+# Notes
+
+## Open questions
+- **Not-a-number patterns.** SPEC.md asks for them back bit for bit, but Stet's `F64` has only one
+  NaN: `bits()` and `from_bits` turn every other pattern into it. So the package stores 64-bit
+  patterns, and each call has a `_bits` form that takes or returns them as `u64`. Those keep every
+  pattern. The `F64` forms keep all that an `F64` can hold, including negative zero.
+- **Damaged bytes.** SPEC.md asks for no checksum, so there is none. Bytes that can't be a stream are
+  refused, but a flipped bit can give wrong readings, up to the next restart point.
+
+## Rules that must always hold
+1. Every reading comes back bit for bit, whichever range I ask for.
+2. No block is larger than it would be with another of my distances, or stored raw.
+3. A read needs nothing that was stored before its restart point.
+4. A stream that I save, load and append to is the same as one that I never saved.
+5. Damaged bytes or a bad range never crash my program.
