@@ -1,0 +1,48 @@
+fn plain_trimmed(residual: u64) -> List<u8> {
+  var bytes: List<u8> = copy residual.le_bytes()[..]
+  while bytes.last() == 0 { bytes.pop() }
+  while bytes.first() == 0 { bytes.remove(0) }
+  bytes
+}
+
+fn expect_squeezed_and_restored(residuals: [u64]) {
+  predictions = List.filled_by(block_size, i => u64(i) *% 0x9e37_79b9_7f4a_7c15)
+  values = List.filled_by(block_size, i => residuals[i] ^ predictions[i])
+  block = survey.find_codes(values, predictions)
+  expected = residuals.flat_map(plain_trimmed)
+
+  var payload = [u8(0); max_kept]
+  squeeze(values, predictions, block, edit payload)
+  expect payload[..expected.size] == expected
+
+  // In a stream, other blocks follow the kept bytes.
+  payload[expected.size..].fill(0xee)
+  var restored = List.filled(block_size, u64(0xdead))
+  restore(payload, block, edit restored)
+  expect restored == residuals
+}
+
+test "every pair of codes is squeezed and restored" {
+  // This has a residual for each code, with a different number in each byte that it keeps.
+  var shapes: List<u64> = [0]
+  for low in 0..8 {
+    for high in 0..8 - low {
+      mask = (u64.max_value() <<% (8 * low)) & (u64.max_value() >> (8 * high))
+      shapes.push(mask & 0x0807_0605_0403_0201)
+    }
+  }
+
+  for first in shapes {
+    expect_squeezed_and_restored(List.filled_by(block_size, i => {
+      if i % 2 == 0 { first } else { shapes[i / 2 % shapes.size] <<% 4 }
+    }))
+  }
+}
+
+test "a block that keeps every byte fills the buffer" {
+  expect_squeezed_and_restored(List.filled_by(block_size, i => ~(u64(i) << 8)))
+}
+
+test "any residuals are squeezed and restored" (residuals: [u64; block_size]) {
+  expect_squeezed_and_restored(residuals)
+}
