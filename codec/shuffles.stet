@@ -1,57 +1,13 @@
-// Squeezes and restores residuals two at a time, with one 16-byte shuffle for each pair.
-//
-// Every load and store moves all 16 bytes, however few the pair keeps. So the buffers here always
-// have room for the largest block, and what lies past the kept bytes means nothing.
-
-import ./codes { code_limit }
-import ./survey { Codes, block_size, max_kept }
+// The 16-byte shuffle, and the tables that drive it.
 
 // Says which byte of its input a shuffle puts in each place.
-type Control = [u8; 16]
+pub type Control = [u8; 16]
 
 // In a Control, this gives a zero byte.
 const zero: u8 = 0x80
 
-// The tables have an entry for each pair of codes.
-const pair_limit = code_limit * code_limit
-const squeezers: [Control; pair_limit] = controls_by(squeezer)
-const restorers: [Control; pair_limit] = controls_by(restorer)
-const pair_sizes: [u8; pair_limit] = all_pair_sizes()
-
-// Writes the bytes that each residual keeps, one after another, at the start of `payload`.
-pub simd fn squeeze(values: [u64], predictions: [u64], block: Codes, edit payload: [u8; max_kept]) {
-  require values.size == block_size, predictions.size == block_size
-
-  pairs = pairs_of(block)
-  var at = 0
-  for i, pair in pairs {
-    var residuals = [u8(0); 16]
-    for k in 0..2 {
-      residuals.store_le64(8 * k, values[2 * i + k] ^ predictions[2 * i + k])
-    }
-
-    squeezed = shuffle(residuals, squeezers[pair])
-    for k in 0..16 { payload[at + k] = squeezed[k] }
-    at += pair_sizes[pair]
-  }
-}
-
-// Undoes `squeeze`, as far as the residuals.
-pub simd fn restore(payload: [u8], block: Codes, edit residuals: [u64]) {
-  require payload.size == max_kept, residuals.size == block_size
-
-  pairs = pairs_of(block)
-  var at = 0
-  for i, pair in pairs {
-    var squeezed = [u8(0); 16]
-    for k in 0..16 { squeezed[k] = payload[at + k] }
-    restored = shuffle(squeezed, restorers[pair])
-    for k in 0..2 { residuals[2 * i + k] = restored.load_le64(8 * k) }
-    at += pair_sizes[pair]
-  }
-}
-
-inline fn shuffle(bytes: [u8; 16], control: Control) -> [u8; 16] {
+// In a `simd fn`, this is one instruction.
+pub inline fn shuffle(bytes: [u8; 16], control: Control) -> [u8; 16] {
   var result = [u8(0); 16]
   for k in 0..16 {
     result[k] = if control[k] < zero { bytes[control[k] & 15] } else { 0 }
@@ -60,48 +16,22 @@ inline fn shuffle(bytes: [u8; 16], control: Control) -> [u8; 16] {
   result
 }
 
-// Returns each pair's place in the tables. A valid code has only the six bits that this keeps.
-inline fn pairs_of(block: Codes) -> [u16; block_size / 2] {
-  var pairs = [u16(0); block_size / 2]
-  for i in 0..block_size / 2 {
-    both = block.load_le16(2 * i)
-    pairs[i] = (both & 0x3f) | ((both & 0x3f00) >> 2)
-  }
-
-  pairs
-}
-
-// Returns the places of the bytes that a pair keeps, among the 16 bytes of its residuals.
-fn kept_places(pair: Int) -> List<u8> {
-  var places = List<u8>()
-  for half, code in [u8(pair % code_limit), u8(pair / code_limit)] {
-    if not codes.is_valid(code) { continue }
-    for k in 0..codes.kept(code) { places.push(u8(8 * half + codes.skipped(code) + k)) }
-  }
-
-  places
-}
-
-fn squeezer(pair: Int) -> Control {
+// Returns the control that moves the bytes at these places to the front, and zeroes the rest.
+pub fn gatherer(places: [u8]) -> Control {
   var control = [zero; 16]
-  for to, from in kept_places(pair) { control[to] = from }
+  for to, from in places { control[to] = from }
   control
 }
 
-fn restorer(pair: Int) -> Control {
+// Returns the control that moves the first bytes out to these places, and zeroes the rest.
+pub fn scatterer(places: [u8]) -> Control {
   var control = [zero; 16]
-  for from, to in kept_places(pair) { control[to] = u8(from) }
+  for from, to in places { control[to] = u8(from) }
   control
 }
 
-fn controls_by(control_of: fn(Int) -> Control) -> [Control; pair_limit] {
-  var controls = [[zero; 16]; pair_limit]
-  for pair in 0..pair_limit { controls[pair] = control_of(pair) }
+pub fn tabulate<n>(control_of: fn(Int) -> Control) -> [Control; n] {
+  var controls = [[zero; 16]; n]
+  for i in 0..n { controls[i] = control_of(i) }
   controls
-}
-
-fn all_pair_sizes() -> [u8; pair_limit] {
-  var sizes = [u8(0); pair_limit]
-  for pair in 0..pair_limit { sizes[pair] = u8(kept_places(pair).size) }
-  sizes
 }
