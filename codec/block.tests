@@ -1,0 +1,52 @@
+import ./plain
+import ./samples { Shape }
+
+type Count = Int where 1 <= it <= block_size
+type Near = Int where 1 <= it <= 300
+
+fn encoded(window: [u64], start: Size, distances: [Distance]) -> List<u8> {
+  var out = List<u8>()
+  encode(window, start, distances, edit out)
+  out
+}
+
+test "the format, worked by hand" {
+  // The residuals are 0x0500, 0 and 0x01_0002_0000.
+  expect encoded([0x0500, 0x0500, 0x01_0002_0500], 0, [1]) == [1, 0b101, 8 + 1, 16 + 3, 5, 2, 0, 1]
+  expect encoded([7, 9, 7, 9], 2, [1, 2]) == [2]
+  expect encoded([0x0807_0605_0403_0201], 0, [1]) == [255, 1, 2, 3, 4, 5, 6, 7, 8]
+}
+
+test "a tie goes to raw, and then to the first distance" {
+  expect encoded([0x0605_0403_0201], 0, [1]) == [255, 1, 2, 3, 4, 5, 6, 0, 0]
+  expect encoded([0x05_0403_0201], 0, [2, 1]) == [1, 1, 5, 1, 2, 3, 4, 5]
+}
+
+test "with no distances, a block is raw" {
+  expect encoded([0], 0, []) == [255, 0, 0, 0, 0, 0, 0, 0, 0]
+}
+
+test "the last of the most distances can be chosen" {
+  distances = List.filled_by(max_distances, i => Distance(max_distances - i))
+  expect encoded([7, 7], 1, distances) == [252]
+  expect encoded([0x0107, 0x0106], 1, distances) == [253, 1, 1, 1]
+}
+
+test "a block is the smallest that the plain encoder finds" (
+  shape: Shape,
+  start: Near,
+  count: Count,
+  period: Near,
+  other: Near,
+  seed: u64,
+) {
+  window = samples.series(shape, start + count, period, seed)
+  expect encoded(window, start, [other, 1, period])
+    == plain.block(window, start, [other, 1, period])
+}
+
+test "so are full blocks, wherever their predictions begin" {
+  start = each(0, 99, 100, 101, 256)
+  window = samples.series(each(Shape.all), start + block_size, 100, 1)
+  expect encoded(window, start, [1, 100, 400]) == plain.block(window, start, [1, 100, 400])
+}
