@@ -50,3 +50,47 @@ test "so are full blocks, wherever their predictions begin" {
   window = samples.series(each(Shape.all), start + block_size, 100, 1)
   expect encoded(window, start, [1, 100, 400]) == plain.block(window, start, [1, 100, 400])
 }
+
+fn decoded(input: [u8], count: Count, distances: [Distance], history: [u64]) -> (List<u64>, Size)? {
+  var window = copy history
+  window.grow_by(block_size, 0xdead)
+  size = try decode(input, count, distances, edit window, history.size)
+  window.truncate(history.size + count)
+  (window, size)
+}
+
+fn expect_round_trip(window: [u64], start: Size, distances: [Distance]) {
+  var input = encoded(window, start, distances)
+  size = input.size
+  expect decoded(input, window.size - start, distances, window[..start]) == (copy window, size)
+
+  // With this much after it, a block is decoded in place.
+  input.grow_by(trimmed_reach, 0xee)
+  expect decoded(input, window.size - start, distances, window[..start]) == (copy window, size)
+}
+
+test "decoding undoes encoding" (shape: Shape, start: Near, count: Count, period: Near, seed: u64) {
+  expect_round_trip(samples.series(shape, start + count, period, seed), start, [1, period])
+}
+
+test "so it does at the edges of a block" {
+  start = each(0, 256)
+  count = each(1, 8, 9, 255, 256)
+  expect_round_trip(samples.series(each(Shape.all), start + count, 100, 1), start, [1, 100])
+}
+
+test "a block that's cut short anywhere is refused" {
+  window = samples.series(each(Shape.any_bytes, :noise), 20, 1, 1)
+  input = encoded(window, 0, [1])
+  for size in 0..input.size { expect decoded(input[..size], 20, [1], []) is none }
+}
+
+test "impossible blocks are refused" {
+  expect decoded([1, 0b1, 57, 5], 1, [1], []) == ([5 << 56], 4)
+  expect decoded([3, 0b1, 57, 5], 1, [1], []) is none  // There's no second distance.
+  expect decoded([2], 1, [1], []) is none
+  expect decoded([1, 0b1, 58, 5, 5], 1, [1], []) is none  // It would have a ninth byte.
+  expect decoded([1, 0b1, 65, 5], 1, [1], []) is none
+  expect decoded([1, 0b1, 0, 5], 1, [1], []) is none   // The change keeps nothing.
+  expect decoded([1, 0b10, 1, 5], 1, [1], []) is none  // There's no second value.
+}
