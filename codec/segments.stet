@@ -1,0 +1,76 @@
+// Reads a range of values from encoded blocks.
+//
+// A segment is the values from one restart point to the next. All its blocks are full but the last.
+
+import ./block { Distance, max_distances }
+import ./survey { block_size }
+
+pub type RestartInterval = Int where 1 <= it <= 0xffff_ffff
+
+// The segment that begins with this value can't be decoded.
+pub data BadSegment { restart: Size }
+
+// `blocks` holds `size` values. For each segment, `index` has 8 bytes, lowest first, that say where
+// in `blocks` it begins.
+pub data Segments {
+  distances: [Distance],
+  restart_interval: RestartInterval,
+  size: Size,
+  index: [u8],
+  blocks: [u8],
+}
+
+// Calls `visit` with the values in `from..to`, a segment at a time.
+pub fn Segments.scan(self, from: Size, to: Size, visit: fn([u64])) fails BadSegment {
+  require from <= to <= @size
+
+  if from == to { return }
+
+  var segment = from / @restart_interval, restart = from - from % @restart_interval
+  var window = List.filled(min(@restart_interval, to - restart) + block_size, u64(0))
+  while restart < to {
+    count = min(@restart_interval, @size - restart)
+    wanted = min(count, to - restart)
+    bytes = @bytes_of(segment) else fail BadSegment { restart }
+    if not decode(bytes, count, wanted, @distances, edit window) { fail BadSegment { restart } }
+
+    visit(window[max(from - restart, 0)..wanted])
+    segment += 1
+    restart += @restart_interval
+  }
+}
+
+// Returns a segment's blocks, or none if the index is damaged. Decoding is given nothing else.
+fn Segments.bytes_of(self, segment: Size) -> [u8]? {
+  start = try @index.le_i64(8 * segment)
+  is_last = 8 * (segment + 1) == @index.size
+  end = if is_last { @blocks.size } else { try @index.le_i64(8 * (segment + 1)) }
+  @blocks.slice(start, end)
+}
+
+// Decodes at least the first `wanted` of a segment's `count` values, or returns false if it can't.
+fn decode(
+  bytes: [u8],
+  count: Size,
+  wanted: Size,
+  distances: [Distance],
+  edit window: [u64],
+) -> Bool {
+  require wanted <= count, wanted + block_size <= window.size
+
+  var at: Size = 0, start: Size = 0
+  while start < wanted {
+    block_count = min(block_size, count - start)
+    size = block.decode(
+      bytes[at..],
+      block_count,
+      distances,
+      edit window[..start + block_size],
+      start,
+    ) else return false
+    at += size
+    start += block_count
+  }
+
+  start < count or at == bytes.size
+}

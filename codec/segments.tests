@@ -1,0 +1,31 @@
+// Two segments of three values, which are 5, 5, 5 and 0, 0, 0.
+const index: [u8] = [0, 0, 0, 0, 0, 0, 0, 0, 4, 0, 0, 0, 0, 0, 0, 0]
+const blocks: [u8] = [1, 0b001, 1, 5, 0]
+
+fn scanned(offsets: [u8], bytes: [u8], from: Size, to: Size) -> List<u64> {
+  distances: List<Distance> = [1]
+  segments = Segments { distances, restart_interval: 3, size: 6, index: offsets, blocks: bytes }
+  var values = List<u64>()
+  segments.scan(from, to, run => values.extend(run))
+  values
+}
+
+test "every range is read, and predictions start again at a restart point" {
+  all: List<u64> = [5, 5, 5, 0, 0, 0]
+  for from in 0..=6 {
+    for to in from..=6 { expect scanned(index, blocks, from, to) == all[from..to] }
+  }
+}
+
+test "a damaged segment is named, and the other can still be read" {
+  expect scanned(index, [9, 9, 9, 9, 0], 0, 6) fails BadSegment { restart: 0 }
+  expect scanned(index, [9, 9, 9, 9, 0], 3, 6) == [0, 0, 0]
+  expect scanned(index, [1, 0b001, 1, 5, 0, 0], 0, 6) fails BadSegment { restart: 3 }
+  expect scanned(index, [1, 0b001, 1, 5, 0, 0], 0, 3) == [5, 5, 5]
+}
+
+test "an offset outside the blocks is refused" {
+  var damaged = copy index
+  damaged.store_le64(8, each(u64(6), 1 << 62, u64.max_value()))
+  expect scanned(damaged, blocks, 3, 4) fails BadSegment { restart: 3 }
+}
