@@ -1,0 +1,95 @@
+import ./codec/samples { Shape }
+
+type Few = Int where 0 <= it <= 700
+type Period = Int where 1 <= it <= 400
+type Interval = Int where 1 <= it <= 900
+
+// Zeros of both signs, infinities, the smallest and largest numbers, and quiet and signaling NaNs.
+const odd_patterns: [u64] = [
+  0, 0x8000_0000_0000_0000, 0x7ff0_0000_0000_0000, 0xfff0_0000_0000_0000, 1, 0x7fef_ffff_ffff_ffff,
+  0x7ff8_0000_0000_0000, 0xfff8_0000_0000_0000, 0x7ff0_0000_0000_0002, 0xffff_ffff_ffff_ffff,
+]
+
+test "readings come back" {
+  var stream = Stream.new()
+  stream.append(20.5)
+  stream.extend([20.5, 20.75, 21.0])
+  expect stream.size == 4
+  expect stream.read(1, 3) == [20.5, 20.75]
+  expect stream.read(4, 4) == []
+}
+
+test "odd patterns come back bit for bit" {
+  run = each(1, 7)
+  patterns = List.filled_by(1000, i => odd_patterns[i / run % odd_patterns.size])
+  var stream = Stream.new(Options { distances: [1], restart_interval: 500 })
+  stream.extend_bits(patterns)
+  expect stream.read_bits(0, 1000) == patterns
+}
+
+test "so do odd doubles" {
+  doubles = List.filled_by(600, i => F64.from_bits(odd_patterns[i % odd_patterns.size]))
+  var stream = Stream.new(Options { restart_interval: 300 })
+  stream.extend(doubles[..299])
+  for double in doubles[299..] { stream.append(double) }
+  expect stream.read(0, 600).map(x => x.bits()) == doubles.map(x => x.bits())
+  expect stream.read(1, 2)[0].bits() == 1 << 63
+  expect stream.read(8, 9)[0].is_nan()
+}
+
+test "a range outside the stream is refused" {
+  var stream = Stream.new()
+  stream.extend([1.0, 2.0])
+  (from, to) = each((-1, 1), (0, 3), (2, 1), (3, 3), (Int.min_value(), Int.max_value()))
+  expect stream.read(from, to) fails OutOfRange { size: 2, .. }
+  expect stream.read_bits(from, to) fails OutOfRange { size: 2, .. }
+}
+
+test "ranges that end on each side of a block or a restart point" {
+  values = samples.series(each(Shape.all), 1500, 100, 1)
+  var stream = Stream.new(Options { distances: [1, 100], restart_interval: 600 })
+  stream.extend_bits(values)
+  edges = [0, 1, 255, 256, 257, 599, 600, 601, 1200, 1355, 1356, 1357, 1456, 1457, 1500]
+  for i, from in edges {
+    for to in edges[i..] { expect stream.read_bits(from, to) == values[from..to] }
+  }
+}
+
+type Step = append(u64) | extend(Shape, Few, u64) | read(u16, u16)
+
+test "a stream agrees with a plain list" (steps: [Step; 8], period: Period, interval: Interval) {
+  var stream = Stream.new(Options { distances: [1, period], restart_interval: interval })
+  var model = List<u64>()
+  for step in steps {
+    match step {
+      :append(value) => {
+        stream.append_bits(value)
+        model.push(value)
+      }
+
+      :extend(shape, count, seed) => {
+        values = samples.series(shape, count, period, seed)
+        stream.extend_bits(values)
+        model.extend(values)
+      }
+
+      :read(a, b) => {
+        from = a % (model.size + 1)
+        to = from + b % (model.size - from + 1)
+        expect stream.read_bits(from, to) == model[from..to]
+      }
+    }
+
+    expect stream.size == model.size
+  }
+
+  expect stream.read_bits(0, stream.size) == model
+}
+
+test "a stream keeps few readings unencoded" {
+  var stream = Stream.new(Options { distances: [1, 100] })
+  for i in 0..3000 {
+    stream.append(F64(i))
+    expect stream.recent.size < 2 * 100 + block_size
+  }
+}
