@@ -8,11 +8,13 @@
 pub module
 
 import ./codec/block { max_distances }
+import ./codec/saved { Header }
 import ./codec/segments { Segments }
 import ./codec/survey { block_size }
 
 pub type Distance = block.Distance
 pub type RestartInterval = segments.RestartInterval
+pub type Damaged = saved.Damaged
 
 pub data Options {
   // How far back to look for a prediction. Each one takes some time to try. The defaults are the
@@ -94,6 +96,26 @@ pub fn Stream.read_bits(self, from: Int, to: Int) -> List<u64> fails OutOfRange 
   readings
 }
 
+// Returns the whole stream as bytes, for a Reader. The stream can still be appended to.
+pub fn Stream.to_bytes(self) -> List<u8> {
+  var last_offset = List<u8>(), last_block = List<u8>()
+  if @pending > 0 {
+    if @is_restart(@size - @pending) { last_offset.put_le_i64(@blocks.size) }
+    block.encode(@recent, @recent.size - @pending, @options.distances, edit last_block)
+  }
+
+  header = Header {
+    size: @size,
+    blocks_size: @blocks.size + last_block.size,
+    restart_interval: @options.restart_interval,
+    distances: @options.distances,
+  }
+
+  concat([header.to_bytes(), @index, last_offset, @blocks, last_block])
+}
+
+fn Stream.is_restart(self, position: Size) -> Bool { position % @options.restart_interval == 0 }
+
 // Accounts for readings that were just added to `recent`.
 inline fn Stream.count_added(edit self, count: Size) {
   @size += count
@@ -104,13 +126,13 @@ inline fn Stream.count_added(edit self, count: Size) {
 
 fn Stream.finish_block(edit self) {
   interval = @options.restart_interval
-  if (@size - @pending) % interval == 0 { @index.put_le_i64(@blocks.size) }
+  if @is_restart(@size - @pending) { @index.put_le_i64(@blocks.size) }
   block.encode(@recent, @recent.size - @pending, @options.distances, edit @blocks)
   @pending = 0
   @room = min(block_size, interval - @size % interval)
 
   reach = @options.distances.max() else 0
-  if @size % interval == 0 {
+  if @is_restart(@size) {
     @recent.clear()
   } else if @recent.size >= 2 * reach {
     // Waiting until half can go means that each reading is moved only once, on average.
@@ -140,6 +162,48 @@ fn Stream.scan(self, from: Size, to: Size, visit: fn([u64])) {
   if to > first_recent {
     visit(@recent[max(from - first_recent, 0)..to - first_recent])
   }
+}
+
+// Reads ranges from a saved stream, without copying its bytes.
+pub type Reader {
+  pub readonly options: Options,
+  pub readonly size: Size,
+  index: [u8],
+  blocks: [u8],
+}
+
+// This looks only at the header. Damage in a segment is found by the reads that reach it.
+pub fn Reader.open(bytes: [u8]) -> Reader fails Damaged {
+  (header, index, blocks) = saved.split(bytes)
+  options = Options { distances: header.distances, restart_interval: header.restart_interval }
+  Reader { options, size: header.size, index, blocks }
+}
+
+// Returns the readings at `from` and after it, up to but not including `to`.
+pub fn Reader.read(self, from: Int, to: Int) -> List<F64> fails OutOfRange | Damaged {
+  var readings = list_for<F64>(from, to, @size)
+  @scan(from, to, run => push_floats(run, edit readings))
+  readings
+}
+
+pub fn Reader.read_bits(self, from: Int, to: Int) -> List<u64> fails OutOfRange | Damaged {
+  var readings = list_for<u64>(from, to, @size)
+  @scan(from, to, run => readings.extend(run))
+  readings
+}
+
+fn Reader.scan(self, from: Size, to: Size, visit: fn([u64])) fails Damaged {
+  require from <= to <= @size
+
+  all = Segments {
+    distances: @options.distances,
+    restart_interval: @options.restart_interval,
+    size: @size,
+    index: @index,
+    blocks: @blocks,
+  }
+
+  all.scan(from, to, visit) catch e { fail :bad_segment(e.restart) }
 }
 
 // Checks a range, and returns an empty list with room for it.

@@ -1,5 +1,23 @@
 // A slow encoder, written from the format's description. It calls none of the package's code.
 
+pub fn stream(values: [u64], distances: [Int], restart_interval: Int) -> List<u8> {
+  var index = List<u8>(), blocks = List<u8>()
+  for segment in values.chunks(restart_interval) {
+    index.put_le64(u64(blocks.size))
+    for start in 0..segment.size by 256 {
+      blocks.append(block(segment[..min(start + 256, segment.size)], start, distances))
+    }
+  }
+
+  var header: List<u8> = ['T', 'F', 'S', 1]
+  header.put_le64(u64(values.size))
+  header.put_le64(u64(blocks.size))
+  header.put_le32(u32(restart_interval))
+  header.push(u8(distances.size))
+  for distance in distances { header.put_le32(u32(distance)) }
+  header + index + blocks
+}
+
 // Writes out every encoding of the block `segment[start..]`, and returns the first of the shortest.
 pub fn block(segment: [u64], start: Int, distances: [Int]) -> List<u8> {
   var best: List<u8> = [255]

@@ -1,0 +1,93 @@
+// The bytes of a whole stream. Numbers have their lowest byte first.
+//
+//   4 bytes        "TFS" and the format's version, which is 1
+//   8 bytes        how many values there are
+//   8 bytes        how many bytes the blocks take
+//   4 bytes        the restart interval
+//   1 byte         how many distances there are, up to 127
+//   4 bytes each   the distances
+//   8 bytes each   for each segment, where it begins among the blocks
+//   the rest       the blocks, as block.stet describes them
+
+import ./block { Distance, max_distances }
+import ./segments { RestartInterval }
+import ./survey { block_size }
+
+const magic = "TFS"
+const version: u8 = 1
+const fixed_size = 25
+
+// `bad_segment` has the restart point after which readings can't be decoded.
+pub type Damaged =
+  | not_a_stream
+  | unknown_version(u8)
+  | bad_header
+  | truncated
+  | trailing_bytes
+  | bad_segment(Size)
+
+Damaged is Shown {
+  fn text(self) -> Text {
+    match self {
+      :not_a_stream => "these bytes aren't a float stream"
+      :unknown_version(number) => "the stream's format has the unknown version {number}"
+      :bad_header => "the stream's header is impossible"
+      :truncated => "the stream is cut short"
+      :trailing_bytes => "there's more data after the stream"
+      :bad_segment(restart) => "the segment that begins at reading {restart} is damaged"
+    }
+  }
+}
+
+pub data Header {
+  size: Size,
+  blocks_size: Size,
+  restart_interval: RestartInterval,
+  distances: List<Distance>,
+} where distances.size <= max_distances
+
+pub fn Header.to_bytes(self) -> List<u8> {
+  var out = copy magic.bytes
+  out.push(version)
+  out.put_le_i64(@size)
+  out.put_le_i64(@blocks_size)
+  out.put_le32(u32(@restart_interval))
+  out.push(u8(@distances.size))
+  for distance in @distances { out.put_le32(u32(distance)) }
+  out
+}
+
+// Returns a stream's header, index and blocks. Of the last two, it checks only the sizes.
+pub fn split(bytes: [u8]) -> (Header, [u8], [u8]) fails Damaged {
+  header = read_header(bytes)
+  index_at = fixed_size + 4 * header.distances.size
+  blocks_at = index_at + 8 * header.size.ceil_div(header.restart_interval)
+  end = blocks_at + header.blocks_size
+  if bytes.size < end { fail :truncated }
+  if bytes.size > end { fail :trailing_bytes }
+  (header, bytes[index_at..blocks_at], bytes[blocks_at..])
+}
+
+fn read_header(bytes: [u8]) -> Header fails Damaged {
+  if not bytes.starts_with(magic) { fail :not_a_stream }
+  if bytes.get(3) is some(number) and number != version { fail :unknown_version(number) }
+  if bytes.size < fixed_size { fail :truncated }
+
+  size = Size.of(bytes.load_le64(4)) else fail :bad_header
+  blocks_size = Size.of(bytes.load_le64(12)) else fail :bad_header
+  restart_interval = RestartInterval.of(bytes.load_le32(20)) else fail :bad_header
+  distance_count = bytes[24]
+  if distance_count > max_distances { fail :bad_header }
+
+  // A block takes at least a byte. Without this, a few bytes could make a read ask for any amount
+  // of memory.
+  if size.ceil_div(block_size) > blocks_size { fail :bad_header }
+
+  var distances = List<Distance>()
+  for i in 0..distance_count {
+    distance = bytes.le32(fixed_size + 4 * i) else fail :truncated
+    distances.push(Distance.of(distance) else fail :bad_header)
+  }
+
+  Header { size, blocks_size, restart_interval, distances }
+}

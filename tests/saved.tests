@@ -1,0 +1,117 @@
+// Tests of saved streams, through the calls that a user has.
+
+import floatstream { Options, OutOfRange, Reader, Stream }
+import /codec/plain
+import /codec/samples { Shape }
+
+type Length = Int where 0 <= it <= 1500
+type Period = Int where 1 <= it <= 400
+type Interval = Int where 1 <= it <= 900
+
+fn saved(values: [u64], take options: Options) -> List<u8> {
+  var stream = Stream.new(options)
+  stream.extend_bits(values)
+  stream.to_bytes()
+}
+
+// Its three segments have a trimmed, a repeated and a raw block.
+fn example() -> List<u8> {
+  saved([5, 5, 0, 0, 0x0807_0605_0403_0201], Options { distances: [1], restart_interval: 2 })
+}
+
+test "the format, worked by hand" {
+  expect example() == [
+    'T', 'F', 'S', 1, 5, 0, 0, 0, 0, 0, 0, 0, 14, 0, 0, 0, 0, 0, 0, 0, 2, 0, 0, 0, 1, 1, 0, 0, 0,
+    0, 0, 0, 0, 0, 0, 0, 0, 4, 0, 0, 0, 0, 0, 0, 0, 5, 0, 0, 0, 0, 0, 0, 0,
+    1, 0b01, 1, 5, 0, 255, 1, 2, 3, 4, 5, 6, 7, 8,
+  ]
+
+  bytes = example()
+  reader = Reader.open(bytes)
+  expect reader.options == Options { distances: [1], restart_interval: 2 }
+  expect reader.read_bits(0, 5) == [5, 5, 0, 0, 0x0807_0605_0403_0201]
+  expect reader.read(2, 4) == [0.0, 0.0]
+  expect reader.read(2, 6) fails OutOfRange { from: 2, to: 6, size: 5 }
+}
+
+test "an empty stream" {
+  bytes = Stream.new().to_bytes()
+  expect Reader.open(bytes).size == 0
+  expect Reader.open(bytes).read(0, 0) == []
+}
+
+test "the bytes are the plain encoder's, and read back" (
+  shape: Shape,
+  size: Length,
+  period: Period,
+  interval: Interval,
+  seed: u64,
+  cut: u16,
+) {
+  values = samples.series(shape, size, period, seed)
+  bytes = saved(values, Options { distances: [1, period], restart_interval: interval })
+  expect bytes == plain.stream(values, [1, period], interval)
+
+  reader = Reader.open(bytes)
+  middle = cut % (size + 1)
+  expect reader.read_bits(0, middle) + reader.read_bits(middle, size) == values
+}
+
+// A stream forgets old readings as it goes, which mustn't cost it a prediction.
+test "so they are when a segment is many times the longest distance" {
+  period = each(3, 256, 257, 700)
+  values = samples.series(each(Shape.cycle, :noisy_cycle), 4000, period, 1)
+  bytes = saved(values, Options { distances: [1, period], restart_interval: 3500 })
+  expect bytes == plain.stream(values, [1, period], 3500)
+  expect Reader.open(bytes).read_bits(0, 4000) == values
+}
+
+test "the longest distance and restart interval" {
+  values = samples.series(:steps, 600, 1, 1)
+  bytes = saved(values, Options { distances: [0xffff_ffff], restart_interval: 0xffff_ffff })
+  expect bytes == plain.stream(values, [0xffff_ffff], 0xffff_ffff)
+  expect Reader.open(bytes).read_bits(0, 600) == values
+}
+
+test "a read needs nothing before its restart point" {
+  values = samples.series(each(Shape.all), 2000, 100, 1)
+  var bytes = saved(values, Options { distances: [1, 100], restart_interval: 600 })
+  segment = each(1, 2, 3)
+
+  // Wipe out the earlier segments, and their entries in the index.
+  index_at = 25 + 2 * 4
+  blocks_at = index_at + 4 * 8
+  offset = Int(bytes.load_le64(index_at + 8 * segment))
+  bytes[index_at..index_at + 8 * segment].fill(0xfe)
+  bytes[blocks_at..blocks_at + offset].fill(0xfe)
+
+  reader = Reader.open(bytes)
+  restart = 600 * segment
+  for from in [restart, restart + 150] { expect reader.read_bits(from, 2000) == values[from..] }
+  expect reader.read_bits(restart - 1, 2000) fails :bad_segment(_)
+}
+
+test "bytes that are cut short, or go on, are refused" {
+  bytes = example()
+  for size in 0..3 { expect Reader.open(bytes[..size]) fails :not_a_stream }
+  for size in 3..bytes.size { expect Reader.open(bytes[..size]) fails :truncated }
+  longer = bytes + [0]
+  expect Reader.open(longer) fails :trailing_bytes
+}
+
+fn size_after_changing(at: Int, byte: u8) -> Int {
+  var bytes = example()
+  bytes[at] = byte
+  Reader.open(bytes).size
+}
+
+test "an impossible header is refused" {
+  expect size_after_changing(0, 'X') fails :not_a_stream
+  expect size_after_changing(3, 2) fails :unknown_version(2)
+  expect size_after_changing(6, 1) fails :bad_header  // So many readings can't fit in 14 bytes.
+  expect size_after_changing(11, 0xff) fails :bad_header
+  expect size_after_changing(19, 0xff) fails :bad_header
+  expect size_after_changing(20, 0) fails :bad_header  // The restart interval is 0.
+  expect size_after_changing(24, 128) fails :bad_header
+  expect size_after_changing(25, 0) fails :bad_header  // A distance is 0.
+}
