@@ -56,6 +56,31 @@ pub fn Stream.new(take options: Options = Options {}) -> Stream {
   Stream { options, room }
 }
 
+// Loads what `to_bytes` returned, to append more. This checks that every segment can be decoded.
+pub fn Stream.from_bytes(bytes: [u8]) -> Stream fails Damaged {
+  reader = Reader.open(bytes)
+  interval = reader.options.restart_interval
+  last_restart = reader.size - reader.size % interval
+  reader.scan(0, last_restart, _ => {})
+
+  // Whole segments are kept as they are. The rest is appended again, which restores its history.
+  var rest = List<u64>()
+  reader.scan(last_restart, reader.size, run => rest.extend(run))
+  index = reader.index[..8 * (reader.size / interval)]
+  blocks_size = if rest.is_empty() {
+    reader.blocks.size
+  } else {
+    Int(reader.index.load_le64(index.size))
+  }
+
+  var stream = Stream.new(reader.options)
+  stream.size = last_restart
+  stream.index = index
+  stream.blocks = reader.blocks[..blocks_size]
+  stream.extend_bits(rest)
+  stream
+}
+
 pub fn Stream.append(edit self, reading: F64) { @append_bits(reading.bits()) }
 
 pub fn Stream.append_bits(edit self, reading: u64) {
@@ -96,7 +121,7 @@ pub fn Stream.read_bits(self, from: Int, to: Int) -> List<u64> fails OutOfRange 
   readings
 }
 
-// Returns the whole stream as bytes, for a Reader. The stream can still be appended to.
+// Returns the whole stream as bytes, for a Reader or `from_bytes`.
 pub fn Stream.to_bytes(self) -> List<u8> {
   var last_offset = List<u8>(), last_block = List<u8>()
   if @pending > 0 {

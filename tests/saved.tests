@@ -73,6 +73,31 @@ test "the longest distance and restart interval" {
   expect Reader.open(bytes).read_bits(0, 600) == values
 }
 
+fn expect_resumes(values: [u64], cut: Int, options: Options) {
+  var stream = Stream.from_bytes(saved(values[..cut], options))
+  expect stream.read_bits(0, stream.size) == values[..cut]
+  stream.extend_bits(values[cut..])
+  expect stream.to_bytes() == saved(values, options)
+}
+
+test "a stream that's saved and loaded goes on as if it hadn't been" (
+  shape: Shape,
+  size: Length,
+  period: Period,
+  interval: Interval,
+  seed: u64,
+  cut: u16,
+) {
+  options = Options { distances: [1, period], restart_interval: interval }
+  expect_resumes(samples.series(shape, size, period, seed), cut % (size + 1), options)
+}
+
+test "so it does at the edge of a block or a segment" {
+  options = Options { distances: [1, 100], restart_interval: 600 }
+  cut = each(0, 1, 255, 256, 257, 599, 600, 601, 856, 1200)
+  expect_resumes(samples.series(:noisy_cycle, 1300, 100, 1), cut, options)
+}
+
 test "a read needs nothing before its restart point" {
   values = samples.series(each(Shape.all), 2000, 100, 1)
   var bytes = saved(values, Options { distances: [1, 100], restart_interval: 600 })
@@ -89,6 +114,7 @@ test "a read needs nothing before its restart point" {
   restart = 600 * segment
   for from in [restart, restart + 150] { expect reader.read_bits(from, 2000) == values[from..] }
   expect reader.read_bits(restart - 1, 2000) fails :bad_segment(_)
+  expect Stream.from_bytes(bytes) fails :bad_segment(0)
 }
 
 test "bytes that are cut short, or go on, are refused" {
@@ -114,4 +140,39 @@ test "an impossible header is refused" {
   expect size_after_changing(20, 0) fails :bad_header  // The restart interval is 0.
   expect size_after_changing(24, 128) fails :bad_header
   expect size_after_changing(25, 0) fails :bad_header  // A distance is 0.
+}
+
+// Damage may go unnoticed, but then a Stream has to load and agree with the Reader.
+fn expect_refused_or_consistent(bytes: [u8]) {
+  values = read_all(bytes) catch _ {
+    expect Stream.from_bytes(bytes) fails _
+    return
+  }
+
+  var stream = Stream.from_bytes(bytes)
+  stream.append_bits(7)
+  expect stream.read_bits(0, stream.size) == values + [7]
+  expect read_all(stream.to_bytes()) == values + [7]
+}
+
+fn read_all(bytes: [u8]) -> List<u64> {
+  reader = Reader.open(bytes)
+  reader.read_bits(0, reader.size)
+}
+
+test "no flipped bit causes a crash" {
+  for at in 0..example().size {
+    for bit in 0..8 {
+      var bytes = example()
+      bytes[at] ^= u8(1) << bit
+      expect_refused_or_consistent(bytes)
+    }
+  }
+}
+
+test "nor do changed bytes in a longer stream" (shape: Shape, changes: [(u16, u8); 2]) {
+  values = samples.series(shape, 700, 50, 1)
+  var bytes = saved(values, Options { distances: [1, 50], restart_interval: 400 })
+  for (at, byte) in changes { bytes[at % bytes.size] = byte }
+  expect_refused_or_consistent(bytes)
 }
