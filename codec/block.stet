@@ -30,6 +30,13 @@ type Encoding = raw | repeat(Predictor) | trimmed(Predictor, Codes, Totals)
 pub fn encode(window: [u64], start: Size, distances: [Distance], edit out: List<u8>) {
   require start < window.size <= start + block_size, distances.size <= max_distances
 
+  // The block is no larger than it would be raw, or with any of the distances.
+  claim 1 <= out.size - old out.size <= 1 + 8 * (window.size - start)
+  claim every predictor in 0..distances.size {
+    out.size - old out.size
+      <= size_of(try_predictor(window, start, distances, predictor), window.size - start)
+  }
+
   count = window.size - start
   match choose(window, start, distances) {
     :raw => {
@@ -58,6 +65,13 @@ pub fn encode(window: [u64], start: Size, distances: [Distance], edit out: List<
 // Returns the smallest encoding. A tie goes to raw, and then to the distance that's listed first.
 fn choose(window: [u64], start: Size, distances: [Distance]) -> Encoding {
   require start < window.size <= start + block_size, distances.size <= max_distances
+
+  spec smallest = size_of(result, window.size - start)
+
+  claim smallest <= size_of(:raw, window.size - start)
+  claim every predictor in 0..distances.size {
+    smallest <= size_of(try_predictor(window, start, distances, predictor), window.size - start)
+  }
 
   count = window.size - start
   var best = Encoding.raw
