@@ -44,16 +44,18 @@ pub type Stream {
   blocks: List<u8> = [],
   index: List<u8> = [],
 
-  // The newest readings since the last restart point. The last `pending` of them aren't in a block
-  // yet, and will be after `room` more. The others are kept to predict from.
+  // The newest readings since the last restart point. Those from `block_start` on aren't encoded
+  // yet, and their block is full at `block_end`. The earlier ones are kept to predict from.
   recent: List<u64> = [],
-  pending: Size = 0,
-  room: Size,
+  block_start: Size = 0,
+  block_end: Size,
 }
+  claim @block_start <= @recent.size <= @block_end and @recent.size <= @size
+  claim @block_start < @block_end <= @block_start + block_size
 
 pub fn Stream.new(take options: Options = Options {}) -> Stream {
-  room = min(block_size, options.restart_interval)
-  Stream { options, room }
+  block_end = min(block_size, options.restart_interval)
+  Stream { options, block_end }
 }
 
 // Loads what `to_bytes` returned, to append more. This checks that every segment can be decoded.
@@ -84,26 +86,26 @@ pub fn Stream.from_bytes(bytes: [u8]) -> Stream fails Damaged {
 pub fn Stream.append(edit self, reading: F64) { @append_bits(reading.bits()) }
 
 pub fn Stream.append_bits(edit self, reading: u64) {
+  if @recent.size == @block_end { @finish_block() }
   @recent.push(reading)
-  @count_added(1)
+  @size += 1
 }
 
 pub fn Stream.extend(edit self, readings: [F64]) {
-  var at: Size = 0
-  while at < readings.size {
-    count = min(@room, readings.size - at)
-    push_bits(readings[at..at + count], edit @recent)
-    @count_added(count)
-    at += count
+  var bits = [u64(0); block_size]
+  for chunk in readings.chunks(block_size) {
+    to_bits(chunk, edit bits[..chunk.size])
+    @extend_bits(bits[..chunk.size])
   }
 }
 
 pub fn Stream.extend_bits(edit self, readings: [u64]) {
   var at: Size = 0
   while at < readings.size {
-    count = min(@room, readings.size - at)
+    if @recent.size == @block_end { @finish_block() }
+    count = min(@block_end - @recent.size, readings.size - at)
     @recent.extend(readings[at..at + count])
-    @count_added(count)
+    @size += count
     at += count
   }
 }
@@ -124,9 +126,9 @@ pub fn Stream.read_bits(self, from: Int, to: Int) -> List<u64> fails OutOfRange 
 // Returns the whole stream as bytes, for a Reader or `from_bytes`.
 pub fn Stream.to_bytes(self) -> List<u8> {
   var last_offset = List<u8>(), last_block = List<u8>()
-  if @pending > 0 {
-    if @is_restart(@size - @pending) { last_offset.put_le_i64(@blocks.size) }
-    block.encode(@recent, @recent.size - @pending, @options.distances, edit last_block)
+  if @block_start < @recent.size {
+    if @is_restart(@encoded_count()) { last_offset.put_le_i64(@blocks.size) }
+    block.encode(@recent, @block_start, @options.distances, edit last_block)
   }
 
   header = Header {
@@ -141,20 +143,17 @@ pub fn Stream.to_bytes(self) -> List<u8> {
 
 fn Stream.is_restart(self, position: Size) -> Bool { position % @options.restart_interval == 0 }
 
-// Accounts for readings that were just added to `recent`.
-inline fn Stream.count_added(edit self, count: Size) {
-  @size += count
-  @pending += count
-  @room -= count
-  if @room == 0 { @finish_block() }
-}
+// Returns how many readings are in finished blocks.
+fn Stream.encoded_count(self) -> Size { @size - (@recent.size - @block_start) }
 
+// Encodes the full block at the end of `recent`, and begins the next.
 fn Stream.finish_block(edit self) {
-  interval = @options.restart_interval
-  if @is_restart(@size - @pending) { @index.put_le_i64(@blocks.size) }
-  block.encode(@recent, @recent.size - @pending, @options.distances, edit @blocks)
-  @pending = 0
-  @room = min(block_size, interval - @size % interval)
+  require @recent.size == @block_end
+
+  claim @recent.size < @block_end
+
+  if @is_restart(@encoded_count()) { @index.put_le_i64(@blocks.size) }
+  block.encode(@recent, @block_start, @options.distances, edit @blocks)
 
   reach = @options.distances.max() else 0
   if @is_restart(@size) {
@@ -163,6 +162,10 @@ fn Stream.finish_block(edit self) {
     // Waiting until half can go means that each reading is moved only once, on average.
     @recent.remove_range(0, @recent.size - reach)
   }
+
+  until_restart = @options.restart_interval - @size % @options.restart_interval
+  @block_start = @recent.size
+  @block_end = @block_start + min(block_size, until_restart)
 }
 
 // Calls `visit` with the readings in a range, in runs. The newest need no decoding.
@@ -174,7 +177,7 @@ fn Stream.scan(self, from: Size, to: Size, visit: fn([u64])) {
     finished = Segments {
       distances: @options.distances,
       restart_interval: @options.restart_interval,
-      size: @size - @pending,
+      size: @encoded_count(),
       index: @index,
       blocks: @blocks,
     }
@@ -241,8 +244,10 @@ fn list_for<T: Owned>(from: Int, to: Int, size: Size) -> List<T> fails OutOfRang
   list
 }
 
-simd fn push_bits(readings: [F64], edit out: List<u64>) {
-  for reading in readings { out.push(reading.bits()) }
+simd fn to_bits(readings: [F64], edit bits: [u64]) {
+  require bits.size == readings.size
+
+  for i, reading in readings { bits[i] = reading.bits() }
 }
 
 simd fn push_floats(readings: [u64], edit out: List<F64>) {
