@@ -7,6 +7,8 @@
 
 pub module
 
+must only panic explicitly
+
 import ./codec/block { max_distances }
 import ./codec/saved { Header }
 import ./codec/segments { Segments }
@@ -68,17 +70,13 @@ pub fn Stream.from_bytes(bytes: [u8]) -> Stream fails Damaged {
   // Whole segments are kept as they are. The rest is appended again, which restores its history.
   var rest = List<u64>()
   reader.scan(last_restart, reader.size, run => rest.extend(run))
-  index = reader.index[..8 * (reader.size / interval)]
-  blocks_size = if rest.is_empty() {
-    reader.blocks.size
-  } else {
-    Int(reader.index.load_le64(index.size))
-  }
+  (index, blocks) =
+    reader.segments().first(reader.size / interval) else panic("the scans have checked the index")
 
   var stream = Stream.new(reader.options)
   stream.size = last_restart
   stream.index = index
-  stream.blocks = reader.blocks[..blocks_size]
+  stream.blocks = blocks
   stream.extend_bits(rest)
   stream
 }
@@ -105,19 +103,23 @@ pub fn Stream.extend_bits(edit self, readings: [u64]) {
     if @recent.size == @block_end { @finish_block() }
     count = min(@block_end - @recent.size, readings.size - at)
     @recent.extend(readings[at..at + count])
-    @size += count
+    @size = Size.of(@size + count) else panic("a stream has at most 2^56 readings")
     at += count
   }
 }
 
 // Returns the readings at `from` and after it, up to but not including `to`.
 pub fn Stream.read(self, from: Int, to: Int) -> List<F64> fails OutOfRange {
+  claim succeeds == (0 <= from <= to <= @size)
+
   var readings = list_for<F64>(from, to, @size)
   @scan(from, to, run => push_floats(run, edit readings))
   readings
 }
 
 pub fn Stream.read_bits(self, from: Int, to: Int) -> List<u64> fails OutOfRange {
+  claim succeeds == (0 <= from <= to <= @size)
+
   var readings = list_for<u64>(from, to, @size)
   @scan(from, to, run => readings.extend(run))
   readings
@@ -202,6 +204,9 @@ pub type Reader {
 
 // This looks only at the header. Damage in a segment is found by the reads that reach it.
 pub fn Reader.open(bytes: [u8]) -> Reader fails Damaged {
+  claim never panics
+  claim terminates
+
   (header, index, blocks) = saved.split(bytes)
   options = Options { distances: header.distances, restart_interval: header.restart_interval }
   Reader { options, size: header.size, index, blocks }
@@ -209,12 +214,20 @@ pub fn Reader.open(bytes: [u8]) -> Reader fails Damaged {
 
 // Returns the readings at `from` and after it, up to but not including `to`.
 pub fn Reader.read(self, from: Int, to: Int) -> List<F64> fails OutOfRange | Damaged {
+  claim never panics
+  claim terminates
+  claim (fails OutOfRange) == not (0 <= from <= to <= @size)
+
   var readings = list_for<F64>(from, to, @size)
   @scan(from, to, run => push_floats(run, edit readings))
   readings
 }
 
 pub fn Reader.read_bits(self, from: Int, to: Int) -> List<u64> fails OutOfRange | Damaged {
+  claim never panics
+  claim terminates
+  claim (fails OutOfRange) == not (0 <= from <= to <= @size)
+
   var readings = list_for<u64>(from, to, @size)
   @scan(from, to, run => readings.extend(run))
   readings
@@ -223,15 +236,17 @@ pub fn Reader.read_bits(self, from: Int, to: Int) -> List<u64> fails OutOfRange 
 fn Reader.scan(self, from: Size, to: Size, visit: fn([u64])) fails Damaged {
   require from <= to <= @size
 
-  all = Segments {
+  @segments().scan(from, to, visit) catch e { fail :bad_segment(e.restart) }
+}
+
+fn Reader.segments(self) -> Segments {
+  Segments {
     distances: @options.distances,
     restart_interval: @options.restart_interval,
     size: @size,
     index: @index,
     blocks: @blocks,
   }
-
-  all.scan(from, to, visit) catch e { fail :bad_segment(e.restart) }
 }
 
 // Checks a range, and returns an empty list with room for it.

@@ -145,6 +145,8 @@ pub fn decode(
 ) -> Size? {
   require 1 <= count <= block_size, window.size == start + block_size
 
+  claim if result is some(used) { 1 <= used <= input.size }
+
   tag = try input.first()
   if tag == raw_tag {
     raw = try input.slice(1, 1 + 8 * count)

@@ -57,12 +57,14 @@ inline fn pairs_of(block: Codes) -> [u16; block_size / 2] {
   pairs
 }
 
-// Returns the places of the bytes that a pair keeps, among the 16 bytes of its residuals.
-fn kept_places(pair: Int) -> List<u8> {
-  var places = List<u8>()
-  for half, code in [u8(pair % code_limit), u8(pair / code_limit)] {
-    if not codes.is_valid(code) { continue }
-    for k in 0..codes.kept(code) { places.push(u8(8 * half + codes.skipped(code) + k)) }
+// Returns a bit for each of the 16 bytes of a pair's residuals, which is set if that byte is kept.
+fn kept_places(pair: u16) -> u16 {
+  require pair < pair_limit
+
+  var places: u16 = 0
+  for place in 0..16 {
+    code = u8(if place < 8 { pair % code_limit } else { pair / code_limit })
+    if 0 <= place % 8 - codes.skipped(code) < codes.kept(code) { places |= u16(1) << place }
   }
 
   places
@@ -70,6 +72,6 @@ fn kept_places(pair: Int) -> List<u8> {
 
 fn all_pair_sizes() -> [u8; pair_limit] {
   var sizes = [u8(0); pair_limit]
-  for pair in 0..pair_limit { sizes[pair] = u8(kept_places(pair).size) }
+  for pair in 0..pair_limit { sizes[pair] = u8(kept_places(u16(pair)).count_ones()) }
   sizes
 }

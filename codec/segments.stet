@@ -42,10 +42,19 @@ pub fn Segments.scan(self, from: Size, to: Size, visit: fn([u64])) fails BadSegm
 
 // Returns a segment's blocks, or none if the index is damaged. Decoding is given nothing else.
 fn Segments.bytes_of(self, segment: Size) -> [u8]? {
-  start = try @index.le_i64(8 * segment)
-  is_last = 8 * (segment + 1) == @index.size
-  end = if is_last { @blocks.size } else { try @index.le_i64(8 * (segment + 1)) }
-  @blocks.slice(start, end)
+  @blocks.slice(try @offset_of(segment), try @offset_of(segment + 1))
+}
+
+// Returns the index and the blocks of the first `count` segments, or none if the index is damaged.
+pub fn Segments.first(self, count: Size) -> ([u8], [u8])? {
+  (try @index.slice(0, 8 * count), try @blocks.slice(0, try @offset_of(count)))
+}
+
+// Returns where a segment begins. For the one after the last, that's the end of the blocks.
+fn Segments.offset_of(self, segment: Int) -> Int? {
+  require 0 <= segment <= 1 << 57
+
+  if 8 * segment == @index.size { @blocks.size } else { @index.le_i64(8 * segment) }
 }
 
 // Decodes at least the first `wanted` of a segment's `count` values, or returns false if it can't.

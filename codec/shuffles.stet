@@ -16,22 +16,32 @@ pub inline fn shuffle(bytes: [u8; 16], control: Control) -> [u8; 16] {
   result
 }
 
-// Returns the control that moves the bytes at these places to the front, and zeroes the rest.
-pub fn gatherer(places: [u8]) -> Control {
-  var control = [zero; 16]
-  for to, from in places { control[to] = from }
+// Returns the control that moves the bytes that `places` has bits for to the front.
+pub fn gatherer(places: u16) -> Control {
+  var control = [zero; 16], count = 0
+  for place in 0..16 {
+    if (places >> place) & 1 == 0 { continue }
+    control[count] = u8(place)
+    count += 1
+  }
+
   control
 }
 
-// Returns the control that moves the first bytes out to these places, and zeroes the rest.
-pub fn scatterer(places: [u8]) -> Control {
-  var control = [zero; 16]
-  for from, to in places { control[to] = u8(from) }
+// Returns the control that undoes `gatherer`, and zeroes the other places.
+pub fn scatterer(places: u16) -> Control {
+  var control = [zero; 16], count = 0
+  for place in 0..16 {
+    if (places >> place) & 1 == 0 { continue }
+    control[place] = u8(count)
+    count += 1
+  }
+
   control
 }
 
-pub fn tabulate<n>(control_of: fn(Int) -> Control) -> [Control; n] {
+pub fn tabulate<n>(control_of: fn(u16) -> Control) -> [Control; n] {
   var controls = [[zero; 16]; n]
-  for i in 0..n { controls[i] = control_of(i) }
+  for i in 0..n { controls[i] = control_of(u16(i)) }
   controls
 }

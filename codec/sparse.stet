@@ -11,8 +11,8 @@ pub type Bitmap = [u8; block_size / 8]
 // A shuffle moves 16 bytes, of which eight are codes, so the last one reaches past the block.
 pub const packed_room = block_size + 8
 
-const packers: [Control; 256] = tabulate<256>(bits => gatherer(marked_places(bits)))
-const unpackers: [Control; 256] = tabulate<256>(bits => scatterer(marked_places(bits)))
+const packers: [Control; 256] = tabulate<256>(gatherer)
+const unpackers: [Control; 256] = tabulate<256>(scatterer)
 
 pub simd fn bitmap_of(block: Codes) -> Bitmap {
   var bitmap = [u8(0); block_size / 8]
@@ -55,13 +55,4 @@ pub simd fn unpack(packed: [u8], bitmap: Bitmap) -> Codes {
   }
 
   block
-}
-
-fn marked_places(bits: Int) -> List<u8> {
-  var places = List<u8>()
-  for place in 0..8 {
-    if (bits >> place) & 1 == 1 { places.push(u8(place)) }
-  }
-
-  places
 }
