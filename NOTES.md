@@ -14,3 +14,12 @@
 3. A read needs nothing that was stored before its restart point.
 4. A stream that I save, load and append to is the same as one that I never saved.
 5. Damaged bytes or a bad range never crash my program.
+
+## Other rules
+- A reading whose prediction would lie before its restart point is predicted as zero. So a distance
+  that's at least the restart interval is allowed, but never finds an earlier reading.
+- If encodings of a block are the same size, raw wins, and then the distance that's listed first.
+- With no distances, every block is raw.
+- Options outside the format's limits are the caller's mistake, and panic where they're made.
+- A Reader finds damage in a segment only when a read reaches it, and can still read the other
+  segments. `Stream.from_bytes` refuses the whole stream.
