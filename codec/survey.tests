@@ -1,5 +1,3 @@
-import arrays
-
 // Counts bytes from each end, as the format describes it.
 fn plain_code(residual: u64) -> u8 {
   bytes = residual.le_bytes()
@@ -27,7 +25,8 @@ test "every pattern of zero bytes gets its code" {
 }
 
 test "the totals add up the codes" (masks: [u8; block_size]) {
-  block = arrays.map(masks, mask => codes.of_mask(mask))
+  var block = [u8(0); block_size]
+  for i, mask in masks { block[i] = codes.of_mask(mask) }
   expect totals(block).changed == masks.count(mask => mask != 0)
   expect totals(block).kept == block.sum(code => Int(codes.kept(code)))
   expect are_valid(block)
