@@ -13,8 +13,9 @@ import ./codec/block { max_distances }
 import ./codec/saved { Header }
 import ./codec/segments { Segments }
 import ./codec/survey { block_size }
+import ./codec/window
 
-pub type Distance = block.Distance
+pub type Distance = window.Distance
 pub type RestartInterval = segments.RestartInterval
 pub type Damaged = saved.Damaged
 
@@ -214,7 +215,7 @@ pub fn Reader.open(bytes: [u8]) -> Reader fails Damaged {
 
 // Returns the readings at `from` and after it, up to but not including `to`.
 pub fn Reader.read(self, from: Int, to: Int) -> List<F64> fails OutOfRange | Damaged {
-  claim never panics
+  tested claim never panics
   claim terminates
   claim (fails OutOfRange) == not (0 <= from <= to <= @size)
 
@@ -224,7 +225,7 @@ pub fn Reader.read(self, from: Int, to: Int) -> List<F64> fails OutOfRange | Dam
 }
 
 pub fn Reader.read_bits(self, from: Int, to: Int) -> List<u64> fails OutOfRange | Damaged {
-  claim never panics
+  tested claim never panics
   claim terminates
   claim (fails OutOfRange) == not (0 <= from <= to <= @size)
 

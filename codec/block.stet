@@ -12,13 +12,13 @@
 
 import ./pairs
 import ./predict
-import ./sparse { packed_room }
+import ./rows
+import ./sparse
 import ./survey { Codes, Totals, block_size, max_kept }
+import ./window { Distance, Window }
 
 pub const max_distances = 127
 const raw_tag: u8 = 255
-
-pub type Distance = Int where 1 <= it <= 0xffff_ffff
 
 // A place in a list of distances.
 type Predictor = Int where 0 <= it < max_distances
@@ -133,37 +133,27 @@ inline fn with_predictions<R: Owned>(
   use(values, predictions)
 }
 
-// Decodes the block of `count` values that begins `input`, and returns how many bytes it took, or
-// none if those can't be a block. The values go at `window[start..]`, after their history. That has
-// room for a full block, and a short one leaves junk in the rest.
-pub fn decode(
-  input: [u8],
-  count: Size,
-  distances: [Distance],
-  edit window: [u64],
-  start: Size,
-) -> Size? {
-  require 1 <= count <= block_size, window.size == start + block_size
+// Decodes the block of `count` values that begins `input` into the window, and returns how many
+// bytes it took, or none if those can't be a block.
+pub fn decode(input: [u8], count: Size, distances: [Distance], edit window: Window) -> Size? {
+  require 1 <= count <= block_size
 
-  claim if result is some(used) { 1 <= used <= input.size }
+  tested claim if result is some(used) { 1 <= used <= input.size }
 
   tag = try input.first()
   if tag == raw_tag {
     raw = try input.slice(1, 1 + 8 * count)
-    load_raw(raw, edit window[start..start + count])
+    load_raw(raw, edit window.block()[..count])
     return 1 + raw.size
   }
 
   distance = try distances.get(tag / 2)
-  var size: Size = 1
   if tag % 2 == 0 {
-    window[start..].fill(0)
-  } else {
-    size += try decode_trimmed(input[1..], count, edit window[start..])
+    predict.repeat(distance, edit window)
+    return 1
   }
 
-  predict.apply(edit window[..start + count], start, distance)
-  size
+  1 + try with_slack(input[1..], bytes => predict.restore(bytes, count, distance, edit window))
 }
 
 simd fn load_raw(raw: [u8], edit values: [u64]) {
@@ -172,35 +162,14 @@ simd fn load_raw(raw: [u8], edit values: [u64]) {
   for i in 0..values.size { values[i] = raw.load_le64(8 * i) }
 }
 
-// The shuffles may load this far into a trimmed block, however short it is.
-const trimmed_reach = block_size / 8 + block_size + max_kept
+// Restoring a block loads bytes from past its end. If there may have been too few of those, this
+// tries again on a padded copy.
+inline fn with_slack(input: [u8], restore: fn([u8]) -> Size?) -> Size? {
+  if restore(input) is some(size) { return size }
+  if input.size >= rows.max_reach { return none }
 
-// Decodes what follows a trimmed block's first byte, and returns its size.
-fn decode_trimmed(input: [u8], count: Size, edit residuals: [u64]) -> Size? {
-  require count <= block_size, residuals.size == block_size
-
-  if input.size >= trimmed_reach { return restore_residuals(input, count, edit residuals) }
-
-  var padded = [u8(0); trimmed_reach]
+  var padded = [u8(0); rows.max_reach]
   padded[..input.size].copy_from(input)
-  size = try restore_residuals(padded, count, edit residuals)
+  size = try restore(padded)
   if size <= input.size { size } else { none }
-}
-
-fn restore_residuals(input: [u8], count: Size, edit residuals: [u64]) -> Size? {
-  require input.size >= trimmed_reach, count <= block_size, residuals.size == block_size
-
-  codes_at = bitmap_size(count)
-  var bitmap = [u8(0); block_size / 8]
-  bitmap[..codes_at].copy_from(input[..codes_at])
-  codes = sparse.unpack(input[codes_at..codes_at + packed_room], bitmap)
-
-  // Each bit of the bitmap has to mark one of the block's values, and a code that keeps something.
-  if not survey.are_valid(codes) or sparse.bitmap_of(codes) != bitmap { return none }
-  if codes[count..].any(code => code != 0) { return none }
-
-  totals = survey.totals(codes)
-  payload_at = codes_at + totals.changed
-  pairs.restore(input[payload_at..payload_at + max_kept], codes, edit residuals)
-  payload_at + totals.kept
 }

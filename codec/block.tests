@@ -51,12 +51,12 @@ test "so are full blocks, wherever their predictions begin" {
   expect encoded(window, start, [1, 100, 400]) == plain.block(window, start, [1, 100, 400])
 }
 
+// Returns the history followed by the decoded values, and the block's size.
 fn decoded(input: [u8], count: Count, distances: [Distance], history: [u64]) -> (List<u64>, Size)? {
-  var window = copy history
-  window.grow_by(block_size, 0xdead)
-  size = try decode(input, count, distances, edit window, history.size)
-  window.truncate(history.size + count)
-  (window, size)
+  var window = samples.window_after(history, distances)
+  window.block().fill(0xdead)
+  size = try decode(input, count, distances, edit window)
+  (history + window.block()[..count], size)
 }
 
 fn expect_round_trip(window: [u64], start: Size, distances: [Distance]) {
@@ -65,7 +65,7 @@ fn expect_round_trip(window: [u64], start: Size, distances: [Distance]) {
   expect decoded(input, window.size - start, distances, window[..start]) == (copy window, size)
 
   // With this much after it, a block is decoded in place.
-  input.grow_by(trimmed_reach, 0xee)
+  input.grow_by(rows.max_reach, 0xee)
   expect decoded(input, window.size - start, distances, window[..start]) == (copy window, size)
 }
 
@@ -83,6 +83,22 @@ test "a block that's cut short anywhere is refused" {
   window = samples.series(each(Shape.any_bytes, :noise), 20, 1, 1)
   input = encoded(window, 0, [1])
   for size in 0..input.size { expect decoded(input[..size], 20, [1], []) is none }
+}
+
+test "whatever its bytes, a block decodes as it does in the plain decoder" (
+  shape: Shape,
+  count: Count,
+  period: Near,
+  seed: u64,
+  changes: [(u16, u8); 2],
+  cut: u8,
+) {
+  values = samples.series(shape, 300 + count, period, seed)
+  var input = encoded(values, 300, [1, 2, period])
+  input.grow_by(cut % 80, 0xee)
+  for (at, byte) in changes { input[at % input.size] = byte }
+  expect decoded(input, count, [1, 2, period], values[..300])
+    == plain.decoded(input, count, [1, 2, period], values[..300])
 }
 
 test "impossible blocks are refused" {

@@ -1,16 +1,15 @@
-// Squeezes and restores residuals two at a time, with one 16-byte shuffle for each pair.
+// Squeezes residuals two at a time, with one 16-byte shuffle for each pair.
 //
-// Every load and store moves all 16 bytes, however few the pair keeps. So the buffers here always
+// Every store moves all 16 bytes, however few the pair keeps. So the buffers here always
 // have room for the largest block, and what lies past the kept bytes means nothing.
 
 import ./codes { code_limit }
-import ./shuffles { Control, gatherer, scatterer, shuffle, tabulate }
+import ./shuffles { Control, gatherer, shuffle, tabulate }
 import ./survey { Codes, block_size, max_kept }
 
 // The tables have an entry for each pair of codes.
 const pair_limit = code_limit * code_limit
 const squeezers: [Control; pair_limit] = tabulate<pair_limit>(pair => gatherer(kept_places(pair)))
-const restorers: [Control; pair_limit] = tabulate<pair_limit>(pair => scatterer(kept_places(pair)))
 const pair_sizes: [u8; pair_limit] = all_pair_sizes()
 
 // Writes the bytes that each residual keeps, one after another, at the start of `payload`.
@@ -27,21 +26,6 @@ pub simd fn squeeze(values: [u64], predictions: [u64], block: Codes, edit payloa
 
     squeezed = shuffle(residuals, squeezers[pair])
     for k in 0..16 { payload[at + k] = squeezed[k] }
-    at += pair_sizes[pair]
-  }
-}
-
-// Undoes `squeeze`, as far as the residuals.
-pub simd fn restore(payload: [u8], block: Codes, edit residuals: [u64]) {
-  require payload.size == max_kept, residuals.size == block_size
-
-  pairs = pairs_of(block)
-  var at = 0
-  for i, pair in pairs {
-    var squeezed = [u8(0); 16]
-    for k in 0..16 { squeezed[k] = payload[at + k] }
-    restored = shuffle(squeezed, restorers[pair])
-    for k in 0..2 { residuals[2 * i + k] = restored.load_le64(8 * k) }
     at += pair_sizes[pair]
   }
 }

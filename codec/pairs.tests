@@ -1,3 +1,6 @@
+import ./rows
+import ./sparse
+
 fn plain_trimmed(residual: u64) -> List<u8> {
   var bytes: List<u8> = copy residual.le_bytes()[..]
   while bytes.last() == 0 { bytes.pop() }
@@ -17,8 +20,14 @@ fn expect_squeezed_and_restored(residuals: [u64]) {
 
   // In a stream, other blocks follow the kept bytes.
   payload[expected.size..].fill(0xee)
-  var restored = List.filled(block_size, u64(0xdead))
-  restore(payload, block, edit restored)
+  head = concat([sparse.bitmap_of(block), block.filter(code => code != 0)])
+  var restored = List<u64>()
+  size = rows.restore(
+    concat([head, payload, [0xee; rows.slack]]),
+    block_size,
+    (_, row) => restored.extend(row),
+  )
+  expect size == head.size + expected.size
   expect restored == residuals
 }
 

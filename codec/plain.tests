@@ -1,4 +1,5 @@
-// A slow encoder, written from the format's description. It calls none of the package's code.
+// A slow encoder and decoder, written from the format's description. They call none of the
+// package's code.
 
 pub fn stream(values: [u64], distances: [Int], restart_interval: Int) -> List<u8> {
   var index = List<u8>(), blocks = List<u8>()
@@ -50,4 +51,38 @@ fn predicted_block(segment: [u64], start: Int, distance: Int, n: Int) -> List<u8
   if codes.is_empty() { return [u8(2 * n)] }
   tag: List<u8> = [u8(2 * n + 1)]
   tag + bitmap + codes + payload
+}
+
+// Returns `history` followed by the `count` values of the block that begins `input`, and the
+// block's size. It returns none if the bytes can't be a block.
+pub fn decoded(input: [u8], count: Int, distances: [Int], history: [u64]) -> (List<u64>, Size)? {
+  var values = copy history
+  tag = try input.first()
+  if tag == 255 {
+    for i in 0..count { values.push(try input.le64(1 + 8 * i)) }
+    return (values, 1 + 8 * count)
+  }
+
+  distance = try distances.get(tag / 2)
+  bitmap = try input.slice(1, if tag % 2 == 0 { 1 } else { 1 + count.ceil_div(8) })
+  var residuals = List.filled(count, u64(0)), code_at = 1 + bitmap.size
+  var at = code_at + bitmap.sum(bits => Int(bits.count_ones()))
+  for i in 0..8 * bitmap.size {
+    if (bitmap[i / 8] >> (i % 8)) & 1 == 0 { continue }
+    code = Int(try input.get(code_at))
+    code_at += 1
+    from = (code - 1) / 8
+    to = from + (code - 1) % 8 + 1
+    if i >= count or code == 0 or to > 8 { return none }
+    for place in from..to {
+      residuals[i] |= u64(try input.get(at)) << (8 * place)
+      at += 1
+    }
+  }
+
+  for residual in residuals {
+    values.push(residual ^ (values.get(values.size - distance) else 0))
+  }
+
+  (values, at)
 }

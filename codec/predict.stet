@@ -1,37 +1,137 @@
-// Turns residuals back into values.
+// Turns a block's residuals back into values, as its rows are restored.
 
-// Below this distance, the runs that can be done side by side are too short to pay for themselves.
-const shortest_run = 16
+import ./rows { Row, RowStart, row_size }
+import ./survey { block_size }
+import ./window { Tail, Window }
 
-// XORs each item of `window[start..]` with the finished value `distance` before it, if there is
-// one.
-pub simd fn apply(edit window: [u64], start: Size, distance: Size) {
-  require start <= window.size, distance >= 1
+// Below this distance, a row would have to wait for the store of the one before it.
+const shortest_by_rows = 16
 
-  first = max(start, distance)
-  if first >= window.size { return }
+// Decodes a trimmed block into the window, and returns what `rows.restore` does.
+pub fn restore(input: [u8], count: Size, distance: Size, edit window: Window) -> Size? {
+  require count <= block_size, distance >= 1
 
+  start = window.start
+  tail = window.tail()
   if distance == 1 {
-    // Each value waits for the last, so that one stays in a register.
-    var previous = window[first - 1]
-    for edit value in window[first..] {
-      previous ^= value
-      value = previous
+    return restore_from_last(input, count, tail, edit window.block())
+  }
+
+  if distance == 2 {
+    return restore_from_second_last(input, count, tail, edit window.block())
+  }
+
+  source = window.source(distance)
+  if distance >= shortest_by_rows {
+    return restore_from_rows(input, count, edit window.all(), start, source)
+  }
+
+  size = try restore_residuals(input, count, edit window.block())
+  edit values = window.all()
+  for i in 0..count { values[start + i] ^= values[source + i] }
+  size
+}
+
+// Decodes a block in which every value equals its prediction.
+pub simd fn repeat(distance: Size, edit window: Window) {
+  require distance >= 1
+
+  start = window.start
+  source = window.source(distance)
+  tail = window.tail()
+  edit values = window.all()
+  if distance <= 2 {
+    row = alternating(if distance == 1 { [tail[1], tail[1]] } else { tail })
+    for at in 0..block_size by row_size { store(row, edit values, start + at) }
+  } else if distance >= shortest_by_rows {
+    for at in 0..block_size by row_size {
+      store(load(values, source + at), edit values, start + at)
     }
-  } else if distance < shortest_run {
-    for at in first..window.size { window[at] ^= window[at - distance] }
   } else {
-    var at = first
-    while at < window.size {
-      size = min(distance, window.size - at)
-      xor_run(window[..at], at - distance, edit window[at..], size)
-      at += size
-    }
+    for i in 0..block_size { values[start + i] = values[source + i] }
   }
 }
 
-inline fn xor_run(earlier: [u64], from: Size, edit later: [u64], size: Size) {
-  require from + size <= earlier.size, size <= later.size
+// A value is the one a row before it, XORed with the eight residuals since. Each step doubles how
+// many of those a lane has, so only the last XOR has to wait for the row before.
+simd fn restore_from_last(input: [u8], count: Size, tail: Tail, edit block: [u64]) -> Size? {
+  require count <= block_size, block.size == block_size
 
-  for i in 0..size { later[i] ^= earlier[from + i] }
+  var values = [tail[1]; row_size], last_ones = zeros, last_twos = zeros, last_fours = zeros
+  rows.restore(input, count, (at, ones) => {
+    twos = xor(ones, shifted<1>(last_ones, ones))
+    fours = xor(twos, shifted<2>(last_twos, twos))
+    values = xor(values, xor(fours, shifted<4>(last_fours, fours)))
+    store(values, edit block, at)
+    (last_ones, last_twos, last_fours) = (ones, twos, fours)
+  })
+}
+
+// The same, but with every other residual.
+simd fn restore_from_second_last(input: [u8], count: Size, tail: Tail, edit block: [u64]) -> Size? {
+  require count <= block_size, block.size == block_size
+
+  var values = alternating(tail), last_ones = zeros, last_twos = zeros
+  rows.restore(input, count, (at, ones) => {
+    twos = xor(ones, shifted<2>(last_ones, ones))
+    values = xor(values, xor(twos, shifted<4>(last_twos, twos)))
+    store(values, edit block, at)
+    (last_ones, last_twos) = (ones, twos)
+  })
+}
+
+simd fn restore_from_rows(
+  input: [u8],
+  count: Size,
+  edit values: [u64],
+  start: Size,
+  source: Size,
+) -> Size? {
+  require count <= block_size, start + block_size <= values.size, source + block_size <= values.size
+
+  rows.restore(input, count, (at, residuals) => {
+    store(xor(residuals, load(values, source + at)), edit values, start + at)
+  })
+}
+
+simd fn restore_residuals(input: [u8], count: Size, edit block: [u64]) -> Size? {
+  require count <= block_size, block.size == block_size
+
+  rows.restore(input, count, (at, residuals) => store(residuals, edit block, at))
+}
+
+const zeros: Row = [0; row_size]
+
+inline fn alternating(pair: Tail) -> Row {
+  [pair[0], pair[1], pair[0], pair[1], pair[0], pair[1], pair[0], pair[1]]
+}
+
+inline fn xor(a: Row, b: Row) -> Row {
+  var row = [u64(0); row_size]
+  for k in 0..row_size { row[k] = a[k] ^ b[k] }
+  row
+}
+
+// Returns the row that begins `n` values before `row` does.
+inline fn shifted<n>(before: Row, row: Row) -> Row {
+  var moved = [u64(0); row_size]
+  for k in 0..row_size {
+    moved[k] = if k >= n { row[k - n] } else { before[k + row_size - n] }
+  }
+
+  moved
+}
+
+inline fn load(values: [u64], at: Size) -> Row {
+  require at + row_size <= values.size
+
+  var row = [u64(0); row_size]
+  for k in 0..row_size { row[k] = values[at + k] }
+  row
+}
+
+inline fn store(row: Row, edit values: [u64], at: Size) {
+  require at + row_size <= values.size
+
+  for k in 0..row_size { values[at + k] = row[k] }
 }

@@ -1,6 +1,8 @@
 // Series for tests. Generated numbers alone would seldom resemble the ones before them.
 
 import random
+import ./survey { block_size }
+import ./window { Distance, Window, reach_of }
 
 pub type Shape = constant | steps | drift | cycle | noisy_cycle | any_bytes | noise
 
@@ -21,6 +23,19 @@ pub fn series(shape: Shape, size: Int, period: Int, seed: u64) -> List<u64> {
   }
 
   values
+}
+
+// Returns a window whose block comes after these values. Zeros fill out the first block, since a
+// prediction from before the restart point is zero too.
+pub fn window_after(history: [u64], distances: [Distance]) -> Window {
+  padded = List.filled(history.size.round_up(block_size) - history.size, u64(0)) + history
+  var window = Window.new(reach_of(distances, padded.size + block_size))
+  for block in padded.chunks(block_size) {
+    window.block().copy_from(block)
+    window.advance()
+  }
+
+  window
 }
 
 fn any_word(edit rng: random.Rng) -> u64 {

@@ -9,9 +9,10 @@
 //   8 bytes each   for each segment, where it begins among the blocks
 //   the rest       the blocks, as block.stet describes them
 
-import ./block { Distance, max_distances }
+import ./block { max_distances }
 import ./segments { RestartInterval }
 import ./survey { block_size }
+import ./window { Distance }
 
 const magic = "TFS"
 const version: u8 = 1

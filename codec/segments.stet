@@ -2,8 +2,9 @@
 //
 // A segment is the values from one restart point to the next. All its blocks are full but the last.
 
-import ./block { Distance, max_distances }
+import ./block
 import ./survey { block_size }
+import ./window { Distance, Window, reach_of }
 
 pub type RestartInterval = Int where 1 <= it <= 0xffff_ffff
 
@@ -20,21 +21,22 @@ pub data Segments {
   blocks: [u8],
 }
 
-// Calls `visit` with the values in `from..to`, a segment at a time.
+// Calls `visit` with the values in `from..to`, a block at a time.
 pub fn Segments.scan(self, from: Size, to: Size, visit: fn([u64])) fails BadSegment {
   require from <= to <= @size
 
   if from == to { return }
 
   var segment = from / @restart_interval, restart = from - from % @restart_interval
-  var window = List.filled(min(@restart_interval, to - restart) + block_size, u64(0))
+  var window = Window.new(reach_of(@distances, @restart_interval))
   while restart < to {
     count = min(@restart_interval, @size - restart)
-    wanted = min(count, to - restart)
     bytes = @bytes_of(segment) else fail BadSegment { restart }
-    if not decode(bytes, count, wanted, @distances, edit window) { fail BadSegment { restart } }
+    first = max(from - restart, 0)
+    if not decode(bytes, count, first, min(count, to - restart), @distances, edit window, visit) {
+      fail BadSegment { restart }
+    }
 
-    visit(window[max(from - restart, 0)..wanted])
     segment += 1
     restart += @restart_interval
   }
@@ -57,28 +59,29 @@ fn Segments.offset_of(self, segment: Int) -> Int? {
   if 8 * segment == @index.size { @blocks.size } else { @index.le_i64(8 * segment) }
 }
 
-// Decodes at least the first `wanted` of a segment's `count` values, or returns false if it can't.
+// Visits the values `from..to` of a segment that has `count`, or returns false if it can't.
 fn decode(
   bytes: [u8],
   count: Size,
-  wanted: Size,
+  from: Size,
+  to: Size,
   distances: [Distance],
-  edit window: [u64],
+  edit window: Window,
+  visit: fn([u64]),
 ) -> Bool {
-  require wanted <= count, wanted + block_size <= window.size
+  require from <= to <= count
 
+  window.restart([0, 0])
   var at: Size = 0, start: Size = 0
-  while start < wanted {
+  while start < to {
     block_count = min(block_size, count - start)
-    size = block.decode(
-      bytes[at..],
-      block_count,
-      distances,
-      edit window[..start + block_size],
-      start,
-    ) else return false
-    at += size
+    at += block.decode(bytes[at..], block_count, distances, edit window) else return false
+    if start + block_count > from {
+      visit(window.block()[max(from - start, 0)..min(to - start, block_count)])
+    }
+
     start += block_count
+    window.advance()
   }
 
   start < count or at == bytes.size

@@ -28,18 +28,6 @@ pub fn gatherer(places: u16) -> Control {
   control
 }
 
-// Returns the control that undoes `gatherer`, and zeroes the other places.
-pub fn scatterer(places: u16) -> Control {
-  var control = [zero; 16], count = 0
-  for place in 0..16 {
-    if (places >> place) & 1 == 0 { continue }
-    control[place] = u8(count)
-    count += 1
-  }
-
-  control
-}
-
 pub fn tabulate<n>(control_of: fn(u16) -> Control) -> [Control; n] {
   var controls = [[zero; 16]; n]
   for i in 0..n { controls[i] = control_of(u16(i)) }

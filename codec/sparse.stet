@@ -2,7 +2,7 @@
 //
 // Codes are moved eight at a time, by a shuffle that one byte of the bitmap chooses.
 
-import ./shuffles { Control, gatherer, scatterer, shuffle, tabulate }
+import ./shuffles { Control, gatherer, shuffle, tabulate }
 import ./survey { Codes, block_size }
 
 // Has a bit for each value of a block, lowest bit first, which is set if its code isn't 0.
@@ -12,7 +12,6 @@ pub type Bitmap = [u8; block_size / 8]
 pub const packed_room = block_size + 8
 
 const packers: [Control; 256] = tabulate<256>(gatherer)
-const unpackers: [Control; 256] = tabulate<256>(scatterer)
 
 pub simd fn bitmap_of(block: Codes) -> Bitmap {
   var bitmap = [u8(0); block_size / 8]
@@ -40,19 +39,4 @@ pub simd fn pack(block: Codes, bitmap: Bitmap) -> [u8; packed_room] {
   }
 
   packed
-}
-
-// Undoes `pack`. It doesn't matter what the padding holds.
-pub simd fn unpack(packed: [u8], bitmap: Bitmap) -> Codes {
-  require packed.size == packed_room
-
-  var block = [u8(0); block_size], at = 0
-  for group, bits in bitmap {
-    var row = [u8(0); 16]
-    for k in 0..16 { row[k] = packed[at + k] }
-    block.store_le64(8 * group, shuffle(row, unpackers[bits]).load_le64(0))
-    at += bits.count_ones()
-  }
-
-  block
 }

@@ -50,12 +50,3 @@ pub simd fn totals(block: Codes) -> Totals {
   for k in 0..32 { all_kept += kept[k] }
   Totals { changed: all_changed, kept: all_kept }
 }
-
-pub simd fn are_valid(block: Codes) -> Bool {
-  var invalid: u8 = 0
-  for code in block {
-    invalid |= if codes.is_valid(code) { 0 } else { 1 }
-  }
-
-  invalid == 0
-}

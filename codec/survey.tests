@@ -29,17 +29,8 @@ test "the totals add up the codes" (masks: [u8; block_size]) {
   for i, mask in masks { block[i] = codes.of_mask(mask) }
   expect totals(block).changed == masks.count(mask => mask != 0)
   expect totals(block).kept == block.sum(code => Int(codes.kept(code)))
-  expect are_valid(block)
 }
 
 test "the totals of the largest block" {
   expect totals([8; block_size]) == Totals { changed: block_size, kept: max_kept }
-}
-
-test "one impossible code is noticed anywhere" {
-  for at in 0..block_size {
-    var block = [u8(1); block_size]
-    block[at] = 8 * 7 + 2
-    expect not are_valid(block)
-  }
 }

@@ -1,0 +1,154 @@
+// Restores a trimmed block's residuals eight at a time, with one 64-byte shuffle for each row.
+//
+// The shuffles' controls are worked out from the length codes, 64 codes at a time, so there are no
+// large tables to push the data out of the cache.
+
+import masks
+import ./codes
+import ./survey { block_size, max_kept }
+
+pub const row_size = 8
+pub type Row = [u64; row_size]
+
+// Where a row begins in its block.
+pub type RowStart = Int where 0 <= it <= block_size - row_size
+
+// Each load takes this many bytes, however few it uses, so it may reach that far past the block.
+pub const slack = 64
+
+// No load reaches further than this into a block.
+pub const max_reach = block_size / 8 + block_size + max_kept + slack
+
+type Bytes64 = [u8; 64]
+
+// For each code, this has a bit for each byte that it keeps. It's 0 if the code is impossible.
+const places_by_code: Bytes64 = all_places()
+
+// Calls `visit` with each row of residuals, given what follows a trimmed block's first byte, and
+// returns how many bytes it used. Residuals after the first `count` are zero.
+//
+// It returns none if the bytes can't be a block, and may if there isn't `slack` after them. It may
+// have visited some rows by then.
+pub inline fn restore(input: [u8], count: Size, visit: fn(RowStart, Row)) -> Size? {
+  require count <= block_size
+
+  // For each value: which of its bytes are kept, where its byte 0 would be among those that its row
+  // keeps, and where its own end.
+  var places = [u8(0); block_size], origins = [u8(0); block_size], ends = [u8(0); block_size]
+  bitmap_size = (count + 7) / 8
+  var at: Size = bitmap_size, invalid = u64(0)
+  for part in 0..block_size / 64 {
+    if at > input.size - 64 { return none }
+    var bits = input.load_le64(8 * part)
+    if count < block_size {
+      bits &= low_bits(8 * bitmap_size - 64 * part)
+      invalid |= bits & ~low_bits(count - 64 * part)
+    }
+
+    found = unpack(load(input, at), bits)
+    at += bits.count_ones()
+
+    // Each bit of the bitmap has to mark one of the block's values, and a code that keeps
+    // something.
+    var kept_places = [u8(0); 64], kept = [u8(0); 64]
+    for k in 0..64 {
+      kept_places[k] = if found[k] < 64 { places_by_code[found[k] & 63] } else { 0 }
+    }
+
+    invalid |= bits ^ masks.bitmask_x64(k => kept_places[k] != 0)
+
+    for k in 0..64 { kept[k] = min(((found[k] -% 1) & 7) + 1, found[k]) }
+    sums = running_sums(kept)
+    for k in 0..64 { places[64 * part + k] = kept_places[k] }
+    for k in 0..64 {
+      origins[64 * part + k] = sums[k] -% kept[k] -% ((found[k] -% 1) >> 3)
+    }
+
+    for k in 0..64 { ends[64 * part + k] = sums[k] }
+  }
+
+  if invalid != 0 { return none }
+
+  for first in 0..block_size by row_size {
+    if at > input.size - 64 { return none }
+    visit(first, expand(load(input, at), origins.load_le64(first), places.load_le64(first)))
+    at += ends[first + row_size - 1]
+  }
+
+  if at <= input.size { at } else { none }
+}
+
+inline fn low_bits(count: Int) -> u64 {
+  if count <= 0 { 0 } else if count >= 64 { u64.max_value() } else { (u64(1) << count) - 1 }
+}
+
+// Moves the first of the packed codes to the places that have a bit, and zeroes the others.
+inline fn unpack(packed: Bytes64, bits: u64) -> Bytes64 {
+  var ones = [u8(0); 64], found = [u8(0); 64]
+  for k in 0..64 {
+    ones[k] = if (bits >> k) & 1 == 1 { 1 } else { 0 }
+  }
+
+  in_row = running_sums(ones)
+  before_row = spread(ones_in_each_byte(bits) *% 0x0101_0101_0101_0100)
+  for k in 0..64 {
+    found[k] = if (bits >> k) & 1 == 1 { packed[(before_row[k] +% in_row[k] -% 1) & 63] } else { 0 }
+  }
+
+  found
+}
+
+// Moves a row's kept bytes to their places. The last two arguments have a byte for each value.
+inline fn expand(kept: Bytes64, origins: u64, places: u64) -> Row {
+  var control = spread(origins), bytes = [u8(0); 64], row = [u64(0); row_size]
+  for k in 0..64 { control[k] +%= u8(k & 7) }
+  for k in 0..64 {
+    bytes[k] = if (places >> k) & 1 == 1 { kept[control[k] & 63] } else { 0 }
+  }
+
+  for k in 0..row_size { row[k] = bytes.load_le64(8 * k) }
+  row
+}
+
+inline fn load(input: [u8], at: Size) -> Bytes64 {
+  require at + 64 <= input.size
+
+  var bytes = [u8(0); 64]
+  for k in 0..64 { bytes[k] = input[at + k] }
+  bytes
+}
+
+// Adds to each byte those before it in its group of eight. A group's total has to fit in a byte.
+inline fn running_sums(bytes: Bytes64) -> Bytes64 {
+  var groups = [u64(0); 8], sums = [u8(0); 64]
+  for k in 0..8 { groups[k] = bytes.load_le64(8 * k) }
+  for k in 0..8 { groups[k] +%= groups[k] <<% 8 }
+  for k in 0..8 { groups[k] +%= groups[k] <<% 16 }
+  for k in 0..8 { groups[k] +%= groups[k] <<% 32 }
+  for k in 0..8 { sums.store_le64(8 * k, groups[k]) }
+  sums
+}
+
+// Repeats each of a word's bytes eight times.
+inline fn spread(word: u64) -> Bytes64 {
+  var copies = [u8(0); 64], bytes = [u8(0); 64]
+  for k in 0..8 { copies.store_le64(8 * k, word) }
+  for k in 0..64 { bytes[k] = copies[(k & 48) + k / 8] }
+  bytes
+}
+
+inline fn ones_in_each_byte(bits: u64) -> u64 {
+  twos = bits -% ((bits >> 1) & 0x5555_5555_5555_5555)
+  fours = (twos & 0x3333_3333_3333_3333) +% ((twos >> 2) & 0x3333_3333_3333_3333)
+  (fours +% (fours >> 4)) & 0x0f0f_0f0f_0f0f_0f0f
+}
+
+fn all_places() -> Bytes64 {
+  var places = [u8(0); 64]
+  for code in u8(0)..64 {
+    if not codes.is_valid(code) { continue }
+    places[code] = u8.wrap(((1 << codes.kept(code)) - 1) << (codes.skipped(code) & 7))
+  }
+
+  places
+}

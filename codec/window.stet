@@ -1,0 +1,96 @@
+// Holds the block that's being encoded or decoded, and the values before it that predict it.
+//
+// Blocks take turns in a ring, so a window stays small enough for the processor's cache however
+// long its segment is. Before the ring comes a lead-in, which has the values that precede the
+// ring's first block: zeros after a restart, and the end of the last lap after that. So a block's
+// predictions are always in one piece.
+
+import ./survey { block_size }
+
+pub type Distance = Int where 1 <= it <= 0xffff_ffff
+
+// How far back a window can predict from.
+pub type Reach = Int where 0 <= it <= 0xffff_ffff
+
+// The two values before a block, the earlier one first. Those before a restart point are zero.
+pub type Tail = [u64; 2]
+
+// A ring of up to this many values is allocated at once. A larger one doubles as it's used.
+const first_size = 16 * block_size
+
+pub type Window {
+  pub readonly reach: Reach,
+
+  // The lead-in and the ring, and where the block begins in them.
+  values: List<u64>,
+  pub readonly start: Size,
+  has_wrapped: Bool = false,
+}
+  claim lead_for(@reach) <= @start and @start + block_size <= @values.size
+  claim if @has_wrapped { @values.size == end_for(@reach) }
+
+// Returns a window at a restart point. Whatever its reach, it keeps the block's tail.
+pub fn Window.new(reach: Reach) -> Window {
+  values = List.filled(min(end_for(reach), first_size), u64(0))
+  Window { reach, values, start: lead_for(reach) }
+}
+
+// Returns how far back any of the distances can look, within a segment of this size.
+pub fn reach_of(distances: [Distance], segment_size: Size) -> Reach {
+  min(distances.max() else 0, segment_size)
+}
+
+// This is a multiple of 8, so that blocks are aligned for vectors.
+fn lead_for(reach: Reach) -> Size { (reach.clamp(8, block_size) + 7) / 8 * 8 }
+
+// Returns where the ring ends. If the lead-in has all the history, it needs only one block.
+fn end_for(reach: Reach) -> Size {
+  history = if reach <= block_size { 0 } else { reach.round_up(block_size) }
+  lead_for(reach) + history + block_size
+}
+
+// Returns the lead-in and the ring, for `start` and `source` to index.
+pub inline fn Window.all(self) -> edit [u64] { @values[..] }
+
+// Returns the block's place. If the block is short, the rest of it holds junk.
+pub inline fn Window.block(self) -> edit [u64] { @values[@start..@start + block_size] }
+
+pub inline fn Window.tail(self) -> Tail { [@values[@start - 2], @values[@start - 1]] }
+
+// Returns where the block's predictions begin. The distance has to be within the window's reach, or
+// else so long that every prediction lies before the restart point.
+pub inline fn Window.source(self, distance: Size) -> Size {
+  if distance <= @start { return @start - distance }
+  if not @has_wrapped or distance > @reach { return 0 }
+  @values.size - lead_for(@reach) + @start - distance
+}
+
+// Goes on to the next block.
+pub fn Window.advance(edit self) {
+  next = @start + block_size
+  end = end_for(@reach)
+  if next >= end {
+    kept = lead_for(@reach)
+    @values.copy_items(next - kept, 0, kept)
+    @start = kept
+    @has_wrapped = true
+    return
+  }
+
+  if next + block_size > @values.size {
+    more = min(@values.size, end - @values.size)
+    @values.reserve_exact(more)
+    @values.grow_by(more, 0)
+  }
+
+  @start = next
+}
+
+// Forgets all but this tail, as if only zeros had come before it.
+pub fn Window.restart(edit self, tail: Tail) {
+  @start = lead_for(@reach)
+  @has_wrapped = false
+  @values[..@start - 2].fill(0)
+  @values[@start - 2] = tail[0]
+  @values[@start - 1] = tail[1]
+}
