@@ -15,7 +15,7 @@ import ./predict
 import ./rows
 import ./sparse
 import ./survey { Codes, Totals, block_size, max_kept }
-import ./window { Distance, Window }
+import ./window { Distance, Tail, Window }
 
 pub const max_distances = 127
 const raw_tag: u8 = 255
@@ -154,6 +154,31 @@ pub fn decode(input: [u8], count: Size, distances: [Distance], edit window: Wind
   }
 
   1 + try with_slack(input[1..], bytes => predict.restore(bytes, count, distance, edit window))
+}
+
+// Returns the distance of the block that begins `input`, if that reaches past the block's tail.
+pub fn far_distance(input: [u8], distances: [Distance]) -> Distance? {
+  distance = try distances.get(try input.first() / 2)
+  if distance > 2 { distance } else { none }
+}
+
+// Returns the size of the full block that begins `input` and its last two values, given the two
+// before it. This is a shortcut, and returns none for any block that has to be left to `decode`.
+pub inline fn skim(input: [u8], distances: [Distance], tail: Tail) -> (Size, Tail)? {
+  tag = try input.first()
+  if tag == raw_tag {
+    size: Size = 1 + 8 * block_size
+    return (size, [try input.le64(size - 16), try input.le64(size - 8)])
+  }
+
+  distance = try distances.get(tag / 2)
+  if distance > 2 { return none }
+  if tag % 2 == 0 {
+    return (1, [if distance == 1 { tail[1] } else { tail[0] }, tail[1]])
+  }
+
+  (size, last_two) = try predict.skim(input[1..], distance, tail)
+  (1 + size, last_two)
 }
 
 simd fn load_raw(raw: [u8], edit values: [u64]) {

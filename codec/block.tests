@@ -110,3 +110,45 @@ test "impossible blocks are refused" {
   expect decoded([1, 0b1, 0, 5], 1, [1], []) is none   // The change keeps nothing.
   expect decoded([1, 0b10, 1, 5], 1, [1], []) is none  // There's no second value.
 }
+
+// Skimming may pass a block on to `decode`, but otherwise it has to agree with it.
+fn skimmed(input: [u8], distances: [Distance], history: [u64; 2]) -> Bool {
+  (size, tail) = skim(input, distances, history) else return false
+  (values, plain_size) = plain.decoded(input, block_size, distances, history) else panic("refused")
+  expect size == plain_size and tail == values[block_size..]
+  true
+}
+
+test "a block that needs only its tail is skimmed" {
+  distance = each(1, 2)
+  var values = samples.series(each(Shape.all), 2 + block_size, distance, 1)
+  if each(false, true) { values[block_size + 1] = values[block_size + 1 - distance] }
+  input = encoded(values, 2, [distance]) + List.filled(rows.slack, u8(0xee))
+  expect skimmed(input, [distance], [values[0], values[1]])
+  expect far_distance(input, [distance]) is none
+}
+
+test "so it is with any number of changes" {
+  for changed in 0..=block_size {
+    values = List.filled_by(2 + block_size, i => u64(0x0305 * (i - 1).clamp(0, changed)))
+    input = encoded(values, 2, [1]) + List.filled(rows.slack, u8(0xee))
+    expect skimmed(input, [1], [0, 0])
+  }
+}
+
+test "one that looks further back isn't" {
+  input = encoded(samples.series(:cycle, 3 + block_size, 3, 1), 3, [1, 3])
+  expect not skimmed(input, [1, 3], [0, 0])
+  expect far_distance(input, [1, 3]) == 3
+}
+
+test "whatever its bytes, skimming accepts no block that the plain decoder refuses" (
+  shape: Shape,
+  seed: u64,
+  changes: [(u16, u8); 2],
+) {
+  values = samples.series(shape, 2 + block_size, 2, seed)
+  var input = encoded(values, 2, [1, 2]) + List.filled(100, u8(0xee))
+  for (at, byte) in changes { input[at % min(input.size, 300)] = byte }
+  _ = skimmed(input, [1, 2], [values[0], values[1]])
+}

@@ -52,6 +52,21 @@ pub simd fn repeat(distance: Size, edit window: Window) {
   }
 }
 
+// Returns the size of a full trimmed block and its last two values, given the two before it. The
+// distance is 1 or 2. This returns none when `rows.restore` would.
+pub inline fn skim(input: [u8], distance: Size, tail: Tail) -> (Size, Tail)? {
+  if distance == 1 {
+    (all, last, size) = try rows.fold(input)
+    return (size, [tail[1] ^ all ^ last, tail[1] ^ all])
+  }
+
+  var lanes = zeros
+  size = try rows.restore(input, block_size, (_, row) => { lanes = xor(lanes, row) })
+  even = lanes[0] ^ lanes[2] ^ lanes[4] ^ lanes[6]
+  odd = lanes[1] ^ lanes[3] ^ lanes[5] ^ lanes[7]
+  (size, [tail[0] ^ even, tail[1] ^ odd])
+}
+
 // A value is the one a row before it, XORed with the eight residuals since. Each step doubles how
 // many of those a lane has, so only the last XOR has to wait for the row before.
 simd fn restore_from_last(input: [u8], count: Size, tail: Tail, edit block: [u64]) -> Size? {

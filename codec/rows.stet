@@ -19,10 +19,18 @@ pub const slack = 64
 // No load reaches further than this into a block.
 pub const max_reach = block_size / 8 + block_size + max_kept + slack
 
+// Each row asks for the bytes this far on, so that memory is kept busy while the rows are restored.
+pub const lookahead = 2048
+
 type Bytes64 = [u8; 64]
 
 // For each code, this has a bit for each byte that it keeps. It's 0 if the code is impossible.
 const places_by_code: Bytes64 = all_places()
+
+// Asks for the start of some blocks, up to where their rows will ask for the rest.
+pub inline fn prefetch(blocks: [u8]) {
+  for at in 0..min(lookahead, blocks.size) by 64 { blocks.prefetch(at) }
+}
 
 // Calls `visit` with each row of residuals, given what follows a trimmed block's first byte, and
 // returns how many bytes it used. Residuals after the first `count` are zero.
@@ -32,47 +40,115 @@ const places_by_code: Bytes64 = all_places()
 pub inline fn restore(input: [u8], count: Size, visit: fn(RowStart, Row)) -> Size? {
   require count <= block_size
 
-  // For each value: which of its bytes are kept, where its byte 0 would be among those that its row
-  // keeps, and where its own end.
-  var places = [u8(0); block_size], origins = [u8(0); block_size], ends = [u8(0); block_size]
   bitmap_size = (count + 7) / 8
-  var at: Size = bitmap_size, invalid = u64(0)
+  var layout = Layout {}, at: Size = bitmap_size, invalid = u64(0)
   for part in 0..block_size / 64 {
     if at > input.size - 64 { return none }
+    input.prefetch(64 * part + lookahead)
     var bits = input.load_le64(8 * part)
     if count < block_size {
       bits &= low_bits(8 * bitmap_size - 64 * part)
       invalid |= bits & ~low_bits(count - 64 * part)
     }
 
-    found = unpack(load(input, at), bits)
+    invalid |= bits ^ layout.describe(part, unpack(load(input, at), bits))
     at += bits.count_ones()
+  }
 
-    // Each bit of the bitmap has to mark one of the block's values, and a code that keeps
-    // something.
-    var kept_places = [u8(0); 64], kept = [u8(0); 64]
+  // Each bit of the bitmap has to mark one of the block's values, and a code that keeps something.
+  if invalid != 0 { return none }
+  layout.visit_rows(input, at, block_size, visit)
+}
+
+// Returns a full block's residuals XORed together, its last residual, and what `restore` does. It's
+// quicker than that, as it leaves the codes packed and so passes over the values that didn't
+// change.
+pub inline fn fold(input: [u8]) -> (u64, u64, Size)? {
+  bitmap_size = block_size / 8
+  if input.size < bitmap_size { return none }
+  changed = input.load_le64(0).count_ones()
+    + input.load_le64(8).count_ones()
+    + input.load_le64(16).count_ones()
+    + input.load_le64(24).count_ones()
+  payload_at = bitmap_size + changed
+  if payload_at > input.size - 64 { return none }
+
+  var layout = Layout {}, invalid = u64(0)
+  for part in 0..block_size / 64 {
+    if 64 * part >= changed { break }
+    input.prefetch(64 * part + lookahead)
+    bits = low_bits(changed - 64 * part)
+    var found = load(input, bitmap_size + 64 * part)
     for k in 0..64 {
-      kept_places[k] = if found[k] < 64 { places_by_code[found[k] & 63] } else { 0 }
+      found[k] = if (bits >> k) & 1 == 1 { found[k] } else { 0 }
     }
 
-    invalid |= bits ^ masks.bitmask_x64(k => kept_places[k] != 0)
-
-    for k in 0..64 { kept[k] = min(((found[k] -% 1) & 7) + 1, found[k]) }
-    sums = running_sums(kept)
-    for k in 0..64 { places[64 * part + k] = kept_places[k] }
-    for k in 0..64 {
-      origins[64 * part + k] = sums[k] -% kept[k] -% ((found[k] -% 1) >> 3)
-    }
-
-    for k in 0..64 { ends[64 * part + k] = sums[k] }
+    invalid |= bits ^ layout.describe(part, found)
   }
 
   if invalid != 0 { return none }
+  var lanes = [u64(0); row_size]
+  size = try layout.visit_rows(input, payload_at, changed.round_up(32), (_, row) => {
+    for k in 0..row_size { lanes[k] ^= row[k] }
+  })
 
-  for first in 0..block_size by row_size {
+  var all = u64(0), last = u64(0)
+  for k in 0..row_size { all ^= lanes[k] }
+  if input[bitmap_size - 1] >= 0x80 {
+    // The last value changed, so its bytes end the block.
+    code = input[payload_at - 1]
+    if code == 0 or not codes.is_valid(code) { return none }
+    last = (try input.le64(size - 8)) >> (64 - 8 * codes.kept(code)) <<% (8 * codes.skipped(code))
+  }
+
+  (all, last, size)
+}
+
+// For each value: which of its bytes are kept, where its byte 0 would be among those that its row
+// keeps, and where its own end.
+type Layout {
+  places: [u8; block_size] = [0; block_size],
+  origins: [u8; block_size] = [0; block_size],
+  ends: [u8; block_size] = [0; block_size],
+}
+
+// Fills in the values that have these codes, and returns a bit for each that's valid and not 0.
+inline fn Layout.describe(edit self, part: Size, found: Bytes64) -> u64 {
+  require part < block_size / 64
+
+  var places = [u8(0); 64], kept = [u8(0); 64]
+  for k in 0..64 {
+    places[k] = if found[k] < 64 { places_by_code[found[k] & 63] } else { 0 }
+  }
+
+  for k in 0..64 { kept[k] = min(((found[k] -% 1) & 7) + 1, found[k]) }
+  ends = running_sums(kept)
+  for k in 0..64 { @places[64 * part + k] = places[k] }
+  for k in 0..64 {
+    @origins[64 * part + k] = ends[k] -% kept[k] -% ((found[k] -% 1) >> 3)
+  }
+
+  for k in 0..64 { @ends[64 * part + k] = ends[k] }
+  masks.bitmask_x64(k => places[k] != 0)
+}
+
+// Visits the rows of the first `count` values, and returns where their kept bytes end.
+inline fn Layout.visit_rows(
+  self,
+  input: [u8],
+  payload_at: Size,
+  count: Size,
+  visit: fn(RowStart, Row),
+) -> Size? {
+  require count <= block_size
+
+  var at = payload_at
+  for row in 0..count / row_size {
+    first = row_size * row
     if at > input.size - 64 { return none }
-    visit(first, expand(load(input, at), origins.load_le64(first), places.load_le64(first)))
-    at += ends[first + row_size - 1]
+    input.prefetch(at + lookahead)
+    visit(first, expand(load(input, at), @origins.load_le64(first), @places.load_le64(first)))
+    at += @ends[first + row_size - 1]
   }
 
   if at <= input.size { at } else { none }

@@ -25,6 +25,16 @@ pub fn series(shape: Shape, size: Int, period: Int, seed: u64) -> List<u64> {
   values
 }
 
+// Returns a series that changes its shape every 400 values. Every other cycle has a period of 2.
+pub fn mixed(shapes: [Shape], period: Int, seed: u64) -> List<u64> {
+  var values = List<u64>()
+  for i, shape in shapes {
+    values.append(series(shape, 400, if i % 2 == 0 { 2 } else { period }, seed +% u64(i)))
+  }
+
+  values
+}
+
 // Returns a window whose block comes after these values. Zeros fill out the first block, since a
 // prediction from before the restart point is zero too.
 pub fn window_after(history: [u64], distances: [Distance]) -> Window {

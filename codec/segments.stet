@@ -3,8 +3,9 @@
 // A segment is the values from one restart point to the next. All its blocks are full but the last.
 
 import ./block
+import ./rows
 import ./survey { block_size }
-import ./window { Distance, Window, reach_of }
+import ./window { Distance, Tail, Window, reach_of }
 
 pub type RestartInterval = Int where 1 <= it <= 0xffff_ffff
 
@@ -27,24 +28,29 @@ pub fn Segments.scan(self, from: Size, to: Size, visit: fn([u64])) fails BadSegm
 
   if from == to { return }
 
-  var segment = from / @restart_interval, restart = from - from % @restart_interval
-  var window = Window.new(reach_of(@distances, @restart_interval))
+  var number = from / @restart_interval, restart = from - from % @restart_interval
+  var window = Window.new(0)
   while restart < to {
-    count = min(@restart_interval, @size - restart)
-    bytes = @bytes_of(segment) else fail BadSegment { restart }
-    first = max(from - restart, 0)
-    if not decode(bytes, count, first, min(count, to - restart), @distances, edit window, visit) {
-      fail BadSegment { restart }
+    segment = @segment(number, restart) else fail BadSegment { restart }
+    end = min(segment.count, to - restart)
+    next = segment.decode(max(from - restart, 0), end, edit window, visit)
+      else fail BadSegment { restart }
+    if next < end {
+      window = Window.new(reach_of(@distances, @restart_interval))
+      _ = segment.decode(next, end, edit window, visit) else fail BadSegment { restart }
     }
 
-    segment += 1
+    number += 1
     restart += @restart_interval
   }
 }
 
-// Returns a segment's blocks, or none if the index is damaged. Decoding is given nothing else.
-fn Segments.bytes_of(self, segment: Size) -> [u8]? {
-  @blocks.slice(try @offset_of(segment), try @offset_of(segment + 1))
+// Returns none if the index is damaged. Decoding is given nothing but this.
+fn Segments.segment(self, number: Size, restart: Size) -> Segment? {
+  require restart <= @size
+
+  bytes = try @blocks.slice(try @offset_of(number), try @offset_of(number + 1))
+  Segment { bytes, count: min(@restart_interval, @size - restart), distances: @distances }
 }
 
 // Returns the index and the blocks of the first `count` segments, or none if the index is damaged.
@@ -59,30 +65,48 @@ fn Segments.offset_of(self, segment: Int) -> Int? {
   if 8 * segment == @index.size { @blocks.size } else { @index.le_i64(8 * segment) }
 }
 
-// Visits the values `from..to` of a segment that has `count`, or returns false if it can't.
-fn decode(
-  bytes: [u8],
-  count: Size,
-  from: Size,
-  to: Size,
-  distances: [Distance],
-  edit window: Window,
-  visit: fn([u64]),
-) -> Bool {
-  require from <= to <= count
+type Segment { bytes: [u8], count: Size, distances: [Distance] }
 
-  window.restart([0, 0])
-  var at: Size = 0, start: Size = 0
+// Visits the values in `from..to` and returns `to`, or returns none if the blocks are damaged.
+//
+// Most series are predicted from their last two values, and then those are all that the blocks
+// before the range have to give. A window with no reach counts on that. If a block looks further
+// back, this stops there, and returns the first value that it hasn't visited.
+fn Segment.decode(self, from: Size, to: Size, edit window: Window, visit: fn([u64])) -> Size? {
+  require from <= to <= @count
+
+  rows.prefetch(@bytes)
+  (skimmed, first_at, tail) = @skim(if window.reach == 0 { from / block_size } else { 0 })
+  window.restart(tail)
+  var at = first_at, start = skimmed * block_size
   while start < to {
-    block_count = min(block_size, count - start)
-    at += block.decode(bytes[at..], block_count, distances, edit window) else return false
-    if start + block_count > from {
-      visit(window.block()[max(from - start, 0)..min(to - start, block_count)])
+    input = @bytes[at..]
+    count = min(block_size, @count - start)
+    if window.reach == 0 and block.far_distance(input, @distances) is not none {
+      return max(from, start)
     }
 
-    start += block_count
+    at += try block.decode(input, count, @distances, edit window)
+    if start + count > from {
+      visit(window.block()[max(from - start, 0)..min(to - start, count)])
+    }
+
+    start += count
     window.advance()
   }
 
-  start < count or at == bytes.size
+  if start < @count or at == @bytes.size { to } else { none }
+}
+
+// Passes over up to `limit` full blocks, and returns how many, where they end and their last
+// values.
+simd fn Segment.skim(self, limit: Size) -> (Size, Size, Tail) {
+  var at: Size = 0, tail: Tail = [0, 0]
+  for done in 0..limit {
+    (size, last_two) = block.skim(@bytes[at..], @distances, tail) else return (done, at, tail)
+    at += size
+    tail = last_two
+  }
+
+  (limit, at, tail)
 }

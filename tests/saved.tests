@@ -66,6 +66,26 @@ test "so they are when a segment is many times the longest distance" {
   expect Reader.open(bytes).read_bits(0, 4000) == values
 }
 
+test "a read finds its way through any mix of predictors" (
+  shapes: [Shape; 6],
+  period: Period,
+  seed: u64,
+  ranges: [(u16, u16); 4],
+) {
+  values = samples.mixed(shapes, period, seed)
+  options = Options { distances: [1, 2, period], restart_interval: 1500 }
+  bytes = saved(values, options)
+  var stream = Stream.new(options)
+  stream.extend_bits(values)
+  for (a, b) in ranges {
+    from = a % values.size
+    to = min(from + b % 600, values.size)
+    expect Reader.open(bytes).read_bits(from, to) == values[from..to]
+    expect stream.read_bits(from, to) == values[from..to]
+    expect Stream.from_bytes(bytes).read_bits(from, to) == values[from..to]
+  }
+}
+
 test "the longest distance and restart interval" {
   values = samples.series(:steps, 600, 1, 1)
   bytes = saved(values, Options { distances: [0xffff_ffff], restart_interval: 0xffff_ffff })
