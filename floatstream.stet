@@ -13,7 +13,7 @@ import ./codec/block { max_distances }
 import ./codec/saved { Header }
 import ./codec/segments { Segments }
 import ./codec/survey { block_size }
-import ./codec/window
+import ./codec/window { Window, reach_of }
 
 pub type Distance = window.Distance
 pub type RestartInterval = segments.RestartInterval
@@ -38,27 +38,35 @@ OutOfRange is Shown {
   }
 }
 
+// A program with many streams appends to each in turn. A small stage inside each Stream keeps those
+// appends in the cache, and on few pages of memory.
+const stage_size = 32
+
 // A series that can be appended to and read.
 pub type Stream {
   pub readonly options: Options,
   pub readonly size: Size = 0,
 
+  // The readings from `flushed` on are in the stage, each at its position modulo the stage's size.
+  // They move to the window when there are `flush_at`, which is the end of the stage or the block.
+  flush_at: Int,
+  stage: [u64; stage_size] = [0; stage_size],
+  flushed: Size = 0,
+
+  // The unfinished block, whose readings are `block_start..block_end`. A window with too little
+  // reach has no history, and gets that from the finished blocks when it's needed.
+  window: Window? = none,
+  block_start: Size = 0,
+  block_end: Int,
+
   // The finished blocks, and where each segment of them begins.
   blocks: List<u8> = [],
   index: List<u8> = [],
-
-  // The newest readings since the last restart point. Those from `block_start` on aren't encoded
-  // yet, and their block is full at `block_end`. The earlier ones are kept to predict from.
-  recent: List<u64> = [],
-  block_start: Size = 0,
-  block_end: Size,
 }
-  claim @block_start <= @recent.size <= @block_end and @recent.size <= @size
-  claim @block_start < @block_end <= @block_start + block_size
 
 pub fn Stream.new(take options: Options = Options {}) -> Stream {
   block_end = min(block_size, options.restart_interval)
-  Stream { options, block_end }
+  Stream { options, flush_at: min(stage_size, block_end), block_end }
 }
 
 // Loads what `to_bytes` returned, to append more. This checks that every segment can be decoded.
@@ -68,44 +76,40 @@ pub fn Stream.from_bytes(bytes: [u8]) -> Stream fails Damaged {
   last_restart = reader.size - reader.size % interval
   reader.scan(0, last_restart, _ => {})
 
-  // Whole segments are kept as they are. The rest is appended again, which restores its history.
-  var rest = List<u64>()
-  reader.scan(last_restart, reader.size, run => rest.extend(run))
+  // Whole segments are kept as they are. The rest is appended again.
   (index, blocks) =
-    reader.segments().first(reader.size / interval) else panic("the scans have checked the index")
+    reader.segments().first(reader.size / interval) else panic("the scan has checked the index")
 
   var stream = Stream.new(reader.options)
-  stream.size = last_restart
   stream.index = index
   stream.blocks = blocks
-  stream.extend_bits(rest)
+  stream.begin_block(last_restart)
+  reader.scan(last_restart, reader.size, run => stream.extend_bits(run))
+  stream.drop_history()
   stream
 }
 
-pub fn Stream.append(edit self, reading: F64) { @append_bits(reading.bits()) }
+pub inline fn Stream.append(edit self, reading: F64) { @append_bits(reading.bits()) }
 
-pub fn Stream.append_bits(edit self, reading: u64) {
-  if @recent.size == @block_end { @finish_block() }
-  @recent.push(reading)
+pub inline fn Stream.append_bits(edit self, reading: u64) {
+  @stage[@size % stage_size] = reading
   @size += 1
+  if @size == @flush_at { @flush() }
 }
 
 pub fn Stream.extend(edit self, readings: [F64]) {
-  var bits = [u64(0); block_size]
-  for chunk in readings.chunks(block_size) {
-    to_bits(chunk, edit bits[..chunk.size])
-    @extend_bits(bits[..chunk.size])
+  if readings.size < stage_size {
+    for reading in readings { @append(reading) }
+  } else {
+    @fill(readings.size, (at, edit room) => to_bits(readings[at..at + room.size], edit room))
   }
 }
 
 pub fn Stream.extend_bits(edit self, readings: [u64]) {
-  var at: Size = 0
-  while at < readings.size {
-    if @recent.size == @block_end { @finish_block() }
-    count = min(@block_end - @recent.size, readings.size - at)
-    @recent.extend(readings[at..at + count])
-    @size = Size.of(@size + count) else panic("a stream has at most 2^56 readings")
-    at += count
+  if readings.size < stage_size {
+    for reading in readings { @append_bits(reading) }
+  } else {
+    @fill(readings.size, (at, edit room) => room.copy_from(readings[at..at + room.size]))
   }
 }
 
@@ -129,9 +133,9 @@ pub fn Stream.read_bits(self, from: Int, to: Int) -> List<u64> fails OutOfRange 
 // Returns the whole stream as bytes, for a Reader or `from_bytes`.
 pub fn Stream.to_bytes(self) -> List<u8> {
   var last_offset = List<u8>(), last_block = List<u8>()
-  if @block_start < @recent.size {
-    if @is_restart(@encoded_count()) { last_offset.put_le_i64(@blocks.size) }
-    block.encode(@recent, @block_start, @options.distances, edit last_block)
+  if @block_start < @size {
+    if @is_restart(@block_start) { last_offset.put_le_i64(@blocks.size) }
+    block.encode(@complete_window(), @size - @block_start, @options.distances, edit last_block)
   }
 
   header = Header {
@@ -146,53 +150,129 @@ pub fn Stream.to_bytes(self) -> List<u8> {
 
 fn Stream.is_restart(self, position: Size) -> Bool { position % @options.restart_interval == 0 }
 
-// Returns how many readings are in finished blocks.
-fn Stream.encoded_count(self) -> Size { @size - (@recent.size - @block_start) }
+fn Stream.reach(self) -> window.Reach { reach_of(@options.distances, @options.restart_interval) }
 
-// Encodes the full block at the end of `recent`, and begins the next.
-fn Stream.finish_block(edit self) {
-  require @recent.size == @block_end
-
-  claim @recent.size < @block_end
-
-  if @is_restart(@encoded_count()) { @index.put_le_i64(@blocks.size) }
-  block.encode(@recent, @block_start, @options.distances, edit @blocks)
-
-  reach = @options.distances.max() else 0
-  if @is_restart(@size) {
-    @recent.clear()
-  } else if @recent.size >= 2 * reach {
-    // Waiting until half can go means that each reading is moved only once, on average.
-    @recent.remove_range(0, @recent.size - reach)
-  }
-
-  until_restart = @options.restart_interval - @size % @options.restart_interval
-  @block_start = @recent.size
-  @block_end = @block_start + min(block_size, until_restart)
+inline fn Stream.staged(self) -> [u64] {
+  first = @flushed % stage_size
+  @stage[first..first + @size - @flushed]
 }
 
-// Calls `visit` with the readings in a range, in runs. The newest need no decoding.
+// Moves the staged readings to the window.
+fn Stream.flush(edit self) {
+  if @window is none { @window = Window.new(0) }
+  edit window = @window else never
+  first = @flushed % stage_size
+  window.block()[@flushed - @block_start..@size - @block_start]
+    .copy_from(@stage[first..first + @size - @flushed])
+  @did_flush()
+}
+
+// Adds `count` readings straight to the window. `write` fills each piece of it in turn, and is told
+// how many readings came before.
+inline fn Stream.fill(edit self, count: Size, write: fn(Size, edit [u64])) {
+  was_empty = @size == 0
+  @flush()
+
+  var at: Size = 0
+  while at < count {
+    size = min(@block_end - @size, count - at)
+    edit window = @window else panic("a flush leaves a window")
+    first = @size - @block_start
+    write(at, edit window.block()[first..first + size])
+    @size = Size.of(@size + size) else panic("a stream has at most 2^56 readings")
+    at += size
+    @did_flush()
+  }
+
+  // A stream that's filled in one go is often only read.
+  if was_empty and count >= @options.restart_interval { @drop_history() }
+}
+
+// Notes that every reading is in the window, and finishes the block if it's full.
+inline fn Stream.did_flush(edit self) {
+  @flushed = @size
+  @flush_at = min(@size - @size % stage_size + stage_size, @block_end)
+  if @size == @block_end { @finish_block() }
+}
+
+fn Stream.finish_block(edit self) {
+  if not @has_history() { @window = @complete_window() }
+  is_first = @is_restart(@block_start)
+  is_last = @is_restart(@size)
+  edit window = @window else panic("a flush leaves a window")
+  if is_first { @index.put_le_i64(@blocks.size) }
+  block.encode(window, @size - @block_start, @options.distances, edit @blocks)
+  if is_last { window.restart([0, 0]) } else { window.advance() }
+  @begin_block(@size)
+}
+
+// Begins an empty block, after this many readings.
+fn Stream.begin_block(edit self, start: Size) {
+  until_restart = @options.restart_interval - start % @options.restart_interval
+  @size = start
+  @flushed = start
+  @block_start = start
+  @block_end = start + min(block_size, until_restart)
+  @flush_at = min(start - start % stage_size + stage_size, @block_end)
+}
+
+fn Stream.has_history(self) -> Bool { @window is some(window) and window.reach == @reach() }
+
+// Frees the window's history, and keeps its block.
+fn Stream.drop_history(edit self) {
+  window = @window.take() else return
+  var brief = Window.new(0)
+  brief.block().copy_from(window.block())
+  @window = brief
+}
+
+// Returns a window with the whole of the unfinished block, and its history.
+fn Stream.complete_window(self) -> Window {
+  var window = if @window is some(own) and own.reach == @reach() { copy own } else { @history() }
+  var at: Size = 0
+  @scan(@block_start, @size, run => {
+    window.block()[at..at + run.size].copy_from(run)
+    at += run.size
+  })
+
+  window
+}
+
+// Returns a window that has been through the blocks that predict the unfinished one.
+fn Stream.history(self) -> Window {
+  var window = Window.new(@reach())
+  length = min(@block_start % @options.restart_interval, window.reach.round_up(block_size))
+  @scan(@block_start - length, @block_start, run => {
+    window.block().copy_from(run)
+    window.advance()
+  })
+
+  window
+}
+
+// Calls `visit` with the readings in a range, in runs of at most a block.
 fn Stream.scan(self, from: Size, to: Size, visit: fn([u64])) {
   require from <= to <= @size
 
-  first_recent = @size - @recent.size
-  if from < first_recent {
+  if from < @block_start {
     finished = Segments {
       distances: @options.distances,
       restart_interval: @options.restart_interval,
-      size: @encoded_count(),
+      size: @block_start,
       index: @index,
       blocks: @blocks,
     }
 
-    finished.scan(from, min(to, first_recent), visit) catch _ {
+    finished.scan(from, min(to, @block_start), visit) catch _ {
       panic("a stream's own blocks can be decoded")
     }
   }
 
-  if to > first_recent {
-    visit(@recent[max(from - first_recent, 0)..to - first_recent])
+  if @window is some(window) and max(from, @block_start) < min(to, @flushed) {
+    visit(window.block()[max(from - @block_start, 0)..min(to, @flushed) - @block_start])
   }
+
+  if to > @flushed { visit(@staged()[max(from - @flushed, 0)..to - @flushed]) }
 }
 
 // Reads ranges from a saved stream, without copying its bytes.

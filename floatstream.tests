@@ -1,3 +1,4 @@
+import ./codec/plain
 import ./codec/samples { Shape }
 
 type Few = Int where 0 <= it <= 700
@@ -90,6 +91,34 @@ test "a stream keeps few readings unencoded" {
   var stream = Stream.new(Options { distances: [1, 100] })
   for i in 0..3000 {
     stream.append(F64(i))
-    expect stream.recent.size < 2 * 100 + block_size
+    in_window = stream.window.map(window => window.all().size) else 0
+    expect in_window + stage_size < 2 * 100 + block_size
+  }
+}
+
+test "a stream that was filled in one go finds its history again" {
+  values = samples.series(each(Shape.all), 3000, 300, 1)
+  options = Options { distances: [1, 2, 300], restart_interval: 1400 }
+  var stream = Stream.new(options)
+  cut = each(1400, 1401, 1656, 2500)
+  stream.extend_bits(values[..cut])
+  expect not stream.has_history()
+  expect stream.to_bytes() == plain.stream(values[..cut], [1, 2, 300], 1400)
+
+  for value in values[cut..] { stream.append_bits(value) }
+  expect stream.has_history()
+  expect stream.to_bytes() == plain.stream(values, [1, 2, 300], 1400)
+}
+
+test "a stream can be read and saved after every append" {
+  interval = each(1, 31, 33, 270)
+  values = samples.series(:steps, 320, 1, 1)
+  var stream = Stream.new(Options { distances: [1], restart_interval: interval })
+  for i, value in values {
+    stream.append_bits(value)
+    from = max(i - 40, 0)
+    expect stream.read_bits(from, i + 1) == values[from..i + 1]
+    bytes = stream.to_bytes()
+    expect Reader.open(bytes).read_bits(i, i + 1) == [value]
   }
 }

@@ -25,23 +25,20 @@ type Predictor = Int where 0 <= it < max_distances
 
 type Encoding = raw | repeat(Predictor) | trimmed(Predictor, Codes, Totals)
 
-// Adds the block `window[start..]` to `out`. The values before `start` are its history. They have
-// to reach back to the restart point, or at least as far as the longest distance.
-pub fn encode(window: [u64], start: Size, distances: [Distance], edit out: List<u8>) {
-  require start < window.size <= start + block_size, distances.size <= max_distances
+// Adds the window's block, which has `count` values, to `out`.
+pub fn encode(window: Window, count: Size, distances: [Distance], edit out: List<u8>) {
+  require 1 <= count <= block_size, distances.size <= max_distances
 
   // The block is no larger than it would be raw, or with any of the distances.
-  claim 1 <= out.size - old out.size <= 1 + 8 * (window.size - start)
-  claim every predictor in 0..distances.size {
-    out.size - old out.size
-      <= size_of(try_predictor(window, start, distances, predictor), window.size - start)
+  tested claim 1 <= out.size - old out.size <= 1 + 8 * count
+  tested claim every predictor in 0..distances.size {
+    out.size - old out.size <= size_of(try_predictor(window, count, distances, predictor), count)
   }
 
-  count = window.size - start
-  match choose(window, start, distances) {
+  match choose(window, count, distances) {
     :raw => {
       out.push(raw_tag)
-      out.put_le64s(window[start..], value => value)
+      out.put_le64s(window.block()[..count], value => value)
     }
 
     :repeat(predictor) => out.push(u8(2 * predictor))
@@ -50,9 +47,7 @@ pub fn encode(window: [u64], start: Size, distances: [Distance], edit out: List<
       bitmap = sparse.bitmap_of(codes)
       packed = sparse.pack(codes, bitmap)
       var payload = [u8(0); max_kept]
-      with_predictions(window, start, distances[predictor], (values, predictions) => {
-        pairs.squeeze(values, predictions, codes, edit payload)
-      })
+      pairs.squeeze(window.block(), window.predictions(distances[predictor]), codes, edit payload)
 
       out.push(u8(2 * predictor + 1))
       out.extend(bitmap[..bitmap_size(count)])
@@ -63,20 +58,17 @@ pub fn encode(window: [u64], start: Size, distances: [Distance], edit out: List<
 }
 
 // Returns the smallest encoding. A tie goes to raw, and then to the distance that's listed first.
-fn choose(window: [u64], start: Size, distances: [Distance]) -> Encoding {
-  require start < window.size <= start + block_size, distances.size <= max_distances
+fn choose(window: Window, count: Size, distances: [Distance]) -> Encoding {
+  require 1 <= count <= block_size, distances.size <= max_distances
 
-  spec smallest = size_of(result, window.size - start)
-
-  claim smallest <= size_of(:raw, window.size - start)
-  claim every predictor in 0..distances.size {
-    smallest <= size_of(try_predictor(window, start, distances, predictor), window.size - start)
+  tested claim size_of(result, count) <= size_of(:raw, count)
+  tested claim every predictor in 0..distances.size {
+    size_of(result, count) <= size_of(try_predictor(window, count, distances, predictor), count)
   }
 
-  count = window.size - start
   var best = Encoding.raw
   for predictor in 0..distances.size {
-    tried = try_predictor(window, start, distances, predictor)
+    tried = try_predictor(window, count, distances, predictor)
     if size_of(tried, count) < size_of(best, count) { best = tried }
     if best is :repeat(_) { break }  // Nothing is smaller.
   }
@@ -85,14 +77,15 @@ fn choose(window: [u64], start: Size, distances: [Distance]) -> Encoding {
 }
 
 fn try_predictor(
-  window: [u64],
-  start: Size,
+  window: Window,
+  count: Size,
   distances: [Distance],
   predictor: Predictor,
 ) -> Encoding {
-  require start < window.size <= start + block_size, predictor < distances.size
+  require count <= block_size, predictor < distances.size
 
-  codes = with_predictions(window, start, distances[predictor], survey.find_codes)
+  var codes = survey.find_codes(window.block(), window.predictions(distances[predictor]))
+  codes[count..].fill(0)
   totals = survey.totals(codes)
   if totals.changed == 0 { :repeat(predictor) } else { :trimmed(predictor, codes, totals) }
 }
@@ -107,31 +100,6 @@ fn size_of(encoding: Encoding, count: Size) -> Int {
 }
 
 fn bitmap_size(count: Size) -> Size { (count + 7) / 8 }
-
-// Calls `use` with the block's values and their predictions, both padded with zeros to a full
-// block.
-inline fn with_predictions<R: Owned>(
-  window: [u64],
-  start: Size,
-  distance: Distance,
-  use: fn([u64], [u64]) -> R,
-) -> R {
-  require start < window.size <= start + block_size
-
-  count = window.size - start
-  if count == block_size and distance <= start {
-    return use(window[start..], window[start - distance..window.size - distance])
-  }
-
-  var values = [u64(0); block_size], predictions = [u64(0); block_size]
-  values[..count].copy_from(window[start..])
-  first = max(distance - start, 0)
-  if first < count {
-    predictions[first..count].copy_from(window[start + first - distance..window.size - distance])
-  }
-
-  use(values, predictions)
-}
 
 // Decodes the block of `count` values that begins `input` into the window, and returns how many
 // bytes it took, or none if those can't be a block.

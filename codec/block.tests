@@ -4,9 +4,13 @@ import ./samples { Shape }
 type Count = Int where 1 <= it <= block_size
 type Near = Int where 1 <= it <= 300
 
-fn encoded(window: [u64], start: Size, distances: [Distance]) -> List<u8> {
-  var out = List<u8>()
-  encode(window, start, distances, edit out)
+// Encodes the block `values[start..]`.
+fn encoded(values: [u64], start: Size, distances: [Distance]) -> List<u8> {
+  var window = samples.window_after(values[..start], distances), out = List<u8>()
+  count = values.size - start
+  window.block().fill(0xdead)
+  window.block()[..count].copy_from(values[start..])
+  encode(window, count, distances, edit out)
   out
 }
 

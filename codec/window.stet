@@ -65,6 +65,11 @@ pub inline fn Window.source(self, distance: Size) -> Size {
   @values.size - lead_for(@reach) + @start - distance
 }
 
+pub inline fn Window.predictions(self, distance: Size) -> [u64] {
+  source = @source(distance)
+  @values[source..source + block_size]
+}
+
 // Goes on to the next block.
 pub fn Window.advance(edit self) {
   next = @start + block_size
