@@ -12,6 +12,7 @@ must only panic explicitly
 import ./codec/block { max_distances }
 import ./codec/saved { Header }
 import ./codec/segments { Segments }
+import ./codec/store { Store }
 import ./codec/survey { block_size }
 import ./codec/window { Window, reach_of }
 
@@ -59,9 +60,7 @@ pub type Stream {
   block_start: Size = 0,
   block_end: Int,
 
-  // The finished blocks, and where each segment of them begins.
-  blocks: List<u8> = [],
-  index: List<u8> = [],
+  finished: Store = Store.new(),
 }
 
 pub fn Stream.new(take options: Options = Options {}) -> Stream {
@@ -74,18 +73,17 @@ pub fn Stream.from_bytes(bytes: [u8]) -> Stream fails Damaged {
   reader = Reader.open(bytes)
   interval = reader.options.restart_interval
   last_restart = reader.size - reader.size % interval
-  reader.scan(0, last_restart, _ => {})
 
   // Whole segments are kept as they are. The rest is appended again.
-  (index, blocks) =
-    reader.segments().first(reader.size / interval) else panic("the scan has checked the index")
+  (blocks, marks) = reader.segments().first(reader.size / interval) catch e {
+    fail :bad_segment(e.restart)
+  }
 
   var stream = Stream.new(reader.options)
-  stream.index = index
-  stream.blocks = blocks
+  stream.finished = Store.of(blocks, marks)
   stream.begin_block(last_restart)
   reader.scan(last_restart, reader.size, run => stream.extend_bits(run))
-  stream.drop_history()
+  stream.shrink()
   stream
 }
 
@@ -132,20 +130,25 @@ pub fn Stream.read_bits(self, from: Int, to: Int) -> List<u64> fails OutOfRange 
 
 // Returns the whole stream as bytes, for a Reader or `from_bytes`.
 pub fn Stream.to_bytes(self) -> List<u8> {
-  var last_offset = List<u8>(), last_block = List<u8>()
+  var last_block = List<u8>()
   if @block_start < @size {
-    if @is_restart(@block_start) { last_offset.put_le_i64(@blocks.size) }
     block.encode(@complete_window(), @size - @block_start, @options.distances, edit last_block)
   }
 
   header = Header {
     size: @size,
-    blocks_size: @blocks.size + last_block.size,
+    blocks_size: @finished.byte_count() + last_block.size,
     restart_interval: @options.restart_interval,
     distances: @options.distances,
   }
 
-  concat([header.to_bytes(), @index, last_offset, @blocks, last_block])
+  var bytes = header.to_bytes()
+  bytes.reserve_exact(8 * @size.ceil_div(header.restart_interval) + header.blocks_size)
+  @finished.write_index(header.restart_interval, edit bytes)
+  if @block_start < @size and @is_restart(@block_start) { bytes.put_le_i64(@finished.byte_count()) }
+  @finished.write_blocks(edit bytes)
+  bytes.extend(last_block)
+  bytes
 }
 
 fn Stream.is_restart(self, position: Size) -> Bool { position % @options.restart_interval == 0 }
@@ -185,7 +188,7 @@ inline fn Stream.fill(edit self, count: Size, write: fn(Size, edit [u64])) {
   }
 
   // A stream that's filled in one go is often only read.
-  if was_empty and count >= @options.restart_interval { @drop_history() }
+  if was_empty and count >= @options.restart_interval { @shrink() }
 }
 
 // Notes that every reading is in the window, and finishes the block if it's full.
@@ -197,12 +200,12 @@ inline fn Stream.did_flush(edit self) {
 
 fn Stream.finish_block(edit self) {
   if not @has_history() { @window = @complete_window() }
-  is_first = @is_restart(@block_start)
   is_last = @is_restart(@size)
   edit window = @window else panic("a flush leaves a window")
-  if is_first { @index.put_le_i64(@blocks.size) }
-  block.encode(window, @size - @block_start, @options.distances, edit @blocks)
-  if is_last { window.restart([0, 0]) } else { window.advance() }
+  var encoded = List<u8>()
+  block.encode(window, @size - @block_start, @options.distances, edit encoded)
+  @finished.push(encoded, window.tail())
+  if is_last { window.restart() } else { window.advance() }
   @begin_block(@size)
 }
 
@@ -218,8 +221,9 @@ fn Stream.begin_block(edit self, start: Size) {
 
 fn Stream.has_history(self) -> Bool { @window is some(window) and window.reach == @reach() }
 
-// Frees the window's history, and keeps its block.
-fn Stream.drop_history(edit self) {
+// Frees the memory that's only needed to append.
+fn Stream.shrink(edit self) {
+  @finished.shrink()
   window = @window.take() else return
   var brief = Window.new(0)
   brief.block().copy_from(window.block())
@@ -254,18 +258,15 @@ fn Stream.history(self) -> Window {
 fn Stream.scan(self, from: Size, to: Size, visit: fn([u64])) {
   require from <= to <= @size
 
+  if from == to { return }
   if from < @block_start {
-    finished = Segments {
-      distances: @options.distances,
-      restart_interval: @options.restart_interval,
-      size: @block_start,
-      index: @index,
-      blocks: @blocks,
-    }
-
-    finished.scan(from, min(to, @block_start), visit) catch _ {
-      panic("a stream's own blocks can be decoded")
-    }
+    @finished.scan(
+      @options.distances,
+      @options.restart_interval,
+      from,
+      min(to, @block_start),
+      visit,
+    )
   }
 
   if @window is some(window) and max(from, @block_start) < min(to, @flushed) {

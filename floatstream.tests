@@ -122,3 +122,25 @@ test "a stream can be read and saved after every append" {
     expect Reader.open(bytes).read_bits(i, i + 1) == [value]
   }
 }
+
+test "short reads follow their predictions back, even past the restart point" {
+  far = each(3, 24, 255, 256, 257, 600, 1440)
+  values = samples.following([1, 1, far, 2, far, far, 1, far, far, far], 1)
+  var stream = Stream.new(Options { distances: [1, 2, far] })
+  stream.extend_bits(values)
+  for from in 0..values.size - 9 by 83 {
+    expect stream.read_bits(from, from + 9) == values[from..from + 9]
+  }
+
+  for end in block_size..=values.size by block_size {
+    expect stream.read_bits(end - 2, end) == values[end - 2..end]
+  }
+}
+
+test "blocks are read across the ends of pages" {
+  values = samples.series(each(Shape.drift, :noise), 6000, 1, 1)
+  var stream = Stream.new(Options { distances: [1] })
+  stream.extend_bits(values)
+  expect stream.finished.byte_count() > 3 * 8192
+  expect stream.read_bits(0, values.size) == values
+}

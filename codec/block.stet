@@ -124,9 +124,9 @@ pub fn decode(input: [u8], count: Size, distances: [Distance], edit window: Wind
   1 + try with_slack(input[1..], bytes => predict.restore(bytes, count, distance, edit window))
 }
 
-// Returns the distance of the block that begins `input`, if that reaches past the block's tail.
-pub fn far_distance(input: [u8], distances: [Distance]) -> Distance? {
-  distance = try distances.get(try input.first() / 2)
+// Returns the distance of a block with this first byte, if that reaches past the block's tail.
+pub inline fn far_distance(tag: u8, distances: [Distance]) -> Distance? {
+  distance = try distances.get(tag / 2)
   if distance > 2 { distance } else { none }
 }
 

@@ -129,7 +129,7 @@ test "a block that needs only its tail is skimmed" {
   if each(false, true) { values[block_size + 1] = values[block_size + 1 - distance] }
   input = encoded(values, 2, [distance]) + List.filled(rows.slack, u8(0xee))
   expect skimmed(input, [distance], [values[0], values[1]])
-  expect far_distance(input, [distance]) is none
+  expect far_distance(input[0], [distance]) is none
 }
 
 test "so it is with any number of changes" {
@@ -143,7 +143,7 @@ test "so it is with any number of changes" {
 test "one that looks further back isn't" {
   input = encoded(samples.series(:cycle, 3 + block_size, 3, 1), 3, [1, 3])
   expect not skimmed(input, [1, 3], [0, 0])
-  expect far_distance(input, [1, 3]) == 3
+  expect far_distance(input[0], [1, 3]) == 3
 }
 
 test "whatever its bytes, skimming accepts no block that the plain decoder refuses" (

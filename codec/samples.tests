@@ -25,11 +25,14 @@ pub fn series(shape: Shape, size: Int, period: Int, seed: u64) -> List<u64> {
   values
 }
 
-// Returns a series that changes its shape every 400 values. Every other cycle has a period of 2.
-pub fn mixed(shapes: [Shape], period: Int, seed: u64) -> List<u64> {
-  var values = List<u64>()
-  for i, shape in shapes {
-    values.append(series(shape, 400, if i % 2 == 0 { 2 } else { period }, seed +% u64(i)))
+// Returns a block for each distance, which mostly repeats what lies that far back.
+pub fn following(distances: [Int], seed: u64) -> List<u64> {
+  var rng = random.new(seed), values = List<u64>()
+  for distance in distances {
+    for _ in 0..block_size {
+      prediction = values.get(values.size - distance) else 0
+      values.push(if rng.below(5) == 0 { prediction ^ some_bytes(edit rng) } else { prediction })
+    }
   }
 
   values

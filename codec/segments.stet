@@ -22,6 +22,9 @@ pub data Segments {
   blocks: [u8],
 }
 
+// Where a block begins among a stream's blocks, and the two values before it.
+pub data Mark { offset: Size, tail: Tail }
+
 // Calls `visit` with the values in `from..to`, a block at a time.
 pub fn Segments.scan(self, from: Size, to: Size, visit: fn([u64])) fails BadSegment {
   require from <= to <= @size
@@ -33,11 +36,10 @@ pub fn Segments.scan(self, from: Size, to: Size, visit: fn([u64])) fails BadSegm
   while restart < to {
     segment = @segment(number, restart) else fail BadSegment { restart }
     end = min(segment.count, to - restart)
-    next = segment.decode(max(from - restart, 0), end, edit window, visit)
-      else fail BadSegment { restart }
-    if next < end {
-      window = Window.new(reach_of(@distances, @restart_interval))
-      _ = segment.decode(next, end, edit window, visit) else fail BadSegment { restart }
+    var next: Size = max(from - restart, 0)
+    while next < end {
+      next = segment.decode(next, end, edit window, _ => {}, visit) else fail BadSegment { restart }
+      if next < end { window = @full_window() }
     }
 
     number += 1
@@ -45,17 +47,40 @@ pub fn Segments.scan(self, from: Size, to: Size, visit: fn([u64])) fails BadSegm
   }
 }
 
+// Checks the first `count` segments, which are whole, and returns their blocks and each one's mark.
+pub fn Segments.first(self, count: Size) -> ([u8], List<Mark>) fails BadSegment {
+  var marks = List<Mark>(), window = Window.new(0)
+  for number in 0..count {
+    restart = number * @restart_interval
+    segment = @segment(number, restart) else fail BadSegment { restart }
+    done = marks.size
+    loop {
+      _ = segment.decode(
+        segment.count,
+        segment.count,
+        edit window,
+        mark => marks.push(mark),
+        _ => {},
+      ) else fail BadSegment { restart }
+      if marks.size - done == segment.count.ceil_div(block_size) { break }
+      marks.truncate(done)
+      window = @full_window()
+    }
+  }
+
+  end = @offset_of(count) else fail BadSegment { restart: 0 }
+  (@blocks.slice(0, end) else fail BadSegment { restart: 0 }, marks)
+}
+
+fn Segments.full_window(self) -> Window { Window.new(reach_of(@distances, @restart_interval)) }
+
 // Returns none if the index is damaged. Decoding is given nothing but this.
 fn Segments.segment(self, number: Size, restart: Size) -> Segment? {
   require restart <= @size
 
-  bytes = try @blocks.slice(try @offset_of(number), try @offset_of(number + 1))
-  Segment { bytes, count: min(@restart_interval, @size - restart), distances: @distances }
-}
-
-// Returns the index and the blocks of the first `count` segments, or none if the index is damaged.
-pub fn Segments.first(self, count: Size) -> ([u8], [u8])? {
-  (try @index.slice(0, 8 * count), try @blocks.slice(0, try @offset_of(count)))
+  offset = try Size.of(try @offset_of(number))
+  bytes = try @blocks.slice(offset, try @offset_of(number + 1))
+  Segment { offset, bytes, count: min(@restart_interval, @size - restart), distances: @distances }
 }
 
 // Returns where a segment begins. For the one after the last, that's the end of the blocks.
@@ -65,27 +90,36 @@ fn Segments.offset_of(self, segment: Int) -> Int? {
   if 8 * segment == @index.size { @blocks.size } else { @index.le_i64(8 * segment) }
 }
 
-type Segment { bytes: [u8], count: Size, distances: [Distance] }
+type Segment { offset: Size, bytes: [u8], count: Size, distances: [Distance] }
 
 // Visits the values in `from..to` and returns `to`, or returns none if the blocks are damaged.
 //
 // Most series are predicted from their last two values, and then those are all that the blocks
 // before the range have to give. A window with no reach counts on that. If a block looks further
 // back, this stops there, and returns the first value that it hasn't visited.
-fn Segment.decode(self, from: Size, to: Size, edit window: Window, visit: fn([u64])) -> Size? {
+fn Segment.decode(
+  self,
+  from: Size,
+  to: Size,
+  edit window: Window,
+  note: fn(Mark),
+  visit: fn([u64]),
+) -> Size? {
   require from <= to <= @count
 
   rows.prefetch(@bytes)
-  (skimmed, first_at, tail) = @skim(if window.reach == 0 { from / block_size } else { 0 })
-  window.restart(tail)
+  (skimmed, first_at, tail) = @skim(if window.reach == 0 { from / block_size } else { 0 }, note)
+  window.restart()
+  window.set_tail(tail)
   var at = first_at, start = skimmed * block_size
   while start < to {
     input = @bytes[at..]
     count = min(block_size, @count - start)
-    if window.reach == 0 and block.far_distance(input, @distances) is not none {
+    if window.reach == 0 and block.far_distance(try input.first(), @distances) is not none {
       return max(from, start)
     }
 
+    note(Mark { offset: @offset + at, tail: window.tail() })
     at += try block.decode(input, count, @distances, edit window)
     if start + count > from {
       visit(window.block()[max(from - start, 0)..min(to - start, count)])
@@ -100,10 +134,11 @@ fn Segment.decode(self, from: Size, to: Size, edit window: Window, visit: fn([u6
 
 // Passes over up to `limit` full blocks, and returns how many, where they end and their last
 // values.
-simd fn Segment.skim(self, limit: Size) -> (Size, Size, Tail) {
+simd fn Segment.skim(self, limit: Size, note: fn(Mark)) -> (Size, Size, Tail) {
   var at: Size = 0, tail: Tail = [0, 0]
   for done in 0..limit {
     (size, last_two) = block.skim(@bytes[at..], @distances, tail) else return (done, at, tail)
+    note(Mark { offset: @offset + at, tail })
     at += size
     tail = last_two
   }

@@ -57,6 +57,11 @@ pub inline fn Window.block(self) -> edit [u64] { @values[@start..@start + block_
 
 pub inline fn Window.tail(self) -> Tail { [@values[@start - 2], @values[@start - 1]] }
 
+pub inline fn Window.set_tail(edit self, tail: Tail) {
+  @values[@start - 2] = tail[0]
+  @values[@start - 1] = tail[1]
+}
+
 // Returns where the block's predictions begin. The distance has to be within the window's reach, or
 // else so long that every prediction lies before the restart point.
 pub inline fn Window.source(self, distance: Size) -> Size {
@@ -91,11 +96,9 @@ pub fn Window.advance(edit self) {
   @start = next
 }
 
-// Forgets all but this tail, as if only zeros had come before it.
-pub fn Window.restart(edit self, tail: Tail) {
+// Forgets all that came before the block, as a restart point does.
+pub fn Window.restart(edit self) {
   @start = lead_for(@reach)
   @has_wrapped = false
-  @values[..@start - 2].fill(0)
-  @values[@start - 2] = tail[0]
-  @values[@start - 1] = tail[1]
+  @values[..@start].fill(0)
 }

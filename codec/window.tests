@@ -19,7 +19,7 @@ test "predictions are found on every lap, and again after a restart" {
   reach = each(0, 1, 8, 9, 255, 256, 257, 512, 513, 1440, first_size + 1)
   var window = Window.new(reach)
   expect_predictions(edit window, 2 * (reach / block_size) + 5)
-  window.restart([0, 0])
+  window.restart()
   expect_predictions(edit window, reach / block_size + 3)
 }
 
@@ -31,7 +31,7 @@ test "the longest reach takes memory only as it's used" {
 
 test "a window can resume from a tail" {
   var window = Window.new(each(0, 1440))
-  window.restart([5, 6])
+  window.set_tail([5, 6])
   expect window.tail() == [5, 6]
   expect window.all()[window.source(2)..window.start] == [5, 6]
 }

@@ -66,23 +66,26 @@ test "so they are when a segment is many times the longest distance" {
   expect Reader.open(bytes).read_bits(0, 4000) == values
 }
 
+type Far = Int where 3 <= it <= 1200
+
 test "a read finds its way through any mix of predictors" (
-  shapes: [Shape; 6],
-  period: Period,
+  picks: [u8; 9],
+  far: [Far; 2],
   seed: u64,
   ranges: [(u16, u16); 4],
 ) {
-  values = samples.mixed(shapes, period, seed)
-  options = Options { distances: [1, 2, period], restart_interval: 1500 }
-  bytes = saved(values, options)
+  options = Options { distances: [1, 2, far[0], far[1]], restart_interval: 1792 }
+  values = samples.following(picks.map(pick => Int(options.distances[pick % 4])), seed)
   var stream = Stream.new(options)
   stream.extend_bits(values)
+  bytes = stream.to_bytes()
+  loaded = Stream.from_bytes(bytes)
   for (a, b) in ranges {
     from = a % values.size
     to = min(from + b % 600, values.size)
     expect Reader.open(bytes).read_bits(from, to) == values[from..to]
     expect stream.read_bits(from, to) == values[from..to]
-    expect Stream.from_bytes(bytes).read_bits(from, to) == values[from..to]
+    expect loaded.read_bits(from, to) == values[from..to]
   }
 }
 

@@ -1,0 +1,55 @@
+// Holds a growing run of bytes in pages. One list would be copied whenever it grew, and up to half
+// of it would be spare.
+
+const page_size = 8192
+
+// Every page but the last is full.
+pub type Pages { pub readonly size: Size = 0, pages: List<List<u8>> = [] }
+
+pub fn Pages.new() -> Pages { Pages {} }
+
+pub fn Pages.extend(edit self, bytes: [u8]) {
+  var at: Size = 0
+  while at < bytes.size {
+    if @size % page_size == 0 { @pages.push([]) }
+    edit page = @pages.last() else panic("a page that isn't full is the last")
+    count = min(page_size - @size % page_size, bytes.size - at)
+
+    // The first page doubles as it's used, so that a small stream stays small.
+    used = @size % page_size + count
+    capacity = if @size >= page_size { page_size } else { 1 << (used - 1).bit_width() }
+    page.reserve_exact(capacity - page.size)
+    page.extend(bytes[at..at + count])
+    @size = Size.of(@size + count) else panic("there are at most 2^56 bytes")
+    at += count
+  }
+}
+
+// Frees the spare room in the last page.
+pub fn Pages.shrink(edit self) {
+  if edit @pages.last() is some(page) { page.shrink_to_fit() }
+}
+
+// Returns the bytes from `at` to the end of its page.
+pub inline fn Pages.rest(self, at: Size) -> [u8] {
+  page = @pages.get(at / page_size) else panic("the position is inside the pages")
+  page.slice(at % page_size, page.size) else panic("the position is inside the pages")
+}
+
+// Calls `visit` with the bytes in `from..to`, a page at a time.
+pub inline fn Pages.visit(self, from: Size, to: Size, visit: fn([u8])) {
+  var at = from
+  while at < to {
+    piece = @rest(at).first_items(to - at)
+    if piece.is_empty() { panic("the range is inside the pages") }
+    visit(piece)
+    at += piece.size
+  }
+}
+
+// Asks for the bytes in `from..to` to be brought into the cache.
+pub inline fn Pages.prefetch(self, from: Size, to: Size) {
+  @visit(from, to, piece => {
+    for at in 0..piece.size + 63 by 64 { piece.prefetch(at) }
+  })
+}
