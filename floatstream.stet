@@ -130,11 +130,12 @@ pub fn Stream.read_bits(self, from: Int, to: Int) -> List<u64> fails OutOfRange 
 
 // Returns the whole stream as bytes, for a Reader or `from_bytes`.
 pub fn Stream.to_bytes(self) -> List<u8> {
-  var last_block = List<u8>()
+  var buffer = [u8(0); block.buffer_size], used: Size = 0
   if @block_start < @size {
-    block.encode(@complete_window(), @size - @block_start, @options.distances, edit last_block)
+    used = block.encode(@complete_window(), @size - @block_start, @options.distances, edit buffer)
   }
 
+  last_block = buffer[..used]
   header = Header {
     size: @size,
     blocks_size: @finished.byte_count() + last_block.size,
@@ -202,9 +203,9 @@ fn Stream.finish_block(edit self) {
   if not @has_history() { @window = @complete_window() }
   is_last = @is_restart(@size)
   edit window = @window else panic("a flush leaves a window")
-  var encoded = List<u8>()
-  block.encode(window, @size - @block_start, @options.distances, edit encoded)
-  @finished.push(encoded, window.tail())
+  var buffer = [u8(0); block.buffer_size]
+  used = block.encode(window, @size - @block_start, @options.distances, edit buffer)
+  @finished.push(buffer[..used], window.tail())
   if is_last { window.restart() } else { window.advance() }
   @begin_block(@size)
 }

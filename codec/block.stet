@@ -10,11 +10,11 @@
 //                      differs from its prediction. Then come the length codes of those that do, a
 //                      byte each, and then the bytes that they keep, lowest first.
 
-import ./pairs
 import ./predict
 import ./rows
-import ./sparse
-import ./survey { Codes, Totals, block_size, max_kept }
+import ./sparse { packed_room }
+import ./squeeze { squeeze }
+import ./survey { Differences, block_size, max_kept }
 import ./window { Distance, Tail, Window }
 
 pub const max_distances = 127
@@ -23,80 +23,76 @@ const raw_tag: u8 = 255
 // A place in a list of distances.
 type Predictor = Int where 0 <= it < max_distances
 
-type Encoding = raw | repeat(Predictor) | trimmed(Predictor, Codes, Totals)
+// A block is put together here. Its shuffles store past its end.
+pub const buffer_size = 1 + block_size / 8 + block_size + max_kept
+type Buffer = [u8; buffer_size]
 
-// Adds the window's block, which has `count` values, to `out`.
-pub fn encode(window: Window, count: Size, distances: [Distance], edit out: List<u8>) {
+// Writes the window's block, which has `count` values, at the start of `out`, and returns its size.
+pub simd fn encode(window: Window, count: Size, distances: [Distance], edit out: Buffer) -> Size {
   require 1 <= count <= block_size, distances.size <= max_distances
 
   // The block is no larger than it would be raw, or with any of the distances.
-  tested claim 1 <= out.size - old out.size <= 1 + 8 * count
-  tested claim every predictor in 0..distances.size {
-    out.size - old out.size <= size_of(try_predictor(window, count, distances, predictor), count)
+  tested claim 1 <= result <= 1 + 8 * count
+  tested claim every distance in distances {
+    result <= size_for(
+      survey.cost(survey.compare(window.block(), window.predictions(distance), count)),
+      count,
+    )
   }
 
-  match choose(window, count, distances) {
-    :raw => {
-      out.push(raw_tag)
-      out.put_le64s(window.block()[..count], value => value)
+  // A tie goes to raw, and then to the distance that's listed first.
+  values = window.block()
+  var smallest: Size = 1 + 8 * count, best: Predictor? = none
+  var differences = [u8(0); block_size]
+  for predictor, distance in distances {
+    predictions = window.predictions(distance)
+    if predictor > 0 and count == block_size {
+      if size_for(survey.least_cost(values, predictions), count) >= smallest { continue }
     }
 
-    :repeat(predictor) => out.push(u8(2 * predictor))
-
-    :trimmed(predictor, codes, totals) => {
-      bitmap = sparse.bitmap_of(codes)
-      packed = sparse.pack(codes, bitmap)
-      var payload = [u8(0); max_kept]
-      pairs.squeeze(window.block(), window.predictions(distances[predictor]), codes, edit payload)
-
-      out.push(u8(2 * predictor + 1))
-      out.extend(bitmap[..bitmap_size(count)])
-      out.extend(packed[..totals.changed])
-      out.extend(payload[..totals.kept])
-    }
+    found = survey.compare(values, predictions, count)
+    size = size_for(survey.cost(found), count)
+    if size < smallest { (smallest, best, differences) = (size, predictor, found) }
+    if size == 1 { break }  // Nothing is smaller.
   }
+
+  predictor = best else {
+    out[0] = raw_tag
+    for i in 0..count { out.store_le64(1 + 8 * i, values[i]) }
+    return smallest
+  }
+
+  out[0] = u8(2 * predictor + Int(smallest > 1))
+  if smallest > 1 {
+    trim(values, window.predictions(distances[predictor]), differences, count, edit out)
+  }
+
+  smallest
 }
 
-// Returns the smallest encoding. A tie goes to raw, and then to the distance that's listed first.
-fn choose(window: Window, count: Size, distances: [Distance]) -> Encoding {
-  require 1 <= count <= block_size, distances.size <= max_distances
+// Returns how many bytes a block takes as a repeat, or else trimmed.
+inline fn size_for(cost: Size, count: Size) -> Size {
+  require count <= block_size
 
-  tested claim size_of(result, count) <= size_of(:raw, count)
-  tested claim every predictor in 0..distances.size {
-    size_of(result, count) <= size_of(try_predictor(window, count, distances, predictor), count)
-  }
-
-  var best = Encoding.raw
-  for predictor in 0..distances.size {
-    tried = try_predictor(window, count, distances, predictor)
-    if size_of(tried, count) < size_of(best, count) { best = tried }
-    if best is :repeat(_) { break }  // Nothing is smaller.
-  }
-
-  best
+  if cost == 0 { 1 } else { 1 + bitmap_size(count) + cost }
 }
 
-fn try_predictor(
-  window: Window,
+// Writes what follows a trimmed block's first byte.
+inline fn trim(
+  values: [u64],
+  predictions: [u64],
+  differences: Differences,
   count: Size,
-  distances: [Distance],
-  predictor: Predictor,
-) -> Encoding {
-  require count <= block_size, predictor < distances.size
+  edit out: Buffer,
+) {
+  require values.size == block_size, predictions.size == block_size, count <= block_size
 
-  var codes = survey.find_codes(window.block(), window.predictions(distances[predictor]))
-  codes[count..].fill(0)
-  totals = survey.totals(codes)
-  if totals.changed == 0 { :repeat(predictor) } else { :trimmed(predictor, codes, totals) }
-}
-
-// Returns how many bytes a block of `count` values takes.
-fn size_of(encoding: Encoding, count: Size) -> Int {
-  match encoding {
-    :raw => 1 + 8 * count
-    :repeat(_) => 1
-    :trimmed(_, _, totals) => 1 + bitmap_size(count) + totals.changed + totals.kept
-  }
+  codes = survey.find_codes(differences)
+  bitmap = sparse.bitmap_of(codes)
+  out[1..1 + bitmap.size].copy_from(bitmap)
+  codes_at = 1 + bitmap_size(count)
+  payload_at = codes_at + sparse.pack(codes, bitmap, edit out[codes_at..codes_at + packed_room])
+  squeeze(values, predictions, codes, bitmap, edit out[payload_at..payload_at + max_kept])
 }
 
 fn bitmap_size(count: Size) -> Size { (count + 7) / 8 }

@@ -6,12 +6,12 @@ type Near = Int where 1 <= it <= 300
 
 // Encodes the block `values[start..]`.
 fn encoded(values: [u64], start: Size, distances: [Distance]) -> List<u8> {
-  var window = samples.window_after(values[..start], distances), out = List<u8>()
+  var window = samples.window_after(values[..start], distances), out = [u8(0xee); buffer_size]
   count = values.size - start
   window.block().fill(0xdead)
   window.block()[..count].copy_from(values[start..])
-  encode(window, count, distances, edit out)
-  out
+  size = encode(window, count, distances, edit out)
+  copy out[..size]
 }
 
 test "the format, worked by hand" {
@@ -24,6 +24,13 @@ test "the format, worked by hand" {
 test "a tie goes to raw, and then to the first distance" {
   expect encoded([0x0605_0403_0201], 0, [1]) == [255, 1, 2, 3, 4, 5, 6, 0, 0]
   expect encoded([0x05_0403_0201], 0, [2, 1]) == [1, 1, 5, 1, 2, 3, 4, 5]
+}
+
+test "zero bytes between others count against a distance" {
+  // Going by just the bytes that differ, 2 could beat what 1 keeps. It keeps more itself.
+  cycle: [u64; 4] = [0, 0, 0x01_0000_0001, 0x0101]
+  values = List.filled_by(2 + block_size, i => cycle[i % 4])
+  expect encoded(values, 2, [1, 2]) == plain.block(values, 2, [1])
 }
 
 test "with no distances, a block is raw" {

@@ -37,6 +37,21 @@ const high_start_times_7: [u8; 16] = [
 const low_end: [u8; 16] = [0, 1, 2, 2, 3, 3, 3, 3, 4, 4, 4, 4, 4, 4, 4, 4]
 const high_end: [u8; 16] = [0, 5, 6, 6, 7, 7, 7, 7, 8, 8, 8, 8, 8, 8, 8, 8]
 
+// Returns how many bytes a residual with this mask is stored in, counting its code.
+pub inline fn cost_of_mask(mask: u8) -> u8 {
+  claim result == if mask == 0 { 0 } else { 1 + kept(of_mask(mask)) }
+
+  low = mask & 15
+  high = mask >> 4
+  max(low_end_plus_1[low], high_end_plus_1[high])
+    .saturating_sub(min(low_start[low], high_start[high]))
+}
+
+const low_start: [u8; 16] = [8, 0, 1, 0, 2, 0, 1, 0, 3, 0, 1, 0, 2, 0, 1, 0]
+const high_start: [u8; 16] = [8, 4, 5, 4, 6, 4, 5, 4, 7, 4, 5, 4, 6, 4, 5, 4]
+const low_end_plus_1: [u8; 16] = [0, 2, 3, 3, 4, 4, 4, 4, 5, 5, 5, 5, 5, 5, 5, 5]
+const high_end_plus_1: [u8; 16] = [0, 6, 7, 7, 8, 8, 8, 8, 9, 9, 9, 9, 9, 9, 9, 9]
+
 // Returns how many zero bytes were trimmed from the low end.
 pub inline fn skipped(code: u8) -> u8 {
   if code == 0 { 0 } else { (code - 1) >> 3 }

@@ -6,6 +6,7 @@
 import masks
 import ./codes
 import ./survey { block_size, max_kept }
+import ./vectors { Vector, load, running_sums, spread }
 
 pub const row_size = 8
 pub type Row = [u64; row_size]
@@ -22,10 +23,8 @@ pub const max_reach = block_size / 8 + block_size + max_kept + slack
 // Each row asks for the bytes this far on, so that memory is kept busy while the rows are restored.
 pub const lookahead = 2048
 
-type Bytes64 = [u8; 64]
-
 // For each code, this has a bit for each byte that it keeps. It's 0 if the code is impossible.
-const places_by_code: Bytes64 = all_places()
+const places_by_code: Vector = all_places()
 
 // Asks for the start of some blocks, up to where their rows will ask for the rest.
 pub inline fn prefetch(blocks: [u8]) {
@@ -113,7 +112,7 @@ type Layout {
 }
 
 // Fills in the values that have these codes, and returns a bit for each that's valid and not 0.
-inline fn Layout.describe(edit self, part: Size, found: Bytes64) -> u64 {
+inline fn Layout.describe(edit self, part: Size, found: Vector) -> u64 {
   require part < block_size / 64
 
   var places = [u8(0); 64], kept = [u8(0); 64]
@@ -159,7 +158,7 @@ inline fn low_bits(count: Int) -> u64 {
 }
 
 // Moves the first of the packed codes to the places that have a bit, and zeroes the others.
-inline fn unpack(packed: Bytes64, bits: u64) -> Bytes64 {
+inline fn unpack(packed: Vector, bits: u64) -> Vector {
   var ones = [u8(0); 64], found = [u8(0); 64]
   for k in 0..64 {
     ones[k] = if (bits >> k) & 1 == 1 { 1 } else { 0 }
@@ -175,7 +174,7 @@ inline fn unpack(packed: Bytes64, bits: u64) -> Bytes64 {
 }
 
 // Moves a row's kept bytes to their places. The last two arguments have a byte for each value.
-inline fn expand(kept: Bytes64, origins: u64, places: u64) -> Row {
+inline fn expand(kept: Vector, origins: u64, places: u64) -> Row {
   var control = spread(origins), bytes = [u8(0); 64], row = [u64(0); row_size]
   for k in 0..64 { control[k] +%= u8(k & 7) }
   for k in 0..64 {
@@ -186,40 +185,13 @@ inline fn expand(kept: Bytes64, origins: u64, places: u64) -> Row {
   row
 }
 
-inline fn load(input: [u8], at: Size) -> Bytes64 {
-  require at + 64 <= input.size
-
-  var bytes = [u8(0); 64]
-  for k in 0..64 { bytes[k] = input[at + k] }
-  bytes
-}
-
-// Adds to each byte those before it in its group of eight. A group's total has to fit in a byte.
-inline fn running_sums(bytes: Bytes64) -> Bytes64 {
-  var groups = [u64(0); 8], sums = [u8(0); 64]
-  for k in 0..8 { groups[k] = bytes.load_le64(8 * k) }
-  for k in 0..8 { groups[k] +%= groups[k] <<% 8 }
-  for k in 0..8 { groups[k] +%= groups[k] <<% 16 }
-  for k in 0..8 { groups[k] +%= groups[k] <<% 32 }
-  for k in 0..8 { sums.store_le64(8 * k, groups[k]) }
-  sums
-}
-
-// Repeats each of a word's bytes eight times.
-inline fn spread(word: u64) -> Bytes64 {
-  var copies = [u8(0); 64], bytes = [u8(0); 64]
-  for k in 0..8 { copies.store_le64(8 * k, word) }
-  for k in 0..64 { bytes[k] = copies[(k & 48) + k / 8] }
-  bytes
-}
-
 inline fn ones_in_each_byte(bits: u64) -> u64 {
   twos = bits -% ((bits >> 1) & 0x5555_5555_5555_5555)
   fours = (twos & 0x3333_3333_3333_3333) +% ((twos >> 2) & 0x3333_3333_3333_3333)
   (fours +% (fours >> 4)) & 0x0f0f_0f0f_0f0f_0f0f
 }
 
-fn all_places() -> Bytes64 {
+fn all_places() -> Vector {
   var places = [u8(0); 64]
   for code in u8(0)..64 {
     if not codes.is_valid(code) { continue }

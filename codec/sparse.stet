@@ -2,6 +2,7 @@
 //
 // Codes are moved eight at a time, by a shuffle that one byte of the bitmap chooses.
 
+import masks
 import ./shuffles { Control, gatherer, shuffle, tabulate }
 import ./survey { Codes, block_size }
 
@@ -13,30 +14,37 @@ pub const packed_room = block_size + 8
 
 const packers: [Control; 256] = tabulate<256>(gatherer)
 
-pub simd fn bitmap_of(block: Codes) -> Bitmap {
+pub inline fn bitmap_of(block: Codes) -> Bitmap {
   var bitmap = [u8(0); block_size / 8]
-  for word in 0..block_size / 32 {
-    var bits: u32 = 0
-    for k in 0..32 {
-      bits |= if block[32 * word + k] != 0 { u32(1) << k } else { 0 }
-    }
-
-    bitmap.store_le32(4 * word, bits)
+  for at in 0..block_size by 64 {
+    bitmap.store_le64(at / 8, masks.bitmask_x64(k => block[at + k] != 0))
   }
 
   bitmap
 }
 
-// Returns the codes that the bitmap marks, followed by padding.
-pub simd fn pack(block: Codes, bitmap: Bitmap) -> [u8; packed_room] {
-  var packed = [u8(0); packed_room], at = 0
-  for group, bits in bitmap {
-    var row = [u8(0); 16]
-    row.store_le64(0, block.load_le64(8 * group))
-    moved = shuffle(row, packers[bits])
-    for k in 0..16 { packed[at + k] = moved[k] }
-    at += bits.count_ones()
+// Writes the codes that the bitmap marks at the start of `packed`, and returns how many there are.
+pub inline fn pack(block: Codes, bitmap: Bitmap, edit packed: [u8]) -> Size {
+  require packed.size == packed_room
+
+  var at: Size = 0
+  for part in 0..block_size / 64 {
+    word = bitmap.load_le64(8 * part)
+    if word == 0 { continue }
+    if word == u64.max_value() {
+      for k in 0..64 { packed[at + k] = block[64 * part + k] }
+      at += 64
+      continue
+    }
+
+    for group in 8 * part..8 * part + 8 {
+      var row = [u8(0); 16]
+      row.store_le64(0, block.load_le64(8 * group))
+      moved = shuffle(row, packers[bitmap[group]])
+      for k in 0..16 { packed[at + k] = moved[k] }
+      at += bitmap[group].count_ones()
+    }
   }
 
-  packed
+  at
 }

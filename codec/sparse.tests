@@ -3,7 +3,8 @@ fn expect_packed(block: Codes) {
   for i, code in block { expect ((bitmap[i / 8] >> (i % 8)) & 1 == 1) == (code != 0) }
 
   expected = block.filter(code => code != 0)
-  packed = pack(block, bitmap)
+  var packed = [u8(0); packed_room]
+  expect pack(block, bitmap, edit packed) == expected.size
   expect packed[..expected.size] == expected
 }
 

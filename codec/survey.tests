@@ -20,17 +20,30 @@ test "every pattern of zero bytes gets its code" {
   fill = each(u8(0x01), 0x80, 0xff)
   predictions = List.filled_by(block_size, i => u64(i) *% 0x9e37_79b9_7f4a_7c15)
   values = List.filled_by(block_size, i => predictions[i] ^ with_bytes(i, fill))
-  found = find_codes(values, predictions)
+  found = find_codes(compare(values, predictions, block_size))
   for i in 0..block_size { expect found[i] == plain_code(with_bytes(i, fill)) }
 }
 
-test "the totals add up the codes" (masks: [u8; block_size]) {
-  var block = [u8(0); block_size]
-  for i, mask in masks { block[i] = codes.of_mask(mask) }
-  expect totals(block).changed == masks.count(mask => mask != 0)
-  expect totals(block).kept == block.sum(code => Int(codes.kept(code)))
+test "a short block ignores the rest of its values" {
+  count = each(1, 63, 64, 255)
+  differences = compare([1; block_size], [0; block_size], count)
+  expect differences == List.filled_by(block_size, i => u8(Int(i < count)))
 }
 
-test "the totals of the largest block" {
-  expect totals([8; block_size]) == Totals { changed: block_size, kept: max_kept }
+test "the cost adds up the codes and what they keep" (differences: [u8; block_size]) {
+  block = find_codes(differences)
+  expect cost(differences)
+    == block.count(code => code != 0) + block.sum(code => Int(codes.kept(code)))
+}
+
+test "the least cost counts the codes and the bytes that differ" (differences: [u8; block_size]) {
+  values = differences.map(mask => with_bytes(mask, 0x80))
+  least = least_cost(values, [0; block_size])
+  expect least == differences.sum(mask => Int(mask != 0) + mask.count_ones())
+  expect least <= cost(differences)
+}
+
+test "the cost of the largest block" {
+  expect cost([0xff; block_size]) == block_size + max_kept
+  expect least_cost([u64.max_value(); block_size], [0; block_size]) == block_size + max_kept
 }

@@ -1,5 +1,4 @@
 import ./rows
-import ./sparse
 
 fn plain_trimmed(residual: u64) -> List<u8> {
   var bytes: List<u8> = copy residual.le_bytes()[..]
@@ -11,11 +10,11 @@ fn plain_trimmed(residual: u64) -> List<u8> {
 fn expect_squeezed_and_restored(residuals: [u64]) {
   predictions = List.filled_by(block_size, i => u64(i) *% 0x9e37_79b9_7f4a_7c15)
   values = List.filled_by(block_size, i => residuals[i] ^ predictions[i])
-  block = survey.find_codes(values, predictions)
+  block = survey.find_codes(survey.compare(values, predictions, block_size))
   expected = residuals.flat_map(plain_trimmed)
 
   var payload = [u8(0); max_kept]
-  squeeze(values, predictions, block, edit payload)
+  squeeze(values, predictions, block, sparse.bitmap_of(block), edit payload)
   expect payload[..expected.size] == expected
 
   // In a stream, other blocks follow the kept bytes.
@@ -54,4 +53,22 @@ test "a block that keeps every byte fills the buffer" {
 
 test "any residuals are squeezed and restored" (residuals: [u64; block_size]) {
   expect_squeezed_and_restored(residuals)
+}
+
+test "so they are when most are zero" (changes: [(u8, u64); 5]) {
+  var residuals = [u64(0); block_size]
+  for (at, residual) in changes { residuals[at] = residual }
+  expect_squeezed_and_restored(residuals)
+}
+
+test "every choice of which values in a row have changed" {
+  for first in 0..256 by 32 {
+    expect_squeezed_and_restored(List.filled_by(block_size, i => {
+      if ((first + i / 8) >> (i % 8)) & 1 == 1 {
+        u64(0x0807_0605_0403_0201) >> (8 * (i % 7))
+      } else {
+        0
+      }
+    }))
+  }
 }
