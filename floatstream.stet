@@ -44,28 +44,32 @@ OutOfRange is Shown {
 const stage_size = 32
 
 // A series that can be appended to and read.
+//
+// Its size matters to a list of them. It's 448 bytes, and at 512, which makes streams compete for
+// the same few places in the cache, appending to 2,000 in turn took 8% longer.
 pub type Stream {
   pub readonly options: Options,
   pub readonly size: Size = 0,
 
-  // The readings from `flushed` on are in the stage, each at its position modulo the stage's size.
-  // They move to the window when there are `flush_at`, which is the end of the stage or the block.
+  // The newest readings are in the stage, each at its position modulo the stage's size. They move
+  // to the window when there are `flush_at`, which is the end of the stage or of the block.
   flush_at: Int,
   stage: [u64; stage_size] = [0; stage_size],
-  flushed: Size = 0,
 
-  // The unfinished block, whose readings are `block_start..block_end`. A window with too little
-  // reach has no history, and gets that from the finished blocks when it's needed.
-  window: Window? = none,
+  // The unfinished block: where it begins, how many readings it will have, and how many of those
+  // are in the window. A window with too little reach has no history, and gets that from the
+  // finished blocks when it's needed.
   block_start: Size = 0,
-  block_end: Int,
+  block_length: u16,
+  in_window: u16 = 0,
+  window: Window? = none,
 
   finished: Store = Store.new(),
 }
 
 pub fn Stream.new(take options: Options = Options {}) -> Stream {
-  block_end = min(block_size, options.restart_interval)
-  Stream { options, flush_at: min(stage_size, block_end), block_end }
+  length = min(block_size, options.restart_interval)
+  Stream { options, flush_at: min(stage_size, length), block_length: u16(length) }
 }
 
 // Loads what `to_bytes` returned, to append more. This checks that every segment can be decoded.
@@ -156,18 +160,41 @@ fn Stream.is_restart(self, position: Size) -> Bool { position % @options.restart
 
 fn Stream.reach(self) -> window.Reach { reach_of(@options.distances, @options.restart_interval) }
 
+// Returns how many readings have left the stage.
+inline fn Stream.flushed(self) -> Int { @block_start + @in_window }
+
 inline fn Stream.staged(self) -> [u64] {
-  first = @flushed % stage_size
-  @stage[first..first + @size - @flushed]
+  first = @flushed() % stage_size
+  @stage[first..first + @size - @flushed()]
 }
 
-// Moves the staged readings to the window.
-fn Stream.flush(edit self) {
+// Moves the staged readings to the window. With many streams that has left the cache by now, so
+// this also asks for the parts of it that will be used next.
+simd fn Stream.flush(edit self) {
+  first = @flushed() % stage_size
   if @window is none { @window = Window.new(0) }
   edit window = @window else never
-  first = @flushed % stage_size
-  window.block()[@flushed - @block_start..@size - @block_start]
-    .copy_from(@stage[first..first + @size - @flushed])
+  filled = @size - @block_start
+  edit room = window.block()[@in_window..filled]
+  if room.size == stage_size {
+    for at in 0..stage_size by 8 {
+      for k in 0..8 { room[at + k] = @stage[at + k] }
+    }
+  } else {
+    room.copy_from(@stage[first..first + room.size])
+  }
+
+  window.prefetch(filled, stage_size, 0)
+  window.prefetch(@in_window, stage_size, window.reach)
+  if filled == @block_length {
+    window.prefetch(0, block_size, 0)
+    for distance in @options.distances {
+      if distance >= block_size { window.prefetch(0, block_size, distance) }
+    }
+
+    @finished.prefetch_room()
+  }
+
   @did_flush()
 }
 
@@ -179,10 +206,10 @@ inline fn Stream.fill(edit self, count: Size, write: fn(Size, edit [u64])) {
 
   var at: Size = 0
   while at < count {
-    size = min(@block_end - @size, count - at)
+    first = @in_window
+    size = min(Int(@block_length - first), count - at)
     edit window = @window else panic("a flush leaves a window")
-    first = @size - @block_start
-    write(at, edit window.block()[first..first + size])
+    write(at, edit window.block()[first..Int(first) + size])
     @size = Size.of(@size + size) else panic("a stream has at most 2^56 readings")
     at += size
     @did_flush()
@@ -194,9 +221,13 @@ inline fn Stream.fill(edit self, count: Size, write: fn(Size, edit [u64])) {
 
 // Notes that every reading is in the window, and finishes the block if it's full.
 inline fn Stream.did_flush(edit self) {
-  @flushed = @size
-  @flush_at = min(@size - @size % stage_size + stage_size, @block_end)
-  if @size == @block_end { @finish_block() }
+  @in_window = u16(@size - @block_start)
+  @flush_at = next_flush(@size, @block_start + @block_length)
+  if @in_window == @block_length { @finish_block() }
+}
+
+inline fn next_flush(size: Size, block_end: Int) -> Int {
+  min(size - size % stage_size + stage_size, block_end)
 }
 
 fn Stream.finish_block(edit self) {
@@ -214,10 +245,10 @@ fn Stream.finish_block(edit self) {
 fn Stream.begin_block(edit self, start: Size) {
   until_restart = @options.restart_interval - start % @options.restart_interval
   @size = start
-  @flushed = start
   @block_start = start
-  @block_end = start + min(block_size, until_restart)
-  @flush_at = min(start - start % stage_size + stage_size, @block_end)
+  @block_length = u16(min(block_size, until_restart))
+  @in_window = 0
+  @flush_at = next_flush(start, start + @block_length)
 }
 
 fn Stream.has_history(self) -> Bool { @window is some(window) and window.reach == @reach() }
@@ -246,7 +277,7 @@ fn Stream.complete_window(self) -> Window {
 // Returns a window that has been through the blocks that predict the unfinished one.
 fn Stream.history(self) -> Window {
   var window = Window.new(@reach())
-  length = min(@block_start % @options.restart_interval, window.reach.round_up(block_size))
+  length = min(@block_start % @options.restart_interval, Int(window.reach).round_up(block_size))
   @scan(@block_start - length, @block_start, run => {
     window.block().copy_from(run)
     window.advance()
@@ -270,11 +301,11 @@ fn Stream.scan(self, from: Size, to: Size, visit: fn([u64])) {
     )
   }
 
-  if @window is some(window) and max(from, @block_start) < min(to, @flushed) {
-    visit(window.block()[max(from - @block_start, 0)..min(to, @flushed) - @block_start])
+  if @window is some(window) and max(from, @block_start) < min(to, @flushed()) {
+    visit(window.block()[max(from - @block_start, 0)..min(to, @flushed()) - @block_start])
   }
 
-  if to > @flushed { visit(@staged()[max(from - @flushed, 0)..to - @flushed]) }
+  if to > @flushed() { visit(@staged()[max(from - @flushed(), 0)..to - @flushed()]) }
 }
 
 // Reads ranges from a saved stream, without copying its bytes.

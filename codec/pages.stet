@@ -53,3 +53,9 @@ pub inline fn Pages.prefetch(self, from: Size, to: Size) {
     for at in 0..piece.size + 63 by 64 { piece.prefetch(at) }
   })
 }
+
+// Does the same for where the next `count` bytes will go, if they fit in the last page.
+pub inline fn Pages.prefetch_room(self, count: Int) {
+  page = @pages.last() else return
+  for at in page.size..min(page.size + min(count, page_size), page_size) by 64 { page.prefetch(at) }
+}

@@ -41,6 +41,13 @@ pub fn Store.push(edit self, encoded: [u8], tail: Tail) {
   @bytes.extend(encoded)
 }
 
+// Asks for the places that the next `push` will write to be brought into the cache.
+pub inline fn Store.prefetch_room(self) {
+  @marks.prefetch(@marks.size)
+  @tags.prefetch(@tags.size)
+  @bytes.prefetch_room(if @marks.last() is some(last) { @bytes.size - last.offset } else { 0 })
+}
+
 // Frees the room that was kept for more blocks.
 pub fn Store.shrink(edit self) {
   @bytes.shrink()
@@ -75,7 +82,7 @@ pub fn Store.scan(
     first = max(from - restart, 0)
     end = min(to - restart, restart_interval)
     plan.make(@tags[first_block..], distances, first, end)
-    reach = min(plan.reach, restart_interval)
+    reach = min(plan.reach, u32(restart_interval))
     if reach > window.reach { window = Window.new(reach) } else { window.restart() }
 
     var asked = plan.spans.size, pending = 0
@@ -151,7 +158,7 @@ fn Plan.make(edit self, tags: [u8], distances: [Distance], from: Size, to: Size)
     span = @spans[back]
     start = (@last - back) * block_size
     if not span.is_empty() and block.far_distance(tags[@last - back], distances) is some(distance) {
-      @reach = max(@reach, distance)
+      @reach = max(@reach, u32(distance))
       first = start - distance + if distance < span.to { 0 } else { Int(span.from) }
       if first < 0 { @spans.grow_to(@last + 1, Span {}) }
       @need(max(first, 0), min(start - distance + span.to, start))

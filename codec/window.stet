@@ -10,7 +10,7 @@ import ./survey { block_size }
 pub type Distance = Int where 1 <= it <= 0xffff_ffff
 
 // How far back a window can predict from.
-pub type Reach = Int where 0 <= it <= 0xffff_ffff
+pub type Reach = u32
 
 // The two values before a block, the earlier one first. Those before a restart point are zero.
 pub type Tail = [u64; 2]
@@ -37,15 +37,15 @@ pub fn Window.new(reach: Reach) -> Window {
 
 // Returns how far back any of the distances can look, within a segment of this size.
 pub fn reach_of(distances: [Distance], segment_size: Size) -> Reach {
-  min(distances.max() else 0, segment_size)
+  u32(min(Int(distances.max() else 0), segment_size))
 }
 
 // This is a multiple of 8, so that blocks are aligned for vectors.
-fn lead_for(reach: Reach) -> Size { (reach.clamp(8, block_size) + 7) / 8 * 8 }
+fn lead_for(reach: Reach) -> Size { (Int(reach).clamp(8, block_size) + 7) / 8 * 8 }
 
 // Returns where the ring ends. If the lead-in has all the history, it needs only one block.
 fn end_for(reach: Reach) -> Size {
-  history = if reach <= block_size { 0 } else { reach.round_up(block_size) }
+  history = if reach <= block_size { 0 } else { Int(reach).round_up(block_size) }
   lead_for(reach) + history + block_size
 }
 
@@ -73,6 +73,15 @@ pub inline fn Window.source(self, distance: Size) -> Size {
 pub inline fn Window.predictions(self, distance: Size) -> [u64] {
   source = @source(distance)
   @values[source..source + block_size]
+}
+
+// Asks for `count` of the block's values from `first` on, as they were `distance` back, to be
+// brought into the cache. A distance of 0 gives their own places.
+pub inline fn Window.prefetch(self, first: Size, count: Size, distance: Size) {
+  require first <= block_size, count <= block_size
+
+  source = @source(distance) + first
+  for at in 0..count by 8 { @values.prefetch(source + at) }
 }
 
 // Goes on to the next block.
