@@ -373,12 +373,27 @@ fn list_for<T: Owned>(from: Int, to: Int, size: Size) -> List<T> fails OutOfRang
   list
 }
 
+// This and `push_floats` go by rows, to get a version for AVX-512.
 simd fn to_bits(readings: [F64], edit bits: [u64]) {
   require bits.size == readings.size
 
-  for i, reading in readings { bits[i] = reading.bits() }
+  whole = readings.size - readings.size % 8
+  for at in 0..whole by 8 {
+    var row = [u64(0); 8]
+    for k in 0..8 { row[k] = readings[at + k].bits() }
+    for k in 0..8 { bits[at + k] = row[k] }
+  }
+
+  for i in whole..readings.size { bits[i] = readings[i].bits() }
 }
 
 simd fn push_floats(readings: [u64], edit out: List<F64>) {
-  for reading in readings { out.push(F64.from_bits(reading)) }
+  whole = readings.size - readings.size % 32
+  for at in 0..whole by 32 {
+    var row = [0.0; 32]
+    for k in 0..32 { row[k] = F64.from_bits(readings[at + k]) }
+    out.extend(row)
+  }
+
+  for reading in readings[whole..] { out.push(F64.from_bits(reading)) }
 }

@@ -59,3 +59,8 @@ pub inline fn Pages.prefetch_room(self, count: Int) {
   page = @pages.last() else return
   for at in page.size..min(page.size + min(count, page_size), page_size) by 64 { page.prefetch(at) }
 }
+
+// Does the same for the start of the list of pages, which is all of it unless there are many.
+pub inline fn Pages.prefetch_table(self) {
+  for number in 0..min(@pages.size + 1, 48) by 2 { @pages.prefetch(number) }
+}

@@ -11,7 +11,7 @@ import ./survey { block_size }
 import ./window { Distance, Reach, Tail, Window }
 
 // A read asks for this many blocks before it needs them.
-const blocks_ahead = 2
+const blocks_ahead = 4
 
 pub type Store {
   bytes: Pages = Pages.new(),
@@ -77,10 +77,15 @@ pub fn Store.scan(
   blocks_per_segment = restart_interval.ceil_div(block_size)
   var first_block = from / restart_interval * blocks_per_segment
   var restart = from - from % restart_interval
+  @bytes.prefetch_table()
   var plan = Plan {}, window = Window.new(0)
   while restart < to {
     first = max(from - restart, 0)
     end = min(to - restart, restart_interval)
+
+    // These marks arrive while the plan waits for its tags.
+    for ahead in [0, 2] { @marks.prefetch(first_block + first / block_size + ahead) }
+    @marks.prefetch(first_block + end / block_size + 1)
     plan.make(@tags[first_block..], distances, first, end)
     reach = min(plan.reach, u32(restart_interval))
     if reach > window.reach { window = Window.new(reach) } else { window.restart() }
