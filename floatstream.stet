@@ -290,22 +290,29 @@ fn Stream.history(self) -> Window {
 fn Stream.scan(self, from: Size, to: Size, visit: fn([u64])) {
   require from <= to <= @size
 
-  if from == to { return }
-  if from < @block_start {
-    @finished.scan(
-      @options.distances,
-      @options.restart_interval,
-      from,
-      min(to, @block_start),
-      visit,
-    )
+  // The window has the unfinished block, and the history that predicts it.
+  reach = if @window is some(window) { Int(window.reach) } else { 0 }
+  first_held = @block_start - min(reach, @block_start % @options.restart_interval)
+  if from < min(to, first_held) {
+    @finished.scan(@options.distances, @options.restart_interval, from, min(to, first_held), visit)
   }
 
-  if @window is some(window) and max(from, @block_start) < min(to, @flushed()) {
-    visit(window.block()[max(from - @block_start, 0)..min(to, @flushed()) - @block_start])
+  if @window is some(window) {
+    var at = max(from, first_held)
+    while at < min(to, @flushed()) {
+      end = min(min(to, at + block_size), if at < @block_start { @block_start } else { @flushed() })
+      visit(
+        if at < @block_start {
+          window.predictions(@block_start - at)[..end - at]
+        } else {
+          window.block()[at - @block_start..end - @block_start]
+        }
+      )
+      at = end
+    }
   }
 
-  if to > @flushed() { visit(@staged()[max(from - @flushed(), 0)..to - @flushed()]) }
+  if max(from, @flushed()) < to { visit(@staged()[max(from - @flushed(), 0)..to - @flushed()]) }
 }
 
 // Reads ranges from a saved stream, without copying its bytes.

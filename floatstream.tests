@@ -144,3 +144,16 @@ test "blocks are read across the ends of pages" {
   expect stream.finished.byte_count() > 3 * 8192
   expect stream.read_bits(0, values.size) == values
 }
+
+test "the newest readings are read from the window, on every lap of it" {
+  far = each(5, 256, 300, 600)
+  values = samples.series(:noisy_cycle, 3000, far, 1)
+  var stream = Stream.new(Options { distances: [1, far], restart_interval: 2100 })
+  for chunk in values.chunks(173) {
+    stream.extend_bits(chunk)
+    for length in [1, 200, far, far + 300] {
+      from = max(stream.size - length, 0)
+      expect stream.read_bits(from, stream.size) == values[from..stream.size]
+    }
+  }
+}
