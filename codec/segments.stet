@@ -35,11 +35,9 @@ pub fn Segments.scan(self, from: Size, to: Size, visit: fn([u64])) fails BadSegm
   var window = Window.new(0)
   while restart < to {
     segment = @segment(number, restart) else fail BadSegment { restart }
-    end = min(segment.count, to - restart)
-    var next: Size = max(from - restart, 0)
-    while next < end {
-      next = segment.decode(next, end, edit window, _ => {}, visit) else fail BadSegment { restart }
-      if next < end { window = @full_window() }
+    first = max(from - restart, 0)
+    if not segment.read(first, min(segment.count, to - restart), edit window, _ => {}, visit) {
+      fail BadSegment { restart }
     }
 
     number += 1
@@ -53,26 +51,22 @@ pub fn Segments.first(self, count: Size) -> ([u8], List<Mark>) fails BadSegment 
   for number in 0..count {
     restart = number * @restart_interval
     segment = @segment(number, restart) else fail BadSegment { restart }
-    done = marks.size
-    loop {
-      _ = segment.decode(
-        segment.count,
-        segment.count,
-        edit window,
-        mark => marks.push(mark),
-        _ => {},
-      ) else fail BadSegment { restart }
-      if marks.size - done == segment.count.ceil_div(block_size) { break }
-      marks.truncate(done)
-      window = @full_window()
-    }
+    is_sound = segment.read(
+      segment.count,
+      segment.count,
+      edit window,
+      mark => {
+        if not (marks.last() is some(last) and last.offset >= mark.offset) { marks.push(mark) }
+      },
+      _ => {},
+    )
+
+    if not is_sound { fail BadSegment { restart } }
   }
 
   end = @offset_of(count) else fail BadSegment { restart: 0 }
   (@blocks.slice(0, end) else fail BadSegment { restart: 0 }, marks)
 }
-
-fn Segments.full_window(self) -> Window { Window.new(reach_of(@distances, @restart_interval)) }
 
 // Returns none if the index is damaged. Decoding is given nothing but this.
 fn Segments.segment(self, number: Size, restart: Size) -> Segment? {
@@ -80,7 +74,13 @@ fn Segments.segment(self, number: Size, restart: Size) -> Segment? {
 
   offset = try Size.of(try @offset_of(number))
   bytes = try @blocks.slice(offset, try @offset_of(number + 1))
-  Segment { offset, bytes, count: min(@restart_interval, @size - restart), distances: @distances }
+  Segment {
+    offset,
+    bytes,
+    count: min(@restart_interval, @size - restart),
+    distances: @distances,
+    restart_interval: @restart_interval,
+  }
 }
 
 // Returns where a segment begins. For the one after the last, that's the end of the blocks.
@@ -90,13 +90,38 @@ fn Segments.offset_of(self, segment: Int) -> Int? {
   if 8 * segment == @index.size { @blocks.size } else { @index.le_i64(8 * segment) }
 }
 
-type Segment { offset: Size, bytes: [u8], count: Size, distances: [Distance] }
+type Segment {
+  offset: Size,
+  bytes: [u8],
+  count: Size,
+  distances: [Distance],
+  restart_interval: RestartInterval,
+}
 
-// Visits the values in `from..to` and returns `to`, or returns none if the blocks are damaged.
+// Visits the values in `from..to`, or returns false if the blocks up to there are damaged. It also
+// notes those blocks' marks in order, and may start that over once.
 //
 // Most series are predicted from their last two values, and then those are all that the blocks
-// before the range have to give. A window with no reach counts on that. If a block looks further
-// back, this stops there, and returns the first value that it hasn't visited.
+// before the range have to give. A window with no reach counts on that. If a block turns out to
+// look further back, this starts over with a full window, and leaves that for the next segment.
+fn Segment.read(
+  self,
+  from: Size,
+  to: Size,
+  edit window: Window,
+  note: fn(Mark),
+  visit: fn([u64]),
+) -> Bool {
+  require from <= to <= @count
+
+  reached = @decode(from, to, edit window, note, visit) else return false
+  if reached >= to { return true }
+
+  window = Window.new(reach_of(@distances, @restart_interval))
+  @decode(max(from, reached), to, edit window, note, visit) is not none
+}
+
+// Returns `to`, or where the block begins that the window has no reach for, or none for damage.
 fn Segment.decode(
   self,
   from: Size,
@@ -116,7 +141,7 @@ fn Segment.decode(
     input = @bytes[at..]
     count = min(block_size, @count - start)
     if window.reach == 0 and block.far_distance(try input.first(), @distances) is not none {
-      return max(from, start)
+      return start
     }
 
     note(Mark { offset: @offset + at, tail: window.tail() })

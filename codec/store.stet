@@ -5,10 +5,11 @@
 
 import ./block
 import ./pages { Pages }
+import ./plan { Plan }
 import ./rows
 import ./segments { Mark, RestartInterval }
 import ./survey { block_size }
-import ./window { Distance, Reach, Tail, Window }
+import ./window { Distance, Tail, Window }
 
 // A read asks for this many blocks before it needs them.
 const blocks_ahead = 4
@@ -78,7 +79,7 @@ pub fn Store.scan(
   var first_block = from / restart_interval * blocks_per_segment
   var restart = from - from % restart_interval
   @bytes.prefetch_table()
-  var plan = Plan {}, window = Window.new(0)
+  var plan = Plan.new(), window = Window.new(0)
   while restart < to {
     first = max(from - restart, 0)
     end = min(to - restart, restart_interval)
@@ -90,20 +91,22 @@ pub fn Store.scan(
     reach = min(plan.reach, u32(restart_interval))
     if reach > window.reach { window = Window.new(reach) } else { window.restart() }
 
-    var asked = plan.spans.size, pending = 0
-    for back, span in reverse plan.spans {
-      while asked > 0 and pending <= blocks_ahead {
-        asked -= 1
-        if plan.spans[asked].is_empty() { continue }
-        @prefetch(first_block + plan.last - asked)
-        pending += 1
+    var asked = plan.first(), pending = 0
+    for number in plan.first()..=plan.last {
+      while asked <= plan.last and pending <= blocks_ahead {
+        if plan.needs(asked) {
+          @prefetch(first_block + asked)
+          pending += 1
+        }
+
+        asked += 1
       }
 
-      if not span.is_empty() {
+      if plan.needs(number) {
         pending -= 1
-        start = (plan.last - back) * block_size
+        start = number * block_size
         count = min(block_size, restart_interval - start)
-        @decode(first_block + plan.last - back, count, distances, edit window)
+        @decode(first_block + number, count, distances, edit window)
         if start + count > first {
           visit(window.block()[max(first - start, 0)..min(end - start, count)])
         }
@@ -128,57 +131,19 @@ fn Store.decode(self, number: Size, count: Size, distances: [Distance], edit win
   end = @end_of(number)
   window.set_tail(mark.tail)
   in_page = @bytes.rest(mark.offset)
-  if in_page.size >= end - mark.offset + rows.slack or end - mark.offset == 1 {
-    _ = block.decode(in_page, count, distances, edit window)
-      else panic("a stream's own blocks can be decoded")
-    return
+  size = end - mark.offset
+  used = if size == 1 or in_page.size >= size + rows.slack {
+    block.decode(in_page, count, distances, edit window)
+  } else {
+    // The block is at the end of its page, and may go on in the next.
+    var joined = [u8(0); 1 + rows.max_reach], at: Size = 0
+    @bytes.visit(mark.offset, end, piece => {
+      joined[at..at + piece.size].copy_from(piece)
+      at += piece.size
+    })
+
+    block.decode(joined, count, distances, edit window)
   }
 
-  var joined = [u8(0); 1 + rows.max_reach], size: Size = 0
-  @bytes.visit(mark.offset, end, piece => {
-    joined[size..size + piece.size].copy_from(piece)
-    size += piece.size
-  })
-
-  _ = block.decode(joined, count, distances, edit window)
-    else panic("a stream's own blocks can be decoded")
-}
-
-// The values of a block that a read needs.
-data Span { from: u16 = block_size, to: u16 = 0 }
-
-fn Span.is_empty(self) -> Bool { @to == 0 }
-
-// What a read needs from a segment. The spans run backward from the block `last`.
-type Plan { last: Size = 0, spans: List<Span> = [], reach: Reach = 0 }
-
-fn Plan.make(edit self, tags: [u8], distances: [Distance], from: Size, to: Size) {
-  @last = (to - 1) / block_size
-  @spans.clear()
-  @reach = 0
-  @need(from, to)
-
-  var back = 0
-  while back < @spans.size {
-    span = @spans[back]
-    start = (@last - back) * block_size
-    if not span.is_empty() and block.far_distance(tags[@last - back], distances) is some(distance) {
-      @reach = max(@reach, u32(distance))
-      first = start - distance + if distance < span.to { 0 } else { Int(span.from) }
-      if first < 0 { @spans.grow_to(@last + 1, Span {}) }
-      @need(max(first, 0), min(start - distance + span.to, start))
-    }
-
-    back += 1
-  }
-}
-
-inline fn Plan.need(edit self, from: Int, to: Int) {
-  if from >= to { return }
-  @spans.grow_to(@last - from / block_size + 1, Span {})
-  for number in from / block_size..=(to - 1) / block_size {
-    edit span = @spans[@last - number]
-    span.from = min(span.from, u16(max(from - number * block_size, 0)))
-    span.to = max(span.to, u16(min(to - number * block_size, block_size)))
-  }
+  if used != size { panic("a stream's own blocks can be decoded") }
 }
