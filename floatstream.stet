@@ -52,7 +52,7 @@ pub type Stream {
   pub readonly size: Size = 0,
 
   // The newest readings are in the stage, each at its position modulo the stage's size. They move
-  // to the window when there are `flush_at`, which is the end of the stage or of the block.
+  // to the window after there are `flush_at`, which is the end of the stage or of the block.
   flush_at: Int,
   stage: [u64; stage_size] = [0; stage_size],
 
@@ -66,6 +66,9 @@ pub type Stream {
 
   finished: Store = Store.new(),
 }
+  claim @in_window <= @block_length and 1 <= @block_length <= block_size
+  claim @block_start + @in_window <= @size <= @flush_at
+  claim @flush_at == next_flush(@block_start + @in_window, @block_start + @block_length)
 
 pub fn Stream.new(take options: Options = Options {}) -> Stream {
   length = min(block_size, options.restart_interval)
@@ -79,9 +82,7 @@ pub fn Stream.from_bytes(bytes: [u8]) -> Stream fails Damaged {
   last_restart = reader.size - reader.size % interval
 
   // Whole segments are kept as they are. The rest is appended again.
-  (blocks, marks) = reader.segments().first(reader.size / interval) catch e {
-    fail :bad_segment(e.restart)
-  }
+  (blocks, marks) = reader.segments().whole() catch e { fail :bad_segment(e.restart) }
 
   var stream = Stream.new(reader.options)
   stream.finished = Store.of(blocks, marks)
@@ -94,9 +95,9 @@ pub fn Stream.from_bytes(bytes: [u8]) -> Stream fails Damaged {
 pub inline fn Stream.append(edit self, reading: F64) { @append_bits(reading.bits()) }
 
 pub inline fn Stream.append_bits(edit self, reading: u64) {
+  if @size == @flush_at { @flush() }
   @stage[@size % stage_size] = reading
   @size += 1
-  if @size == @flush_at { @flush() }
 }
 
 pub fn Stream.extend(edit self, readings: [F64]) {
@@ -142,7 +143,7 @@ pub fn Stream.to_bytes(self) -> List<u8> {
   last_block = buffer[..used]
   header = Header {
     size: @size,
-    blocks_size: @finished.byte_count() + last_block.size,
+    blocks_size: Size.of(@finished.byte_count() + used) else panic("there are at most 2^56 bytes"),
     restart_interval: @options.restart_interval,
     distances: @options.distances,
   }
@@ -171,6 +172,8 @@ inline fn Stream.staged(self) -> [u64] {
 // Moves the staged readings to the window. With many streams that has left the cache by now, so
 // this also asks for the parts of it that will be used next.
 simd fn Stream.flush(edit self) {
+  claim @size < @flush_at and @block_start + @in_window == @size
+
   first = @flushed() % stage_size
   if @window is none { @window = Window.new(0) }
   edit window = @window else never
@@ -195,7 +198,7 @@ simd fn Stream.flush(edit self) {
     @finished.prefetch_room()
   }
 
-  @did_flush()
+  @flushed_to(@size)
 }
 
 // Adds `count` readings straight to the window. `write` fills each piece of it in turn, and is told
@@ -206,36 +209,48 @@ inline fn Stream.fill(edit self, count: Size, write: fn(Size, edit [u64])) {
 
   var at: Size = 0
   while at < count {
+    invariant @block_start + @in_window == @size
+
     first = @in_window
     size = min(Int(@block_length - first), count - at)
     edit window = @window else panic("a flush leaves a window")
     write(at, edit window.block()[first..Int(first) + size])
-    @size = Size.of(@size + size) else panic("a stream has at most 2^56 readings")
+    @flushed_to(Size.of(@size + size) else panic("a stream has at most 2^56 readings"))
     at += size
-    @did_flush()
   }
 
   // A stream that's filled in one go is often only read.
   if was_empty and count >= @options.restart_interval { @shrink() }
 }
 
-// Notes that every reading is in the window, and finishes the block if it's full.
-inline fn Stream.did_flush(edit self) {
-  @in_window = u16(@size - @block_start)
-  @flush_at = next_flush(@size, @block_start + @block_length)
+// Notes that there are `size` readings, with none left in the stage, and finishes a full block.
+inline fn Stream.flushed_to(edit self, size: Size) {
+  require @block_start <= size <= @block_start + @block_length
+
+  claim @size < @flush_at and @block_start + @in_window == @size
+
+  @size = size
+  @in_window = u16(size - @block_start)
+  @flush_at = next_flush(size, @block_start + @block_length)
   if @in_window == @block_length { @finish_block() }
 }
 
-inline fn next_flush(size: Size, block_end: Int) -> Int {
-  min(size - size % stage_size + stage_size, block_end)
+inline fn next_flush(flushed: Int, block_end: Int) -> Int {
+  require 0 <= flushed <= 1 << 57
+
+  min(flushed - flushed % stage_size + stage_size, block_end)
 }
 
 fn Stream.finish_block(edit self) {
+  require @in_window == @block_length
+
+  claim @block_start == @size and @in_window == 0
+
   if not @has_history() { @window = @complete_window() }
   is_last = @is_restart(@size)
   edit window = @window else panic("a flush leaves a window")
   var buffer = [u8(0); block.buffer_size]
-  used = block.encode(window, @size - @block_start, @options.distances, edit buffer)
+  used = block.encode(window, @block_length, @options.distances, edit buffer)
   @finished.push(buffer[..used], window.tail())
   if is_last { window.restart() } else { window.advance() }
   @begin_block(@size)
@@ -265,12 +280,8 @@ fn Stream.shrink(edit self) {
 // Returns a window with the whole of the unfinished block, and its history.
 fn Stream.complete_window(self) -> Window {
   var window = if @window is some(own) and own.reach == @reach() { copy own } else { @history() }
-  var at: Size = 0
-  @scan(@block_start, @size, run => {
-    window.block()[at..at + run.size].copy_from(run)
-    at += run.size
-  })
-
+  if @window is some(own) { window.block().copy_from(own.block()) }
+  window.block()[@in_window..@size - @block_start].copy_from(@staged())
   window
 }
 
@@ -279,6 +290,7 @@ fn Stream.history(self) -> Window {
   var window = Window.new(@reach())
   length = min(@block_start % @options.restart_interval, Int(window.reach).round_up(block_size))
   @scan(@block_start - length, @block_start, run => {
+    if run.size != block_size { panic("only a segment's last block is short") }
     window.block().copy_from(run)
     window.advance()
   })
@@ -335,7 +347,7 @@ pub fn Reader.open(bytes: [u8]) -> Reader fails Damaged {
 
 // Returns the readings at `from` and after it, up to but not including `to`.
 pub fn Reader.read(self, from: Int, to: Int) -> List<F64> fails OutOfRange | Damaged {
-  tested claim never panics
+  claim never panics
   claim terminates
   claim (fails OutOfRange) == not (0 <= from <= to <= @size)
 
@@ -345,7 +357,7 @@ pub fn Reader.read(self, from: Int, to: Int) -> List<F64> fails OutOfRange | Dam
 }
 
 pub fn Reader.read_bits(self, from: Int, to: Int) -> List<u64> fails OutOfRange | Damaged {
-  tested claim never panics
+  claim never panics
   claim terminates
   claim (fails OutOfRange) == not (0 <= from <= to <= @size)
 

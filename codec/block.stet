@@ -32,12 +32,13 @@ pub simd fn encode(window: Window, count: Size, distances: [Distance], edit out:
   require 1 <= count <= block_size, distances.size <= max_distances
 
   // The block is no larger than it would be raw, or with any of the distances.
-  tested claim 1 <= result <= 1 + 8 * count
-  tested claim every distance in distances {
-    result <= size_for(
-      survey.cost(survey.compare(window.block(), window.predictions(distance), count)),
-      count,
-    )
+  claim 1 <= result <= 1 + 8 * count
+  tested claim every distance in distances { result <= measured_size(window, count, distance) }
+
+  // The one above follows from this, given that the least size is never more than the measured one.
+  claim every distance in distances {
+    result <= measured_size(window, count, distance)
+      or (count == block_size and result <= least_size(window, distance))
   }
 
   // A tie goes to raw, and then to the distance that's listed first.
@@ -45,12 +46,16 @@ pub simd fn encode(window: Window, count: Size, distances: [Distance], edit out:
   var smallest: Size = 1 + 8 * count, best: Predictor? = none
   var differences = [u8(0); block_size]
   for predictor, distance in distances {
-    predictions = window.predictions(distance)
-    if predictor > 0 and count == block_size {
-      if size_for(survey.least_cost(values, predictions), count) >= smallest { continue }
+    invariant every tried in distances[..predictor] {
+      smallest <= measured_size(window, count, tried)
+        or (count == block_size and smallest <= least_size(window, tried))
     }
 
-    found = survey.compare(values, predictions, count)
+    if predictor > 0 and count == block_size and least_size(window, distance) >= smallest {
+      continue
+    }
+
+    found = survey.compare(values, window.predictions(distance), count)
     size = size_for(survey.cost(found), count)
     if size < smallest { (smallest, best, differences) = (size, predictor, found) }
     if size == 1 { break }  // Nothing is smaller.
@@ -68,6 +73,15 @@ pub simd fn encode(window: Window, count: Size, distances: [Distance], edit out:
   }
 
   smallest
+}
+
+spec fn measured_size(window: Window, count: Size, distance: Distance) -> Int {
+  size_for(survey.cost(survey.compare(window.block(), window.predictions(distance), count)), count)
+}
+
+// Returns a quick lower limit on a full block's size with this distance.
+inline fn least_size(window: Window, distance: Distance) -> Size {
+  size_for(survey.least_cost(window.block(), window.predictions(distance)), block_size)
 }
 
 // Returns how many bytes a block takes as a repeat, or else trimmed.
@@ -102,7 +116,7 @@ fn bitmap_size(count: Size) -> Size { (count + 7) / 8 }
 pub fn decode(input: [u8], count: Size, distances: [Distance], edit window: Window) -> Size? {
   require 1 <= count <= block_size
 
-  tested claim if result is some(used) { 1 <= used <= input.size }
+  claim if result is some(used) { 1 <= used <= input.size }
 
   tag = try input.first()
   if tag == raw_tag {
@@ -129,6 +143,8 @@ pub inline fn far_distance(tag: u8, distances: [Distance]) -> Distance? {
 // Returns the size of the full block that begins `input` and its last two values, given the two
 // before it. This is a shortcut, and returns none for any block that has to be left to `decode`.
 pub inline fn skim(input: [u8], distances: [Distance], tail: Tail) -> (Size, Tail)? {
+  claim if result is some((used, _)) { 1 <= used <= input.size }
+
   tag = try input.first()
   if tag == raw_tag {
     size: Size = 1 + 8 * block_size

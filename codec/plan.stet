@@ -8,17 +8,21 @@ import ./block
 import ./survey { block_size }
 import ./window { Distance, Reach }
 
+// A segment has fewer than 2^32 values.
+pub type BlockNumber = Int where 0 <= it < (1 << 32) / block_size
+
 // The part of a block that's needed. It's empty if none is.
 data Span { from: u16 = block_size, to: u16 = 0 }
 
 pub type Plan {
   // The spans run backward from the last block of the range.
-  pub readonly last: Size = 0,
+  pub readonly last: BlockNumber = 0,
   spans: List<Span> = [],
 
   // The longest distance among the blocks that are needed, if any looks past its tail.
   pub readonly reach: Reach = 0,
 }
+  claim @spans.size <= @last + 1
 
 pub fn Plan.new() -> Plan { Plan {} }
 
@@ -31,10 +35,10 @@ pub inline fn Plan.needs(self, number: Size) -> Bool {
 
 // Plans for the values in `from..to`, given the first byte of each of the segment's blocks.
 pub fn Plan.make(edit self, tags: [u8], distances: [Distance], from: Size, to: Size) {
-  require from < to
+  require from < to < 1 << 32
 
-  @last = (to - 1) / block_size
   @spans.clear()
+  @last = (to - 1) / block_size
   @reach = 0
   @add(from, to)
 
@@ -44,7 +48,8 @@ pub fn Plan.make(edit self, tags: [u8], distances: [Distance], from: Size, to: S
     number = @last - back
     back += 1
     if span.to == 0 { continue }
-    distance = block.far_distance(tags[number], distances) else continue
+    tag = tags.get(number) else panic("every block in the range has a tag")
+    distance = block.far_distance(tag, distances) else continue
     @reach = max(@reach, u32(distance))
 
     // If the span is predicted from within its block, it depends on the block's start.
@@ -58,6 +63,8 @@ pub fn Plan.make(edit self, tags: [u8], distances: [Distance], from: Size, to: S
 }
 
 inline fn Plan.add(edit self, from: Size, to: Int) {
+  require to <= (@last + 1) * block_size
+
   if from >= to { return }
   @spans.grow_to(@last - from / block_size + 1, Span {})
   for number in from / block_size..=(to - 1) / block_size {

@@ -45,11 +45,13 @@ pub fn Segments.scan(self, from: Size, to: Size, visit: fn([u64])) fails BadSegm
   }
 }
 
-// Checks the first `count` segments, which are whole, and returns their blocks and each one's mark.
-pub fn Segments.first(self, count: Size) -> ([u8], List<Mark>) fails BadSegment {
+// Checks the segments that are whole, and returns their blocks and each one's mark.
+pub fn Segments.whole(self) -> ([u8], List<Mark>) fails BadSegment {
   var marks = List<Mark>(), window = Window.new(0)
-  for number in 0..count {
-    restart = number * @restart_interval
+  var number: Size = 0, restart: Size = 0
+  while restart + @restart_interval <= @size {
+    invariant number <= restart
+
     segment = @segment(number, restart) else fail BadSegment { restart }
     is_sound = segment.read(
       segment.count,
@@ -62,10 +64,12 @@ pub fn Segments.first(self, count: Size) -> ([u8], List<Mark>) fails BadSegment 
     )
 
     if not is_sound { fail BadSegment { restart } }
+    number += 1
+    restart += @restart_interval
   }
 
-  end = @offset_of(count) else fail BadSegment { restart: 0 }
-  (@blocks.slice(0, end) else fail BadSegment { restart: 0 }, marks)
+  end = @offset_of(number) else fail BadSegment { restart }
+  (@blocks.slice(0, end) else fail BadSegment { restart }, marks)
 }
 
 // Returns none if the index is damaged. Decoding is given nothing but this.
@@ -96,7 +100,7 @@ type Segment {
   count: Size,
   distances: [Distance],
   restart_interval: RestartInterval,
-}
+} where offset + bytes.size <= 1 << 56
 
 // Visits the values in `from..to`, or returns false if the blocks up to there are damaged. It also
 // notes those blocks' marks in order, and may start that over once.
@@ -160,6 +164,8 @@ fn Segment.decode(
 // Passes over up to `limit` full blocks, and returns how many, where they end and their last
 // values.
 simd fn Segment.skim(self, limit: Size, note: fn(Mark)) -> (Size, Size, Tail) {
+  claim result.0 <= limit and result.1 <= @bytes.size
+
   var at: Size = 0, tail: Tail = [0, 0]
   for done in 0..limit {
     (size, last_two) = block.skim(@bytes[at..], @distances, tail) else return (done, at, tail)

@@ -41,6 +41,7 @@ pub inline fn squeeze(
       gap = vectors.pick(gaps.load_le64(first), owners(starts.load_le64(first)))
       var squeezed = [u8(0); 64]
       for k in 0..64 { squeezed[k] = bytes[(u8(k) +% gap[k]) & 63] }
+      if at > max_kept - 64 { panic("a row keeps at most 64 bytes") }
       vectors.store(squeezed, edit payload, at)
       at += ends[first + 7]
     }

@@ -75,6 +75,8 @@ pub fn Store.scan(
   to: Size,
   visit: fn([u64]),
 ) {
+  require from < to
+
   blocks_per_segment = restart_interval.ceil_div(block_size)
   var first_block = from / restart_interval * blocks_per_segment
   var restart = from - from % restart_interval
@@ -87,7 +89,8 @@ pub fn Store.scan(
     // These marks arrive while the plan waits for its tags.
     for ahead in [0, 2] { @marks.prefetch(first_block + first / block_size + ahead) }
     @marks.prefetch(first_block + end / block_size + 1)
-    plan.make(@tags[first_block..], distances, first, end)
+    tags = @tags.slice(first_block, @tags.size) else panic("the range is inside the store")
+    plan.make(tags, distances, first, end)
     reach = min(plan.reach, u32(restart_interval))
     if reach > window.reach { window = Window.new(reach) } else { window.restart() }
 
@@ -120,15 +123,21 @@ pub fn Store.scan(
   }
 }
 
-fn Store.end_of(self, number: Size) -> Size {
-  if @marks.get(number + 1) is some(next) { next.offset } else { @bytes.size }
+// Returns a block's mark, and where the block ends.
+inline fn Store.find(self, number: Int) -> (Mark, Size) {
+  mark = @marks.get(number) else panic("the range is inside the store")
+  (mark, if @marks.get(number + 1) is some(next) { next.offset } else { @bytes.size })
 }
 
-fn Store.prefetch(self, number: Size) { @bytes.prefetch(@marks[number].offset, @end_of(number)) }
+fn Store.prefetch(self, number: Int) {
+  (mark, end) = @find(number)
+  @bytes.prefetch(mark.offset, end)
+}
 
-fn Store.decode(self, number: Size, count: Size, distances: [Distance], edit window: Window) {
-  mark = @marks[number]
-  end = @end_of(number)
+fn Store.decode(self, number: Int, count: Size, distances: [Distance], edit window: Window) {
+  require 1 <= count <= block_size
+
+  (mark, end) = @find(number)
   window.set_tail(mark.tail)
   in_page = @bytes.rest(mark.offset)
   size = end - mark.offset
@@ -138,6 +147,7 @@ fn Store.decode(self, number: Size, count: Size, distances: [Distance], edit win
     // The block is at the end of its page, and may go on in the next.
     var joined = [u8(0); 1 + rows.max_reach], at: Size = 0
     @bytes.visit(mark.offset, end, piece => {
+      if at + piece.size > joined.size { panic("no block is that large") }
       joined[at..at + piece.size].copy_from(piece)
       at += piece.size
     })

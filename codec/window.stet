@@ -25,9 +25,9 @@ pub type Window {
   values: List<u64>,
   pub readonly start: Size,
   has_wrapped: Bool = false,
-}
-  claim lead_for(@reach) <= @start and @start + block_size <= @values.size
-  claim if @has_wrapped { @values.size == end_for(@reach) }
+} where 2 <= start and start + block_size <= values.size
+  claim lead_for(@reach) <= @start and @values.size <= end_for(@reach)
+  claim if @has_wrapped { @reach <= @values.size }
 
 // Returns a window at a restart point. Whatever its reach, it keeps the block's tail.
 pub fn Window.new(reach: Reach) -> Window {
@@ -88,7 +88,7 @@ pub inline fn Window.prefetch(self, first: Size, count: Size, distance: Size) {
 pub fn Window.advance(edit self) {
   next = @start + block_size
   end = end_for(@reach)
-  if next >= end {
+  if next + block_size > end {
     kept = lead_for(@reach)
     @values.copy_items(next - kept, 0, kept)
     @start = kept
