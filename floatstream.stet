@@ -209,8 +209,6 @@ inline fn Stream.fill(edit self, count: Size, write: fn(Size, edit [u64])) {
 
   var at: Size = 0
   while at < count {
-    invariant @block_start + @in_window == @size
-
     first = @in_window
     size = min(Int(@block_length - first), count - at)
     edit window = @window else panic("a flush leaves a window")

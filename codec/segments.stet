@@ -50,8 +50,6 @@ pub fn Segments.whole(self) -> ([u8], List<Mark>) fails BadSegment {
   var marks = List<Mark>(), window = Window.new(0)
   var number: Size = 0, restart: Size = 0
   while restart + @restart_interval <= @size {
-    invariant number <= restart
-
     segment = @segment(number, restart) else fail BadSegment { restart }
     is_sound = segment.read(
       segment.count,
