@@ -25,8 +25,8 @@ pub data Options {
   // last two readings, and a day ago for readings that come every hour, five minutes or minute.
   distances: List<Distance> = [1, 2, 24, 288, 1440],
 
-  // How many readings lie between restart points. A read starts decoding at the last one before its
-  // range. No prediction reaches back past one, so make this several times the longest distance.
+  // How many readings lie between restart points. A Reader starts at the last one before its range.
+  // No prediction reaches back past one, so make this several times the longest distance.
   restart_interval: RestartInterval = 16_384,
 } where distances.size <= max_distances
 
@@ -210,6 +210,7 @@ inline fn Stream.fill(edit self, count: Size, write: fn(Size, edit [u64])) {
   var at: Size = 0
   while at < count {
     first = @in_window
+    if first >= @block_length { panic("a flush leaves room in the block") }
     size = min(Int(@block_length - first), count - at)
     edit window = @window else panic("a flush leaves a window")
     write(at, edit window.block()[first..Int(first) + size])
