@@ -40,7 +40,7 @@ demo/main.stet is a longer example. Build it with `stet build demo/main.stet -o 
 **The format** is described at the top of codec/saved.stet, codec/block.stet and codec/codes.stet. It has no checksum, so a flipped bit can give wrong readings. One byte can stand for 256 readings, so check a Reader's `size` before you read from bytes that you don't trust.
 
 ## Size and speed
-These times are for one core of an AMD EPYC (Zen 5) with AVX-512, and vary by a third or so with the machine's other load. With only AVX2, the month below takes about 1.7 times as long.
+These times are for one core of an AMD EPYC (Zen 5) with AVX-512. The month's are from a quiet machine, and took up to half as long again on a busy one. With only AVX2, the month below takes about 1.7 times as long.
 
 bench/month.stet is a monitoring program's month: 2,000 streams with the default options, each given a reading a minute for 30 days. Its 86 million readings take 285 MB.
 
