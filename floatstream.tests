@@ -1,5 +1,5 @@
-import ./codec/plain
-import ./codec/samples { Shape }
+import ./check/plain
+import ./check/samples { Shape }
 
 type Few = Int where 0 <= it <= 700
 type Period = Int where 1 <= it <= 400

@@ -1,5 +1,5 @@
-import ./plain
-import ./samples { Shape }
+import /check/plain
+import /check/samples { Shape }
 
 type Count = Int where 1 <= it <= block_size
 type Near = Int where 1 <= it <= 300

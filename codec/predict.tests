@@ -1,5 +1,5 @@
-import ./plain
-import ./samples
+import /check/plain
+import /check/samples
 
 test "every kind of distance agrees with a plain loop" {
   start = each(0, 1, 15, 16, 17, 80, 600)

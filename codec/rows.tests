@@ -1,4 +1,4 @@
-import ./plain
+import /check/plain
 
 // Returns a trimmed block with these codes, whose kept bytes count upward.
 fn block_with(all_codes: [u8]) -> List<u8> {

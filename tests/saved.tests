@@ -1,8 +1,8 @@
 // Tests of saved streams, through the calls that a user has.
 
 import floatstream { Options, OutOfRange, Reader, Stream }
-import /codec/plain
-import /codec/samples { Shape }
+import /check/plain
+import /check/samples { Shape }
 
 type Length = Int where 0 <= it <= 1500
 type Period = Int where 1 <= it <= 400

@@ -1,8 +1,8 @@
 // Series for tests. Generated numbers alone would seldom resemble the ones before them.
 
 import random
-import ./survey { block_size }
-import ./window { Distance, Window, reach_of }
+import /codec/survey { block_size }
+import /codec/window { Distance, Window, reach_of }
 
 pub type Shape = constant | steps | drift | cycle | noisy_cycle | any_bytes | noise
 
