@@ -1,15 +1,9 @@
 import ./check/plain
-import ./check/samples { Shape }
+import ./check/samples { Shape, odd_patterns }
 
 type Few = Int where 0 <= it <= 700
 type Period = Int where 1 <= it <= 400
 type Interval = Int where 1 <= it <= 900
-
-// Zeros of both signs, infinities, the smallest and largest numbers, and quiet and signaling NaNs.
-const odd_patterns: [u64] = [
-  0, 0x8000_0000_0000_0000, 0x7ff0_0000_0000_0000, 0xfff0_0000_0000_0000, 1, 0x7fef_ffff_ffff_ffff,
-  0x7ff8_0000_0000_0000, 0xfff8_0000_0000_0000, 0x7ff0_0000_0000_0002, 0xffff_ffff_ffff_ffff,
-]
 
 test "readings come back" {
   var stream = Stream.new()

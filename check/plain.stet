@@ -86,3 +86,60 @@ pub fn decoded(input: [u8], count: Int, distances: [Int], history: [u64]) -> (Li
 
   (values, at)
 }
+
+data Parts { size: Int, interval: Int, distances: List<Int>, index: List<u64>, blocks: [u8] }
+
+// The header has to be sound.
+fn split(bytes: [u8]) -> Parts {
+  size = Int(bytes.load_le64(4))
+  interval = Int(bytes.load_le32(20))
+  distances = List.filled_by(bytes[24], n => Int(bytes.load_le32(25 + 4 * n)))
+  index_at = 25 + 4 * distances.size
+  index = List.filled_by(size.ceil_div(interval), n => bytes.load_le64(index_at + 8 * n))
+  Parts { size, interval, distances, index, blocks: bytes[index_at + 8 * index.size..] }
+}
+
+// Returns where each block of a sound stream begins.
+pub fn block_starts(bytes: [u8]) -> List<Int> {
+  Parts { size, interval, distances, blocks, .. } = split(bytes)
+  var starts = List<Int>(), at = bytes.size - blocks.size, done = 0
+  while done < size {
+    count = min(256, min(interval - done % interval, size - done))
+    (_, used) = decoded(bytes[at..], count, distances, []) else panic("the stream is sound")
+    starts.push(at)
+    at += used
+    done += count
+  }
+
+  starts
+}
+
+// Returns the values in `from..to` of a saved stream, or none if a block on the way there is
+// damaged.
+pub fn read(bytes: [u8], from: Int, to: Int) -> List<u64>? {
+  Parts { size, interval, distances, index, blocks } = split(bytes)
+  var values = List<u64>()
+  while from + values.size < to {
+    n = (from + values.size) / interval
+    end = index.get(n + 1) else u64(blocks.size)
+    input = try blocks.slice(try Int.of(index[n]), try Int.of(end))
+    count = min(interval, size - n * interval)
+    wanted = min(count, to - n * interval)
+    found = try decoded_segment(input, count, wanted, distances)
+    values.extend(found[max(from - n * interval, 0)..wanted])
+  }
+
+  values
+}
+
+// Decodes a segment of `count` values until it has those that are wanted.
+fn decoded_segment(input: [u8], count: Int, wanted: Int, distances: [Int]) -> List<u64>? {
+  var values = List<u64>(), at = 0
+  while values.size < wanted {
+    (longer, used) = try decoded(input[at..], min(256, count - values.size), distances, values)
+    values = longer
+    at += used
+  }
+
+  if values.size == count and at != input.size { none } else { values }
+}

@@ -6,6 +6,12 @@ import /codec/window { Distance, Window, reach_of }
 
 pub type Shape = constant | steps | drift | cycle | noisy_cycle | any_bytes | noise
 
+// Zeros of both signs, infinities, the smallest and largest numbers, and quiet and signaling NaNs.
+pub const odd_patterns: [u64] = [
+  0, 0x8000_0000_0000_0000, 0x7ff0_0000_0000_0000, 0xfff0_0000_0000_0000, 1, 0x7fef_ffff_ffff_ffff,
+  0x7ff8_0000_0000_0000, 0xfff8_0000_0000_0000, 0x7ff0_0000_0000_0002, 0xffff_ffff_ffff_ffff,
+]
+
 pub fn series(shape: Shape, size: Int, period: Int, seed: u64) -> List<u64> {
   var rng = random.new(seed), values = List<u64>()
   for at in 0..size {
@@ -36,6 +42,33 @@ pub fn following(distances: [Int], seed: u64) -> List<u64> {
   }
 
   values
+}
+
+// Returns stretches that each follow one of the distances, and stray from it in their own way.
+pub fn mixed(size: Int, distances: [Distance], edit rng: random.Rng) -> List<u64> {
+  var values = List<u64>()
+  while values.size < size {
+    distance = rng.choice(distances) else 1
+    change = Change.all[rng.below(Change.all.size)]
+    chance = [0.0, 0.01, 0.3, 0.9, 1.0][rng.below(5)]
+    for _ in 0..min(rng.between(1, 4 * block_size), size - values.size) {
+      prediction = values.get(values.size - distance) else 0
+      values.push(if rng.chance(chance) { change.apply(prediction, edit rng) } else { prediction })
+    }
+  }
+
+  values
+}
+
+type Change = one_bit | some_bytes | all_bytes | odd_pattern
+
+fn Change.apply(self, value: u64, edit rng: random.Rng) -> u64 {
+  match self {
+    :one_bit => value ^ (u64(1) << rng.below(64))
+    :some_bytes => value ^ some_bytes(edit rng)
+    :all_bytes => any_word(edit rng)
+    :odd_pattern => odd_patterns[rng.below(odd_patterns.size)]
+  }
 }
 
 // Returns a window whose block comes after these values. Zeros fill out the first block, since a

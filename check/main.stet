@@ -1,0 +1,26 @@
+// Runs random trials in a built program, which has the real vector instructions.
+//
+// Its arguments are the first seed, and how many to try.
+
+import ./trial
+
+type Usage {}
+
+Usage is Shown {
+  fn text(self) -> Text { "the arguments are a first seed and a number of trials" }
+}
+
+fn main() -> u8 {
+  [first_text, count_text] = Env.args() else fail Usage {}
+  first = first_text.to_int() else fail Usage {}
+  count = count_text.to_int() else fail Usage {}
+  for seed in first..first + count {
+    // One stream in eight is long enough for the default restart interval, and for many pages.
+    trial.run(u64.wrap(seed), if seed % 8 == 0 { 40_000 } else { 5000 }, 6) catch e {
+      Log.line("seed {seed} failed: {e}")
+      return 1
+    }
+  }
+
+  0
+}
