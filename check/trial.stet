@@ -74,7 +74,11 @@ fn add_in_pieces(values: [u64], edit stream: Stream, edit rng: Rng) {
       else => for double in doubles { stream.append(double) }
     }
 
-    if rng.below(4) == 0 { stream = Stream.from_bytes(stream.to_bytes()) }
+    if rng.below(4) == 0 {
+      bytes = stream.to_bytes()
+      stream = Stream.from_bytes(bytes)
+    }
+
     (from, to) = any_range(stream.size, edit rng)
     check(stream.read_bits(from, to) == values[from..to], "a read between appends")
   }

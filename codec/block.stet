@@ -10,6 +10,7 @@
 //                      differs from its prediction. Then come the length codes of those that do, a
 //                      byte each, and then the bytes that they keep, lowest first.
 
+import ./format
 import ./predict
 import ./rows
 import ./sparse { packed_room }
@@ -33,29 +34,21 @@ pub simd fn encode(window: Window, count: Size, distances: [Distance], edit out:
 
   // The block is no larger than it would be raw, or with any of the distances.
   claim 1 <= result <= 1 + 8 * count
-  tested claim every distance in distances { result <= measured_size(window, count, distance) }
-
-  // The one above follows from this, given that the least size is never more than the measured one.
-  claim every distance in distances {
-    result <= measured_size(window, count, distance)
-      or (count == block_size and result <= least_size(window, distance))
-  }
+  claim every distance in distances { result <= size_with(window, count, distance) }
 
   // A tie goes to raw, and then to the distance that's listed first.
   values = window.block()
   var smallest: Size = 1 + 8 * count, best: Predictor? = none
   var differences = [u8(0); block_size]
   for predictor, distance in distances {
-    invariant every tried in distances[..predictor] {
-      smallest <= measured_size(window, count, tried)
-        or (count == block_size and smallest <= least_size(window, tried))
-    }
+    invariant every tried in distances[..predictor] { smallest <= size_with(window, count, tried) }
 
     if predictor > 0 and count == block_size and least_size(window, distance) >= smallest {
       continue
     }
 
     found = survey.compare(values, window.predictions(distance), count)
+    proof survey.cost_is_the_formats(found, values, window.predictions(distance), count)
     size = size_for(survey.cost(found), count)
     if size < smallest { (smallest, best, differences) = (size, predictor, found) }
     if size == 1 { break }  // Nothing is smaller.
@@ -75,8 +68,11 @@ pub simd fn encode(window: Window, count: Size, distances: [Distance], edit out:
   smallest
 }
 
-spec fn measured_size(window: Window, count: Size, distance: Distance) -> Int {
-  size_for(survey.cost(survey.compare(window.block(), window.predictions(distance), count)), count)
+// Returns the size that the format gives the window's block, if it's predicted from this distance.
+spec fn size_with(window: Window, count: Size, distance: Distance) -> Int {
+  require count <= block_size
+
+  format.predicted_size(window.block(), window.predictions(distance), count)
 }
 
 // Returns a quick lower limit on a full block's size with this distance.

@@ -4,6 +4,8 @@
 // counts the zero bytes at its low end, and `kept` counts the bytes from there up to the highest
 // one that isn't zero. A residual of zero keeps nothing, and has the code 0.
 
+import ./format
+
 pub const code_limit = 64
 
 // Returns the code of a residual, given a mask with a bit set for each byte that isn't zero.
@@ -54,12 +56,15 @@ const high_end_plus_1: [u8; 16] = [0, 6, 7, 7, 8, 8, 8, 8, 9, 9, 9, 9, 9, 9, 9, 
 
 // Returns how many zero bytes were trimmed from the low end.
 pub inline fn skipped(code: u8) -> u8 {
+  claim result == format.skipped(code)
+
   if code == 0 { 0 } else { (code - 1) >> 3 }
 }
 
 // Returns how many bytes are stored.
 pub inline fn kept(code: u8) -> u8 {
   claim result <= 8
+  claim result == format.kept(code)
 
   if code == 0 { 0 } else { ((code - 1) & 7) + 1 }
 }

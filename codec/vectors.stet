@@ -20,6 +20,8 @@ pub inline fn store(bytes: Vector, edit out: [u8], at: Size) {
 pub inline fn residuals(values: [u64], predictions: [u64], at: Size) -> Vector {
   require at + 8 <= values.size, at + 8 <= predictions.size
 
+  claim are_residuals(result, values, predictions, at)
+
   var bytes = [u8(0); 64]
   for k in 0..8 {
     bytes.store_le64(8 * k, values[at + k] ^ predictions[at + k])
@@ -28,8 +30,19 @@ pub inline fn residuals(values: [u64], predictions: [u64], at: Size) -> Vector {
   bytes
 }
 
+pub spec fn are_residuals(bytes: Vector, values: [u64], predictions: [u64], at: Int) -> Bool {
+  0 <= at <= min(values.size, predictions.size) - 8 and every k in 0..64 {
+    bytes[k] == byte_of(values[at + k / 8] ^ predictions[at + k / 8], k % 8)
+  }
+}
+
 // Adds to each byte those before it in its group of eight. A group's total has to fit in a byte.
 pub inline fn running_sums(bytes: Vector) -> Vector {
+  proved require every k in 0..64 { bytes[k] <= 8 }
+  claim every k in 0..64 {
+    result[k] == bytes[k] + if k % 8 == 0 { 0 } else { result[k - 1] }
+  }
+
   var groups = [u64(0); 8], sums = [u8(0); 64]
   for k in 0..8 { groups[k] = bytes.load_le64(8 * k) }
   for k in 0..8 { groups[k] +%= groups[k] <<% 8 }
@@ -40,6 +53,8 @@ pub inline fn running_sums(bytes: Vector) -> Vector {
 }
 
 pub inline fn total(bytes: Vector) -> Size {
+  claim result == bytes.sum()
+
   var sum: u32 = 0
   for k in 0..64 { sum += bytes[k] }
   sum
@@ -47,6 +62,8 @@ pub inline fn total(bytes: Vector) -> Size {
 
 // Repeats each of a word's bytes eight times.
 pub inline fn spread(word: u64) -> Vector {
+  claim every k in 0..64 { result[k] == byte_of(word, k / 8) }
+
   all = copies(word)
   var bytes = [u8(0); 64]
   for k in 0..64 { bytes[k] = all[(k & 48) + k / 8] }
@@ -56,6 +73,10 @@ pub inline fn spread(word: u64) -> Vector {
 // Looks up each index, which is from 0 to 7, among a word's bytes. It's written as what a shuffle
 // does with any index, so that it becomes one.
 pub inline fn pick(word: u64, indexes: Vector) -> Vector {
+  claim every k in 0..64 {
+    if indexes[k] < 8 { result[k] == byte_of(word, indexes[k]) }
+  }
+
   all = copies(word)
   var bytes = [u8(0); 64]
   for k in 0..64 {
@@ -66,6 +87,8 @@ pub inline fn pick(word: u64, indexes: Vector) -> Vector {
 }
 
 inline fn copies(word: u64) -> Vector {
+  claim every k in 0..64 { result[k] == byte_of(word, k % 8) }
+
   var bytes = [u8(0); 64]
   for k in 0..8 { bytes.store_le64(8 * k, word) }
   bytes
