@@ -13,10 +13,12 @@
 import ./format
 import ./predict
 import ./rows
-import ./sparse { packed_room }
-import ./squeeze { squeeze }
-import ./survey { Differences, block_size, max_kept }
+import ./sparse { Bitmap, packed_room }
+import ./squeeze { coded, squeeze }
+import ./survey { Codes, Differences, block_size, max_kept }
 import ./window { Distance, Tail, Window }
+
+part proofs/block
 
 pub const max_distances = 127
 const raw_tag: u8 = 255
@@ -32,6 +34,10 @@ type Buffer = [u8; buffer_size]
 pub simd fn encode(window: Window, count: Size, distances: [Distance], edit out: Buffer) -> Size {
   require 1 <= count <= block_size, distances.size <= max_distances
 
+  // These are exactly the bytes that the format asks for.
+  claim out[..result]
+    == format.shortest(window.block()[..count], tried(window, count, distances), distances.size)
+
   // The block is no larger than it would be raw, or with any of the distances.
   claim 1 <= result <= 1 + 8 * count
   claim every distance in distances { result <= size_with(window, count, distance) }
@@ -41,8 +47,9 @@ pub simd fn encode(window: Window, count: Size, distances: [Distance], edit out:
   var smallest: Size = 1 + 8 * count, best: Predictor? = none
   var differences = [u8(0); block_size]
   for predictor, distance in distances {
-    invariant every tried in distances[..predictor] { smallest <= size_with(window, count, tried) }
+    invariant is_best(window, count, distances, predictor, smallest, best, differences)
 
+    proof format.size_is_measured(values, window.predictions(distance), count, predictor)
     if predictor > 0 and count == block_size and least_size(window, distance) >= smallest {
       continue
     }
@@ -51,21 +58,55 @@ pub simd fn encode(window: Window, count: Size, distances: [Distance], edit out:
     proof survey.cost_is_the_formats(found, values, window.predictions(distance), count)
     size = size_for(survey.cost(found), count)
     if size < smallest { (smallest, best, differences) = (size, predictor, found) }
-    if size == 1 { break }  // Nothing is smaller.
+    if size == 1 {
+      proof format.one_byte_is_shortest(
+        values[..count],
+        tried(window, count, distances),
+        predictor + 1,
+        distances.size,
+      )
+      break  // Nothing is smaller.
+    }
+  }
+
+  prove every place in 0..distances.size {
+    smallest <= size_with(window, count, distances[place])
+  } by {
+    format.size_is_measured(values, window.predictions(distances[place]), count, place)
   }
 
   predictor = best else {
     out[0] = raw_tag
-    for i in 0..count { out.store_le64(1 + 8 * i, values[i]) }
+    for i in 0..count {
+      invariant out[0] == raw_tag
+        and every at in 0..8 * i { out[1 + at] == byte_of(values[at / 8], at % 8) }
+
+      out.store_le64(1 + 8 * i, values[i])
+    }
+
     return smallest
   }
 
+  proof format.size_is_measured(values, window.predictions(distances[predictor]), count, predictor)
   out[0] = u8(2 * predictor + Int(smallest > 1))
   if smallest > 1 {
     trim(values, window.predictions(distances[predictor]), differences, count, edit out)
   }
 
   smallest
+}
+
+// Returns the block's residuals at each of the distances.
+pub spec fn tried(window: Window, count: Size, distances: [Distance]) -> [List<u64>] {
+  opaque
+
+  require count <= block_size
+  claim result.size == distances.size
+  claim every place in 0..distances.size {
+    result[place] == format.xors(window.block(), window.predictions(distances[place]), count)
+  }
+
+  distances.map(distance => format.xors(window.block(), window.predictions(distance), count))
 }
 
 // Returns the size that the format gives the window's block, if it's predicted from this distance.
@@ -97,8 +138,14 @@ inline fn trim(
 ) {
   require values.size == block_size, predictions.size == block_size, count <= block_size
 
+  proved require survey.are_differences(differences, values, predictions, count)
+
+  claim out[0] == old out[0]
+  claim format.trimmed(format.xors(values, predictions, count)).is_prefix_of(out[1..])
+
   codes = survey.find_codes(differences)
   bitmap = sparse.bitmap_of(codes)
+  proof parts_are_the_formats(values, predictions, count, codes, bitmap)
   out[1..1 + bitmap.size].copy_from(bitmap)
   codes_at = 1 + bitmap_size(count)
   payload_at = codes_at + sparse.pack(codes, bitmap, edit out[codes_at..codes_at + packed_room])

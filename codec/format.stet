@@ -1,5 +1,7 @@
 // The format of a block, for claims to refer to. It calls none of the package's code.
 
+part proofs/format
+
 // A length code is 8 * skipped + kept, or 0 if it keeps nothing.
 pub spec fn skipped(code: u8) -> Int {
   if code == 0 { 0 } else { (code - 1) / 8 }
@@ -41,4 +43,125 @@ pub spec fn predicted_size(values: [u64], predictions: [u64], count: Int) -> Int
 
   total = total_cost(values, predictions, count)
   if total == 0 { 1 } else { 1 + (count + 7) / 8 + total }
+}
+
+pub spec fn xors(values: [u64], predictions: [u64], count: Int) -> [u64] {
+  opaque
+
+  require 0 <= count <= values.size, count <= predictions.size
+  claim result.size == count, every i in 0..count { result[i] == values[i] ^ predictions[i] }
+
+  range_list(0, count).map(i => values[i] ^ predictions[i])
+}
+
+pub spec fn has_mark(bitmap: [u8], i: Int) -> Bool {
+  i >= 0 and bitmap.get(i / 8) is some(byte) and (byte >> (i % 8)) & 1 == 1
+}
+
+// Returns the codes of the first `count` residuals, leaving out those that are zero.
+pub spec fn code_list(residuals: [u64], count: Int) -> [u8] {
+  require 0 <= count <= residuals.size
+  claim result.size <= count
+
+  if count == 0 { return [] }
+  last = residuals[count - 1]
+  code_list(residuals, count - 1) + if last == 0 { [] } else { [code_of(last)] }
+}
+
+// Returns the bytes that the first `count` residuals keep.
+pub spec fn payload(residuals: [u64], count: Int) -> [u8] {
+  require 0 <= count <= residuals.size
+  claim result.size <= 8 * count
+
+  if count == 0 {
+    []
+  } else {
+    payload(residuals, count - 1) + kept_bytes(residuals[count - 1])
+  }
+}
+
+pub spec fn kept_bytes(residual: u64) -> [u8] {
+  opaque
+
+  claim result.size == kept(code_of(residual))
+  claim every k in 0..result.size {
+    result[k] == byte_of(residual, skipped(code_of(residual)) + k)
+  }
+
+  code = code_of(residual)
+  range_list(0, kept(code)).map(k => byte_of(residual, skipped(code) + k))
+}
+
+// Returns a bit for each residual, lowest first, that's set unless it's zero.
+pub spec fn bitmap(residuals: [u64]) -> [u8] {
+  opaque
+
+  claim result.size == (residuals.size + 7) / 8
+  claim every i in 0..8 * result.size { has_mark(result, i) == is_changed(residuals, i) } by {
+    marks_are_changes(residuals, i)
+  }
+
+  range_list(0, (residuals.size + 7) / 8).map(at => marks(residuals, 8 * at))
+}
+
+pub spec fn is_changed(residuals: [u64], i: Int) -> Bool {
+  residuals.get(i) is some(residual) and residual != 0
+}
+
+spec fn marks(residuals: [u64], first: Int) -> u8 {
+  mark(residuals, first, 1)
+    | mark(residuals, first + 1, 2)
+    | mark(residuals, first + 2, 4)
+    | mark(residuals, first + 3, 8)
+    | mark(residuals, first + 4, 16)
+    | mark(residuals, first + 5, 32)
+    | mark(residuals, first + 6, 64)
+    | mark(residuals, first + 7, 128)
+}
+
+spec fn mark(residuals: [u64], i: Int, bit: u8) -> u8 {
+  if is_changed(residuals, i) { bit } else { 0 }
+}
+
+// Returns what follows a trimmed block's first byte.
+pub spec fn trimmed(residuals: [u64]) -> [u8] {
+  bitmap(residuals) + code_list(residuals, residuals.size) + payload(residuals, residuals.size)
+}
+
+// Returns the block that has these residuals, for the distance at this place in the list.
+pub spec fn predicted(residuals: [u64], place: Int) -> [u8] {
+  opaque
+
+  claim result.size >= 1
+
+  if code_list(residuals, residuals.size).is_empty() {
+    [u8.wrap(2 * place)]
+  } else {
+    [u8.wrap(2 * place + 1)] + trimmed(residuals)
+  }
+}
+
+pub spec fn raw(values: [u64]) -> [u8] { [255] + words(values) }
+
+// Returns each number as 8 bytes, lowest first.
+pub spec fn words(numbers: [u64]) -> [u8] {
+  opaque
+
+  claim result.size == 8 * numbers.size
+  claim every at in 0..result.size { result[at] == byte_of(numbers[at / 8], at % 8) }
+
+  range_list(0, 8 * numbers.size).map(at => byte_of(numbers[at / 8], at % 8))
+}
+
+// Returns the shortest block for these values, given their residuals at the first `count`
+// distances. A tie goes to raw, and then to the distance that's listed first.
+pub spec fn shortest(values: [u64], tried: [List<u64>], count: Int) -> [u8] {
+  require 0 <= count <= tried.size
+  claim 1 <= result.size <= raw(values).size
+  claim every place in 0..count { result.size <= predicted(tried[place], place).size }
+
+  if count == 0 { return raw(values) }
+  best = shortest(values, tried, count - 1)
+  next = predicted(tried[count - 1], count - 1)
+  if next.size < best.size { next } else { best }
 }

@@ -8,12 +8,16 @@ const zero: u8 = 0x80
 
 // In a `simd fn`, this is one instruction.
 pub inline fn shuffle(bytes: [u8; 16], control: Control) -> [u8; 16] {
-  var result = [u8(0); 16]
-  for k in 0..16 {
-    result[k] = if control[k] < zero { bytes[control[k] & 15] } else { 0 }
+  claim every k in 0..16 {
+    if control[k] < 16 { result[k] == bytes[control[k]] }
   }
 
-  result
+  var moved = [u8(0); 16]
+  for k in 0..16 {
+    moved[k] = if control[k] < zero { bytes[control[k] & 15] } else { 0 }
+  }
+
+  moved
 }
 
 // Returns the control that moves the bytes that `places` has bits for to the front.

@@ -4,9 +4,25 @@
 // largest block, and what lies past the kept bytes means nothing.
 
 import ./codes
+import ./format
 import ./sparse { Bitmap }
 import ./survey { Codes, block_size, max_kept }
 import ./vectors { Vector }
+
+part proofs/squeeze
+
+// Returns the residuals that have a code, and zero for the rest.
+pub spec fn coded(values: [u64], predictions: [u64], block: Codes) -> [u64] {
+  opaque
+
+  require values.size == block_size, predictions.size == block_size
+  claim result.size == block_size
+  claim every i in 0..block_size {
+    result[i] == if block[i] == 0 { 0 } else { values[i] ^ predictions[i] }
+  }
+
+  range_list(0, block_size).map(i => if block[i] == 0 { 0 } else { values[i] ^ predictions[i] })
+}
 
 // Writes the bytes that each residual keeps, one after another, at the start of `payload`.
 pub inline fn squeeze(
@@ -17,11 +33,18 @@ pub inline fn squeeze(
   edit payload: [u8],
 ) {
   require values.size == block_size, predictions.size == block_size, payload.size == max_kept
+  proved require sparse.is_bitmap_of(bitmap, block)
+  spec residuals = coded(values, predictions, block)
+  proved require every i in 0..block_size { block[i] == format.code_of(residuals[i]) }
+
+  claim format.payload(residuals, block_size).is_prefix_of(payload)
 
   // For each value: where its bytes start and end among those that its row keeps, and how many of
   // the row's bytes before them are left out.
   var starts = [u8(0); block_size], ends = [u8(0); block_size], gaps = [u8(0); block_size]
   for first in 0..block_size by 64 {
+    invariant every i in 0..first { is_placed(block, starts, ends, gaps, i) }
+
     var kept = [u8(0); 64]
     for k in 0..64 { kept[k] = codes.kept(block[first + k]) }
     sums = vectors.running_sums(kept)
@@ -33,24 +56,40 @@ pub inline fn squeeze(
   }
 
   var at: Size = 0
+  spec kept = coded(values, predictions, block)
   for part in 0..block_size / 64 {
+    invariant at <= 512 * part and payload[..at] == format.payload(kept, 64 * part)
+
+    proof skips_word(kept, block, bitmap, part)
     if bitmap.load_le64(8 * part) == 0 { continue }
     for row in 0..8 {
       first = 64 * part + 8 * row
       bytes = vectors.residuals(values, predictions, first)
-      gap = vectors.pick(gaps.load_le64(first), owners(starts.load_le64(first)))
-      var squeezed = [u8(0); 64]
-      for k in 0..64 { squeezed[k] = bytes[(u8(k) +% gap[k]) & 63] }
-      if at > max_kept - 64 { panic("a row keeps at most 64 bytes") }
+      squeezed = gather(bytes, starts.load_le64(first), gaps.load_le64(first))
+      proof squeezes_row(values, predictions, block, starts, ends, gaps, first, bytes, squeezed)
       vectors.store(squeezed, edit payload, at)
       at += ends[first + 7]
     }
   }
 }
 
+// Moves a row's kept bytes to the front. The last two arguments have a byte for each value.
+inline fn gather(bytes: Vector, starts: u64, gaps: u64) -> Vector {
+  claim every k in 0..64 {
+    result[k] == bytes[(k + byte_of(gaps, owner_of(starts, k))) % 64]
+  }
+
+  gap = vectors.pick(gaps, owners(starts))
+  var squeezed = [u8(0); 64]
+  for k in 0..64 { squeezed[k] = bytes[(u8(k) +% gap[k]) & 63] }
+  squeezed
+}
+
 // For each kept byte of a row, finds the last of the eight values that starts at or before it. It's
 // a binary search in every lane at once.
 inline fn owners(starts: u64) -> Vector {
+  claim every k in 0..64 { result[k] == owner_of(starts, k) }
+
   var owner = [u8(4); 64]
   half = vectors.pick(starts, owner)
   for k in 0..64 {

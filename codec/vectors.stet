@@ -5,6 +5,8 @@ pub type Vector = [u8; 64]
 pub inline fn load(input: [u8], at: Size) -> Vector {
   require at + 64 <= input.size
 
+  claim every k in 0..64 { result[k] == input[at + k] }
+
   var bytes = [u8(0); 64]
   for k in 0..64 { bytes[k] = input[at + k] }
   bytes
@@ -12,6 +14,8 @@ pub inline fn load(input: [u8], at: Size) -> Vector {
 
 pub inline fn store(bytes: Vector, edit out: [u8], at: Size) {
   require at + 64 <= out.size
+
+  claim out[at..at + 64] == bytes and out[..at] == (old out)[..at]
 
   for k in 0..64 { out[at + k] = bytes[k] }
 }

@@ -21,11 +21,6 @@ proof fn masks_give_codes(bits: u64, bytes: Vector, values: [u64], predictions: 
     codes.of_mask(byte_of(bits, j)) == format.code_of(values[at + j] ^ predictions[at + j])
   } by {
     residual = values[at + j] ^ predictions[at + j]
-    prove every k in 0..8 {
-      ((byte_of(bits, j) >> k) & 1 == 1) == (byte_of(residual, k) != 0)
-    } by {
-      prove has_bit(bits, 8 * j + k) == (bytes[8 * j + k] != 0)
-    }
 
     mask_gives_code(byte_of(bits, j), residual)
   }
