@@ -165,3 +165,43 @@ pub spec fn shortest(values: [u64], tried: [List<u64>], count: Int) -> [u8] {
   next = predicted(tried[count - 1], count - 1)
   if next.size < best.size { next } else { best }
 }
+
+// A prediction is 0 if it would lie before the restart point, or if there's no distance.
+pub spec fn prediction(segment: [u64], at: Int, distance: Int) -> u64 {
+  if distance > 0 { segment.get(at - distance) else 0 } else { 0 }
+}
+
+pub spec fn residuals(segment: [u64], start: Int, count: Int, distance: Int) -> [u64] {
+  opaque
+
+  require 0 <= start, 0 <= count, start + count <= segment.size
+  claim result.size == count
+  claim every i in 0..count {
+    result[i] == segment[start + i] ^ prediction(segment, start + i, distance)
+  }
+
+  range_list(0, count).map(i => segment[start + i] ^ prediction(segment, start + i, distance))
+}
+
+pub spec fn all_residuals(segment: [u64], start: Int, count: Int, distances: [Int]) -> [List<u64>] {
+  opaque
+
+  require 0 <= start, 0 <= count, start + count <= segment.size
+  claim result.size == distances.size
+  claim every place in 0..distances.size {
+    result[place] == residuals(segment, start, count, distances[place])
+  }
+
+  distances.map(distance => residuals(segment, start, count, distance))
+}
+
+// Returns the block that has the `count` values of a segment from `start` on.
+pub spec fn block(segment: [u64], start: Int, count: Int, distances: [Int]) -> [u8] {
+  require 0 <= start, 0 <= count, start + count <= segment.size
+
+  shortest(
+    segment[start..start + count],
+    all_residuals(segment, start, count, distances),
+    distances.size,
+  )
+}

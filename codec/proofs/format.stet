@@ -68,3 +68,31 @@ pub proof fn one_byte_is_shortest(values: [u64], tried: [List<u64>], done: Int, 
 
   if done < count { one_byte_is_shortest(values, tried, done, count - 1) }
 }
+
+pub proof fn same_bytes_are_equal(a: u64, b: u64) {
+  require every k in 0..8 { byte_of(a, k) == byte_of(b, k) }
+  claim a == b by bits
+}
+
+// The bytes that a residual's code leaves out are zero.
+pub proof fn trims_only_zeros(residual: u64, k: Int) {
+  require 0 <= k < 8, not (0 <= k - skipped(code_of(residual)) < kept(code_of(residual)))
+  claim byte_of(residual, k) == 0
+
+  unfold code_of(residual)
+}
+
+pub proof fn word_reads_back(numbers: [u64], bytes: [u8], at: Int, i: Int) {
+  require 0 <= i < numbers.size, 0 <= at, at + 8 * numbers.size <= bytes.size
+  require bytes[at..at + 8 * numbers.size] == words(numbers)
+  claim bytes.load_le64(at + 8 * i) == numbers[i]
+}
+
+pub proof fn lists_grow(residuals: [u64], from: Int, to: Int) {
+  require 0 <= from <= to <= residuals.size
+  decreases to
+  claim code_list(residuals, from).is_prefix_of(code_list(residuals, to))
+  claim payload(residuals, from).is_prefix_of(payload(residuals, to))
+
+  if from < to { lists_grow(residuals, from, to - 1) }
+}

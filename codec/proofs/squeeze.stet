@@ -81,7 +81,6 @@ proof fn squeezes_row(
 
       if owner > j {
         starts_rise(block, starts, ends, gaps, first + j + 1, first + owner)
-        prove is_placed(block, starts, ends, gaps, first + j + 1)
       }
 
       prove owner == j

@@ -1,0 +1,127 @@
+// What a block's bytes mean, for claims to refer to. It calls none of the package's code.
+//
+// Each function has an answer for any bytes, but those of a block that has no `size_of` are junk.
+
+import ./format { has_mark, kept, skipped }
+
+part proofs/meaning
+
+pub spec fn byte_at(bytes: [u8], at: Int) -> u8 { bytes.get(at) else 0 }
+
+// Returns the residual that has this code, and whose kept bytes begin at `at`.
+pub spec fn restored(bytes: [u8], at: Int, code: u8) -> u64 {
+  opaque
+
+  claim every k in 0..8 { byte_of(result, k) == restored_byte(bytes, at, code, k) }
+
+  all = range_list(0, 8).map(k => restored_byte(bytes, at, code, k))
+  proof loaded_word_has_bytes(all, 0)
+  all.load_le64(0)
+}
+
+pub spec fn restored_byte(bytes: [u8], at: Int, code: u8, k: Int) -> u8 {
+  if 0 <= k - skipped(code) < kept(code) { byte_at(bytes, at + k - skipped(code)) } else { 0 }
+}
+
+// A `body` is what follows the first byte of a trimmed block of `count` values.
+pub spec fn bitmap_size(count: Int) -> Int { (count + 7) / 8 }
+
+pub spec fn is_marked(body: [u8], count: Int, i: Int) -> Bool {
+  i < 8 * bitmap_size(count) and has_mark(body, i)
+}
+
+pub spec fn marks_before(body: [u8], count: Int, i: Int) -> Int {
+  claim 0 <= result <= max(i, 0)
+
+  if i <= 0 {
+    0
+  } else {
+    marks_before(body, count, i - 1) + Int(is_marked(body, count, i - 1))
+  }
+}
+
+pub spec fn code_at(body: [u8], count: Int, i: Int) -> u8 {
+  if is_marked(body, count, i) {
+    byte_at(body, bitmap_size(count) + marks_before(body, count, i))
+  } else {
+    0
+  }
+}
+
+// Returns where a value's kept bytes begin. For the one after the last, that's the body's end.
+pub spec fn kept_at(body: [u8], count: Int, i: Int) -> Int {
+  require count >= 0
+  claim bitmap_size(count) + marks_before(body, count, 8 * bitmap_size(count)) <= result
+  claim result <= 9 * bitmap_size(count) + 8 * max(i, 0)
+
+  if i <= 0 {
+    return bitmap_size(count) + marks_before(body, count, 8 * bitmap_size(count))
+  }
+
+  kept_at(body, count, i - 1) + kept(code_at(body, count, i - 1))
+}
+
+pub spec fn residual_at(body: [u8], count: Int, i: Int) -> u64 {
+  require count >= 0
+
+  restored(body, kept_at(body, count, i), code_at(body, count, i))
+}
+
+pub spec fn keeps_bytes(code: u8) -> Bool { code != 0 and skipped(code) + kept(code) <= 8 }
+
+// A bit of the bitmap may only mark one of the block's values, whose code has to keep some bytes.
+pub spec fn is_sound(body: [u8], count: Int, i: Int) -> Bool {
+  if is_marked(body, count, i) { i < count and keeps_bytes(code_at(body, count, i)) } else { true }
+}
+
+// Returns the size of the body that begins these bytes, or none if they can't be one.
+pub spec fn body_size(body: [u8], count: Int) -> Int? {
+  require count >= 0
+
+  is_whole = kept_at(body, count, count) <= body.size
+    and every i in 0..8 * bitmap_size(count) { is_sound(body, count, i) }
+  if is_whole { kept_at(body, count, count) } else { none }
+}
+
+// Returns the size of the block of `count` values that begins `input`, or none if it can't be one.
+pub spec fn size_of(input: [u8], count: Int, distances: [Int]) -> Int? {
+  opaque
+
+  require count >= 0
+  claim if result is some(size) {
+    1 <= size <= input.size and size <= 1 + 9 * bitmap_size(count) + 8 * count
+  }
+
+  tag = try input.first()
+  if tag == 255 {
+    return if input.size > 8 * count { 1 + 8 * count } else { none }
+  }
+
+  if tag / 2 >= distances.size { return none }
+  if tag % 2 == 0 { 1 } else { 1 + try body_size(input[1..], count) }
+}
+
+// A raw block's values are its residuals.
+pub spec fn residual_of(input: [u8], count: Int, i: Int) -> u64 {
+  opaque
+
+  require count >= 0
+
+  tag = input.first() else return 0
+  if tag == 255 { return input.le64(1 + 8 * i) else 0 }
+  if tag % 2 == 0 { 0 } else { residual_at(input[1..], count, i) }
+}
+
+// Returns the distance of a block with this first byte, which is 0 if it's raw.
+pub spec fn distance_of(tag: u8, distances: [Int]) -> Int {
+  if tag == 255 { 0 } else { distances.get(tag / 2) else 0 }
+}
+
+// Whether the block that begins `input` has the `count` values of a segment from `start` on.
+pub spec fn holds(input: [u8], distances: [Int], segment: [u64], start: Int, count: Int) -> Bool {
+  0 <= start and 0 <= count and start + count <= segment.size and every i in 0..count {
+    segment[start + i]
+      == residual_of(input, count, i)
+        ^ format.prediction(segment, start + i, distance_of(byte_at(input, 0), distances))
+  }
+}

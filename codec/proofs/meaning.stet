@@ -1,0 +1,154 @@
+part of meaning
+
+// A residual is restored from its code and the bytes that it keeps.
+pub proof fn residual_reads_back(residual: u64, bytes: [u8], at: Int) {
+  require 0 <= at <= bytes.size, format.kept_bytes(residual).is_prefix_of(bytes[at..])
+  claim restored(bytes, at, format.code_of(residual)) == residual
+
+  code = format.code_of(residual)
+  prove every k in 0..8 { restored_byte(bytes, at, code, k) == byte_of(residual, k) } by {
+    if 0 <= k - skipped(code) < kept(code) {} else { format.trims_only_zeros(residual, k) }
+  }
+
+  format.same_bytes_are_equal(restored(bytes, at, code), residual)
+}
+
+// A block holds the values that it was written from, whatever follows it.
+pub proof fn block_reads_back(
+  segment: [u64],
+  start: Int,
+  count: Int,
+  distances: [Int],
+  input: [u8],
+) {
+  require 0 <= start, 0 <= count, start + count <= segment.size, distances.size <= 127
+  require format.block(segment, start, count, distances).is_prefix_of(input)
+  claim size_of(input, count, distances) == format.block(segment, start, count, distances).size
+  claim holds(input, distances, segment, start, count)
+
+  choice_reads_back(segment, start, count, distances, input, distances.size)
+}
+
+proof fn choice_reads_back(
+  segment: [u64],
+  start: Int,
+  count: Int,
+  distances: [Int],
+  input: [u8],
+  done: Int,
+) {
+  require 0 <= start, 0 <= count, start + count <= segment.size, 0 <= done <= distances.size <= 127
+
+  spec bytes = format.shortest(
+    segment[start..start + count],
+    format.all_residuals(segment, start, count, distances),
+    done,
+  )
+
+  require bytes.is_prefix_of(input)
+  decreases done
+
+  claim size_of(input, count, distances) == bytes.size
+  claim holds(input, distances, segment, start, count)
+
+  values = segment[start..start + count]
+  tried = format.all_residuals(segment, start, count, distances)
+  if done == 0 {
+    raw_reads_back(values, distances, input)
+  } else {
+    if format.shortest(values, tried, done) == format.shortest(values, tried, done - 1) {
+      choice_reads_back(segment, start, count, distances, input, done - 1)
+    } else {
+      predicted_reads_back(tried[done - 1], done - 1, distances, input)
+    }
+  }
+}
+
+proof fn raw_reads_back(values: [u64], distances: [Int], input: [u8]) {
+  require format.raw(values).is_prefix_of(input)
+  claim input[0] == 255 and size_of(input, values.size, distances) == format.raw(values).size
+  claim every i in 0..values.size { residual_of(input, values.size, i) == values[i] }
+}
+
+proof fn predicted_reads_back(residuals: [u64], place: Int, distances: [Int], input: [u8]) {
+  require 0 <= place < distances.size <= 127, format.predicted(residuals, place).is_prefix_of(input)
+  claim input[0] / 2 == place
+  claim size_of(input, residuals.size, distances) == format.predicted(residuals, place).size
+  claim every i in 0..residuals.size { residual_of(input, residuals.size, i) == residuals[i] }
+
+  if format.code_list(residuals, residuals.size).is_empty() {} else {
+    body_reads_back(residuals, input[1..])
+  }
+}
+
+proof fn body_reads_back(residuals: [u64], body: [u8]) {
+  require format.trimmed(residuals).is_prefix_of(body)
+  claim body_size(body, residuals.size) == format.trimmed(residuals).size
+  claim every i in 0..residuals.size { residual_at(body, residuals.size, i) == residuals[i] }
+
+  count = residuals.size
+  codes_at = bitmap_size(count)
+  payload_at = codes_at + format.code_list(residuals, count).size
+  prove every i in 0..8 * codes_at { is_marked(body, count, i) == format.is_changed(residuals, i) }
+
+  prove every i in 0..8 * codes_at + 1 {
+    marks_before(body, count, i) == format.code_list(residuals, min(i, count)).size
+  }
+
+  prove every i in 0..count { code_at(body, count, i) == format.code_of(residuals[i]) } by {
+    format.lists_grow(residuals, i + 1, count)
+  }
+
+  prove every i in 0..count + 1 {
+    kept_at(body, count, i) == payload_at + format.payload(residuals, i).size
+  }
+
+  prove every i in 0..count { residual_at(body, count, i) == residuals[i] } by {
+    format.lists_grow(residuals, i + 1, count)
+    residual_reads_back(residuals[i], body, kept_at(body, count, i))
+  }
+}
+
+// A block's meaning doesn't depend on what follows it.
+pub proof fn ignores_the_rest(input: [u8], other: [u8], count: Int, distances: [Int]) {
+  require count >= 0
+  require size_of(input, count, distances) is some(size) and input[..size].is_prefix_of(other)
+  claim size_of(other, count, distances) == size_of(input, count, distances)
+    and other[0] == input[0]
+  claim every i in 0..count { residual_of(other, count, i) == residual_of(input, count, i) }
+
+  if input[0] == 255 {} else {
+    if input[0] % 2 == 1 { body_ignores_the_rest(input[1..], other[1..], count) }
+  }
+}
+
+pub proof fn body_ignores_the_rest(body: [u8], other: [u8], count: Int) {
+  require count >= 0
+  require body_size(body, count) is some(size) and body[..size].is_prefix_of(other)
+  claim body_size(other, count) == body_size(body, count)
+  claim every i in 0..count { residual_at(other, count, i) == residual_at(body, count, i) }
+
+  end = 8 * bitmap_size(count)
+  prove every at in 0..kept_at(body, count, count) { byte_at(other, at) == byte_at(body, at) }
+  prove every i in 0..end { is_marked(other, count, i) == is_marked(body, count, i) }
+
+  prove every i in 0..end + 1 {
+    marks_before(other, count, i) == marks_before(body, count, i)
+  }
+
+  prove every i in 0..end { code_at(other, count, i) == code_at(body, count, i) }
+
+  prove every i in 0..count { residual_at(other, count, i) == residual_at(body, count, i) } by {
+    positions_rise(body, count, i + 1, count)
+    format.same_bytes_are_equal(residual_at(other, count, i), residual_at(body, count, i))
+  }
+}
+
+pub proof fn positions_rise(body: [u8], count: Int, from: Int, to: Int) {
+  require count >= 0, 0 <= from <= to
+  decreases to
+  claim marks_before(body, count, from) <= marks_before(body, count, to)
+  claim kept_at(body, count, from) <= kept_at(body, count, to)
+
+  if from < to { positions_rise(body, count, from, to - 1) }
+}
