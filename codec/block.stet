@@ -11,6 +11,7 @@
 //                      byte each, and then the bytes that they keep, lowest first.
 
 import ./format
+import ./meaning
 import ./predict
 import ./rows
 import ./sparse { Bitmap, packed_room }
@@ -161,6 +162,11 @@ pub fn decode(input: [u8], count: Size, distances: [Distance], edit window: Wind
 
   claim if result is some(used) { 1 <= used <= input.size }
 
+  // It accepts just the blocks that the format does, and gives the values that they mean.
+  claim result == meaning.size_of(input, count, distances)
+  claim result is none or is_decoded(window, input, count, distances)
+  claim window.is_around(old window)
+
   tag = try input.first()
   if tag == raw_tag {
     raw = try input.slice(1, 1 + 8 * count)
@@ -174,7 +180,17 @@ pub fn decode(input: [u8], count: Size, distances: [Distance], edit window: Wind
     return 1
   }
 
-  1 + try with_slack(input[1..], bytes => predict.restore(bytes, count, distance, edit window))
+  1 + try restore(input[1..], count, distance, edit window)
+}
+
+// Whether each of the window's values is its residual in `input`, XORed with its prediction.
+pub spec fn is_decoded(window: Window, input: [u8], count: Size, distances: [Distance]) -> Bool {
+  distance = meaning.distance_of(meaning.byte_at(input, 0), distances)
+  count <= block_size and every i in 0..count {
+    window.block()[i]
+      == meaning.residual_of(input, count, i)
+        ^ if distance == 0 { 0 } else { window.predictions(distance)[i] }
+  }
 }
 
 // Returns the distance of a block with this first byte, if that reaches past the block's tail.
@@ -187,6 +203,13 @@ pub inline fn far_distance(tag: u8, distances: [Distance]) -> Distance? {
 // before it. This is a shortcut, and returns none for any block that has to be left to `decode`.
 pub inline fn skim(input: [u8], distances: [Distance], tail: Tail) -> (Size, Tail)? {
   claim if result is some((used, _)) { 1 <= used <= input.size }
+
+  // It only accepts a block that `decode` does, and agrees with it.
+  claim if result is some((used, last_two)) {
+    meaning.size_of(input, block_size, distances) == used
+      and meaning.distance_of(input[0], distances) <= 2
+      and last_two == tail_after(input, distances, tail)
+  }
 
   tag = try input.first()
   if tag == raw_tag {
@@ -207,17 +230,28 @@ pub inline fn skim(input: [u8], distances: [Distance], tail: Tail) -> (Size, Tai
 simd fn load_raw(raw: [u8], edit values: [u64]) {
   require raw.size == 8 * values.size
 
+  claim every i in 0..values.size { values[i] == raw.load_le64(8 * i) }
+
   for i in 0..values.size { values[i] = raw.load_le64(8 * i) }
 }
 
 // Restoring a block loads bytes from past its end. If there may have been too few of those, this
 // tries again on a padded copy.
-inline fn with_slack(input: [u8], restore: fn([u8]) -> Size?) -> Size? {
-  if restore(input) is some(size) { return size }
+inline fn restore(input: [u8], count: Size, distance: Distance, edit window: Window) -> Size? {
+  require count <= block_size
+
+  claim result == meaning.body_size(input, count)
+  claim window.is_around(old window)
+  claim result is none or every i in 0..count {
+    window.block()[i] == meaning.residual_at(input, count, i) ^ window.predictions(distance)[i]
+  }
+
+  if predict.restore(input, count, distance, edit window) is some(size) { return size }
   if input.size >= rows.max_reach { return none }
 
   var padded = [u8(0); rows.max_reach]
   padded[..input.size].copy_from(input)
-  size = try restore(padded)
+  proof padding_changes_nothing(input, padded, count)
+  size = try predict.restore(padded, count, distance, edit window)
   if size <= input.size { size } else { none }
 }

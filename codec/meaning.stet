@@ -125,3 +125,8 @@ pub spec fn holds(input: [u8], distances: [Int], segment: [u64], start: Int, cou
         ^ format.prediction(segment, start + i, distance_of(byte_at(input, 0), distances))
   }
 }
+
+// Returns the two values before `start`. Those before the restart point are zero.
+pub spec fn tail_at(segment: [u64], start: Int) -> [u64; 2] {
+  [segment.get(start - 2) else 0, segment.get(start - 1) else 0]
+}

@@ -5,8 +5,12 @@
 
 import masks
 import ./codes
+import ./format
+import ./meaning { keeps_bytes }
 import ./survey { block_size, max_kept }
 import ./vectors { Vector, load, running_sums, spread }
+
+part proofs/rows
 
 pub const row_size = 8
 pub type Row = [u64; row_size]
@@ -39,9 +43,16 @@ pub inline fn prefetch(blocks: [u8]) {
 pub inline fn restore(input: [u8], count: Size, visit: fn(RowStart, Row)) -> Size? {
   require count <= block_size
 
+  claim is_answer(result, input, count)
+
   bitmap_size = (count + 7) / 8
   var layout = Layout {}, at: Size = bitmap_size, invalid = u64(0)
   for part in 0..block_size / 64 {
+    invariant at == bitmap_size + meaning.marks_before(input, count, 64 * part)
+    invariant every i in 0..64 * part { layout.codes[i] == meaning.code_at(input, count, i) }
+    invariant (invalid == 0) == is_sound_before(input, count, 64 * part)
+
+    proof marks_are_inside(input, count, 64 * part)
     if at > input.size - 64 { return none }
     input.prefetch(64 * part + lookahead)
     var bits = input.load_le64(8 * part)
@@ -50,30 +61,62 @@ pub inline fn restore(input: [u8], count: Size, visit: fn(RowStart, Row)) -> Siz
       invalid |= bits & ~low_bits(count - 64 * part)
     }
 
-    invalid |= bits ^ layout.describe(part, unpack(load(input, at), bits))
+    proof bits_are_marks(input, count, part, bits)
+    found = unpack(load(input, at), bits)
+    valid = layout.describe(part, found)
+    proof part_is_checked(input, count, part, bits, found, valid)
+    invalid |= bits ^ valid
     at += bits.count_ones()
   }
 
   // Each bit of the bitmap has to mark one of the block's values, and a code that keeps something.
+  proof unfold is_sound_before(input, count, block_size)
   if invalid != 0 { return none }
+  proof rows_are_residuals(input, count, layout.codes, at)
   layout.visit_rows(input, at, block_size, visit)
+}
+
+// Whether this is the row that `restore` visits after `done` values.
+pub spec fn is_row(row: Row, at: Int, input: [u8], count: Size, done: Int) -> Bool {
+  at == done and every k in 0..row_size { row[k] == meaning.residual_at(input, count, at + k) }
+}
+
+// Whether `restore` may give this answer.
+pub spec fn is_answer(answer: Size?, input: [u8], count: Size) -> Bool {
+  size = meaning.body_size(input, count) else return answer is none
+  if answer is some(used) { used == size } else { size + slack > input.size }
 }
 
 // Returns a full block's residuals XORed together, its last residual, and what `restore` does. It's
 // quicker than that, as it leaves the codes packed and so passes over the values that didn't
 // change.
 pub inline fn fold(input: [u8]) -> (u64, u64, Size)? {
+  claim if result is some((all, last, size)) {
+    meaning.body_size(input, block_size) == size
+      and all == xor_before(input, block_size)
+      and last == meaning.residual_at(input, block_size, block_size - 1)
+  }
+
   bitmap_size = block_size / 8
   if input.size < bitmap_size { return none }
   changed = input.load_le64(0).count_ones()
     + input.load_le64(8).count_ones()
     + input.load_le64(16).count_ones()
     + input.load_le64(24).count_ones()
+  proof words_count_marks(input)
   payload_at = bitmap_size + changed
   if payload_at > input.size - 64 { return none }
 
   var layout = Layout {}, invalid = u64(0)
   for part in 0..block_size / 64 {
+    invariant every i in 0..block_size {
+      layout.codes[i] == if i < min(64 * part, changed) { input[bitmap_size + i] } else { 0 }
+    }
+
+    invariant if invalid == 0 {
+      every i in 0..min(64 * part, changed) { keeps_bytes(layout.codes[i]) }
+    }
+
     if 64 * part >= changed { break }
     input.prefetch(64 * part + lookahead)
     bits = low_bits(changed - 64 * part)
@@ -87,20 +130,44 @@ pub inline fn fold(input: [u8]) -> (u64, u64, Size)? {
 
   if invalid != 0 { return none }
   var lanes = [u64(0); row_size]
-  size = try layout.visit_rows(input, payload_at, changed.round_up(32), (_, row) => {
+  spec var done = 0
+  size = try layout.visit_rows(input, payload_at, changed.round_up(32), (_first, row) => {
+    invariant xor_of(lanes, row_size) == xor_of_packed(input, payload_at, layout.codes, done)
+
+    prove _first == done
+    spec before = lanes
     for k in 0..row_size { lanes[k] ^= row[k] }
+    proof row_is_folded(input, payload_at, layout.codes, done, before, row, lanes)
+    spec done += row_size
   })
 
+  proof packing_changes_nothing(input, layout.codes, changed, changed.round_up(32))
+
   var all = u64(0), last = u64(0)
-  for k in 0..row_size { all ^= lanes[k] }
+  for k in 0..row_size {
+    invariant all == xor_of(lanes, k)
+
+    all ^= lanes[k]
+  }
+
   if input[bitmap_size - 1] >= 0x80 {
     // The last value changed, so its bytes end the block.
     code = input[payload_at - 1]
     if code == 0 or not codes.is_valid(code) { return none }
     last = (try input.le64(size - 8)) >> (64 - 8 * codes.kept(code)) <<% (8 * codes.skipped(code))
+    proof last_is_restored(input, size, code)
   }
 
   (all, last, size)
+}
+
+// Returns a full block's first `count` residuals, XORed together.
+pub spec fn xor_before(input: [u8], count: Int) -> u64 {
+  if count <= 0 {
+    0
+  } else {
+    xor_before(input, count - 1) ^ meaning.residual_at(input, block_size, count - 1)
+  }
 }
 
 // For each value: which of its bytes are kept, where its byte 0 would be among those that its row
@@ -109,16 +176,27 @@ type Layout {
   places: [u8; block_size] = [0; block_size],
   origins: [u8; block_size] = [0; block_size],
   ends: [u8; block_size] = [0; block_size],
+  codes: ProofOnly<List<u8>> = proof_only(repeated_byte(0, block_size)),
 }
+  claim @codes.size == block_size
+  claim every i in 0..block_size { is_placed(@codes[i], @places, @origins, @ends, i) }
 
 // Fills in the values that have these codes, and returns a bit for each that's valid and not 0.
 inline fn Layout.describe(edit self, part: Size, found: Vector) -> u64 {
   require part < block_size / 64
 
+  claim every i in 0..block_size {
+    @codes[i] == if i / 64 == part { found[i - 64 * part] } else { (old @codes)[i] }
+  }
+
+  claim every k in 0..64 { has_bit(result, k) == keeps_bytes(found[k]) }
+
   var places = [u8(0); 64], kept = [u8(0); 64]
   for k in 0..64 {
     places[k] = if found[k] < 64 { places_by_code[found[k] & 63] } else { 0 }
   }
+
+  prove every k in 0..64 { are_places(places[k], found[k]) }
 
   for k in 0..64 { kept[k] = min(((found[k] -% 1) & 7) + 1, found[k]) }
   ends = running_sums(kept)
@@ -128,6 +206,7 @@ inline fn Layout.describe(edit self, part: Size, found: Vector) -> u64 {
   }
 
   for k in 0..64 { @ends[64 * part + k] = ends[k] }
+  @codes = proof_only(@codes[..64 * part] + found + @codes[64 * part + 64..])
   masks.bitmask_x64(k => places[k] != 0)
 }
 
@@ -141,12 +220,23 @@ inline fn Layout.visit_rows(
 ) -> Size? {
   require count <= block_size
 
+  proved require count % row_size == 0, every code in @codes { code == 0 or keeps_bytes(code) }
+
+  spec end = payload_at + kept_before(@codes, count)
+  claim if result is some(size) { size == end and size <= input.size }
+  claim if end + slack <= input.size { result is not none }
+
   var at = payload_at
   for row in 0..count / row_size {
+    invariant at == payload_at + kept_before(@codes, row_size * row)
+
     first = row_size * row
+    proof kept_rises(@codes, first, count)
     if at > input.size - 64 { return none }
     input.prefetch(at + lookahead)
-    visit(first, expand(load(input, at), @origins.load_le64(first), @places.load_le64(first)))
+    residuals = expand(load(input, at), @origins.load_le64(first), @places.load_le64(first))
+    proof row_is_restored(self, input, payload_at, first, residuals)
+    visit(first, residuals)
     at += @ends[first + row_size - 1]
   }
 
@@ -154,11 +244,17 @@ inline fn Layout.visit_rows(
 }
 
 inline fn low_bits(count: Int) -> u64 {
+  claim every k in 0..64 { has_bit(result, k) == (k < count) }
+
   if count <= 0 { 0 } else if count >= 64 { u64.max_value() } else { (u64(1) << count) - 1 }
 }
 
 // Moves the first of the packed codes to the places that have a bit, and zeroes the others.
 inline fn unpack(packed: Vector, bits: u64) -> Vector {
+  claim every k in 0..64 {
+    result[k] == if has_bit(bits, k) { packed[bits_before(bits, k)] } else { 0 }
+  }
+
   var ones = [u8(0); 64], found = [u8(0); 64]
   for k in 0..64 {
     ones[k] = if (bits >> k) & 1 == 1 { 1 } else { 0 }
@@ -166,6 +262,7 @@ inline fn unpack(packed: Vector, bits: u64) -> Vector {
 
   in_row = running_sums(ones)
   before_row = spread(ones_in_each_byte(bits) *% 0x0101_0101_0101_0100)
+  proof sums_count_bits(bits, ones, in_row, before_row)
   for k in 0..64 {
     found[k] = if (bits >> k) & 1 == 1 { packed[(before_row[k] +% in_row[k] -% 1) & 63] } else { 0 }
   }
@@ -175,6 +272,13 @@ inline fn unpack(packed: Vector, bits: u64) -> Vector {
 
 // Moves a row's kept bytes to their places. The last two arguments have a byte for each value.
 inline fn expand(kept: Vector, origins: u64, places: u64) -> Row {
+  claim every j in 0..row_size {
+    every k in 0..8 {
+      byte_of(result[j], k)
+        == if (byte_of(places, j) >> k) & 1 == 1 { kept[(byte_of(origins, j) + k) % 64] } else { 0 }
+    }
+  }
+
   var control = spread(origins), bytes = [u8(0); 64], row = [u64(0); row_size]
   for k in 0..64 { control[k] +%= u8(k & 7) }
   for k in 0..64 {
@@ -182,10 +286,13 @@ inline fn expand(kept: Vector, origins: u64, places: u64) -> Row {
   }
 
   for k in 0..row_size { row[k] = bytes.load_le64(8 * k) }
+  proof bytes_are_placed(kept, origins, places, bytes)
   row
 }
 
 inline fn ones_in_each_byte(bits: u64) -> u64 {
+  claim every j in 0..8 { byte_of(result, j) == byte_of(bits, j).count_ones() } by bits
+
   twos = bits -% ((bits >> 1) & 0x5555_5555_5555_5555)
   fours = (twos & 0x3333_3333_3333_3333) +% ((twos >> 2) & 0x3333_3333_3333_3333)
   (fours +% (fours >> 4)) & 0x0f0f_0f0f_0f0f_0f0f

@@ -27,7 +27,8 @@ pub type Window {
   has_wrapped: Bool = false,
 } where 2 <= start and start + block_size <= values.size
   claim lead_for(@reach) <= @start and @values.size <= end_for(@reach)
-  claim if @has_wrapped { @reach <= @values.size }
+  claim (@start - lead_for(@reach)) % block_size == 0
+  claim if @has_wrapped { @values.size == end_for(@reach) }
 
 // Returns a window at a restart point. Whatever its reach, it keeps the block's tail.
 pub fn Window.new(reach: Reach) -> Window {
@@ -47,6 +48,19 @@ fn lead_for(reach: Reach) -> Size { (Int(reach).clamp(8, block_size) + 7) / 8 * 
 fn end_for(reach: Reach) -> Size {
   history = if reach <= block_size { 0 } else { Int(reach).round_up(block_size) }
   lead_for(reach) + history + block_size
+}
+
+// Whether nothing but the block differs from what `was` had.
+pub spec fn Window.is_around(self, was: Window) -> Bool {
+  @reach == was.reach
+    and @start == was.start
+    and @has_wrapped == was.has_wrapped
+    and is_same_outside(@values, was.values, @start)
+}
+
+pub spec fn is_same_outside(values: [u64], was: [u64], start: Int) -> Bool {
+  values.size == was.size
+    and every at in 0..values.size { start <= at < start + block_size or values[at] == was[at] }
 }
 
 // Returns the lead-in and the ring, for `start` and `source` to index.

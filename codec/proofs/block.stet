@@ -64,3 +64,65 @@ proof fn parts_are_the_formats(
   format.zeros_add_nothing(coded(values, predictions, block), count, block_size)
   format.payloads_agree(coded(values, predictions, block), all, count)
 }
+
+proof fn padding_changes_nothing(input: [u8], padded: [u8], count: Int) {
+  require count >= 0, input.is_prefix_of(padded)
+
+  spec size = meaning.body_size(padded, count)
+  claim meaning.body_size(input, count)
+    == if size is some(used) and used <= input.size { size } else { none }
+  claim meaning.body_size(input, count) is none or every i in 0..count {
+    meaning.residual_at(input, count, i) == meaning.residual_at(padded, count, i)
+  }
+
+  if meaning.body_size(input, count) is not none {
+    meaning.body_ignores_the_rest(input, padded, count)
+  }
+
+  if meaning.body_size(padded, count) is some(used) and used <= input.size {
+    meaning.body_ignores_the_rest(padded, input, count)
+  }
+}
+
+// Returns the last two values of a full block that looks no further back than its tail.
+pub spec fn tail_after(input: [u8], distances: [Distance], tail: Tail) -> Tail {
+  tag = input.first() else return tail
+  if tag == raw_tag {
+    return [input.le64(1 + 8 * 254) else 0, input.le64(1 + 8 * 255) else 0]
+  }
+
+  distance = if meaning.distance_of(tag, distances) == 1 { 1 } else { 2 }
+  if tag % 2 == 0 { return [tail[2 - distance], tail[1]] }
+  [
+    predict.chained(input[1..], block_size, distance, tail, 254),
+    predict.chained(input[1..], block_size, distance, tail, 255),
+  ]
+}
+
+// Those are the values that the format gives it.
+pub proof fn skimming_follows(input: [u8], distances: [Distance], segment: [u64], start: Int) {
+  require meaning.size_of(input, block_size, distances) is not none,
+    meaning.distance_of(input[0], distances) <= 2
+  require meaning.holds(input, distances, segment, start, block_size)
+  claim tail_after(input, distances, meaning.tail_at(segment, start))
+    == meaning.tail_at(segment, start + block_size)
+
+  tail = meaning.tail_at(segment, start)
+  distance = meaning.distance_of(input[0], distances)
+  prove every i in 0..block_size {
+    segment[start + i]
+      == meaning.residual_of(input, block_size, i) ^ format.prediction(segment, start + i, distance)
+  }
+
+  if input[0] != raw_tag and input[0] % 2 == 0 {
+    prove every i in 0..block_size {
+      segment[start + i] == if distance == 2 and i % 2 == 0 { tail[0] } else { tail[1] }
+    }
+  }
+
+  if input[0] != raw_tag and input[0] % 2 == 1 {
+    prove every i in 0..block_size {
+      segment[start + i] == predict.chained(input[1..], block_size, distance, tail, i)
+    }
+  }
+}
