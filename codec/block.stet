@@ -17,7 +17,7 @@ import ./rows
 import ./sparse { Bitmap, packed_room }
 import ./squeeze { coded, squeeze }
 import ./survey { Codes, Differences, block_size, max_kept }
-import ./window { Distance, Tail, Window }
+import ./window as windows { Distance, Tail, Window }
 
 part proofs/block
 

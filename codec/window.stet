@@ -5,7 +5,11 @@
 // ring's first block: zeros after a restart, and the end of the last lap after that. So a block's
 // predictions are always in one piece.
 
+import ./format
+import ./meaning
 import ./survey { block_size }
+
+part proofs/window
 
 pub type Distance = Int where 1 <= it <= 0xffff_ffff
 
@@ -32,13 +36,19 @@ pub type Window {
 
 // Returns a window at a restart point. Whatever its reach, it keeps the block's tail.
 pub fn Window.new(reach: Reach) -> Window {
+  claim result.reach == reach and result.is_fresh()
+
   values = List.filled(min(end_for(reach), first_size), u64(0))
   Window { reach, values, start: lead_for(reach) }
 }
 
-// Returns how far back any of the distances can look, within a segment of this size.
+// Returns how far back any of the distances can look, within a segment of this size. It's never 0,
+// since that marks a window that has no history.
 pub fn reach_of(distances: [Distance], segment_size: Size) -> Reach {
-  u32(min(Int(distances.max() else 0), segment_size))
+  claim result >= min(1, segment_size)
+  claim every distance in distances { result >= min(distance, segment_size) }
+
+  u32(min(Int(distances.max() else 1), segment_size))
 }
 
 // This is a multiple of 8, so that blocks are aligned for vectors.
@@ -48,6 +58,18 @@ fn lead_for(reach: Reach) -> Size { (Int(reach).clamp(8, block_size) + 7) / 8 * 
 fn end_for(reach: Reach) -> Size {
   history = if reach <= block_size { 0 } else { Int(reach).round_up(block_size) }
   lead_for(reach) + history + block_size
+}
+
+// Whether the window has what its block is predicted from, given the values since the restart
+// point.
+pub spec fn Window.follows(self, past: [u64]) -> Bool {
+  opaque
+
+  @tail() == meaning.tail_at(past, past.size)
+    and (past.size >= @reach or @is_anchored(past.size))
+    and every back in 1..min(@reach, past.size) + 1 {
+      @knows(back) and @earlier(back) == past[past.size - back]
+    }
 }
 
 // Whether nothing but the block differs from what `was` had.
@@ -72,6 +94,14 @@ pub inline fn Window.block(self) -> edit [u64] { @values[@start..@start + block_
 pub inline fn Window.tail(self) -> Tail { [@values[@start - 2], @values[@start - 1]] }
 
 pub inline fn Window.set_tail(edit self, tail: Tail) {
+  claim @reach == old @reach and @tail() == tail and @seen() == (old self).seen()
+  claim if tail == (old self).tail() { identical(self, old self) }
+  claim every back in 1..@reach + 1 {
+    if (old self).knows(back) and (back > 2 or (old self).earlier(back) == tail[2 - back]) {
+      @knows(back) and @earlier(back) == (old self).earlier(back)
+    }
+  }
+
   @values[@start - 2] = tail[0]
   @values[@start - 1] = tail[1]
 }
@@ -100,6 +130,8 @@ pub inline fn Window.prefetch(self, first: Size, count: Size, distance: Size) {
 
 // Goes on to the next block.
 pub fn Window.advance(edit self) {
+  claim @is_after(old self)
+
   next = @start + block_size
   end = end_for(@reach)
   if next + block_size > end {
@@ -121,6 +153,8 @@ pub fn Window.advance(edit self) {
 
 // Forgets all that came before the block, as a restart point does.
 pub fn Window.restart(edit self) {
+  claim @reach == old @reach and @is_fresh()
+
   @start = lead_for(@reach)
   @has_wrapped = false
   @values[..@start].fill(0)

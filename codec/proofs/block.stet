@@ -126,3 +126,51 @@ pub proof fn skimming_follows(input: [u8], distances: [Distance], segment: [u64]
     }
   }
 }
+
+pub spec fn can_predict(window: Window, distances: [Distance], end: Int) -> Bool {
+  every distance in distances { window.can_predict(distance, end) }
+}
+
+// With the right history, `encode` writes the block that the format gives these values.
+pub proof fn encodes(
+  window: Window,
+  segment: [u64],
+  start: Int,
+  count: Size,
+  distances: [Distance],
+) {
+  require 0 <= start, count <= block_size, start + count <= segment.size
+  require window.follows(segment[..start]), can_predict(window, distances, start + count)
+  require window.block()[..count] == segment[start..start + count]
+  claim format.shortest(window.block()[..count], tried(window, count, distances), distances.size)
+    == format.block(segment, start, count, distances)
+
+  prove every place in 0..distances.size {
+    tried(window, count, distances)[place]
+      == format.residuals(segment, start, count, distances[place])
+  }
+}
+
+// With the right history, `decode` gives the first `done` of the values that the block holds.
+pub proof fn decodes(
+  window: Window,
+  input: [u8],
+  distances: [Distance],
+  segment: [u64],
+  start: Int,
+  count: Size,
+  done: Int,
+) {
+  require 0 <= done <= count, meaning.holds(input, distances, segment, start, count)
+  require is_decoded(window, input, count, distances), window.follows(segment[..start])
+  require window.can_predict(
+    meaning.distance_of(meaning.byte_at(input, 0), distances),
+    start + count,
+  )
+  decreases done
+  claim every i in 0..done { window.block()[i] == segment[start + i] }
+
+  if done > 0 {
+    decodes(window, input, distances, segment, start, count, done - 1)
+  }
+}
