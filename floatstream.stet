@@ -12,6 +12,7 @@ must only panic explicitly
 import ./codec/block { max_distances }
 import ./codec/saved { Header }
 import ./codec/segments { Segments }
+import ./codec/sinks { Bits, Doubles, History, Sink }
 import ./codec/store { Store }
 import ./codec/survey { block_size }
 import ./codec/window { Window, reach_of }
@@ -87,9 +88,13 @@ pub fn Stream.from_bytes(bytes: [u8]) -> Stream fails Damaged {
   var stream = Stream.new(reader.options)
   stream.finished = Store.of(blocks, marks)
   stream.begin_block(last_restart)
-  reader.scan(last_restart, reader.size, run => stream.extend_bits(run))
+  reader.scan(last_restart, reader.size, edit stream)
   stream.shrink()
   stream
+}
+
+Stream is Sink {
+  fn put(edit self, run: [u64]) { @extend_bits(run) }
 }
 
 pub inline fn Stream.append(edit self, reading: F64) { @append_bits(reading.bits()) }
@@ -120,17 +125,17 @@ pub fn Stream.extend_bits(edit self, readings: [u64]) {
 pub fn Stream.read(self, from: Int, to: Int) -> List<F64> fails OutOfRange {
   claim succeeds == (0 <= from <= to <= @size)
 
-  var readings = list_for<F64>(from, to, @size)
-  @scan(from, to, run => push_floats(run, edit readings))
-  readings
+  var doubles = Doubles.new(list_for<F64>(from, to, @size))
+  @scan(from, to, edit doubles)
+  doubles.finish()
 }
 
 pub fn Stream.read_bits(self, from: Int, to: Int) -> List<u64> fails OutOfRange {
   claim succeeds == (0 <= from <= to <= @size)
 
-  var readings = list_for<u64>(from, to, @size)
-  @scan(from, to, run => readings.extend(run))
-  readings
+  var bits = Bits { list: list_for<u64>(from, to, @size) }
+  @scan(from, to, edit bits)
+  take bits.list
 }
 
 // Returns the whole stream as bytes, for a Reader or `from_bytes`.
@@ -286,33 +291,34 @@ fn Stream.complete_window(self) -> Window {
 
 // Returns a window that has been through the blocks that predict the unfinished one.
 fn Stream.history(self) -> Window {
-  var window = Window.new(@reach())
-  length = min(@block_start % @options.restart_interval, Int(window.reach).round_up(block_size))
-  @scan(@block_start - length, @block_start, run => {
-    if run.size != block_size { panic("only a segment's last block is short") }
-    window.block().copy_from(run)
-    window.advance()
-  })
-
-  window
+  var history = History.new(@reach())
+  length = min(@block_start % @options.restart_interval, Int(@reach()).round_up(block_size))
+  @scan(@block_start - length, @block_start, edit history)
+  history.finish()
 }
 
-// Calls `visit` with the readings in a range, in runs of at most a block.
-fn Stream.scan(self, from: Size, to: Size, visit: fn([u64])) {
+// Gives the sink the readings in a range.
+fn Stream.scan(self, from: Size, to: Size, edit sink: any Sink) {
   require from <= to <= @size
 
   // The window has the unfinished block, and the history that predicts it.
   reach = if @window is some(window) { Int(window.reach) } else { 0 }
   first_held = @block_start - min(reach, @block_start % @options.restart_interval)
   if from < min(to, first_held) {
-    @finished.scan(@options.distances, @options.restart_interval, from, min(to, first_held), visit)
+    @finished.scan(
+      @options.distances,
+      @options.restart_interval,
+      from,
+      min(to, first_held),
+      edit sink,
+    )
   }
 
   if @window is some(window) {
     var at = max(from, first_held)
     while at < min(to, @flushed()) {
       end = min(min(to, at + block_size), if at < @block_start { @block_start } else { @flushed() })
-      visit(
+      sink.put(
         if at < @block_start {
           window.predictions(@block_start - at)[..end - at]
         } else {
@@ -323,7 +329,9 @@ fn Stream.scan(self, from: Size, to: Size, visit: fn([u64])) {
     }
   }
 
-  if max(from, @flushed()) < to { visit(@staged()[max(from - @flushed(), 0)..to - @flushed()]) }
+  if max(from, @flushed()) < to {
+    sink.put(@staged()[max(from - @flushed(), 0)..to - @flushed()])
+  }
 }
 
 // Reads ranges from a saved stream, without copying its bytes.
@@ -350,9 +358,9 @@ pub fn Reader.read(self, from: Int, to: Int) -> List<F64> fails OutOfRange | Dam
   claim terminates
   claim (fails OutOfRange) == not (0 <= from <= to <= @size)
 
-  var readings = list_for<F64>(from, to, @size)
-  @scan(from, to, run => push_floats(run, edit readings))
-  readings
+  var doubles = Doubles.new(list_for<F64>(from, to, @size))
+  @scan(from, to, edit doubles)
+  doubles.finish()
 }
 
 pub fn Reader.read_bits(self, from: Int, to: Int) -> List<u64> fails OutOfRange | Damaged {
@@ -360,15 +368,15 @@ pub fn Reader.read_bits(self, from: Int, to: Int) -> List<u64> fails OutOfRange 
   claim terminates
   claim (fails OutOfRange) == not (0 <= from <= to <= @size)
 
-  var readings = list_for<u64>(from, to, @size)
-  @scan(from, to, run => readings.extend(run))
-  readings
+  var bits = Bits { list: list_for<u64>(from, to, @size) }
+  @scan(from, to, edit bits)
+  take bits.list
 }
 
-fn Reader.scan(self, from: Size, to: Size, visit: fn([u64])) fails Damaged {
+fn Reader.scan(self, from: Size, to: Size, edit sink: any Sink) fails Damaged {
   require from <= to <= @size
 
-  @segments().scan(from, to, visit) catch e { fail :bad_segment(e.restart) }
+  @segments().scan(from, to, edit sink) catch e { fail :bad_segment(e.restart) }
 }
 
 fn Reader.segments(self) -> Segments {
@@ -391,7 +399,7 @@ fn list_for<T: Owned>(from: Int, to: Int, size: Size) -> List<T> fails OutOfRang
   list
 }
 
-// This and `push_floats` go by rows, to get a version for AVX-512.
+// This goes by rows, to get a version for AVX-512.
 simd fn to_bits(readings: [F64], edit bits: [u64]) {
   require bits.size == readings.size
 
@@ -403,15 +411,4 @@ simd fn to_bits(readings: [F64], edit bits: [u64]) {
   }
 
   for i in whole..readings.size { bits[i] = readings[i].bits() }
-}
-
-simd fn push_floats(readings: [u64], edit out: List<F64>) {
-  whole = readings.size - readings.size % 32
-  for at in 0..whole by 32 {
-    var row = [0.0; 32]
-    for k in 0..32 { row[k] = F64.from_bits(readings[at + k]) }
-    out.extend(row)
-  }
-
-  for reading in readings[whole..] { out.push(F64.from_bits(reading)) }
 }

@@ -4,6 +4,7 @@
 
 import ./block
 import ./rows
+import ./sinks { Bits, Sink }
 import ./survey { block_size }
 import ./window { Distance, Tail, Window, reach_of }
 
@@ -25,18 +26,24 @@ pub data Segments {
 // Where a block begins among a stream's blocks, and the two values before it.
 pub data Mark { offset: Size, tail: Tail }
 
-// Calls `visit` with the values in `from..to`, a block at a time.
-pub fn Segments.scan(self, from: Size, to: Size, visit: fn([u64])) fails BadSegment {
+// Gives the sink the values in `from..to`, a block at a time.
+pub fn Segments.scan(self, from: Size, to: Size, edit sink: any Sink) fails BadSegment {
   require from <= to <= @size
 
   if from == to { return }
 
   var number = from / @restart_interval, restart = from - from % @restart_interval
-  var window = Window.new(0)
+  var window = Window.new(0), marks: List<Mark>? = none
   while restart < to {
     segment = @segment(number, restart) else fail BadSegment { restart }
     first = max(from - restart, 0)
-    if not segment.read(first, min(segment.count, to - restart), edit window, _ => {}, visit) {
+    if not segment.read(
+      first,
+      min(segment.count, to - restart),
+      edit window,
+      edit marks,
+      edit sink,
+    ) {
       fail BadSegment { restart }
     }
 
@@ -48,20 +55,15 @@ pub fn Segments.scan(self, from: Size, to: Size, visit: fn([u64])) fails BadSegm
 // Checks the segments that are whole, and returns their blocks and each one's mark.
 pub fn Segments.whole(self) -> ([u8], List<Mark>) fails BadSegment {
   var marks = List<Mark>(), window = Window.new(0)
+  var found: List<Mark>? = List<Mark>(), nothing = Bits { list: [] }
   var number: Size = 0, restart: Size = 0
   while restart + @restart_interval <= @size {
     segment = @segment(number, restart) else fail BadSegment { restart }
-    is_sound = segment.read(
-      segment.count,
-      segment.count,
-      edit window,
-      mark => {
-        if not (marks.last() is some(last) and last.offset >= mark.offset) { marks.push(mark) }
-      },
-      _ => {},
-    )
+    if not segment.read(segment.count, segment.count, edit window, edit found, edit nothing) {
+      fail BadSegment { restart }
+    }
 
-    if not is_sound { fail BadSegment { restart } }
+    if found is some(list) { marks.extend(list) }
     number += 1
     restart += @restart_interval
   }
@@ -100,8 +102,8 @@ type Segment {
   restart_interval: RestartInterval,
 } where offset + bytes.size <= 1 << 56
 
-// Visits the values in `from..to`, or returns false if the blocks up to there are damaged. It also
-// notes those blocks' marks in order, and may start that over once.
+// Gives the sink the values in `from..to`, or returns false if the blocks up to there are damaged.
+// If there's a list for marks, it's left with just those blocks' marks.
 //
 // Most series are predicted from their last two values, and then those are all that the blocks
 // before the range have to give. A window with no reach counts on that. If a block turns out to
@@ -111,16 +113,16 @@ fn Segment.read(
   from: Size,
   to: Size,
   edit window: Window,
-  note: fn(Mark),
-  visit: fn([u64]),
+  edit marks: List<Mark>?,
+  edit sink: any Sink,
 ) -> Bool {
   require from <= to <= @count
 
-  reached = @decode(from, to, edit window, note, visit) else return false
+  reached = @decode(from, to, edit window, edit marks, edit sink) else return false
   if reached >= to { return true }
 
   window = Window.new(reach_of(@distances, @restart_interval))
-  @decode(max(from, reached), to, edit window, note, visit) is not none
+  @decode(max(from, reached), to, edit window, edit marks, edit sink) is not none
 }
 
 // Returns `to`, or where the block begins that the window has no reach for, or none for damage.
@@ -129,13 +131,14 @@ fn Segment.decode(
   from: Size,
   to: Size,
   edit window: Window,
-  note: fn(Mark),
-  visit: fn([u64]),
+  edit marks: List<Mark>?,
+  edit sink: any Sink,
 ) -> Size? {
   require from <= to <= @count
 
   rows.prefetch(@bytes)
-  (skimmed, first_at, tail) = @skim(if window.reach == 0 { from / block_size } else { 0 }, note)
+  (skimmed, first_at, tail) =
+    @skim(if window.reach == 0 { from / block_size } else { 0 }, edit marks)
   window.restart()
   window.set_tail(tail)
   var at = first_at, start = skimmed * block_size
@@ -146,10 +149,10 @@ fn Segment.decode(
       return start
     }
 
-    note(Mark { offset: @offset + at, tail: window.tail() })
+    note(edit marks, Mark { offset: @offset + at, tail: window.tail() })
     at += try block.decode(input, count, @distances, edit window)
     if start + count > from {
-      visit(window.block()[max(from - start, 0)..min(to - start, count)])
+      sink.put(window.block()[max(from - start, 0)..min(to - start, count)])
     }
 
     start += count
@@ -161,16 +164,21 @@ fn Segment.decode(
 
 // Passes over up to `limit` full blocks, and returns how many, where they end and their last
 // values.
-simd fn Segment.skim(self, limit: Size, note: fn(Mark)) -> (Size, Size, Tail) {
+simd fn Segment.skim(self, limit: Size, edit marks: List<Mark>?) -> (Size, Size, Tail) {
   claim result.0 <= limit and result.1 <= @bytes.size
 
+  if edit marks is some(list) { list.clear() }
   var at: Size = 0, tail: Tail = [0, 0]
   for done in 0..limit {
     (size, last_two) = block.skim(@bytes[at..], @distances, tail) else return (done, at, tail)
-    note(Mark { offset: @offset + at, tail })
+    note(edit marks, Mark { offset: @offset + at, tail })
     at += size
     tail = last_two
   }
 
   (limit, at, tail)
+}
+
+inline fn note(edit marks: List<Mark>?, mark: Mark) {
+  if edit marks is some(list) { list.push(mark) }
 }

@@ -5,9 +5,9 @@ const blocks: [u8] = [1, 0b001, 1, 5, 0]
 fn scanned(offsets: [u8], bytes: [u8], from: Size, to: Size) -> List<u64> {
   distances: List<Distance> = [1]
   segments = Segments { distances, restart_interval: 3, size: 6, index: offsets, blocks: bytes }
-  var values = List<u64>()
-  segments.scan(from, to, run => values.extend(run))
-  values
+  var bits = Bits { list: [] }
+  segments.scan(from, to, edit bits)
+  bits.list
 }
 
 test "every range is read, and predictions start again at a restart point" {

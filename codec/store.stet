@@ -8,6 +8,7 @@ import ./pages { Pages }
 import ./plan { Plan }
 import ./rows
 import ./segments { Mark, RestartInterval }
+import ./sinks { Sink }
 import ./survey { block_size }
 import ./window { Distance, Tail, Window }
 
@@ -66,14 +67,14 @@ pub fn Store.write_blocks(self, edit out: List<u8>) {
   @bytes.visit(0, @bytes.size, piece => out.extend(piece))
 }
 
-// Calls `visit` with the values in `from..to`, a block at a time.
+// Gives the sink the values in `from..to`, a block at a time.
 pub fn Store.scan(
   self,
   distances: [Distance],
   restart_interval: RestartInterval,
   from: Size,
   to: Size,
-  visit: fn([u64]),
+  edit sink: any Sink,
 ) {
   require from < to
 
@@ -111,7 +112,7 @@ pub fn Store.scan(
         count = min(block_size, restart_interval - start)
         @decode(first_block + number, count, distances, edit window)
         if start + count > first {
-          visit(window.block()[max(first - start, 0)..min(end - start, count)])
+          sink.put(window.block()[max(first - start, 0)..min(end - start, count)])
         }
       }
 
