@@ -10,9 +10,10 @@ pub module
 must only panic explicitly
 
 import ./codec/block { max_distances }
+import ./codec/meaning { Saved }
 import ./codec/saved { Header }
 import ./codec/segments { Segments }
-import ./codec/sinks { Bits, Doubles, History, Sink }
+import ./codec/sinks { Bits, Doubles, History, Sink, are_doubles }
 import ./codec/store { Store }
 import ./codec/survey { block_size }
 import ./codec/window { Window, reach_of }
@@ -66,6 +67,9 @@ pub type Stream {
   window: Window? = none,
 
   finished: Store = Store.new(),
+
+  // Every reading that has been added, for claims to refer to.
+  pub readonly readings: ProofOnly<List<u64>> = proof_only([]),
 }
   claim @in_window <= @block_length and 1 <= @block_length <= block_size
   claim @block_start + @in_window <= @size <= @flush_at
@@ -94,6 +98,10 @@ pub fn Stream.from_bytes(bytes: [u8]) -> Stream fails Damaged {
 }
 
 Stream is Sink {
+  spec fn taken(self) -> [u64] { @readings }
+  Settings = Options
+  spec fn settings(self) -> Options { @options }
+
   fn put(edit self, run: [u64]) { @extend_bits(run) }
 }
 
@@ -114,6 +122,9 @@ pub fn Stream.extend(edit self, readings: [F64]) {
 }
 
 pub fn Stream.extend_bits(edit self, readings: [u64]) {
+  claim @readings == old @readings + readings and @options == old @options
+
+  @readings = proof_only(@readings + readings)
   if readings.size < stage_size {
     for reading in readings { @append_bits(reading) }
   } else {
@@ -346,6 +357,8 @@ pub type Reader {
 pub fn Reader.open(bytes: [u8]) -> Reader fails Damaged {
   claim never panics
   claim terminates
+  claim succeeds == (meaning.parse(bytes) is not none)
+  claim if succeeds { meaning.parse(bytes) == result.saved() }
 
   (header, index, blocks) = saved.split(bytes)
   options = Options { distances: header.distances, restart_interval: header.restart_interval }
@@ -357,6 +370,8 @@ pub fn Reader.read(self, from: Int, to: Int) -> List<F64> fails OutOfRange | Dam
   claim never panics
   claim terminates
   claim (fails OutOfRange) == not (0 <= from <= to <= @size)
+  claim succeeds == (0 <= from <= to <= @size and @saved().can_read(from, to))
+  claim if succeeds { are_doubles(result, @saved().values()[from..to]) }
 
   var doubles = Doubles.new(list_for<F64>(from, to, @size))
   @scan(from, to, edit doubles)
@@ -367,6 +382,8 @@ pub fn Reader.read_bits(self, from: Int, to: Int) -> List<u64> fails OutOfRange 
   claim never panics
   claim terminates
   claim (fails OutOfRange) == not (0 <= from <= to <= @size)
+  claim succeeds == (0 <= from <= to <= @size and @saved().can_read(from, to))
+  claim if succeeds { result == @saved().values()[from..to] }
 
   var bits = Bits { list: list_for<u64>(from, to, @size) }
   @scan(from, to, edit bits)
@@ -376,8 +393,14 @@ pub fn Reader.read_bits(self, from: Int, to: Int) -> List<u64> fails OutOfRange 
 fn Reader.scan(self, from: Size, to: Size, edit sink: any Sink) fails Damaged {
   require from <= to <= @size
 
+  claim succeeds == @saved().can_read(from, to)
+  claim if succeeds { sink.has_taken(old sink, @saved().values()[from..to]) }
+
   @segments().scan(from, to, edit sink) catch e { fail :bad_segment(e.restart) }
 }
+
+// Returns the parts of the bytes, in the terms of codec/meaning.stet.
+internal spec fn Reader.saved(self) -> Saved { @segments().saved() }
 
 fn Reader.segments(self) -> Segments {
   Segments {
@@ -392,6 +415,7 @@ fn Reader.segments(self) -> Segments {
 // Checks a range, and returns an empty list with room for it.
 fn list_for<T: Owned>(from: Int, to: Int, size: Size) -> List<T> fails OutOfRange {
   claim succeeds == (0 <= from <= to <= size)
+  claim if succeeds { result.is_empty() }
 
   if not (0 <= from <= to <= size) { fail OutOfRange { from, to, size } }
   var list = List<T>()

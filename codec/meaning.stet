@@ -130,3 +130,121 @@ pub spec fn holds(input: [u8], distances: [Int], segment: [u64], start: Int, cou
 pub spec fn tail_at(segment: [u64], start: Int) -> [u64; 2] {
   [segment.get(start - 2) else 0, segment.get(start - 1) else 0]
 }
+
+// Returns how many values a block has, in a segment that has `count`.
+pub spec fn length_of(count: Int, block: Int) -> Int { max(min(256, count - 256 * block), 0) }
+
+// Returns where a block begins in its segment's bytes, or none if one before it is damaged.
+pub spec fn offset_of(bytes: [u8], count: Int, distances: [Int], block: Int) -> Int? {
+  claim if result is some(at) { 0 <= at <= bytes.size }
+
+  if block <= 0 { return 0 }
+  at = try offset_of(bytes, count, distances, block - 1)
+  at + try size_of(bytes[at..], length_of(count, block - 1), distances)
+}
+
+// Whether the blocks with a segment's first `to` values are sound. Nothing may follow its last.
+pub spec fn is_readable(bytes: [u8], count: Int, distances: [Int], to: Int) -> Bool {
+  blocks = (to + 255) / 256
+  offset_of(bytes, count, distances, blocks) is some(end)
+    and (256 * blocks < count or end == bytes.size)
+}
+
+pub spec fn value_at(bytes: [u8], count: Int, distances: [Int], i: Int) -> u64 {
+  opaque
+
+  decreases max(i + 1, 0)
+
+  if i < 0 { return 0 }
+  input = bytes[offset_of(bytes, count, distances, i / 256) else 0..]
+  distance = distance_of(byte_at(input, 0), distances)
+  residual_of(input, length_of(count, i / 256), i % 256)
+    ^ if distance > 0 { value_at(bytes, count, distances, i - distance) } else { 0 }
+}
+
+// Returns a segment's values. They depend on no bytes but its own.
+pub spec fn values_of(bytes: [u8], count: Int, distances: [Int]) -> [u64] {
+  opaque
+
+  claim result.size == max(count, 0)
+  claim every i in 0..count { result[i] == value_at(bytes, count, distances, i) }
+
+  range_list(0, count).map(i => value_at(bytes, count, distances, i))
+}
+
+// A saved stream, taken apart.
+pub spec data Saved {
+  distances: List<Int>,
+  interval: Int,
+  size: Int,
+  index: List<u8>,
+  blocks: List<u8>,
+} where interval >= 1 and size >= 0
+
+// Returns where a segment begins. For the one after the last, that's the end of the blocks.
+pub spec fn Saved.start_of(self, segment: Int) -> Int? {
+  if 8 * segment == @index.size { @blocks.size } else { Int(try @index.le64(8 * segment)) }
+}
+
+pub spec fn Saved.bytes_of(self, segment: Int) -> [u8]? {
+  from = try @start_of(segment)
+  to = try @start_of(segment + 1)
+  if from <= to <= @blocks.size { @blocks[from..to] } else { none }
+}
+
+pub spec fn Saved.count_of(self, segment: Int) -> Int {
+  min(@interval, @size - segment * @interval)
+}
+
+// Whether a segment is sound, as far as a read that ends at `to` goes.
+pub spec fn Saved.is_sound(self, segment: Int, to: Int) -> Bool {
+  count = @count_of(segment)
+  @bytes_of(segment) is some(bytes)
+    and is_readable(bytes, count, @distances, min(count, to - segment * @interval))
+}
+
+pub spec fn Saved.can_read(self, from: Int, to: Int) -> Bool {
+  opaque
+
+  from == to
+    or every segment in from / @interval..(to - 1) / @interval + 1 { @is_sound(segment, to) }
+}
+
+pub spec fn Saved.values_in(self, segment: Int) -> [u64] {
+  values_of(@bytes_of(segment) else [], @count_of(segment), @distances)
+}
+
+pub spec fn Saved.value(self, at: Int) -> u64 {
+  @values_in(at / @interval).get(at % @interval) else 0
+}
+
+pub spec fn Saved.values(self) -> [u64] {
+  opaque
+
+  claim result.size == @size
+  claim every at in 0..@size { result[at] == @value(at) }
+
+  range_list(0, @size).map(at => @value(at))
+}
+
+// Takes a saved stream apart, or returns none if its header is impossible or its size is wrong.
+pub spec fn parse(bytes: [u8]) -> Saved? {
+  opaque
+
+  if bytes.size < 25 or bytes[..4] != ['T', 'F', 'S', 1] { return none }
+  size = Int(bytes.load_le64(4))
+  blocks_size = Int(bytes.load_le64(12))
+  interval = Int(bytes.load_le32(20))
+  count = Int(bytes[24])
+  if interval == 0 or count > 127 or size > 1 << 56 or size > 256 * blocks_size { return none }
+
+  index_at = 25 + 4 * count
+  blocks_at = index_at + 8 * size.ceil_div(interval)
+  if bytes.size != blocks_at + blocks_size { return none }
+  if any n in 0..count { distance_at(bytes, n) == 0 } { return none }
+
+  distances = range_list(0, count).map(n => distance_at(bytes, n))
+  Saved { distances, interval, size, index: bytes[index_at..blocks_at], blocks: bytes[blocks_at..] }
+}
+
+pub spec fn distance_at(bytes: [u8], place: Int) -> Int { Int(bytes.le32(25 + 4 * place) else 0) }

@@ -10,6 +10,7 @@
 //   the rest       the blocks, as block.stet describes them
 
 import ./block { max_distances }
+import ./meaning { Saved }
 import ./segments { RestartInterval }
 import ./survey { block_size }
 import ./window { Distance }
@@ -60,6 +61,19 @@ pub fn Header.to_bytes(self) -> List<u8> {
 
 // Returns a stream's header, index and blocks. Of the last two, it checks only the sizes.
 pub fn split(bytes: [u8]) -> (Header, [u8], [u8]) fails Damaged {
+  claim succeeds == (meaning.parse(bytes) is not none)
+  claim if succeeds {
+    (header, index, blocks) = result
+    meaning.parse(bytes) == Saved {
+      distances: header.distances,
+      interval: header.restart_interval,
+      size: header.size,
+      index,
+      blocks,
+    }
+  }
+
+  proof unfold meaning.parse(bytes)
   header = read_header(bytes)
   index_at = fixed_size + 4 * header.distances.size
   blocks_at = index_at + 8 * header.size.ceil_div(header.restart_interval)
@@ -86,6 +100,9 @@ fn read_header(bytes: [u8]) -> Header fails Damaged {
 
   var distances = List<Distance>()
   for i in 0..distance_count {
+    invariant distances.size == i
+      and every n in 0..i { distances[n] == meaning.distance_at(bytes, n) }
+
     distance = bytes.le32(fixed_size + 4 * i) else fail :truncated
     distances.push(Distance.of(distance) else fail :bad_header)
   }

@@ -3,10 +3,13 @@
 // A segment is the values from one restart point to the next. All its blocks are full but the last.
 
 import ./block
+import ./meaning { Saved }
 import ./rows
 import ./sinks { Bits, Sink }
 import ./survey { block_size }
-import ./window { Distance, Tail, Window, reach_of }
+import ./window as windows { Distance, Tail, Window, reach_of }
+
+part proofs/segments
 
 pub type RestartInterval = Int where 1 <= it <= 0xffff_ffff
 
@@ -23,6 +26,16 @@ pub data Segments {
   blocks: [u8],
 }
 
+pub spec fn Segments.saved(self) -> Saved {
+  Saved {
+    distances: @distances,
+    interval: @restart_interval,
+    size: @size,
+    index: @index,
+    blocks: @blocks,
+  }
+}
+
 // Where a block begins among a stream's blocks, and the two values before it.
 pub data Mark { offset: Size, tail: Tail }
 
@@ -30,11 +43,23 @@ pub data Mark { offset: Size, tail: Tail }
 pub fn Segments.scan(self, from: Size, to: Size, edit sink: any Sink) fails BadSegment {
   require from <= to <= @size
 
+  claim succeeds == @saved().can_read(from, to)
+  claim if succeeds { sink.has_taken(old sink, @saved().values()[from..to]) }
+
+  proof unfold @saved().can_read(from, to)
   if from == to { return }
 
   var number = from / @restart_interval, restart = from - from % @restart_interval
   var window = Window.new(0), marks: List<Mark>? = none
+  spec was = sink
   while restart < to {
+    invariant restart == number * @restart_interval and restart + @restart_interval > from
+    invariant is_fit(window, @distances, @restart_interval)
+    invariant every n in from / @restart_interval..number { @saved().is_sound(n, to) }
+    invariant sink.has_taken(was, @saved().values()[from..min(max(from, restart), to)])
+
+    proof meaning.segment_has_values(@saved(), number)
+    prove from / @restart_interval <= number <= (to - 1) / @restart_interval
     segment = @segment(number, restart) else fail BadSegment { restart }
     first = max(from - restart, 0)
     if not segment.read(
@@ -76,6 +101,15 @@ pub fn Segments.whole(self) -> ([u8], List<Mark>) fails BadSegment {
 fn Segments.segment(self, number: Size, restart: Size) -> Segment? {
   require restart <= @size
 
+  claim (result is none) == (@saved().bytes_of(number) is none)
+  claim if result is some(segment) {
+    @saved().bytes_of(number) == segment.bytes
+      and @saved().start_of(number) == segment.offset
+      and segment.count == min(@restart_interval, @size - restart)
+      and segment.distances == @distances
+      and segment.restart_interval == @restart_interval
+  }
+
   offset = try Size.of(try @offset_of(number))
   bytes = try @blocks.slice(offset, try @offset_of(number + 1))
   Segment {
@@ -101,6 +135,7 @@ type Segment {
   distances: [Distance],
   restart_interval: RestartInterval,
 } where offset + bytes.size <= 1 << 56
+  claim @count <= @restart_interval
 
 // Gives the sink the values in `from..to`, or returns false if the blocks up to there are damaged.
 // If there's a list for marks, it's left with just those blocks' marks.
@@ -117,6 +152,13 @@ fn Segment.read(
   edit sink: any Sink,
 ) -> Bool {
   require from <= to <= @count
+
+  proved require is_fit(window, @distances, @restart_interval)
+
+  claim result == @is_readable(to)
+  claim is_fit(window, @distances, @restart_interval) and (marks is none) == (old marks is none)
+  claim if result { sink.has_taken(old sink, @values()[from..to]) }
+  claim if result { @are_marks(marks, (to + 255) / block_size) }
 
   reached = @decode(from, to, edit window, edit marks, edit sink) else return false
   if reached >= to { return true }
@@ -136,13 +178,39 @@ fn Segment.decode(
 ) -> Size? {
   require from <= to <= @count
 
+  proved require is_fit(window, @distances, @restart_interval)
+
+  claim window.reach == old window.reach and (marks is none) == (old marks is none)
+  claim if result is none { not @is_readable(to) }
+  claim if result is some(reached) {
+    reached <= to
+      and sink.has_taken(old sink, @values()[from..max(from, reached)])
+      and if reached == to {
+        @is_readable(to) and @are_marks(marks, (to + 255) / block_size)
+      } else {
+        window.reach == 0
+      }
+  }
+
   rows.prefetch(@bytes)
   (skimmed, first_at, tail) =
     @skim(if window.reach == 0 { from / block_size } else { 0 }, edit marks)
   window.restart()
   window.set_tail(tail)
   var at = first_at, start = skimmed * block_size
+  spec (was, reach, keeps_marks) = (sink, window.reach, marks is not none)
+  spec var number = Int(skimmed)
   while start < to {
+    invariant 0 <= number <= (to + 255) / block_size and start == min(block_size * number, @count)
+    invariant @offset_of(number) == at
+      and @are_marks(marks, number)
+      and keeps_marks == (marks is not none)
+    invariant window.reach == reach and (start == @count or window.follows(@values()[..start]))
+    invariant sink.has_taken(was, @values()[from..min(max(from, start), to)])
+
+    proof meaning.damage_stays(@bytes, @count, @distances, number + 1, (to + 255) / block_size)
+    proof windows.has_tail(window, @values()[..start])
+    spec before = window
     input = @bytes[at..]
     count = min(block_size, @count - start)
     if window.reach == 0 and block.far_distance(try input.first(), @distances) is not none {
@@ -150,13 +218,18 @@ fn Segment.decode(
     }
 
     note(edit marks, Mark { offset: @offset + at, tail: window.tail() })
+    spec start_at = at
     at += try block.decode(input, count, @distances, edit window)
+    proof @decodes_next(number, start_at, to, before, window)
     if start + count > from {
       sink.put(window.block()[max(from - start, 0)..min(to - start, count)])
     }
 
-    start += count
+    spec decoded = window
     window.advance()
+    proof windows.follows_on(decoded, window, @values()[..start])
+    start += count
+    spec number += 1
   }
 
   if start < @count or at == @bytes.size { to } else { none }
@@ -165,12 +238,19 @@ fn Segment.decode(
 // Passes over up to `limit` full blocks, and returns how many, where they end and their last
 // values.
 simd fn Segment.skim(self, limit: Size, edit marks: List<Mark>?) -> (Size, Size, Tail) {
+  proved require block_size * limit <= @count
+
   claim result.0 <= limit and result.1 <= @bytes.size
+  claim @offset_of(result.0) == result.1
+    and result.2 == meaning.tail_at(@values(), block_size * result.0)
+  claim @are_marks(marks, result.0) and (marks is none) == (old marks is none)
 
   if edit marks is some(list) { list.clear() }
   var at: Size = 0, tail: Tail = [0, 0]
   for done in 0..limit {
     (size, last_two) = block.skim(@bytes[at..], @distances, tail) else return (done, at, tail)
+    proof meaning.block_has_values(@bytes, @count, @distances, done, at)
+    proof block.skimming_follows(@bytes[at..], @distances, @values(), block_size * done)
     note(edit marks, Mark { offset: @offset + at, tail })
     at += size
     tail = last_two

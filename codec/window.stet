@@ -45,10 +45,14 @@ pub fn Window.new(reach: Reach) -> Window {
 // Returns how far back any of the distances can look, within a segment of this size. It's never 0,
 // since that marks a window that has no history.
 pub fn reach_of(distances: [Distance], segment_size: Size) -> Reach {
-  claim result >= min(1, segment_size)
-  claim every distance in distances { result >= min(distance, segment_size) }
+  claim is_enough(result, distances, segment_size)
 
   u32(min(Int(distances.max() else 1), segment_size))
+}
+
+pub spec fn is_enough(reach: Reach, distances: [Distance], segment_size: Size) -> Bool {
+  reach >= min(1, segment_size)
+    and every distance in distances { reach >= min(distance, segment_size) }
 }
 
 // This is a multiple of 8, so that blocks are aligned for vectors.

@@ -152,3 +152,51 @@ pub proof fn positions_rise(body: [u8], count: Int, from: Int, to: Int) {
 
   if from < to { positions_rise(body, count, from, to - 1) }
 }
+
+pub proof fn block_has_values(bytes: [u8], count: Int, distances: [Int], block: Int, at: Int) {
+  require 0 <= 256 * block < count, offset_of(bytes, count, distances, block) == at
+  claim holds(
+    bytes[at..],
+    distances,
+    values_of(bytes, count, distances),
+    256 * block,
+    length_of(count, block),
+  )
+}
+
+pub proof fn damage_stays(bytes: [u8], count: Int, distances: [Int], block: Int, later: Int) {
+  require 0 <= block <= later
+  decreases later
+  claim if offset_of(bytes, count, distances, later) is some(end) {
+    offset_of(bytes, count, distances, block) is some(at) and at <= end
+  }
+
+  if block < later { damage_stays(bytes, count, distances, block, later - 1) }
+}
+
+// The one way to write a position as whole intervals and a rest.
+pub proof fn divides(whole: Int, interval: Int, rest: Int) {
+  require whole >= 0, 0 <= rest < interval
+  claim (whole * interval + rest) / interval == whole
+    and (whole * interval + rest) % interval == rest
+}
+
+pub proof fn segment_has_values(saved: Saved, segment: Int) {
+  require segment >= 0, segment * saved.interval <= saved.size
+
+  spec restart = segment * saved.interval
+  claim saved.values()[restart..restart + saved.count_of(segment)] == saved.values_in(segment)
+}
+
+pub proof fn segments_stand_alone(a: Saved, b: Saved, from: Int, to: Int) {
+  require a.distances == b.distances,
+    a.interval == b.interval,
+    a.size == b.size,
+    0 <= from <= to <= a.size
+  require every segment in from / a.interval..(to - 1) / a.interval + 1 {
+    a.bytes_of(segment) == b.bytes_of(segment)
+  }
+
+  claim a.can_read(from, to) == b.can_read(from, to)
+  claim a.values()[from..to] == b.values()[from..to]
+}
