@@ -4,11 +4,25 @@
 const page_size = 8192
 
 // Every page but the last is full.
-pub type Pages { pub readonly size: Size = 0, pages: List<List<u8>> = [] }
+pub type Pages {
+  pub readonly size: Size = 0,
+  pages: List<List<u8>> = [],
+  pub readonly all: ProofOnly<List<u8>> = proof_only([]),
+}
+  claim @all.size == @size and @pages.size == @size.ceil_div(page_size)
+  claim every number, page in @pages {
+    page == @all[page_size * number..min(page_size * (number + 1), @size)]
+  }
 
-pub fn Pages.new() -> Pages { Pages {} }
+pub fn Pages.new() -> Pages {
+  claim result.size == 0
+
+  Pages {}
+}
 
 pub fn Pages.extend(edit self, bytes: [u8]) {
+  claim @all == old @all + bytes
+
   var at: Size = 0
   while at < bytes.size {
     if @size % page_size == 0 { @pages.push([]) }
@@ -21,17 +35,22 @@ pub fn Pages.extend(edit self, bytes: [u8]) {
     page.reserve_exact(capacity - page.size)
     page.extend(bytes[at..at + count])
     @size = Size.of(@size + count) else panic("there are at most 2^56 bytes")
+    @all = proof_only(@all + bytes[at..at + count])
     at += count
   }
 }
 
 // Frees the spare room in the last page.
 pub fn Pages.shrink(edit self) {
+  claim @all == old @all
+
   if edit @pages.last() is some(page) { page.shrink_to_fit() }
 }
 
 // Returns the bytes from `at` to the end of its page.
 pub inline fn Pages.rest(self, at: Size) -> [u8] {
+  claim at <= @size and result == @all[at..min(at - at % page_size + page_size, @size)]
+
   page = @pages.get(at / page_size) else panic("the position is inside the pages")
   page.slice(at % page_size, page.size) else panic("the position is inside the pages")
 }

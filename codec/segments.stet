@@ -209,7 +209,6 @@ fn Segment.decode(
     invariant sink.has_taken(was, @values()[from..min(max(from, start), to)])
 
     proof meaning.damage_stays(@bytes, @count, @distances, number + 1, (to + 255) / block_size)
-    proof windows.has_tail(window, @values()[..start])
     spec before = window
     input = @bytes[at..]
     count = min(block_size, @count - start)
@@ -225,9 +224,7 @@ fn Segment.decode(
       sink.put(window.block()[max(from - start, 0)..min(to - start, count)])
     }
 
-    spec decoded = window
     window.advance()
-    proof windows.follows_on(decoded, window, @values()[..start])
     start += count
     spec number += 1
   }

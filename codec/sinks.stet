@@ -133,13 +133,8 @@ fn History.add(edit self, piece: [u64]) {
 
   claim @reach() == (old self).reach() and @past == old @past + piece
 
-  spec (before, whole) = (@window, @past[..@past.size - @filled])
   @window.block()[@filled..@filled + piece.size].copy_from(piece)
-  if @filled + piece.size == block_size {
-    spec full = @window
-    @window.advance()
-    proof windows.follows_on(full, @window, whole)
-  }
+  if @filled + piece.size == block_size { @window.advance() }
 
   @filled = (@filled + piece.size) % block_size
   @past = proof_only(@past + piece)

@@ -200,3 +200,24 @@ pub proof fn segments_stand_alone(a: Saved, b: Saved, from: Int, to: Int) {
   claim a.can_read(from, to) == b.can_read(from, to)
   claim a.values()[from..to] == b.values()[from..to]
 }
+
+// A block still holds its values if other bytes follow it, or other values follow them.
+pub proof fn still_holds(
+  input: [u8],
+  other: [u8],
+  distances: [Int],
+  segment: [u64],
+  others: [u64],
+  start: Int,
+  count: Int,
+) {
+  require holds(input, distances, segment, start, count)
+  require size_of(input, count, distances) is some(size) and input[..size].is_prefix_of(other)
+  require segment[..start + count].is_prefix_of(others)
+  claim size_of(other, count, distances) == size_of(input, count, distances)
+    and other[0] == input[0]
+  claim holds(other, distances, others, start, count)
+    and tail_at(others, start) == tail_at(segment, start)
+
+  ignores_the_rest(input, other, count, distances)
+}
