@@ -74,7 +74,6 @@ pub fn Plan.make(edit self, tags: [u8], distances: [Distance], from: Size, to: S
 
   var back: Size = 0
   while back < @spans.size {
-    invariant every at in from..to { @covers(at) }
     invariant every later in @last + 1 - back..@last + 1 { @supports(later, tags, distances) }
 
     spec before = self

@@ -221,3 +221,82 @@ pub proof fn still_holds(
 
   ignores_the_rest(input, other, count, distances)
 }
+
+// If all of a stream can be read, so can any range of it.
+pub proof fn ranges_can_be_read(saved: Saved, from: Int, to: Int) {
+  require saved.can_read(0, saved.size), 0 <= from <= to <= saved.size
+  claim saved.can_read(from, to)
+
+  if from < to {
+    prove every segment in from / saved.interval..(to - 1) / saved.interval + 1 {
+      saved.is_sound(segment, to)
+    } by {
+      count = saved.count_of(segment)
+      damage_stays(
+        saved.bytes_of(segment) else [],
+        count,
+        saved.distances,
+        (min(count, to - segment * saved.interval) + 255) / 256,
+        (count + 255) / 256,
+      )
+    }
+  }
+}
+
+// Blocks hold only one list of values.
+pub proof fn has_one_meaning(bytes: [u8], distances: [Int], segment: [u64], done: Int) {
+  require 0 <= done <= segment.size
+  require every block in 0..(segment.size + 255) / 256 { is_held(bytes, distances, segment, block) }
+  decreases done
+  claim every i in 0..done { value_at(bytes, segment.size, distances, i) == segment[i] }
+
+  if done > 0 {
+    i = done - 1
+    has_one_meaning(bytes, distances, segment, i)
+  }
+}
+
+pub spec fn is_held(bytes: [u8], distances: [Int], segment: [u64], block: Int) -> Bool {
+  offset_of(bytes, segment.size, distances, block) is some(at)
+    and holds(bytes[at..], distances, segment, 256 * block, length_of(segment.size, block))
+}
+
+// The bytes of a saved stream are decided by its parts.
+pub proof fn parts_decide_bytes(a: [u8], b: [u8], one: Saved, other: Saved) {
+  require parse(a) == one, parse(b) == other
+  require one.distances == other.distances,
+    one.interval == other.interval,
+    one.size == other.size,
+    one.blocks == other.blocks
+  require every segment in 0..one.size.ceil_div(one.interval) {
+    one.start_of(segment) == other.start_of(segment)
+  }
+
+  claim a == b
+
+  unfold parse(a)
+  unfold parse(b)
+  index_at = 25 + 4 * one.distances.size
+  loads_same(a, 4, b, 4)
+  loads_same(a, 12, b, 12)
+  same_u32(a, b, 20)
+  prove a[..25] == b[..25]
+  prove every at in 25..index_at { a[at] == b[at] } by {
+    prove one.distances[(at - 25) / 4] == other.distances[(at - 25) / 4]
+    same_u32(a, b, 25 + 4 * ((at - 25) / 4))
+  }
+
+  prove every at in 0..one.index.size { one.index[at] == other.index[at] } by {
+    prove one.start_of(at / 8) == other.start_of(at / 8)
+    loads_same(one.index, 8 * (at / 8), other.index, 8 * (at / 8))
+  }
+
+  prove a == a[..index_at] + one.index + one.blocks
+    and b == b[..index_at] + other.index + other.blocks
+  prove a[..index_at] == b[..index_at] and one.index == other.index
+}
+
+proof fn same_u32(a: [u8], b: [u8], at: Int) {
+  require 0 <= at, at + 4 <= a.size, at + 4 <= b.size, a.load_le32(at) == b.load_le32(at)
+  claim every k in at..at + 4 { a[k] == b[k] }
+}

@@ -82,7 +82,6 @@ pub proof fn pushing_keeps(blocks: Blocks, more: [u64]) {
   prove every block in 0..last {
     now.holds(block) and (now.has_exact(block) or not blocks.has_exact(block))
   } by {
-    starts_rise(now.series.interval, block + 1, last)
     keeps_block(blocks, now, block)
   }
 
@@ -125,4 +124,162 @@ pub proof fn has_block(blocks: Blocks, block: Int) {
     lead_of(blocks.series.interval, block),
     count,
   )
+}
+
+// Returns the readings of the segment that begins at `restart`.
+pub spec fn Series.segment_at(self, restart: Int) -> [u64] {
+  require restart >= 0
+
+  @readings[min(restart, @readings.size)..min(restart + @interval, @readings.size)]
+}
+
+pub proof fn is_in_segment(series: Series, count: Int, segment: Int, number: Int) {
+  require series.fills(count), segment >= 0, number >= 0, segment * series.interval >= 0
+
+  spec values = series.segment_at(segment * series.interval)
+  spec block = segment * per_segment(series.interval) + number
+
+  require 256 * number < values.size
+
+  claim 0 <= block < count and lead_of(series.interval, block) == 256 * number
+  claim series.length(block) == meaning.length_of(values.size, number)
+  claim series.through(block) == values[..256 * number + series.length(block)]
+}
+
+pub proof fn offsets_rise(blocks: Blocks, block: Int, later: Int) {
+  require blocks.is_valid(), 0 <= block <= later
+  decreases later
+  claim 0 <= blocks.offset(block) <= blocks.offset(later) <= blocks.bytes.size
+  claim if later <= blocks.offsets.size {
+    blocks.offset(later) - blocks.offset(block) >= later - block
+  }
+
+  if block < later { offsets_rise(blocks, block, later - 1) }
+}
+
+pub proof fn has_count(blocks: Blocks) {
+  require blocks.is_valid()
+  claim blocks.series.fills(blocks.offsets.size)
+  claim blocks.series.block_count() == blocks.offsets.size
+  claim blocks.series.readings.size <= 256 * blocks.bytes.size
+
+  offsets_rise(blocks, 0, blocks.offsets.size)
+}
+
+// Saved blocks can all be read, and mean the readings that they hold.
+pub proof fn reads_back(blocks: Blocks, saved: Saved) {
+  require blocks.is_valid(), blocks.are_in(saved)
+  claim saved.can_read(0, saved.size) and saved.values() == blocks.series.readings
+
+  if saved.size > 0 {
+    prove every segment in 0..(saved.size - 1) / saved.interval + 1 {
+      saved.is_sound(segment, saved.size)
+    } by {
+      segment_reads_back(blocks, saved, segment)
+    }
+  }
+
+  prove every at in 0..saved.size { saved.value(at) == blocks.series.readings[at] } by {
+    segment_reads_back(blocks, saved, at / saved.interval)
+  }
+}
+
+proof fn segment_reads_back(blocks: Blocks, saved: Saved, segment: Int) {
+  require blocks.is_valid(),
+    blocks.are_in(saved),
+    segment >= 0,
+    0 <= segment * saved.interval < saved.size
+  claim saved.is_sound(segment, saved.size)
+  claim saved.values_in(segment) == blocks.series.segment_at(segment * saved.interval)
+
+  values = blocks.series.segment_at(segment * saved.interval)
+  first = segment * per_segment(saved.interval)
+  count = (values.size + 255) / 256
+  finds_segment(blocks, saved, segment)
+  bytes = blocks.bytes[blocks.offset(first)..blocks.offset(first + count)]
+  finds_blocks(blocks, segment, bytes, count)
+  meaning.has_one_meaning(bytes, saved.distances, values, values.size)
+}
+
+proof fn finds_segment(blocks: Blocks, saved: Saved, segment: Int) {
+  require blocks.is_valid(),
+    blocks.are_in(saved),
+    segment >= 0,
+    0 <= segment * saved.interval < saved.size
+
+  spec first = segment * per_segment(saved.interval)
+  spec end = first + (saved.count_of(segment) + 255) / 256
+  claim 0 <= blocks.offset(first) <= blocks.offset(end) <= blocks.bytes.size
+  claim saved.bytes_of(segment) == blocks.bytes[blocks.offset(first)..blocks.offset(end)]
+
+  count = (saved.count_of(segment) + 255) / 256
+  start = segment * per_segment(saved.interval)
+  numbers_block(saved.interval, segment, count - 1)
+  next_block(saved.interval, start + count - 1)
+  offsets_rise(blocks, start, start + count)
+  prove segment < saved.size.ceil_div(saved.interval)
+  if (segment + 1) * saved.interval < saved.size {} else {
+    is_filled(blocks.series, blocks.offsets.size, start + count)
+  }
+}
+
+proof fn finds_blocks(blocks: Blocks, segment: Int, bytes: [u8], done: Int) {
+  require blocks.is_valid(), segment >= 0, segment * blocks.series.interval >= 0
+
+  spec values = blocks.series.segment_at(segment * blocks.series.interval)
+  spec first = segment * per_segment(blocks.series.interval)
+  spec end = first + (values.size + 255) / 256
+
+  require 0 <= done <= (values.size + 255) / 256
+  require 0 <= blocks.offset(first) <= blocks.offset(end) <= blocks.bytes.size
+  require bytes == blocks.bytes[blocks.offset(first)..blocks.offset(end)]
+  decreases done
+
+  claim meaning.offset_of(bytes, values.size, blocks.series.distances, done)
+    == blocks.offset(first + done) - blocks.offset(first)
+  claim every number in 0..done {
+    meaning.is_held(bytes, blocks.series.distances, values, number)
+  }
+
+  if done > 0 {
+    all = blocks.series.segment_at(segment * blocks.series.interval)
+    start = segment * per_segment(blocks.series.interval)
+    block = start + done - 1
+    finds_blocks(blocks, segment, bytes, done - 1)
+    is_in_segment(blocks.series, blocks.offsets.size, segment, done - 1)
+    has_block(blocks, block)
+    offsets_rise(blocks, block + 1, start + (all.size + 255) / 256)
+    meaning.still_holds(
+      blocks.bytes[blocks.offset(block)..blocks.offset(block + 1)],
+      bytes[blocks.offset(block) - blocks.offset(start)..],
+      blocks.series.distances,
+      blocks.series.through(block),
+      all,
+      256 * (done - 1),
+      blocks.series.length(block),
+    )
+  }
+}
+
+// Exact blocks are saved just as the format says.
+pub proof fn saves_exactly(blocks: Blocks, saved: Saved) {
+  require blocks.is_valid(), blocks.is_exact(), blocks.are_in(saved)
+  claim blocks.series.is_saved_as(saved)
+
+  has_count(blocks)
+  has_prefix(blocks, blocks.offsets.size)
+  prove every segment in 0..saved.size.ceil_div(saved.interval) {
+    saved.start_of(segment) == blocks.series.blocks(segment * per_segment(saved.interval)).size
+  } by {
+    has_prefix(blocks, segment * per_segment(saved.interval))
+  }
+}
+
+proof fn has_prefix(blocks: Blocks, count: Int) {
+  require blocks.is_exact(), 0 <= count <= blocks.offsets.size
+  decreases count
+  claim 0 <= blocks.offset(count) <= blocks.bytes.size
+  claim blocks.bytes[..blocks.offset(count)] == blocks.series.blocks(count)
+
+  if count > 0 { has_prefix(blocks, count - 1) }
 }
