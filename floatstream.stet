@@ -352,6 +352,7 @@ pub type Reader {
   index: [u8],
   blocks: [u8],
 }
+  claim @index.size == 8 * @size.ceil_div(@options.restart_interval)
 
 // This looks only at the header. Damage in a segment is found by the reads that reach it.
 pub fn Reader.open(bytes: [u8]) -> Reader fails Damaged {

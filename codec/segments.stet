@@ -5,6 +5,7 @@
 import ./block
 import ./meaning { Saved }
 import ./rows
+import ./series { Blocks, per_segment }
 import ./sinks { Bits, Sink }
 import ./survey { block_size }
 import ./window as windows { Distance, Tail, Window, reach_of }
@@ -38,6 +39,17 @@ pub spec fn Segments.saved(self) -> Saved {
 
 // Where a block begins among a stream's blocks, and the two values before it.
 pub data Mark { offset: Size, tail: Tail }
+
+pub spec fn offsets(marks: [Mark]) -> [Int] { marks.map(mark => Int(mark.offset)) }
+
+pub spec fn are_marks_of(marks: [Mark], blocks: Blocks) -> Bool {
+  offsets(marks) == blocks.offsets and every block, mark in marks {
+    mark.tail == meaning.tail_at(
+      blocks.series.through(block),
+      series.lead_of(blocks.series.interval, block),
+    )
+  }
+}
 
 // Gives the sink the values in `from..to`, a block at a time.
 pub fn Segments.scan(self, from: Size, to: Size, edit sink: any Sink) fails BadSegment {
@@ -79,22 +91,42 @@ pub fn Segments.scan(self, from: Size, to: Size, edit sink: any Sink) fails BadS
 
 // Checks the segments that are whole, and returns their blocks and each one's mark.
 pub fn Segments.whole(self) -> ([u8], List<Mark>) fails BadSegment {
+  proved require @index.size == 8 * @size.ceil_div(@restart_interval)
+
+  claim if @saved().can_read(0, @size) { succeeds }
+  claim if succeeds {
+    (bytes, found) = result
+    series.are_found(@saved(), offsets(found))
+      and bytes == series.whole(@saved(), offsets(found)).bytes
+      and are_marks_of(found, series.whole(@saved(), offsets(found)))
+  }
+
   var marks = List<Mark>(), window = Window.new(0)
   var found: List<Mark>? = List<Mark>(), nothing = Bits { list: [] }
   var number: Size = 0, restart: Size = 0
   while restart + @restart_interval <= @size {
+    invariant is_fit(window, @distances, @restart_interval) and found is not none
+    invariant restart == number * @restart_interval and restart <= @size
+    invariant every n in 0..number { @saved().is_sound(n, @size) }
+    invariant are_marks_in(@saved(), marks, number)
+
     segment = @segment(number, restart) else fail BadSegment { restart }
     if not segment.read(segment.count, segment.count, edit window, edit found, edit nothing) {
       fail BadSegment { restart }
     }
 
+    spec before = marks
     if found is some(list) { marks.extend(list) }
+    proof adds_marks(@saved(), segment, number, before, marks)
     number += 1
     restart += @restart_interval
   }
 
+  proof meaning.divides(number, @restart_interval, @size - restart)
   end = @offset_of(number) else fail BadSegment { restart }
-  (@blocks.slice(0, end) else fail BadSegment { restart }, marks)
+  blocks = @blocks.slice(0, end) else fail BadSegment { restart }
+  proof has_all_marks(@saved(), marks)
+  (blocks, marks)
 }
 
 // Returns none if the index is damaged. Decoding is given nothing but this.

@@ -4,7 +4,7 @@
 import ./format
 import ./meaning { Saved }
 
-part proofs/series
+part proofs/series, proofs/loading
 
 pub spec data Series { readings: List<u64>, distances: List<Int>, interval: Int }
   where interval >= 1
@@ -155,4 +155,21 @@ pub spec fn Blocks.are_in(self, saved: Saved) -> Bool {
     and every segment in 0..saved.size.ceil_div(saved.interval) {
       saved.start_of(segment) == @offset(segment * per_segment(saved.interval))
     }
+}
+
+pub spec fn of(saved: Saved) -> Series {
+  Series { readings: saved.values(), distances: saved.distances, interval: saved.interval }
+}
+
+// Returns the blocks of a saved stream's whole segments, given where each begins.
+pub spec fn whole(saved: Saved, offsets: [Int]) -> Blocks {
+  end = min(saved.start_of(saved.size / saved.interval) else 0, saved.blocks.size)
+  Blocks {
+    series: Series {
+      ..of(saved),
+      readings: saved.values()[..saved.size - saved.size % saved.interval],
+    },
+    bytes: saved.blocks[..end],
+    offsets,
+  }
 }

@@ -50,3 +50,51 @@ proof fn Segment.decodes_next(self, number: Int, at: Int, to: Int, before: Windo
   windows.still_follows(before, after, @values()[..first])
   block.decodes(after, @bytes[at..], @distances, @values(), first, length, length)
 }
+
+// Whether these are the marks of the first `count` segments.
+spec fn are_marks_in(saved: Saved, marks: [Mark], count: Int) -> Bool {
+  marks.size == count * per_segment(saved.interval)
+    and every block, mark in marks { is_mark_in(saved, mark, block) }
+}
+
+spec fn is_mark_in(saved: Saved, mark: Mark, block: Int) -> Bool {
+  opaque
+
+  series.is_found(saved, block, mark.offset)
+    and mark.tail == meaning.tail_at(
+      saved.values_in(block / per_segment(saved.interval)),
+      block_size * (block % per_segment(saved.interval)),
+    )
+}
+
+proof fn adds_marks(saved: Saved, segment: Segment, number: Int, before: [Mark], marks: [Mark]) {
+  require number >= 0,
+    saved.bytes_of(number) == segment.bytes,
+    saved.start_of(number) == segment.offset
+  require segment.count == saved.interval,
+    saved.count_of(number) == saved.interval,
+    segment.distances == saved.distances
+  require are_marks_in(saved, before, number),
+    before.is_prefix_of(marks),
+    marks.size == before.size + per_segment(saved.interval)
+  require every block in before.size..marks.size {
+    segment.is_mark(marks[block], block - before.size)
+  }
+
+  claim are_marks_in(saved, marks, number + 1)
+}
+
+proof fn has_all_marks(saved: Saved, marks: [Mark]) {
+  spec count = saved.size / saved.interval
+
+  require are_marks_in(saved, marks, count),
+    every segment in 0..count { saved.is_sound(segment, saved.size) }
+  require saved.start_of(count) is some(end) and end <= saved.blocks.size
+
+  claim series.are_found(saved, offsets(marks))
+    and are_marks_of(marks, series.whole(saved, offsets(marks)))
+
+  prove every block in 0..marks.size { series.is_found(saved, block, offsets(marks)[block]) }
+
+  series.whole_is_valid(saved, offsets(marks))
+}
