@@ -10,15 +10,20 @@ pub module
 must only panic explicitly
 
 import ./codec/block { max_distances }
+import ./codec/format
 import ./codec/meaning { Saved }
+import ./codec/reading { Reading, patterns }
 import ./codec/saved { Header }
 import ./codec/segments { Segments }
+import ./codec/series { Blocks, Series }
 import ./codec/sinks { Bits, Doubles, History, Sink, are_doubles }
-import ./codec/store { Store }
+import ./codec/store { Store, has_index }
 import ./codec/survey { block_size }
-import ./codec/window { Window, reach_of }
+import ./codec/window as windows { Window, reach_of }
 
-pub type Distance = window.Distance
+part proofs/floatstream
+
+pub type Distance = windows.Distance
 pub type RestartInterval = segments.RestartInterval
 pub type Damaged = saved.Damaged
 
@@ -66,22 +71,89 @@ pub type Stream {
   in_window: u16 = 0,
   window: Window? = none,
 
-  finished: Store = Store.new(),
+  finished: Store,
 
   // Every reading that has been added, for claims to refer to.
-  pub readonly readings: ProofOnly<List<u64>> = proof_only([]),
+  pub readonly readings: ProofOnly<List<u64>>,
 }
   claim @in_window <= @block_length and 1 <= @block_length <= block_size
   claim @block_start + @in_window <= @size <= @flush_at
   claim @flush_at == next_flush(@block_start + @in_window, @block_start + @block_length)
+  claim @readings.size == @size
+    and @finished.has_options(@options.distances, @options.restart_interval)
+  claim @block_length
+    == min(block_size, @options.restart_interval - @block_start % @options.restart_interval)
+
+  // Each reading is in the finished blocks, the window or the stage.
+  claim @finished.blocks.series.readings == @readings[..@block_start]
+  claim @in_window == 0
+    or (@window is some(window)
+      and window.block()[..@in_window] == @readings[@block_start..@block_start + @in_window])
+  claim every at in @block_start + @in_window..@size { @stage[at % stage_size] == @readings[at] }
+  claim if @window is some(window) and window.reach > 0 {
+    has_history_for(window, @finished, @options)
+  }
+
+  claim every method {
+    @options == old @options and @is_exact() == (old self).is_exact()
+  }
+
+spec fn has_history_for(window: Window, finished: Store, options: Options) -> Bool {
+  windows.is_enough(window.reach, options.distances, options.restart_interval)
+    and window.follows(finished.past())
+}
+
+// Whether its blocks are the very ones that the format gives its readings. That's so unless it was
+// loaded from other bytes, such as damaged ones.
+internal spec fn Stream.is_exact(self) -> Bool { @finished.blocks.is_exact() }
 
 pub fn Stream.new(take options: Options = Options {}) -> Stream {
+  claim result.readings.is_empty() and result.options == options and result.is_exact()
+
+  spec empty = Blocks {
+    series: Series {
+      readings: [],
+      distances: options.distances,
+      interval: options.restart_interval,
+    },
+    bytes: [],
+    offsets: [],
+  }
+
+  finished = Store.of([], [], proof_only(empty))
+  Stream.after(finished, 0, options)
+}
+
+// Returns a stream that has the `size` readings of some whole segments.
+fn Stream.after(take finished: Store, size: Size, take options: Options) -> Stream {
+  proved require finished.has_options(options.distances, options.restart_interval)
+  proved require size == finished.blocks.series.readings.size, size % options.restart_interval == 0
+
+  claim result.options == options
+    and result.finished.blocks == finished.blocks
+    and result.size == size
+
   length = min(block_size, options.restart_interval)
-  Stream { options, flush_at: min(stage_size, length), block_length: u16(length) }
+  readings: ProofOnly<List<u64>> = proof_only(finished.blocks.series.readings)
+  Stream {
+    options,
+    size,
+    flush_at: next_flush(size, size + length),
+    block_start: size,
+    block_length: u16(length),
+    finished,
+    readings,
+  }
 }
 
 // Loads what `to_bytes` returned, to append more. This checks that every segment can be decoded.
 pub fn Stream.from_bytes(bytes: [u8]) -> Stream fails Damaged {
+  claim succeeds == (meaning.parse(bytes) is some(parts) and parts.can_read(0, parts.size))
+  claim if succeeds and meaning.parse(bytes) is some(parts) {
+    result.series() == series.of(parts)
+      and (result.is_exact() or not series.of(parts).is_saved_as(parts))
+  }
+
   reader = Reader.open(bytes)
   interval = reader.options.restart_interval
   last_restart = reader.size - reader.size % interval
@@ -89,52 +161,54 @@ pub fn Stream.from_bytes(bytes: [u8]) -> Stream fails Damaged {
   // Whole segments are kept as they are. The rest is appended again.
   (blocks, marks) = reader.segments().whole() catch e { fail :bad_segment(e.restart) }
 
-  var stream = Stream.new(reader.options)
-  stream.finished = Store.of(blocks, marks)
-  stream.begin_block(last_restart)
+  spec whole = series.whole(reader.saved(), segments.offsets(marks))
+  proof loads(reader.saved(), segments.offsets(marks))
+  finished = Store.of(blocks, marks, proof_only(whole))
+  var stream = Stream.after(finished, last_restart, reader.options)
   reader.scan(last_restart, reader.size, edit stream)
   stream.shrink()
   stream
 }
 
 Stream is Sink {
+  Settings = (Options, Bool)
+  spec fn settings(self) -> (Options, Bool) { (@options, @is_exact()) }
   spec fn taken(self) -> [u64] { @readings }
-  Settings = Options
-  spec fn settings(self) -> Options { @options }
 
   fn put(edit self, run: [u64]) { @extend_bits(run) }
 }
 
-pub inline fn Stream.append(edit self, reading: F64) { @append_bits(reading.bits()) }
+pub inline fn Stream.append(edit self, reading: F64) {
+  claim @readings == old @readings + [reading.bits()]
+
+  @append_bits(reading.bits())
+}
 
 pub inline fn Stream.append_bits(edit self, reading: u64) {
+  claim @readings == old @readings + [reading]
+
   if @size == @flush_at { @flush() }
   @stage[@size % stage_size] = reading
   @size += 1
+  @readings = proof_only(@readings + [reading])
 }
 
 pub fn Stream.extend(edit self, readings: [F64]) {
-  if readings.size < stage_size {
-    for reading in readings { @append(reading) }
-  } else {
-    @fill(readings.size, (at, edit room) => to_bits(readings[at..at + room.size], edit room))
-  }
+  claim @readings == old @readings + readings.map(reading => reading.bits())
+
+  @add(readings)
 }
 
 pub fn Stream.extend_bits(edit self, readings: [u64]) {
-  claim @readings == old @readings + readings and @options == old @options
+  claim @readings == old @readings + readings
 
-  @readings = proof_only(@readings + readings)
-  if readings.size < stage_size {
-    for reading in readings { @append_bits(reading) }
-  } else {
-    @fill(readings.size, (at, edit room) => room.copy_from(readings[at..at + room.size]))
-  }
+  @add(readings)
 }
 
 // Returns the readings at `from` and after it, up to but not including `to`.
 pub fn Stream.read(self, from: Int, to: Int) -> List<F64> fails OutOfRange {
   claim succeeds == (0 <= from <= to <= @size)
+  claim if succeeds { are_doubles(result, @readings[from..to]) }
 
   var doubles = Doubles.new(list_for<F64>(from, to, @size))
   @scan(from, to, edit doubles)
@@ -143,6 +217,7 @@ pub fn Stream.read(self, from: Int, to: Int) -> List<F64> fails OutOfRange {
 
 pub fn Stream.read_bits(self, from: Int, to: Int) -> List<u64> fails OutOfRange {
   claim succeeds == (0 <= from <= to <= @size)
+  claim if succeeds { result == @readings[from..to] }
 
   var bits = Bits { list: list_for<u64>(from, to, @size) }
   @scan(from, to, edit bits)
@@ -151,10 +226,19 @@ pub fn Stream.read_bits(self, from: Int, to: Int) -> List<u64> fails OutOfRange 
 
 // Returns the whole stream as bytes, for a Reader or `from_bytes`.
 pub fn Stream.to_bytes(self) -> List<u8> {
+  claim meaning.parse(result) is some(parts)
+    and parts.can_read(0, parts.size)
+    and series.of(parts) == @series()
+    and (@series().is_saved_as(parts) or not @is_exact())
+
   var buffer = [u8(0); block.buffer_size], used: Size = 0
   if @block_start < @size {
-    used = block.encode(@complete_window(), @size - @block_start, @options.distances, edit buffer)
+    window = @complete_window()
+    used = block.encode(window, @size - @block_start, @options.distances, edit buffer)
+    proof encodes(window, @finished, @options, @readings[@block_start..])
   }
+
+  proof @has_blocks()
 
   last_block = buffer[..used]
   header = Header {
@@ -165,22 +249,29 @@ pub fn Stream.to_bytes(self) -> List<u8> {
   }
 
   var bytes = header.to_bytes()
+  spec head = bytes
   bytes.reserve_exact(8 * @size.ceil_div(header.restart_interval) + header.blocks_size)
   @finished.write_index(header.restart_interval, edit bytes)
+  spec finished_index = bytes
   if @block_start < @size and @is_restart(@block_start) { bytes.put_le_i64(@finished.byte_count()) }
+  proof @completes_index(head, finished_index, bytes)
+  spec indexed = bytes
   @finished.write_blocks(edit bytes)
   bytes.extend(last_block)
+  proof @is_saved(header, head, indexed, bytes)
   bytes
 }
 
 fn Stream.is_restart(self, position: Size) -> Bool { position % @options.restart_interval == 0 }
 
-fn Stream.reach(self) -> window.Reach { reach_of(@options.distances, @options.restart_interval) }
+fn Stream.reach(self) -> windows.Reach { reach_of(@options.distances, @options.restart_interval) }
 
 // Returns how many readings have left the stage.
 inline fn Stream.flushed(self) -> Int { @block_start + @in_window }
 
 inline fn Stream.staged(self) -> [u64] {
+  claim result == @readings[@flushed()..]
+
   first = @flushed() % stage_size
   @stage[first..first + @size - @flushed()]
 }
@@ -188,11 +279,12 @@ inline fn Stream.staged(self) -> [u64] {
 // Moves the staged readings to the window. With many streams that has left the cache by now, so
 // this also asks for the parts of it that will be used next.
 simd fn Stream.flush(edit self) {
-  claim @size < @flush_at and @block_start + @in_window == @size
+  claim @is_flushed() and @readings == old @readings
 
   first = @flushed() % stage_size
   if @window is none { @window = Window.new(0) }
   edit window = @window else never
+  spec before = window
   filled = @size - @block_start
   edit room = window.block()[@in_window..filled]
   if room.size == stage_size {
@@ -202,6 +294,8 @@ simd fn Stream.flush(edit self) {
   } else {
     room.copy_from(@stage[first..first + room.size])
   }
+
+  proof windows.still_follows(before, window, @finished.past())
 
   window.prefetch(filled, stage_size, 0)
   window.prefetch(@in_window, stage_size, window.reach)
@@ -214,37 +308,61 @@ simd fn Stream.flush(edit self) {
     @finished.prefetch_room()
   }
 
-  @flushed_to(@size)
+  @flushed_to(@size, @readings)
 }
 
-// Adds `count` readings straight to the window. `write` fills each piece of it in turn, and is told
-// how many readings came before.
-inline fn Stream.fill(edit self, count: Size, write: fn(Size, edit [u64])) {
+inline fn Stream.add<T: Reading>(edit self, readings: [T]) {
+  claim @readings == old @readings + patterns(readings)
+
+  if readings.size >= stage_size { return @fill(readings) }
+  for reading in readings { @append_bits(reading.pattern()) }
+}
+
+// Adds readings straight to the window.
+inline fn Stream.fill<T: Reading>(edit self, readings: [T]) {
+  claim @readings == old @readings + patterns(readings)
+
   was_empty = @size == 0
   @flush()
 
   var at: Size = 0
-  while at < count {
+  while at < readings.size {
+    invariant @is_flushed()
+
     first = @in_window
     if first >= @block_length { panic("a flush leaves room in the block") }
-    size = min(Int(@block_length - first), count - at)
+    size = min(Int(@block_length - first), readings.size - at)
     edit window = @window else panic("a flush leaves a window")
-    write(at, edit window.block()[first..Int(first) + size])
-    @flushed_to(Size.of(@size + size) else panic("a stream has at most 2^56 readings"))
+    spec before = window
+    T.write(readings[at..at + size], edit window.block()[first..Int(first) + size])
+    proof windows.still_follows(before, window, @finished.past())
+    @flushed_to(
+      Size.of(@size + size) else panic("a stream has at most 2^56 readings"),
+      proof_only(@readings + patterns(readings)[at..at + size]),
+    )
     at += size
   }
 
   // A stream that's filled in one go is often only read.
-  if was_empty and count >= @options.restart_interval { @shrink() }
+  if was_empty and readings.size >= @options.restart_interval { @shrink() }
+}
+
+// Whether the stage is empty, and there's a window with room in it.
+spec fn Stream.is_flushed(self) -> Bool {
+  @size < @flush_at and @block_start + @in_window == @size and @window is not none
 }
 
 // Notes that there are `size` readings, with none left in the stage, and finishes a full block.
-inline fn Stream.flushed_to(edit self, size: Size) {
+inline fn Stream.flushed_to(edit self, size: Size, readings: ProofOnly<List<u64>>) {
   require @block_start <= size <= @block_start + @block_length
+  proved require readings.size == size, @readings.is_prefix_of(readings)
+  proved require @window is some(window)
+    and window.block()[..size - @block_start] == readings[@block_start..]
 
-  claim @size < @flush_at and @block_start + @in_window == @size
+  claim @is_flushed() and @readings == readings
 
   @size = size
+  @readings = readings
   @in_window = u16(size - @block_start)
   @flush_at = next_flush(size, @block_start + @block_length)
   if @in_window == @block_length { @finish_block() }
@@ -259,32 +377,39 @@ inline fn next_flush(flushed: Int, block_end: Int) -> Int {
 fn Stream.finish_block(edit self) {
   require @in_window == @block_length
 
-  claim @block_start == @size and @in_window == 0
+  claim @is_flushed() and @readings == old @readings
 
   if not @has_history() { @window = @complete_window() }
   is_last = @is_restart(@size)
+  spec (past, block_readings) = (@finished.past(), @readings[@block_start..])
+  proof @finished.takes_block(block_readings)
   edit window = @window else panic("a flush leaves a window")
   var buffer = [u8(0); block.buffer_size]
   used = block.encode(window, @block_length, @options.distances, edit buffer)
-  @finished.push(buffer[..used], window.tail())
-  if is_last { window.restart() } else { window.advance() }
-  @begin_block(@size)
-}
+  proof encodes(window, @finished, @options, block_readings)
+  @finished.push(buffer[..used], window.tail(), proof_only(block_readings))
+  spec full = window
+  if is_last {
+    window.restart()
+    proof windows.starts_to_follow(window, [])
+  } else {
+    window.advance()
+    proof windows.follows_on(full, window, past)
+  }
 
-// Begins an empty block, after this many readings.
-fn Stream.begin_block(edit self, start: Size) {
-  until_restart = @options.restart_interval - start % @options.restart_interval
-  @size = start
-  @block_start = start
+  until_restart = @options.restart_interval - @size % @options.restart_interval
+  @block_start = @size
   @block_length = u16(min(block_size, until_restart))
   @in_window = 0
-  @flush_at = next_flush(start, start + @block_length)
+  @flush_at = next_flush(@size, @size + @block_length)
 }
 
 fn Stream.has_history(self) -> Bool { @window is some(window) and window.reach == @reach() }
 
 // Frees the memory that's only needed to append.
 fn Stream.shrink(edit self) {
+  claim @readings == old @readings
+
   @finished.shrink()
   window = @window.take() else return
   var brief = Window.new(0)
@@ -294,23 +419,37 @@ fn Stream.shrink(edit self) {
 
 // Returns a window with the whole of the unfinished block, and its history.
 fn Stream.complete_window(self) -> Window {
+  claim has_history_for(result, @finished, @options)
+  claim result.block()[..@size - @block_start] == @readings[@block_start..]
+
   var window = if @window is some(own) and own.reach == @reach() { copy own } else { @history() }
+  spec before = window
   if @window is some(own) { window.block().copy_from(own.block()) }
   window.block()[@in_window..@size - @block_start].copy_from(@staged())
+  proof windows.still_follows(before, window, @finished.past())
   window
 }
 
 // Returns a window that has been through the blocks that predict the unfinished one.
 fn Stream.history(self) -> Window {
+  claim has_history_for(result, @finished, @options)
+
+  proof @finished.has_past()
   var history = History.new(@reach())
   length = min(@block_start % @options.restart_interval, Int(@reach()).round_up(block_size))
   @scan(@block_start - length, @block_start, edit history)
-  history.finish()
+  window = history.finish()
+
+  window
 }
 
 // Gives the sink the readings in a range.
 fn Stream.scan(self, from: Size, to: Size, edit sink: any Sink) {
   require from <= to <= @size
+
+  claim sink.has_taken(old sink, @readings[from..to])
+
+  spec was = sink
 
   // The window has the unfinished block, and the history that predicts it.
   reach = if @window is some(window) { Int(window.reach) } else { 0 }
@@ -328,7 +467,14 @@ fn Stream.scan(self, from: Size, to: Size, edit sink: any Sink) {
   if @window is some(window) {
     var at = max(from, first_held)
     while at < min(to, @flushed()) {
+      invariant max(from, first_held) <= at <= max(max(from, first_held), min(to, @flushed()))
+      invariant sink.has_taken(was, @readings[from..min(at, to)])
+
       end = min(min(to, at + block_size), if at < @block_start { @block_start } else { @flushed() })
+      proof if at < @block_start {
+        windows.has_history(window, @finished.past(), @block_start - at, end - at)
+      }
+
       sink.put(
         if at < @block_start {
           window.predictions(@block_start - at)[..end - at]
@@ -422,18 +568,4 @@ fn list_for<T: Owned>(from: Int, to: Int, size: Size) -> List<T> fails OutOfRang
   var list = List<T>()
   list.reserve_exact(to - from)
   list
-}
-
-// This goes by rows, to get a version for AVX-512.
-simd fn to_bits(readings: [F64], edit bits: [u64]) {
-  require bits.size == readings.size
-
-  whole = readings.size - readings.size % 8
-  for at in 0..whole by 8 {
-    var row = [u64(0); 8]
-    for k in 0..8 { row[k] = readings[at + k].bits() }
-    for k in 0..8 { bits[at + k] = row[k] }
-  }
-
-  for i in whole..readings.size { bits[i] = readings[i].bits() }
 }

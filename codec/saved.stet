@@ -49,14 +49,47 @@ pub data Header {
 } where distances.size <= max_distances
 
 pub fn Header.to_bytes(self) -> List<u8> {
+  claim @is_written(result, @distances.size)
+
   var out = copy magic.bytes
   out.push(version)
   out.put_le_i64(@size)
   out.put_le_i64(@blocks_size)
   out.put_le32(u32(@restart_interval))
   out.push(u8(@distances.size))
-  for distance in @distances { out.put_le32(u32(distance)) }
+  for done, distance in @distances {
+    invariant @is_written(out, done)
+
+    out.put_le32(u32(distance))
+  }
+
   out
+}
+
+// Whether these bytes are the header, up to the first `count` distances.
+pub spec fn Header.is_written(self, bytes: [u8], count: Int) -> Bool {
+  0 <= count <= @distances.size
+    and bytes.size == fixed_size + 4 * count
+    and bytes[..4] == ['T', 'F', 'S', 1]
+    and bytes.load_le64(4) == @size
+    and bytes.load_le64(12) == @blocks_size
+    and bytes.load_le32(20) == @restart_interval
+    and bytes[24] == @distances.size
+    and every place in 0..count { meaning.distance_at(bytes, place) == @distances[place] }
+}
+
+pub proof fn Header.reads_back(self, head: [u8], index: [u8], blocks: [u8]) {
+  require @is_written(head, @distances.size), index.size == 8 * @size.ceil_div(@restart_interval)
+  require blocks.size == @blocks_size, @size <= 256 * blocks.size
+  claim meaning.parse(head + index + blocks)
+    == Saved { distances: @distances, interval: @restart_interval, size: @size, index, blocks }
+
+  bytes = head + index + blocks
+  loads_same(bytes, 4, head, 4)
+  loads_same(bytes, 12, head, 12)
+  prove every place in 0..@distances.size { meaning.distance_at(bytes, place) == @distances[place] }
+
+  unfold meaning.parse(bytes)
 }
 
 // Returns a stream's header, index and blocks. Of the last two, it checks only the sizes.

@@ -108,7 +108,6 @@ pub fn Segments.whole(self) -> ([u8], List<Mark>) fails BadSegment {
     invariant is_fit(window, @distances, @restart_interval) and found is not none
     invariant restart == number * @restart_interval and restart <= @size
     invariant every n in 0..number { @saved().is_sound(n, @size) }
-    invariant are_marks_in(@saved(), marks, number)
 
     segment = @segment(number, restart) else fail BadSegment { restart }
     if not segment.read(segment.count, segment.count, edit window, edit found, edit nothing) {

@@ -4,13 +4,18 @@
 // can go straight to the blocks that it needs, and not start from the restart point.
 
 import ./block
+import ./format
+import ./meaning
 import ./pages { Pages }
 import ./plan { Plan }
 import ./rows
-import ./segments { Mark, RestartInterval }
+import ./segments { Mark, RestartInterval, are_marks_of }
+import ./series { Blocks, per_segment }
 import ./sinks { Sink }
 import ./survey { block_size }
-import ./window { Distance, Tail, Window }
+import ./window as windows { Distance, Tail, Window }
+
+part proofs/store
 
 // A read asks for this many blocks before it needs them.
 const blocks_ahead = 4
@@ -21,26 +26,62 @@ pub type Store {
 
   // Each block's first byte, so that planning a read needn't wait for the blocks themselves.
   tags: List<u8> = [],
+
+  // The same blocks and the readings that they hold, for claims to refer to.
+  pub readonly blocks: ProofOnly<Blocks>,
+}
+  claim is_finished(@blocks) and @bytes.all == @blocks.bytes
+  claim are_marks_of(@marks, @blocks)
+  claim @tags.size == @marks.size and every number, tag in @tags {
+    tag == meaning.byte_at(@blocks.bytes, @blocks.offset(number))
+  }
+
+// Whether the blocks hold their readings, and the last isn't waiting for more.
+pub spec fn is_finished(blocks: Blocks) -> Bool {
+  blocks.is_valid()
+    and blocks.series.distances.size <= block.max_distances
+    and blocks.series.readings.size == series.start_of(blocks.series.interval, blocks.offsets.size)
 }
 
-pub fn Store.new() -> Store { Store {} }
+// Returns the readings since the last restart point.
+pub spec fn Store.past(self) -> [u64] {
+  all = @blocks.series.readings
+  all[all.size - all.size % @blocks.series.interval..]
+}
 
-// Returns a store of these blocks, which have to have been checked.
-pub fn Store.of(blocks: [u8], take marks: List<Mark>) -> Store {
-  tags = marks.map(mark => blocks.get(mark.offset) else panic("a mark is inside the blocks"))
+// Returns a store of these bytes, which have to have been checked.
+pub fn Store.of(checked: [u8], take marks: List<Mark>, blocks: ProofOnly<Blocks>) -> Store {
+  proved require is_finished(blocks), checked == blocks.bytes, are_marks_of(marks, blocks)
+
+  claim result.blocks == blocks
+
+  tags = marks.map(mark => checked.get(mark.offset) else panic("a mark is inside the blocks"))
   var bytes = Pages.new()
-  bytes.extend(blocks)
-  Store { bytes, marks, tags }
+  bytes.extend(checked)
+  Store { bytes, marks, tags, blocks }
 }
 
 pub fn Store.byte_count(self) -> Size { @bytes.size }
 
-pub fn Store.push(edit self, encoded: [u8], tail: Tail) {
+pub fn Store.push(edit self, encoded: [u8], tail: Tail, readings: ProofOnly<List<u64>>) {
   require not encoded.is_empty()
 
+  spec past = (old self).past()
+  spec was = old @blocks
+  proved require readings.size == min(block_size, was.series.interval - past.size)
+  proved require encoded
+    == format.block(past + readings, past.size, readings.size, was.series.distances)
+  proved require tail == meaning.tail_at(past, past.size)
+
+  claim @blocks == was.pushed(readings) and @blocks.is_exact() == was.is_exact()
+  claim @past()
+    == if past.size + readings.size == was.series.interval { [] } else { past + readings }
+
+  proof @takes_block(readings)
   @marks.push(Mark { offset: @bytes.size, tail })
   @tags.push(encoded[0])
   @bytes.extend(encoded)
+  @blocks = proof_only(@blocks.pushed(readings))
 }
 
 // Asks for the places that the next `push` will write to be brought into the cache.
@@ -52,19 +93,43 @@ pub inline fn Store.prefetch_room(self) {
 
 // Frees the room that was kept for more blocks.
 pub fn Store.shrink(edit self) {
+  claim @blocks == old @blocks
+
   @bytes.shrink()
   @marks.shrink_to_fit()
 }
 
 // Adds the saved index, which says where each segment begins.
 pub fn Store.write_index(self, restart_interval: RestartInterval, edit out: List<u8>) {
-  for number in 0..@marks.size by restart_interval.ceil_div(block_size) {
+  proved require @blocks.series.interval == restart_interval
+
+  claim has_index(out, old out, @blocks, @blocks.series.readings.size.ceil_div(restart_interval))
+
+  spec before = out
+  var number: Size = 0
+  spec var segment = 0
+  while number < @marks.size {
+    invariant 0 <= segment and number == segment * per_segment(restart_interval)
+    invariant segment <= @blocks.series.readings.size.ceil_div(restart_interval)
+      and has_index(out, before, @blocks, segment)
+
     out.put_le_i64(@marks[number].offset)
+    proof @has_segment(segment)
+    number += restart_interval.ceil_div(block_size)
+    spec segment += 1
   }
+
+  proof @has_segment(segment)
 }
 
 pub fn Store.write_blocks(self, edit out: List<u8>) {
-  @bytes.visit(0, @bytes.size, piece => out.extend(piece))
+  claim out == old out + @blocks.bytes
+
+  spec var done = 0
+  @bytes.visit(0, @bytes.size, piece => {
+    out.extend(piece)
+    spec done += piece.size
+  })
 }
 
 // Gives the sink the values in `from..to`, a block at a time.
@@ -78,14 +143,27 @@ pub fn Store.scan(
 ) {
   require from < to
 
+  proved require @has_options(distances, restart_interval), to <= @blocks.series.readings.size
+
+  claim sink.has_taken(old sink, @blocks.series.readings[from..to])
+
   blocks_per_segment = restart_interval.ceil_div(block_size)
   var first_block = from / restart_interval * blocks_per_segment
   var restart = from - from % restart_interval
   @bytes.prefetch_table()
   var plan = Plan.new(), window = Window.new(0)
+  spec was = sink
+  spec var segment = from / restart_interval
   while restart < to {
+    invariant segment >= 0
+      and restart == segment * restart_interval
+      and first_block == segment * blocks_per_segment
+    invariant restart + restart_interval > from
+    invariant sink.has_taken(was, @blocks.series.readings[from..min(max(from, restart), to)])
+
     first = max(from - restart, 0)
     end = min(to - restart, restart_interval)
+    proof @has_in_segment(segment, (end - 1) / block_size)
 
     // These marks arrive while the plan waits for its tags.
     for ahead in [0, 2] { @marks.prefetch(first_block + first / block_size + ahead) }
@@ -95,8 +173,14 @@ pub fn Store.scan(
     reach = min(plan.reach, u32(restart_interval))
     if reach > window.reach { window = Window.new(reach) } else { window.restart() }
 
+    spec values = @blocks.series.segment_at(restart)
+    spec before = sink
+    proof starts_ready(window, plan, values)
     var asked = plan.first(), pending = 0
-    for number in plan.first()..=plan.last {
+    for number in plan.first()..plan.last + 1 {
+      invariant window.reach >= reach and is_ready(window, plan, values, number)
+      invariant sink.has_taken(before, values[first..min(max(first, number * block_size), end)])
+
       while asked <= plan.last and pending <= blocks_ahead {
         if plan.needs(asked) {
           @prefetch(first_block + asked)
@@ -106,22 +190,53 @@ pub fn Store.scan(
         asked += 1
       }
 
+      proof @has_in_segment(segment, number)
+      prove number * block_size + block_size <= first
+        or plan.covers(max(first, number * block_size))
       if plan.needs(number) {
         pending -= 1
         start = number * block_size
         count = min(block_size, restart_interval - start)
+        spec without_tail = window
+        window.set_tail(@find(first_block + number).0.tail)
+        proof stays_ready(without_tail, window, plan, values, number)
+        spec with_tail = window
         @decode(first_block + number, count, distances, edit window)
+        proof decodes_span(
+          with_tail,
+          window,
+          plan,
+          tags,
+          distances,
+          restart_interval,
+          @bytes_of(first_block + number),
+          values,
+          number,
+        )
         if start + count > first {
+          prove every i in max(first - start, 0)..min(end - start, count) {
+            window.block()[i] == values[start + i]
+          } by {
+            prove plan.covers(start + i)
+          }
+
           sink.put(window.block()[max(first - start, 0)..min(end - start, count)])
         }
       }
 
+      spec decoded = window
       window.advance()
+      proof gets_ready(decoded, window, plan, values, number)
     }
 
     first_block += blocks_per_segment
     restart += restart_interval
+    spec segment += 1
   }
+}
+
+pub spec fn Store.has_options(self, distances: [Distance], restart_interval: Int) -> Bool {
+  @blocks.series.distances == distances and @blocks.series.interval == restart_interval
 }
 
 // Returns a block's mark, and where the block ends.
@@ -138,21 +253,32 @@ fn Store.prefetch(self, number: Int) {
 fn Store.decode(self, number: Int, count: Size, distances: [Distance], edit window: Window) {
   require 1 <= count <= block_size
 
+  proved require 0 <= number < @marks.size,
+    count == @blocks.series.length(number),
+    distances == @blocks.series.distances
+
+  claim window.is_around(old window)
+    and block.is_decoded(window, @bytes_of(number), count, distances)
+
   (mark, end) = @find(number)
-  window.set_tail(mark.tail)
+  proof series.has_block(@blocks, number)
   in_page = @bytes.rest(mark.offset)
   size = end - mark.offset
   used = if size == 1 or in_page.size >= size + rows.slack {
+    proof meaning.ignores_the_rest(@bytes_of(number), in_page, count, distances)
     block.decode(in_page, count, distances, edit window)
   } else {
     // The block is at the end of its page, and may go on in the next.
     var joined = [u8(0); 1 + rows.max_reach], at: Size = 0
     @bytes.visit(mark.offset, end, piece => {
+      invariant at <= size and joined[..at] == @bytes.all[mark.offset..mark.offset + at]
+
       if at + piece.size > joined.size { panic("no block is that large") }
       joined[at..at + piece.size].copy_from(piece)
       at += piece.size
     })
 
+    proof meaning.ignores_the_rest(@bytes_of(number), joined, count, distances)
     block.decode(joined, count, distances, edit window)
   }
 

@@ -98,13 +98,7 @@ pub inline fn Window.block(self) -> edit [u64] { @values[@start..@start + block_
 pub inline fn Window.tail(self) -> Tail { [@values[@start - 2], @values[@start - 1]] }
 
 pub inline fn Window.set_tail(edit self, tail: Tail) {
-  claim @reach == old @reach and @tail() == tail and @seen() == (old self).seen()
-  claim if tail == (old self).tail() { identical(self, old self) }
-  claim every back in 1..@reach + 1 {
-    if (old self).knows(back) and (back > 2 or (old self).earlier(back) == tail[2 - back]) {
-      @knows(back) and @earlier(back) == (old self).earlier(back)
-    }
-  }
+  claim @tail() == tail and @has_new_tail(old self)
 
   @values[@start - 2] = tail[0]
   @values[@start - 1] = tail[1]

@@ -68,11 +68,10 @@ pub proof fn pushing_keeps(blocks: Blocks, more: [u64]) {
   require 1 <= more.size <= min(256, interval - lead_of(interval, count))
 
   claim blocks.pushed(more).is_valid()
-  claim if blocks.is_exact() { blocks.pushed(more).is_exact() }
+  claim blocks.pushed(more).is_exact() == blocks.is_exact()
   claim every block in 0..count {
     blocks.pushed(more).series.through(block) == blocks.series.through(block)
   } by {
-    starts_rise(blocks.series.interval, block + 1, blocks.offsets.size)
     ignores_later(blocks.series, blocks.pushed(more).series, block)
   }
 

@@ -30,6 +30,20 @@ pub spec fn Window.knows(self, back: Int) -> Bool {
       or @values.get(@in_last_lap(back)) == @earlier(back))
 }
 
+// Whether this is what `set_tail` makes of `was`. It only forgets a value by changing it.
+pub spec fn Window.has_new_tail(self, was: Window) -> Bool {
+  @reach == was.reach
+    and @seen() == was.seen()
+    and (not was.is_anchored(@seen())
+      or (@seen() == 0 and @tail() != [0, 0])
+      or @is_anchored(@seen()))
+    and every back in 1..@reach + 1 {
+      not was.knows(back)
+        or (back <= 2 and was.earlier(back) != @tail()[2 - back])
+        or (@knows(back) and @earlier(back) == was.earlier(back))
+    }
+}
+
 // Whether this is what `advance` makes of `was`.
 pub spec fn Window.is_after(self, was: Window) -> Bool {
   @reach == was.reach
@@ -62,8 +76,8 @@ pub proof fn keeps_history(was: Window, now: Window) {
 }
 
 pub proof fn still_follows(was: Window, now: Window, past: [u64]) {
-  require now.is_around(was), was.follows(past)
-  claim now.follows(past)
+  require now.is_around(was)
+  claim if was.follows(past) { now.follows(past) }
 }
 
 // A window that has no reach needs only the tail.
