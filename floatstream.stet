@@ -284,7 +284,6 @@ simd fn Stream.flush(edit self) {
   first = @flushed() % stage_size
   if @window is none { @window = Window.new(0) }
   edit window = @window else never
-  spec before = window
   filled = @size - @block_start
   edit room = window.block()[@in_window..filled]
   if room.size == stage_size {
@@ -294,8 +293,6 @@ simd fn Stream.flush(edit self) {
   } else {
     room.copy_from(@stage[first..first + room.size])
   }
-
-  proof windows.still_follows(before, window, @finished.past())
 
   window.prefetch(filled, stage_size, 0)
   window.prefetch(@in_window, stage_size, window.reach)

@@ -2,7 +2,32 @@
 // module` line, so users can't import it.
 
 import ./codec/meaning
-import ./floatstream { Reader }
+import ./codec/series
+import ./floatstream { Options, Reader, Stream }
+
+// Rule 1. Any range reads back from a stream, from its saved bytes and after it has been loaded.
+pub fn readings_come_back(options: Options, readings: [u64], from: Size, to: Size) -> Bool {
+  require from <= to <= readings.size
+
+  claim succeeds and result
+
+  var stream = Stream.new(options)
+  stream.extend_bits(readings)
+  bytes = stream.to_bytes()
+  reader = Reader.open(bytes)
+  proof meaning.ranges_can_be_read(reader.saved(), from, to)
+  stream.read_bits(from, to) == readings[from..to]
+    and reader.read_bits(from, to) == readings[from..to]
+    and Stream.from_bytes(bytes).read_bits(from, to) == readings[from..to]
+}
+
+// So does a double, which includes negative zero.
+pub fn a_double_comes_back(edit stream: Stream, reading: F64) -> Bool {
+  claim succeeds and result
+
+  stream.append(reading)
+  stream.read(stream.size - 1, stream.size)[0].bits() == reading.bits()
+}
 
 // Rule 3. Two saved streams that have the same header, and the same segments from a read's restart
 // point on, give the same answer to that read. Their earlier bytes and index entries can be
@@ -18,4 +43,37 @@ pub proof fn read_needs_nothing_earlier(one: Reader, other: Reader, from: Int, t
 
   claim (one.read_bits(from, to) succeeds) == (other.read_bits(from, to) succeeds)
   claim if one.read_bits(from, to) returns readings { other.read_bits(from, to) == readings }
+}
+
+// Rule 4. A stream that's saved, loaded and appended to has the same bytes as one that never was.
+pub fn a_new_stream_resumes(options: Options, first: [u64], later: [u64]) -> Bool {
+  claim succeeds and result
+
+  var stream = Stream.new(options)
+  stream.extend_bits(first)
+  resumes(stream, later)
+}
+
+// That goes for any stream that `is_exact`, which stays true as it's appended to, saved and loaded.
+pub fn resumes(take stream: Stream, later: [u64]) -> Bool {
+  claim succeeds and (result or not stream.is_exact())
+
+  bytes = stream.to_bytes()
+  var loaded = Stream.from_bytes(bytes), unsaved = stream
+  loaded.extend_bits(later)
+  unsaved.extend_bits(later)
+  (one, other) = (loaded.to_bytes(), unsaved.to_bytes())
+  proof if unsaved.is_exact() { series.has_one_form(unsaved.series(), one, other) }
+  loaded.options == unsaved.options and one == other
+}
+
+// Rule 5. Any bytes are refused, or else load as a stream that agrees with a Reader on every range.
+pub fn damage_is_harmless(bytes: [u8], from: Int, to: Int) -> Bool {
+  claim succeeds and result
+
+  stream = Stream.from_bytes(bytes) catch _ { return true }
+  readings = stream.read_bits(from, to) catch _ { return not (0 <= from <= to <= stream.size) }
+  reader = Reader.open(bytes)
+  proof meaning.ranges_can_be_read(reader.saved(), from, to)
+  reader.read_bits(from, to) == readings
 }

@@ -103,8 +103,6 @@ proof fn Stream.completes_index(self, head: [u8], finished: [u8], bytes: [u8]) {
   counts_segments(@block_start, @size, step)
   if @block_start < @size and @block_start % step == 0 {
     series.splits_block(step, @finished.blocks.offsets.size)
-    prove count * series.per_segment(step) == @finished.blocks.offsets.size
-    store.adds_entry(bytes, finished, head, @blocks(), count)
   }
 }
 

@@ -282,3 +282,14 @@ proof fn has_prefix(blocks: Blocks, count: Int) {
 
   if count > 0 { has_prefix(blocks, count - 1) }
 }
+
+// The format gives a series just one form.
+pub proof fn has_one_form(series: Series, a: [u8], b: [u8]) {
+  require meaning.parse(a) is some(one) and series.is_saved_as(one)
+  require meaning.parse(b) is some(other) and series.is_saved_as(other)
+  claim a == b
+
+  if meaning.parse(a) is some(first) and meaning.parse(b) is some(second) {
+    meaning.parts_decide_bytes(a, b, first, second)
+  }
+}
