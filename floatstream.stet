@@ -12,6 +12,7 @@ must only panic explicitly
 import ./codec/block { max_distances }
 import ./codec/format
 import ./codec/meaning { Saved }
+import ./codec/pages { too_large }
 import ./codec/reading { Reading, patterns }
 import ./codec/saved { Header }
 import ./codec/segments { Segments }
@@ -108,6 +109,8 @@ spec fn has_history_for(window: Window, finished: Store, options: Options) -> Bo
 internal spec fn Stream.is_exact(self) -> Bool { @finished.blocks.is_exact() }
 
 pub fn Stream.new(take options: Options = Options {}) -> Stream {
+  claim never panics
+  claim terminates
   claim result.readings.is_empty() and result.options == options and result.is_exact()
 
   spec empty = Blocks {
@@ -148,6 +151,8 @@ fn Stream.after(take finished: Store, size: Size, take options: Options) -> Stre
 
 // Loads what `to_bytes` returned, to append more. This checks that every segment can be decoded.
 pub fn Stream.from_bytes(bytes: [u8]) -> Stream fails Damaged {
+  claim never panics except [too_large]
+  claim terminates
   claim succeeds == (meaning.parse(bytes) is some(parts) and parts.can_read(0, parts.size))
   claim if succeeds and meaning.parse(bytes) is some(parts) {
     result.series() == series.of(parts)
@@ -179,27 +184,35 @@ Stream is Sink {
 }
 
 pub inline fn Stream.append(edit self, reading: F64) {
+  claim never panics except [too_large]
+  claim terminates
   claim @readings == old @readings + [reading.bits()]
 
   @append_bits(reading.bits())
 }
 
 pub inline fn Stream.append_bits(edit self, reading: u64) {
+  claim never panics except [too_large]
+  claim terminates
   claim @readings == old @readings + [reading]
 
   if @size == @flush_at { @flush() }
   @stage[@size % stage_size] = reading
-  @size += 1
+  @size = Size.of(@size + 1) else too_large()
   @readings = proof_only(@readings + [reading])
 }
 
 pub fn Stream.extend(edit self, readings: [F64]) {
+  claim never panics except [too_large]
+  claim terminates
   claim @readings == old @readings + readings.map(reading => reading.bits())
 
   @add(readings)
 }
 
 pub fn Stream.extend_bits(edit self, readings: [u64]) {
+  claim never panics except [too_large]
+  claim terminates
   claim @readings == old @readings + readings
 
   @add(readings)
@@ -207,6 +220,8 @@ pub fn Stream.extend_bits(edit self, readings: [u64]) {
 
 // Returns the readings at `from` and after it, up to but not including `to`.
 pub fn Stream.read(self, from: Int, to: Int) -> List<F64> fails OutOfRange {
+  claim never panics
+  claim terminates
   claim succeeds == (0 <= from <= to <= @size)
   claim if succeeds { are_doubles(result, @readings[from..to]) }
 
@@ -216,6 +231,8 @@ pub fn Stream.read(self, from: Int, to: Int) -> List<F64> fails OutOfRange {
 }
 
 pub fn Stream.read_bits(self, from: Int, to: Int) -> List<u64> fails OutOfRange {
+  claim never panics
+  claim terminates
   claim succeeds == (0 <= from <= to <= @size)
   claim if succeeds { result == @readings[from..to] }
 
@@ -226,6 +243,8 @@ pub fn Stream.read_bits(self, from: Int, to: Int) -> List<u64> fails OutOfRange 
 
 // Returns the whole stream as bytes, for a Reader or `from_bytes`.
 pub fn Stream.to_bytes(self) -> List<u8> {
+  claim never panics except [too_large]
+  claim terminates
   claim meaning.parse(result) is some(parts)
     and parts.can_read(0, parts.size)
     and series.of(parts) == @series()
@@ -243,7 +262,7 @@ pub fn Stream.to_bytes(self) -> List<u8> {
   last_block = buffer[..used]
   header = Header {
     size: @size,
-    blocks_size: Size.of(@finished.byte_count() + used) else panic("there are at most 2^56 bytes"),
+    blocks_size: Size.of(@finished.byte_count() + used) else too_large(),
     restart_interval: @options.restart_interval,
     distances: @options.distances,
   }
@@ -334,7 +353,7 @@ inline fn Stream.fill<T: Reading>(edit self, readings: [T]) {
     T.write(readings[at..at + size], edit window.block()[first..Int(first) + size])
     proof windows.still_follows(before, window, @finished.past())
     @flushed_to(
-      Size.of(@size + size) else panic("a stream has at most 2^56 readings"),
+      Size.of(@size + size) else too_large(),
       proof_only(@readings + patterns(readings)[at..at + size]),
     )
     at += size

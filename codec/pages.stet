@@ -3,6 +3,11 @@
 
 const page_size = 8192
 
+// This is the only panic that a Stream can reach, and memory would run out long before it.
+pub fn too_large() -> never {
+  panic("a stream has at most 2^56 readings, and as many bytes")
+}
+
 // Every page but the last is full.
 pub type Pages {
   pub readonly size: Size = 0,
@@ -34,7 +39,7 @@ pub fn Pages.extend(edit self, bytes: [u8]) {
     capacity = if @size >= page_size { page_size } else { 1 << (used - 1).bit_width() }
     page.reserve_exact(capacity - page.size)
     page.extend(bytes[at..at + count])
-    @size = Size.of(@size + count) else panic("there are at most 2^56 bytes")
+    @size = Size.of(@size + count) else too_large()
     @all = proof_only(@all + bytes[at..at + count])
     at += count
   }
@@ -49,7 +54,10 @@ pub fn Pages.shrink(edit self) {
 
 // Returns the bytes from `at` to the end of its page.
 pub inline fn Pages.rest(self, at: Size) -> [u8] {
-  claim at <= @size and result == @all[at..min(at - at % page_size + page_size, @size)]
+  proved require at < @size
+
+  claim never panics
+  claim result == @all[at..min(at - at % page_size + page_size, @size)]
 
   page = @pages.get(at / page_size) else panic("the position is inside the pages")
   page.slice(at % page_size, page.size) else panic("the position is inside the pages")
@@ -57,6 +65,8 @@ pub inline fn Pages.rest(self, at: Size) -> [u8] {
 
 // Calls `visit` with the bytes in `from..to`, a page at a time.
 pub inline fn Pages.visit(self, from: Size, to: Size, visit: fn([u8])) {
+  proved require to <= @size
+
   var at = from
   while at < to {
     piece = @rest(at).first_items(to - at)
@@ -68,6 +78,10 @@ pub inline fn Pages.visit(self, from: Size, to: Size, visit: fn([u8])) {
 
 // Asks for the bytes in `from..to` to be brought into the cache.
 pub inline fn Pages.prefetch(self, from: Size, to: Size) {
+  proved require to <= @size
+
+  claim never panics
+
   @visit(from, to, piece => {
     for at in 0..piece.size + 63 by 64 { piece.prefetch(at) }
   })

@@ -123,6 +123,7 @@ pub fn Store.write_index(self, restart_interval: RestartInterval, edit out: List
 }
 
 pub fn Store.write_blocks(self, edit out: List<u8>) {
+  claim never panics
   claim out == old out + @blocks.bytes
 
   spec var done = 0
@@ -246,6 +247,11 @@ inline fn Store.find(self, number: Int) -> (Mark, Size) {
 }
 
 fn Store.prefetch(self, number: Int) {
+  proved require 0 <= number < @marks.size
+
+  claim never panics
+
+  proof series.has_block(@blocks, number)
   (mark, end) = @find(number)
   @bytes.prefetch(mark.offset, end)
 }
@@ -257,6 +263,7 @@ fn Store.decode(self, number: Int, count: Size, distances: [Distance], edit wind
     count == @blocks.series.length(number),
     distances == @blocks.series.distances
 
+  claim never panics
   claim window.is_around(old window)
     and block.is_decoded(window, @bytes_of(number), count, distances)
 
