@@ -61,27 +61,18 @@ pub simd fn repeat(distance: Size, edit window: Window) {
   source = window.source(distance)
   tail = window.tail()
   edit values = window.all()
-  spec before = values
   if distance <= 2 {
     row = alternating(if distance == 1 { [tail[1], tail[1]] } else { tail })
-    for at in 0..block_size by row_size {
-      invariant is_repeated(values, before, start, source, at)
-      invariant every i in 0..at { values[start + i] == row[i % 2] }
+    for at in 0..block_size by row_size { store(row, edit values, start + at) }
 
-      store(row, edit values, start + at)
-    }
+    // Without this, the proof takes a long search.
+    proof repeats_tail(values, start, distance, row)
   } else if distance >= shortest_by_rows {
     for at in 0..block_size by row_size {
-      invariant is_repeated(values, before, start, source, at)
-
       store(load(values, source + at), edit values, start + at)
     }
   } else {
-    for i in 0..block_size {
-      invariant is_repeated(values, before, start, source, i)
-
-      values[start + i] = values[source + i]
-    }
+    for i in 0..block_size { values[start + i] = values[source + i] }
   }
 }
 
@@ -256,6 +247,8 @@ inline fn shifted<n>(before: Row, row: Row) -> Row {
 inline fn load(values: [u64], at: Size) -> Row {
   require at + row_size <= values.size
 
+  claim every k in 0..row_size { result[k] == values[at + k] }
+
   var row = [u64(0); row_size]
   for k in 0..row_size { row[k] = values[at + k] }
   row
@@ -263,6 +256,10 @@ inline fn load(values: [u64], at: Size) -> Row {
 
 inline fn store(row: Row, edit values: [u64], at: Size) {
   require at + row_size <= values.size
+
+  claim every i in 0..values.size {
+    values[i] == if at <= i < at + row_size { row[i - at] } else { (old values)[i] }
+  }
 
   for k in 0..row_size { values[at + k] = row[k] }
 }

@@ -15,6 +15,8 @@ import ./segments { RestartInterval }
 import ./survey { block_size }
 import ./window { Distance }
 
+part proofs/saved
+
 const magic = "TFS"
 const version: u8 = 1
 const fixed_size = 25
@@ -78,20 +80,6 @@ pub spec fn Header.is_written(self, bytes: [u8], count: Int) -> Bool {
     and every place in 0..count { meaning.distance_at(bytes, place) == @distances[place] }
 }
 
-pub proof fn Header.reads_back(self, head: [u8], index: [u8], blocks: [u8]) {
-  require @is_written(head, @distances.size), index.size == 8 * @size.ceil_div(@restart_interval)
-  require blocks.size == @blocks_size, @size <= 256 * blocks.size
-  claim meaning.parse(head + index + blocks)
-    == Saved { distances: @distances, interval: @restart_interval, size: @size, index, blocks }
-
-  bytes = head + index + blocks
-  loads_same(bytes, 4, head, 4)
-  loads_same(bytes, 12, head, 12)
-  prove every place in 0..@distances.size { meaning.distance_at(bytes, place) == @distances[place] }
-
-  unfold meaning.parse(bytes)
-}
-
 // Returns a stream's header, index and blocks. Of the last two, it checks only the sizes.
 pub fn split(bytes: [u8]) -> (Header, [u8], [u8]) fails Damaged {
   claim succeeds == (meaning.parse(bytes) is not none)
@@ -106,8 +94,10 @@ pub fn split(bytes: [u8]) -> (Header, [u8], [u8]) fails Damaged {
     }
   }
 
-  proof unfold meaning.parse(bytes)
   header = read_header(bytes)
+
+  // Without this, the proof takes a long search.
+  proof header.is_parsed(bytes)
   index_at = fixed_size + 4 * header.distances.size
   blocks_at = index_at + 8 * header.size.ceil_div(header.restart_interval)
   end = blocks_at + header.blocks_size
@@ -117,6 +107,8 @@ pub fn split(bytes: [u8]) -> (Header, [u8], [u8]) fails Damaged {
 }
 
 fn read_header(bytes: [u8]) -> Header fails Damaged {
+  claim if succeeds { result.is_read_from(bytes) } else { meaning.parse(bytes) is none }
+
   if not bytes.starts_with(magic) { fail :not_a_stream }
   if bytes.get(3) is some(number) and number != version { fail :unknown_version(number) }
   if bytes.size < fixed_size { fail :truncated }

@@ -228,7 +228,7 @@ fn Segment.decode(
     @skim(if window.reach == 0 { from / block_size } else { 0 }, edit marks)
   window.restart()
   window.set_tail(tail)
-  var at = first_at, start = skimmed * block_size
+  var at = Int(first_at), start = skimmed * block_size
   spec (was, reach, keeps_marks) = (sink, window.reach, marks is not none)
   spec var number = Int(skimmed)
   while start < to {
@@ -241,7 +241,9 @@ fn Segment.decode(
 
     proof meaning.damage_stays(@bytes, @count, @distances, number + 1, (to + 255) / block_size)
     spec before = window
-    input = @bytes[at..]
+
+    // This can't fail, but `stet add` uses no claims for the guards of a generic function.
+    input = @bytes.slice(at, @bytes.size) else panic("a block ends inside its segment")
     count = min(block_size, @count - start)
     if window.reach == 0 and block.far_distance(try input.first(), @distances) is not none {
       return start

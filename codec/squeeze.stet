@@ -39,9 +39,34 @@ pub inline fn squeeze(
 
   claim format.payload(residuals, block_size).is_prefix_of(payload)
 
-  // For each value: where its bytes start and end among those that its row keeps, and how many of
-  // the row's bytes before them are left out.
   var starts = [u8(0); block_size], ends = [u8(0); block_size], gaps = [u8(0); block_size]
+  place(block, edit starts, edit ends, edit gaps)
+
+  var at: Size = 0
+  spec kept = coded(values, predictions, block)
+  for part in 0..block_size / 64 {
+    proof skips_word(kept, block, bitmap, part)
+    if bitmap.load_le64(8 * part) == 0 { continue }
+    for row in 0..8 {
+      // Without this, the proof takes a long search.
+      invariant at <= 512 * part + 64 * row
+        and payload[..at] == format.payload(kept, 64 * part + 8 * row)
+
+      first = 64 * part + 8 * row
+      bytes = vectors.residuals(values, predictions, first)
+      squeezed = gather(bytes, starts.load_le64(first), gaps.load_le64(first))
+      proof squeezes_row(values, predictions, block, starts, ends, gaps, first, bytes, squeezed)
+      vectors.store(squeezed, edit payload, at)
+      at += ends[first + 7]
+    }
+  }
+}
+
+// Finds, for each value, where its bytes start and end among those that its row keeps, and how many
+// of the row's bytes before them are left out.
+inline fn place(block: Codes, edit starts: Codes, edit ends: Codes, edit gaps: Codes) {
+  claim every i in 0..block_size { is_placed(block, starts, ends, gaps, i) }
+
   for first in 0..block_size by 64 {
     invariant every i in 0..first { is_placed(block, starts, ends, gaps, i) }
 
@@ -52,23 +77,6 @@ pub inline fn squeeze(
     for k in 0..64 { starts[first + k] = sums[k] -% kept[k] }
     for k in 0..64 {
       gaps[first + k] = u8(8 * (k & 7)) +% ((block[first + k] -% 1) >> 3) -% starts[first + k]
-    }
-  }
-
-  var at: Size = 0
-  spec kept = coded(values, predictions, block)
-  for part in 0..block_size / 64 {
-    invariant at <= 512 * part and payload[..at] == format.payload(kept, 64 * part)
-
-    proof skips_word(kept, block, bitmap, part)
-    if bitmap.load_le64(8 * part) == 0 { continue }
-    for row in 0..8 {
-      first = 64 * part + 8 * row
-      bytes = vectors.residuals(values, predictions, first)
-      squeezed = gather(bytes, starts.load_le64(first), gaps.load_le64(first))
-      proof squeezes_row(values, predictions, block, starts, ends, gaps, first, bytes, squeezed)
-      vectors.store(squeezed, edit payload, at)
-      at += ends[first + 7]
     }
   }
 }

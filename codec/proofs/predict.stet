@@ -89,12 +89,6 @@ proof fn gives_values(
   claim every k in 0..row_size { values[k] == chained(input, count, distance, tail, at + k) }
 }
 
-spec fn is_repeated(values: [u64], before: [u64], start: Size, source: Size, done: Int) -> Bool {
-  is_same_outside(values, before, start)
-    and max(start, source) + done <= values.size
-    and every i in 0..done { values[start + i] == values[source + i] }
-}
-
 proof fn chain_is_xor(input: [u8], tail: Tail, i: Int) {
   require i >= -1
   decreases i + 1
@@ -129,4 +123,19 @@ proof fn tail_never_changes(input: [u8], count: Size, distance: Int, tail: Tail)
   claim are_changes(zeros, input, count, distance, tail, -8, distance)
   claim are_changes(zeros, input, count, distance, tail, -8, 2)
   claim are_changes(zeros, input, count, distance, tail, -8, 4)
+}
+
+proof fn repeats_tail(values: [u64], start: Size, distance: Size, row: Row) {
+  require 1 <= distance <= 2, 2 <= start <= values.size - block_size
+  require every k in 0..row_size {
+    row[k] == values[if distance == 2 and k % 2 == 0 { start - 2 } else { start - 1 }]
+  }
+
+  require every i in 0..block_size { values[start + i] == row[i % row_size] }
+  claim every i in 0..block_size { values[start + i] == values[start - distance + i] } by {
+    // This names the place that the value is predicted from.
+    if i >= distance {
+      prove values[start + (i - distance)] == row[(i - distance) % row_size]
+    }
+  }
 }

@@ -1,0 +1,49 @@
+part of saved
+
+pub proof fn Header.reads_back(self, head: [u8], index: [u8], blocks: [u8]) {
+  require @is_written(head, @distances.size), index.size == 8 * @size.ceil_div(@restart_interval)
+  require blocks.size == @blocks_size, @size <= 256 * blocks.size
+  claim meaning.parse(head + index + blocks)
+    == Saved { distances: @distances, interval: @restart_interval, size: @size, index, blocks }
+
+  bytes = head + index + blocks
+  loads_same(bytes, 4, head, 4)
+  loads_same(bytes, 12, head, 12)
+  prove every place in 0..@distances.size { meaning.distance_at(bytes, place) == @distances[place] }
+
+  unfold meaning.parse(bytes)
+}
+
+spec fn Header.is_read_from(self, bytes: [u8]) -> Bool {
+  opaque
+
+  bytes.size >= fixed_size + 4 * @distances.size
+    and bytes[..4] == ['T', 'F', 'S', 1]
+    and bytes.load_le64(4) == @size
+    and bytes.load_le64(12) == @blocks_size
+    and bytes.load_le32(20) == @restart_interval
+    and bytes[24] == @distances.size
+    and @size <= block_size * @blocks_size
+    and every place in 0..@distances.size { meaning.distance_at(bytes, place) == @distances[place] }
+}
+
+proof fn Header.is_parsed(self, bytes: [u8]) {
+  require @is_read_from(bytes)
+
+  spec index_at = fixed_size + 4 * @distances.size
+  spec blocks_at = index_at + 8 * @size.ceil_div(@restart_interval)
+  claim if bytes.size != blocks_at + @blocks_size {
+    meaning.parse(bytes) is none
+  } else {
+    meaning.parse(bytes) == Saved {
+      distances: @distances,
+      interval: @restart_interval,
+      size: @size,
+      index: bytes[index_at..blocks_at],
+      blocks: bytes[blocks_at..],
+    }
+  }
+
+  // These keep the search short.
+  unfold @is_read_from(bytes)
+}
