@@ -62,6 +62,7 @@ pub spec fn Plan.supports(self, number: Int, tags: [u8], distances: [Distance]) 
 // Plans for the values in `from..to`, given the first byte of each of the segment's blocks.
 pub fn Plan.make(edit self, tags: [u8], distances: [Distance], from: Size, to: Size) {
   require from < to < 1 << 32
+  proved require (to - 1) / block_size < tags.size
 
   claim @last == (to - 1) / block_size and @first() <= from / block_size
   claim every at in from..to { @covers(at) }
