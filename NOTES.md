@@ -21,5 +21,7 @@
 - If encodings of a block are the same size, raw wins, and then the distance that's listed first.
 - With no distances, every block is raw.
 - Options outside the format's limits are the caller's mistake, and panic where they're made.
+- Loading keeps whole segments as they are. If another program wrote their blocks, or they were
+  damaged unnoticed, they may be larger than rule 2 allows.
 - A Reader finds damage in a segment only when a read reaches it, and can still read the other
   segments. `Stream.from_bytes` refuses the whole stream.

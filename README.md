@@ -67,17 +67,36 @@ bench/main.stet times one stream of 10 million readings.
 | Random bits | 8.00 | 2.3 ns | 1.4 ns | 0.5 ns | 0.9 µs |
 
 ## What's proved
-- No bytes and no range can make `Reader.open` or a Reader's reads panic or loop forever, short of running out of memory.
-- A read fails with `OutOfRange` exactly when its range is backwards or isn't inside the stream.
-- The size that the encoder gives a block is no more than it would be raw. For each distance, it's no more than the size that's measured, or else than the quick count that ruled the distance out. That those numbers are right is only tested.
-- Given which of a residual's bytes are zero, its length code trims exactly those at its two ends, and the residual is measured as that code and the bytes that it keeps.
-- No index, sum or conversion in the package can go out of range, apart from counts of readings or bytes, which are checked at run time. A Stream also checks at run time that it can find and decode its own blocks, and that a squeezed block fits its buffer.
+These hold for any options, readings and bytes, and cover the vector code. The rules are numbered as in NOTES.md.
 
-## What's only tested
-- Every reading comes back bit for bit. The shuffles are tried on every pair of length codes, blocks are compared with a plain decoder, and a stream is compared with a plain list.
-- The quick count never rules out a distance that would have been smallest.
-- The saved bytes equal those of a plain encoder, which writes out every encoding of each block and keeps the shortest.
-- A read gets every value that it depends on, whichever distances its blocks use.
-- A read gives the same readings when everything before its restart point, apart from the header, has been wiped out.
-- A stream that's saved, loaded and appended to has the same bytes as one that never was.
-- Bytes that are cut short, or have an impossible header or block, are refused.
+1. **Every reading comes back bit for bit.** After any mix of appends, a stream's read of any range returns what was added there. So does a Reader of its saved bytes, and a stream that's loaded from them. A double comes back with the same `bits()`.
+2. **Each block is the smallest.** A stream's saved bytes are exactly those that the format gives its readings and options. There each block is the shortest of raw and every distance, and a tie goes to raw and then to the first distance. The exception is a stream that was loaded from other bytes, such as damaged ones, since loading keeps whole segments as they are.
+3. **A read needs nothing before its restart point.** Two Readers with the same options and size, and the same bytes in the segments that a range touches, give the same answer for it. That's about answers, and not about which memory is touched or how long it takes.
+4. **Saving and loading changes nothing.** The loaded stream has the same readings and options, and after the same appends it saves the same bytes. With the exception in rule 2, only the readings and options are proved the same.
+5. **No bytes and no range can make a call panic or loop forever,** whether on a Reader or on a Stream, however it was loaded.
+   - A read fails with `OutOfRange` exactly when its range is backwards or isn't inside the stream.
+   - A Reader refuses just what the format does, and otherwise returns what the bytes mean. Loading succeeds exactly when a Reader could read the whole stream, and then the two agree on every range.
+
+**Where the proofs stop.**
+- They go by the format as it's written in codec/format.stet (writing a block), codec/meaning.stet (reading any bytes) and codec/series.stet (a whole stream). Those call none of the package's code. That they match the format's description in words is only tested, by the plain codec.
+- They don't cover running out of memory, or say anything about speed.
+- Which kind of `Damaged` a refusal reports is only tested.
+- They're about the source. That the compiler's vector instructions do the same is only tested.
+
+The rules that involve several calls are in proved.stet. The rest are claims on the calls in floatstream.stet, where `readings` stands for all that a stream has been given. That field is only for claims, and takes no memory. Lemmas are in codec/proofs/ and proofs/.
+
+A program that imports the package proves some of these again in its first `stet prove`, which takes about a minute on four cores.
+
+## What's checked at run time
+- A stream panics if it would have more than 2^56 readings or bytes.
+- Options outside the format's limits panic where they're made.
+
+The other calls of `panic` in the package are proved never to be reached.
+
+## What's tested
+check/plain.stet is a slow encoder and decoder, written from the format's description. A trial (check/trial.stet) picks random distances, a restart interval and readings that include odd bit patterns. It appends them in random ways, saving and loading as it goes, and compares the bytes and random ranges with the plain codec's. Then it damages the bytes. A Reader has to refuse or answer just as the plain decoder does, and a stream that still loads is read anywhere, appended to and saved again.
+
+- `stet test` runs trials with the vector code a lane at a time, along with each module's own tests and examples worked by hand.
+- test/trials.sh runs 3,000 trials on the real instructions, both with AVX-512, if the machine has it, and without. For more, build check/main.stet, and pass it a first seed and a count.
+- test/month.sh and test/long_series.sh check the benchmarks' answers.
+- slow/importer.sh adds the package to a new program, and proves and runs the example above. Run it by hand after you change a proof.

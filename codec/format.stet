@@ -1,4 +1,5 @@
-// The format of a block, for claims to refer to. It calls none of the package's code.
+// The bytes that a block is written as, for claims to refer to. It calls none of the package's
+// code.
 
 part proofs/format
 

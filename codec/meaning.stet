@@ -1,4 +1,4 @@
-// What a block's bytes mean, for claims to refer to. It calls none of the package's code.
+// What any saved bytes mean, for claims to refer to. It calls none of the package's code.
 //
 // Each function has an answer for any bytes, but those of a block that has no `size_of` are junk.
 
