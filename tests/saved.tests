@@ -1,6 +1,7 @@
 // Tests of saved streams, through the calls that a user has.
 
-import floatstream { Options, OutOfRange, Reader, Stream }
+import floatstream { Damaged, Options, OutOfRange, Reader, Stream }
+import tasks
 import /check/plain
 import /check/samples { Shape }
 
@@ -198,4 +199,15 @@ test "nor do changed bytes in a longer stream" (shape: Shape, changes: [(u16, u8
   var bytes = saved(values, Options { distances: [1, 50], restart_interval: 400 })
   for (at, byte) in changes { bytes[at % bytes.size] = byte }
   expect_refused_or_consistent(bytes)
+}
+
+// Running out of memory ends a program, and no claim covers that. So these tests set a limit, which
+// is many times what their streams' readings take.
+const little_memory = tasks.Limits { memory: 16 << 20 }
+
+test "a damaged size doesn't make a whole read run out of memory" {
+  var bytes = saved(samples.series(:noise, 10_000, 1, 1), Options { restart_interval: 0xffff_ffff })
+  bytes[7] = 1
+  expect Reader.open(bytes).size == 10_000 + (1 << 24)
+  expect tasks.isolated(limits: little_memory, () => read_all(bytes)) fails Damaged.bad_segment(0)
 }
