@@ -211,3 +211,42 @@ test "a damaged size doesn't make a whole read run out of memory" {
   expect Reader.open(bytes).size == 10_000 + (1 << 24)
   expect tasks.isolated(limits: little_memory, () => read_all(bytes)) fails Damaged.bad_segment(0)
 }
+
+type Fetch = read | read_bits | load
+
+// Returns the readings from `from` to the end, however many the bytes say there are.
+fn Fetch.rest(self, bytes: [u8], from: Int) -> List<u64> {
+  reader = Reader.open(bytes)
+  match self {
+    :read => reader.read(from, reader.size).map(reading => reading.bits())
+    :read_bits => reader.read_bits(from, reader.size)
+    :load => Stream.from_bytes(bytes).read_bits(from, reader.size)
+  }
+}
+
+type Share = Int where 1 <= it <= 16
+
+test "memory goes by the readings that are there, whatever the header says" (
+  shape: Shape,
+  segments: Share,
+  sixteenths: Share,
+  far: u32,
+  from: Length,
+) {
+  values = samples.series(:noise, 4096, 1, 1) + samples.series(shape, 4096, 50, 1)
+  interval = values.size.ceil_div(segments)
+  var bytes = saved(values, Options { distances: [1, 50], restart_interval: interval })
+
+  // Stretch the segments and the size together, so that the header still fits the index. The size
+  // can be up to 256 readings for each byte of the blocks.
+  stretch = 256 * Int(bytes.load_le64(12)) / values.size * sixteenths / 16
+  bytes.store_le64(4, u64(stretch * values.size))
+  bytes.store_le32(20, u32(stretch * interval))
+  bytes.store_le32(29, max(far, 1))  // The second distance.
+
+  fetch = each(Fetch.all)
+  expect tasks.isolated(
+    limits: little_memory,
+    () => fetch.rest(bytes, from),
+  ) fails Damaged.bad_segment(0)
+}
