@@ -66,6 +66,8 @@ bench/main.stet times one stream of 10 million readings.
 | Repeats the day before, 9 times in 10 | 1.56 | 2.4 ns | 1.5 ns | 0.4 ns | 3.3 µs |
 | Random bits | 8.00 | 2.3 ns | 1.4 ns | 0.5 ns | 0.9 µs |
 
+A Reader checks a range of more than 2^20 readings before it makes room for them, so that a damaged size can't use up your memory. That adds up to 0.3 ns a reading.
+
 ## What's proved
 These hold for any options, readings and bytes, and cover the vector code. The rules are numbered as in NOTES.md.
 
@@ -97,6 +99,7 @@ The other calls of `panic` in the package are proved never to be reached.
 check/plain.stet is a slow encoder and decoder, written from the format's description. A trial (check/trial.stet) picks random distances, a restart interval and readings that include odd bit patterns. It appends them in random ways, saving and loading as it goes, and compares the bytes and random ranges with the plain codec's. Then it damages the bytes. A Reader has to refuse or answer just as the plain decoder does, and a stream that still loads is read anywhere, appended to and saved again.
 
 - `stet test` runs trials with the vector code a lane at a time, along with each module's own tests and examples worked by hand.
+- tests/saved.tests reads and loads bytes whose header overstates their size, under a limit on memory.
 - test/trials.sh runs 3,000 trials on the real instructions, both with AVX-512, if the machine has it, and without. For more, build check/main.stet, and pass it a first seed and a count.
 - test/month.sh and test/long_series.sh check the benchmarks' answers.
 - slow/importer.sh adds the package to a new program, and proves and runs the example above. Run it by hand after you change a proof.

@@ -17,7 +17,7 @@ import ./codec/reading { Reading, patterns }
 import ./codec/saved { Header }
 import ./codec/segments { Segments }
 import ./codec/series { Blocks, Series }
-import ./codec/sinks { Bits, Doubles, History, Sink, are_doubles }
+import ./codec/sinks { Bits, Discard, Doubles, History, Sink, are_doubles }
 import ./codec/store { Store, has_index }
 import ./codec/survey { block_size }
 import ./codec/window as windows { Window, reach_of }
@@ -536,7 +536,7 @@ pub fn Reader.read(self, from: Int, to: Int) -> List<F64> fails OutOfRange | Dam
   claim succeeds == (0 <= from <= to <= @size and @saved().can_read(from, to))
   claim if succeeds { are_doubles(result, @saved().values()[from..to]) }
 
-  var doubles = Doubles.new(list_for<F64>(from, to, @size))
+  var doubles = Doubles.new(@room_for<F64>(from, to))
   @scan(from, to, edit doubles)
   doubles.finish()
 }
@@ -548,9 +548,27 @@ pub fn Reader.read_bits(self, from: Int, to: Int) -> List<u64> fails OutOfRange 
   claim succeeds == (0 <= from <= to <= @size and @saved().can_read(from, to))
   claim if succeeds { result == @saved().values()[from..to] }
 
-  var bits = Bits { list: list_for<u64>(from, to, @size) }
+  var bits = Bits { list: @room_for<u64>(from, to) }
   @scan(from, to, edit bits)
   take bits.list
+}
+
+// A Reader makes room for this many readings on the header's word, which takes 8 MB.
+const longest_unchecked = 1 << 20
+
+// Returns an empty list with room for a range. A damaged header can promise more readings than
+// memory holds, so a long range is decoded first, to see that they're there.
+fn Reader.room_for<T: Owned>(self, from: Int, to: Int) -> List<T> fails OutOfRange | Damaged {
+  claim (fails OutOfRange) == not (0 <= from <= to <= @size)
+  claim if fails Damaged(_) { not @saved().can_read(from, to) }
+  claim if succeeds { result.is_empty() }
+
+  if 0 <= from <= to <= @size and to - from > longest_unchecked {
+    var discard = Discard.new()
+    @scan(from, to, edit discard)
+  }
+
+  list_for<T>(from, to, @size)
 }
 
 fn Reader.scan(self, from: Size, to: Size, edit sink: any Sink) fails Damaged {

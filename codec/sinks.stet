@@ -29,6 +29,18 @@ pub Bits is Sink {
   fn put(edit self, run: [u64]) { @list.extend(run) }
 }
 
+// Keeps nothing, for a scan that only looks for damage.
+pub type Discard { bits: ProofOnly<List<u64>> = proof_only([]) }
+
+pub fn Discard.new() -> Discard { Discard {} }
+
+pub Discard is Sink {
+  spec fn taken(self) -> [u64] { @bits }
+  Settings = Bool
+  spec fn settings(self) -> Bool { true }
+  fn put(edit self, run: [u64]) { @bits = proof_only(@bits + run) }
+}
+
 pub type Doubles { list: List<F64>, bits: ProofOnly<List<u64>> = proof_only([]) }
   claim are_doubles(@list, @bits)
 
