@@ -141,6 +141,20 @@ test "a read needs nothing before its restart point" {
   expect Stream.from_bytes(bytes) fails :bad_segment(0)
 }
 
+test "a refusal names the damaged segment, and the others can still be read" {
+  values = samples.series(:steps, 2000, 1, 1)
+  var bytes = saved(values, Options { distances: [1], restart_interval: 600 })
+  segment = each(0..4)
+  bytes[plain.block_starts(bytes)[3 * segment]] = 2  // There's no second distance.
+
+  reader = Reader.open(bytes)
+  (restart, end) = (600 * segment, min(600 * segment + 600, 2000))
+  expect reader.read_bits(0, 2000) fails :bad_segment(at) and at == restart
+  expect Stream.from_bytes(bytes) fails :bad_segment(at) and at == restart
+  expect reader.read_bits(0, restart) == values[..restart]
+  expect reader.read_bits(end, 2000) == values[end..]
+}
+
 test "bytes that are cut short, or go on, are refused" {
   bytes = example()
   for size in 0..3 { expect Reader.open(bytes[..size]) fails :not_a_stream }
