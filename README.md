@@ -37,7 +37,9 @@ demo/main.stet is a longer example. Build it with `stet build demo/main.stet -o 
 
 **Options.** `distances` says how far back to look for a prediction, and is `[1, 2, 24, 288, 1440]` by default. `restart_interval` is 16,384 by default. A Reader works forward from the last restart point before its range, so a short interval makes its short reads faster. A Stream keeps 25 bytes about each block in memory, and goes straight to the blocks that it needs. But no prediction reaches back past a restart point, so a cycle is stored afresh after each. Make the interval several times the longest distance. The format allows up to 127 distances, and each of these numbers can be from 1 to 2^32 - 1.
 
-**The format** is described at the top of codec/saved.stet, codec/block.stet and codec/codes.stet. It has no checksum, so a flipped bit can give wrong readings. One byte can stand for 256 readings, so check a Reader's `size` before you read from bytes that you don't trust.
+**The format** is described at the top of codec/saved.stet, codec/block.stet and codec/codes.stet. It has no checksum, so a flipped bit usually gives wrong readings with no warning, and one in the header can spoil the whole stream.
+
+**Bytes that you don't trust.** Open a Reader and check its `size` before you read or load them. One byte can stand for 256 readings, and loading them, or even reading one, can take a few times the memory that all of them would.
 
 ## Size and speed
 These times are for one core of an AMD EPYC (Zen 5) with AVX-512. The month's are from a quiet machine, and took up to half as long again on a busy one. With only AVX2, the month below takes about 1.7 times as long.
@@ -82,7 +84,7 @@ These hold for any options, readings and bytes, and cover the vector code. The r
 **Where the proofs stop.**
 - They go by the format as it's written in codec/format.stet (writing a block), codec/meaning.stet (reading any bytes) and codec/series.stet (a whole stream). Those call none of the package's code. That they match the format's description in words is only tested, by the plain codec.
 - They don't cover running out of memory, or say anything about speed.
-- Which kind of `Damaged` a refusal reports is only tested.
+- Which kind of `Damaged` a refusal reports, and which segment it names, are only tested.
 - They're about the source. That the compiler's vector instructions do the same is only tested.
 
 The rules that involve several calls are in proved.stet. The rest are claims on the calls in floatstream.stet, where `readings` stands for all that a stream has been given. That field is only for claims, and takes no memory. Lemmas are in codec/proofs/ and proofs/.
