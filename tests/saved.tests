@@ -145,7 +145,11 @@ test "a refusal names the damaged segment, and the others can still be read" {
   values = samples.series(:steps, 2000, 1, 1)
   var bytes = saved(values, Options { distances: [1], restart_interval: 600 })
   segment = each(0..4)
-  bytes[plain.block_starts(bytes)[3 * segment]] = 2  // There's no second distance.
+
+  // Have its first block use a second distance, which the stream doesn't have.
+  index_at = 25 + 4
+  blocks_at = index_at + 4 * 8
+  bytes[blocks_at + Int(bytes.load_le64(index_at + 8 * segment))] = 2
 
   reader = Reader.open(bytes)
   (restart, end) = (600 * segment, min(600 * segment + 600, 2000))
