@@ -10,6 +10,7 @@ pub module
 must only panic explicitly
 
 import ./codec/block { max_distances }
+import ./codec/checksums { Checksums }
 import ./codec/format
 import ./codec/meaning { Saved }
 import ./codec/pages { too_large }
@@ -149,7 +150,7 @@ fn Stream.after(take finished: Store, size: Size, take options: Options) -> Stre
   }
 }
 
-// Loads what `to_bytes` returned, to append more. This checks that every segment can be decoded.
+// Loads what `to_bytes` returned, to append more. This checks every segment.
 pub fn Stream.from_bytes(bytes: [u8]) -> Stream fails Damaged {
   claim never panics except [too_large]
   claim terminates
@@ -512,6 +513,7 @@ pub type Reader {
   pub readonly options: Options,
   pub readonly size: Size,
   index: [u8],
+  checksums: Checksums?,
   blocks: [u8],
 }
   claim @index.size == 8 * @size.ceil_div(@options.restart_interval)
@@ -523,9 +525,9 @@ pub fn Reader.open(bytes: [u8]) -> Reader fails Damaged {
   claim succeeds == (meaning.parse(bytes) is not none)
   claim if succeeds { meaning.parse(bytes) == result.saved() }
 
-  (header, index, blocks) = saved.split(bytes)
+  (header, index, stored, blocks) = saved.split(bytes)
   options = Options { distances: header.distances, restart_interval: header.restart_interval }
-  Reader { options, size: header.size, index, blocks }
+  Reader { options, size: header.size, index, checksums: stored, blocks }
 }
 
 // Returns the readings at `from` and after it, up to but not including `to`.
@@ -589,6 +591,7 @@ fn Reader.segments(self) -> Segments {
     restart_interval: @options.restart_interval,
     size: @size,
     index: @index,
+    checksums: @checksums,
     blocks: @blocks,
   }
 }

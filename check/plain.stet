@@ -1,6 +1,10 @@
 // A slow encoder and decoder, written from the format's description. They call none of the
 // package's code.
 
+import crc
+
+pub type Version = unchecked | checked
+
 pub fn stream(values: [u64], distances: [Int], restart_interval: Int) -> List<u8> {
   var index = List<u8>(), blocks = List<u8>()
   for segment in values.chunks(restart_interval) {
@@ -17,6 +21,30 @@ pub fn stream(values: [u64], distances: [Int], restart_interval: Int) -> List<u8
   header.push(u8(distances.size))
   for distance in distances { header.put_le32(u32(distance)) }
   header + index + blocks
+}
+
+// Rewrites bytes of version 1 in this version. If they're damaged, the checksums are those of the
+// damaged bytes, as a forger's would be. So the damage gets past them, and on to the decoder.
+pub fn Version.rewrite(self, old_bytes: [u8]) -> List<u8> {
+  if self == :unchecked { return old_bytes }
+
+  var header = copy old_bytes.first_items(25 + 4 * Int(old_bytes[24]))
+  if header[3] == 1 { header[3] = 2 }
+  var bytes = copy header
+  bytes.put_le32(crc.crc32(0, header))
+
+  rest = old_bytes[header.size..]
+  parts = split(old_bytes) else return bytes + rest
+  bytes.extend(rest[..8 * parts.index.size])
+  for n in 0..parts.index.size {
+    bytes.put_le32(checksum(header, n, parts.segment(n) else []))
+  }
+
+  bytes + parts.blocks
+}
+
+fn checksum(header: [u8], n: Int, blocks: [u8]) -> u32 {
+  crc.crc32(0, concat([header, u64(n).le_bytes(), blocks]))
 }
 
 // Writes out every encoding of the block `segment[start..]`, and returns the first of the shortest.
@@ -87,21 +115,50 @@ pub fn decoded(input: [u8], count: Int, distances: [Int], history: [u64]) -> (Li
   (values, at)
 }
 
-data Parts { size: Int, interval: Int, distances: List<Int>, index: List<u64>, blocks: [u8] }
+// `header` leaves out its own checksum. In version 1, `checksums` is empty.
+data Parts {
+  header: [u8],
+  size: Int,
+  interval: Int,
+  distances: List<Int>,
+  index: List<u64>,
+  checksums: List<u32>,
+  blocks: [u8],
+}
 
-// The header has to be sound.
-fn split(bytes: [u8]) -> Parts {
-  size = Int(bytes.load_le64(4))
-  interval = Int(bytes.load_le32(20))
-  distances = List.filled_by(bytes[24], n => Int(bytes.load_le32(25 + 4 * n)))
-  index_at = 25 + 4 * distances.size
-  index = List.filled_by(size.ceil_div(interval), n => bytes.load_le64(index_at + 8 * n))
-  Parts { size, interval, distances, index, blocks: bytes[index_at + 8 * index.size..] }
+// Returns none if the header doesn't say where the parts are. It doesn't check the header
+// otherwise.
+fn split(bytes: [u8]) -> Parts? {
+  header = try bytes.slice(0, 25 + 4 * Int(bytes[24]))
+  size = try Size.of(header.load_le64(4))
+  interval = Int(header.load_le32(20))
+  if interval == 0 { return none }
+
+  is_checked = header[3] == 2
+  count = size.ceil_div(interval)
+  index_at = header.size + if is_checked { 4 } else { 0 }
+  index = try bytes.slice(index_at, index_at + 8 * count)
+  checksums_at = index_at + index.size
+  checksums = try bytes.slice(checksums_at, checksums_at + if is_checked { 4 * count } else { 0 })
+  Parts {
+    header,
+    size,
+    interval,
+    distances: header[25..].chunks(4).map(distance => Int(distance.load_le32(0))),
+    index: index.chunks(8).map(entry => entry.load_le64(0)),
+    checksums: checksums.chunks(4).map(entry => entry.load_le32(0)),
+    blocks: bytes[checksums_at + checksums.size..],
+  }
+}
+
+fn Parts.segment(self, n: Int) -> [u8]? {
+  end = @index.get(n + 1) else u64(@blocks.size)
+  @blocks.slice(try Int.of(@index[n]), try Int.of(end))
 }
 
 // Returns where each block of a sound stream begins.
 pub fn block_starts(bytes: [u8]) -> List<Int> {
-  Parts { size, interval, distances, blocks, .. } = split(bytes)
+  Parts { size, interval, distances, blocks, .. } = split(bytes) else panic("the stream is sound")
   var starts = List<Int>(), at = bytes.size - blocks.size, done = 0
   while done < size {
     count = min(256, min(interval - done % interval, size - done))
@@ -114,15 +171,19 @@ pub fn block_starts(bytes: [u8]) -> List<Int> {
   starts
 }
 
-// Returns the values in `from..to` of a saved stream, or none if a block on the way there is
-// damaged.
+// Returns the values in `from..to` of a saved stream, or none if one of their segments has the
+// wrong checksum, or a block on the way there is damaged. The header has to be sound.
 pub fn read(bytes: [u8], from: Int, to: Int) -> List<u64>? {
-  Parts { size, interval, distances, index, blocks } = split(bytes)
+  parts = split(bytes) else panic("the header is sound")
+  Parts { size, interval, distances, .. } = parts
   var values = List<u64>()
   while from + values.size < to {
     n = (from + values.size) / interval
-    end = index.get(n + 1) else u64(blocks.size)
-    input = try blocks.slice(try Int.of(index[n]), try Int.of(end))
+    input = try parts.segment(n)
+    if parts.checksums.get(n) is some(stored) and stored != checksum(parts.header, n, input) {
+      return none
+    }
+
     count = min(interval, size - n * interval)
     wanted = min(count, to - n * interval)
     found = try decoded_segment(input, count, wanted, distances)

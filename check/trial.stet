@@ -3,7 +3,7 @@
 
 import floatstream { Damaged, Distance, Options, Reader, Stream }
 import random { Rng }
-import ./plain
+import ./plain { Version }
 import ./samples
 
 pub data Mismatch { what: Text }
@@ -19,16 +19,24 @@ pub fn run(seed: u64, max_size: Size, copies: Size) {
 
   bytes = stream.to_bytes()
   check(bytes == plain.stream(values, options.distances, options.restart_interval), "the bytes")
-  check_reader(bytes, edit rng)
   check_reads(stream, values, edit rng)
-  check_loading(bytes, edit rng)
-  for _ in 0..copies {
-    other = damaged(bytes, edit rng)
-    if is_opened(other) {
-      check_reader(other, edit rng)
-      check_loading(other, edit rng)
+  check_versions(bytes, edit rng)
+  for _ in 0..copies { check_versions(damaged(bytes, edit rng), edit rng) }
+}
+
+// Tries bytes of version 1 as they are, and with checksums that let any damage reach the decoder.
+fn check_versions(old_bytes: [u8], edit rng: Rng) {
+  for version in Version.all {
+    bytes = version.rewrite(old_bytes)
+    if old_bytes[3] == 1 {
+      check(is_opened(bytes) == is_opened(old_bytes), "a header's checksum")
+    }
+
+    if is_opened(bytes) {
+      check_reader(bytes, edit rng)
+      check_loading(bytes, edit rng)
     } else {
-      check(loaded(other) is none, "loading a bad header")
+      check(loaded(bytes) is none, "loading a bad header")
     }
   }
 }

@@ -2,6 +2,7 @@
 //
 // Each function has an answer for any bytes, but those of a block that has no `size_of` are junk.
 
+import crc
 import ./format { has_mark, kept, skipped }
 
 part proofs/meaning
@@ -172,12 +173,27 @@ pub spec fn values_of(bytes: [u8], count: Int, distances: [Int]) -> [u64] {
   range_list(0, count).map(i => value_at(bytes, count, distances, i))
 }
 
-// A saved stream, taken apart.
+pub spec fn header_checksum(fields: [u8]) -> u32 {
+  opaque
+
+  crc.crc32_of(0, fields)
+}
+
+pub spec fn segment_checksum(header: u32, segment: Int, blocks: [u8]) -> u32 {
+  opaque
+
+  crc.crc32_of(crc.crc32_of(header, u64.wrap(segment).le_bytes()), blocks)
+}
+
+pub spec data Checksums { header: u32, segments: List<u8> }
+
+// A saved stream, taken apart. One of version 1 has no checksums.
 pub spec data Saved {
   distances: List<Int>,
   interval: Int,
   size: Int,
   index: List<u8>,
+  checksums: Checksums?,
   blocks: List<u8>,
 } where interval >= 1 and size >= 0
 
@@ -186,10 +202,23 @@ pub spec fn Saved.start_of(self, segment: Int) -> Int? {
   if 8 * segment == @index.size { @blocks.size } else { Int(try @index.le64(8 * segment)) }
 }
 
-pub spec fn Saved.bytes_of(self, segment: Int) -> [u8]? {
+// Returns the bytes that the index gives a segment.
+pub spec fn Saved.span_of(self, segment: Int) -> [u8]? {
   from = try @start_of(segment)
   to = try @start_of(segment + 1)
   if from <= to <= @blocks.size { @blocks[from..to] } else { none }
+}
+
+// Whether these bytes have the segment's checksum, if it has one.
+pub spec fn Saved.accepts(self, segment: Int, bytes: [u8]) -> Bool {
+  checksums = @checksums else return true
+  checksums.segments.le32(4 * segment) == segment_checksum(checksums.header, segment, bytes)
+}
+
+// Returns a segment's bytes, or none if they can't be found or trusted.
+pub spec fn Saved.bytes_of(self, segment: Int) -> [u8]? {
+  bytes = try @span_of(segment)
+  if @accepts(segment, bytes) { bytes } else { none }
 }
 
 pub spec fn Saved.count_of(self, segment: Int) -> Int {
@@ -227,24 +256,40 @@ pub spec fn Saved.values(self) -> [u64] {
   range_list(0, @size).map(at => @value(at))
 }
 
-// Takes a saved stream apart, or returns none if its header is impossible or its size is wrong.
+// Takes a saved stream apart, or returns none if its header is damaged or its size is wrong.
 pub spec fn parse(bytes: [u8]) -> Saved? {
   opaque
 
-  if bytes.size < 25 or bytes[..4] != ['T', 'F', 'S', 1] { return none }
+  if bytes.size < 25 or bytes[..3] != ['T', 'F', 'S'] or bytes[3] is not (1 | 2) { return none }
   size = Int(bytes.load_le64(4))
   blocks_size = Int(bytes.load_le64(12))
   interval = Int(bytes.load_le32(20))
   count = Int(bytes[24])
   if interval == 0 or count > 127 or size > 1 << 56 or size > 256 * blocks_size { return none }
 
-  index_at = 25 + 4 * count
-  blocks_at = index_at + 8 * size.ceil_div(interval)
+  is_checked = bytes[3] == 2
+  fields_end = 25 + 4 * count
+  index_at = fields_end + if is_checked { 4 } else { 0 }
+  index_end = index_at + 8 * size.ceil_div(interval)
+  blocks_at = index_end + if is_checked { 4 * size.ceil_div(interval) } else { 0 }
   if bytes.size != blocks_at + blocks_size { return none }
   if any n in 0..count { distance_at(bytes, n) == 0 } { return none }
 
-  distances = range_list(0, count).map(n => distance_at(bytes, n))
-  Saved { distances, interval, size, index: bytes[index_at..blocks_at], blocks: bytes[blocks_at..] }
+  header = header_checksum(bytes[..fields_end])
+  if is_checked and bytes.load_le32(fields_end) != header { return none }
+
+  Saved {
+    distances: range_list(0, count).map(n => distance_at(bytes, n)),
+    interval,
+    size,
+    index: bytes[index_at..index_end],
+    checksums: if is_checked {
+      Checksums { header, segments: bytes[index_end..blocks_at] }
+    } else {
+      none
+    },
+    blocks: bytes[blocks_at..],
+  }
 }
 
 pub spec fn distance_at(bytes: [u8], place: Int) -> Int { Int(bytes.le32(25 + 4 * place) else 0) }

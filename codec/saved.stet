@@ -1,15 +1,21 @@
 // The bytes of a whole stream. Numbers have their lowest byte first.
 //
-//   4 bytes        "TFS" and the format's version, which is 1
+//   4 bytes        "TFS" and the format's version, which is 2
 //   8 bytes        how many values there are
 //   8 bytes        how many bytes the blocks take
 //   4 bytes        the restart interval
 //   1 byte         how many distances there are, up to 127
 //   4 bytes each   the distances
+//   4 bytes        the header's checksum, as checksums.stet describes it
 //   8 bytes each   for each segment, where it begins among the blocks
+//   4 bytes each   for each segment, its checksum
 //   the rest       the blocks, as block.stet describes them
+//
+// Version 1 is the same without the checksums. So if damage turns a 2 into a 1, the stream is too
+// long for its header, and is refused.
 
 import ./block { max_distances }
+import ./checksums { Checksums }
 import ./meaning { Saved }
 import ./segments { RestartInterval }
 import ./survey { block_size }
@@ -18,10 +24,11 @@ import ./window { Distance }
 part proofs/saved
 
 const magic = "TFS"
-const version: u8 = 1
+const version: u8 = 2
+const unchecked_version: u8 = 1
 const fixed_size = 25
 
-// `bad_segment` has the restart point after which readings can't be decoded.
+// `bad_segment` has the restart point of the first segment that can't be trusted.
 pub type Damaged =
   | not_a_stream
   | unknown_version(u8)
@@ -50,11 +57,13 @@ pub data Header {
   distances: List<Distance>,
 } where distances.size <= max_distances
 
+pub fn Header.segment_count(self) -> Size { @size.ceil_div(@restart_interval) }
+
 pub fn Header.to_bytes(self) -> List<u8> {
   claim @is_written(result, @distances.size)
 
   var out = copy magic.bytes
-  out.push(version)
+  out.push(unchecked_version)
   out.put_le_i64(@size)
   out.put_le_i64(@blocks_size)
   out.put_le32(u32(@restart_interval))
@@ -80,16 +89,18 @@ pub spec fn Header.is_written(self, bytes: [u8], count: Int) -> Bool {
     and every place in 0..count { meaning.distance_at(bytes, place) == @distances[place] }
 }
 
-// Returns a stream's header, index and blocks. Of the last two, it checks only the sizes.
-pub fn split(bytes: [u8]) -> (Header, [u8], [u8]) fails Damaged {
+// Returns a stream's header, index, checksums and blocks. After the header, it checks only the
+// sizes.
+pub fn split(bytes: [u8]) -> (Header, [u8], Checksums?, [u8]) fails Damaged {
   claim succeeds == (meaning.parse(bytes) is not none)
   claim if succeeds {
-    (header, index, blocks) = result
+    (header, index, stored, blocks) = result
     meaning.parse(bytes) == Saved {
       distances: header.distances,
       interval: header.restart_interval,
       size: header.size,
       index,
+      checksums: checksums.as_saved(stored),
       blocks,
     }
   }
@@ -98,19 +109,44 @@ pub fn split(bytes: [u8]) -> (Header, [u8], [u8]) fails Damaged {
 
   // Without this, the proof takes a long search.
   proof header.is_parsed(bytes)
-  index_at = fixed_size + 4 * header.distances.size
-  blocks_at = index_at + 8 * header.size.ceil_div(header.restart_interval)
+  fields_end = fixed_size + 4 * header.distances.size
+  checksum = read_checksum(bytes, fields_end)
+  checksum_size = if checksum is none { 0 } else { 4 }
+  index_at = fields_end + checksum_size
+  index_end = index_at + 8 * header.segment_count()
+  blocks_at = index_end + checksum_size * header.segment_count()
   end = blocks_at + header.blocks_size
   if bytes.size < end { fail :truncated }
   if bytes.size > end { fail :trailing_bytes }
-  (header, bytes[index_at..blocks_at], bytes[blocks_at..])
+
+  stored = if checksum is some(found) {
+    Checksums { header: found, segments: bytes[index_end..blocks_at] }
+  } else {
+    none
+  }
+
+  (header, bytes[index_at..index_end], stored, bytes[blocks_at..])
+}
+
+// Checks the header's fields against the checksum that follows them, and returns it if there is
+// one.
+fn read_checksum(bytes: [u8], fields_end: Int) -> u32? fails Damaged {
+  require fixed_size <= fields_end <= bytes.size
+
+  if bytes[3] == unchecked_version { return none }
+  checksum = bytes.le32(fields_end) else fail :truncated
+  if checksum != checksums.of_header(bytes[..fields_end]) { fail :bad_header }
+  checksum
 }
 
 fn read_header(bytes: [u8]) -> Header fails Damaged {
   claim if succeeds { result.is_read_from(bytes) } else { meaning.parse(bytes) is none }
 
   if not bytes.starts_with(magic) { fail :not_a_stream }
-  if bytes.get(3) is some(number) and number != version { fail :unknown_version(number) }
+  if bytes.get(3) is some(number) and number != version and number != unchecked_version {
+    fail :unknown_version(number)
+  }
+
   if bytes.size < fixed_size { fail :truncated }
 
   size = Size.of(bytes.load_le64(4)) else fail :bad_header

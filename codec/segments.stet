@@ -3,6 +3,7 @@
 // A segment is the values from one restart point to the next. All its blocks are full but the last.
 
 import ./block
+import ./checksums { Checksums }
 import ./meaning { Saved }
 import ./rows
 import ./series { Blocks, per_segment }
@@ -14,16 +15,17 @@ part proofs/segments
 
 pub type RestartInterval = Int where 1 <= it <= 0xffff_ffff
 
-// The segment that begins with this value can't be decoded.
+// The segment that begins with this value can't be trusted, or can't be decoded.
 pub data BadSegment { restart: Size }
 
 // `blocks` holds `size` values. For each segment, `index` has 8 bytes, lowest first, that say where
-// in `blocks` it begins.
+// in `blocks` it begins. Without checksums, any blocks that can be decoded are trusted.
 pub data Segments {
   distances: [Distance],
   restart_interval: RestartInterval,
   size: Size,
   index: [u8],
+  checksums: Checksums?,
   blocks: [u8],
 }
 
@@ -33,6 +35,7 @@ pub spec fn Segments.saved(self) -> Saved {
     interval: @restart_interval,
     size: @size,
     index: @index,
+    checksums: checksums.as_saved(@checksums),
     blocks: @blocks,
   }
 }
@@ -128,7 +131,8 @@ pub fn Segments.whole(self) -> ([u8], List<Mark>) fails BadSegment {
   (blocks, marks)
 }
 
-// Returns none if the index is damaged. Decoding is given nothing but this.
+// Returns none if the index is damaged, or the checksum is wrong. Decoding is given nothing but
+// this.
 fn Segments.segment(self, number: Size, restart: Size) -> Segment? {
   require restart <= @size
 
@@ -143,6 +147,8 @@ fn Segments.segment(self, number: Size, restart: Size) -> Segment? {
 
   offset = try Size.of(try @offset_of(number))
   bytes = try @blocks.slice(offset, try @offset_of(number + 1))
+  if @checksums is some(stored) and not stored.accepts(number, bytes) { return none }
+
   Segment {
     offset,
     bytes,

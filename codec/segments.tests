@@ -4,7 +4,15 @@ const blocks: [u8] = [1, 0b001, 1, 5, 0]
 
 fn scanned(offsets: [u8], bytes: [u8], from: Size, to: Size) -> List<u64> {
   distances: List<Distance> = [1]
-  segments = Segments { distances, restart_interval: 3, size: 6, index: offsets, blocks: bytes }
+  segments = Segments {
+    distances,
+    restart_interval: 3,
+    size: 6,
+    index: offsets,
+    checksums: none,
+    blocks: bytes,
+  }
+
   var bits = Bits { list: [] }
   segments.scan(from, to, edit bits)
   bits.list
@@ -22,6 +30,26 @@ test "a damaged segment is named, and the other can still be read" {
   expect scanned(index, [9, 9, 9, 9, 0], 3, 6) == [0, 0, 0]
   expect scanned(index, [1, 0b001, 1, 5, 0, 0], 0, 6) fails BadSegment { restart: 3 }
   expect scanned(index, [1, 0b001, 1, 5, 0, 0], 0, 3) == [5, 5, 5]
+}
+
+test "a segment is refused unless it has its own checksum" {
+  distances: List<Distance> = [1]
+  first = checksums.of_segment(7, 0, blocks[..4])
+  second = each(checksums.of_segment(8, 1, [0]), checksums.of_segment(7, 0, [0]))
+  stored = concat([first.le_bytes(), second.le_bytes()])
+  segments = Segments {
+    distances,
+    restart_interval: 3,
+    size: 6,
+    index,
+    checksums: Checksums { header: 7, segments: stored },
+    blocks,
+  }
+
+  var bits = Bits { list: [] }
+  segments.scan(0, 3, edit bits)
+  expect bits.list == [5, 5, 5]
+  expect segments.scan(3, 4, edit bits) fails BadSegment { restart: 3 }
 }
 
 test "an offset outside the blocks is refused" {

@@ -131,6 +131,7 @@ proof fn Stream.is_saved(self, header: Header, head: [u8], indexed: [u8], bytes:
     interval: @options.restart_interval,
     size: @size,
     index,
+    checksums: none,
     blocks: all.bytes,
   }
 

@@ -2,7 +2,7 @@
 
 import floatstream { Damaged, Options, OutOfRange, Reader, Stream }
 import tasks
-import /check/plain
+import /check/plain { Version }
 import /check/samples { Shape }
 
 type Length = Int where 0 <= it <= 1500
@@ -15,19 +15,34 @@ fn saved(values: [u64], take options: Options) -> List<u8> {
   stream.to_bytes()
 }
 
+// Returns bytes of version 1. A test damages those, and then rewrites them in each version, so that
+// no checksum keeps the damage from the code that's being tested.
+fn saved_before(values: [u64], options: Options) -> List<u8> {
+  plain.stream(values, options.distances, options.restart_interval)
+}
+
 // Its three segments have a trimmed, a repeated and a raw block.
 fn example() -> List<u8> {
-  saved([5, 5, 0, 0, 0x0807_0605_0403_0201], Options { distances: [1], restart_interval: 2 })
+  saved_before([5, 5, 0, 0, 0x0807_0605_0403_0201], Options { distances: [1], restart_interval: 2 })
 }
 
 test "the format, worked by hand" {
+  // The checksums are from Python's zlib.
+  expect Version.checked.rewrite(example()) == [
+    'T', 'F', 'S', 2, 5, 0, 0, 0, 0, 0, 0, 0, 14, 0, 0, 0, 0, 0, 0, 0, 2, 0, 0, 0, 1, 1, 0, 0, 0,
+    0xf7, 0x7f, 0xb1, 0x2a,
+    0, 0, 0, 0, 0, 0, 0, 0, 4, 0, 0, 0, 0, 0, 0, 0, 5, 0, 0, 0, 0, 0, 0, 0,
+    0x67, 0x47, 0xfe, 0x80, 0xc6, 0x4f, 0xa0, 0x56, 0xaf, 0xbf, 0xda, 0x85,
+    1, 0b01, 1, 5, 0, 255, 1, 2, 3, 4, 5, 6, 7, 8,
+  ]
+
   expect example() == [
     'T', 'F', 'S', 1, 5, 0, 0, 0, 0, 0, 0, 0, 14, 0, 0, 0, 0, 0, 0, 0, 2, 0, 0, 0, 1, 1, 0, 0, 0,
     0, 0, 0, 0, 0, 0, 0, 0, 4, 0, 0, 0, 0, 0, 0, 0, 5, 0, 0, 0, 0, 0, 0, 0,
     1, 0b01, 1, 5, 0, 255, 1, 2, 3, 4, 5, 6, 7, 8,
   ]
 
-  bytes = example()
+  bytes = each(Version.all).rewrite(example())
   reader = Reader.open(bytes)
   expect reader.options == Options { distances: [1], restart_interval: 2 }
   expect reader.read_bits(0, 5) == [5, 5, 0, 0, 0x0807_0605_0403_0201]
@@ -124,7 +139,7 @@ test "so it does at the edge of a block or a segment" {
 
 test "a read needs nothing before its restart point" {
   values = samples.series(each(Shape.all), 2000, 100, 1)
-  var bytes = saved(values, Options { distances: [1, 100], restart_interval: 600 })
+  var bytes = saved_before(values, Options { distances: [1, 100], restart_interval: 600 })
   segment = each(1, 2, 3)
 
   // Wipe out the earlier segments, and their entries in the index.
@@ -133,6 +148,7 @@ test "a read needs nothing before its restart point" {
   offset = Int(bytes.load_le64(index_at + 8 * segment))
   bytes[index_at..index_at + 8 * segment].fill(0xfe)
   bytes[blocks_at..blocks_at + offset].fill(0xfe)
+  bytes = each(Version.all).rewrite(bytes)
 
   reader = Reader.open(bytes)
   restart = 600 * segment
@@ -143,13 +159,14 @@ test "a read needs nothing before its restart point" {
 
 test "a refusal names the damaged segment, and the others can still be read" {
   values = samples.series(:steps, 2000, 1, 1)
-  var bytes = saved(values, Options { distances: [1], restart_interval: 600 })
+  var bytes = saved_before(values, Options { distances: [1], restart_interval: 600 })
   segment = each(0..4)
 
   // Have its first block use a second distance, which the stream doesn't have.
   index_at = 25 + 4
   blocks_at = index_at + 4 * 8
   bytes[blocks_at + Int(bytes.load_le64(index_at + 8 * segment))] = 2
+  bytes = each(Version.all).rewrite(bytes)
 
   reader = Reader.open(bytes)
   (restart, end) = (600 * segment, min(600 * segment + 600, 2000))
@@ -160,28 +177,31 @@ test "a refusal names the damaged segment, and the others can still be read" {
 }
 
 test "bytes that are cut short, or go on, are refused" {
-  bytes = example()
+  bytes = each(Version.all).rewrite(example())
   for size in 0..3 { expect Reader.open(bytes[..size]) fails :not_a_stream }
   for size in 3..bytes.size { expect Reader.open(bytes[..size]) fails :truncated }
   longer = bytes + [0]
   expect Reader.open(longer) fails :trailing_bytes
 }
 
-fn size_after_changing(at: Int, byte: u8) -> Int {
+fn size_after_changing(version: Version, at: Int, byte: u8) -> Int {
   var bytes = example()
   bytes[at] = byte
+  bytes = version.rewrite(bytes)
   Reader.open(bytes).size
 }
 
 test "an impossible header is refused" {
-  expect size_after_changing(0, 'X') fails :not_a_stream
-  expect size_after_changing(3, 2) fails :unknown_version(2)
-  expect size_after_changing(6, 1) fails :bad_header  // So many readings can't fit in 14 bytes.
-  expect size_after_changing(11, 0xff) fails :bad_header
-  expect size_after_changing(19, 0xff) fails :bad_header
-  expect size_after_changing(20, 0) fails :bad_header  // The restart interval is 0.
-  expect size_after_changing(24, 128) fails :bad_header
-  expect size_after_changing(25, 0) fails :bad_header  // A distance is 0.
+  version = each(Version.all)
+  expect size_after_changing(version, 0, 'X') fails :not_a_stream
+  expect size_after_changing(version, 3, 3) fails :unknown_version(3)
+  expect size_after_changing(version, 3, 0) fails :unknown_version(0)
+  expect size_after_changing(version, 6, 1) fails :bad_header  // So many can't fit in 14 bytes.
+  expect size_after_changing(version, 11, 0xff) fails :bad_header
+  expect size_after_changing(version, 19, 0xff) fails :bad_header
+  expect size_after_changing(version, 20, 0) fails :bad_header  // The restart interval is 0.
+  expect size_after_changing(version, 24, 128) fails :bad_header
+  expect size_after_changing(version, 25, 0) fails :bad_header  // A distance is 0.
 }
 
 // Damage may go unnoticed, but then a Stream has to load and agree with the Reader.
@@ -203,20 +223,21 @@ fn read_all(bytes: [u8]) -> List<u64> {
 }
 
 test "no flipped bit causes a crash" {
+  version = each(Version.all)
   for at in 0..example().size {
     for bit in 0..8 {
       var bytes = example()
       bytes[at] ^= u8(1) << bit
-      expect_refused_or_consistent(bytes)
+      expect_refused_or_consistent(version.rewrite(bytes))
     }
   }
 }
 
 test "nor do changed bytes in a longer stream" (shape: Shape, changes: [(u16, u8); 2]) {
   values = samples.series(shape, 700, 50, 1)
-  var bytes = saved(values, Options { distances: [1, 50], restart_interval: 400 })
+  var bytes = saved_before(values, Options { distances: [1, 50], restart_interval: 400 })
   for (at, byte) in changes { bytes[at % bytes.size] = byte }
-  expect_refused_or_consistent(bytes)
+  for version in Version.all { expect_refused_or_consistent(version.rewrite(bytes)) }
 }
 
 // Running out of memory ends a program, and no claim covers that. So these tests set a limit, which
@@ -224,8 +245,10 @@ test "nor do changed bytes in a longer stream" (shape: Shape, changes: [(u16, u8
 const little_memory = tasks.Limits { memory: 16 << 20 }
 
 test "a damaged size doesn't make a whole read run out of memory" {
-  var bytes = saved(samples.series(:noise, 10_000, 1, 1), Options { restart_interval: 0xffff_ffff })
+  values = samples.series(:noise, 10_000, 1, 1)
+  var bytes = saved_before(values, Options { restart_interval: 0xffff_ffff })
   bytes[7] = 1
+  bytes = each(Version.all).rewrite(bytes)
   expect Reader.open(bytes).size == 10_000 + (1 << 24)
   expect tasks.isolated(limits: little_memory, () => read_all(bytes)) fails Damaged.bad_segment(0)
 }
@@ -253,7 +276,7 @@ test "memory goes by the readings that are there, whatever the header says" (
 ) {
   values = samples.series(:noise, 4096, 1, 1) + samples.series(shape, 4096, 50, 1)
   interval = values.size.ceil_div(segments)
-  var bytes = saved(values, Options { distances: [1, 50], restart_interval: interval })
+  var bytes = saved_before(values, Options { distances: [1, 50], restart_interval: interval })
 
   // Stretch the segments and the size together, so that the header still fits the index. The size
   // can be up to 256 readings for each byte of the blocks.
@@ -261,6 +284,7 @@ test "memory goes by the readings that are there, whatever the header says" (
   bytes.store_le64(4, u64(stretch * values.size))
   bytes.store_le32(20, u32(stretch * interval))
   bytes.store_le32(29, max(far, 1))  // The second distance.
+  bytes = each(Version.all).rewrite(bytes)
 
   fetch = each(Fetch.all)
   expect tasks.isolated(

@@ -3,8 +3,14 @@ part of saved
 pub proof fn Header.reads_back(self, head: [u8], index: [u8], blocks: [u8]) {
   require @is_written(head, @distances.size), index.size == 8 * @size.ceil_div(@restart_interval)
   require blocks.size == @blocks_size, @size <= 256 * blocks.size
-  claim meaning.parse(head + index + blocks)
-    == Saved { distances: @distances, interval: @restart_interval, size: @size, index, blocks }
+  claim meaning.parse(head + index + blocks) == Saved {
+    distances: @distances,
+    interval: @restart_interval,
+    size: @size,
+    index,
+    checksums: none,
+    blocks,
+  }
 
   bytes = head + index + blocks
   loads_same(bytes, 4, head, 4)
@@ -18,7 +24,8 @@ spec fn Header.is_read_from(self, bytes: [u8]) -> Bool {
   opaque
 
   bytes.size >= fixed_size + 4 * @distances.size
-    and bytes[..4] == ['T', 'F', 'S', 1]
+    and bytes[..3] == ['T', 'F', 'S']
+    and bytes[3] is (1 | 2)
     and bytes.load_le64(4) == @size
     and bytes.load_le64(12) == @blocks_size
     and bytes.load_le32(20) == @restart_interval
@@ -30,16 +37,26 @@ spec fn Header.is_read_from(self, bytes: [u8]) -> Bool {
 proof fn Header.is_parsed(self, bytes: [u8]) {
   require @is_read_from(bytes)
 
-  spec index_at = fixed_size + 4 * @distances.size
-  spec blocks_at = index_at + 8 * @size.ceil_div(@restart_interval)
-  claim if bytes.size != blocks_at + @blocks_size {
+  spec fields_end = fixed_size + 4 * @distances.size
+  spec checksum = meaning.header_checksum(bytes[..fields_end])
+  spec is_checked = bytes[3] == 2
+  spec index_at = fields_end + if is_checked { 4 } else { 0 }
+  spec index_end = index_at + 8 * @size.ceil_div(@restart_interval)
+  spec blocks_at = index_end + if is_checked { 4 * @size.ceil_div(@restart_interval) } else { 0 }
+  claim if bytes.size != blocks_at + @blocks_size
+      or (is_checked and bytes.load_le32(fields_end) != checksum) {
     meaning.parse(bytes) is none
   } else {
     meaning.parse(bytes) == Saved {
       distances: @distances,
       interval: @restart_interval,
       size: @size,
-      index: bytes[index_at..blocks_at],
+      index: bytes[index_at..index_end],
+      checksums: if is_checked {
+        meaning.Checksums { header: checksum, segments: bytes[index_end..blocks_at] }
+      } else {
+        none
+      },
       blocks: bytes[blocks_at..],
     }
   }
