@@ -242,7 +242,7 @@ pub fn Stream.read_bits(self, from: Int, to: Int) -> List<u64> fails OutOfRange 
   take bits.list
 }
 
-// Returns the whole stream as bytes, for a Reader or `from_bytes`.
+// Returns the whole stream as bytes with checksums, for a Reader or `from_bytes`.
 pub fn Stream.to_bytes(self) -> List<u8> {
   claim never panics except [too_large]
   claim terminates
@@ -270,14 +270,16 @@ pub fn Stream.to_bytes(self) -> List<u8> {
 
   var bytes = header.to_bytes()
   spec head = bytes
-  bytes.reserve_exact(8 * @size.ceil_div(header.restart_interval) + header.blocks_size)
+  bytes.reserve_exact(12 * header.segment_count() + header.blocks_size)
   @finished.write_index(header.restart_interval, edit bytes)
   spec finished_index = bytes
   if @block_start < @size and @is_restart(@block_start) { bytes.put_le_i64(@finished.byte_count()) }
   proof @completes_index(head, finished_index, bytes)
   spec indexed = bytes
+  bytes.grow_by(4 * header.segment_count(), 0)
   @finished.write_blocks(edit bytes)
   bytes.extend(last_block)
+  header.write_checksums(edit bytes)
   proof @is_saved(header, head, indexed, bytes)
   bytes
 }

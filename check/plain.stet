@@ -6,6 +6,11 @@ import crc
 pub type Version = unchecked | checked
 
 pub fn stream(values: [u64], distances: [Int], restart_interval: Int) -> List<u8> {
+  Version.checked.rewrite(old_stream(values, distances, restart_interval))
+}
+
+// Returns the stream in version 1 of the format.
+pub fn old_stream(values: [u64], distances: [Int], restart_interval: Int) -> List<u8> {
   var index = List<u8>(), blocks = List<u8>()
   for segment in values.chunks(restart_interval) {
     index.put_le64(u64(blocks.size))

@@ -18,10 +18,12 @@ pub fn run(seed: u64, max_size: Size, copies: Size) {
   add_in_pieces(values, edit stream, edit rng)
 
   bytes = stream.to_bytes()
-  check(bytes == plain.stream(values, options.distances, options.restart_interval), "the bytes")
+  old_bytes = plain.old_stream(values, options.distances, options.restart_interval)
+  check(bytes == Version.checked.rewrite(old_bytes), "the bytes")
+  check(Stream.from_bytes(old_bytes).to_bytes() == bytes, "saving what was loaded from version 1")
   check_reads(stream, values, edit rng)
-  check_versions(bytes, edit rng)
-  for _ in 0..copies { check_versions(damaged(bytes, edit rng), edit rng) }
+  check_versions(old_bytes, edit rng)
+  for _ in 0..copies { check_versions(damaged(old_bytes, edit rng), edit rng) }
 }
 
 // Tries bytes of version 1 as they are, and with checksums that let any damage reach the decoder.

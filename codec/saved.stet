@@ -17,7 +17,7 @@
 import ./block { max_distances }
 import ./checksums { Checksums }
 import ./meaning { Saved }
-import ./segments { RestartInterval }
+import ./segments { RestartInterval, Segments }
 import ./survey { block_size }
 import ./window { Distance }
 
@@ -60,10 +60,10 @@ pub data Header {
 pub fn Header.segment_count(self) -> Size { @size.ceil_div(@restart_interval) }
 
 pub fn Header.to_bytes(self) -> List<u8> {
-  claim @is_written(result, @distances.size)
+  claim @is_sealed(result)
 
   var out = copy magic.bytes
-  out.push(unchecked_version)
+  out.push(version)
   out.put_le_i64(@size)
   out.put_le_i64(@blocks_size)
   out.put_le32(u32(@restart_interval))
@@ -74,19 +74,46 @@ pub fn Header.to_bytes(self) -> List<u8> {
     out.put_le32(u32(distance))
   }
 
+  out.put_le32(checksums.of_header(out))
   out
+}
+
+// Whether these bytes are the header's fields, followed by their checksum.
+pub spec fn Header.is_sealed(self, bytes: [u8]) -> Bool {
+  fields_end = fixed_size + 4 * @distances.size
+  bytes.size == fields_end + 4
+    and @is_written(bytes[..fields_end], @distances.size)
+    and bytes.load_le32(fields_end) == meaning.header_checksum(bytes[..fields_end])
 }
 
 // Whether these bytes are the header, up to the first `count` distances.
 pub spec fn Header.is_written(self, bytes: [u8], count: Int) -> Bool {
   0 <= count <= @distances.size
     and bytes.size == fixed_size + 4 * count
-    and bytes[..4] == ['T', 'F', 'S', 1]
+    and bytes[..4] == ['T', 'F', 'S', 2]
     and bytes.load_le64(4) == @size
     and bytes.load_le64(12) == @blocks_size
     and bytes.load_le32(20) == @restart_interval
     and bytes[24] == @distances.size
     and every place in 0..count { meaning.distance_at(bytes, place) == @distances[place] }
+}
+
+// Fills in the segments' checksums, in bytes that are otherwise a whole stream with this header.
+pub fn Header.write_checksums(self, edit bytes: [u8]) {
+  index_at = fixed_size + 4 * @distances.size + 4
+  index_end = index_at + 8 * @segment_count()
+  blocks_at = index_end + 4 * @segment_count()
+  segments = Segments {
+    distances: @distances,
+    restart_interval: @restart_interval,
+    size: @size,
+    index: bytes[index_at..index_end],
+    checksums: none,
+    blocks: bytes[blocks_at..],
+  }
+
+  table = segments.make_checksums(bytes.load_le32(index_at - 4))
+  bytes[index_end..blocks_at].copy_from(table)
 }
 
 // Returns a stream's header, index, checksums and blocks. After the header, it checks only the

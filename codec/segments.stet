@@ -131,6 +131,18 @@ pub fn Segments.whole(self) -> ([u8], List<Mark>) fails BadSegment {
   (blocks, marks)
 }
 
+// Returns the checksums that these segments need, under a header that has this one.
+pub fn Segments.make_checksums(self, header: u32) -> List<u8> {
+  var table = List<u8>()
+  table.reserve_exact(@index.size / 2)
+  for number in 0..@index.size / 8 {
+    (_, bytes) = @find(number) else panic("the index is sound")
+    table.put_le32(checksums.of_segment(header, number, bytes))
+  }
+
+  table
+}
+
 // Returns none if the index is damaged, or the checksum is wrong. Decoding is given nothing but
 // this.
 fn Segments.segment(self, number: Size, restart: Size) -> Segment? {
@@ -145,8 +157,7 @@ fn Segments.segment(self, number: Size, restart: Size) -> Segment? {
       and segment.restart_interval == @restart_interval
   }
 
-  offset = try Size.of(try @offset_of(number))
-  bytes = try @blocks.slice(offset, try @offset_of(number + 1))
+  (offset, bytes) = try @find(number)
   if @checksums is some(stored) and not stored.accepts(number, bytes) { return none }
 
   Segment {
@@ -156,6 +167,12 @@ fn Segments.segment(self, number: Size, restart: Size) -> Segment? {
     distances: @distances,
     restart_interval: @restart_interval,
   }
+}
+
+// Returns where a segment begins and its bytes, as the index has them.
+fn Segments.find(self, number: Size) -> (Size, [u8])? {
+  offset = try Size.of(try @offset_of(number))
+  (offset, try @blocks.slice(offset, try @offset_of(number + 1)))
 }
 
 // Returns where a segment begins. For the one after the last, that's the end of the blocks.

@@ -1,11 +1,11 @@
 #!/bin/sh
 # Runs a monitoring program's month, with and without AVX-512. The checksums are those that the
-# package gave before it was tuned.
+# package gave before it was tuned, but each saved stream has 16 more bytes in version 2.
 set -e
 mkdir -p tmp
 cat > tmp/month.expected <<END
 append 0000000005265c00
-save 0000000010f55283
+save 0000000010f5cf83
 load 0000000005265c00
 live hours ef2d357750d81ea3
 saved hours ef2d357750d81ea3

@@ -18,17 +18,18 @@ fn saved(values: [u64], take options: Options) -> List<u8> {
 // Returns bytes of version 1. A test damages those, and then rewrites them in each version, so that
 // no checksum keeps the damage from the code that's being tested.
 fn saved_before(values: [u64], options: Options) -> List<u8> {
-  plain.stream(values, options.distances, options.restart_interval)
+  plain.old_stream(values, options.distances, options.restart_interval)
 }
 
 // Its three segments have a trimmed, a repeated and a raw block.
-fn example() -> List<u8> {
-  saved_before([5, 5, 0, 0, 0x0807_0605_0403_0201], Options { distances: [1], restart_interval: 2 })
-}
+const example_values: [u64] = [5, 5, 0, 0, 0x0807_0605_0403_0201]
+const example_options = Options { distances: [1], restart_interval: 2 }
+
+fn example() -> List<u8> { saved_before(example_values, example_options) }
 
 test "the format, worked by hand" {
   // The checksums are from Python's zlib.
-  expect Version.checked.rewrite(example()) == [
+  expect saved(example_values, example_options) == [
     'T', 'F', 'S', 2, 5, 0, 0, 0, 0, 0, 0, 0, 14, 0, 0, 0, 0, 0, 0, 0, 2, 0, 0, 0, 1, 1, 0, 0, 0,
     0xf7, 0x7f, 0xb1, 0x2a,
     0, 0, 0, 0, 0, 0, 0, 0, 4, 0, 0, 0, 0, 0, 0, 0, 5, 0, 0, 0, 0, 0, 0, 0,
@@ -48,6 +49,23 @@ test "the format, worked by hand" {
   expect reader.read_bits(0, 5) == [5, 5, 0, 0, 0x0807_0605_0403_0201]
   expect reader.read(2, 4) == [0.0, 0.0]
   expect reader.read(2, 6) fails OutOfRange { from: 2, to: 6, size: 5 }
+}
+
+test "bytes of version 1 are read, and are saved again in version 2" {
+  old_bytes: List<u8> = [
+    0x54, 0x46, 0x53, 0x01, 0x04, 0x00, 0x00, 0x00, 0x00, 0x00, 0x00, 0x00, 0x0b, 0x00, 0x00, 0x00,
+    0x00, 0x00, 0x00, 0x00, 0x00, 0x01, 0x00, 0x00, 0x01, 0x01, 0x00, 0x00, 0x00, 0x00, 0x00, 0x00,
+    0x00, 0x00, 0x00, 0x00, 0x00, 0x01, 0x0d, 0x2b, 0x29, 0x2a, 0x80, 0x34, 0x40, 0x40, 0xc0, 0x01,
+  ]
+
+  expect Reader.open(old_bytes).read(0, 4) == [20.5, 20.5, 20.75, 21.0]
+
+  var loaded = Stream.from_bytes(old_bytes)
+  loaded.append(21.25)
+  var fresh = Stream.new(Options { distances: [1], restart_interval: 256 })
+  fresh.extend([20.5, 20.5, 20.75, 21.0, 21.25])
+  expect loaded.to_bytes()[3] == 2
+  expect loaded.to_bytes() == fresh.to_bytes()
 }
 
 test "an empty stream" {
