@@ -8,7 +8,8 @@ import ./samples
 
 pub data Mismatch { what: Text }
 
-// Tries a stream of up to `max_size` readings, and then that many damaged copies of its bytes.
+// Tries a stream of up to `max_size` readings, and then that many copies of its bytes for each
+// kind of damage.
 pub fn run(seed: u64, max_size: Size, copies: Size) {
   var rng = random.new(seed)
   options = any_options(edit rng)
@@ -23,7 +24,23 @@ pub fn run(seed: u64, max_size: Size, copies: Size) {
   check(Stream.from_bytes(old_bytes).to_bytes() == bytes, "saving what was loaded from version 1")
   check_reads(stream, values, edit rng)
   check_versions(old_bytes, edit rng)
-  for _ in 0..copies { check_versions(damaged(old_bytes, edit rng), edit rng) }
+  for _ in 0..copies {
+    check_versions(damaged(old_bytes, edit rng), edit rng)
+    other = after_accident(bytes, edit rng)
+    if other != bytes { check_accident(other, options, values, edit rng) }
+  }
+}
+
+// Damage that leaves the checksums as they were is refused, and never gives other readings.
+fn check_accident(bytes: [u8], options: Options, values: [u64], edit rng: Rng) {
+  check(loaded(bytes) is none, "loading after an accident")
+  reader = Reader.open(bytes) catch _ { return }
+  check(reader.options == options and reader.size == values.size, "the header after an accident")
+  check_reader(bytes, edit rng)
+
+  (from, to) = any_range(values.size, edit rng)
+  found = reader.read_bits(from, to) catch Damaged.bad_segment(_) { return }
+  check(found == values[from..to], "a read after an accident")
 }
 
 // Tries bytes of version 1 as they are, and with checksums that let any damage reach the decoder.
@@ -150,6 +167,22 @@ fn is_opened(bytes: [u8]) -> Bool {
 
 fn loaded(bytes: [u8]) -> Stream? {
   Stream.from_bytes(bytes) catch _ { none }
+}
+
+// Changes a byte or two, or wipes a run of them, or copies one from elsewhere in the stream.
+fn after_accident(bytes: [u8], edit rng: Rng) -> List<u8> {
+  if rng.below(2) == 0 { return damaged(bytes, edit rng) }
+
+  var other = copy bytes
+  length = rng.between(1, min([4, 40, 600][rng.below(3)], bytes.size))
+  at = rng.below(min([200, bytes.size][rng.below(2)], bytes.size - length + 1))
+  if rng.below(2) == 0 {
+    other[at..at + length].fill([u8(0), 255][rng.below(2)])
+  } else {
+    other.copy_items(rng.between(0, bytes.size - length), at, length)
+  }
+
+  other
 }
 
 // Most of a stream is kept bytes, which can be anything. So this aims at the header and the index,
