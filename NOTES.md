@@ -27,3 +27,5 @@ None.
 - A Reader finds damage in a segment only when a read touches it, and can still read the other
   segments. The refusal names the first segment that it can't trust. Damage to where a segment begins
   can cost the one before it too. `Stream.from_bytes` refuses bytes that are damaged anywhere.
+- If another program left unused bytes before the first segment, loading drops them, since no
+  checksum would guard them when the stream is saved again.

@@ -145,6 +145,12 @@ pub spec fn Blocks.pushed(self, more: [u64]) -> Blocks {
   Blocks { series, bytes: @bytes + series.block(@offsets.size), offsets: @offsets + [@bytes.size] }
 }
 
+// Returns these blocks without any bytes that come before the first.
+pub spec fn Blocks.without_gap(self) -> Blocks {
+  gap = @offset(0).clamp(0, @bytes.size)
+  Blocks { series: @series, bytes: @bytes[gap..], offsets: @offsets.map(offset => offset - gap) }
+}
+
 // Whether a saved stream has these blocks, and an index that finds them.
 pub spec fn Blocks.are_in(self, saved: Saved) -> Bool {
   saved.distances == @series.distances

@@ -31,7 +31,7 @@ pub type Store {
   pub readonly blocks: ProofOnly<Blocks>,
 }
   claim is_finished(@blocks) and @bytes.all == @blocks.bytes
-  claim are_marks_of(@marks, @blocks)
+  claim are_marks_of(@marks, @blocks) and @blocks.offset(0) == 0
   claim @tags.size == @marks.size and every number, tag in @tags {
     tag == meaning.byte_at(@blocks.bytes, @blocks.offset(number))
   }
@@ -49,16 +49,22 @@ pub spec fn Store.past(self) -> [u64] {
   all[all.size - all.size % @blocks.series.interval..]
 }
 
-// Returns a store of these bytes, which have to have been checked.
+// Returns a store of these bytes, which have to have been checked. It leaves out any that come
+// before the first block, since no checksum would cover them when they're saved again.
 pub fn Store.of(checked: [u8], take marks: List<Mark>, blocks: ProofOnly<Blocks>) -> Store {
   proved require is_finished(blocks), checked == blocks.bytes, are_marks_of(marks, blocks)
 
-  claim result.blocks == blocks
+  claim result.blocks == blocks.without_gap()
 
   tags = marks.map(mark => checked.get(mark.offset) else panic("a mark is inside the blocks"))
+  gap = if marks.first() is some(first) { first.offset } else { checked.size }
+  for edit mark in marks {
+    mark.offset = Size.of(mark.offset - gap) else panic("the marks are in order")
+  }
+
   var bytes = Pages.new()
-  bytes.extend(checked)
-  Store { bytes, marks, tags, blocks }
+  bytes.extend(checked.slice(gap, checked.size) else panic("a mark is inside the blocks"))
+  Store { bytes, marks, tags, blocks: proof_only(blocks.without_gap()) }
 }
 
 pub fn Store.byte_count(self) -> Size { @bytes.size }

@@ -172,3 +172,21 @@ test "so is a sound header that belongs to another stream" {
   bytes[..index_at].copy_from(plain.Version.checked.rewrite(other)[..index_at])
   expect Reader.open(bytes).read(0, 1000) fails :bad_segment(0)
 }
+
+// Version 1 lets unused bytes come before the first segment. No checksum would cover them.
+test "bytes that belong to no segment aren't saved again" {
+  values = counter()[..each(0, 100, 256, 1000)]
+  sound = plain.old_stream(values, [1], 256)
+  count = values.size.ceil_div(256)
+  old_blocks_at = 29 + 8 * count
+  var bytes = concat([sound[..old_blocks_at], "gap", sound[old_blocks_at..]])
+  for at in [12] + List.filled_by(count, segment => 29 + 8 * segment) {
+    bytes.store_le64(at, bytes.load_le64(at) + 3)
+  }
+
+  bytes = each(plain.Version.all).rewrite(bytes)
+  expect Reader.open(bytes).read_bits(0, values.size) == values
+  stream = Stream.from_bytes(bytes)
+  expect stream.read_bits(0, values.size) == values
+  expect stream.to_bytes() == saved(values)
+}
