@@ -247,6 +247,7 @@ pub fn Stream.to_bytes(self) -> List<u8> {
   claim never panics except [too_large]
   claim terminates
   claim meaning.parse(result) is some(parts)
+    and parts.is_guarded()
     and parts.can_read(0, parts.size)
     and series.of(parts) == @series()
     and (@series().is_saved_as(parts) or not @is_exact())
@@ -279,8 +280,9 @@ pub fn Stream.to_bytes(self) -> List<u8> {
   bytes.grow_by(4 * header.segment_count(), 0)
   @finished.write_blocks(edit bytes)
   bytes.extend(last_block)
+  proof @is_laid_out(header, head, indexed, bytes)
   header.write_checksums(edit bytes)
-  proof @is_saved(header, head, indexed, bytes)
+  proof @is_saved(header, bytes)
   bytes
 }
 

@@ -221,6 +221,17 @@ pub spec fn Saved.bytes_of(self, segment: Int) -> [u8]? {
   if @accepts(segment, bytes) { bytes } else { none }
 }
 
+// Whether every segment can be found, and has its checksum.
+pub spec fn Saved.is_intact(self) -> Bool {
+  every segment in 0..@size.ceil_div(@interval) { @bytes_of(segment) is not none }
+}
+
+// Whether a checksum covers every byte of the blocks.
+pub spec fn Saved.is_guarded(self) -> Bool { @checksums is not none and @start_of(0) == 0 }
+
+// Returns the same stream as version 1 has it.
+pub spec fn Saved.unchecked(self) -> Saved { Saved { ..self, checksums: none } }
+
 pub spec fn Saved.count_of(self, segment: Int) -> Int {
   min(@interval, @size - segment * @interval)
 }

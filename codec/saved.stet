@@ -100,6 +100,12 @@ pub spec fn Header.is_written(self, bytes: [u8], count: Int) -> Bool {
 
 // Fills in the segments' checksums, in bytes that are otherwise a whole stream with this header.
 pub fn Header.write_checksums(self, edit bytes: [u8]) {
+  proved require @begins(bytes), @parts(bytes).unchecked().is_intact()
+
+  claim never panics
+  claim @begins(bytes) and @parts(bytes).is_intact()
+  claim @parts(bytes).unchecked() == @parts(old bytes).unchecked()
+
   index_at = fixed_size + 4 * @distances.size + 4
   index_end = index_at + 8 * @segment_count()
   blocks_at = index_end + 4 * @segment_count()
@@ -113,7 +119,34 @@ pub fn Header.write_checksums(self, edit bytes: [u8]) {
   }
 
   table = segments.make_checksums(bytes.load_le32(index_at - 4))
+  spec before = bytes
   bytes[index_end..blocks_at].copy_from(table)
+  proof @gains_checksums(before, table, bytes)
+}
+
+// Whether the bytes begin with this header, and are as long as it says.
+pub spec fn Header.begins(self, bytes: [u8]) -> Bool {
+  index_at = fixed_size + 4 * @distances.size + 4
+  bytes.size == index_at + 12 * @segment_count() + @blocks_size and @is_sealed(bytes[..index_at])
+}
+
+pub spec fn Header.parts(self, bytes: [u8]) -> Saved {
+  require @begins(bytes)
+
+  index_at = fixed_size + 4 * @distances.size + 4
+  index_end = index_at + 8 * @segment_count()
+  blocks_at = index_end + 4 * @segment_count()
+  Saved {
+    distances: @distances,
+    interval: @restart_interval,
+    size: @size,
+    index: bytes[index_at..index_end],
+    checksums: meaning.Checksums {
+      header: bytes.load_le32(index_at - 4),
+      segments: bytes[index_end..blocks_at],
+    },
+    blocks: bytes[blocks_at..],
+  }
 }
 
 // Returns a stream's header, index, checksums and blocks. After the header, it checks only the

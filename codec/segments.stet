@@ -133,14 +133,29 @@ pub fn Segments.whole(self) -> ([u8], List<Mark>) fails BadSegment {
 
 // Returns the checksums that these segments need, under a header that has this one.
 pub fn Segments.make_checksums(self, header: u32) -> List<u8> {
+  proved require @index.size == 8 * @size.ceil_div(@restart_interval), @saved().is_intact()
+
+  claim never panics
+  claim are_checksums(result, @saved(), header, @index.size / 8)
+
   var table = List<u8>()
   table.reserve_exact(@index.size / 2)
   for number in 0..@index.size / 8 {
+    invariant are_checksums(table, @saved(), header, number)
+
     (_, bytes) = @find(number) else panic("the index is sound")
     table.put_le32(checksums.of_segment(header, number, bytes))
   }
 
   table
+}
+
+// Whether the table has the checksums of the first `count` segments.
+pub spec fn are_checksums(table: [u8], saved: Saved, header: u32, count: Int) -> Bool {
+  table.size == 4 * count and every number in 0..count {
+    table.load_le32(4 * number)
+      == meaning.segment_checksum(header, number, saved.span_of(number) else [])
+  }
 }
 
 // Returns none if the index is damaged, or the checksum is wrong. Decoding is given nothing but
@@ -171,6 +186,13 @@ fn Segments.segment(self, number: Size, restart: Size) -> Segment? {
 
 // Returns where a segment begins and its bytes, as the index has them.
 fn Segments.find(self, number: Size) -> (Size, [u8])? {
+  claim (result is none) == (@saved().span_of(number) is none)
+  claim if result is some((offset, bytes)) {
+    @saved().start_of(number) == offset
+      and @saved().span_of(number) == bytes
+      and offset + bytes.size <= @blocks.size
+  }
+
   offset = try Size.of(try @offset_of(number))
   (offset, try @blocks.slice(offset, try @offset_of(number + 1)))
 }

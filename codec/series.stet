@@ -151,9 +151,10 @@ pub spec fn Blocks.without_gap(self) -> Blocks {
   Blocks { series: @series, bytes: @bytes[gap..], offsets: @offsets.map(offset => offset - gap) }
 }
 
-// Whether a saved stream has these blocks, and an index that finds them.
+// Whether a saved stream without checksums has these blocks, and an index that finds them.
 pub spec fn Blocks.are_in(self, saved: Saved) -> Bool {
-  saved.distances == @series.distances
+  saved.checksums is none
+    and saved.distances == @series.distances
     and saved.interval == @series.interval
     and saved.size == @series.readings.size
     and saved.blocks == @bytes

@@ -54,8 +54,10 @@ pub spec fn Store.past(self) -> [u64] {
 pub fn Store.of(checked: [u8], take marks: List<Mark>, blocks: ProofOnly<Blocks>) -> Store {
   proved require is_finished(blocks), checked == blocks.bytes, are_marks_of(marks, blocks)
 
-  claim result.blocks == blocks.without_gap()
+  claim result.blocks.series == blocks.series
+    and (result.blocks.is_exact() or not blocks.is_exact())
 
+  proof series.closes_gap(blocks)
   tags = marks.map(mark => checked.get(mark.offset) else panic("a mark is inside the blocks"))
   gap = if marks.first() is some(first) { first.offset } else { checked.size }
   for edit mark in marks {

@@ -59,6 +59,7 @@ proof fn Stream.has_blocks(self) {
   claim @blocks().is_valid()
     and @blocks().is_exact() == @is_exact()
     and @blocks().series == @series()
+    and @blocks().offset(0) == 0
   claim @blocks().bytes
     == @finished.blocks.bytes
       + if @block_start < @size {
@@ -112,34 +113,46 @@ proof fn counts_segments(start: Int, size: Int, interval: Int) {
     == start.ceil_div(interval) + Int(start < size and start % interval == 0)
 }
 
-proof fn Stream.is_saved(self, header: Header, head: [u8], indexed: [u8], bytes: [u8]) {
+// The bytes are all there but for the segments' checksums.
+proof fn Stream.is_laid_out(self, header: Header, head: [u8], indexed: [u8], bytes: [u8]) {
+  spec count = @size.ceil_div(@options.restart_interval)
+
   require header.size == @size,
     header.restart_interval == @options.restart_interval,
     header.distances == @options.distances
-  require header.blocks_size == @blocks().bytes.size, header.is_written(head, header.distances.size)
-  require has_index(indexed, head, @blocks(), @size.ceil_div(@options.restart_interval)),
-    bytes == indexed + @blocks().bytes
+  require header.blocks_size == @blocks().bytes.size, header.is_sealed(head)
+  require has_index(indexed, head, @blocks(), count), indexed.is_prefix_of(bytes)
+  require bytes.size == indexed.size + 4 * count + header.blocks_size,
+    bytes[indexed.size + 4 * count..] == @blocks().bytes
+
+  claim header.begins(bytes)
+    and @blocks().are_in(header.parts(bytes).unchecked())
+    and header.parts(bytes).unchecked().is_intact()
+
+  @has_blocks()
+  prove bytes[..head.size] == head
+  prove header.begins(bytes)
+  found = header.parts(bytes).unchecked()
+  prove found.index == indexed[head.size..]
+  series.reads_back(@blocks(), found)
+  meaning.readable_is_intact(found)
+}
+
+proof fn Stream.is_saved(self, header: Header, bytes: [u8]) {
+  require header.begins(bytes), header.parts(bytes).is_intact()
+  require @blocks().are_in(header.parts(bytes).unchecked())
   claim meaning.parse(bytes) is some(parts)
+    and parts.is_guarded()
     and parts.can_read(0, parts.size)
     and series.of(parts) == @series()
     and (@series().is_saved_as(parts) or not @is_exact())
 
   all = @blocks()
-  index = indexed[head.size..]
-  found = Saved {
-    distances: @options.distances,
-    interval: @options.restart_interval,
-    size: @size,
-    index,
-    checksums: none,
-    blocks: all.bytes,
-  }
-
+  found = header.parts(bytes)
   @has_blocks()
   series.has_count(all)
-  header.reads_back(head, index, all.bytes)
-  prove bytes == head + index + all.bytes
-
-  series.reads_back(all, found)
-  if @is_exact() { series.saves_exactly(all, found) }
+  header.reads_back(bytes)
+  series.reads_back(all, found.unchecked())
+  meaning.checksums_change_nothing(found)
+  if @is_exact() { series.saves_exactly(all, found.unchecked()) }
 }

@@ -261,10 +261,65 @@ pub spec fn is_held(bytes: [u8], distances: [Int], segment: [u64], block: Int) -
     and holds(bytes[at..], distances, segment, 256 * block, length_of(segment.size, block))
 }
 
-// The bytes of a saved stream are decided by its parts.
+pub proof fn readable_is_intact(saved: Saved) {
+  require saved.can_read(0, saved.size)
+  claim saved.is_intact()
+
+  prove every segment in 0..saved.size.ceil_div(saved.interval) {
+    saved.is_sound(segment, saved.size)
+  }
+}
+
+// Checksums that are all right don't change what a stream means.
+pub proof fn checksums_change_nothing(saved: Saved) {
+  require saved.is_intact()
+  claim saved.can_read(0, saved.size) == saved.unchecked().can_read(0, saved.size)
+  claim saved.values() == saved.unchecked().values()
+
+  if saved.size > 0 {
+    segments_stand_alone(saved, saved.unchecked(), 0, saved.size)
+  }
+}
+
+// Returns where a header's fields end.
+pub spec fn Saved.fields_end(self) -> Int { 25 + 4 * @distances.size }
+
+pub spec fn Saved.header_size(self) -> Int {
+  @fields_end() + if @checksums is none { 0 } else { 4 }
+}
+
+pub spec fn Saved.table(self) -> [u8] {
+  if @checksums is some(found) { found.segments } else { [] }
+}
+
+// Where `parse` found each part.
+pub proof fn has_layout(bytes: [u8], saved: Saved) {
+  require parse(bytes) == saved
+
+  spec count = saved.size.ceil_div(saved.interval)
+  claim saved.index.size == 8 * count
+    and saved.table().size == if saved.checksums is none { 0 } else { 4 * count }
+  claim saved.header_size() <= bytes.size
+    and bytes == bytes[..saved.header_size()] + saved.index + saved.table() + saved.blocks
+  claim bytes[..3] == ['T', 'F', 'S'] and bytes[3] == if saved.checksums is none { 1 } else { 2 }
+  claim bytes.load_le64(4) == saved.size
+    and bytes.load_le64(12) == saved.blocks.size
+    and bytes.load_le32(20) == saved.interval
+    and bytes[24] == saved.distances.size
+  claim every place, distance in saved.distances { distance == distance_at(bytes, place) }
+  claim if saved.checksums is some(found) {
+    found.header == bytes.load_le32(saved.fields_end())
+      and found.header == header_checksum(bytes[..saved.fields_end()])
+  }
+
+  unfold parse(bytes)
+}
+
+// The bytes of a saved stream are decided by its version and its other parts.
 pub proof fn parts_decide_bytes(a: [u8], b: [u8], one: Saved, other: Saved) {
-  require parse(a) == one, parse(b) == other
-  require one.distances == other.distances,
+  require parse(a) == one, parse(b) == other, one.is_intact(), other.is_intact()
+  require (one.checksums is none) == (other.checksums is none),
+    one.distances == other.distances,
     one.interval == other.interval,
     one.size == other.size,
     one.blocks == other.blocks
@@ -274,26 +329,49 @@ pub proof fn parts_decide_bytes(a: [u8], b: [u8], one: Saved, other: Saved) {
 
   claim a == b
 
-  unfold parse(a)
-  unfold parse(b)
-  index_at = 25 + 4 * one.distances.size
-  loads_same(a, 4, b, 4)
-  loads_same(a, 12, b, 12)
-  same_u32(a, b, 20)
-  prove a[..25] == b[..25]
-  prove every at in 25..index_at { a[at] == b[at] } by {
-    prove one.distances[(at - 25) / 4] == other.distances[(at - 25) / 4]
-    same_u32(a, b, 25 + 4 * ((at - 25) / 4))
-  }
-
+  has_layout(a, one)
+  has_layout(b, other)
+  fields_decide_header(a, b, one, other)
   prove every at in 0..one.index.size { one.index[at] == other.index[at] } by {
     prove one.start_of(at / 8) == other.start_of(at / 8)
     loads_same(one.index, 8 * (at / 8), other.index, 8 * (at / 8))
   }
 
-  prove a == a[..index_at] + one.index + one.blocks
-    and b == b[..index_at] + other.index + other.blocks
-  prove a[..index_at] == b[..index_at] and one.index == other.index
+  prove one.index == other.index
+  prove every at in 0..one.table().size { one.table()[at] == other.table()[at] } by {
+    prove one.bytes_of(at / 4) is not none and other.bytes_of(at / 4) is not none
+    prove one.span_of(at / 4) == other.span_of(at / 4)
+    same_u32(one.table(), other.table(), 4 * (at / 4))
+  }
+
+  prove one.table() == other.table()
+}
+
+proof fn fields_decide_header(a: [u8], b: [u8], one: Saved, other: Saved) {
+  require parse(a) == one, parse(b) == other
+  require (one.checksums is none) == (other.checksums is none),
+    one.distances == other.distances,
+    one.interval == other.interval,
+    one.size == other.size,
+    one.blocks.size == other.blocks.size
+  claim one.header_size() <= min(a.size, b.size)
+    and a[..one.header_size()] == b[..one.header_size()]
+  claim if one.checksums is some(x) and other.checksums is some(y) { x.header == y.header }
+
+  has_layout(a, one)
+  has_layout(b, other)
+  end = one.fields_end()
+  loads_same(a, 4, b, 4)
+  loads_same(a, 12, b, 12)
+  same_u32(a, b, 20)
+  prove a[..25] == b[..25]
+  prove every at in 25..end { a[at] == b[at] } by {
+    prove one.distances[(at - 25) / 4] == other.distances[(at - 25) / 4]
+    same_u32(a, b, 25 + 4 * ((at - 25) / 4))
+  }
+
+  prove a[..end] == b[..end]
+  if one.checksums is not none { same_u32(a, b, end) }
 }
 
 proof fn same_u32(a: [u8], b: [u8], at: Int) {

@@ -156,6 +156,34 @@ pub proof fn offsets_rise(blocks: Blocks, block: Int, later: Int) {
   if block < later { offsets_rise(blocks, block, later - 1) }
 }
 
+pub proof fn closes_gap(blocks: Blocks) {
+  require blocks.is_valid()
+  claim every block in 0..blocks.offsets.size + 1 {
+    0 <= blocks.offset(0) <= blocks.offset(block) <= blocks.bytes.size
+  } by {
+    offsets_rise(blocks, 0, block)
+  }
+
+  claim blocks.without_gap().is_valid() and blocks.without_gap().offset(0) == 0
+  claim if blocks.is_exact() { blocks.without_gap() == blocks }
+
+  offsets_rise(blocks, 0, 0)
+  prove every block in 0..blocks.offsets.size { blocks.without_gap().holds(block) } by {
+    moves_block(blocks, block)
+  }
+}
+
+proof fn moves_block(blocks: Blocks, block: Int) {
+  require blocks.is_valid(), 0 <= block < blocks.offsets.size
+  claim blocks.without_gap().holds(block)
+
+  offsets_rise(blocks, 0, block)
+  has_block(blocks, block)
+  moved = blocks.without_gap()
+  prove moved.bytes[moved.offset(block)..moved.offset(block + 1)]
+    == blocks.bytes[blocks.offset(block)..blocks.offset(block + 1)]
+}
+
 pub proof fn has_count(blocks: Blocks) {
   require blocks.is_valid()
   claim blocks.series.fills(blocks.offsets.size)
@@ -283,13 +311,20 @@ proof fn has_prefix(blocks: Blocks, count: Int) {
   if count > 0 { has_prefix(blocks, count - 1) }
 }
 
-// The format gives a series just one form.
+// Each version of the format gives a series just one form.
 pub proof fn has_one_form(series: Series, a: [u8], b: [u8]) {
-  require meaning.parse(a) is some(one) and series.is_saved_as(one)
-  require meaning.parse(b) is some(other) and series.is_saved_as(other)
+  require meaning.parse(a) is some(one)
+    and meaning.parse(b) is some(other)
+    and (one.checksums is none) == (other.checksums is none)
+    and series.is_saved_as(one)
+    and one.can_read(0, one.size)
+    and series.is_saved_as(other)
+    and other.can_read(0, other.size)
   claim a == b
 
   if meaning.parse(a) is some(first) and meaning.parse(b) is some(second) {
+    meaning.readable_is_intact(first)
+    meaning.readable_is_intact(second)
     meaning.parts_decide_bytes(a, b, first, second)
   }
 }
