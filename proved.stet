@@ -2,7 +2,7 @@
 // module` line, so users can't import it.
 
 import ./codec/meaning
-import ./codec/series
+import ./codec/series { Series }
 import ./floatstream { Options, Reader, Stream }
 
 // Rule 1. Any range reads back from a stream, from its saved bytes and after it has been loaded.
@@ -76,4 +76,40 @@ pub fn damage_is_harmless(bytes: [u8], from: Int, to: Int) -> Bool {
   reader = Reader.open(bytes)
   proof meaning.ranges_can_be_read(reader.saved(), from, to)
   reader.read_bits(from, to) == readings
+}
+
+// Rule 7, and rules 1 and 4 for version 1. The bytes that it gave some readings still read back,
+// and load as a stream that goes on as if it had never been saved.
+pub fn old_streams_come_back(
+  old_bytes: [u8],
+  options: Options,
+  readings: [u64],
+  later: [u64],
+  from: Size,
+  to: Size,
+) -> Bool {
+  require from <= to <= readings.size
+
+  spec saved = Series { readings, distances: options.distances, interval: options.restart_interval }
+  proved require meaning.parse(old_bytes) is some(parts)
+    and parts.checksums is none
+    and saved.is_saved_as(parts)
+
+  claim succeeds and result
+
+  var unsaved = Stream.new(options)
+  unsaved.extend_bits(readings)
+  new_bytes = unsaved.to_bytes()
+  reader = Reader.open(old_bytes)
+  proof series.versions_agree(saved, old_bytes, new_bytes)
+  proof meaning.ranges_can_be_read(reader.saved(), from, to)
+
+  var loaded = Stream.from_bytes(old_bytes)
+  is_read = reader.read_bits(from, to) == readings[from..to]
+    and loaded.read_bits(from, to) == readings[from..to]
+  loaded.extend_bits(later)
+  unsaved.extend_bits(later)
+  (one, other) = (loaded.to_bytes(), unsaved.to_bytes())
+  proof series.has_one_form(unsaved.series(), one, other)
+  is_read and one == other
 }

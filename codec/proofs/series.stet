@@ -311,6 +311,29 @@ proof fn has_prefix(blocks: Blocks, count: Int) {
   if count > 0 { has_prefix(blocks, count - 1) }
 }
 
+// A series reads the same from version 1 as from version 2.
+pub proof fn versions_agree(series: Series, old_bytes: [u8], new_bytes: [u8]) {
+  require meaning.parse(old_bytes) is some(one)
+    and one.checksums is none
+    and series.is_saved_as(one)
+  require meaning.parse(new_bytes) is some(other)
+    and series.is_saved_as(other)
+    and other.can_read(0, other.size)
+    and of(other) == series
+  claim meaning.parse(old_bytes) is some(one) and one.can_read(0, one.size) and of(one) == series
+
+  if meaning.parse(old_bytes) is some(first) and meaning.parse(new_bytes) is some(second) {
+    meaning.has_layout(old_bytes, first)
+    meaning.has_layout(new_bytes, second)
+    meaning.readable_is_intact(second)
+    prove every segment in 0..first.size.ceil_div(first.interval) {
+      first.bytes_of(segment) == second.bytes_of(segment)
+    }
+
+    if first.size > 0 { meaning.segments_stand_alone(first, second, 0, first.size) }
+  }
+}
+
 // Each version of the format gives a series just one form.
 pub proof fn has_one_form(series: Series, a: [u8], b: [u8]) {
   require meaning.parse(a) is some(one)
