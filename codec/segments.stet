@@ -76,14 +76,11 @@ pub fn Segments.scan(self, from: Size, to: Size, edit sink: any Sink) fails BadS
     proof meaning.segment_has_values(@saved(), number)
     prove from / @restart_interval <= number <= (to - 1) / @restart_interval
     segment = @segment(number, restart) else fail BadSegment { restart }
-    first = max(from - restart, 0)
-    if not segment.read(
-      first,
-      min(segment.count, to - restart),
-      edit window,
-      edit marks,
-      edit sink,
-    ) {
+    (first, end) = (max(from - restart, 0), min(segment.count, to - restart))
+
+    // This can't happen, but `stet add` uses no claims for the guards of a generic function.
+    if first > end { panic("the range reaches the segment") }
+    if not segment.read(first, end, edit window, edit marks, edit sink) {
       fail BadSegment { restart }
     }
 
