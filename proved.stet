@@ -1,6 +1,7 @@
 // The rules that involve several calls, made as a user would make them. This file has no `pub
 // module` line, so users can't import it.
 
+import ./codec/damage
 import ./codec/meaning
 import ./codec/series { Series }
 import ./floatstream { Options, Reader, Stream }
@@ -29,9 +30,8 @@ pub fn a_double_comes_back(edit stream: Stream, reading: F64) -> Bool {
   stream.read(stream.size - 1, stream.size)[0].bits() == reading.bits()
 }
 
-// Rule 3. Two saved streams that have the same header, and the same segments from a read's restart
-// point on, give the same answer to that read. Their earlier bytes and index entries can be
-// anything.
+// Rule 3. Two saved streams of either version give the same answer to a read, if they have the same
+// options and size, and each segment that it touches has the same trusted bytes in both, or none.
 pub proof fn read_needs_nothing_earlier(one: Reader, other: Reader, from: Int, to: Int) {
   require one.options == other.options, one.size == other.size, 0 <= from <= to <= one.size
 
@@ -43,6 +43,24 @@ pub proof fn read_needs_nothing_earlier(one: Reader, other: Reader, from: Int, t
 
   claim (one.read_bits(from, to) succeeds) == (other.read_bits(from, to) succeeds)
   claim if one.read_bits(from, to) returns readings { other.read_bits(from, to) == readings }
+}
+
+// Nor does trusting a segment depend on the others. A read isn't affected by any damage outside the
+// header and the segments that it touches.
+pub fn damage_elsewhere_is_ignored(sound: [u8], damaged: [u8], from: Size, to: Size) -> Bool {
+  proved require meaning.parse(sound) is some(parts)
+    and from < to <= parts.size
+    and parts.can_read(from, to)
+    and damage.shares_header(sound, parts, damaged)
+    and every segment in from / parts.interval..(to - 1) / parts.interval + 1 {
+      damage.shares_segment(sound, parts, damaged, segment)
+    }
+
+  claim succeeds and result
+
+  reader = Reader.open(sound)
+  proof damage.spares_range(sound, reader.saved(), damaged, from, to)
+  Reader.open(damaged).read_bits(from, to) == reader.read_bits(from, to)
 }
 
 // Rule 4. A stream that's saved, loaded and appended to has the same bytes as one that never was.
