@@ -4,7 +4,7 @@
 import ./codec/damage
 import ./codec/meaning
 import ./codec/series { Series }
-import ./floatstream { Options, Reader, Stream }
+import ./floatstream { Damaged, Options, Reader, Stream }
 
 // Rule 1. Any range reads back from a stream, from its saved bytes and after it has been loaded.
 pub fn readings_come_back(options: Options, readings: [u64], from: Size, to: Size) -> Bool {
@@ -94,6 +94,56 @@ pub fn damage_is_harmless(bytes: [u8], from: Int, to: Int) -> Bool {
   reader = Reader.open(bytes)
   proof meaning.ranges_can_be_read(reader.saved(), from, to)
   reader.read_bits(from, to) == readings
+}
+
+// Rule 6, for one byte of the header. Whatever it's changed to, the stream can't be opened or
+// loaded.
+pub fn a_damaged_header_is_refused(stream: Stream, at: Size, byte: u8) -> Bool {
+  require at < 29 + 4 * stream.options.distances.size
+
+  claim succeeds and result
+
+  var bytes = stream.to_bytes()
+  spec parts = Reader.open(bytes).saved()
+  proof meaning.has_layout(bytes, parts)
+  if bytes[at] == byte { return true }
+  proof damage.shows_in_header(bytes, parts, at, byte)
+  bytes[at] = byte
+  _ = Reader.open(bytes) catch _ { return not is_loaded(bytes) }
+  false
+}
+
+// Rule 6, for one byte after the index. The stream can't be loaded, and a read is refused or right.
+pub fn a_damaged_segment_is_refused(
+  stream: Stream,
+  at: Size,
+  byte: u8,
+  from: Size,
+  to: Size,
+) -> Bool {
+  require from <= to <= stream.size
+  require at
+    >= 29
+      + 4 * stream.options.distances.size
+      + 8 * stream.size.ceil_div(stream.options.restart_interval)
+
+  claim succeeds and result
+
+  var bytes = stream.to_bytes()
+  if at >= bytes.size or bytes[at] == byte { return true }
+  spec parts = Reader.open(bytes).saved()
+  proof meaning.has_layout(bytes, parts)
+  proof damage.shows_after_index(bytes, parts, at, byte, from, to)
+  bytes[at] = byte
+  if is_loaded(bytes) { return false }
+  reader = Reader.open(bytes)
+  readings = reader.read_bits(from, to) catch Damaged(_) { return true }
+  readings == stream.read_bits(from, to)
+}
+
+fn is_loaded(bytes: [u8]) -> Bool {
+  _ = Stream.from_bytes(bytes) catch _ { return false }
+  true
 }
 
 // Rule 7, and rules 1 and 4 for version 1. The bytes that it gave some readings still read back,

@@ -1,6 +1,7 @@
 // What damage does to saved bytes, for the rules in proved.stet. It calls none of the package's
 // code.
 
+import crc
 import ./meaning { Saved, parse }
 
 // Returns where the segments' checksums begin in a stream's bytes.
@@ -106,4 +107,122 @@ pub proof fn spares_range(bytes: [u8], saved: Saved, other: [u8], from: Int, to:
   }
 
   meaning.segments_stand_alone(now, saved, from, to)
+}
+
+// Any change to one byte of a header that has a checksum is refused.
+pub proof fn shows_in_header(bytes: [u8], saved: Saved, at: Int, byte: u8) {
+  require parse(bytes) == saved, saved.checksums is not none
+  require 0 <= at < min(saved.header_size(), bytes.size), byte != bytes[at]
+  claim parse(bytes.with_item_at(at, byte)) is none
+
+  other = bytes.with_item_at(at, byte)
+  end = saved.fields_end()
+  meaning.has_layout(bytes, saved)
+  if parse(other) is some(now) {
+    meaning.has_layout(other, now)
+    if at == 3 or at == 24 {
+      // The version and the number of distances move the checksum, but then the length is wrong.
+      loads_same(bytes, 4, other, 4)
+      loads_same(bytes, 12, other, 12)
+      prove now.size == saved.size
+        and now.interval == saved.interval
+        and now.blocks.size == saved.blocks.size
+    } else if at < end {
+      prove other[..end] == bytes[..end].with_item_at(at, byte)
+      crc.crc32_shows_change(0, bytes[..end], at, byte)
+      prove meaning.header_checksum(other[..end]) != meaning.header_checksum(bytes[..end])
+    } else {
+      prove other[..end] == bytes[..end]
+      meaning.same_u32(bytes, other, end)
+    }
+  }
+}
+
+// Any change to one byte of a segment's checksum or blocks loses that segment.
+proof fn shows_in_segment(bytes: [u8], saved: Saved, at: Int, byte: u8, segment: Int) {
+  require parse(bytes) == saved, saved.checksums is not none, saved.bytes_of(segment) is not none
+  require table_at(saved) <= at < bytes.size, byte != bytes[at]
+  require 0 <= segment < saved.size.ceil_div(saved.interval), is_part_of(saved, segment, at)
+  claim parse(bytes.with_item_at(at, byte)) is some(now) and now.bytes_of(segment) is none
+
+  other = bytes.with_item_at(at, byte)
+  meaning.has_layout(bytes, saved)
+  keeps_header(bytes, saved, other)
+  now = with_rest(saved, other)
+  prove now.index == saved.index
+  span = saved.span_of(segment) else []
+  if at < blocks_at(saved) {
+    prove now.blocks == saved.blocks
+    prove now.table()[at - table_at(saved)] != saved.table()[at - table_at(saved)]
+    if now.table().load_le32(4 * segment) == saved.table().load_le32(4 * segment) {
+      meaning.same_u32(now.table(), saved.table(), 4 * segment)
+    }
+  } else if saved.checksums is some(found) {
+    place = at - blocks_at(saved) - (saved.start_of(segment) else 0)
+    prove now.table() == saved.table()
+    prove now.span_of(segment) == span.with_item_at(place, byte)
+    crc.crc32_shows_change(
+      crc.crc32_of(found.header, u64.wrap(segment).le_bytes()),
+      span,
+      place,
+      byte,
+    )
+    prove meaning.segment_checksum(found.header, segment, span.with_item_at(place, byte))
+      != meaning.segment_checksum(found.header, segment, span)
+  }
+}
+
+// Each byte of the blocks before the start of segment `count` is in one of the segments before it.
+proof fn is_covered(saved: Saved, at: Int, count: Int) {
+  require saved.is_guarded(), saved.is_intact(), 0 <= count <= saved.size.ceil_div(saved.interval)
+  require saved.start_of(count) is some(end) and 0 <= at - blocks_at(saved) < end
+  decreases count
+  claim any segment in 0..count { is_part_of(saved, segment, at) }
+
+  if count > 0 {
+    prove saved.bytes_of(count - 1) is not none
+    if not is_part_of(saved, count - 1, at) { is_covered(saved, at, count - 1) }
+  }
+}
+
+// After one byte that follows the index has changed, the stream can't be read whole, and a range
+// that can still be read has the same values.
+pub proof fn shows_after_index(bytes: [u8], saved: Saved, at: Int, byte: u8, from: Int, to: Int) {
+  require parse(bytes) == saved, saved.is_guarded(), saved.can_read(0, saved.size)
+  require table_at(saved) <= at < bytes.size, byte != bytes[at], 0 <= from <= to <= saved.size
+  claim parse(bytes.with_item_at(at, byte)) is some(now)
+    and now.size == saved.size
+    and not now.can_read(0, now.size)
+    and (now.values()[from..to] == saved.values()[from..to] or not now.can_read(from, to))
+
+  other = bytes.with_item_at(at, byte)
+  count = saved.size.ceil_div(saved.interval)
+  meaning.has_layout(bytes, saved)
+  meaning.readable_is_intact(saved)
+  keeps_header(bytes, saved, other)
+  now = with_rest(saved, other)
+  prove every segment in 0..count {
+    if is_part_of(saved, segment, at) { now.bytes_of(segment) is none }
+  } by {
+    if is_part_of(saved, segment, at) { shows_in_segment(bytes, saved, at, byte, segment) }
+  }
+
+  if at < blocks_at(saved) {
+    prove is_part_of(saved, (at - table_at(saved)) / 4, at)
+  } else {
+    is_covered(saved, at, count)
+  }
+
+  prove not now.is_intact()
+  if now.can_read(0, now.size) { meaning.readable_is_intact(now) }
+  if from < to and now.can_read(from, to) {
+    prove every segment in from / saved.interval..(to - 1) / saved.interval + 1 {
+      shares_segment(bytes, saved, other, segment)
+    } by {
+      prove 0 <= segment < count and now.is_sound(segment, to)
+      prove not is_part_of(saved, segment, at)
+    }
+
+    spares_range(bytes, saved, other, from, to)
+  }
 }

@@ -374,7 +374,7 @@ proof fn fields_decide_header(a: [u8], b: [u8], one: Saved, other: Saved) {
   if one.checksums is not none { same_u32(a, b, end) }
 }
 
-proof fn same_u32(a: [u8], b: [u8], at: Int) {
+pub proof fn same_u32(a: [u8], b: [u8], at: Int) {
   require 0 <= at, at + 4 <= a.size, at + 4 <= b.size, a.load_le32(at) == b.load_le32(at)
   claim every k in at..at + 4 { a[k] == b[k] }
 }
