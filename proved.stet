@@ -105,7 +105,6 @@ pub fn a_damaged_header_is_refused(stream: Stream, at: Size, byte: u8) -> Bool {
 
   var bytes = stream.to_bytes()
   spec parts = Reader.open(bytes).saved()
-  proof meaning.has_layout(bytes, parts)
   if bytes[at] == byte { return true }
   proof damage.shows_in_header(bytes, parts, at, byte)
   bytes[at] = byte

@@ -64,7 +64,6 @@ proof fn keeps_header(bytes: [u8], saved: Saved, other: [u8]) {
   }
 
   unfold parse(bytes)
-  unfold parse(other)
 }
 
 proof fn keeps_segment(bytes: [u8], saved: Saved, other: [u8], segment: Int) {
@@ -119,21 +118,11 @@ pub proof fn shows_in_header(bytes: [u8], saved: Saved, at: Int, byte: u8) {
   end = saved.fields_end()
   meaning.has_layout(bytes, saved)
   if parse(other) is some(now) {
-    meaning.has_layout(other, now)
     if at == 3 or at == 24 {
       // The version and the number of distances move the checksum, but then the length is wrong.
       loads_same(bytes, 4, other, 4)
-      loads_same(bytes, 12, other, 12)
-      prove now.size == saved.size
-        and now.interval == saved.interval
-        and now.blocks.size == saved.blocks.size
     } else if at < end {
-      prove other[..end] == bytes[..end].with_item_at(at, byte)
       crc.crc32_shows_change(0, bytes[..end], at, byte)
-      prove meaning.header_checksum(other[..end]) != meaning.header_checksum(bytes[..end])
-    } else {
-      prove other[..end] == bytes[..end]
-      meaning.same_u32(bytes, other, end)
     }
   }
 }
@@ -153,20 +142,13 @@ proof fn shows_in_segment(bytes: [u8], saved: Saved, at: Int, byte: u8, segment:
   span = saved.span_of(segment) else []
   if at < blocks_at(saved) {
     prove now.blocks == saved.blocks
-    prove now.table()[at - table_at(saved)] != saved.table()[at - table_at(saved)]
-    if now.table().load_le32(4 * segment) == saved.table().load_le32(4 * segment) {
-      meaning.same_u32(now.table(), saved.table(), 4 * segment)
-    }
   } else if saved.checksums is some(found) {
     place = at - blocks_at(saved) - (saved.start_of(segment) else 0)
-    prove now.table() == saved.table()
     prove now.span_of(segment) == span.with_item_at(place, byte)
-    crc.crc32_shows_change(
-      crc.crc32_of(found.header, u64.wrap(segment).le_bytes()),
-      span,
-      place,
-      byte,
-    )
+
+    // A CRC-32 shows any change to one byte.
+    start = crc.crc32_of(found.header, u64.wrap(segment).le_bytes())
+    crc.crc32_shows_change(start, span, place, byte)
     prove meaning.segment_checksum(found.header, segment, span.with_item_at(place, byte))
       != meaning.segment_checksum(found.header, segment, span)
   }
@@ -180,7 +162,6 @@ proof fn is_covered(saved: Saved, at: Int, count: Int) {
   claim any segment in 0..count { is_part_of(saved, segment, at) }
 
   if count > 0 {
-    prove saved.bytes_of(count - 1) is not none
     if not is_part_of(saved, count - 1, at) { is_covered(saved, at, count - 1) }
   }
 }
@@ -198,7 +179,6 @@ pub proof fn shows_after_index(bytes: [u8], saved: Saved, at: Int, byte: u8, fro
   other = bytes.with_item_at(at, byte)
   count = saved.size.ceil_div(saved.interval)
   meaning.has_layout(bytes, saved)
-  meaning.readable_is_intact(saved)
   keeps_header(bytes, saved, other)
   now = with_rest(saved, other)
   prove every segment in 0..count {
@@ -214,13 +194,11 @@ pub proof fn shows_after_index(bytes: [u8], saved: Saved, at: Int, byte: u8, fro
   }
 
   prove not now.is_intact()
-  if now.can_read(0, now.size) { meaning.readable_is_intact(now) }
   if from < to and now.can_read(from, to) {
     prove every segment in from / saved.interval..(to - 1) / saved.interval + 1 {
       shares_segment(bytes, saved, other, segment)
     } by {
       prove 0 <= segment < count and now.is_sound(segment, to)
-      prove not is_part_of(saved, segment, at)
     }
 
     spares_range(bytes, saved, other, from, to)

@@ -119,9 +119,7 @@ pub fn Header.write_checksums(self, edit bytes: [u8]) {
   }
 
   table = segments.make_checksums(bytes.load_le32(index_at - 4))
-  spec before = bytes
   bytes[index_end..blocks_at].copy_from(table)
-  proof @gains_checksums(before, table, bytes)
 }
 
 // Whether the bytes begin with this header, and are as long as it says.

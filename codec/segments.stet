@@ -61,7 +61,6 @@ pub fn Segments.scan(self, from: Size, to: Size, edit sink: any Sink) fails BadS
   claim succeeds == @saved().can_read(from, to)
   claim if succeeds { sink.has_taken(old sink, @saved().values()[from..to]) }
 
-  proof unfold @saved().can_read(from, to)
   if from == to { return }
 
   var number = from / @restart_interval, restart = from - from % @restart_interval
@@ -69,12 +68,10 @@ pub fn Segments.scan(self, from: Size, to: Size, edit sink: any Sink) fails BadS
   spec was = sink
   while restart < to {
     invariant restart == number * @restart_interval and restart + @restart_interval > from
-    invariant is_fit(window, @distances, @restart_interval)
     invariant every n in from / @restart_interval..number { @saved().is_sound(n, to) }
     invariant sink.has_taken(was, @saved().values()[from..min(max(from, restart), to)])
 
     proof meaning.segment_has_values(@saved(), number)
-    prove from / @restart_interval <= number <= (to - 1) / @restart_interval
     segment = @segment(number, restart) else fail BadSegment { restart }
     (first, end) = (max(from - restart, 0), min(segment.count, to - restart))
 
@@ -138,8 +135,6 @@ pub fn Segments.make_checksums(self, header: u32) -> List<u8> {
   var table = List<u8>()
   table.reserve_exact(@index.size / 2)
   for number in 0..@index.size / 8 {
-    invariant are_checksums(table, @saved(), header, number)
-
     (_, bytes) = @find(number) else panic("the index is sound")
     table.put_le32(checksums.of_segment(header, number, bytes))
   }

@@ -264,10 +264,6 @@ pub spec fn is_held(bytes: [u8], distances: [Int], segment: [u64], block: Int) -
 pub proof fn readable_is_intact(saved: Saved) {
   require saved.can_read(0, saved.size)
   claim saved.is_intact()
-
-  prove every segment in 0..saved.size.ceil_div(saved.interval) {
-    saved.is_sound(segment, saved.size)
-  }
 }
 
 // Checksums that are all right don't change what a stream means.
@@ -275,10 +271,6 @@ pub proof fn checksums_change_nothing(saved: Saved) {
   require saved.is_intact()
   claim saved.can_read(0, saved.size) == saved.unchecked().can_read(0, saved.size)
   claim saved.values() == saved.unchecked().values()
-
-  if saved.size > 0 {
-    segments_stand_alone(saved, saved.unchecked(), 0, saved.size)
-  }
 }
 
 // Returns where a header's fields end.
@@ -311,8 +303,6 @@ pub proof fn has_layout(bytes: [u8], saved: Saved) {
     found.header == bytes.load_le32(saved.fields_end())
       and found.header == header_checksum(bytes[..saved.fields_end()])
   }
-
-  unfold parse(bytes)
 }
 
 // The bytes of a saved stream are decided by its version and its other parts.
@@ -337,14 +327,10 @@ pub proof fn parts_decide_bytes(a: [u8], b: [u8], one: Saved, other: Saved) {
     loads_same(one.index, 8 * (at / 8), other.index, 8 * (at / 8))
   }
 
-  prove one.index == other.index
   prove every at in 0..one.table().size { one.table()[at] == other.table()[at] } by {
     prove one.bytes_of(at / 4) is not none and other.bytes_of(at / 4) is not none
-    prove one.span_of(at / 4) == other.span_of(at / 4)
     same_u32(one.table(), other.table(), 4 * (at / 4))
   }
-
-  prove one.table() == other.table()
 }
 
 proof fn fields_decide_header(a: [u8], b: [u8], one: Saved, other: Saved) {
@@ -364,17 +350,13 @@ proof fn fields_decide_header(a: [u8], b: [u8], one: Saved, other: Saved) {
   loads_same(a, 4, b, 4)
   loads_same(a, 12, b, 12)
   same_u32(a, b, 20)
-  prove a[..25] == b[..25]
   prove every at in 25..end { a[at] == b[at] } by {
     prove one.distances[(at - 25) / 4] == other.distances[(at - 25) / 4]
     same_u32(a, b, 25 + 4 * ((at - 25) / 4))
   }
-
-  prove a[..end] == b[..end]
-  if one.checksums is not none { same_u32(a, b, end) }
 }
 
-pub proof fn same_u32(a: [u8], b: [u8], at: Int) {
+proof fn same_u32(a: [u8], b: [u8], at: Int) {
   require 0 <= at, at + 4 <= a.size, at + 4 <= b.size, a.load_le32(at) == b.load_le32(at)
   claim every k in at..at + 4 { a[k] == b[k] }
 }

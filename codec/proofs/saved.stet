@@ -4,37 +4,7 @@ pub proof fn Header.reads_back(self, bytes: [u8]) {
   require @begins(bytes), @size <= 256 * @blocks_size
   claim meaning.parse(bytes) == @parts(bytes)
 
-  head = bytes[..fixed_size + 4 * @distances.size]
-  prove @is_written(head, @distances.size)
-  loads_same(bytes, 4, head, 4)
-  loads_same(bytes, 12, head, 12)
-  prove every place in 0..@distances.size { meaning.distance_at(bytes, place) == @distances[place] }
-  prove @is_read_from(bytes)
   @is_parsed(bytes)
-}
-
-proof fn Header.gains_checksums(self, before: [u8], table: [u8], bytes: [u8]) {
-  spec index_at = fixed_size + 4 * @distances.size + 4
-  spec index_end = index_at + 8 * @segment_count()
-
-  require @begins(before), @parts(before).unchecked().is_intact()
-  require segments.are_checksums(
-    table,
-    @parts(before).unchecked(),
-    before.load_le32(index_at - 4),
-    @segment_count(),
-  )
-  require bytes == before[..index_end] + table + before[index_end + table.size..]
-
-  claim @begins(bytes) and @parts(bytes).is_intact()
-  claim @parts(bytes).unchecked() == @parts(before).unchecked()
-
-  start = fixed_size + 4 * @distances.size + 4
-  prove bytes[..start] == before[..start]
-  prove @begins(bytes)
-  prove @parts(bytes).unchecked() == @parts(before).unchecked()
-  prove @parts(bytes).checksums
-    == meaning.Checksums { header: before.load_le32(start - 4), segments: table }
 }
 
 spec fn Header.is_read_from(self, bytes: [u8]) -> Bool {

@@ -94,7 +94,5 @@ proof fn has_all_marks(saved: Saved, marks: [Mark]) {
   claim series.are_found(saved, offsets(marks))
     and are_marks_of(marks, series.whole(saved, offsets(marks)))
 
-  prove every block in 0..marks.size { series.is_found(saved, block, offsets(marks)[block]) }
-
   series.whole_is_valid(saved, offsets(marks))
 }

@@ -160,28 +160,10 @@ pub proof fn closes_gap(blocks: Blocks) {
   require blocks.is_valid()
   claim every block in 0..blocks.offsets.size + 1 {
     0 <= blocks.offset(0) <= blocks.offset(block) <= blocks.bytes.size
-  } by {
-    offsets_rise(blocks, 0, block)
   }
 
   claim blocks.without_gap().is_valid() and blocks.without_gap().offset(0) == 0
   claim if blocks.is_exact() { blocks.without_gap() == blocks }
-
-  offsets_rise(blocks, 0, 0)
-  prove every block in 0..blocks.offsets.size { blocks.without_gap().holds(block) } by {
-    moves_block(blocks, block)
-  }
-}
-
-proof fn moves_block(blocks: Blocks, block: Int) {
-  require blocks.is_valid(), 0 <= block < blocks.offsets.size
-  claim blocks.without_gap().holds(block)
-
-  offsets_rise(blocks, 0, block)
-  has_block(blocks, block)
-  moved = blocks.without_gap()
-  prove moved.bytes[moved.offset(block)..moved.offset(block + 1)]
-    == blocks.bytes[blocks.offset(block)..blocks.offset(block + 1)]
 }
 
 pub proof fn has_count(blocks: Blocks) {
@@ -324,7 +306,6 @@ pub proof fn versions_agree(series: Series, old_bytes: [u8], new_bytes: [u8]) {
 
   if meaning.parse(old_bytes) is some(first) and meaning.parse(new_bytes) is some(second) {
     meaning.has_layout(old_bytes, first)
-    meaning.has_layout(new_bytes, second)
     meaning.readable_is_intact(second)
     prove every segment in 0..first.size.ceil_div(first.interval) {
       first.bytes_of(segment) == second.bytes_of(segment)

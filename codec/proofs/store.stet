@@ -63,8 +63,6 @@ pub proof fn Store.has_segment(self, segment: Int) {
   spec interval = @blocks.series.interval
   claim (segment * per_segment(interval) < @blocks.offsets.size)
     == (segment < @blocks.series.readings.size.ceil_div(interval))
-
-  series.has_count(@blocks)
 }
 
 proof fn Store.has_in_segment(self, segment: Int, number: Int) {
