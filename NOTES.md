@@ -21,11 +21,10 @@ None.
 - If encodings of a block are the same size, raw wins, and then the distance that's listed first.
 - With no distances, every block is raw.
 - Options outside the format's limits are the caller's mistake, and panic where they're made.
-- `to_bytes` always writes version 2, which takes at most 8 bytes more than version 1, and 8 more for
-  each segment. Version 1 is read unchecked, and any other is `unknown_version`.
-- Damage to the header makes `Reader.open` fail, even if it changes the version to 1.
-- A Reader finds damage in a segment only when a read touches it, and can still read the other
-  segments. The refusal names the first segment that it can't trust. Damage to where a segment begins
-  can cost the one before it too. `Stream.from_bytes` refuses bytes that are damaged anywhere.
+- A stream takes at most 8 bytes more in version 2 than in version 1, and 8 more for each segment.
+  Any other version is `unknown_version`.
+- A header whose checksum is wrong is `bad_header`. One whose version was changed from 2 to 1 is
+  `trailing_bytes`. If a second change to that header makes the length just right for version 1, it
+  opens as version 1, but its index is then out of place, so its reads are refused.
 - If another program left unused bytes before the first segment, loading drops them, since no
   checksum would guard them when the stream is saved again.

@@ -29,31 +29,41 @@ demo/main.stet is a longer example. Build it with `stet build demo/main.stet -o 
 | `append(reading)`, `extend(readings)` | Add readings at the end. |
 | `read(from, to)` | Returns the readings in `from..to`, or fails with `OutOfRange`. A Reader has it too. |
 | `size`, `options` | How many readings there are, and how they're stored. A Reader has them too. |
-| `to_bytes()` | Returns the whole stream as bytes. |
+| `to_bytes()` | Returns the whole stream as bytes, with checksums. |
 | `Reader.open(bytes)` | Reads saved bytes in place. It and its reads can fail with `Damaged`. |
 | `Stream.from_bytes(bytes)` | Loads saved bytes to append more, or fails with `Damaged`. |
 
-**NaNs.** Stet's `F64` has only one NaN. To keep each NaN's own pattern, use `append_bits`, `extend_bits` and `read_bits`, which take and return a `u64`.
+**NaNs.** Stet's `F64` has only one NaN. To keep each NaN's own pattern, use `append_bits`, `extend_bits` and `read_bits`, which take and return a `u64`. The other calls give you Stet's one NaN, with no warning.
 
-**Options.** `distances` says how far back to look for a prediction, and is `[1, 2, 24, 288, 1440]` by default. `restart_interval` is 16,384 by default. A Reader works forward from the last restart point before its range, so a short interval makes its short reads faster. A Stream keeps 25 bytes about each block in memory, and goes straight to the blocks that it needs. But no prediction reaches back past a restart point, so a cycle is stored afresh after each. Make the interval several times the longest distance. The format allows up to 127 distances, and each of these numbers can be from 1 to 2^32 - 1.
+**Options.** `distances` says how far back to look for a prediction, and is `[1, 2, 24, 288, 1440]` by default. `restart_interval` is 16,384 by default. A Reader works forward from the last restart point before its range, and checks the whole of each segment that it touches, so a short interval makes its short reads faster. A Stream keeps 25 bytes about each block in memory, and goes straight to the blocks that it needs. Even so, a very long interval can slow its short reads, since it may have to follow the predictions back to the restart point: one took 1.7 ms, in 10 million readings that were predicted from 24 back. On the other hand, no prediction reaches back past a restart point, so a cycle is stored afresh after each. Make the interval several times the longest distance. The format allows up to 127 distances, and each of these numbers can be from 1 to 2^32 - 1.
 
-**The format** is described at the top of codec/saved.stet, codec/block.stet and codec/codes.stet. It has no checksum, so a flipped bit usually gives wrong readings with no warning, and one in the header can spoil the whole stream.
+**The format** is described at the top of codec/saved.stet, codec/checksums.stet, codec/block.stet and codec/codes.stet. `to_bytes` writes version 2, which has a 4-byte CRC-32 for the header and for each segment. A segment is the readings from one restart point to the next. Bytes of version 1 still open, read and load, but they have no checksums, so a flipped bit in them usually gives wrong readings with no warning. To guard them from now on, load them and save them again.
 
-**Bytes that you don't trust.** Open a Reader and check its `size` before you read or load them. One byte can stand for 256 readings, and loading them, or even reading one, can take a few times the memory that all of them would.
+**Damage.** If bytes of version 2 are damaged by accident, you get your own readings or a refusal. About one time in four billion slips through, and deliberate forgery isn't noticed.
+- `Reader.open` checks just the header, and fails with `Damaged` if that's damaged.
+- A read fails with `bad_segment`, which has the restart point of the first segment that it can't trust. The other segments can still be read, but damage to where a segment begins can cost the one before it too.
+- `Stream.from_bytes` refuses bytes that are damaged anywhere.
+- Bytes that are cut short are refused whole. No call recovers the segments that are left.
+
+**Bytes that you don't trust.** No call takes a limit on memory, so open a Reader and check its `size` before you read or load them. One byte can stand for 256 readings, and loading them, or even reading one, can take a few times the memory that all of them would.
+
+**Another program's bytes.** Loading keeps the blocks of whole segments as they are, even if they could be smaller.
 
 ## Size and speed
-These times are for one core of an AMD EPYC (Zen 5) with AVX-512. The month's are from a quiet machine, and took up to half as long again on a busy one. With only AVX2, the month below takes about 1.7 times as long.
+These times are for one core of an AMD EPYC (Zen 5) with AVX-512. The month's are from a quiet machine, and took up to half as long again on a busy one. With only AVX2, the month below takes about 1.8 times as long.
 
 bench/month.stet is a monitoring program's month: 2,000 streams with the default options, each given a reading a minute for 30 days. Its 86 million readings take 285 MB.
 
 | Phase | Time |
 |-|-:|
 | Append to each stream in turn | 320 ms |
-| Save every stream | 30 ms |
-| Load every stream | 55 ms |
+| Save every stream | 36 ms |
+| Load every stream | 65 ms |
 | Read 50,000 hours and 50,000 days from live streams | 130 ms |
-| The same from saved bytes | 235 ms |
+| The same from saved bytes | 415 ms |
 | Read each stream whole, and add it to a new one | 125 ms |
+
+Without checksums, saving took 30 ms, loading 55 ms, and the reads from saved bytes 240 ms. A Reader checks a segment each time that a read touches it, at 30 to 55 GB a second. So a short read pays the most: with the longest restart interval, one from an 80 MB stream takes over 2 ms. Saving and loading pay about 10 ns more for each segment, which matters if the interval is just a few readings.
 
 Beyond its encoded bytes, a stream that's being appended to takes about 25 KB, of which 16 KB is the last day's readings. One that was loaded, or filled by one long `extend`, takes about 7 KB until it's appended to.
 
@@ -61,33 +71,35 @@ bench/main.stet times one stream of 10 million readings.
 
 | Series | Bytes a reading | `append` | `extend` | A Reader's long `read`, a reading | Its `read` of 100, anywhere |
 |-|-:|-:|-:|-:|-:|
-| Constant | 0.01 | 1.3 ns | 0.6 ns | 0.15 ns | 1.1 µs |
-| Changes one time in 20 | 0.53 | 2.4 ns | 1.2 ns | 0.35 ns | 1.4 µs |
-| A counter | 2.50 | 2.7 ns | 1.7 ns | 0.4 ns | 2.7 µs |
-| Drifts, at full precision | 5.64 | 2.4 ns | 1.3 ns | 0.4 ns | 2.7 µs |
-| Repeats the day before, 9 times in 10 | 1.56 | 2.4 ns | 1.5 ns | 0.4 ns | 3.3 µs |
-| Random bits | 8.00 | 2.3 ns | 1.4 ns | 0.5 ns | 0.9 µs |
+| Constant | 0.01 | 1.3 ns | 0.6 ns | 0.15 ns | 1.0 µs |
+| Changes one time in 20 | 0.53 | 2.4 ns | 1.2 ns | 0.35 ns | 1.3 µs |
+| A counter | 2.50 | 2.7 ns | 1.7 ns | 0.4 ns | 3.1 µs |
+| Drifts, at full precision | 5.64 | 2.4 ns | 1.3 ns | 0.5 ns | 5.4 µs |
+| Repeats the day before, 9 times in 10 | 1.56 | 2.4 ns | 1.5 ns | 0.4 ns | 3.1 µs |
+| Random bits | 8.00 | 2.3 ns | 1.4 ns | 0.4 ns | 5.3 µs |
 
-A Reader checks a range of more than 2^20 readings before it makes room for them, so that a damaged size can't use up your memory. That adds up to 0.3 ns a reading.
+A Reader checks a range of more than 2^20 readings before it makes room for them, so that a damaged size can't use up your memory. That adds up to 0.5 ns a reading.
 
 ## What's proved
-These hold for any options, readings and bytes, and cover the vector code. The rules are numbered as in NOTES.md.
+These hold for any options, readings and bytes, in both versions of the format, and cover the vector code. The rules are numbered as in NOTES.md.
 
 1. **Every reading comes back bit for bit.** After any mix of appends, a stream's read of any range returns what was added there. So does a Reader of its saved bytes, and a stream that's loaded from them. A double comes back with the same `bits()`.
-2. **Each block is the smallest.** A stream's saved bytes are exactly those that the format gives its readings and options. There each block is the shortest of raw and every distance, and a tie goes to raw and then to the first distance. The exception is a stream that was loaded from other bytes, such as damaged ones, since loading keeps whole segments as they are.
-3. **A read needs nothing before its restart point.** Two Readers with the same options and size, and the same bytes in the segments that a range touches, give the same answer for it. That's about answers, and not about which memory is touched or how long it takes.
+2. **Each block that this package encodes is the smallest.** A stream's saved bytes are exactly those that the format gives its readings and options. There each block is the shortest of raw and every distance, and a tie goes to raw and then to the first distance. The exception is a stream that was loaded from other bytes, such as another program's or damaged ones of version 1, since loading keeps whole segments as they are.
+3. **A read needs nothing before its restart point.** If a range can be read, it reads the same whatever is changed outside the header and the segments that it touches. A segment's bytes are its blocks, its checksum, and the index entries that say where it begins and ends. Two Readers with the same options and size also give the same answer for a range, if they find and trust the same blocks for its segments. That's about answers, and not about which memory is touched or how long it takes.
 4. **Saving and loading changes nothing.** The loaded stream has the same readings and options, and after the same appends it saves the same bytes. With the exception in rule 2, only the readings and options are proved the same.
 5. **No bytes and no range can make a call panic or loop forever,** whether on a Reader or on a Stream, however it was loaded.
    - A read fails with `OutOfRange` exactly when its range is backwards or isn't inside the stream.
    - A Reader refuses just what the format does, and otherwise returns what the bytes mean. Loading succeeds exactly when a Reader could read the whole stream, and then the two agree on every range.
+6. **Damage is refused,** in version 2. A Reader opens only if the header has its checksum, and a read succeeds only if each segment that it touches has its own. Whatever one byte of a saved stream's header is changed to, it can't be opened or loaded. Whatever one byte of a segment's checksum or blocks is changed to, it can't be loaded, and a read is refused or right. That damage to the index, or to several bytes, changes a checksum is only tested. The odds that it doesn't are those of a CRC-32.
+7. **Streams of version 1 still read the same.** The bytes that version 1 gives any readings read back, from a Reader or a loaded stream. After any appends, that stream saves the same bytes as one that was never saved.
 
 **Where the proofs stop.**
-- They go by the format as it's written in codec/format.stet (writing a block), codec/meaning.stet (reading any bytes) and codec/series.stet (a whole stream). Those call none of the package's code. That they match the format's description in words is only tested, by the plain codec.
+- They go by the format as it's written in codec/format.stet (writing a block), codec/meaning.stet (reading any bytes) and codec/series.stet (a whole stream). Those call none of the package's code, and take the CRC-32 from Stet's library. That they match the format's description in words is only tested, by the plain codec.
 - They don't cover running out of memory, or say anything about speed.
 - Which kind of `Damaged` a refusal reports, and which segment it names, are only tested.
 - They're about the source. That the compiler's vector instructions do the same is only tested.
 
-The rules that involve several calls are in proved.stet. The rest are claims on the calls in floatstream.stet, where `readings` stands for all that a stream has been given. That field is only for claims, and takes no memory. Lemmas are in codec/proofs/ and proofs/.
+The rules that involve several calls are in proved.stet. The rest are claims on the calls in floatstream.stet, where `readings` stands for all that a stream has been given. That field is only for claims, and takes no memory. Lemmas are in codec/proofs/, proofs/ and codec/damage.stet.
 
 A program that imports the package proves some of these again in its first `stet prove`, which takes about a minute on four cores.
 
@@ -98,9 +110,13 @@ A program that imports the package proves some of these again in its first `stet
 The other calls of `panic` in the package are proved never to be reached.
 
 ## What's tested
-check/plain.stet is a slow encoder and decoder, written from the format's description. A trial (check/trial.stet) picks random distances, a restart interval and readings that include odd bit patterns. It appends them in random ways, saving and loading as it goes, and compares the bytes and random ranges with the plain codec's. Then it damages the bytes. A Reader has to refuse or answer just as the plain decoder does, and a stream that still loads is read anywhere, appended to and saved again.
+check/plain.stet is a slow encoder and decoder, written from the format's description. A trial (check/trial.stet) picks random distances, a restart interval and readings that include odd bit patterns. It appends them in random ways, saving and loading as it goes, and compares the bytes and random ranges with the plain codec's. Then it damages the bytes, in two ways.
+- It damages bytes of version 1, and tries them as they are and in version 2 with checksums that match, so that bad headers, indexes and blocks get all the way through. A Reader has to refuse or answer just as the plain decoder does, and a stream that still loads is read anywhere, appended to and saved again.
+- It changes, wipes or overwrites bytes of version 2, and leaves the checksums alone. Loading has to fail, and a read has to fail or give the readings that were saved.
 
+The tests are run as follows.
 - `stet test` runs trials with the vector code a lane at a time, along with each module's own tests and examples worked by hand.
+- tests/accidents.tests flips every bit of a stream, and checks which segment each refusal names. It also moves segments, and swaps in another stream's header.
 - tests/saved.tests reads and loads bytes whose header overstates their size, under a limit on memory.
 - test/trials.sh runs 3,000 trials on the real instructions, both with AVX-512, if the machine has it, and without. For more, build check/main.stet, and pass it a first seed and a count.
 - test/month.sh and test/long_series.sh check the benchmarks' answers.
