@@ -31,7 +31,8 @@ pub fn old_stream(values: [u64], distances: [Int], restart_interval: Int) -> Lis
 // Rewrites bytes of version 1 in this version. If they're damaged, the checksums are those of the
 // damaged bytes, as a forger's would be. So the damage gets past them, and on to the decoder.
 pub fn Version.rewrite(self, old_bytes: [u8]) -> List<u8> {
-  if self == :unchecked { return old_bytes }
+  // Bytes that end before the number of distances have no place for a checksum.
+  if self == :unchecked or old_bytes.size < 25 { return old_bytes }
 
   var header = copy old_bytes.first_items(25 + 4 * Int(old_bytes[24]))
   if header[3] == 1 { header[3] = 2 }
@@ -134,7 +135,7 @@ data Parts {
 // Returns none if the header doesn't say where the parts are. It doesn't check the header
 // otherwise.
 fn split(bytes: [u8]) -> Parts? {
-  header = try bytes.slice(0, 25 + 4 * Int(bytes[24]))
+  header = try bytes.slice(0, 25 + 4 * Int(try bytes.get(24)))
   size = try Size.of(header.load_le64(4))
   interval = Int(header.load_le32(20))
   if interval == 0 { return none }
