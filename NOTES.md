@@ -10,10 +10,19 @@ None.
 3. A read needs nothing that was stored before its restart point. Damage there, outside the header,
    doesn't affect it.
 4. A stream that I save, load and append to is the same as one that I never saved.
-5. Damaged bytes or a bad range never crash my program.
+5. Damaged bytes or a bad range never crash my program. Nor can accidental damage make recovery take
+   more memory than the sound log would.
 6. If a stream that I save now is damaged by accident, I get my own readings or a refusal, and never
    other readings. About one time in four billion may slip through.
 7. Every stream that I saved before, in version 1 of the format, still reads the same.
+8. Wherever my log is cut after its whole save, I get back every reading of that save and of the
+   updates that are wholly there.
+9. Whatever accident befalls a log, I get a refusal or the first so many of my own readings, never
+   others. About one time in four billion may slip through.
+10. A stream that I recover and append to saves the same bytes as one that never crashed.
+11. An update that's all there but damaged is never called cut short.
+12. An update takes at most 24 bytes more than the smaller of 8 bytes a reading, and a whole save of
+    just its readings.
 
 ## Other rules
 - A reading whose prediction would lie before its restart point is predicted as zero. So a distance
@@ -28,3 +37,9 @@ None.
   opens as version 1, but its index is then out of place, so its reads are refused.
 - If another program left unused bytes before the first segment, loading drops them, since no
   checksum would guard them when the stream is saved again.
+- An update from a bad position fails with the range from that position to the stream's size.
+- Recovery refuses version 1 as `unknown_version(1)`, even if that's a 2 that was damaged.
+- Fewer than 24 leftover bytes are too few to judge, and count as cut short.
+- An update that's cut short is untrusted all the same if its first 24 bytes show that it's damaged,
+  leaves a gap or has other options. Whether it follows the same readings isn't known until it's all
+  there.
