@@ -18,12 +18,13 @@ import ./codec/reading { Reading, patterns }
 import ./codec/saved { Header }
 import ./codec/segments { Segments }
 import ./codec/series { Blocks, Series }
-import ./codec/sinks { Bits, Discard, Doubles, History, Sink, are_doubles }
+import ./codec/sinks { Bits, Discard, Doubles, History, Sink, Words, are_doubles }
 import ./codec/store { Store, has_index }
 import ./codec/survey { block_size }
+import ./codec/update as updates { Update, context_size }
 import ./codec/window as windows { Window, reach_of }
 
-part proofs/floatstream
+part logs, proofs/floatstream
 
 pub type Distance = windows.Distance
 pub type RestartInterval = segments.RestartInterval

@@ -41,6 +41,36 @@ pub Discard is Sink {
   fn put(edit self, run: [u64]) { @bits = proof_only(@bits + run) }
 }
 
+// Writes each value in 8 bytes, lowest first.
+pub type Words { bytes: List<u8>, bits: ProofOnly<List<u64>> = proof_only([]) }
+
+pub fn Words.new(room: Size) -> Words {
+  var bytes = List<u8>()
+  bytes.reserve_exact(8 * room)
+  Words { bytes }
+}
+
+pub fn Words.finish(take self) -> List<u8> { take @bytes }
+
+pub Words is Sink {
+  spec fn taken(self) -> [u64] { @bits }
+  Settings = Bool
+  spec fn settings(self) -> Bool { true }
+
+  fn put(edit self, run: [u64]) {
+    start = @bytes.size
+    @bytes.grow_by(8 * run.size, 0)
+    store_words(run, edit @bytes[start..])
+    @bits = proof_only(@bits + run)
+  }
+}
+
+simd fn store_words(values: [u64], edit out: [u8]) {
+  require out.size == 8 * values.size
+
+  for i in 0..values.size { out.store_le64(8 * i, values[i]) }
+}
+
 pub type Doubles { list: List<F64>, bits: ProofOnly<List<u64>> = proof_only([]) }
   claim are_doubles(@list, @bits)
 

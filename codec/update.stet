@@ -1,0 +1,50 @@
+// The bytes of an update, which has a stream's readings from some position to its end. Numbers have
+// their lowest byte first.
+//
+//   8 bytes    the position of its first reading
+//   8 bytes    2n if its body is n bytes of raw readings, or 2n + 1 if it's a whole save of n bytes
+//   4 bytes    the header's checksum
+//   4 bytes    the body's checksum
+//   n bytes    the body
+//
+// A raw reading takes 8 bytes. A whole save has the stream's options and just the update's
+// readings, and is used only if it's smaller.
+//
+// Each checksum is a CRC-32, and also covers what a log has to have already for the update to
+// belong. The header's covers the stream's restart interval and distances, in 4 bytes each, and
+// then the update's first 16 bytes. So a damaged size can't pass for an update that's cut short.
+// The body's covers those same bytes, then the context, and then the body. The context is the 256
+// readings before the position, or all of them if there are fewer, in 8 bytes each.
+
+import crc
+import ./segments { RestartInterval }
+import ./window { Distance }
+
+pub const context_size = 256
+
+const header_size = 24
+
+pub data Update { position: Size, is_raw: Bool, body: [u8] }
+
+// Returns the checksum that each header's carries on from.
+pub fn options_checksum(restart_interval: RestartInterval, distances: [Distance]) -> u32 {
+  var checksum = crc.crc32(0, u32(restart_interval).le_bytes())
+  for distance in distances { checksum = crc.crc32(checksum, u32(distance).le_bytes()) }
+  checksum
+}
+
+pub fn Update.to_bytes(self, options: u32, context: [u8]) -> List<u8> {
+  var out = List<u8>()
+  out.reserve_exact(header_size + @body.size)
+  out.put_le_i64(@position)
+  out.put_le_i64(2 * @body.size + Int(not @is_raw))
+  checksum = crc.crc32(options, out)
+  out.put_le32(checksum)
+  out.put_le32(body_checksum(checksum, context, @body))
+  out.extend(@body)
+  out
+}
+
+fn body_checksum(header: u32, context: [u8], body: [u8]) -> u32 {
+  crc.crc32(crc.crc32(header, context), body)
+}
