@@ -29,6 +29,7 @@ part logs, proofs/floatstream
 pub type Distance = windows.Distance
 pub type RestartInterval = segments.RestartInterval
 pub type Damaged = saved.Damaged
+pub type Ending = updates.Ending
 
 pub data Options {
   // How far back to look for a prediction. Each one takes some time to try. The defaults are the

@@ -1,4 +1,5 @@
-// Saves only what's new. A log is a whole save, followed by any number of updates.
+// Saves only what's new, and recovers after a crash. A log is a whole save, followed by any number
+// of updates.
 
 part of floatstream
 
@@ -26,6 +27,92 @@ fn Stream.smallest_body(self, position: Size) -> (Bool, List<u8>) {
   }
 
   (true, @words(position, @size))
+}
+
+// `used` is how many of the log's bytes the stream came from. Cut the log there before adding to
+// it.
+pub data Recovery { stream: Stream, used: Size, ending: Ending }
+
+// Loads a log's whole save, and takes its updates in order until there's one that it can't. It
+// fails only if the whole save is damaged, or is of version 1.
+pub fn Stream.recover(log: [u8]) -> Recovery fails Damaged {
+  front = saved.front_of(log)
+  var stream = Stream.from_bytes(front), used = front.size
+  options = stream.options.checksum()
+  while used < log.size {
+    size = stream.take_update(log[used..], options) catch ending {
+      return Recovery { stream, used, ending }
+    }
+
+    used += size
+  }
+
+  Recovery { stream, used, ending: :complete }
+}
+
+// Adds the new readings of the update that begins these bytes, and returns its size. If it fails,
+// it has added none.
+fn Stream.take_update(edit self, bytes: [u8], options: u32) -> Size fails Ending {
+  update = updates.find(bytes, options, @size)
+  if not update.is_intact(bytes, @context(update.position)) { fail :untrusted }
+
+  body = Body.open(update, @options) else fail :untrusted
+  overlap = min(@size - update.position, body.size())
+  if not @matches(update.position, body, overlap) { fail :untrusted }
+  body.scan(overlap, body.size(), edit self)
+  update.size()
+}
+
+// Whether the `count` readings from `position` on are the body's first.
+//
+// They can take far more memory than their bytes do, so they're compared in pieces. Each piece may
+// be decoded from its restart point, so there are never many.
+fn Stream.matches(self, position: Size, body: Body, count: Size) -> Bool {
+  require position + count <= @size, count <= body.size()
+
+  piece = max(4096, count / 256)
+  var at: Size = 0
+  while at < count {
+    end = min(at + piece, count)
+    var words = Words.new(end - at)
+    body.scan(at, end, edit words)
+    if words.finish() != @words(position + at, position + end) { return false }
+    at = end
+  }
+
+  true
+}
+
+// An update's readings.
+type Body = raw([u8]) | saved(Reader)
+
+// Returns none unless every reading can be read. Only a forged update gets this far and fails.
+fn Body.open(update: Update, options: Options) -> Body? {
+  if update.is_raw {
+    return if update.body.size % 8 == 0 { :raw(update.body) } else { none }
+  }
+
+  reader = Reader.open(update.body) catch _ { return none }
+  if reader.options != options { return none }
+  var discard = Discard.new()
+  reader.scan(0, reader.size, edit discard) catch _ { return none }
+  :saved(reader)
+}
+
+fn Body.size(self) -> Size {
+  match self {
+    :raw(bytes) => bytes.size / 8
+    :saved(reader) => reader.size
+  }
+}
+
+fn Body.scan(self, from: Size, to: Size, edit sink: any Sink) {
+  require from <= to <= @size()
+
+  match self {
+    :raw(bytes) => for at in from..to { sink.put([bytes.load_le64(8 * at)]) }
+    :saved(reader) => reader.scan(from, to, edit sink) catch _ { panic("the body was checked") }
+  }
 }
 
 // Returns the readings that an update from this position has to follow.

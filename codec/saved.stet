@@ -41,6 +41,7 @@ Damaged is Shown {
   fn text(self) -> Text {
     match self {
       :not_a_stream => "these bytes aren't a float stream"
+      :unknown_version(1) => "version 1 has no checksums, so load and save it to begin a log"
       :unknown_version(number) => "the stream's format has the unknown version {number}"
       :bad_header => "the stream's header is impossible"
       :truncated => "the stream is cut short"
@@ -187,6 +188,16 @@ pub fn split(bytes: [u8]) -> (Header, [u8], Checksums?, [u8]) fails Damaged {
   }
 
   (header, bytes[index_at..index_end], stored, bytes[blocks_at..])
+}
+
+// Returns the whole save at the front of a log, or as much of it as there is. This goes by a header
+// that hasn't been checked yet, so the result still has to be loaded.
+pub fn front_of(log: [u8]) -> [u8] fails Damaged {
+  header = read_header(log)
+  if log[3] == unchecked_version { fail :unknown_version(unchecked_version) }
+
+  index_at = fixed_size + 4 * header.distances.size + 4
+  log.first_items(index_at + 12 * header.segment_count() + header.blocks_size)
 }
 
 // Checks the header's fields against the checksum that follows them, and returns it if there is

@@ -22,9 +22,16 @@ import ./window { Distance }
 
 pub const context_size = 256
 
+const fields_size = 16
 const header_size = 24
 
+// How a log ends: with every byte used, partway through an update, or at an update that's damaged
+// or doesn't belong.
+pub type Ending = complete | cut_short | untrusted
+
 pub data Update { position: Size, is_raw: Bool, body: [u8] }
+
+pub fn Update.size(self) -> Int { header_size + @body.size }
 
 // Returns the checksum that each header's carries on from.
 pub fn options_checksum(restart_interval: RestartInterval, distances: [Distance]) -> u32 {
@@ -35,7 +42,7 @@ pub fn options_checksum(restart_interval: RestartInterval, distances: [Distance]
 
 pub fn Update.to_bytes(self, options: u32, context: [u8]) -> List<u8> {
   var out = List<u8>()
-  out.reserve_exact(header_size + @body.size)
+  out.reserve_exact(@size())
   out.put_le_i64(@position)
   out.put_le_i64(2 * @body.size + Int(not @is_raw))
   checksum = crc.crc32(options, out)
@@ -43,6 +50,28 @@ pub fn Update.to_bytes(self, options: u32, context: [u8]) -> List<u8> {
   out.put_le32(body_checksum(checksum, context, @body))
   out.extend(@body)
   out
+}
+
+// Returns the update that begins these bytes, if its header suits a stream with these options and
+// this many readings. Its body is left for `is_intact` to check.
+pub fn find(bytes: [u8], options: u32, readings: Size) -> Update fails Ending {
+  if bytes.size < header_size { fail :cut_short }
+  if bytes.load_le32(fields_size) != crc.crc32(options, bytes[..fields_size]) { fail :untrusted }
+
+  (position, tag) = (bytes.load_le64(0), bytes.load_le64(8))
+  if position > readings { fail :untrusted }
+  body_size = Int(tag / 2)
+  if body_size > bytes.size - header_size { fail :cut_short }
+
+  body = bytes[header_size..header_size + body_size]
+  Update { position: Size(position), is_raw: tag % 2 == 0, body }
+}
+
+// Whether the body has its checksum, given the bytes that the update was found in.
+pub fn Update.is_intact(self, bytes: [u8], context: [u8]) -> Bool {
+  require bytes.size >= header_size
+
+  bytes.load_le32(fields_size + 4) == body_checksum(bytes.load_le32(fields_size), context, @body)
 }
 
 fn body_checksum(header: u32, context: [u8], body: [u8]) -> u32 {

@@ -1,0 +1,198 @@
+// Tests of recovering a log, through the calls that a user has.
+
+import floatstream { Damaged, Ending, Options, Reader, Stream }
+
+const options = Options { distances: [1], restart_interval: 256 }
+
+fn counter() -> List<u64> { List.filled_by(1000, i => F64(i).bits()) }
+
+fn stream_of(values: [u64], take with_options: Options = options) -> Stream {
+  var stream = Stream.new(with_options)
+  stream.extend_bits(values)
+  stream
+}
+
+fn saved(size: Int) -> List<u8> { stream_of(counter()[..size]).to_bytes() }
+
+fn update(from: Int, to: Int) -> List<u8> { stream_of(counter()[..to]).update_from(from) }
+
+fn a() -> List<u8> { update(600, 601) }
+fn b() -> List<u8> { update(601, 768) }
+fn c() -> List<u8> { update(768, 1000) }
+fn sound_log() -> List<u8> { concat([saved(600), a(), b(), c()]) }
+
+// Where the sound log's save and each of its updates end, and how many readings there are by then.
+fn ends() -> List<(Int, Int)> {
+  [(1413, 600), (1413 + a().size, 601), (1413 + a().size + b().size, 768), (sound_log().size, 1000)]
+}
+
+fn expect_recovers(log: [u8], values: [u64], used: Int, ending: Ending) {
+  recovery = Stream.recover(log)
+  expect recovery.stream.read_bits(0, recovery.stream.size) == values
+  expect (recovery.used, recovery.ending) == (used, ending)
+}
+
+test "a sound log is recovered whole, but can't be loaded or opened" {
+  log = sound_log()
+  expect saved(600).size == 1413 and a().size <= 32
+  expect_recovers(log, counter(), log.size, :complete)
+  expect Stream.recover(log).stream.to_bytes() == saved(1000)
+  expect saved(1000).size == 2289
+  expect Stream.from_bytes(log) fails :trailing_bytes
+  expect Reader.open(log) fails :trailing_bytes
+  expect_recovers(log[..1413], counter()[..600], 1413, :complete)
+}
+
+test "a log that's cut in its whole save fails as loading does" {
+  log = sound_log()
+  for cut in 0..3 { expect Stream.recover(log[..cut]) fails :not_a_stream }
+  for cut in 3..1413 { expect Stream.recover(log[..cut]) fails :truncated }
+}
+
+test "a log that's cut later gives what's wholly there, and can be carried on" {
+  set_time_limit(120s)
+  (log, values, all_ends) = (sound_log(), counter(), ends())
+  for cut in 1413..=log.size {
+    (used, size) = all_ends.last_where(((end, _)) => end <= cut) else panic("the save is there")
+    expect_recovers(
+      log[..cut],
+      values[..size],
+      used,
+      if used == cut { :complete } else { :cut_short },
+    )
+
+    var stream = Stream.recover(log[..cut]).stream
+    stream.extend_bits(values[size..])
+    mended = concat([log[..used], stream.update_from(size)])
+    expect_recovers(mended, values, mended.size, :complete)
+  }
+}
+
+fn flipped(take bytes: List<u8>, at: Int, bit: Int) -> List<u8> {
+  bytes[at] ^= u8(1) << bit
+  bytes
+}
+
+fn refusal_to_load(bytes: [u8]) -> Damaged? {
+  _ = Stream.from_bytes(bytes) catch e { return e }
+  none
+}
+
+test "every flipped bit of the whole save fails as loading does" {
+  set_time_limit(120s)
+  log = sound_log()
+  for at in 0..1413 {
+    for bit in 0..8 {
+      bytes = flipped(log, at, bit)
+      expect Stream.recover(bytes) fails Damaged(e) and e == refusal_to_load(bytes[..1413])
+    }
+  }
+}
+
+test "every flipped bit of an update is untrusted" {
+  set_time_limit(120s)
+  (log, values) = (sound_log(), counter())
+  number = each(0..3)
+  (start, size) = ends()[number]
+  for at in start..ends()[number + 1].0 {
+    for bit in 0..8 {
+      expect_recovers(flipped(log, at, bit), values[..size], start, :untrusted)
+    }
+  }
+}
+
+test "filler after a log is untrusted, unless there's too little to judge" {
+  log = sound_log()
+  (count, ending) =
+    each((1, Ending.cut_short), (23, :cut_short), (24, :untrusted), (4096, :untrusted))
+  expect_recovers(log + List.filled(count, each(u8(0), 255)), counter(), log.size, ending)
+}
+
+test "an update that leaves a gap is untrusted, and nothing after it is used" {
+  rest = each(c(), c() + b(), c()[..24], update(602, 768))
+  expect_recovers(concat([saved(600), a(), rest]), counter()[..601], 1413 + a().size, :untrusted)
+}
+
+test "an update that begins earlier adds only what's new" {
+  log = each(
+    concat([saved(600), a(), b(), b(), a(), c()]),
+    concat([saved(700), a(), b(), c()]),
+    concat([saved(600), update(0, 1000)]),
+    concat([saved(997), update(995, 1000)]),
+  )
+
+  expect_recovers(log, counter(), log.size, :complete)
+  expect Stream.recover(log).stream.to_bytes() == saved(1000)
+}
+
+fn changed_at(at: Int) -> Stream {
+  var values = counter()
+  values[at] = (-1.0).bits()
+  stream_of(values)
+}
+
+test "another stream's update is untrusted" {
+  other = each(
+    changed_at(344),
+    changed_at(599),
+    stream_of(counter(), Options { distances: [2], restart_interval: 256 }),
+    stream_of(counter(), Options { distances: [1, 1], restart_interval: 256 }),
+    stream_of(counter(), Options { distances: [1], restart_interval: 257 }),
+  )
+
+  expect_recovers(saved(600) + other.update_from(600), counter()[..600], 1413, :untrusted)
+}
+
+test "so it is near the start, where fewer than 256 readings come before it" {
+  log = saved(10) + changed_at(0).update_from(10)
+  expect_recovers(log, counter()[..10], saved(10).size, :untrusted)
+}
+
+test "streams that agree for 256 readings aren't told apart" {
+  log = saved(600) + changed_at(343).update_from(600)
+  expect_recovers(log, counter(), log.size, :complete)
+}
+
+test "readings that overlap have to match bit for bit" {
+  empty = Stream.new().to_bytes()
+  expect empty.size == 49
+  first: List<u64> = [0, 0x7ff0_0000_0000_0002]
+  log = empty + stream_of(first, Options {}).update_from(0)
+  expect_recovers(log, first, log.size, :complete)
+
+  others: List<List<u64>> = [[1 << 63, 0x7ff0_0000_0000_0002, 1], [0, 0x7ff0_0000_0000_0003, 1]]
+  for other in others {
+    expect_recovers(log + stream_of(other, Options {}).update_from(0), first, log.size, :untrusted)
+  }
+
+  longer = log + stream_of(first + [1], Options {}).update_from(0)
+  expect_recovers(longer, first + [1], longer.size, :complete)
+}
+
+test "so they do in every piece of a long overlap" {
+  values = List.filled_by(9000, i => F64(i / 100).bits())
+  front = stream_of(values).to_bytes()
+  log = front + stream_of(values + [7]).update_from(5)
+  expect_recovers(log, values + [7], log.size, :complete)
+
+  var other = values + [7]
+  other[each(5, 4100, 4101, 8999)] ^= 1
+  expect_recovers(front + stream_of(other).update_from(5), values, front.size, :untrusted)
+}
+
+test "version 1 is refused until it has been loaded and saved" {
+  old_bytes: List<u8> = [
+    0x54, 0x46, 0x53, 0x01, 0x04, 0x00, 0x00, 0x00, 0x00, 0x00, 0x00, 0x00, 0x0b, 0x00, 0x00, 0x00,
+    0x00, 0x00, 0x00, 0x00, 0x00, 0x01, 0x00, 0x00, 0x01, 0x01, 0x00, 0x00, 0x00, 0x00, 0x00, 0x00,
+    0x00, 0x00, 0x00, 0x00, 0x00, 0x01, 0x0d, 0x2b, 0x29, 0x2a, 0x80, 0x34, 0x40, 0x40, 0xc0, 0x01,
+  ]
+
+  expect Stream.recover(old_bytes) fails :unknown_version(1)
+
+  var stream = Stream.from_bytes(old_bytes)
+  var log = stream.to_bytes()
+  stream.append(21.25)
+  log.extend(stream.update_from(4))
+  expect_recovers(log, [20.5, 20.5, 20.75, 21.0, 21.25].map(x => x.bits()), log.size, :complete)
+  expect Stream.recover(old_bytes + stream.update_from(4)) fails :unknown_version(1)
+}
