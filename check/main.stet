@@ -2,6 +2,7 @@
 //
 // Its arguments are the first seed, and how many to try.
 
+import ./log_trial
 import ./trial
 
 type Usage {}
@@ -16,7 +17,11 @@ fn main() -> u8 {
   count = count_text.to_int() else fail Usage {}
   for seed in first..first + count {
     // One stream in eight is long enough for the default restart interval, and for many pages.
-    trial.run(u64.wrap(seed), if seed % 8 == 0 { 40_000 } else { 5000 }, 6) catch e {
+    max_size = if seed % 8 == 0 { 40_000 } else { 5000 }
+    {
+      trial.run(u64.wrap(seed), max_size, 6)
+      log_trial.run(u64.wrap(seed), max_size, 6)
+    } catch e {
       Log.line("seed {seed} failed: {e}")
       return 1
     }

@@ -1,4 +1,4 @@
-// Slow updates, written from the format's description. They call none of the package's code.
+// Slow updates and recovery, written from their descriptions. They call none of the package's code.
 
 import crc
 import ./plain
@@ -25,6 +25,45 @@ pub fn Recorded.sealed(self, position: Int, is_raw: Bool, body: [u8]) -> List<u8
     body,
   ])
 }
+
+pub type Ending = complete | cut_short | untrusted
+
+// Takes the updates that follow a whole save of these readings. It returns how many of their bytes
+// it used, and why it stopped.
+pub fn Recorded.recover(edit self, updates: [u8]) -> (Int, Ending) {
+  var used = 0
+  while used < updates.size {
+    rest = updates[used..]
+    if rest.size < 24 { return (used, :cut_short) }
+    (position, tag) = (rest.load_le64(0), rest.load_le64(8))
+    if rest.load_le32(16) != crc.crc32(0, @options() + rest[..16]) or position > @values.size {
+      return (used, :untrusted)
+    }
+
+    if tag / 2 > rest.size - 24 { return (used, :cut_short) }
+    update = rest[..24 + Int(tag / 2)]
+    @values = @after(Int(position), tag % 2 == 0, update) else return (used, :untrusted)
+    used += update.size
+  }
+
+  (used, :complete)
+}
+
+// Returns all the readings once an update has been taken, or none if it can't be.
+fn Recorded.after(self, position: Int, is_raw: Bool, update: [u8]) -> List<u64>? {
+  body = update[24..]
+  if update != @sealed(position, is_raw, body) { return none }
+  theirs = @values[..position] + try if is_raw { raw_values(body) } else { saved_values(body) }
+  if @values.first_items(theirs.size) != theirs.first_items(@values.size) { return none }
+  if theirs.size > @values.size { theirs } else { @values }
+}
+
+fn raw_values(body: [u8]) -> List<u64>? {
+  if body.size % 8 == 0 { body.chunks(8).map(word => word.load_le64(0)) } else { none }
+}
+
+// A trial only forges what comes after a whole save's header, so that has to be sound.
+fn saved_values(body: [u8]) -> List<u64>? { plain.read(body, 0, Int(body.load_le64(4))) }
 
 fn Recorded.options(self) -> List<u8> {
   var bytes = List<u8>()

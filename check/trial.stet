@@ -60,12 +60,12 @@ fn check_versions(old_bytes: [u8], edit rng: Rng) {
   }
 }
 
-fn check(is_right: Bool, what: Str) {
+pub fn check(is_right: Bool, what: Str) {
   if not is_right { fail Mismatch { what } }
 }
 
 // These favor the numbers at which the code takes another path.
-fn any_options(edit rng: Rng) -> Options {
+pub fn any_options(edit rng: Rng) -> Options {
   count = if rng.below(50) == 0 { 127 } else { rng.below(6) }
   distances = List.filled_by(count, _ => match rng.below(8) {
     0 | 1 => rng.between(1, 2)
@@ -88,7 +88,7 @@ fn any_options(edit rng: Rng) -> Options {
 }
 
 // Between the pieces, the stream is read, and may be saved and loaded.
-fn add_in_pieces(values: [u64], edit stream: Stream, edit rng: Rng) {
+pub fn add_in_pieces(values: [u64], edit stream: Stream, edit rng: Rng) {
   while stream.size < values.size {
     longest = [3, 40, 600, values.size][rng.below(4)]
     piece = values[stream.size..].first_items(rng.between(1, longest))
@@ -187,7 +187,7 @@ fn after_accident(bytes: [u8], edit rng: Rng) -> List<u8> {
 
 // Most of a stream is kept bytes, which can be anything. So this aims at the header and the index,
 // and at the tag, bitmap and codes that begin a block.
-fn damaged(bytes: [u8], edit rng: Rng) -> List<u8> {
+pub fn damaged(bytes: [u8], edit rng: Rng) -> List<u8> {
   starts = plain.block_starts(bytes)
   var other = copy bytes
   for _ in 0..rng.between(1, 2) {

@@ -1,6 +1,8 @@
 // Tests of recovering a log, through the calls that a user has.
 
 import floatstream { Damaged, Ending, Options, Reader, Stream }
+import tasks
+import /check/plain_log { Recorded }
 
 const options = Options { distances: [1], restart_interval: 256 }
 
@@ -195,4 +197,55 @@ test "version 1 is refused until it has been loaded and saved" {
   log.extend(stream.update_from(4))
   expect_recovers(log, [20.5, 20.5, 20.75, 21.0, 21.25].map(x => x.bits()), log.size, :complete)
   expect Stream.recover(old_bytes + stream.update_from(4)) fails :unknown_version(1)
+}
+
+test "a forged update is untrusted unless its body is readings, with the stream's options" {
+  recorded = Recorded { values: counter()[..600], distances: [1], restart_interval: 256 }
+  newest = stream_of(counter()[600..]).to_bytes()
+  log = saved(600) + recorded.sealed(600, false, newest)
+  expect_recovers(log, counter(), log.size, :complete)
+
+  forged = each(
+    recorded.sealed(600, true, [1, 2, 3, 4, 5, 6, 7, 8, 9]),
+    recorded.sealed(600, false, []),
+    recorded.sealed(600, false, newest + [0]),
+    recorded.sealed(600, false, flipped(newest, newest.size - 1, 0)),
+    recorded.sealed(600, false, stream_of(counter()[600..], Options {}).to_bytes()),
+  )
+
+  expect_recovers(saved(600) + forged, counter()[..600], 1413, :untrusted)
+}
+
+// Running out of memory ends a program, and no claim covers that. This limit is a quarter of what
+// the readings below would take if they were all decoded at once.
+const little_memory = tasks.Limits { memory: 1 << 20 }
+
+fn recover_in_little_memory(log: [u8]) -> (Int, Ending) {
+  tasks.isolated(limits: little_memory, () => {
+    recovery = Stream.recover(log)
+    (Int(recovery.stream.size), recovery.ending)
+  })
+}
+
+test "neither damage nor a repeated write makes recovery run out of memory" {
+  set_time_limit(120s)
+  var stream = Stream.new()
+  front = stream.to_bytes()
+  stream.extend_bits(List.filled(1 << 19, 20.5.bits()))
+  long = stream.update_from(0)
+  expect recover_in_little_memory(front + long) == (1 << 19, :complete)
+  expect recover_in_little_memory(concat([front, long, long])) == (1 << 19, :complete)
+
+  // These are the update's header, and that of the whole save in it.
+  for at in 0..24 + 49 {
+    for bit in 0..8 {
+      expect recover_in_little_memory(front + flipped(long, at, bit)) == (0, :untrusted)
+    }
+  }
+
+  for at in 0..front.size {
+    for bit in 0..8 {
+      expect recover_in_little_memory(flipped(front, at, bit) + long) fails Damaged(_)
+    }
+  }
 }
