@@ -1,7 +1,11 @@
 # Notes
 
 ## Open questions
-None.
+1. Is 4 KB more for a few streams a fair price for quick updates? With a very long restart interval,
+   the newest readings may depend on all those before them, so an update can't be quick unless the
+   stream keeps some. It now keeps 512, once a block that's 65,536 or more after its restart point is
+   predicted from more than 2 back. That never happens with the default interval. Keeping more would
+   also make such a stream's updates of more than 256 readings quick.
 
 ## Rules that must always hold
 1. Every reading comes back bit for bit, whichever range I ask for.

@@ -54,6 +54,11 @@ OutOfRange is Shown {
 // appends in the cache, and on few pages of memory.
 const stage_size = 32
 
+// Reading a block that looks past its tail can mean decoding all the way from its restart point. If
+// one is this far from there, the stream starts to keep enough readings for an update of a block.
+const longest_walk = 1 << 16
+const newest_size = context_size + block_size
+
 // A series that can be appended to and read.
 //
 // Its size matters to a list of them. It's 448 bytes, and at 512, which makes streams compete for
@@ -71,14 +76,17 @@ pub type Stream {
   // are in the window. A window with too little reach has no history, and gets that from the
   // finished blocks when it's needed.
   block_start: Size = 0,
+  window: Window? = none,
   block_length: u16,
   in_window: u16 = 0,
-  window: Window? = none,
+
+  // Every reading that has been added, for claims to refer to. It fits in the padding here.
+  pub readonly readings: ProofOnly<List<u64>>,
 
   finished: Store,
 
-  // Every reading that has been added, for claims to refer to.
-  pub readonly readings: ProofOnly<List<u64>>,
+  // The last readings of the finished blocks. Most streams keep none, and a box is small.
+  newest: Box<List<u64>>? = none,
 }
   claim @in_window <= @block_length and 1 <= @block_length <= block_size
   claim @block_start + @in_window <= @size <= @flush_at
@@ -96,6 +104,10 @@ pub type Stream {
   claim every at in @block_start + @in_window..@size { @stage[at % stage_size] == @readings[at] }
   claim if @window is some(window) and window.reach > 0 {
     has_history_for(window, @finished, @options)
+  }
+
+  claim if @newest is some(kept) {
+    kept.size <= @block_start and kept.value == @readings[@block_start - kept.size..@block_start]
   }
 
   claim every method {
@@ -411,6 +423,15 @@ fn Stream.finish_block(edit self) {
   used = block.encode(window, @block_length, @options.distances, edit buffer)
   proof encodes(window, @finished, @options, block_readings)
   @finished.push(buffer[..used], window.tail(), proof_only(block_readings))
+  is_far = block.far_distance(buffer[0], @options.distances) is not none
+  if is_far and @block_start % @options.restart_interval >= longest_walk and @newest is none {
+    @newest = Box.of([])
+  }
+
+  if edit @newest is some(kept) {
+    keep_newest(edit kept.value, window.block()[..@block_length])
+  }
+
   spec full = window
   if is_last {
     window.restart()
@@ -425,6 +446,16 @@ fn Stream.finish_block(edit self) {
   @block_length = u16(min(block_size, until_restart))
   @in_window = 0
   @flush_at = next_flush(@size, @size + @block_length)
+}
+
+fn keep_newest(edit newest: List<u64>, readings: [u64]) {
+  require readings.size <= newest_size
+
+  claim newest == (old newest + readings).last_items(newest_size)
+
+  newest.remove_range(0, max(newest.size + readings.size - newest_size, 0))
+  newest.reserve_exact(newest_size - newest.size)
+  newest.extend(readings)
 }
 
 fn Stream.has_history(self) -> Bool { @window is some(window) and window.reach == @reach() }
@@ -477,7 +508,10 @@ fn Stream.scan(self, from: Size, to: Size, edit sink: any Sink) {
   // The window has the unfinished block, and the history that predicts it.
   reach = if @window is some(window) { Int(window.reach) } else { 0 }
   first_held = @block_start - min(reach, @block_start % @options.restart_interval)
-  if from < min(to, first_held) {
+  if @newest is some(kept) and @block_start - kept.size <= from < min(to, first_held) {
+    first_kept = @block_start - kept.size
+    sink.put(kept.value[from - first_kept..min(to, first_held) - first_kept])
+  } else if from < min(to, first_held) {
     @finished.scan(
       @options.distances,
       @options.restart_interval,

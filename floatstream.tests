@@ -151,3 +151,30 @@ test "the newest readings are read from the window, on every lap of it" {
     }
   }
 }
+
+test "the newest readings are kept once they're a long way from their restart point" {
+  values = samples.series(:noisy_cycle, longest_walk + 2000, 24, 1)
+  interval = each(longest_walk + 513, 0xffff_ffff)
+  var stream = Stream.new(Options { distances: [1, 24], restart_interval: interval })
+  stream.extend_bits(values[..longest_walk])
+  expect stream.newest is none
+
+  for chunk in values[longest_walk..].chunks(173) {
+    stream.extend_bits(chunk)
+    for length in [1, 300, 512, 800] {
+      from = stream.size - length
+      expect stream.read_bits(from, stream.size) == values[from..stream.size]
+      expect stream.read_bits(from, from + 1) == [values[from]]
+    }
+  }
+
+  expect stream.newest is some(kept)
+    and kept.value == values[..stream.block_start].last_items(newest_size)
+}
+
+test "other streams keep none" {
+  (shape, interval) = each((Shape.noisy_cycle, longest_walk), (:steps, 0xffff_ffff))
+  var stream = Stream.new(Options { distances: [1, 24], restart_interval: interval })
+  stream.extend_bits(samples.series(shape, longest_walk + 2000, 24, 1))
+  expect stream.newest is none
+}
