@@ -15,6 +15,7 @@ import ./codec/format
 import ./codec/meaning { Saved }
 import ./codec/pages { too_large }
 import ./codec/reading { Reading, patterns }
+import ./codec/replay
 import ./codec/saved { Header }
 import ./codec/segments { Segments }
 import ./codec/series { Blocks, Series }

@@ -6,6 +6,19 @@ part of floatstream
 // Returns an update, which is bytes that hold the readings from `position` to the end. If there are
 // none, it's no bytes at all.
 pub fn Stream.update_from(self, position: Int) -> List<u8> fails OutOfRange {
+  claim never panics except [too_large]
+  claim terminates
+  claim succeeds == (0 <= position <= @size)
+  claim if succeeds {
+    if position == @size {
+      result.is_empty()
+    } else {
+      replay.is_update(result, @series(), position)
+    }
+  }
+
+  claim if succeeds { result.size <= 24 + @least_body_size(position) }
+
   if not (0 <= position <= @size) { fail OutOfRange { from: position, to: @size, size: @size } }
   if position == @size { return [] }
 
@@ -18,15 +31,30 @@ pub fn Stream.update_from(self, position: Int) -> List<u8> fails OutOfRange {
 fn Stream.smallest_body(self, position: Size) -> (Bool, List<u8>) {
   require position < @size
 
+  claim replay.body_values(@series(), result.0, result.1) == @readings[position..]
+  claim result.1.size <= @least_body_size(position)
+
   raw_size = 8 * (@size - position)
   if raw_size > saved.least_size(@options.distances.size) {
     var newest = Stream.new(@options)
     @scan(position, @size, edit newest)
     bytes = newest.to_bytes()
+    proof replay.has_saved_size(newest.series(), bytes)
     if bytes.size < raw_size { return (false, bytes) }
   }
 
+  proof replay.words_read_back(@readings[position..])
   (true, @words(position, @size))
+}
+
+// Returns the smaller of 8 bytes a reading from `position` on, and a whole save of just those.
+internal spec fn Stream.least_body_size(self, position: Int) -> Int {
+  require 0 <= position <= @size
+
+  min(8 * (@size - position), replay.saved_size(Series {
+    ..@series(),
+    readings: @readings[position..],
+  }))
 }
 
 // `used` is how many of the log's bytes the stream came from. Cut the log there before adding to
@@ -119,11 +147,15 @@ fn Body.scan(self, from: Size, to: Size, edit sink: any Sink) {
 fn Stream.context(self, position: Size) -> List<u8> {
   require position <= @size
 
+  claim result == replay.context(@readings, position)
+
   @words(max(position - context_size, 0), position)
 }
 
 fn Stream.words(self, from: Size, to: Size) -> List<u8> {
   require from <= to <= @size
+
+  claim result == format.words(@readings[from..to])
 
   var words = Words.new(to - from)
   @scan(from, to, edit words)

@@ -3,6 +3,7 @@
 
 import ./codec/damage
 import ./codec/meaning
+import ./codec/replay
 import ./codec/series { Series }
 import ./floatstream { Damaged, Options, Reader, Stream }
 
@@ -179,4 +180,17 @@ pub fn old_streams_come_back(
   (one, other) = (loaded.to_bytes(), unsaved.to_bytes())
   proof series.has_one_form(unsaved.series(), one, other)
   is_read and one == other
+}
+
+// Rule 12. An update takes at most 24 bytes more than its readings do, raw or in a whole save.
+pub fn an_update_is_small(stream: Stream, position: Size) -> Bool {
+  require position <= stream.size
+
+  claim succeeds and result
+
+  var newest = Stream.new(stream.options)
+  newest.extend_bits(stream.read_bits(position, stream.size))
+  whole = newest.to_bytes()
+  proof replay.has_saved_size(newest.series(), whole)
+  stream.update_from(position).size <= 24 + min(8 * newest.size, whole.size)
 }

@@ -60,8 +60,8 @@ pub data Header {
 
 pub fn Header.segment_count(self) -> Size { @size.ceil_div(@restart_interval) }
 
-// No stream with any readings is saved in fewer bytes. It has a header, a segment and a block.
-pub fn least_size(distance_count: Size) -> Int { fixed_size + 4 * distance_count + 4 + 12 + 1 }
+// No stream with any readings is saved in fewer bytes than a header, an index entry and a checksum.
+pub fn least_size(distance_count: Size) -> Int { fixed_size + 4 * distance_count + 4 + 12 }
 
 pub fn Header.to_bytes(self) -> List<u8> {
   claim @is_sealed(result)

@@ -1,5 +1,6 @@
 // Where a scan puts the values that it finds.
 
+import ./format
 import ./survey { block_size }
 import ./window as windows { Reach, Window }
 
@@ -43,14 +44,21 @@ pub Discard is Sink {
 
 // Writes each value in 8 bytes, lowest first.
 pub type Words { bytes: List<u8>, bits: ProofOnly<List<u64>> = proof_only([]) }
+  claim @bytes == format.words(@bits)
 
 pub fn Words.new(room: Size) -> Words {
+  claim result.taken().is_empty()
+
   var bytes = List<u8>()
   bytes.reserve_exact(8 * room)
   Words { bytes }
 }
 
-pub fn Words.finish(take self) -> List<u8> { take @bytes }
+pub fn Words.finish(take self) -> List<u8> {
+  claim result == format.words(@taken())
+
+  take @bytes
+}
 
 pub Words is Sink {
   spec fn taken(self) -> [u64] { @bits }
@@ -68,7 +76,13 @@ pub Words is Sink {
 simd fn store_words(values: [u64], edit out: [u8]) {
   require out.size == 8 * values.size
 
-  for i in 0..values.size { out.store_le64(8 * i, values[i]) }
+  claim out == format.words(values)
+
+  for i in 0..values.size {
+    invariant every at in 0..8 * i { out[at] == byte_of(values[at / 8], at % 8) }
+
+    out.store_le64(8 * i, values[i])
+  }
 }
 
 pub type Doubles { list: List<F64>, bits: ProofOnly<List<u64>> = proof_only([]) }

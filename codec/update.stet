@@ -17,6 +17,7 @@
 // readings before the position, or all of them if there are fewer, in 8 bytes each.
 
 import crc
+import ./replay
 import ./segments { RestartInterval }
 import ./window { Distance }
 
@@ -35,12 +36,24 @@ pub fn Update.size(self) -> Int { header_size + @body.size }
 
 // Returns the checksum that each header's carries on from.
 pub fn options_checksum(restart_interval: RestartInterval, distances: [Distance]) -> u32 {
+  claim result == replay.options_checksum(restart_interval, distances)
+
   var checksum = crc.crc32(0, u32(restart_interval).le_bytes())
-  for distance in distances { checksum = crc.crc32(checksum, u32(distance).le_bytes()) }
+  for done, distance in distances {
+    invariant checksum == replay.options_checksum(restart_interval, distances[..done])
+
+    checksum = crc.crc32(checksum, u32(distance).le_bytes())
+  }
+
   checksum
 }
 
 pub fn Update.to_bytes(self, options: u32, context: [u8]) -> List<u8> {
+  claim replay.has_header(result, options) and result[header_size..] == @body
+  claim result.load_le64(0) == @position
+    and result.load_le64(8) == 2 * @body.size + Int(not @is_raw)
+  claim result.load_le32(20) == replay.body_checksum(result.load_le32(16), context, @body)
+
   var out = List<u8>()
   out.reserve_exact(@size())
   out.put_le_i64(@position)
