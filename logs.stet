@@ -61,13 +61,30 @@ internal spec fn Stream.least_body_size(self, position: Int) -> Int {
 // it.
 pub data Recovery { stream: Stream, used: Size, ending: Ending }
 
+// Returns it in the terms of codec/replay.stet.
+internal spec fn Recovery.outcome(self) -> replay.Outcome {
+  replay.Outcome { stream: @stream.series(), used: @used, ending: @ending }
+}
+
 // Loads a log's whole save, and takes its updates in order until there's one that it can't. It
 // fails only if the whole save is damaged, or is of version 1.
 pub fn Stream.recover(log: [u8]) -> Recovery fails Damaged {
+  claim never panics except [too_large]
+  claim terminates
+  claim succeeds == (replay.recovered(log) is not none)
+  claim if succeeds { replay.recovered(log) == result.outcome() }
+  claim if succeeds { result.stream.is_exact() or not replay.begins_exactly(log) }
+
   front = saved.front_of(log)
   var stream = Stream.from_bytes(front), used = front.size
   options = stream.options.checksum()
   while used < log.size {
+    invariant used <= log.size and replay.recovered(log) == replay.rest(stream.series(), log, used)
+    invariant options
+      == replay.options_checksum(stream.options.restart_interval, stream.options.distances)
+    invariant stream.is_exact() or not replay.begins_exactly(log)
+    decreases log.size - used
+
     size = stream.take_update(log[used..], options) catch ending {
       return Recovery { stream, used, ending }
     }
@@ -81,6 +98,13 @@ pub fn Stream.recover(log: [u8]) -> Recovery fails Damaged {
 // Adds the new readings of the update that begins these bytes, and returns its size. If it fails,
 // it has added none.
 fn Stream.take_update(edit self, bytes: [u8], options: u32) -> Size fails Ending {
+  proved require options == replay.options_checksum(@options.restart_interval, @options.distances)
+
+  claim match replay.step((old self).series(), bytes) {
+    :taken(readings, size) => succeeds and result == size and @readings == readings
+    :refused(ending) => (fails Ending(found) and found == ending) and @readings == old @readings
+  }
+
   update = updates.find(bytes, options, @size)
   if not update.is_intact(bytes, @context(update.position)) { fail :untrusted }
 
@@ -97,13 +121,20 @@ fn Stream.take_update(edit self, bytes: [u8], options: u32) -> Size fails Ending
 // be decoded from its restart point, so there are never many.
 fn Stream.matches(self, position: Size, body: Body, count: Size) -> Bool {
   require position + count <= @size, count <= body.size()
+  proved require body.is_sound()
+
+  claim result == (@readings[position..position + count] == body.values()[..count])
 
   piece = max(4096, count / 256)
   var at: Size = 0
   while at < count {
+    invariant at <= count and @readings[position..position + at] == body.values()[..at]
+
     end = min(at + piece, count)
     var words = Words.new(end - at)
     body.scan(at, end, edit words)
+    proof replay.words_read_back(body.values()[at..end])
+    proof replay.words_read_back(@readings[position + at..position + end])
     if words.finish() != @words(position + at, position + end) { return false }
     at = end
   }
@@ -114,8 +145,30 @@ fn Stream.matches(self, position: Size, body: Body, count: Size) -> Bool {
 // An update's readings.
 type Body = raw([u8]) | saved(Reader)
 
+spec fn Body.is_sound(self) -> Bool {
+  if self is :saved(reader) { reader.saved().can_read(0, reader.size) } else { true }
+}
+
+spec fn Body.values(self) -> [u64] {
+  match self {
+    :raw(bytes) => replay.raw_values(bytes)
+    :saved(reader) => reader.saved().values()
+  }
+}
+
 // Returns none unless every reading can be read. Only a forged update gets this far and fails.
 fn Body.open(update: Update, options: Options) -> Body? {
+  spec stream = Series {
+    readings: [],
+    distances: options.distances,
+    interval: options.restart_interval,
+  }
+
+  claim (result is none) == (replay.body_values(stream, update.is_raw, update.body) is none)
+  claim if result is some(body) {
+    body.is_sound() and replay.body_values(stream, update.is_raw, update.body) == body.values()
+  }
+
   if update.is_raw {
     return if update.body.size % 8 == 0 { :raw(update.body) } else { none }
   }
@@ -136,10 +189,22 @@ fn Body.size(self) -> Size {
 
 fn Body.scan(self, from: Size, to: Size, edit sink: any Sink) {
   require from <= to <= @size()
+  proved require @is_sound()
 
+  claim sink.has_taken(old sink, @values()[from..to])
+
+  spec was = sink
   match self {
-    :raw(bytes) => for at in from..to { sink.put([bytes.load_le64(8 * at)]) }
-    :saved(reader) => reader.scan(from, to, edit sink) catch _ { panic("the body was checked") }
+    :raw(bytes) => for at in from..to {
+      invariant sink.has_taken(was, @values()[from..at])
+
+      sink.put([bytes.load_le64(8 * at)])
+    }
+
+    :saved(reader) => {
+      proof meaning.ranges_can_be_read(reader.saved(), from, to)
+      reader.scan(from, to, edit sink) catch _ { panic("the body was checked") }
+    }
   }
 }
 

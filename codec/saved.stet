@@ -17,6 +17,7 @@
 import ./block { max_distances }
 import ./checksums { Checksums }
 import ./meaning { Saved }
+import ./replay
 import ./segments { RestartInterval, Segments }
 import ./survey { block_size }
 import ./window { Distance }
@@ -193,6 +194,9 @@ pub fn split(bytes: [u8]) -> (Header, [u8], Checksums?, [u8]) fails Damaged {
 // Returns the whole save at the front of a log, or as much of it as there is. This goes by a header
 // that hasn't been checked yet, so the result still has to be loaded.
 pub fn front_of(log: [u8]) -> [u8] fails Damaged {
+  claim if succeeds { result == replay.front(log) and result.get(3) == version }
+  claim if fails { replay.first_save(log) is none }
+
   header = read_header(log)
   if log[3] == unchecked_version { fail :unknown_version(unchecked_version) }
 
@@ -213,6 +217,7 @@ fn read_checksum(bytes: [u8], fields_end: Int) -> u32? fails Damaged {
 
 fn read_header(bytes: [u8]) -> Header fails Damaged {
   claim if succeeds { result.is_read_from(bytes) } else { meaning.parse(bytes) is none }
+  claim if fails { meaning.parse(replay.front(bytes)) is none }
 
   if not bytes.starts_with(magic) { fail :not_a_stream }
   if bytes.get(3) is some(number) and number != version and number != unchecked_version {
