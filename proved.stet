@@ -182,6 +182,85 @@ pub fn old_streams_come_back(
   is_read and one == other
 }
 
+// Rules 8 and 10. A log that's cut anywhere after its save gives the readings of the updates that
+// are wholly there. With the missing ones appended, it saves the same bytes as the stream that made
+// it.
+pub fn a_cut_log_is_recovered(
+  options: Options,
+  first: [u64],
+  batches: [List<u64>],
+  cut: Size,
+) -> Bool {
+  claim succeeds and result
+
+  var stream = Stream.new(options)
+  stream.extend_bits(first)
+  var log = stream.to_bytes()
+  if cut < log.size { return true }
+  proof replay.begins_log(log)
+
+  // The log holds `kept` readings in `used` bytes, and a crash keeps it from growing past `cut`.
+  var kept = stream.size, used = log.size, has_crashed = false
+  for batch in batches {
+    invariant stream.options == options and stream.is_exact() and replay.begins_exactly(log)
+    invariant kept <= stream.size and used <= log.size <= cut
+    invariant if has_crashed { log.size == cut } else { kept == stream.size and used == log.size }
+    invariant replay.recovered(log) == replay.Outcome {
+      stream: Series { ..stream.series(), readings: stream.readings[..kept] },
+      used,
+      ending: if used == log.size { :complete } else { :cut_short },
+    }
+
+    position = stream.size
+    stream.extend_bits(batch)
+    update = stream.update_from(position)
+    if has_crashed or update.is_empty() { continue }
+
+    written = update.first_items(cut - log.size)
+    proof replay.adds_update(log, stream.series(), position, update, written.size)
+    log.extend(written)
+    if written.size == update.size {
+      (kept, used) = (stream.size, log.size)
+    } else {
+      has_crashed = true
+    }
+  }
+
+  recovery = Stream.recover(log)
+  var resumed = copy recovery.stream
+  is_recovered = resumed.size == kept
+    and resumed.read_bits(0, kept) == stream.read_bits(0, kept)
+    and recovery.used == used
+    and recovery.ending == if used == log.size { :complete } else { :cut_short }
+
+  resumed.extend_bits(stream.read_bits(kept, stream.size))
+  (one, other) = (resumed.to_bytes(), stream.to_bytes())
+  proof series.has_one_form(stream.series(), one, other)
+  is_recovered and one == other
+}
+
+// A recorder can carry on. If it cuts any log to the bytes that were used, and adds an update of
+// the recovered stream from no later than its old end, it has a complete log of that stream.
+pub fn a_log_carries_on(log: [u8], later: [u64], position: Size) -> Bool {
+  claim succeeds and result
+
+  recovery = Stream.recover(log) catch _ { return true }
+  if position > recovery.stream.size { return true }
+  var stream = copy recovery.stream, mended = copy log[..recovery.used]
+  proof replay.keeps_used(log)
+  stream.extend_bits(later)
+  update = stream.update_from(position)
+  proof if not update.is_empty() {
+    replay.adds_update(mended, stream.series(), position, update, update.size)
+  }
+
+  mended.extend(update)
+  again = Stream.recover(mended)
+  again.ending == :complete
+    and again.stream.size == stream.size
+    and again.stream.read_bits(0, stream.size) == stream.read_bits(0, stream.size)
+}
+
 // Rule 12. An update takes at most 24 bytes more than its readings do, raw or in a whole save.
 pub fn an_update_is_small(stream: Stream, position: Size) -> Bool {
   require position <= stream.size
