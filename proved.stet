@@ -261,6 +261,92 @@ pub fn a_log_carries_on(log: [u8], later: [u64], position: Size) -> Bool {
     and again.stream.read_bits(0, stream.size) == stream.read_bits(0, stream.size)
 }
 
+// Rules 9 and 11, for one byte of an update. Whatever it's changed to, and whatever follows the
+// update, recovery stops just before it and is untrusted.
+pub fn a_damaged_update_is_untrusted(
+  log: [u8],
+  later: [u64],
+  position: Size,
+  at: Size,
+  byte: u8,
+  following: [u8],
+) -> Bool {
+  claim succeeds and result
+
+  before = Stream.recover(log) catch _ { return true }
+  var stream = copy before.stream
+  stream.extend_bits(later)
+  if before.ending != :complete or position > stream.size { return true }
+  var update = stream.update_from(position)
+  if at >= update.size or update[at] == byte { return true }
+  proof replay.shows_damage(before.stream.series(), stream.series(), position, update, at, byte)
+  update[at] = byte
+
+  var longer = copy log
+  longer.extend(update)
+  proof replay.goes_on(log, longer)
+  prove longer[log.size..] == update
+  spec damaged = longer
+  longer.extend(following)
+  proof replay.goes_on(damaged, longer)
+
+  after = Stream.recover(longer)
+  size = before.stream.size
+  (after.ending, after.used, after.stream.size) == (:untrusted, log.size, size)
+    and after.stream.read_bits(0, size) == before.stream.read_bits(0, size)
+}
+
+// Rule 9, for updates that are lost, repeated or out of order. Each of `spans` is where one begins
+// and ends, and whichever they are, recovery gives the save's readings and perhaps more of my own.
+pub fn stray_updates_are_harmless(
+  options: Options,
+  mine: [u64],
+  saved: Size,
+  spans: [(Size, Size)],
+) -> Bool {
+  require saved <= mine.size
+
+  claim succeeds and result
+
+  var log = stream_of(options, mine[..saved]).to_bytes()
+  proof replay.begins_log(log)
+  spec whole = Series {
+    readings: mine,
+    distances: options.distances,
+    interval: options.restart_interval,
+  }
+
+  for (from, to) in spans {
+    invariant replay.recovered(log) is some(so_far)
+      and so_far.ending != :cut_short
+      and saved <= so_far.stream.readings.size <= mine.size
+      and replay.agree(so_far.stream, whole)
+
+    if not (from < to <= mine.size) { continue }
+    maker = stream_of(options, mine[..to])
+    update = maker.update_from(from)
+    proof if replay.recovered(log) is some(so_far) {
+      replay.takes_update(so_far.stream, maker.series(), from, update)
+    }
+
+    spec shorter = log
+    log.extend(update)
+    proof replay.goes_on(shorter, log)
+    prove log[shorter.size..] == update
+  }
+
+  stream = Stream.recover(log).stream
+  saved <= stream.size and stream.read_bits(0, stream.size) == mine.first_items(stream.size)
+}
+
+fn stream_of(options: Options, readings: [u64]) -> Stream {
+  claim result.options == options and result.readings == readings
+
+  var stream = Stream.new(options)
+  stream.extend_bits(readings)
+  stream
+}
+
 // Rule 12. An update takes at most 24 bytes more than its readings do, raw or in a whole save.
 pub fn an_update_is_small(stream: Stream, position: Size) -> Bool {
   require position <= stream.size

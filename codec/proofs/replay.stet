@@ -173,3 +173,47 @@ pub proof fn keeps_used(log: [u8]) {
     rest_keeps_used(series.of(parts), log, front(log).size)
   }
 }
+
+// Any change to one byte of a stream's own update is untrusted.
+pub proof fn shows_damage(
+  stream: Series,
+  maker: Series,
+  position: Int,
+  bytes: [u8],
+  at: Int,
+  byte: u8,
+) {
+  require agree(stream, maker), is_update(bytes, maker, position)
+  require 0 <= at < bytes.size, byte != bytes[at]
+  claim step(stream, bytes.with_item_at(at, byte)) == :refused(:untrusted)
+
+  other = bytes.with_item_at(at, byte)
+  if at < 16 {
+    prove other[..16] == bytes[..16].with_item_at(at, byte)
+    crc.crc32_shows_change(
+      options_checksum(stream.interval, stream.distances),
+      bytes[..16],
+      at,
+      byte,
+    )
+  } else {
+    prove other[..16] == bytes[..16]
+    loads_same(bytes, 0, other, 0)
+    loads_same(bytes, 8, other, 8)
+    if at >= 20 and position <= stream.readings.size {
+      before = context(maker.readings, position)
+      prove context(stream.readings, position) == before
+      if at < 24 {
+        prove other[24..] == bytes[24..]
+      } else {
+        prove other[24..] == bytes[24..].with_item_at(at - 24, byte)
+        crc.crc32_shows_change(
+          crc.crc32_of(bytes.load_le32(16), before),
+          bytes[24..],
+          at - 24,
+          byte,
+        )
+      }
+    }
+  }
+}
