@@ -43,7 +43,6 @@ fn Stream.smallest_body(self, position: Size) -> (Bool, List<u8>) {
     if bytes.size < raw_size { return (false, bytes) }
   }
 
-  proof replay.words_read_back(@readings[position..])
   (true, @words(position, @size))
 }
 
@@ -80,9 +79,6 @@ pub fn Stream.recover(log: [u8]) -> Recovery fails Damaged {
   options = stream.options.checksum()
   while used < log.size {
     invariant used <= log.size and replay.recovered(log) == replay.rest(stream.series(), log, used)
-    invariant options
-      == replay.options_checksum(stream.options.restart_interval, stream.options.distances)
-    invariant stream.is_exact() or not replay.begins_exactly(log)
     decreases log.size - used
 
     size = stream.take_update(log[used..], options) catch ending {
@@ -128,8 +124,6 @@ fn Stream.matches(self, position: Size, body: Body, count: Size) -> Bool {
   piece = max(4096, count / 256)
   var at: Size = 0
   while at < count {
-    invariant at <= count and @readings[position..position + at] == body.values()[..at]
-
     end = min(at + piece, count)
     var words = Words.new(end - at)
     body.scan(at, end, edit words)

@@ -78,11 +78,7 @@ simd fn store_words(values: [u64], edit out: [u8]) {
 
   claim out == format.words(values)
 
-  for i in 0..values.size {
-    invariant every at in 0..8 * i { out[at] == byte_of(values[at / 8], at % 8) }
-
-    out.store_le64(8 * i, values[i])
-  }
+  for i in 0..values.size { out.store_le64(8 * i, values[i]) }
 }
 
 pub type Doubles { list: List<F64>, bits: ProofOnly<List<u64>> = proof_only([]) }

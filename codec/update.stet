@@ -39,11 +39,7 @@ pub fn options_checksum(restart_interval: RestartInterval, distances: [Distance]
   claim result == replay.options_checksum(restart_interval, distances)
 
   var checksum = crc.crc32(0, u32(restart_interval).le_bytes())
-  for done, distance in distances {
-    invariant checksum == replay.options_checksum(restart_interval, distances[..done])
-
-    checksum = crc.crc32(checksum, u32(distance).le_bytes())
-  }
+  for distance in distances { checksum = crc.crc32(checksum, u32(distance).le_bytes()) }
 
   checksum
 }

@@ -3,17 +3,9 @@ part of replay
 pub proof fn has_saved_size(stream: Series, bytes: [u8]) {
   require meaning.parse(bytes) is some(parts) and parts.is_guarded() and stream.is_saved_as(parts)
   claim bytes.size == saved_size(stream)
-
-  if meaning.parse(bytes) is some(found) { meaning.has_layout(bytes, found) }
 }
 
-pub proof fn words_read_back(values: [u64]) {
-  claim raw_values(format.words(values)) == values
-
-  prove every i in 0..values.size { format.words(values).load_le64(8 * i) == values[i] } by {
-    format.word_reads_back(values, format.words(values), 0, i)
-  }
-}
+pub proof fn words_read_back(values: [u64]) { claim raw_values(format.words(values)) == values }
 
 // A whole save is a log by itself.
 pub proof fn begins_log(save: [u8]) {
@@ -21,18 +13,12 @@ pub proof fn begins_log(save: [u8]) {
     and parts.is_guarded()
     and parts.can_read(0, parts.size)
   claim front(save) == save and first_save(save) == meaning.parse(save)
-
-  if meaning.parse(save) is some(found) { meaning.has_layout(save, found) }
 }
 
 // Unless an update is cut short, what follows it makes no difference.
 proof fn step_ignores_the_rest(stream: Series, bytes: [u8], longer: [u8]) {
   require bytes.is_prefix_of(longer), step(stream, bytes) is not :refused(:cut_short)
   claim step(stream, longer) == step(stream, bytes)
-
-  loads_same(bytes, 0, longer, 0)
-  loads_same(bytes, 8, longer, 8)
-  prove longer[..16] == bytes[..16]
 }
 
 proof fn rest_goes_on(stream: Series, log: [u8], longer: [u8], used: Int) {
@@ -60,9 +46,6 @@ pub proof fn goes_on(log: [u8], longer: [u8]) {
       == if so_far.ending == :untrusted { so_far } else { rest(so_far.stream, longer, so_far.used) }
 
   if first_save(log) is some(parts) {
-    meaning.has_layout(front(log), parts)
-    loads_same(log, 4, longer, 4)
-    loads_same(log, 12, longer, 12)
     prove front(longer) == front(log)
     rest_goes_on(series.of(parts), log, longer, front(log).size)
   }
@@ -86,10 +69,6 @@ pub proof fn takes_update(stream: Series, maker: Series, position: Int, bytes: [
     } else {
       :taken(longer.readings, bytes.size)
     }
-
-  if position <= stream.readings.size {
-    prove context(stream.readings, position) == context(maker.readings, position)
-  }
 }
 
 // Any part of it is cut short.
@@ -97,12 +76,6 @@ pub proof fn cuts_update(stream: Series, maker: Series, position: Int, bytes: [u
   require agree(stream, maker), is_update(bytes, maker, position)
   require position <= stream.readings.size, 0 <= cut < bytes.size
   claim step(stream, bytes[..cut]) == :refused(:cut_short)
-
-  if cut >= 24 {
-    loads_same(bytes, 0, bytes[..cut], 0)
-    loads_same(bytes, 8, bytes[..cut], 8)
-    prove bytes[..cut][..16] == bytes[..16]
-  }
 }
 
 // What's recovered once the first `cut` bytes of a stream's own update are added to a complete log.
@@ -125,21 +98,12 @@ pub proof fn adds_update(log: [u8], maker: Series, position: Int, bytes: [u8], c
 
   goes_on(log, log + bytes[..cut])
   if recovered(log) is some(so_far) {
-    prove (log + bytes[..cut])[log.size..] == bytes[..cut]
     if cut == bytes.size {
       takes_update(so_far.stream, maker, position, bytes)
     } else {
       cuts_update(so_far.stream, maker, position, bytes, cut)
     }
   }
-}
-
-// An update that's taken needs only its own bytes.
-proof fn step_needs_its_own(stream: Series, bytes: [u8], end: Int) {
-  require step(stream, bytes) is :taken(_, size) and size <= end <= bytes.size
-  claim step(stream, bytes[..end]) is not :refused(:cut_short)
-
-  loads_same(bytes, 8, bytes[..end], 8)
 }
 
 proof fn rest_keeps_used(stream: Series, log: [u8], used: Int) {
@@ -152,8 +116,6 @@ proof fn rest_keeps_used(stream: Series, log: [u8], used: Int) {
   end = rest(stream, log, used).used
   if used < log.size and step(stream, log[used..]) is :taken(readings, size) {
     rest_keeps_used(Series { ..stream, readings }, log, used + size)
-    step_needs_its_own(stream, log[used..], end - used)
-    prove log[..end][used..] == log[used..][..end - used]
     step_ignores_the_rest(stream, log[..end][used..], log[used..])
   }
 }
@@ -166,9 +128,6 @@ pub proof fn keeps_used(log: [u8]) {
 
   if first_save(log) is some(parts) and recovered(log) is some(found) {
     shorter = log[..found.used]
-    meaning.has_layout(front(log), parts)
-    loads_same(log, 4, shorter, 4)
-    loads_same(log, 12, shorter, 12)
     prove front(shorter) == front(log)
     rest_keeps_used(series.of(parts), log, front(log).size)
   }
@@ -187,33 +146,15 @@ pub proof fn shows_damage(
   require 0 <= at < bytes.size, byte != bytes[at]
   claim step(stream, bytes.with_item_at(at, byte)) == :refused(:untrusted)
 
-  other = bytes.with_item_at(at, byte)
+  // A CRC-32 shows any change to one byte.
   if at < 16 {
-    prove other[..16] == bytes[..16].with_item_at(at, byte)
-    crc.crc32_shows_change(
-      options_checksum(stream.interval, stream.distances),
-      bytes[..16],
-      at,
-      byte,
-    )
+    options = options_checksum(stream.interval, stream.distances)
+    crc.crc32_shows_change(options, bytes[..16], at, byte)
   } else {
-    prove other[..16] == bytes[..16]
-    loads_same(bytes, 0, other, 0)
-    loads_same(bytes, 8, other, 8)
-    if at >= 20 and position <= stream.readings.size {
-      before = context(maker.readings, position)
-      prove context(stream.readings, position) == before
-      if at < 24 {
-        prove other[24..] == bytes[24..]
-      } else {
-        prove other[24..] == bytes[24..].with_item_at(at - 24, byte)
-        crc.crc32_shows_change(
-          crc.crc32_of(bytes.load_le32(16), before),
-          bytes[24..],
-          at - 24,
-          byte,
-        )
-      }
+    loads_same(bytes, 0, bytes.with_item_at(at, byte), 0)
+    if at >= 24 {
+      start = crc.crc32_of(bytes.load_le32(16), context(maker.readings, position))
+      crc.crc32_shows_change(start, bytes[24..], at - 24, byte)
     }
   }
 }
