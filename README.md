@@ -32,6 +32,8 @@ demo/main.stet is a longer example. Build it with `stet build demo/main.stet -o 
 | `to_bytes()` | Returns the whole stream as bytes, with checksums. |
 | `Reader.open(bytes)` | Reads saved bytes in place. It and its reads can fail with `Damaged`. |
 | `Stream.from_bytes(bytes)` | Loads saved bytes to append more, or fails with `Damaged`. |
+| `update_from(position)` | Returns the readings from there to the end as bytes for a log, or fails with `OutOfRange`. |
+| `Stream.recover(log)` | Returns a log's stream, how many of its bytes were used and how it ended, or fails with `Damaged`. |
 
 **NaNs.** Stet's `F64` has only one NaN. To keep each NaN's own pattern, use `append_bits`, `extend_bits` and `read_bits`, which take and return a `u64`. The other calls give you Stet's one NaN, with no warning.
 
@@ -43,11 +45,86 @@ demo/main.stet is a longer example. Build it with `stet build demo/main.stet -o 
 - `Reader.open` checks just the header, and fails with `Damaged` if that's damaged.
 - A read fails with `bad_segment`, which has the restart point of the first segment that it can't trust. The other segments can still be read, but damage to where a segment begins can cost the one before it too.
 - `Stream.from_bytes` refuses bytes that are damaged anywhere.
-- Bytes that are cut short are refused whole. No call recovers the segments that are left.
+- A save that's cut short is refused whole. No call recovers the segments that are left, so replace a file in one step, as `io.save` does.
 
-**Bytes that you don't trust.** No call takes a limit on memory, so open a Reader and check its `size` before you read or load them. One byte can stand for 256 readings, and loading them, or even reading one, can take a few times the memory that all of them would.
+**Bytes that you don't trust.** No call takes a limit on memory, so open a Reader and check its `size` before you read or load them. One byte can stand for 256 readings, and loading them, or even reading one, can take a few times the memory that all of them would. A forged log can ask for as much, and its size isn't known until it has been recovered.
 
 **Another program's bytes.** Loading keeps the blocks of whole segments as they are, even if they could be smaller.
+
+## Saving only what's new
+A *log* is a whole save, followed by any number of *updates*, end to end. You do the writing, and remember how far you've saved. This recorder, which is also demo/recorder.stet, writes an update each minute, replaces its log with a whole save each day, and starts again after a crash.
+
+```stet
+import io
+import metrics/floatstream { Recovery, Stream }
+import tasks
+
+const minutes_per_day = 1440
+
+// The first `saved` readings are on disk, in the first `used` bytes of the log.
+type Recorder { path: Path, stream: Stream, saved: Size, used: Size }
+
+// Starts again from what's in the folder's log, or begins one.
+fn Recorder.start(folder: Path) -> Recorder {
+  path: Path = "{folder}/log"
+  io.make_folders(folder)
+  if not io.exists(path) { io.save(path, Stream.new().to_bytes()) }
+  bytes = io.read(path)
+  Recovery { stream, used, ending } = Stream.recover(bytes)
+  if ending == :untrusted { io.save("{folder}/untrusted", bytes) }  // Keep it, to investigate.
+  Recorder { path, saved: stream.size, stream, used }
+}
+
+// Call this each minute. The reading is on disk when it returns.
+fn Recorder.record(edit self, reading: F64) {
+  @stream.append(reading)
+  var log = io.open_appender(@path)
+  log.cut_to(@used)  // A crash may have left part of an update.
+  log.add(@stream.update_from(@saved))
+  log.sync()
+  (@saved, @used) = (@stream.size, log.size)
+}
+
+// Call this each day. If it fails, start again, since the file may or may not have been replaced.
+fn Recorder.replace_log(edit self) {
+  bytes = @stream.to_bytes()
+  io.save(@path, bytes)  // A crash leaves either the old log or the new one.
+  (@saved, @used) = (@stream.size, bytes.size)
+}
+
+fn main() {
+  var recorder = Recorder.start("load")
+  loop {
+    recorder.record(20.5)
+    if recorder.saved % minutes_per_day == 0 { recorder.replace_log() }
+    _ = tasks.sleep(1m)
+  }
+}
+```
+
+**Recovery** takes the updates in order, each wholly or not at all, and stops at the first that it can't take. Cut the log to `used` bytes before you add to it. Its `ending` is one of these.
+
+| Ending | What it means |
+|-|-|
+| `complete` | Every byte was used. |
+| `cut_short` | The bytes ran out partway through an update, as after a crash. |
+| `untrusted` | An update is damaged or doesn't belong. So are 24 or more zeros, which a power cut can leave. |
+
+- An update that begins earlier than the stream's end, as when a write is repeated, adds only what's new. It doesn't belong unless the readings that overlap match bit for bit.
+- Nor does one that leaves a gap, or whose stream had other options, or differed in the 256 readings before its position. **Streams that agree for those 256 readings aren't told apart,** so any two with the same options can begin an empty log.
+- Damage and other streams are found by checksums, so about one time in four billion slips through.
+- If the whole save is damaged or cut short, recovery fails as loading does. It refuses version 1 as `unknown_version(1)`, so load and save such a stream first.
+- `Stream.from_bytes` and `Reader.open` refuse a log that has any updates.
+
+**An update's bytes** are a header of 24 and a body, unless there are no readings, and then it has none. Numbers have their lowest byte first.
+
+| Bytes | What they hold |
+|-|-|
+| 8 | The position of its first reading. |
+| 8 | 2n if the body is raw, or 2n + 1 if it's a whole save, where n is the body's size. |
+| 4 | The CRC-32 of the stream's restart interval and distances, in 4 bytes each, followed by the 16 bytes above. |
+| 4 | The CRC-32 of those same bytes, followed by the 256 readings before the position (or all, if there are fewer) in 8 bytes each, and then the body. |
+| n | The body: the readings raw, in 8 bytes each, or a whole save of just them with the same options, if that's smaller. |
 
 ## Size and speed
 These times are for one core of an AMD EPYC (Zen 5) with AVX-512. The month's are from a quiet machine, and took up to half as long again on a busy one. With only AVX2, the month below takes about 1.8 times as long.
@@ -80,26 +157,42 @@ bench/main.stet times one stream of 10 million readings.
 
 A Reader checks a range of more than 2^20 readings before it makes room for them, so that a damaged size can't use up your memory. That adds up to 0.5 ns a reading.
 
+bench/log.stet times updates and recovery, on readings that repeat the day before 9 times in 10. These times are from a slower machine, an Intel Xeon on which the month above takes about 2.4 times as long.
+
+| The log | An update takes | Making one | Recovering the log |
+|-|-:|-:|-:|
+| A month's save, and a day of updates by the minute | 32 bytes | 0.4 µs | 0.7 ms |
+| The same by the hour | 504 bytes | 2.5 µs | 0.1 ms |
+| A save of 10 million readings, and 100,000 updates of one | 32 bytes | 0.4 µs | 55 ms |
+| An empty save, and one update of all those readings | 16 MB | 85 ms | 45 ms |
+
+An update of the newest 256 readings or fewer is as quick however long the stream is. For that, a stream with a restart interval over 65,536 may take 4 KB more, once it has grown that long. With such an interval, other updates may have to follow the predictions back to a restart point, as a read does, which took 6 ms in 10 million readings. Those are the longer ones, and the first few hundred after a save that ends at or just after a restart point has been loaded. Recovering a repeated update of a million readings or more can do that 256 times.
+
 ## What's proved
-These hold for any options, readings and bytes, in both versions of the format, and cover the vector code. The rules are numbered as in NOTES.md.
+These hold for any options, readings and bytes, in both versions of the format (but a log has to begin with version 2), and cover the vector code. The rules are numbered as in NOTES.md.
 
 1. **Every reading comes back bit for bit.** After any mix of appends, a stream's read of any range returns what was added there. So does a Reader of its saved bytes, and a stream that's loaded from them. A double comes back with the same `bits()`.
 2. **Each block that this package encodes is the smallest.** A stream's saved bytes are exactly those that the format gives its readings and options. There each block is the shortest of raw and every distance, and a tie goes to raw and then to the first distance. The exception is a stream that was loaded from other bytes, such as another program's or damaged ones of version 1, since loading keeps whole segments as they are.
 3. **A read needs nothing before its restart point.** If a range can be read, it reads the same whatever is changed outside the header and the segments that it touches. A segment's bytes are its blocks, its checksum, and the index entries that say where it begins and ends. Two Readers with the same options and size also give the same answer for a range, if they find and trust the same blocks for its segments. That's about answers, and not about which memory is touched or how long it takes.
 4. **Saving and loading changes nothing.** The loaded stream has the same readings and options, and after the same appends it saves the same bytes. With the exception in rule 2, only the readings and options are proved the same.
-5. **No bytes and no range can make a call panic or loop forever,** whether on a Reader or on a Stream, however it was loaded.
+5. **No bytes and no range can make a call panic or loop forever,** whether on a Reader or on a Stream, however it was loaded. That includes making an update, and recovering any log.
    - A read fails with `OutOfRange` exactly when its range is backwards or isn't inside the stream.
    - A Reader refuses just what the format does, and otherwise returns what the bytes mean. Loading succeeds exactly when a Reader could read the whole stream, and then the two agree on every range.
 6. **Damage is refused,** in version 2. A Reader opens only if the header has its checksum, and a read succeeds only if each segment that it touches has its own. Whatever one byte of a saved stream's header is changed to, it can't be opened or loaded. Whatever one byte of a segment's checksum or blocks is changed to, it can't be loaded, and a read is refused or right. That damage to the index, or to several bytes, changes a checksum is only tested. The odds that it doesn't are those of a CRC-32.
 7. **Streams of version 1 still read the same.** The bytes that version 1 gives any readings read back, from a Reader or a loaded stream. After any appends, that stream saves the same bytes as one that was never saved.
+8. **A log that's cut gives what's wholly there.** Take a stream's save, and an update after each of any batches of readings. Wherever that's cut after the save, recovery gives just the readings of the save and the whole updates, uses just their bytes, and is complete or cut short as it should be. Any log that's recovered can be cut to the bytes that were used and given the stream's next update, and is then complete.
+9. **Accidents don't give other readings,** for two kinds of accident. However a stream's own updates are lost, repeated or reordered, recovery gives the first so many of its readings. So it does if one byte of an update is changed, as rule 11 says. For any bytes at all, recovery takes just the updates that the format allows: those that have their checksums, leave no gap and match where they overlap. That other damage, other options or other earlier readings change a checksum is only tested.
+10. **A recovered stream saves the same bytes.** If the log in rule 8 is cut and recovered, and the missing readings are appended, the stream saves the same bytes as the one that never crashed.
+11. **A damaged update isn't called cut short.** Whatever one byte of an update is changed to, and whatever follows it, recovery stops just before it and is untrusted. Damage to several bytes is only tested.
+12. **An update is small.** It takes at most 24 bytes more than the smaller of 8 bytes a reading, and a whole save of just its readings. It fails exactly when its position is outside the stream, and is no bytes at the end.
 
 **Where the proofs stop.**
-- They go by the format as it's written in codec/format.stet (writing a block), codec/meaning.stet (reading any bytes) and codec/series.stet (a whole stream). Those call none of the package's code, and take the CRC-32 from Stet's library. That they match the format's description in words is only tested, by the plain codec.
+- They go by the format as it's written in codec/format.stet (writing a block), codec/meaning.stet (reading any bytes), codec/series.stet (a whole stream) and codec/replay.stet (a log). Those call none of the package's code, and take the CRC-32 from Stet's library. That they match the format's description in words is only tested, by the plain codec.
 - They don't cover running out of memory, or say anything about speed.
 - Which kind of `Damaged` a refusal reports, and which segment it names, are only tested.
 - They're about the source. That the compiler's vector instructions do the same is only tested.
 
-The rules that involve several calls are in proved.stet. The rest are claims on the calls in floatstream.stet, where `readings` stands for all that a stream has been given. That field is only for claims, and takes no memory. Lemmas are in codec/proofs/, proofs/ and codec/damage.stet.
+The rules that involve several calls are in proved.stet. The rest are claims on the calls in floatstream.stet and logs.stet, where `readings` stands for all that a stream has been given. That field is only for claims, and takes no memory. Lemmas are in codec/proofs/, proofs/ and codec/damage.stet.
 
 A program that imports the package proves some of these again in its first `stet prove`, which takes about a minute on four cores.
 
@@ -114,10 +207,14 @@ check/plain.stet is a slow encoder and decoder, written from the format's descri
 - It damages bytes of version 1, and tries them as they are and in version 2 with checksums that match, so that bad headers, indexes and blocks get all the way through. A Reader has to refuse or answer just as the plain decoder does, and a stream that still loads is read anywhere, appended to and saved again.
 - It changes, wipes or overwrites bytes of version 2, and leaves the checksums alone. Loading has to fail, and a read has to fail or give the readings that were saved.
 
+A trial of a log (check/log_trial.stet) compares random updates with those of check/plain_log.stet. Then it loses, repeats, swaps, cuts, damages and forges them, and recovery has to go just as the plain one does. After an accident, it also has to give the first so many of the readings.
+
 The tests are run as follows.
 - `stet test` runs trials with the vector code a lane at a time, along with each module's own tests and examples worked by hand.
 - tests/accidents.tests flips every bit of a stream, and checks which segment each refusal names. It also moves segments, and swaps in another stream's header.
 - tests/saved.tests reads and loads bytes whose header overstates their size, under a limit on memory.
-- test/trials.sh runs 3,000 trials on the real instructions, both with AVX-512, if the machine has it, and without. For more, build check/main.stet, and pass it a first seed and a count.
-- test/month.sh and test/long_series.sh check the benchmarks' answers.
-- slow/importer.sh adds the package to a new program, and proves and runs the example above. Run it by hand after you change a proof.
+- tests/recovery.tests cuts a log at every length and flips its every bit. It also recovers damaged and repeated updates under a limit on memory.
+- demo/recorder.tests crashes the recorder above, and fails its disk, in a simulation.
+- test/trials.sh runs 3,000 trials of each kind on the real instructions, both with AVX-512, if the machine has it, and without. For more, build check/main.stet, and pass it a first seed and a count.
+- test/month.sh, test/long_series.sh and test/long_log.sh check the benchmarks' answers. The last also fails if updates slow down as their stream grows.
+- slow/importer.sh adds the package to a new program, and proves and runs the examples above. Run it by hand after you change a proof.

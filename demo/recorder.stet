@@ -9,12 +9,14 @@ const minutes_per_day = 1440
 // The first `saved` readings are on disk, in the first `used` bytes of the log.
 type Recorder { path: Path, stream: Stream, saved: Size, used: Size }
 
-// Starts again from what's in the log, or begins one.
-fn Recorder.start(path: Path) -> Recorder {
+// Starts again from what's in the folder's log, or begins one.
+fn Recorder.start(folder: Path) -> Recorder {
+  path: Path = "{folder}/log"
+  io.make_folders(folder)
   if not io.exists(path) { io.save(path, Stream.new().to_bytes()) }
   bytes = io.read(path)
   Recovery { stream, used, ending } = Stream.recover(bytes)
-  if ending == :untrusted { io.save("{path}.untrusted", bytes) }  // Keep it, to investigate.
+  if ending == :untrusted { io.save("{folder}/untrusted", bytes) }  // Keep it, to investigate.
   Recorder { path, saved: stream.size, stream, used }
 }
 
@@ -36,7 +38,7 @@ fn Recorder.replace_log(edit self) {
 }
 
 fn main() {
-  var recorder = Recorder.start("load.log")
+  var recorder = Recorder.start("load")
   loop {
     recorder.record(20.5)
     if recorder.saved % minutes_per_day == 0 { recorder.replace_log() }

@@ -1,7 +1,7 @@
 import sim
 import system { FakeDisk }
 
-const path: Path = "test.log"
+const path: Path = "test/log"
 
 // Hears how many readings the recorder has said are on disk, and outlives its crashes.
 port Witness {
@@ -18,7 +18,7 @@ with Witness = Tally {}, Fs, Disk, FileInfo, FileControl = FakeDisk.new()
 
 // Carries on from the log until there are `size` readings, with a day that has three of them.
 fn count_to(size: Int) {
-  var recorder = Recorder.start(path)
+  var recorder = Recorder.start("test")
   expect recorder.saved >= Witness.confirmed
   while recorder.saved < size {
     recorder.record(F64(recorder.saved))
@@ -49,5 +49,5 @@ test "it cuts off a torn update, and keeps a copy of a log that it can't trust" 
   io.save(path, io.read(path) + List.filled(extra, u8(0)))
   count_to(5)
   expect_counter(5)
-  expect io.exists("test.log.untrusted") == is_kept
+  expect io.exists("test/untrusted") == is_kept
 }

@@ -1,5 +1,5 @@
 #!/bin/sh
-# Adds the package to a new program, and proves and runs the README's example there. An importer
+# Adds the package to a new program, and proves and runs the README's examples there. An importer
 # gets no saved proofs, so this fails if a claim that a guard needs takes too long a search.
 set -e
 package=$(pwd)
@@ -8,8 +8,24 @@ trap 'rm -rf "$program"' EXIT
 cd "$program"
 stet new . tool empty > /dev/null
 rm -f src/main.tests
-sed -n '/^```stet/,/^```$/p' "$package/README.md" | grep -v '^```' > src/main.stet
+example() {
+  awk -v wanted="$1" '/^```/ { inside = /stet/ && ++seen == wanted; next } inside' "$package/README.md"
+}
+
+example 1 > src/main.stet
 stet add "$package" metrics/floatstream
 stet prove --fresh
 stet run src/main.stet > printed
 printf '[20.5, 20.75]\n[21]\n7ff0000000000002\n' | diff - printed
+
+# The recorder is the demo's. It's stopped after each first reading, and has to carry on.
+example 2 > src/main.stet
+sed -n '/^const/,$p' "$package/demo/recorder.stet" > demo_body
+sed -n '/^const/,$p' src/main.stet | diff demo_body -
+stet needs src/main.stet --fix
+stet prove
+stet build src/main.stet -o recorder
+for size in 81 113; do
+  timeout 3 ./recorder || test $? = 124
+  test "$(wc -c < load/log)" = $size
+done
