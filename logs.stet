@@ -93,7 +93,7 @@ pub fn Stream.recover(log: [u8]) -> Recovery fails Damaged {
 
 // Adds the new readings of the update that begins these bytes, and returns its size. If it fails,
 // it has added none.
-fn Stream.take_update(edit self, bytes: [u8], options: u32) -> Size fails Ending {
+fn Stream.take_update(edit self, bytes: [u8], options: u32) -> updates.UpdateSize fails Ending {
   proved require options == replay.options_checksum(@options.restart_interval, @options.distances)
 
   claim match replay.step((old self).series(), bytes) {

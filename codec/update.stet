@@ -32,7 +32,10 @@ pub type Ending = complete | cut_short | untrusted
 
 pub data Update { position: Size, is_raw: Bool, body: [u8] }
 
-pub fn Update.size(self) -> Int { header_size + @body.size }
+// An importer's check that recovery ends goes by this range, and not by any claim.
+pub type UpdateSize = Int where header_size <= it <= 1 << 57
+
+pub fn Update.size(self) -> UpdateSize { header_size + @body.size }
 
 // Returns the checksum that each header's carries on from.
 pub fn options_checksum(restart_interval: RestartInterval, distances: [Distance]) -> u32 {
