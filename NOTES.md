@@ -1,11 +1,11 @@
 # Notes
 
 ## Open questions
-1. Is 4 KB more for a few streams a fair price for quick updates? With a very long restart interval,
-   the newest readings may depend on all those before them, so an update can't be quick unless the
-   stream keeps some. It now keeps 512, once a block that's 65,536 or more after its restart point is
-   predicted from more than 2 back. That never happens with the default interval. Keeping more would
-   also make such a stream's updates of more than 256 readings quick.
+1. Is it enough that a log has to begin afresh once a distance is added? An update doesn't belong if
+   its stream had other options, and adding a distance changes them. So if the stream's later updates
+   go on its old log, recovery stops before them as untrusted, and rule 8 doesn't cover them.
+   README.md says to replace the log with a whole save first. To carry on in the old log, it would
+   need a new kind of record that adds a distance.
 
 ## Rules that must always hold
 1. Every reading comes back bit for bit, whichever range I ask for.
@@ -27,8 +27,14 @@
 11. An update that's all there but damaged is never called cut short.
 12. An update takes at most 24 bytes more than the smaller of 8 bytes a reading, and a whole save of
     just its readings.
+13. Adding a distance never changes a reading.
+14. Adding a distance never makes my save more than 4 bytes larger than it would have been.
 
 ## Other rules
+- Adding a distance encodes the earlier readings again, as rules 2 and 4 need. The stream is then
+  the same as one that had that distance from the start.
+- Once a block that's 65,536 or more after its restart point is predicted from more than 2 back, a
+  stream keeps its last 512 readings, so that its updates stay quick. That's worth the 4 KB.
 - A reading whose prediction would lie before its restart point is predicted as zero. So a distance
   that's at least the restart interval is allowed, but never finds an earlier reading.
 - If encodings of a block are the same size, raw wins, and then the distance that's listed first.
