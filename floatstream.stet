@@ -51,6 +51,13 @@ OutOfRange is Shown {
   }
 }
 
+// The stream already has as many distances as the format allows.
+pub data TooManyDistances {}
+
+TooManyDistances is Shown {
+  fn text(self) -> Text { "a stream can't have more than {max_distances} distances" }
+}
+
 // A program with many streams appends to each in turn. A small stage inside each Stream keeps those
 // appends in the cache, and on few pages of memory.
 const stage_size = 32
@@ -111,7 +118,7 @@ pub type Stream {
     kept.size <= @block_start and kept.value == @readings[@block_start - kept.size..@block_start]
   }
 
-  claim every method {
+  claim every method except [add_distance] {
     @options == old @options and @is_exact() == (old self).is_exact()
   }
 
@@ -232,6 +239,36 @@ pub fn Stream.extend_bits(edit self, readings: [u64]) {
   claim @readings == old @readings + readings
 
   @add(readings)
+}
+
+// Adds a distance at the end of the stream's list, unless it's there already. That encodes all its
+// readings again.
+//
+// If the stream has a log, replace that with a whole save before the next update. The old log has
+// other options, so recovery wouldn't trust any update that's added to it.
+pub fn Stream.add_distance(edit self, distance: Distance) fails TooManyDistances {
+  spec before = old @options
+  spec is_new = not before.distances.has(distance)
+
+  claim never panics except [too_large]
+  claim terminates
+  claim fails == (is_new and before.distances.size == 127)
+  claim @readings == old @readings and @options.restart_interval == before.restart_interval
+  claim if succeeds and is_new {
+    @options.distances == before.distances + [distance] and @is_exact()
+  } else {
+    identical(self, old self)
+  }
+
+  if @options.distances.has(distance) { return }
+  if @options.distances.size == max_distances { fail TooManyDistances {} }
+
+  // The old blocks would still read the same. But some might no longer be the smallest, and loading
+  // encodes the last segment again, so a stream would differ from one that's loaded from its save.
+  var wider = Stream.new(Options { ..@options, distances: @options.distances + [distance] })
+  @scan(0, @size, edit wider)
+  wider.shrink()
+  self = wider
 }
 
 // Returns the readings at `from` and after it, up to but not including `to`.

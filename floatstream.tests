@@ -172,6 +172,18 @@ test "the newest readings are kept once they're a long way from their restart po
     and kept.value == values[..stream.block_start].last_items(newest_size)
 }
 
+test "so they are if it's an added distance that predicts them" {
+  values = samples.series(:noisy_cycle, longest_walk + 2000, 24, 1)
+  var stream = Stream.new(Options { distances: [1], restart_interval: 0xffff_ffff })
+  stream.extend_bits(values)
+  expect stream.newest is none
+
+  stream.add_distance(24)
+  expect not stream.has_history()
+  expect stream.newest is some(kept)
+    and kept.value == values[..stream.block_start].last_items(newest_size)
+}
+
 test "other streams keep none" {
   (shape, interval) = each((Shape.noisy_cycle, longest_walk), (:steps, 0xffff_ffff))
   var stream = Stream.new(Options { distances: [1, 24], restart_interval: interval })
