@@ -1,7 +1,8 @@
 // One random trial of the package against the plain codec. Its seed chooses the options, the
-// readings, how they're appended, where the stream is saved and loaded, and how it's damaged.
+// readings, how they're appended, where the stream is saved and loaded or given another distance,
+// and how it's damaged.
 
-import floatstream { Damaged, Distance, Options, Reader, Stream }
+import floatstream { Damaged, Distance, Options, Reader, Stream, TooManyDistances }
 import random { Rng }
 import ./plain { Version }
 import ./samples
@@ -29,6 +30,44 @@ pub fn run(seed: u64, max_size: Size, copies: Size) {
     other = after_accident(bytes, edit rng)
     if other != bytes { check_accident(other, options, values, edit rng) }
   }
+
+  check_late_distances(options, values, edit rng)
+}
+
+// Starts without the last few of the distances, and adds them between appends.
+fn check_late_distances(options: Options, values: [u64], edit rng: Rng) {
+  first = max(options.distances.size - rng.between(1, 3), 0)
+  var stream = Stream.new(Options { ..options, distances: options.distances[..first] })
+  for distance in options.distances[first..] {
+    add_in_pieces(values[..rng.between(stream.size, values.size)], edit stream, edit rng)
+    check_adding(distance, values[..stream.size], edit stream, edit rng)
+  }
+
+  add_in_pieces(values, edit stream, edit rng)
+  check(
+    stream.to_bytes() == plain.stream(values, stream.options.distances, options.restart_interval),
+    "the bytes with late distances",
+  )
+}
+
+// Adds a distance to a stream that has these values.
+fn check_adding(distance: Distance, values: [u64], edit stream: Stream, edit rng: Rng) {
+  (before, bytes) = (stream.options, stream.to_bytes())
+  is_new = not before.distances.has(distance)
+  is_refused = {
+    stream.add_distance(distance)
+    false
+  } catch TooManyDistances {} {
+    true
+  }
+
+  check(is_refused == (is_new and before.distances.size == 127), "refusing a distance")
+  check_reads(stream, values, edit rng)
+
+  after = stream.to_bytes()
+  if is_refused or not is_new { return check(after == bytes, "a call that changes nothing") }
+  expected = plain.stream(values, before.distances + [distance], before.restart_interval)
+  check(after == expected and after.size <= bytes.size + 4, "the bytes with an added distance")
 }
 
 // Damage that leaves the checksums as they were is refused, and never gives other readings.
@@ -146,7 +185,8 @@ fn check_reader(bytes: [u8], edit rng: Rng) {
   }
 }
 
-// The same goes for loading. What's loaded can be read anywhere, appended to and saved again.
+// The same goes for loading. What's loaded can be read anywhere, appended to, saved again and given
+// another distance.
 fn check_loading(bytes: [u8], edit rng: Rng) {
   reader = Reader.open(bytes)
   expected = plain.read(bytes, 0, reader.size)
@@ -158,6 +198,9 @@ fn check_loading(bytes: [u8], edit rng: Rng) {
   add_in_pieces(values, edit stream, edit rng)
   check_reads(stream, values, edit rng)
   check(plain.read(stream.to_bytes(), 0, values.size) == values, "saving what was loaded")
+  if rng.below(4) == 0 {
+    check_adding(Distance(rng.between(1, 600)), values, edit stream, edit rng)
+  }
 }
 
 fn is_opened(bytes: [u8]) -> Bool {
