@@ -29,6 +29,7 @@ demo/main.stet is a longer example. Build it with `stet build demo/main.stet -o 
 | `append(reading)`, `extend(readings)` | Add readings at the end. |
 | `read(from, to)` | Returns the readings in `from..to`, or fails with `OutOfRange`. A Reader has it too. |
 | `size`, `options` | How many readings there are, and how they're stored. A Reader has them too. |
+| `add_distance(distance)` | Adds a distance to its options, or fails with `TooManyDistances`. If it has a log, [replace that](#adding-a-distance) before the next update. |
 | `to_bytes()` | Returns the whole stream as bytes, with checksums. |
 | `Reader.open(bytes)` | Reads saved bytes in place. It and its reads can fail with `Damaged`. |
 | `Stream.from_bytes(bytes)` | Loads saved bytes to append more, or fails with `Damaged`. |
@@ -51,12 +52,23 @@ demo/main.stet is a longer example. Build it with `stet build demo/main.stet -o 
 
 **Another program's bytes.** Loading keeps the blocks of whole segments as they are, even if they could be smaller.
 
+## Adding a distance
+If a series takes on a cycle, as when an hourly job is switched on, call `stream.add_distance(60)`. The stream can be new, loaded or recovered. The distance goes at the end of its list, and it keeps its readings and its restart interval. From then on it's the same as a stream that had that distance from the start. So its save is at most 4 bytes larger than it would have been, and is smaller if the cycle has been there for a while.
+
+- **If the stream has a log, replace that with a whole save before you write another update.** An update belongs only in a log that has the same options. Nothing fails when you add one to the old log, but recovery stops there as `untrusted`, and you lose the readings from then on. Nor can the new log take an update that was made before the call. `Recorder.add_distance`, below, shows the order.
+- Only a whole save records the distance. After a crash that came before one, add it again.
+- If the stream already has the distance, the call succeeds and changes nothing. Otherwise, if it has 127, the call fails with `TooManyDistances` and changes nothing. No call removes a distance.
+- A distance has to be from 1 to 2^32 - 1. Any other is your mistake, and panics.
+- No prediction reaches back past a restart point, so a distance only finds a cycle that's shorter than the restart interval.
+- The call encodes every reading again, so its time grows with the stream, and it holds the old blocks and the new until it returns.
+- Each distance takes some time to try on every later block. While a stream is appended to, it keeps 8 bytes a reading as far back as its longest distance, or its restart interval if that's less.
+
 ## Saving only what's new
-A *log* is a whole save, followed by any number of *updates*, end to end. You do the writing, and remember how far you've saved. This recorder, which is also demo/recorder.stet, writes an update each minute, replaces its log with a whole save each day, and starts again after a crash.
+A *log* is a whole save, followed by any number of *updates*, end to end. You do the writing, and remember how far you've saved. This recorder, which is also demo/recorder.stet, writes an update each minute, replaces its log with a whole save each day and when it adds a distance, and starts again after a crash.
 
 ```stet
 import io
-import metrics/floatstream { Recovery, Stream }
+import metrics/floatstream { Distance, Recovery, Stream }
 import tasks
 
 const minutes_per_day = 1440
@@ -92,8 +104,15 @@ fn Recorder.replace_log(edit self) {
   (@saved, @used) = (@stream.size, bytes.size)
 }
 
+// The old log can't take the stream's updates after this. If it fails, start again.
+fn Recorder.add_distance(edit self, distance: Distance) {
+  @stream.add_distance(distance)
+  @replace_log()
+}
+
 fn main() {
   var recorder = Recorder.start("load")
+  recorder.add_distance(60)  // An hourly job has been switched on.
   loop {
     recorder.record(20.5)
     if recorder.saved % minutes_per_day == 0 { recorder.replace_log() }
@@ -111,7 +130,7 @@ fn main() {
 | `untrusted` | An update is damaged or doesn't belong. So are 24 or more zeros, which a power cut can leave. |
 
 - An update that begins earlier than the stream's end, as when a write is repeated, adds only what's new. It doesn't belong unless the readings that overlap match bit for bit.
-- Nor does one that leaves a gap, or whose stream had other options, or differed in the 256 readings before its position. **Streams that agree for those 256 readings aren't told apart,** so any two with the same options can begin an empty log.
+- Nor does one that leaves a gap, or whose stream had other options (as after `add_distance`), or differed in the 256 readings before its position. **Streams that agree for those 256 readings aren't told apart,** so any two with the same options can begin an empty log.
 - Damage and other streams are found by checksums, so about one time in four billion slips through.
 - If the whole save is damaged or cut short, recovery fails as loading does. It refuses version 1 as `unknown_version(1)`, so load and save such a stream first.
 - `Stream.from_bytes` and `Reader.open` refuse a log that has any updates.

@@ -1,6 +1,6 @@
 // Records a reading a minute in a log that survives a crash. README.md shows this too.
 
-import floatstream { Recovery, Stream }
+import floatstream { Distance, Recovery, Stream }
 import io
 import tasks
 
@@ -37,8 +37,15 @@ fn Recorder.replace_log(edit self) {
   (@saved, @used) = (@stream.size, bytes.size)
 }
 
+// The old log can't take the stream's updates after this. If it fails, start again.
+fn Recorder.add_distance(edit self, distance: Distance) {
+  @stream.add_distance(distance)
+  @replace_log()
+}
+
 fn main() {
   var recorder = Recorder.start("load")
+  recorder.add_distance(60)  // An hourly job has been switched on.
   loop {
     recorder.record(20.5)
     if recorder.saved % minutes_per_day == 0 { recorder.replace_log() }

@@ -43,6 +43,30 @@ test "a recorder loses no reading that it confirmed, whatever fails" {
   expect_counter(8)
 }
 
+test "nor does it when it adds a distance" {
+  count_to(1)
+  simulate(() => sim.with_crashes(() => {
+    add_and_record() catch _ {}
+  }))
+
+  Disk.restart(Sim.below(9))
+  confirmed = Witness.confirmed
+  recorder = Recorder.start("test")
+  expect recorder.saved >= confirmed
+  expect confirmed == 1 or recorder.stream.options.distances.has(60)
+  count_to(8)
+  expect_counter(8)
+}
+
+fn add_and_record() {
+  var recorder = Recorder.start("test")
+  expect recorder.saved >= Witness.confirmed
+  recorder.add_distance(60)
+  if recorder.saved > 1 { return }
+  recorder.record(1.0)
+  Witness.confirm(2)
+}
+
 test "it cuts off a torn update, and keeps a copy of a log that it can't trust" {
   count_to(2)
   (extra, is_kept) = each((10, false), (40, true))

@@ -18,14 +18,15 @@ stet prove --fresh
 stet run src/main.stet > printed
 printf '[20.5, 20.75]\n[21]\n7ff0000000000002\n' | diff - printed
 
-# The recorder is the demo's. It's stopped after each first reading, and has to carry on.
+# The recorder is the demo's. It's stopped after each first reading, and has to carry on. Each
+# run begins its log with a whole save, of 53 bytes and then 71, and adds an update of 32.
 example 2 > src/main.stet
 sed -n '/^const/,$p' "$package/demo/recorder.stet" > demo_body
 sed -n '/^const/,$p' src/main.stet | diff demo_body -
 stet needs src/main.stet --fix
 stet prove
 stet build src/main.stet -o recorder
-for size in 81 113; do
+for size in 85 103; do
   timeout 3 ./recorder || test $? = 124
   test "$(wc -c < load/log)" = $size
 done
