@@ -61,7 +61,7 @@ If a series takes on a cycle, as when an hourly job is switched on, call `stream
 - A distance has to be from 1 to 2^32 - 1. Any other is your mistake, and panics.
 - No prediction reaches back past a restart point, so a distance only finds a cycle that's shorter than the restart interval.
 - The call encodes every reading again, so its time grows with the stream, and it holds the old blocks and the new until it returns.
-- Each distance takes some time to try on every later block. While a stream is appended to, it keeps 8 bytes a reading as far back as its longest distance, or its restart interval if that's less.
+- Each distance takes some time to try on every later block. While a stream is appended to, it keeps at least 8 bytes a reading as far back as its longest distance, or its restart interval if that's less.
 
 ## Saving only what's new
 A *log* is a whole save, followed by any number of *updates*, end to end. You do the writing, and remember how far you've saved. This recorder, which is also demo/recorder.stet, writes an update each minute, replaces its log with a whole save each day and when it adds a distance, and starts again after a crash.
@@ -161,7 +161,7 @@ bench/month.stet is a monitoring program's month: 2,000 streams with the default
 
 Without checksums, saving took 30 ms, loading 55 ms, and the reads from saved bytes 240 ms. A Reader checks a segment each time that a read touches it, at 30 to 55 GB a second. So a short read pays the most: with the longest restart interval, one from an 80 MB stream takes over 2 ms. Saving and loading pay about 10 ns more for each segment, which matters if the interval is just a few readings.
 
-Beyond its encoded bytes, a stream that's being appended to takes about 25 KB, of which 16 KB is the last day's readings. One that was loaded, or filled by one long `extend`, takes about 7 KB until it's appended to.
+Beyond its encoded bytes, a stream that's being appended to takes about 25 KB, of which 16 KB is the last day's readings. One that was loaded, given a distance or filled by one long `extend` takes about 7 KB until it's appended to.
 
 bench/main.stet times one stream of 10 million readings.
 
@@ -175,6 +175,8 @@ bench/main.stet times one stream of 10 million readings.
 | Random bits | 8.00 | 2.3 ns | 1.4 ns | 0.4 ns | 5.3 µs |
 
 A Reader checks a range of more than 2^20 readings before it makes room for them, so that a damaged size can't use up your memory. That adds up to 0.5 ns a reading.
+
+Adding a distance to those streams takes 0.5 to 1.9 ns a reading, so a month of minutes takes under 0.1 ms. With 127 distances it took 5 ns a reading, and with a restart interval of 1 it took 300.
 
 bench/log.stet times updates and recovery, on readings that repeat the day before 9 times in 10. These times are from a slower machine, an Intel Xeon on which the month above takes about 2.4 times as long.
 

@@ -83,7 +83,21 @@ fn measure(series: Series, size: Size) -> List<F64> {
     }
   })
 
-  [F64(bytes.size) / F64(size), append, extend, long_read, short_read / 1000.0]
+  add_distance = time_add_distance(series, stream, readings)
+  [F64(bytes.size) / F64(size), append, extend, long_read, short_read / 1000.0, add_distance]
+}
+
+// Returns the nanoseconds that adding a distance takes, for each reading.
+fn time_add_distance(series: Series, stream: Stream, readings: [F64]) -> F64 {
+  var wider = copy stream
+  start = Clock.monotonic()
+  wider.add_distance(60)
+  seconds = (Clock.monotonic() - start).float_seconds()
+
+  bytes = wider.to_bytes()
+  check(series, Reader.open(bytes), readings, 0, readings.size)
+  if bytes.size > stream.to_bytes().size + 4 { fail Mismatch { series, from: 0 } }
+  seconds * 1e9 / F64(readings.size)
 }
 
 fn print_row(name: Str, cells: [Text]) {
@@ -99,7 +113,9 @@ fn main() {
 
   if size < short_read_size { fail Usage {} }
 
-  print_row("series", ["bytes each", "append ns", "extend ns", "read ns", "read 100 us"])
+  print_row("series", [
+    "bytes each", "append ns", "extend ns", "read ns", "read 100 us", "distance ns",
+  ])
   for series in Series.all {
     print_row(series.name, measure(series, size).map(number => number.to_fixed(2)))
   }
