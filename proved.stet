@@ -5,7 +5,7 @@ import ./codec/damage
 import ./codec/meaning
 import ./codec/replay
 import ./codec/series { Series }
-import ./floatstream { Damaged, Options, Reader, Stream }
+import ./floatstream { Damaged, Distance, Options, Reader, Stream }
 
 // Rule 1. Any range reads back from a stream, from its saved bytes and after it has been loaded.
 pub fn readings_come_back(options: Options, readings: [u64], from: Size, to: Size) -> Bool {
@@ -358,4 +358,49 @@ pub fn an_update_is_small(stream: Stream, position: Size) -> Bool {
   whole = newest.to_bytes()
   proof replay.has_saved_size(newest.series(), whole)
   stream.update_from(position).size <= 24 + min(8 * newest.size, whole.size)
+}
+
+// Rule 13. Whether or not a distance can be added, any range reads as it did, from the stream, from
+// its saved bytes and after it has been loaded.
+pub fn a_distance_changes_no_reading(
+  stream: Stream,
+  distance: Distance,
+  from: Size,
+  to: Size,
+) -> Bool {
+  require from <= to <= stream.size
+
+  claim succeeds and result
+
+  var wider = copy stream
+  wider.add_distance(distance) catch _ {}
+  readings = stream.read_bits(from, to)
+  bytes = wider.to_bytes()
+  reader = Reader.open(bytes)
+  loaded = Stream.from_bytes(bytes)
+  proof meaning.ranges_can_be_read(reader.saved(), from, to)
+  (wider.size, reader.size, loaded.size) == (stream.size, stream.size, stream.size)
+    and (reader.options == wider.options and loaded.options == wider.options)
+    and wider.read_bits(from, to) == readings
+    and reader.read_bits(from, to) == readings
+    and loaded.read_bits(from, to) == readings
+}
+
+// Rules 2 and 4, for a distance that's new. Wherever the stream came from, it goes on to save the
+// same bytes as one that had the distance from the start.
+pub fn a_late_distance_is_like_any(stream: Stream, distance: Distance, later: [u64]) -> Bool {
+  require stream.options.distances.size < 127, not stream.options.distances.has(distance)
+
+  claim succeeds and result
+
+  var late = copy stream
+  late.add_distance(distance)
+  var early =
+    Stream.new(Options { ..stream.options, distances: stream.options.distances + [distance] })
+  early.extend_bits(stream.read_bits(0, stream.size))
+  late.extend_bits(later)
+  early.extend_bits(later)
+  (one, other) = (late.to_bytes(), early.to_bytes())
+  proof series.has_one_form(early.series(), one, other)
+  one == other
 }
