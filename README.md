@@ -196,7 +196,7 @@ These hold for any options, readings and bytes, in both versions of the format (
 2. **Each block that this package encodes is the smallest.** A stream's saved bytes are exactly those that the format gives its readings and options. There each block is the shortest of raw and every distance, and a tie goes to raw and then to the first distance. The exception is a stream that was loaded from other bytes, such as another program's or damaged ones of version 1, since loading keeps whole segments as they are.
 3. **A read needs nothing before its restart point.** If a range can be read, it reads the same whatever is changed outside the header and the segments that it touches. A segment's bytes are its blocks, its checksum, and the index entries that say where it begins and ends. Two Readers with the same options and size also give the same answer for a range, if they find and trust the same blocks for its segments. That's about answers, and not about which memory is touched or how long it takes.
 4. **Saving and loading changes nothing.** The loaded stream has the same readings and options, and after the same appends it saves the same bytes. With the exception in rule 2, only the readings and options are proved the same.
-5. **No bytes and no range can make a call panic or loop forever,** whether on a Reader or on a Stream, however it was loaded. That includes making an update, and recovering any log.
+5. **No bytes and no range can make a call panic or loop forever,** whether on a Reader or on a Stream, however it was loaded. That includes making an update, adding a distance, and recovering any log.
    - A read fails with `OutOfRange` exactly when its range is backwards or isn't inside the stream.
    - A Reader refuses just what the format does, and otherwise returns what the bytes mean. Loading succeeds exactly when a Reader could read the whole stream, and then the two agree on every range.
 6. **Damage is refused,** in version 2. A Reader opens only if the header has its checksum, and a read succeeds only if each segment that it touches has its own. Whatever one byte of a saved stream's header is changed to, it can't be opened or loaded. Whatever one byte of a segment's checksum or blocks is changed to, it can't be loaded, and a read is refused or right. That damage to the index, or to several bytes, changes a checksum is only tested. The odds that it doesn't are those of a CRC-32.
@@ -206,9 +206,12 @@ These hold for any options, readings and bytes, in both versions of the format (
 10. **A recovered stream saves the same bytes.** If the log in rule 8 is cut and recovered, and the missing readings are appended, the stream saves the same bytes as the one that never crashed.
 11. **A damaged update isn't called cut short.** Whatever one byte of an update is changed to, and whatever follows it, recovery stops just before it and is untrusted. Damage to several bytes is only tested.
 12. **An update is small.** It takes at most 24 bytes more than the smaller of 8 bytes a reading, and a whole save of just its readings. It fails exactly when its position is outside the stream, and is no bytes at the end.
+13. **Adding a distance changes no reading,** in the stream, a Reader of its save or a stream that's loaded from that, and all three have the new options. The call fails exactly when the distance is new and there are already 127. If it fails, or the distance isn't new, nothing changes. Otherwise, after any appends, the stream saves the same bytes as one that had the distance from the start. So rules 2 and 4 hold for it, with no exception.
+14. **Adding a distance costs at most 4 bytes.** After any appends, the save is at most that much larger than it would have been, even if the stream was loaded from another program's bytes.
 
 **Where the proofs stop.**
 - They go by the format as it's written in codec/format.stet (writing a block), codec/meaning.stet (reading any bytes), codec/series.stet (a whole stream) and codec/replay.stet (a log). Those call none of the package's code, and take the CRC-32 from Stet's library. That they match the format's description in words is only tested, by the plain codec.
+- Rules 8 to 11 are about a log whose stream wasn't given a new distance after its whole save. That the old log refuses such a stream's updates is only tested.
 - They don't cover running out of memory, or say anything about speed.
 - Which kind of `Damaged` a refusal reports, and which segment it names, are only tested.
 - They're about the source. That the compiler's vector instructions do the same is only tested.
@@ -219,7 +222,7 @@ A program that imports the package proves some of these again in its first `stet
 
 ## What's checked at run time
 - A stream panics if it would have more than 2^56 readings or bytes.
-- Options outside the format's limits panic where they're made.
+- Options outside the format's limits panic where they're made, and so does a distance that's to be added.
 
 The other calls of `panic` in the package are proved never to be reached.
 
@@ -228,6 +231,8 @@ check/plain.stet is a slow encoder and decoder, written from the format's descri
 - It damages bytes of version 1, and tries them as they are and in version 2 with checksums that match, so that bad headers, indexes and blocks get all the way through. A Reader has to refuse or answer just as the plain decoder does, and a stream that still loads is read anywhere, appended to and saved again.
 - It changes, wipes or overwrites bytes of version 2, and leaves the checksums alone. Loading has to fail, and a read has to fail or give the readings that were saved.
 
+A trial also adds distances between appends, and to some of the damaged streams that still load. The bytes then have to be those that the plain codec gives the longer list.
+
 A trial of a log (check/log_trial.stet) compares random updates with those of check/plain_log.stet. Then it loses, repeats, swaps, cuts, damages and forges them, and recovery has to go just as the plain one does. After an accident, it also has to give the first so many of the readings.
 
 The tests are run as follows.
@@ -235,7 +240,7 @@ The tests are run as follows.
 - tests/accidents.tests flips every bit of a stream, and checks which segment each refusal names. It also moves segments, and swaps in another stream's header.
 - tests/saved.tests reads and loads bytes whose header overstates their size, under a limit on memory.
 - tests/recovery.tests cuts a log at every length and flips its every bit. It also recovers damaged and repeated updates under a limit on memory.
-- demo/recorder.tests crashes the recorder above, and fails its disk, in a simulation.
+- demo/recorder.tests crashes the recorder above, and fails its disk, in a simulation, as it records and as it adds a distance.
 - test/trials.sh runs 3,000 trials of each kind on the real instructions, both with AVX-512, if the machine has it, and without. For more, build check/main.stet, and pass it a first seed and a count.
 - test/month.sh, test/long_series.sh and test/long_log.sh check the benchmarks' answers. The last also fails if updates slow down as their stream grows.
 - slow/importer.sh adds the package to a new program, and proves and runs the examples above. Run it by hand after you change a proof.

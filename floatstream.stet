@@ -304,6 +304,9 @@ pub fn Stream.to_bytes(self) -> List<u8> {
     and series.of(parts) == @series()
     and (@series().is_saved_as(parts) or not @is_exact())
 
+  // Blocks that were loaded may be longer than the format's own, but they're never shorter.
+  claim result.size >= replay.saved_size(@series())
+
   var buffer = [u8(0); block.buffer_size], used: Size = 0
   if @block_start < @size {
     window = @complete_window()

@@ -404,3 +404,18 @@ pub fn a_late_distance_is_like_any(stream: Stream, distance: Distance, later: [u
   proof series.has_one_form(early.series(), one, other)
   one == other
 }
+
+// Rule 14. Whatever is appended afterward, the call costs a save at most 4 bytes. That goes for any
+// stream, even one that was loaded from another program's bytes.
+pub fn a_distance_costs_little(stream: Stream, distance: Distance, later: [u64]) -> Bool {
+  claim succeeds and result
+
+  var plain = copy stream, wider = copy stream
+  wider.add_distance(distance) catch _ {}
+  plain.extend_bits(later)
+  wider.extend_bits(later)
+  bytes = wider.to_bytes()
+  proof if wider.options != stream.options { replay.has_saved_size(wider.series(), bytes) }
+  proof series.more_is_no_longer(plain.series(), distance, plain.series().block_count())
+  bytes.size <= plain.to_bytes().size + 4
+}

@@ -146,11 +146,13 @@ proof fn Stream.is_saved(self, header: Header, bytes: [u8]) {
     and parts.can_read(0, parts.size)
     and series.of(parts) == @series()
     and (@series().is_saved_as(parts) or not @is_exact())
+  claim bytes.size >= replay.saved_size(@series())
 
   all = @blocks()
   found = header.parts(bytes)
   @has_blocks()
   series.has_count(all)
+  series.no_blocks_are_shorter(all, all.offsets.size)
   header.reads_back(bytes)
   series.reads_back(all, found.unchecked())
   meaning.checksums_change_nothing(found)

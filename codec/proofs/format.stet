@@ -96,3 +96,43 @@ pub proof fn lists_grow(residuals: [u64], from: Int, to: Int) {
 
   if from < to { lists_grow(residuals, from, to - 1) }
 }
+
+// No code that keeps all of a residual's nonzero bytes keeps fewer than its own does.
+pub proof fn keeps_fewest(residual: u64, code: u8) {
+  require skipped(code) + kept(code) <= 8
+  require every k in 0..8 {
+    0 <= k - skipped(code) < kept(code) or byte_of(residual, k) == 0
+  }
+
+  claim kept(code_of(residual)) <= kept(code)
+
+  unfold code_of(residual)
+}
+
+// A block is no longer for having another distance to try.
+pub proof fn more_is_no_longer(
+  segment: [u64],
+  start: Int,
+  count: Int,
+  distances: [Int],
+  more: Int,
+) {
+  require 0 <= start, 0 <= count, start + count <= segment.size
+  claim block(segment, start, count, distances + [more]).size
+    <= block(segment, start, count, distances).size
+
+  ignores_untried(
+    segment[start..start + count],
+    all_residuals(segment, start, count, distances),
+    all_residuals(segment, start, count, distances + [more]),
+    distances.size,
+  )
+}
+
+proof fn ignores_untried(values: [u64], tried: [List<u64>], longer: [List<u64>], count: Int) {
+  require 0 <= count <= tried.size <= longer.size, every n in 0..count { longer[n] == tried[n] }
+  decreases count
+  claim shortest(values, longer, count) == shortest(values, tried, count)
+
+  if count > 0 { ignores_untried(values, tried, longer, count - 1) }
+}

@@ -360,3 +360,46 @@ proof fn same_u32(a: [u8], b: [u8], at: Int) {
   require 0 <= at, at + 4 <= a.size, at + 4 <= b.size, a.load_le32(at) == b.load_le32(at)
   claim every k in at..at + 4 { a[k] == b[k] }
 }
+
+// Whoever wrote a block, it's no shorter than the one that the format gives its values.
+pub proof fn no_block_is_shorter(
+  input: [u8],
+  distances: [Int],
+  segment: [u64],
+  start: Int,
+  count: Int,
+) {
+  require holds(input, distances, segment, start, count),
+    size_of(input, count, distances) is not none
+  claim size_of(input, count, distances) is some(size)
+    and format.block(segment, start, count, distances).size <= size
+
+  if input[0] != 255 {
+    place = Int(input[0] / 2)
+    residuals = format.all_residuals(segment, start, count, distances)[place]
+    prove every i in 0..count { residuals[i] == residual_of(input, count, i) }
+    if input[0] % 2 == 0 {
+      prove every i in 0..count + 1 { format.code_list(residuals, i).is_empty() }
+    } else {
+      no_body_is_shorter(input[1..], residuals, count)
+      positions_rise(input[1..], count, count, 8 * bitmap_size(count))
+    }
+  }
+}
+
+proof fn no_body_is_shorter(body: [u8], residuals: [u64], done: Int) {
+  spec count = residuals.size
+
+  require 0 <= done <= count, body_size(body, count) is not none
+  require every i in 0..count { residuals[i] == residual_at(body, count, i) }
+  decreases done
+
+  claim format.code_list(residuals, done).size <= marks_before(body, count, done)
+  claim format.payload(residuals, done).size <= kept_at(body, count, done) - kept_at(body, count, 0)
+
+  if done > 0 {
+    no_body_is_shorter(body, residuals, done - 1)
+    prove is_sound(body, residuals.size, done - 1)
+    format.keeps_fewest(residuals[done - 1], code_at(body, residuals.size, done - 1))
+  }
+}

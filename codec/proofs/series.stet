@@ -332,3 +332,47 @@ pub proof fn has_one_form(series: Series, a: [u8], b: [u8]) {
     meaning.parts_decide_bytes(a, b, first, second)
   }
 }
+
+// Blocks that were loaded are no shorter than those that the format gives their series.
+pub proof fn no_blocks_are_shorter(blocks: Blocks, count: Int) {
+  require blocks.is_valid(), 0 <= count <= blocks.offsets.size
+  decreases count
+  claim blocks.series.blocks(count).size <= blocks.offset(count)
+
+  offsets_rise(blocks, 0, 0)
+  if count > 0 {
+    last = count - 1
+    no_blocks_are_shorter(blocks, last)
+    has_block(blocks, last)
+    meaning.no_block_is_shorter(
+      blocks.bytes[blocks.offset(last)..blocks.offset(count)],
+      blocks.series.distances,
+      blocks.series.through(last),
+      lead_of(blocks.series.interval, last),
+      blocks.series.length(last),
+    )
+  }
+}
+
+// A series' blocks are no longer for having another distance.
+pub proof fn more_is_no_longer(series: Series, distance: Int, count: Int) {
+  decreases max(count, 0)
+
+  spec wider = Series { ..series, distances: series.distances + [distance] }
+  claim wider.blocks(count).size <= series.blocks(count).size
+  claim wider.block_count() == series.block_count()
+
+  if count > 0 {
+    last = count - 1
+    more_is_no_longer(series, distance, last)
+    if series.length(last) > 0 {
+      format.more_is_no_longer(
+        series.through(last),
+        lead_of(series.interval, last),
+        series.length(last),
+        series.distances,
+        distance,
+      )
+    }
+  }
+}
