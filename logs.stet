@@ -39,7 +39,6 @@ fn Stream.smallest_body(self, position: Size) -> (Bool, List<u8>) {
     var newest = Stream.new(@options)
     @scan(position, @size, edit newest)
     bytes = newest.to_bytes()
-    proof replay.has_saved_size(newest.series(), bytes)
     if bytes.size < raw_size { return (false, bytes) }
   }
 

@@ -146,8 +146,9 @@ proof fn shows_in_segment(bytes: [u8], saved: Saved, at: Int, byte: u8, segment:
     place = at - blocks_at(saved) - (saved.start_of(segment) else 0)
     prove now.span_of(segment) == span.with_item_at(place, byte)
 
-    // A CRC-32 shows any change to one byte.
     start = crc.crc32_of(found.header, u64.wrap(segment).le_bytes())
+
+    // A CRC-32 shows any change to one byte.
     crc.crc32_shows_change(start, span, place, byte)
     prove meaning.segment_checksum(found.header, segment, span.with_item_at(place, byte))
       != meaning.segment_checksum(found.header, segment, span)
@@ -193,14 +194,5 @@ pub proof fn shows_after_index(bytes: [u8], saved: Saved, at: Int, byte: u8, fro
     is_covered(saved, at, count)
   }
 
-  prove not now.is_intact()
-  if from < to and now.can_read(from, to) {
-    prove every segment in from / saved.interval..(to - 1) / saved.interval + 1 {
-      shares_segment(bytes, saved, other, segment)
-    } by {
-      prove 0 <= segment < count and now.is_sound(segment, to)
-    }
-
-    spares_range(bytes, saved, other, from, to)
-  }
+  if from < to and now.can_read(from, to) { spares_range(bytes, saved, other, from, to) }
 }

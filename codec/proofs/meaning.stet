@@ -352,7 +352,6 @@ proof fn fields_decide_header(a: [u8], b: [u8], one: Saved, other: Saved) {
   same_u32(a, b, 20)
   prove every at in 25..end { a[at] == b[at] } by {
     prove one.distances[(at - 25) / 4] == other.distances[(at - 25) / 4]
-    same_u32(a, b, 25 + 4 * ((at - 25) / 4))
   }
 }
 
@@ -399,7 +398,6 @@ proof fn no_body_is_shorter(body: [u8], residuals: [u64], done: Int) {
 
   if done > 0 {
     no_body_is_shorter(body, residuals, done - 1)
-    prove is_sound(body, residuals.size, done - 1)
     format.keeps_fewest(residuals[done - 1], code_at(body, residuals.size, done - 1))
   }
 }

@@ -339,11 +339,9 @@ pub proof fn no_blocks_are_shorter(blocks: Blocks, count: Int) {
   decreases count
   claim blocks.series.blocks(count).size <= blocks.offset(count)
 
-  offsets_rise(blocks, 0, 0)
   if count > 0 {
     last = count - 1
     no_blocks_are_shorter(blocks, last)
-    has_block(blocks, last)
     meaning.no_block_is_shorter(
       blocks.bytes[blocks.offset(last)..blocks.offset(count)],
       blocks.series.distances,
