@@ -190,31 +190,37 @@ bench/log.stet times updates and recovery, on readings that repeat the day befor
 An update of the newest 256 readings or fewer is as quick however long the stream is. For that, a stream with a restart interval over 65,536 may take 4 KB more, once it has grown that long. With such an interval, other updates may have to follow the predictions back to a restart point, as a read does, which took 6 ms in 10 million readings. Those are the longer ones, and the first few hundred after a save that ends at or just after a restart point has been loaded. Recovering a repeated update of a million readings or more can do that 256 times.
 
 ## What's proved
-These hold for any options, readings and bytes, in both versions of the format (but a log has to begin with version 2), and cover the vector code. The rules are numbered as in NOTES.md.
+These hold for any options and readings, and cover the vector code. The rules are numbered as in NOTES.md. Each says how much of that rule is proved, and the gaps that they share follow the list.
 
-1. **Every reading comes back bit for bit.** After any mix of appends, a stream's read of any range returns what was added there. So does a Reader of its saved bytes, and a stream that's loaded from them. A double comes back with the same `bits()`.
-2. **Each block that this package encodes is the smallest.** A stream's saved bytes are exactly those that the format gives its readings and options. There each block is the shortest of raw and every distance, and a tie goes to raw and then to the first distance. The exception is a stream that was loaded from other bytes, such as another program's or damaged ones of version 1, since loading keeps whole segments as they are.
-3. **A read needs nothing before its restart point.** If a range can be read, it reads the same whatever is changed outside the header and the segments that it touches. A segment's bytes are its blocks, its checksum, and the index entries that say where it begins and ends. Two Readers with the same options and size also give the same answer for a range, if they find and trust the same blocks for its segments. That's about answers, and not about which memory is touched or how long it takes.
-4. **Saving and loading changes nothing.** The loaded stream has the same readings and options, and after the same appends it saves the same bytes. With the exception in rule 2, only the readings and options are proved the same.
-5. **No bytes and no range can make a call panic or loop forever,** whether on a Reader or on a Stream, however it was loaded. That includes making an update, adding a distance, and recovering any log.
+1. **Every reading comes back bit for bit.** After any mix of appends, any range reads back from the stream, from a Reader of its save, and from a stream that's loaded from that. A NaN keeps its own pattern only through the `_bits` calls.
+2. **Each block that this package encodes is the smallest** of raw and every distance. A tie goes to raw, and then to the first distance. So a stream's options and readings decide its saved bytes, unless it was loaded from foreign bytes (see below).
+3. **A Reader's read needs nothing before its restart point.** A range reads the same whatever is overwritten outside the header and the segments that it touches. A segment includes its checksum, and the index entries that say where it begins and ends. The save has to keep its length: if a byte is lost or added anywhere, it can't be opened.
+4. **Saving and loading changes nothing.** The loaded stream has the same readings and options. After the same appends, it saves the same bytes as one that was never saved.
+5. **No bytes and no range can make a call panic or loop forever.** That covers reading, loading, recovering, making an update and adding a distance, but not running out of memory.
    - A read fails with `OutOfRange` exactly when its range is backwards or isn't inside the stream.
-   - A Reader refuses just what the format does, and otherwise returns what the bytes mean. Loading succeeds exactly when a Reader could read the whole stream, and then the two agree on every range.
-6. **Damage is refused,** in version 2. A Reader opens only if the header has its checksum, and a read succeeds only if each segment that it touches has its own. Whatever one byte of a saved stream's header is changed to, it can't be opened or loaded. Whatever one byte of a segment's checksum or blocks is changed to, it can't be loaded, and a read is refused or right. That damage to the index, or to several bytes, changes a checksum is only tested. The odds that it doesn't are those of a CRC-32.
-7. **Streams of version 1 still read the same.** The bytes that version 1 gives any readings read back, from a Reader or a loaded stream. After any appends, that stream saves the same bytes as one that was never saved.
-8. **A log that's cut gives what's wholly there.** Take a stream's save, and an update after each of any batches of readings. Wherever that's cut after the save, recovery gives just the readings of the save and the whole updates, uses just their bytes, and is complete or cut short as it should be. Any log that's recovered can be cut to the bytes that were used and given the stream's next update, and is then complete.
-9. **Accidents don't give other readings,** for two kinds of accident. However a stream's own updates are lost, repeated or reordered, recovery gives the first so many of its readings. So it does if one byte of an update is changed, as rule 11 says. For any bytes at all, recovery takes just the updates that the format allows: those that have their checksums, leave no gap and match where they overlap. That other damage, other options or other earlier readings change a checksum is only tested.
-10. **A recovered stream saves the same bytes.** If the log in rule 8 is cut and recovered, and the missing readings are appended, the stream saves the same bytes as the one that never crashed.
-11. **A damaged update isn't called cut short.** Whatever one byte of an update is changed to, and whatever follows it, recovery stops just before it and is untrusted. Damage to several bytes is only tested.
-12. **An update is small.** It takes at most 24 bytes more than the smaller of 8 bytes a reading, and a whole save of just its readings. It fails exactly when its position is outside the stream, and is no bytes at the end.
-13. **Adding a distance changes no reading,** in the stream, a Reader of its save or a stream that's loaded from that, and all three have the new options. The call fails exactly when the distance is new and there are already 127. If it fails, or the distance isn't new, nothing changes. Otherwise, after any appends, the stream saves the same bytes as one that had the distance from the start. So rules 2 and 4 hold for it, with no exception.
-14. **Adding a distance costs at most 4 bytes.** After any appends, the save is at most that much larger than it would have been, even if the stream was loaded from another program's bytes.
+   - A Reader refuses just the bytes that the format rules out, and otherwise returns what they mean.
+   - Loading succeeds exactly when a Reader could read the whole stream, and then the two agree on every range.
+6. **One damaged byte is refused,** in version 2. If it's in the header, the save can't be opened or loaded. If it's in a segment's checksum or blocks, the save can't be loaded, and each read is refused or right. The index is only tested.
+7. **Streams of version 1 still read the same,** from a Reader or a loaded stream. After any appends, that stream saves the same bytes as one that was never saved.
+8. **A log that's cut gives what's wholly there.** Make a stream and save it at any point, and then add an update after each batch of readings. Wherever that log is cut after the save, recovery gives just the readings of the save and the whole updates, with the right `used` and `ending`. You can also carry on: any log that's recovered, cut to `used` and given the stream's next update is complete.
+9. **Lost, repeated or reordered updates never give other readings.** If they're all the stream's own, recovery gives the first so many of its readings. In any log at all, it takes just the updates that have the right checksums, leave no gap and match where they overlap.
+10. **A recovered stream saves the same bytes.** Recover the cut log of rule 8, and append the missing readings. The stream then saves the same bytes as the one that never crashed.
+11. **An update with one damaged byte is untrusted,** and is never called cut short. Recovery stops just before it, whatever follows.
+12. **An update is small.** It takes at most 24 bytes more than the smaller of 8 bytes a reading, and a whole save of just its readings. The call fails exactly when the position is outside the stream, and returns no bytes at the stream's end.
+13. **Adding a distance changes no reading,** in the stream, a Reader of its save or a stream that's loaded from that. All three have the new options.
+    - The call fails exactly when the distance is new and there are already 127. If it fails, or the distance isn't new, nothing changes.
+    - Otherwise, after any appends, the stream saves the same bytes as one that had the distance from the start.
+14. **Adding a distance costs at most 4 bytes.** After any appends, the save is at most that much larger than it would have been.
 
 **Where the proofs stop.**
-- They go by the format as it's written in codec/format.stet (writing a block), codec/meaning.stet (reading any bytes), codec/series.stet (a whole stream) and codec/replay.stet (a log). Those call none of the package's code, and take the CRC-32 from Stet's library. That they match the format's description in words is only tested, by the plain codec.
-- Rules 8 to 11 are about a log whose stream wasn't given a new distance after its whole save. That the old log refuses such a stream's updates is only tested.
-- They don't cover running out of memory, or say anything about speed.
-- Which kind of `Damaged` a refusal reports, and which segment it names, are only tested.
-- They're about the source. That the compiler's vector instructions do the same is only tested.
+- **Other damage** (rules 6, 9 and 11). It's proved that the checksums are always checked. It's only tested that they catch damage to the index or to several bytes, and an update whose stream had other options or differed in the 256 readings before it. About one time in four billion slips through. Streams that differ only further back aren't told apart at all.
+- **Foreign bytes** are ones that this package wouldn't have written, such as another program's or damaged ones of version 1. Loading keeps their whole segments as they are. So for such a stream, rules 2, 4, 7 and 10 aren't proved of its saved bytes, until it's given a new distance. Its readings and options are still proved to come back, and rule 14 holds.
+- **A new distance needs a new log.** Rules 8 to 11 don't cover updates that go on the old one. That recovery refuses those is only tested.
+- **Memory and speed** aren't covered. That accidental damage can't use up your memory is only tested, and forged bytes can.
+- **Files** aren't covered. The recorder above is only tested.
+- **Which kind of `Damaged`** a refusal reports, and which segment it names, are only tested.
+- **The format,** for the proofs, is what's written in codec/format.stet (writing a block), codec/meaning.stet (reading any bytes), codec/series.stet (a whole stream) and codec/replay.stet (a log). Those call none of the package's code, and take the CRC-32 from Stet's library. That they match the format's description in words is only tested.
+- **The compiler's vector instructions** are only tested to do what the source says.
 
 The rules that involve several calls are in proved.stet. The rest are claims on the calls in floatstream.stet and logs.stet, where `readings` stands for all that a stream has been given. That field is only for claims, and takes no memory. Lemmas are in codec/proofs/, proofs/ and codec/damage.stet.
 
