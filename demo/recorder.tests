@@ -75,3 +75,19 @@ test "it cuts off a torn update, and keeps a copy of a log that it can't trust" 
   expect_counter(5)
   expect io.exists("test/untrusted") == is_kept
 }
+
+test "a second recorder can't start until the first has ended" {
+  var first = Recorder.start("test")
+  expect Recorder.start("test") fails io.Error { reason: :busy, .. }
+  for reading in [0.0, 1.0, 2.0] { first.record(reading) }
+  first.replace_log()
+  first.record(3.0)
+
+  files = Fs.files
+  expect Recorder.start("test") fails io.Error { reason: :busy, .. }
+  expect Fs.files == files
+
+  _ = take first
+  count_to(5)
+  expect_counter(5)
+}

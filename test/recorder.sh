@@ -1,0 +1,55 @@
+#!/bin/sh
+# Runs the README's recorder on real files, and in several processes at once.
+set -e
+mkdir -p tmp
+work=$(mktemp -d "$PWD/tmp/recorder.XXXXXX")
+trap 'rm -rf "$work"' EXIT
+
+# This main takes its steps from its arguments.
+sed '/^fn main/,$d' demo/recorder.stet > "$work/main.stet"
+cat >> "$work/main.stet" <<'END'
+fn main() -> u8 {
+  var recorder = Recorder.start("load") catch io.Error { reason: :busy, .. } { return 75 }
+  for step in Env.args() {
+    if step.to_float() is some(reading) { recorder.record(reading) }
+    if step == "replace" { recorder.replace_log() }
+    if step == "show" {
+      Recovery { stream, ending, .. } = Stream.recover(io.read("load/log"))
+      Console.print("{stream.read(0, stream.size)} {ending.name}")
+    }
+
+    // This waits for half a minute at most, so that it can't outlive the script for long.
+    if step == "pause" {
+      io.save("paused", [])
+      for _ in 0..3000 { if io.exists("paused") { _ = tasks.sleep(10ms) } }
+    }
+  }
+
+  0
+}
+END
+stet build "$work/main.stet" -o "$work/recorder"
+cd "$work"
+
+wait_for_pause() { timeout 30 sh -c 'until test -e paused; do sleep 0.05; done'; }
+
+expect_busy() {
+  before=$(cksum load/*)
+  timeout 10 ./recorder 9 && status=0 || status=$?
+  test $status = 75 || { echo "a second recorder ended with $status"; exit 1; }
+  test "$(cksum load/*)" = "$before"
+}
+
+# A second recorder is kept out until the first is killed.
+./recorder pause 1 2 3 replace 4 pause &
+first=$!
+trap 'kill -9 $first 2> /dev/null || true; rm -rf "$work"' EXIT
+wait_for_pause
+expect_busy
+rm paused
+wait_for_pause
+expect_busy
+kill -9 $first
+wait $first 2> /dev/null || true
+trap 'rm -rf "$work"' EXIT
+test "$(./recorder 5 show)" = "[1, 2, 3, 4, 5] complete"
