@@ -91,3 +91,72 @@ test "a second recorder can't start until the first has ended" {
   count_to(5)
   expect_counter(5)
 }
+
+type Slot = Int where 0 <= it <= 1
+type Call = start | stop | record | replace_log | add_distance
+
+// If there's a `fault`, the disk lets that many of the call's changes through, and fails the next.
+type Fault = Int where 0 <= it <= 4
+data Step { slot: Slot, call: Call, fault: Fault? }
+
+fn Call.make(self, edit slot: Recorder?, reading: F64) {
+  if self == :start { slot = Recorder.start("test") }
+  if self == :stop { slot = none }
+  edit recorder = slot else return
+  if self == :record { recorder.record(reading) }
+  if self == :replace_log { recorder.replace_log() }
+  if self == :add_distance { recorder.add_distance(60) }
+}
+
+fn logged() -> List<F64> {
+  stream = Stream.recover(io.read(path)).stream
+  stream.read(0, stream.size)
+}
+
+test "however recorders take turns and fail, the log has each confirmed reading" (
+  steps: List<Step>,
+) {
+  var slots: List<Recorder?> = [Recorder.start("test"), none], confirmed = List<F64>()
+
+  // A recorder has the folder from a call that succeeds, until it stops or one of its calls fails.
+  var owner: Slot? = 0
+  for number, Step { slot, call, fault } in steps {
+    if call != :start and slots[slot] is none { continue }
+
+    Fs.failing_changes = if fault is some(count) { [count] } else { [] }
+    has_succeeded = {
+      call.make(edit slots[slot], F64(number))
+      true
+    } catch _ {
+      false
+    }
+
+    Fs.failing_changes = []
+    if call == :stop or (call != :start and not has_succeeded) {
+      if owner == slot { owner = none }
+    } else if has_succeeded {
+      expect owner is none or (owner == slot and call != :start)
+      owner = slot
+      if call == :record { confirmed.push(F64(number)) }
+    } else {
+      expect owner is not none or fault is not none
+    }
+
+    expect logged().filter(reading => confirmed.has(reading)) == confirmed
+  }
+}
+
+// Returns how many readings it confirmed.
+fn record_twice() -> Int {
+  var recorder = Recorder.start("test") catch _ { return 0 }
+  for count in 0..2 {
+    recorder.record(1.0) catch _ { return count }
+  }
+
+  2
+}
+
+test "so it has when they all start at once, in a new folder" {
+  counts = simulate(() => tasks.map([0, 1, 2], _ => record_twice()))
+  expect Recorder.start("test").saved >= counts.sum()
+}
