@@ -29,6 +29,7 @@
     just its readings.
 13. Adding a distance never changes a reading.
 14. Adding a distance never makes my save more than 4 bytes larger than it would have been.
+15. No recorder erases a confirmed reading without keeping a copy, and none erases a copy.
 
 ## Other rules
 - Adding a distance encodes the earlier readings again, as rules 2 and 4 need. The stream is then

@@ -74,39 +74,61 @@ import tasks
 const minutes_per_day = 1440
 
 // The first `saved` readings are on disk, in the first `used` bytes of the log.
-type Recorder { path: Path, stream: Stream, saved: Size, used: Size }
+type Recorder { folder: Path, lock: io.Lock?, stream: Stream, saved: Size, used: Size }
 
-// Starts again from what's in the folder's log, or begins one.
+// A call failed, and the log is no longer as this recorder left it.
+data StartAgain {}
+
+// Starts again from what's in the folder's log, or begins one. If another recorder has the folder,
+// this fails with an `io.Error` whose reason is `:busy`.
 fn Recorder.start(folder: Path) -> Recorder {
   path: Path = "{folder}/log"
   io.make_folders(folder)
+  lock = io.lock("{folder}/", 0s)
   if not io.exists(path) { io.save(path, Stream.new().to_bytes()) }
   bytes = io.read(path)
   Recovery { stream, used, ending } = Stream.recover(bytes)
   if ending == :untrusted { io.save("{folder}/untrusted", bytes) }  // Keep it, to investigate.
-  Recorder { path, saved: stream.size, stream, used }
+  Recorder { folder, lock, saved: stream.size, stream, used }
+}
+
+// Each call takes the lock out, and puts it back only if it succeeds. So a failure frees the folder
+// for a new start, and a later call has to check that nobody has changed the log since.
+fn Recorder.take_lock(edit self) -> io.Lock? {
+  if @lock is none {
+    var again = Recorder.start(@folder)
+    again.stream.extend_bits(@stream.read_bits(@saved, @stream.size))
+    if again.stream.to_bytes() != @stream.to_bytes() { fail StartAgain {} }
+    self = again
+  }
+
+  @lock.take()
 }
 
 // Call this each minute. The reading is on disk when it returns.
 fn Recorder.record(edit self, reading: F64) {
   @stream.append(reading)
-  var log = io.open_appender(@path)
+  lock = @take_lock()
+  var log = io.open_appender("{@folder}/log")
   log.cut_to(@used)  // A crash may have left part of an update.
   log.add(@stream.update_from(@saved))
   log.sync()
-  (@saved, @used) = (@stream.size, log.size)
+  (@lock, @saved, @used) = (lock, @stream.size, log.size)
 }
 
 // Call this each day. If it fails, start again, since the file may or may not have been replaced.
 fn Recorder.replace_log(edit self) {
+  lock = @take_lock()
   bytes = @stream.to_bytes()
-  io.save(@path, bytes)  // A crash leaves either the old log or the new one.
-  (@saved, @used) = (@stream.size, bytes.size)
+  io.save("{@folder}/log", bytes)  // A crash leaves either the old log or the new one.
+  (@lock, @saved, @used) = (lock, @stream.size, bytes.size)
 }
 
 // The old log can't take the stream's updates after this. If it fails, start again.
 fn Recorder.add_distance(edit self, distance: Distance) {
+  lock = @take_lock()
   @stream.add_distance(distance)
+  @lock = lock
   @replace_log()
 }
 
@@ -120,6 +142,8 @@ fn main() {
   }
 }
 ```
+
+**One recorder has a folder at a time,** until it's dropped, its process ends in any way, or one of its calls fails. Starting another there fails at once with `:busy`, and changes nothing. After a failed call you can start again, even while you still have the old recorder. The old one can also carry on, if the folder is free and the log is as it left it, and then it writes any reading that it failed to, so don't pass that again. On NFS and SMB, the lock may keep out only programs on the same machine.
 
 **Recovery** takes the updates in order, each wholly or not at all, and stops at the first that it can't take. Cut the log to `used` bytes before you add to it. Its `ending` is one of these.
 
@@ -246,7 +270,7 @@ The tests are run as follows.
 - tests/accidents.tests flips every bit of a stream, and checks which segment each refusal names. It also moves segments, and swaps in another stream's header.
 - tests/saved.tests reads and loads bytes whose header overstates their size, under a limit on memory.
 - tests/recovery.tests cuts a log at every length and flips its every bit. It also recovers damaged and repeated updates under a limit on memory.
-- demo/recorder.tests crashes the recorder above, and fails its disk, in a simulation, as it records and as it adds a distance.
+- demo/recorder.tests crashes the recorder above, and fails its disk, in a simulation, as it records and as it adds a distance. It also has several recorders take random turns in one folder, and start at once. test/recorder.sh runs the recorder on real files, in several processes.
 - test/trials.sh runs 3,000 trials of each kind on the real instructions, both with AVX-512, if the machine has it, and without. For more, build check/main.stet, and pass it a first seed and a count.
 - test/month.sh, test/long_series.sh and test/long_log.sh check the benchmarks' answers. The last also fails if updates slow down as their stream grows.
 - slow/importer.sh adds the package to a new program, and proves and runs the examples above. Run it by hand after you change a proof.

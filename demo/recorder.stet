@@ -7,39 +7,61 @@ import tasks
 const minutes_per_day = 1440
 
 // The first `saved` readings are on disk, in the first `used` bytes of the log.
-type Recorder { path: Path, stream: Stream, saved: Size, used: Size }
+type Recorder { folder: Path, lock: io.Lock?, stream: Stream, saved: Size, used: Size }
 
-// Starts again from what's in the folder's log, or begins one.
+// A call failed, and the log is no longer as this recorder left it.
+data StartAgain {}
+
+// Starts again from what's in the folder's log, or begins one. If another recorder has the folder,
+// this fails with an `io.Error` whose reason is `:busy`.
 fn Recorder.start(folder: Path) -> Recorder {
   path: Path = "{folder}/log"
   io.make_folders(folder)
+  lock = io.lock("{folder}/", 0s)
   if not io.exists(path) { io.save(path, Stream.new().to_bytes()) }
   bytes = io.read(path)
   Recovery { stream, used, ending } = Stream.recover(bytes)
   if ending == :untrusted { io.save("{folder}/untrusted", bytes) }  // Keep it, to investigate.
-  Recorder { path, saved: stream.size, stream, used }
+  Recorder { folder, lock, saved: stream.size, stream, used }
+}
+
+// Each call takes the lock out, and puts it back only if it succeeds. So a failure frees the folder
+// for a new start, and a later call has to check that nobody has changed the log since.
+fn Recorder.take_lock(edit self) -> io.Lock? {
+  if @lock is none {
+    var again = Recorder.start(@folder)
+    again.stream.extend_bits(@stream.read_bits(@saved, @stream.size))
+    if again.stream.to_bytes() != @stream.to_bytes() { fail StartAgain {} }
+    self = again
+  }
+
+  @lock.take()
 }
 
 // Call this each minute. The reading is on disk when it returns.
 fn Recorder.record(edit self, reading: F64) {
   @stream.append(reading)
-  var log = io.open_appender(@path)
+  lock = @take_lock()
+  var log = io.open_appender("{@folder}/log")
   log.cut_to(@used)  // A crash may have left part of an update.
   log.add(@stream.update_from(@saved))
   log.sync()
-  (@saved, @used) = (@stream.size, log.size)
+  (@lock, @saved, @used) = (lock, @stream.size, log.size)
 }
 
 // Call this each day. If it fails, start again, since the file may or may not have been replaced.
 fn Recorder.replace_log(edit self) {
+  lock = @take_lock()
   bytes = @stream.to_bytes()
-  io.save(@path, bytes)  // A crash leaves either the old log or the new one.
-  (@saved, @used) = (@stream.size, bytes.size)
+  io.save("{@folder}/log", bytes)  // A crash leaves either the old log or the new one.
+  (@lock, @saved, @used) = (lock, @stream.size, bytes.size)
 }
 
 // The old log can't take the stream's updates after this. If it fails, start again.
 fn Recorder.add_distance(edit self, distance: Distance) {
+  lock = @take_lock()
   @stream.add_distance(distance)
+  @lock = lock
   @replace_log()
 }
 

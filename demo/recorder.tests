@@ -54,6 +54,7 @@ test "nor does it when it adds a distance" {
   recorder = Recorder.start("test")
   expect recorder.saved >= confirmed
   expect confirmed == 1 or recorder.stream.options.distances.has(60)
+  _ = take recorder
   count_to(8)
   expect_counter(8)
 }
@@ -159,4 +160,48 @@ fn record_twice() -> Int {
 test "so it has when they all start at once, in a new folder" {
   counts = simulate(() => tasks.map([0, 1, 2], _ => record_twice()))
   expect Recorder.start("test").saved >= counts.sum()
+}
+
+test "after a failed call, a program can start again while it still has the old recorder" {
+  var slot: Recorder? = Recorder.start("test")
+  Call.record.make(edit slot, 0.0)
+  Fs.failing_changes = [0]
+  expect each(Call.record, :replace_log, :add_distance).make(edit slot, 9.0) fails io.Error(_)
+  Call.start.make(edit slot, 0.0)
+  Call.record.make(edit slot, 1.0)
+  expect_counter(2)
+}
+
+test "so it can if there was no room for a distance" {
+  distances = List.filled_by(127, i => Distance(100 + i))
+  io.make_folders("test")
+  io.save(path, Stream.new(floatstream.Options { distances }).to_bytes())
+  var recorder = Recorder.start("test")
+  expect recorder.add_distance(60) fails floatstream.TooManyDistances {}
+  recorder = Recorder.start("test")
+  recorder.record(0.0)
+  expect_counter(1)
+}
+
+test "or the old one can carry on, with the reading that it failed to write" {
+  var recorder = Recorder.start("test")
+  Fs.failing_changes = [0]
+  expect recorder.record(0.0) fails io.Error(_)
+  recorder.record(1.0)
+  expect_counter(2)
+  expect Recorder.start("test") fails io.Error { reason: :busy, .. }
+}
+
+test "but not once another has recorded" {
+  var first = Recorder.start("test")
+  Fs.failing_changes = [0]
+  expect first.replace_log() fails io.Error(_)
+
+  var second = Recorder.start("test")
+  second.record(0.0)
+  expect first.replace_log() fails io.Error { reason: :busy, .. }
+  _ = take second
+  expect first.replace_log() fails StartAgain {}
+  expect first.record(0.0) fails StartAgain {}
+  expect_counter(1)
 }
