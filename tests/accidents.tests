@@ -190,3 +190,23 @@ test "bytes that belong to no segment aren't saved again" {
   expect stream.read_bits(0, values.size) == values
   expect stream.to_bytes() == saved(values)
 }
+
+fn first_readings(bytes: [u8], count: Int) -> List<F64> { Reader.open(bytes).read(0, count) }
+
+test "a save that passes for version 1 by its length is refused" {
+  var bytes = saved(List.filled_by(13_861, i => (F64(i) / 100.0).bits()), Options {})
+  expect (bytes.size, bytes[3], bytes[12]) == (96_010, 2, 205)
+  (bytes[3], bytes[12]) = (1, 213)
+  expect first_readings(bytes, 3) fails Damaged(_)
+  expect Stream.from_bytes(bytes) fails Damaged(_)
+}
+
+test "so is one that's cut to that length" {
+  values = List.filled_by(73_316, i => F64(i).bits())
+  var bytes = saved(values, Options { distances: [1], restart_interval: 1_000_000 })
+  expect (bytes.size, bytes[12]) == (169_080, 75)
+  bytes[3] = 1
+  if each(false, true) { bytes.truncate(bytes.size - 8) } else { bytes[12] = 83 }
+  expect first_readings(bytes, 256) fails Damaged(_)
+  expect Stream.from_bytes(bytes) fails Damaged(_)
+}
