@@ -1,0 +1,118 @@
+// Tests of saves whose version is changed from 2 to 1, so that no checksum would be looked at.
+// Version 1 takes the header's checksum for where the first segment begins. A small one is rare, so
+// these tests choose it.
+
+import crc
+import floatstream { Damaged, Distance, Options, Reader, Stream }
+import /check/plain
+import /check/samples { Shape }
+
+type Length = Int where 0 <= it <= 1500
+type Interval = Int where 1 <= it <= 3000
+type SmallChecksum = u32 where it <= 2000
+
+// Where the header's checksum is, if there are two distances.
+const checksum_at = 33
+
+fn saved(values: [u64], take options: Options) -> List<u8> {
+  var stream = Stream.new(options)
+  stream.extend_bits(values)
+  stream.to_bytes()
+}
+
+// Returns the 4 bytes that have to follow these, for the whole to have this CRC-32.
+fn steering(front: [u8], checksum: u32) -> u32 {
+  var register = ~checksum
+  for _ in 0..32 {
+    register = if register >> 31 == 1 {
+      ((register ^ 0xedb8_8320) <<% 1) | 1
+    } else {
+      register <<% 1
+    }
+  }
+
+  register ^ ~crc.crc32(0, front)
+}
+
+// Returns options with which the readings' save has this checksum for its header. The second
+// distance is too long to find a reading, so its length changes nothing else.
+fn options_for(values: [u64], interval: Interval, checksum: u32) -> Options {
+  draft = saved(values, Options { distances: [1, 0xffff_ffff], restart_interval: interval })
+  far = Distance(steering(draft[..checksum_at - 4], checksum))
+  Options { distances: [1, far], restart_interval: interval }
+}
+
+fn read_all(bytes: [u8]) -> List<u64> {
+  reader = Reader.open(bytes)
+  reader.read_bits(0, reader.size)
+}
+
+// Damage can make the very bytes that version 1 gave the same readings, and those have to be read.
+fn expect_refused(bytes: [u8], values: [u64]) {
+  reader = Reader.open(bytes) catch _ { return }
+  Options { distances, restart_interval } = reader.options
+  if bytes == plain.old_stream(values, distances, restart_interval) { return }
+
+  expect Stream.from_bytes(bytes) fails Damaged(_)
+  for from in 0..reader.size by restart_interval {
+    expect reader.read(from, from + 1) fails :bad_segment(_)
+  }
+}
+
+fn expect_second_changes_refused(values: [u64], interval: Interval, checksum: u32) {
+  var bytes = saved(values, options_for(values, interval, checksum))
+  expect bytes.load_le32(checksum_at) == checksum
+  bytes[3] = 1
+  for size in 0..=bytes.size { expect_refused(bytes[..size], values) }
+  for at in 4..checksum_at + 4 {
+    sound = bytes[at]
+    for byte in 0..256 {
+      bytes[at] = u8(byte)
+      expect_refused(bytes, values)
+    }
+
+    bytes[at] = sound
+  }
+}
+
+test "it's refused, whichever other byte of the header changes, or wherever it's cut" (
+  shape: Shape,
+  size: Length,
+  interval: Interval,
+  checksum: SmallChecksum,
+  seed: u64,
+) {
+  set_time_limit(120s)
+  expect_second_changes_refused(samples.series(shape, size, 50, seed), interval, checksum)
+}
+
+test "so it is if it's empty, or its checksum points at the start of a block" {
+  values = samples.series(each(Shape.constant, :steps), each(0, 1, 256, 1300), 1, 1)
+  expect_second_changes_refused(values, 3000, each(0, 1, 4, 8))
+}
+
+test "a true save of version 1 is read, even if it looks like that from its first bytes" {
+  values = List.filled(each(0, 1024, 2048), u64(0)) + samples.series(:steps, 300, 1, 1)
+  Options { distances, restart_interval } = options_for(values, 3000, 0)
+  bytes = plain.old_stream(values, distances, restart_interval)
+  expect read_all(bytes) == values
+  expect Stream.from_bytes(bytes).read_bits(0, values.size) == values
+}
+
+// In a save of many gigabytes, the later entries of the index can point into the blocks too.
+test "an index that points too far into the blocks gives no readings from there" {
+  values = List.filled(1200, 20.5.bits())
+  var bytes = plain.old_stream(values, [1], 600)
+  segment = each(0, 1)
+
+  // Each zero passes for a block, and the entries from this segment's on point among them.
+  padding = 10_000
+  bytes.grow_by(padding, 0)
+  end = bytes.load_le64(12) + u64(padding)
+  bytes.store_le64(12, end)
+  for entry in segment..2 {
+    bytes.store_le64(29 + 8 * entry, end - u64(200 - 100 * entry))
+  }
+
+  expect Reader.open(bytes).read(600 * segment, 600 * segment + 1) fails :bad_segment(_)
+}
