@@ -44,8 +44,11 @@
 - A stream takes at most 8 bytes more in version 2 than in version 1, and 8 more for each segment.
   Any other version is `unknown_version`.
 - A header whose checksum is wrong is `bad_header`. One whose version was changed from 2 to 1 is
-  `trailing_bytes`. If a second change to that header makes the length just right for version 1, it
-  opens as version 1, but its index is then out of place, so its reads are refused.
+  `trailing_bytes`. If a second change makes the length just right for version 1, it's `bad_header`
+  too, unless it seems to have several segments. Then it opens, and its reads are refused. Those
+  aren't judged by the first entry of their index, since rule 3 holds for version 1 too.
+- In version 1, a segment that begins further in than raw blocks would put it can be read only if
+  it's sound to its end.
 - If another program left unused bytes before the first segment, loading drops them, since no
   checksum would guard them when the stream is saved again.
 - An update from a bad position fails with the range from that position to the stream's size.

@@ -46,11 +46,12 @@ demo/main.stet is a longer example. Build it with `stet build demo/main.stet -o 
 - `Reader.open` checks just the header, and fails with `Damaged` if that's damaged.
 - A read fails with `bad_segment`, which has the restart point of the first segment that it can't trust. The other segments can still be read, but damage to where a segment begins can cost the one before it too.
 - `Stream.from_bytes` refuses bytes that are damaged anywhere.
+- If a save's version becomes 1, it's refused, even if another byte of its header changes too or its end is cut off, so that its length suits version 1. Then either `Reader.open` or each read fails. The exception is damage that makes the very bytes of a true save of version 1, as when an empty stream loses its last 4. **Heavier damage can still pass for version 1,** which has no checksums, and give other readings. That takes the version becoming 1, the length being just right, and a third change, as when the header's checksum is wiped too. Even then, what's taken for a segment usually has to decode to its very end.
 - A save that's cut short is refused whole. No call recovers the segments that are left, so replace a file in one step, as `io.save` does.
 
 **Bytes that you don't trust.** No call takes a limit on memory, so open a Reader and check its `size` before you read or load them. One byte can stand for 256 readings, and loading them, or even reading one, can take a few times the memory that all of them would. A forged log can ask for as much, and its size isn't known until it has been recovered.
 
-**Another program's bytes.** Loading keeps the blocks of whole segments as they are, even if they could be smaller.
+**Another program's bytes.** Loading keeps the blocks of whole segments as they are, even if they could be smaller. Bytes of version 1 that can't be told from a damaged save of version 2 are refused, as codec/saved.stet describes.
 
 ## Adding a distance
 If a series takes on a cycle, as when an hourly job is switched on, call `stream.add_distance(60)`. The stream can be new, loaded or recovered. The distance goes at the end of its list, and it keeps its readings and its restart interval. From then on it's the same as a stream that had that distance from the start. So its save is at most 4 bytes larger than it would have been, and is smaller if the cycle has been there for a while.
@@ -237,7 +238,7 @@ These hold for any options and readings, and cover the vector code. The rules ar
 14. **Adding a distance costs at most 4 bytes.** After any appends, the save is at most that much larger than it would have been.
 
 **Where the proofs stop.**
-- **Other damage** (rules 6, 9 and 11). It's proved that the checksums are always checked. It's only tested that they catch damage to the index or to several bytes, and an update whose stream had other options or differed in the 256 readings before it. About one time in four billion slips through. Streams that differ only further back aren't told apart at all.
+- **Other damage** (rules 6, 9 and 11). It's proved that the checksums are always checked. It's only tested that they catch damage to the index or to several bytes, such as the version and the length together, and an update whose stream had other options or differed in the 256 readings before it. About one time in four billion slips through. Streams that differ only further back aren't told apart at all.
 - **Foreign bytes** are ones that this package wouldn't have written, such as another program's or damaged ones of version 1. Loading keeps their whole segments as they are. So for such a stream, rules 2, 4, 7 and 10 aren't proved of its saved bytes, until it's given a new distance. Its readings and options are still proved to come back, and rule 14 holds.
 - **A new distance needs a new log.** Rules 8 to 11 don't cover updates that go on the old one. That recovery refuses those is only tested.
 - **Memory and speed** aren't covered. That accidental damage can't use up your memory is only tested, and forged bytes can.
@@ -268,6 +269,7 @@ A trial of a log (check/log_trial.stet) compares random updates with those of ch
 The tests are run as follows.
 - `stet test` runs trials with the vector code a lane at a time, along with each module's own tests and examples worked by hand.
 - tests/accidents.tests flips every bit of a stream, and checks which segment each refusal names. It also moves segments, and swaps in another stream's header.
+- tests/relabeled.tests changes a save's version to 1, along with each other byte of its header and each cut. It chooses the header's checksum so that version 1 would take it for a place in the blocks.
 - tests/saved.tests reads and loads bytes whose header overstates their size, under a limit on memory.
 - tests/recovery.tests cuts a log at every length and flips its every bit. It also recovers damaged and repeated updates under a limit on memory.
 - demo/recorder.tests crashes the recorder above, and fails its disk, in a simulation, as it records and as it adds a distance. It also has several recorders take random turns in one folder, and start at once. test/recorder.sh runs the recorder on real files, in several processes.

@@ -178,7 +178,8 @@ pub fn block_starts(bytes: [u8]) -> List<Int> {
 }
 
 // Returns the values in `from..to` of a saved stream, or none if one of their segments has the
-// wrong checksum, or a block on the way there is damaged. The header has to be sound.
+// wrong checksum, or a block on the way there is damaged. In version 1, a segment that begins too
+// late has to be sound to its end. The header has to be sound.
 pub fn read(bytes: [u8], from: Int, to: Int) -> List<u64>? {
   parts = split(bytes) else panic("the header is sound")
   Parts { size, interval, distances, .. } = parts
@@ -192,7 +193,8 @@ pub fn read(bytes: [u8], from: Int, to: Int) -> List<u64>? {
 
     count = min(interval, size - n * interval)
     wanted = min(count, to - n * interval)
-    found = try decoded_segment(input, count, wanted, distances)
+    is_late = parts.checksums.is_empty() and parts.index[n] > 9 * n * interval
+    found = try decoded_segment(input, count, if is_late { count } else { wanted }, distances)
     values.extend(found[max(from - n * interval, 0)..wanted])
   }
 

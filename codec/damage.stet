@@ -53,7 +53,12 @@ spec fn with_rest(saved: Saved, bytes: [u8]) -> Saved {
 proof fn keeps_header(bytes: [u8], saved: Saved, other: [u8]) {
   require shares_header(bytes, saved, other)
   claim blocks_at(saved) <= bytes.size and saved == with_rest(saved, bytes)
-  claim parse(other) == with_rest(saved, other)
+  claim parse(other)
+    == if saved.checksums is none and meaning.is_relabeled(other, with_rest(saved, other)) {
+      none
+    } else {
+      with_rest(saved, other)
+    }
 
   meaning.has_layout(bytes, saved)
   prove other[..saved.fields_end()] == bytes[..saved.fields_end()]
@@ -83,6 +88,25 @@ proof fn keeps_segment(bytes: [u8], saved: Saved, other: [u8], segment: Int) {
   prove now.start_of(segment + 1) == saved.start_of(segment + 1)
   prove now.span_of(segment) == saved.span_of(segment)
   prove now.table().le32(4 * segment) == saved.table().le32(4 * segment)
+  prove now.bytes_of(segment) == saved.bytes_of(segment)
+  if saved.checksums is none and saved.index.size <= 8 { keeps_label(bytes, saved, other) }
+}
+
+// Whether version 1 is taken for a damaged version 2 depends only on its header and its one
+// segment.
+proof fn keeps_label(bytes: [u8], saved: Saved, other: [u8]) {
+  require shares_header(bytes, saved, other), shares_segment(bytes, saved, other, 0)
+  require saved.checksums is none, saved.index.size == 8, blocks_at(saved) <= bytes.size
+  claim not meaning.is_relabeled(other, with_rest(saved, other))
+
+  meaning.has_layout(bytes, saved)
+  keeps_header(bytes, saved, other)
+  now = with_rest(saved, other)
+  prove not meaning.is_relabeled(bytes, saved)
+  prove now.index == saved.index
+  prove other.first_items(saved.fields_end()) == bytes.first_items(saved.fields_end())
+  prove other.le32(saved.fields_end()) == bytes.le32(saved.fields_end())
+  if saved.start_of(0) == 0 { prove now.blocks == saved.blocks }
 }
 
 // A range means the same in any bytes that have the same header, and the segments that it touches.
@@ -98,6 +122,7 @@ pub proof fn spares_range(bytes: [u8], saved: Saved, other: [u8], from: Int, to:
     and now.values()[from..to] == saved.values()[from..to]
 
   keeps_header(bytes, saved, other)
+  keeps_segment(bytes, saved, other, from / saved.interval)
   now = with_rest(saved, other)
   prove every segment in from / saved.interval..(to - 1) / saved.interval + 1 {
     now.bytes_of(segment) == saved.bytes_of(segment)

@@ -209,9 +209,15 @@ pub spec fn Saved.span_of(self, segment: Int) -> [u8]? {
   if from <= to <= @blocks.size { @blocks[from..to] } else { none }
 }
 
-// Whether these bytes have the segment's checksum, if it has one.
+// Whether these bytes have the segment's checksum. If there's none, and they begin too late, they
+// have to be sound to their end.
 pub spec fn Saved.accepts(self, segment: Int, bytes: [u8]) -> Bool {
-  checksums = @checksums else return true
+  checksums = @checksums else {
+    count = @count_of(segment)
+    return (@start_of(segment) else 0) <= 9 * segment * @interval
+      or is_readable(bytes, count, @distances, count)
+  }
+
   checksums.segments.le32(4 * segment) == segment_checksum(checksums.header, segment, bytes)
 }
 
@@ -289,7 +295,7 @@ pub spec fn parse(bytes: [u8]) -> Saved? {
   header = header_checksum(bytes[..fields_end])
   if is_checked and bytes.load_le32(fields_end) != header { return none }
 
-  Saved {
+  saved = Saved {
     distances: range_list(0, count).map(n => distance_at(bytes, n)),
     interval,
     size,
@@ -301,6 +307,32 @@ pub spec fn parse(bytes: [u8]) -> Saved? {
     },
     blocks: bytes[blocks_at..],
   }
+
+  if not is_checked and is_relabeled(bytes, saved) { none } else { saved }
+}
+
+// Whether bytes that have these parts in version 1 are taken for damaged ones of version 2.
+pub spec fn is_relabeled(bytes: [u8], saved: Saved) -> Bool {
+  opaque
+
+  claim if result { saved.index.size <= 8 }
+
+  fields = bytes.first_items(saved.fields_end())
+  found = bytes.le32(saved.fields_end()) else return false
+  shorter = saved.blocks.size - 4 - saved.index.size / 2
+  saved.index.size <= 8
+    and (found == checksum_in_version_2(fields, saved.blocks.size)
+      or found == checksum_in_version_2(fields, shorter))
+    and not (saved.start_of(0) == 0
+      and (saved.blocks.first() != 0 or saved.can_read(0, saved.size)))
+}
+
+pub spec fn checksum_in_version_2(fields: [u8], blocks_size: Int) -> u32 {
+  require fields.size >= 20
+
+  header_checksum(
+    fields[..3] + [2] + fields[4..12] + u64.wrap(blocks_size).le_bytes() + fields[20..]
+  )
 }
 
 pub spec fn distance_at(bytes: [u8], place: Int) -> Int { Int(bytes.le32(25 + 4 * place) else 0) }

@@ -12,13 +12,23 @@
 //   the rest       the blocks, as block.stet describes them
 //
 // Version 1 is the same without the checksums. So if damage turns a 2 into a 1, the stream is too
-// long for its header, and is refused.
+// long for its header, and is refused. More damage can make its length right. Its index is then
+// looked for 4 bytes early, so that the header's checksum says where the first segment begins, and
+// each later one seems to begin 2^32 times as far in as it does. Two rules of version 1 catch that.
+//
+// - Bytes that have no second segment are refused if their header is followed by the checksum that
+//   version 2 would give it, either as it is, or with the blocks' size less the checksums' bytes.
+//   That checksum can be 0, so they're spared if their blocks begin at 0, and either are sound or
+//   don't begin with a zero.
+// - A segment that begins more than 9 bytes in for each earlier value, which is more than raw
+//   blocks take, can be read only if all of it is sound.
 
 import ./block { max_distances }
 import ./checksums { Checksums }
 import ./meaning { Saved }
 import ./replay
 import ./segments { RestartInterval, Segments }
+import ./sinks { Discard }
 import ./survey { block_size }
 import ./window { Distance }
 
@@ -114,15 +124,7 @@ pub fn Header.write_checksums(self, edit bytes: [u8]) {
   index_at = fixed_size + 4 * @distances.size + 4
   index_end = index_at + 8 * @segment_count()
   blocks_at = index_end + 4 * @segment_count()
-  segments = Segments {
-    distances: @distances,
-    restart_interval: @restart_interval,
-    size: @size,
-    index: bytes[index_at..index_end],
-    checksums: none,
-    blocks: bytes[blocks_at..],
-  }
-
+  segments = @unchecked(bytes[index_at..index_end], bytes[blocks_at..])
   table = segments.make_checksums(bytes.load_le32(index_at - 4))
   bytes[index_end..blocks_at].copy_from(table)
 }
@@ -153,7 +155,7 @@ pub spec fn Header.parts(self, bytes: [u8]) -> Saved {
 }
 
 // Returns a stream's header, index, checksums and blocks. After the header, it checks only the
-// sizes.
+// sizes, and that bytes of version 1 weren't of version 2.
 pub fn split(bytes: [u8]) -> (Header, [u8], Checksums?, [u8]) fails Damaged {
   claim succeeds == (meaning.parse(bytes) is not none)
   claim if succeeds {
@@ -188,7 +190,43 @@ pub fn split(bytes: [u8]) -> (Header, [u8], Checksums?, [u8]) fails Damaged {
     none
   }
 
-  (header, bytes[index_at..index_end], stored, bytes[blocks_at..])
+  (index, blocks) = (bytes[index_at..index_end], bytes[blocks_at..])
+  if checksum is none and header.is_relabeled(bytes, index, blocks) { fail :bad_header }
+  (header, index, stored, blocks)
+}
+
+// Whether bytes of version 1 are a save of version 2 whose version and length are both damaged.
+fn Header.is_relabeled(self, bytes: [u8], index: [u8], blocks: [u8]) -> Bool {
+  require bytes.size >= fixed_size + 4 * @distances.size
+  proved require index.size == 8 * @segment_count()
+
+  claim result == meaning.is_relabeled(bytes, @unchecked(index, blocks).saved())
+
+  // If the checksum was 0, the rest of version 2's first entry begins the blocks.
+  has_gap = (index.le64(0) else u64(blocks.size)) != 0
+  if index.size > 8 or not (has_gap or blocks.first() == 0) { return false }
+
+  fields = bytes[..fixed_size + 4 * @distances.size]
+  found = bytes.le32(fields.size) else return false
+  is_sealed = found == checksums.of_header_in_version_2(fields, blocks.size)
+    or found == checksums.of_header_in_version_2(fields, blocks.size - 4 - index.size / 2)
+  if not is_sealed { return false }
+  if has_gap { return true }
+
+  var discard = Discard.new()
+  @unchecked(index, blocks).scan(0, @size, edit discard) catch _ { return true }
+  false
+}
+
+fn Header.unchecked(self, index: [u8], blocks: [u8]) -> Segments {
+  Segments {
+    distances: @distances,
+    restart_interval: @restart_interval,
+    size: @size,
+    index,
+    checksums: none,
+    blocks,
+  }
 }
 
 // Returns the whole save at the front of a log, or as much of it as there is. This goes by a header

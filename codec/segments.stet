@@ -15,6 +15,9 @@ part proofs/segments
 
 pub type RestartInterval = Int where 1 <= it <= 0xffff_ffff
 
+// A raw block of one value takes this many, and no block that this package encodes is larger.
+const max_bytes_per_value = 9
+
 // The segment that begins with this value can't be trusted, or can't be decoded.
 pub data BadSegment { restart: Size }
 
@@ -154,6 +157,7 @@ pub spec fn are_checksums(table: [u8], saved: Saved, header: u32, count: Int) ->
 // this.
 fn Segments.segment(self, number: Size, restart: Size) -> Segment? {
   require restart <= @size
+  proved require restart == number * @restart_interval
 
   claim (result is none) == (@saved().bytes_of(number) is none)
   claim if result is some(segment) {
@@ -167,13 +171,17 @@ fn Segments.segment(self, number: Size, restart: Size) -> Segment? {
   (offset, bytes) = try @find(number)
   if @checksums is some(stored) and not stored.accepts(number, bytes) { return none }
 
-  Segment {
+  segment = Segment {
     offset,
     bytes,
     count: min(@restart_interval, @size - restart),
     distances: @distances,
     restart_interval: @restart_interval,
   }
+
+  // Bytes from the wrong place can pass for a segment's first blocks, but hardly for all of them.
+  is_late = offset > max_bytes_per_value * restart
+  if @checksums is none and is_late and not segment.is_sound() { none } else { segment }
 }
 
 // Returns where a segment begins and its bytes, as the index has them.
@@ -204,6 +212,13 @@ type Segment {
   restart_interval: RestartInterval,
 } where offset + bytes.size <= 1 << 56
   claim @count <= @restart_interval
+
+fn Segment.is_sound(self) -> Bool {
+  claim result == @is_readable(@count)
+
+  var window = Window.new(0), marks: List<Mark>? = none, nothing = Bits { list: [] }
+  @read(@count, @count, edit window, edit marks, edit nothing)
+}
 
 // Gives the sink the values in `from..to`, or returns false if the blocks up to there are damaged.
 // If there's a list for marks, it's left with just those blocks' marks.

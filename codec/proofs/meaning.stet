@@ -268,7 +268,7 @@ pub proof fn readable_is_intact(saved: Saved) {
 
 // Checksums that are all right don't change what a stream means.
 pub proof fn checksums_change_nothing(saved: Saved) {
-  require saved.is_intact()
+  require saved.is_intact(), saved.unchecked().is_intact()
   claim saved.can_read(0, saved.size) == saved.unchecked().can_read(0, saved.size)
   claim saved.values() == saved.unchecked().values()
 }

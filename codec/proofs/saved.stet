@@ -34,7 +34,7 @@ proof fn Header.is_parsed(self, bytes: [u8]) {
       or (is_checked and bytes.load_le32(fields_end) != checksum) {
     meaning.parse(bytes) is none
   } else {
-    meaning.parse(bytes) == Saved {
+    parts = Saved {
       distances: @distances,
       interval: @restart_interval,
       size: @size,
@@ -46,6 +46,9 @@ proof fn Header.is_parsed(self, bytes: [u8]) {
       },
       blocks: bytes[blocks_at..],
     }
+
+    meaning.parse(bytes)
+      == if not is_checked and meaning.is_relabeled(bytes, parts) { none } else { parts }
   }
 
   // These keep the search short.

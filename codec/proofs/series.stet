@@ -219,7 +219,7 @@ proof fn finds_segment(blocks: Blocks, saved: Saved, segment: Int) {
   spec first = segment * per_segment(saved.interval)
   spec end = first + (saved.count_of(segment) + 255) / 256
   claim 0 <= blocks.offset(first) <= blocks.offset(end) <= blocks.bytes.size
-  claim saved.bytes_of(segment) == blocks.bytes[blocks.offset(first)..blocks.offset(end)]
+  claim saved.span_of(segment) == blocks.bytes[blocks.offset(first)..blocks.offset(end)]
 
   count = (saved.count_of(segment) + 255) / 256
   start = segment * per_segment(saved.interval)
