@@ -205,3 +205,31 @@ test "but not once another has recorded" {
   expect first.record(0.0) fails StartAgain {}
   expect_counter(1)
 }
+
+// Returns what's in each of the folder's files, other than the log and unfinished saves.
+fn copies() -> List<List<u8>> {
+  names = io.list_names("test").filter(name => name != "log" and not name.starts_with("."))
+  names.map(name => io.read("test/{name}"))
+}
+
+fn add_zeros(count: Int) { io.save(path, io.read(path) + List.filled(count, u8(0))) }
+
+fn record_all(readings: [F64]) {
+  var recorder = Recorder.start("test")
+  for reading in readings { recorder.record(reading) }
+}
+
+test "each untrusted log gets a copy of its own, and only one" {
+  record_all(List.filled_by(100, i => F64(i)))
+  var first = io.read(path)
+  first[75] ^= 1
+  io.save(path, first)
+  expect Recorder.start("test").saved == 0
+  record_all([1.0])
+
+  add_zeros(32)
+  second = io.read(path)
+  for _ in 0..3 { record_all([]) }
+  expect (first.size, second.size) == (3249, 113)
+  expect copies() == [first, second]
+}
