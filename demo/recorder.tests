@@ -233,3 +233,72 @@ test "each untrusted log gets a copy of its own, and only one" {
   expect (first.size, second.size) == (3249, 113)
   expect copies() == [first, second]
 }
+
+// Few accidents are possible, so that the same bytes come up again.
+type Place = Int where 1 <= it <= 3
+type Event = record | replace_log | zeros(Place) | flip(Place) | restore(Place) | move_away(Place)
+
+fn can_recover(log: [u8]) -> Bool {
+  _ = Stream.recover(log) catch _ { return false }
+  true
+}
+
+fn kept_files() -> Map<Text, List<u8>> {
+  var files = Fs.files
+  files.retain((name, _) => name != "test/log")
+  files
+}
+
+test "whatever befalls the folder, a start keeps every copy, and adds one just for new bytes" (
+  events: List<Event>,
+) {
+  record_all([0.0])
+  for event in events {
+    match event {
+      :record => record_all([1.0])
+      :replace_log => {
+        var recorder = Recorder.start("test")
+        recorder.replace_log()
+      }
+
+      :zeros(count) => add_zeros(24 * count)
+      :flip(back) => {
+        var bytes = io.read(path)
+        bytes[bytes.size - back] ^= 1
+        if can_recover(bytes) { io.save(path, bytes) }
+      }
+
+      :restore(number) => if copies().get(number - 1) is some(bytes) { io.save(path, bytes) }
+      :move_away(number) => if kept_files().keys().get(number - 1) is some(name) {
+        _ = Fs.files.swap_remove(name)
+      }
+    }
+
+    (before, log) = (kept_files(), io.read(path))
+    is_new = Stream.recover(log).ending == :untrusted and not before.values().has(log)
+    record_all([])
+    after = kept_files()
+    expect before.all((name, bytes) => after.get(name) == bytes)
+    expect after.size == before.size + Int(is_new)
+    expect after.values().has(log) or not is_new
+  }
+}
+
+test "a copy is on disk before its log is cut, whatever fails" {
+  record_all([0.0])
+  add_zeros(32)
+  first = io.read(path)
+  record_all([])
+  add_zeros(1)
+  second = io.read(path)
+
+  simulate(() => sim.with_crashes(() => {
+    record_all([1.0]) catch _ {}
+  }))
+
+  Disk.restart(Sim.below(9))
+  expect copies().has(second) or io.read(path) == second
+  record_all([])
+  expect copies()[..2] == [first, second]
+  expect copies().count(bytes => bytes == second) == 1
+}
