@@ -89,8 +89,23 @@ fn Recorder.start(folder: Path) -> Recorder {
   if not io.exists(path) { io.save(path, Stream.new().to_bytes()) }
   bytes = io.read(path)
   Recovery { stream, used, ending } = Stream.recover(bytes)
-  if ending == :untrusted { io.save("{folder}/untrusted", bytes) }  // Keep it, to investigate.
+  if ending == :untrusted { keep_copy(folder, bytes) }
   Recorder { folder, lock, saved: stream.size, stream, used }
+}
+
+// Keeps an untrusted log to investigate, unless there's a copy of these very bytes already.
+fn keep_copy(folder: Path, bytes: [u8]) {
+  for entry in io.list(folder) {
+    path: Path = "{folder}/{entry.name}"
+    is_like = entry.name.starts_with("untrusted") and entry.stat.size == bytes.size
+
+    // The start that made it may have been killed before its name was on disk.
+    if is_like and io.read(path) == bytes { return io.sync_parent(path) }
+  }
+
+  var number = 1
+  while io.exists("{folder}/untrusted-{number}") { number += 1 }
+  io.save_new("{folder}/untrusted-{number}", bytes)
 }
 
 // Each call takes the lock out, and puts it back only if it succeeds. So a failure frees the folder
@@ -145,6 +160,8 @@ fn main() {
 ```
 
 **One recorder has a folder at a time,** until it's dropped, its process ends in any way, or one of its calls fails. Starting another there fails at once with `:busy`, and changes nothing. After a failed call you can start again, even while you still have the old recorder. The old one can also carry on, if the folder is free and the log is as it left it, and then it writes any reading that it failed to, so don't pass that again. On NFS and SMB, the lock may keep out only programs on the same machine.
+
+**Each untrusted log gets a copy of its own,** which is on disk before the log is cut. It's named `untrusted-1`, `untrusted-2` and so on, with the first number that's free. No copy is added if a file whose name begins with `untrusted` has the same bytes. The recorder never replaces or removes a copy, so clear them out yourself.
 
 **Recovery** takes the updates in order, each wholly or not at all, and stops at the first that it can't take. Cut the log to `used` bytes before you add to it. Its `ending` is one of these.
 
@@ -272,7 +289,7 @@ The tests are run as follows.
 - tests/relabeled.tests changes a save's version to 1, along with each other byte of its header and each cut. It chooses the header's checksum so that version 1 would take it for a place in the blocks.
 - tests/saved.tests reads and loads bytes whose header overstates their size, under a limit on memory.
 - tests/recovery.tests cuts a log at every length and flips its every bit. It also recovers damaged and repeated updates under a limit on memory.
-- demo/recorder.tests crashes the recorder above, and fails its disk, in a simulation, as it records and as it adds a distance. It also has several recorders take random turns in one folder, and start at once. test/recorder.sh runs the recorder on real files, in several processes.
+- demo/recorder.tests crashes the recorder above, and fails its disk, in a simulation, as it records and as it adds a distance. It also has several recorders take random turns in one folder, and start at once, and checks the copies after random accidents. test/recorder.sh runs the recorder on real files, in several processes.
 - test/trials.sh runs 3,000 trials of each kind on the real instructions, both with AVX-512, if the machine has it, and without. For more, build check/main.stet, and pass it a first seed and a count.
 - test/month.sh, test/long_series.sh and test/long_log.sh check the benchmarks' answers. The last also fails if updates slow down as their stream grows.
 - slow/importer.sh adds the package to a new program, and proves and runs the examples above. Run it by hand after you change a proof.

@@ -21,8 +21,23 @@ fn Recorder.start(folder: Path) -> Recorder {
   if not io.exists(path) { io.save(path, Stream.new().to_bytes()) }
   bytes = io.read(path)
   Recovery { stream, used, ending } = Stream.recover(bytes)
-  if ending == :untrusted { io.save("{folder}/untrusted", bytes) }  // Keep it, to investigate.
+  if ending == :untrusted { keep_copy(folder, bytes) }
   Recorder { folder, lock, saved: stream.size, stream, used }
+}
+
+// Keeps an untrusted log to investigate, unless there's a copy of these very bytes already.
+fn keep_copy(folder: Path, bytes: [u8]) {
+  for entry in io.list(folder) {
+    path: Path = "{folder}/{entry.name}"
+    is_like = entry.name.starts_with("untrusted") and entry.stat.size == bytes.size
+
+    // The start that made it may have been killed before its name was on disk.
+    if is_like and io.read(path) == bytes { return io.sync_parent(path) }
+  }
+
+  var number = 1
+  while io.exists("{folder}/untrusted-{number}") { number += 1 }
+  io.save_new("{folder}/untrusted-{number}", bytes)
 }
 
 // Each call takes the lock out, and puts it back only if it succeeds. So a failure frees the folder

@@ -74,7 +74,7 @@ test "it cuts off a torn update, and keeps a copy of a log that it can't trust" 
   io.save(path, io.read(path) + List.filled(extra, u8(0)))
   count_to(5)
   expect_counter(5)
-  expect io.exists("test/untrusted") == is_kept
+  expect io.exists("test/untrusted-1") == is_kept
 }
 
 test "a second recorder can't start until the first has ended" {
@@ -301,4 +301,15 @@ test "a copy is on disk before its log is cut, whatever fails" {
   record_all([])
   expect copies()[..2] == [first, second]
   expect copies().count(bytes => bytes == second) == 1
+}
+
+test "so it is if an earlier start made the copy, but didn't sync its name" {
+  record_all([0.0])
+  add_zeros(32)
+  log = io.read(path)
+  io.save("test/unnamed", log)
+  io.rename("test/unnamed", "test/untrusted-1", durable: false)
+  record_all([])
+  Disk.restart(each(0..9))
+  expect io.read("test/untrusted-1") == log
 }
