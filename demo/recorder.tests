@@ -1,3 +1,4 @@
+import file_details
 import sim
 import system { FakeDisk }
 
@@ -312,4 +313,12 @@ test "so it is if an earlier start made the copy, but didn't sync its name" {
   record_all([])
   Disk.restart(each(0..9))
   expect io.read("test/untrusted-1") == log
+}
+
+test "only its owner can read a copy" {
+  record_all([1.0])
+  file_details.chmod(path, each(0o600, 0o644))
+  add_zeros(32)
+  record_all([])
+  expect (try file_details.metadata("test/untrusted-1", true)).mode & 0o777 == 0o600
 }

@@ -53,3 +53,13 @@ kill -9 $first
 wait $first 2> /dev/null || true
 trap 'rm -rf "$work"' EXIT
 test "$(./recorder 5 show)" = "[1, 2, 3, 4, 5] complete"
+
+# The copy of a private log is private.
+rm -r load
+umask 022
+./recorder 1
+chmod 600 load/log
+head -c 32 /dev/zero >> load/log
+./recorder
+cmp load/log load/untrusted-1
+test "$(ls -l load/untrusted-1 | cut -c 1-10)" = -rw------- || { ls -l load; exit 1; }
