@@ -105,7 +105,7 @@ fn keep_copy(folder: Path, bytes: [u8]) {
 
   var number = 1
   while io.exists("{folder}/untrusted-{number}") { number += 1 }
-  io.save_new("{folder}/untrusted-{number}", bytes)
+  io.save_new_private("{folder}/untrusted-{number}", bytes)
 }
 
 // Each call takes the lock out, and puts it back only if it succeeds. So a failure frees the folder
@@ -161,7 +161,7 @@ fn main() {
 
 **One recorder has a folder at a time,** until it's dropped, its process ends in any way, or one of its calls fails. Starting another there fails at once with `:busy`, and changes nothing. After a failed call you can start again, even while you still have the old recorder. The old one can also carry on, if the folder is free and the log is as it left it, and then it writes any reading that it failed to, so don't pass that again. On NFS and SMB, the lock may keep out only programs on the same machine.
 
-**Each untrusted log gets a copy of its own,** which is on disk before the log is cut. It's named `untrusted-1`, `untrusted-2` and so on, with the first number that's free. No copy is added if a file whose name begins with `untrusted` has the same bytes. The recorder never replaces or removes a copy, so clear them out yourself.
+**Each untrusted log gets a copy of its own,** which is on disk before the log is cut. Only its owner can read it, unless the disk ignores modes, as FAT does. It's named `untrusted-1`, `untrusted-2` and so on, with the first number that's free. No copy is added if a file whose name begins with `untrusted` has the same bytes. The recorder never replaces or removes a copy, so clear them out yourself.
 
 **Recovery** takes the updates in order, each wholly or not at all, and stops at the first that it can't take. Cut the log to `used` bytes before you add to it. Its `ending` is one of these.
 

@@ -37,7 +37,7 @@ fn keep_copy(folder: Path, bytes: [u8]) {
 
   var number = 1
   while io.exists("{folder}/untrusted-{number}") { number += 1 }
-  io.save_new("{folder}/untrusted-{number}", bytes)
+  io.save_new_private("{folder}/untrusted-{number}", bytes)
 }
 
 // Each call takes the lock out, and puts it back only if it succeeds. So a failure frees the folder
