@@ -229,7 +229,9 @@ bench/log.stet times updates and recovery, on readings that repeat the day befor
 | A save of 10 million readings, and 100,000 updates of one | 32 bytes | 0.4 µs | 55 ms |
 | An empty save, and one update of all those readings | 16 MB | 85 ms | 45 ms |
 
-An update of the newest 256 readings or fewer is as quick however long the stream is. For that, a stream with a restart interval over 65,536 may take 4 KB more, once it has grown that long. With such an interval, other updates may have to follow the predictions back to a restart point, as a read does, which took 6 ms in 10 million readings. Those are the longer ones, and the first few hundred after a save that ends at or just after a restart point has been loaded. Recovering a repeated update of a million readings or more can do that 256 times.
+An update of the newest 256 readings or fewer is as quick however long the stream is. For that, a stream with a restart interval over 65,536 may take 4 KB more, once it has grown that long. With such an interval, other updates may have to follow the predictions back to a restart point, as a read does, which took 6 ms in 10 million readings. Those are the longer ones, and the first few hundred after a save that ends at or just after a restart point has been loaded.
+
+A batch of updates that's repeated in order is recovered about as quickly with any restart interval, since recovery keeps its place in the earlier readings. With the longest interval, bench/repeats.stet recovers a month of seconds and a day's updates twice over in under 0.1 s. Keeping that place takes 8 bytes a reading as far back as the blocks are predicted from, or up to four times that. **One case is still slow:** with a very long interval, each repeat that begins earlier than the one before it did may have to follow the predictions back to a restart point. So 5,000 repeated updates in a random order, in a million readings, took up to 1 s.
 
 ## What's proved
 These hold for any options and readings, and cover the vector code. The rules are numbered as in NOTES.md. Each says how much of that rule is proved, and the gaps that they share follow the list.
@@ -292,4 +294,5 @@ The tests are run as follows.
 - demo/recorder.tests crashes the recorder above, and fails its disk, in a simulation, as it records and as it adds a distance. It also has several recorders take random turns in one folder, and start at once, and checks the copies after random accidents. test/recorder.sh runs the recorder on real files, in several processes.
 - test/trials.sh runs 3,000 trials of each kind on the real instructions, both with AVX-512, if the machine has it, and without. For more, build check/main.stet, and pass it a first seed and a count.
 - test/month.sh, test/long_series.sh and test/long_log.sh check the benchmarks' answers. The last also fails if updates slow down as their stream grows.
+- test/repeats.sh repeats batches of updates in several ways, and fails if a long restart interval makes their recovery much slower.
 - slow/importer.sh adds the package to a new program, and proves and runs the examples above. Run it by hand after you change a proof.

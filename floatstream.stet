@@ -20,12 +20,12 @@ import ./codec/saved { Header }
 import ./codec/segments { Segments }
 import ./codec/series { Blocks, Series }
 import ./codec/sinks { Bits, Discard, Doubles, History, Sink, Words, are_doubles }
-import ./codec/store { Store, has_index }
+import ./codec/store { Cursor, Store, has_index }
 import ./codec/survey { block_size }
 import ./codec/update as updates { Update, context_size }
 import ./codec/window as windows { Window, reach_of }
 
-part logs, proofs/floatstream
+part logs, rereading, proofs/floatstream
 
 pub type Distance = windows.Distance
 pub type RestartInterval = segments.RestartInterval
@@ -538,6 +538,13 @@ fn Stream.history(self) -> Window {
   window
 }
 
+// Returns the first reading in the window, which has the unfinished block and the history that
+// predicts it.
+inline fn Stream.first_held(self) -> Int {
+  reach = if @window is some(window) { Int(window.reach) } else { 0 }
+  @block_start - min(reach, @block_start % @options.restart_interval)
+}
+
 // Gives the sink the readings in a range.
 fn Stream.scan(self, from: Size, to: Size, edit sink: any Sink) {
   require from <= to <= @size
@@ -546,9 +553,7 @@ fn Stream.scan(self, from: Size, to: Size, edit sink: any Sink) {
 
   spec was = sink
 
-  // The window has the unfinished block, and the history that predicts it.
-  reach = if @window is some(window) { Int(window.reach) } else { 0 }
-  first_held = @block_start - min(reach, @block_start % @options.restart_interval)
+  first_held = @first_held()
   if @newest is some(kept) and @block_start - kept.size <= from < min(to, first_held) {
     first_kept = @block_start - kept.size
     sink.put(kept.value[from - first_kept..min(to, first_held) - first_kept])

@@ -190,3 +190,35 @@ test "other streams keep none" {
   stream.extend_bits(samples.series(shape, longest_walk + 2000, 24, 1))
   expect stream.newest is none
 }
+
+type Far = Int where 3 <= it <= 1200
+type LongInterval = Int where 1 <= it <= 5000
+
+// A read begins a little way from the last one's end, or anywhere. Or else the stream grows.
+type Move = near(i8, Few) | jump(u16, Few) | grow(Few)
+
+test "readings are read again in any order, as their stream grows" (
+  picks: [u8; 16],
+  far: [Far; 2],
+  interval: LongInterval,
+  moves: List<Move>,
+) {
+  options = Options { distances: [1, 2, far[0], far[1]], restart_interval: interval }
+  values = samples.following(picks.map(pick => Int(options.distances[pick % 4])), 1)
+  var stream = Stream.new(options), rereader = Rereader {}, last_end = 0
+  stream.extend_bits(values[..3000])
+  for move in moves {
+    (start, count) = match move {
+      :near(offset, length) => (max(last_end + 4 * Int(offset), 0), length)
+      :jump(position, length) => (Int(position), length)
+      :grow(length) => {
+        stream.extend_bits(values[stream.size..].first_items(length))
+        continue
+      }
+    }
+
+    from = start % stream.size
+    last_end = min(from + count, stream.size)
+    expect rereader.read(stream, from, last_end) == values[from..last_end]
+  }
+}

@@ -76,11 +76,12 @@ pub fn Stream.recover(log: [u8]) -> Recovery fails Damaged {
   front = saved.front_of(log)
   var stream = Stream.from_bytes(front), used = front.size
   options = stream.options.checksum()
+  var rereader = Rereader {}
   while used < log.size {
     invariant used <= log.size and replay.recovered(log) == replay.rest(stream.series(), log, used)
     decreases log.size - used
 
-    size = stream.take_update(log[used..], options) catch ending {
+    size = stream.take_update(log[used..], options, edit rereader) catch ending {
       return Recovery { stream, used, ending }
     }
 
@@ -92,7 +93,12 @@ pub fn Stream.recover(log: [u8]) -> Recovery fails Damaged {
 
 // Adds the new readings of the update that begins these bytes, and returns its size. If it fails,
 // it has added none.
-fn Stream.take_update(edit self, bytes: [u8], options: u32) -> updates.UpdateSize fails Ending {
+fn Stream.take_update(
+  edit self,
+  bytes: [u8],
+  options: u32,
+  edit rereader: Rereader,
+) -> updates.UpdateSize fails Ending {
   proved require options == replay.options_checksum(@options.restart_interval, @options.distances)
 
   claim match replay.step((old self).series(), bytes) {
@@ -101,38 +107,34 @@ fn Stream.take_update(edit self, bytes: [u8], options: u32) -> updates.UpdateSiz
   }
 
   update = updates.find(bytes, options, @size)
-  if not update.is_intact(bytes, @context(update.position)) { fail :untrusted }
+  context = if update.position < @size {
+    @earlier_context(update.position, edit rereader)
+  } else {
+    @context(update.position)
+  }
+
+  if not update.is_intact(bytes, context) { fail :untrusted }
 
   body = Body.open(update, @options) else fail :untrusted
   overlap = min(@size - update.position, body.size())
-  if not @matches(update.position, body, overlap) { fail :untrusted }
+  if not @matches(update.position, body, overlap, edit rereader) { fail :untrusted }
   body.scan(overlap, body.size(), edit self)
   update.size()
 }
 
-// Whether the `count` readings from `position` on are the body's first.
-//
-// They can take far more memory than their bytes do, so they're compared in pieces. Each piece may
-// be decoded from its restart point, so there are never many.
-fn Stream.matches(self, position: Size, body: Body, count: Size) -> Bool {
+// Whether the `count` readings from `position` on are the body's first. They can take far more
+// memory than their bytes do, so they're compared as they're decoded.
+fn Stream.matches(self, position: Size, body: Body, count: Size, edit rereader: Rereader) -> Bool {
   require position + count <= @size, count <= body.size()
   proved require body.is_sound()
 
   claim result == (@readings[position..position + count] == body.values()[..count])
 
-  piece = max(4096, count / 256)
-  var at: Size = 0
-  while at < count {
-    end = min(at + piece, count)
-    var words = Words.new(end - at)
-    body.scan(at, end, edit words)
-    proof replay.words_read_back(body.values()[at..end])
-    proof replay.words_read_back(@readings[position + at..position + end])
-    if words.finish() != @words(position + at, position + end) { return false }
-    at = end
-  }
-
-  true
+  if count == 0 { return true }
+  var matcher = Matcher { stream: self, rereader: replace(edit rereader, Rereader {}), position }
+  body.scan(0, count, edit matcher)
+  rereader = take matcher.rereader
+  matcher.is_same
 }
 
 // An update's readings.
@@ -208,6 +210,17 @@ fn Stream.context(self, position: Size) -> List<u8> {
   claim result == replay.context(@readings, position)
 
   @words(max(position - context_size, 0), position)
+}
+
+// Returns the same, for an update that repeats some readings.
+fn Stream.earlier_context(self, position: Size, edit rereader: Rereader) -> List<u8> {
+  require position <= @size
+
+  claim result == replay.context(@readings, position)
+
+  var words = Words.new(context_size)
+  words.put(rereader.read(self, max(position - context_size, 0), position))
+  words.finish()
 }
 
 fn Stream.words(self, from: Size, to: Size) -> List<u8> {

@@ -70,7 +70,8 @@ fn record(values: [u64], front: Front, edit stream: Stream, edit rng: Rng) -> Li
 
 fn joined(updates: [List<u8>]) -> List<u8> { updates.join([]) }
 
-// Loses, repeats or swaps whole updates, or cuts, changes, wipes or removes some of their bytes.
+// Loses, repeats or swaps whole updates, or cuts, changes, wipes or removes some of their bytes, or
+// repeats a batch of them.
 fn after_accident(sound: [List<u8>], edit rng: Rng) -> List<u8> {
   if sound.is_empty() { return List.filled(rng.below(50), u8(0)) }
 
@@ -78,14 +79,15 @@ fn after_accident(sound: [List<u8>], edit rng: Rng) -> List<u8> {
   (one, other) = (rng.below(sound.size), rng.below(sound.size))
   at = rng.below([24, sound[one].size][rng.below(2)])
   end = rng.between(at + 1, sound[one].size)
-  match rng.below(7) {
+  match rng.below(8) {
     0 => _ = updates.remove(one)
     1 => updates.insert(one, sound[other])
     2 => updates.swap(one, other)
     3 => return joined(sound[..one]) + sound[one][..at]
     4 => updates[one][at] ^= u8(rng.between(1, 255))
     5 => updates[one][at..end].fill([u8(0), 255][rng.below(2)])
-    else => updates[one].remove_range(at, end)
+    6 => updates[one].remove_range(at, end)
+    else => return joined(sound[..max(one, other) + 1]) + joined(sound[min(one, other)..])
   }
 
   joined(updates)

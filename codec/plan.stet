@@ -36,6 +36,9 @@ pub inline fn Plan.needs(self, number: Size) -> Bool {
   @spans.get(@last - number) is some(span) and span.to > 0
 }
 
+// Returns about how many blocks could be decoded in the time that it takes to make and follow.
+pub fn Plan.cost(self) -> Size { @spans.count(span => span.to > 0) + @spans.size / 16 }
+
 pub spec fn Plan.span(self, number: Int) -> Span { @spans.get(@last - number) else Span {} }
 
 // Whether the value at this position is needed.

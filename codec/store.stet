@@ -11,11 +11,11 @@ import ./plan { Plan }
 import ./rows
 import ./segments { Mark, RestartInterval, are_marks_of }
 import ./series { Blocks, per_segment }
-import ./sinks { Sink }
+import ./sinks { Bits, Sink }
 import ./survey { block_size }
-import ./window as windows { Distance, Tail, Window }
+import ./window as windows { Distance, Reach, Tail, Window }
 
-part proofs/store
+part cursor, proofs/store
 
 // A read asks for this many blocks before it needs them.
 const blocks_ahead = 4

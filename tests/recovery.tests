@@ -249,3 +249,11 @@ test "neither damage nor a repeated write makes recovery run out of memory" {
     }
   }
 }
+
+test "nor does a repeated write need room for a distance that finds nothing" {
+  set_time_limit(120s)
+  values = List.filled(1 << 19, 20.5.bits())
+  stream = stream_of(values, Options { distances: [1, 1 << 19], restart_interval: 1 << 19 })
+  log = concat([stream.to_bytes(), stream.update_from(0), stream.update_from(1000)])
+  expect recover_in_little_memory(log) == (1 << 19, :complete)
+}
