@@ -219,6 +219,7 @@ test "readings are read again in any order, as their stream grows" (
 
     from = start % stream.size
     last_end = min(from + count, stream.size)
-    expect rereader.read(stream, from, last_end) == values[from..last_end]
+    rereader.fetch(stream, from, last_end)
+    expect rereader.slice(from, last_end) == values[from..last_end]
   }
 }

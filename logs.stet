@@ -79,6 +79,7 @@ pub fn Stream.recover(log: [u8]) -> Recovery fails Damaged {
   var rereader = Rereader {}
   while used < log.size {
     invariant used <= log.size and replay.recovered(log) == replay.rest(stream.series(), log, used)
+    invariant rereader.suits(stream.readings, stream.options.restart_interval)
     decreases log.size - used
 
     size = stream.take_update(log[used..], options, edit rereader) catch ending {
@@ -100,7 +101,9 @@ fn Stream.take_update(
   edit rereader: Rereader,
 ) -> updates.UpdateSize fails Ending {
   proved require options == replay.options_checksum(@options.restart_interval, @options.distances)
+  proved require rereader.suits(@readings, @options.restart_interval)
 
+  claim rereader.suits(@readings, @options.restart_interval)
   claim match replay.step((old self).series(), bytes) {
     :taken(readings, size) => succeeds and result == size and @readings == readings
     :refused(ending) => (fails Ending(found) and found == ending) and @readings == old @readings
@@ -126,12 +129,19 @@ fn Stream.take_update(
 // memory than their bytes do, so they're compared as they're decoded.
 fn Stream.matches(self, position: Size, body: Body, count: Size, edit rereader: Rereader) -> Bool {
   require position + count <= @size, count <= body.size()
-  proved require body.is_sound()
+  proved require body.is_sound(), rereader.suits(@readings, @options.restart_interval)
 
+  claim rereader.suits(@readings, @options.restart_interval)
   claim result == (@readings[position..position + count] == body.values()[..count])
 
   if count == 0 { return true }
-  var matcher = Matcher { stream: self, rereader: replace(edit rereader, Rereader {}), position }
+  var matcher = Matcher {
+    stream: self,
+    rereader: replace(edit rereader, Rereader {}),
+    position,
+    start: proof_only(position),
+  }
+
   body.scan(0, count, edit matcher)
   rereader = take matcher.rereader
   matcher.is_same
@@ -215,11 +225,15 @@ fn Stream.context(self, position: Size) -> List<u8> {
 // Returns the same, for an update that repeats some readings.
 fn Stream.earlier_context(self, position: Size, edit rereader: Rereader) -> List<u8> {
   require position <= @size
+  proved require rereader.suits(@readings, @options.restart_interval)
 
+  claim rereader.suits(@readings, @options.restart_interval)
   claim result == replay.context(@readings, position)
 
-  var words = Words.new(context_size)
-  words.put(rereader.read(self, max(position - context_size, 0), position))
+  from = max(position - context_size, 0)
+  rereader.fetch(self, from, position)
+  var words = Words.new(position - from)
+  words.put(rereader.slice(from, position))
   words.finish()
 }
 

@@ -21,9 +21,13 @@ pub type Cursor {
   credit: Int = 0,
 } where 0 <= credit <= max_credit
 
-pub fn Cursor.new() -> Cursor { Cursor { place: Place.new(0, 0), bookmark: Place.new(0, 0) } }
+pub fn Cursor.new() -> Cursor {
+  claim result.is_new()
 
-// Adds the values from `from` to the end of its block.
+  Cursor { place: Place.new(0, 0), bookmark: Place.new(0, 0) }
+}
+
+// Adds the values from `from` to the end of its block. `all` is the readings of the store's stream.
 //
 // Going to a block that's far off only pays if more are read after it. So scans stand in until
 // they've cost as much, and no order of reads takes much longer than it would with scans alone.
@@ -34,9 +38,19 @@ pub fn Cursor.read_on(
   restart_interval: RestartInterval,
   from: Size,
   edit out: Bits,
+  all: ProofOnly<List<u64>>,
 ) {
+  spec stored = store.blocks.series.readings
+  proved require store.has_options(distances, restart_interval), from < stored.size
+  proved require stored.is_prefix_of(all), @suits(all, restart_interval)
+
+  claim @suits(all, restart_interval)
+  claim old out.list.size < out.list.size <= old out.list.size + stored.size - from
+  claim out.list == old out.list + stored[from..from + out.list.size - old out.list.size]
+
   (segment, lead) = (from / restart_interval, from % restart_interval)
   number = lead / block_size
+  proof store.has_block_at(segment, number)
   end = min(block_size * (number + 1), restart_interval)
   is_back = segment < @place.segment or (segment == @place.segment and number < @place.next)
   if is_back and @bookmark.window.reach < @place.window.reach {
@@ -62,7 +76,7 @@ pub fn Cursor.read_on(
   @place.go_to(store, distances, restart_interval, segment, number)
   @place.decode(store, distances, restart_interval)
   out.put(@place.window.block()[lead % block_size..end - block_size * number])
-  @place.advance()
+  @place.advance(store.blocks)
 }
 
 inline fn Cursor.earn(edit self, blocks: Size) { @credit = min(@credit + blocks, max_credit) }
@@ -70,7 +84,13 @@ inline fn Cursor.earn(edit self, blocks: Size) { @credit = min(@credit + blocks,
 // A window that has been through a segment's blocks, up to the one that's `next`.
 type Place { segment: Size, next: Size = 0, window: Window }
 
-fn Place.new(segment: Size, reach: Reach) -> Place { Place { segment, window: Window.new(reach) } }
+fn Place.new(segment: Size, reach: Reach) -> Place {
+  claim result.segment == segment and result.window.reach == reach and result.is_new()
+
+  window = Window.new(reach)
+  proof windows.starts_to_follow(window, [])
+  Place { segment, window }
+}
 
 inline fn Place.leads_to(self, segment: Size, number: Size) -> Bool {
   @segment == segment and @next <= number
@@ -91,12 +111,24 @@ fn Place.go_to(
   segment: Size,
   number: Size,
 ) {
+  spec stored = store.blocks.series.readings
+  proved require store.has_options(distances, restart_interval), store.has_block(segment, number)
+  proved require not @leads_to(segment, number) or @suits(stored, restart_interval)
+
+  claim @segment == segment and @next == number
+  claim @suits(stored, restart_interval) and @can_decode(store)
+
   if not @leads_to(segment, number) {
     (@segment, @next) = (segment, 0)
     @window.restart()
+    proof windows.starts_to_follow(@window, [])
   }
 
   loop {
+    invariant @leads_to(segment, number) and @suits(stored, restart_interval)
+    decreases ((1 << 32) - Int(@window.reach), number - @next)
+
+    proof store.has_block_at(segment, @next)
     tag = store.tags[first_block_of(segment, restart_interval) + @next]
     if block.far_distance(tag, distances) is some(distance)
         and min(distance, restart_interval) > @window.reach {
@@ -104,7 +136,7 @@ fn Place.go_to(
       self = Place.new(segment, u32(min(max(distance, 2 * Int(@window.reach)), restart_interval)))
     } else if @next < number {
       @decode(store, distances, restart_interval)
-      @advance()
+      @advance(store.blocks)
     } else {
       return
     }
@@ -112,13 +144,32 @@ fn Place.go_to(
 }
 
 fn Place.decode(edit self, store: Store, distances: [Distance], restart_interval: RestartInterval) {
+  spec stored = store.blocks.series.readings
+  proved require store.has_options(distances, restart_interval), store.has_block(@segment, @next)
+  proved require @suits(stored, restart_interval), @can_decode(store)
+
+  claim @segment == old @segment and @next == old @next and @window.reach == old @window.reach
+  claim @suits(stored, restart_interval) and @has_block(stored, restart_interval)
+
+  proof store.has_block_at(@segment, @next)
   count = min(block_size, restart_interval - block_size * @next)
+  spec before = self
   store.decode(first_block_of(@segment, restart_interval) + @next, count, distances, edit @window)
+  proof decodes_next(before, self, store)
 }
 
-fn Place.advance(edit self) {
+fn Place.advance(edit self, blocks: ProofOnly<Blocks>) {
+  spec stored = blocks.series.readings
+  spec interval = blocks.series.interval
+  proved require @suits(stored, interval), @has_block(stored, interval), @next < 1 << 24
+
+  claim @segment == old @segment and @next == old @next + 1 and @window.reach == old @window.reach
+  claim @suits(stored, interval)
+
+  spec before = self
   @window.advance()
   @next += 1
+  proof follows_on(before, self, stored, interval)
 }
 
 inline fn first_block_of(segment: Size, restart_interval: RestartInterval) -> Int {
@@ -134,6 +185,11 @@ fn Store.cost_of_scan(
   from: Size,
   to: Size,
 ) -> Size {
+  require from < to <= restart_interval
+  proved require @has_options(distances, restart_interval),
+    @has_block(segment, (to - 1) / block_size)
+
+  proof @has_block_at(segment, (to - 1) / block_size)
   var plan = Plan.new()
   plan.make(@tags[first_block_of(segment, restart_interval)..], distances, from, to)
   plan.cost()

@@ -7,7 +7,7 @@ import ./window as windows { Reach, Window }
 pub trait Sink {
   // Whatever `put` has to leave alone. If that's nothing, use a constant Bool, since the prover
   // can't follow a `()` here.
-  type Settings: Equal
+  type Settings
   spec settings(self) -> Self.Settings
 
   // Returns all the values that it has been given.
@@ -18,7 +18,7 @@ pub trait Sink {
 }
 
 pub spec fn Sink.has_taken(self, was: Self, values: [u64]) -> Bool {
-  @settings() == was.settings() and @taken() == was.taken() + values
+  identical(@settings(), was.settings()) and @taken() == was.taken() + values
 }
 
 pub data Bits { list: List<u64> }

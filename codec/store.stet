@@ -15,7 +15,7 @@ import ./sinks { Bits, Sink }
 import ./survey { block_size }
 import ./window as windows { Distance, Reach, Tail, Window }
 
-part cursor, proofs/store
+part cursor, proofs/cursor, proofs/store
 
 // A read asks for this many blocks before it needs them.
 const blocks_ahead = 4
