@@ -1,11 +1,7 @@
 # Notes
 
 ## Open questions
-1. Is it enough that a log has to begin afresh once a distance is added? An update doesn't belong if
-   its stream had other options, and adding a distance changes them. So if the stream's later updates
-   go on its old log, recovery stops before them as untrusted, and rule 8 doesn't cover them.
-   README.md says to replace the log with a whole save first. To carry on in the old log, it would
-   need a new kind of record that adds a distance.
+None.
 
 ## Rules that must always hold
 1. Every reading comes back bit for bit, whichever range I ask for.
@@ -20,7 +16,8 @@
    other readings. About one time in four billion may slip through.
 7. Every stream that I saved before, in version 1 of the format, still reads the same.
 8. Wherever my log is cut after its whole save, I get back every reading of that save and of the
-   updates that are wholly there.
+   updates that are wholly there. A log begins afresh once a distance is added, so this doesn't
+   cover later updates that go on the old one.
 9. Whatever accident befalls a log, I get a refusal or the first so many of my own readings, never
    others. About one time in four billion may slip through.
 10. A stream that I recover and append to saves the same bytes as one that never crashed.
