@@ -79,7 +79,6 @@ pub fn Stream.recover(log: [u8]) -> Recovery fails Damaged {
   var rereader = Rereader {}
   while used < log.size {
     invariant used <= log.size and replay.recovered(log) == replay.rest(stream.series(), log, used)
-    invariant rereader.suits(stream.readings, stream.options.restart_interval)
     decreases log.size - used
 
     size = stream.take_update(log[used..], options, edit rereader) catch ending {

@@ -50,7 +50,6 @@ pub fn Cursor.read_on(
 
   (segment, lead) = (from / restart_interval, from % restart_interval)
   number = lead / block_size
-  proof store.has_block_at(segment, number)
   end = min(block_size * (number + 1), restart_interval)
   is_back = segment < @place.segment or (segment == @place.segment and number < @place.next)
   if is_back and @bookmark.window.reach < @place.window.reach {
@@ -88,7 +87,6 @@ fn Place.new(segment: Size, reach: Reach) -> Place {
   claim result.segment == segment and result.window.reach == reach and result.is_new()
 
   window = Window.new(reach)
-  proof windows.starts_to_follow(window, [])
   Place { segment, window }
 }
 
@@ -121,7 +119,6 @@ fn Place.go_to(
   if not @leads_to(segment, number) {
     (@segment, @next) = (segment, 0)
     @window.restart()
-    proof windows.starts_to_follow(@window, [])
   }
 
   loop {
@@ -166,10 +163,8 @@ fn Place.advance(edit self, blocks: ProofOnly<Blocks>) {
   claim @segment == old @segment and @next == old @next + 1 and @window.reach == old @window.reach
   claim @suits(stored, interval)
 
-  spec before = self
   @window.advance()
   @next += 1
-  proof follows_on(before, self, stored, interval)
 }
 
 inline fn first_block_of(segment: Size, restart_interval: RestartInterval) -> Int {

@@ -100,13 +100,10 @@ proof fn keeps_label(bytes: [u8], saved: Saved, other: [u8]) {
   claim not meaning.is_relabeled(other, with_rest(saved, other))
 
   meaning.has_layout(bytes, saved)
-  keeps_header(bytes, saved, other)
   now = with_rest(saved, other)
   prove not meaning.is_relabeled(bytes, saved)
   prove now.index == saved.index
-  prove other.first_items(saved.fields_end()) == bytes.first_items(saved.fields_end())
   prove other.le32(saved.fields_end()) == bytes.le32(saved.fields_end())
-  if saved.start_of(0) == 0 { prove now.blocks == saved.blocks }
 }
 
 // A range means the same in any bytes that have the same header, and the segments that it touches.

@@ -54,9 +54,6 @@ proof fn Store.has_block_at(self, segment: Int, number: Int) {
     <= @blocks.series.readings.size
   claim @blocks.series.length(segment * per_segment(interval) + number)
     == min(block_size, interval - block_size * number)
-
-  @has_in_segment(segment, number)
-  series.is_in_segment(@blocks.series, @marks.size, segment, number)
 }
 
 proof fn decodes_next(was: Place, now: Place, store: Store) {
@@ -74,16 +71,6 @@ proof fn decodes_next(was: Place, now: Place, store: Store) {
   values = all.segment_at(was.segment * all.interval)
   start = block_size * was.next
   store.has_in_segment(was.segment, was.next)
-  store.has_block_at(was.segment, was.next)
   windows.still_follows(was.window, now.window, values[..start])
   block.decodes(now.window, input, all.distances, values, start, count, count)
-}
-
-proof fn follows_on(was: Place, now: Place, readings: [u64], interval: Int) {
-  require was.suits(readings, interval), was.has_block(readings, interval)
-  require now.segment == was.segment, now.next == was.next + 1, now.window.is_after(was.window)
-  claim now.suits(readings, interval)
-
-  restart = was.segment * interval
-  windows.follows_on(was.window, now.window, readings[restart..restart + block_size * was.next])
 }
