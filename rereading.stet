@@ -61,6 +61,9 @@ fn Rereader.fetch(edit self, stream: Stream, from: Size, to: Size) {
     } else {
       stream.scan(end, min(end + block_size, stream.size), edit @recent)
     }
+
+    // This can't happen, but `stet add` uses no claims to see that a loop ends.
+    if @end() <= end { panic("each pass adds readings") }
   }
 }
 

@@ -156,9 +156,11 @@ fn Place.decode(edit self, store: Store, distances: [Distance], restart_interval
 }
 
 fn Place.advance(edit self, blocks: ProofOnly<Blocks>) {
+  require @next < 1 << 24
+
   spec stored = blocks.series.readings
   spec interval = blocks.series.interval
-  proved require @suits(stored, interval), @has_block(stored, interval), @next < 1 << 24
+  proved require @suits(stored, interval), @has_block(stored, interval)
 
   claim @segment == old @segment and @next == old @next + 1 and @window.reach == old @window.reach
   claim @suits(stored, interval)
