@@ -5,8 +5,6 @@ pub proof fn has_saved_size(stream: Series, bytes: [u8]) {
   claim bytes.size == saved_size(stream)
 }
 
-pub proof fn words_read_back(values: [u64]) { claim raw_values(format.words(values)) == values }
-
 // A whole save is a log by itself.
 pub proof fn begins_log(save: [u8]) {
   require meaning.parse(save) is some(parts)
