@@ -231,7 +231,7 @@ bench/log.stet times updates and recovery, on readings that repeat the day befor
 
 An update of the newest 256 readings or fewer is as quick however long the stream is. For that, a stream with a restart interval over 65,536 may take 4 KB more, once it has grown that long. With such an interval, other updates may have to follow the predictions back to a restart point, as a read does, which took 6 ms in 10 million readings. Those are the longer ones, and the first few hundred after a save that ends at or just after a restart point has been loaded.
 
-A batch of updates that's repeated in order is recovered about as quickly with any restart interval, since recovery keeps its place in the earlier readings. With the longest interval, bench/repeats.stet recovers a month of seconds and a day's updates twice over in under 0.1 s. Keeping that place takes 8 bytes a reading as far back as the blocks are predicted from, or up to four times that. **One case is still slow:** with a very long interval, each repeat that begins earlier than the one before it did may have to follow the predictions back to a restart point. So 5,000 repeated updates in a random order, in a million readings, took up to 1 s.
+A batch of updates that's repeated in order is recovered about as quickly with any restart interval, since recovery keeps its place in the earlier readings. With the longest interval, bench/repeats.stet recovers a month of seconds and a day's updates twice over in under 0.1 s. Keeping that place takes 8 bytes a reading as far back as the blocks are predicted from, or up to four times that. **One case is still slow:** with a very long interval, each repeated batch that begins earlier than the last one did may have to follow the predictions back to a restart point. So 5,000 repeated updates in a random order, in a million readings, took up to 1 s.
 
 ## What's proved
 These hold for any options and readings, and cover the vector code. The rules are numbered as in NOTES.md. Each says how much of that rule is proved, and the gaps that they share follow the list.

@@ -317,6 +317,9 @@ pub spec fn is_relabeled(bytes: [u8], saved: Saved) -> Bool {
 
   claim if result { saved.index.size <= 8 }
 
+  // Every save that this package wrote in version 1 is like this.
+  claim if saved.start_of(0) == 0 and saved.can_read(0, saved.size) { not result }
+
   fields = bytes.first_items(saved.fields_end())
   found = bytes.le32(saved.fields_end()) else return false
   shorter = saved.blocks.size - 4 - saved.index.size / 2
