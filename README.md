@@ -236,32 +236,31 @@ A batch of updates that's repeated in order is recovered about as quickly with a
 ## What's proved
 These hold for any options and readings, and cover the vector code. The rules are numbered as in NOTES.md. Each says how much of that rule is proved, and the gaps that they share follow the list.
 
-1. **Every reading comes back bit for bit.** After any mix of appends, any range reads back from the stream, from a Reader of its save, and from a stream that's loaded from that. A NaN keeps its own pattern only through the `_bits` calls.
-2. **Each block that this package encodes is the smallest** of raw and every distance. A tie goes to raw, and then to the first distance. So a stream's options and readings decide its saved bytes, unless it was loaded from foreign bytes (see below).
+1. **Every reading comes back bit for bit.** After any mix of appends, any range reads back from the stream, from a Reader of its save, and from a stream that's loaded from that. Adding a distance changes no reading in any of the three, and all three have the new options.
+2. **Each block that this package encodes is the smallest** of raw and every distance. A tie goes to raw, and then to the first distance. So a stream's options and readings decide its saved bytes.
 3. **A Reader's read needs nothing before its restart point.** A range reads the same whatever is overwritten outside the header and the segments that it touches. A segment includes its checksum, and the index entries that say where it begins and ends. The save has to keep its length: if a byte is lost or added anywhere, it can't be opened.
-4. **Saving and loading changes nothing.** The loaded stream has the same readings and options. After the same appends, it saves the same bytes as one that was never saved.
+4. **Saving, loading and recovering change nothing.** A loaded stream has the same readings and options, and after the same appends it saves the same bytes as one that was never saved. So does a stream that's recovered from the cut log of rule 8, once it's given the missing readings.
 5. **No bytes and no range can make a call panic or loop forever.** That covers reading, loading, recovering, making an update and adding a distance, but not running out of memory.
    - A read fails with `OutOfRange` exactly when its range is backwards or isn't inside the stream.
    - A Reader refuses just the bytes that the format rules out, and otherwise returns what they mean.
    - Loading succeeds exactly when a Reader could read the whole stream, and then the two agree on every range.
-6. **One damaged byte is refused,** in version 2. If it's in the header, the save can't be opened or loaded. If it's in a segment's checksum or blocks, the save can't be loaded, and each read is refused or right. The index is only tested.
-7. **Streams of version 1 still read the same,** from a Reader or a loaded stream. After any appends, that stream saves the same bytes as one that was never saved.
+6. **One damaged byte, or a stray update, never gives other readings,** in version 2.
+   - If the byte is in the header, the save can't be opened or loaded. If it's in a segment's checksum or blocks, the save can't be loaded, and each read is refused or right. The index is only tested.
+   - If a stream's own updates are lost, repeated or reordered, recovery gives the first so many of its readings. In any log at all, it takes just the updates that have the right checksums, leave no gap and match where they overlap.
+7. **Saves of version 1 give back their readings,** from a Reader or a loaded stream. After any appends, that stream saves the same bytes as one that was never saved.
 8. **A log that's cut gives what's wholly there.** Make a stream and save it at any point, and then add an update after each batch of readings. Wherever that log is cut after the save, recovery gives just the readings of the save and the whole updates, with the right `used` and `ending`. You can also carry on: any log that's recovered, cut to `used` and given the stream's next update is complete.
-9. **Lost, repeated or reordered updates never give other readings.** If they're all the stream's own, recovery gives the first so many of its readings. In any log at all, it takes just the updates that have the right checksums, leave no gap and match where they overlap.
-10. **A recovered stream saves the same bytes.** Recover the cut log of rule 8, and append the missing readings. The stream then saves the same bytes as the one that never crashed.
-11. **An update with one damaged byte is untrusted,** and is never called cut short. Recovery stops just before it, whatever follows.
-12. **An update is small.** It takes at most 24 bytes more than the smaller of 8 bytes a reading, and a whole save of just its readings. The call fails exactly when the position is outside the stream, and returns no bytes at the stream's end.
-13. **Adding a distance changes no reading,** in the stream, a Reader of its save or a stream that's loaded from that. All three have the new options.
+9. **An update with one damaged byte is untrusted,** and is never called cut short. Recovery stops just before it, whatever follows.
+10. **An update is small.** It takes at most 24 bytes more than the smaller of 8 bytes a reading, and a whole save of just its readings. The call fails exactly when the position is outside the stream, and returns no bytes at the stream's end.
+11. **Adding a distance costs at most 4 bytes.** After any appends, the save is at most that much larger than it would have been.
     - The call fails exactly when the distance is new and there are already 127. If it fails, or the distance isn't new, nothing changes.
     - Otherwise, after any appends, the stream saves the same bytes as one that had the distance from the start.
-14. **Adding a distance costs at most 4 bytes.** After any appends, the save is at most that much larger than it would have been.
 
 **Where the proofs stop.**
-- **Other damage** (rules 6, 9 and 11). It's proved that the checksums are always checked. It's only tested that they catch damage to the index or to several bytes, such as the version and the length together, and an update whose stream had other options or differed in the 256 readings before it. About one time in four billion slips through. Streams that differ only further back aren't told apart at all.
-- **Foreign bytes** are ones that this package wouldn't have written, such as another program's or damaged ones of version 1. Loading keeps their whole segments as they are. So for such a stream, rules 2, 4, 7 and 10 aren't proved of its saved bytes, until it's given a new distance. Its readings and options are still proved to come back, and rule 14 holds.
-- **A new distance needs a new log.** Rules 8 to 11 don't cover updates that go on the old one. That recovery refuses those is only tested.
+- **Other damage** (rules 6 and 9). It's proved that the checksums are always checked. It's only tested that they catch damage to the index or to several bytes, such as the version and the length together, and an update whose stream had other options or differed in the 256 readings before it. About one time in four billion slips through. Streams that differ only further back aren't told apart at all.
+- **Foreign bytes** are ones that this package wouldn't have written, such as another program's or damaged ones of version 1. Loading keeps their whole segments as they are. So for such a stream, rules 2, 4 and 7 aren't proved of its saved bytes, until it's given a new distance. Its readings and options are still proved to come back, and rule 11 holds.
+- **A new distance needs a new log.** Rules 4, 6, 8 and 9 don't cover updates that go on the old one. That recovery refuses those is only tested.
 - **Memory and speed** aren't covered. That accidental damage can't use up your memory is only tested, and forged bytes can.
-- **Files** aren't covered. The recorder above is only tested.
+- **Files** aren't covered. The recorder above, and so rule 12, is only tested.
 - **Which kind of `Damaged`** a refusal reports, and which segment it names, are only tested.
 - **The format,** for the proofs, is what's written in codec/format.stet (writing a block), codec/meaning.stet (reading any bytes), codec/series.stet (a whole stream) and codec/replay.stet (a log). Those call none of the package's code, and take the CRC-32 from Stet's library. That they match the format's description in words is only tested.
 - **The compiler's vector instructions** are only tested to do what the source says.

@@ -182,7 +182,7 @@ pub fn old_streams_come_back(
   is_read and one == other
 }
 
-// Rules 8 and 10. A log that's cut anywhere after its save gives the readings of the updates that
+// Rules 8 and 4. A log that's cut anywhere after its save gives the readings of the updates that
 // are wholly there. With the missing ones appended, it saves the same bytes as the stream that made
 // it.
 pub fn a_cut_log_is_recovered(
@@ -261,7 +261,7 @@ pub fn a_log_carries_on(log: [u8], later: [u64], position: Size) -> Bool {
     and again.stream.read_bits(0, stream.size) == stream.read_bits(0, stream.size)
 }
 
-// Rules 9 and 11, for one byte of an update. Whatever it's changed to, and whatever follows the
+// Rules 6 and 9, for one byte of an update. Whatever it's changed to, and whatever follows the
 // update, recovery stops just before it and is untrusted.
 pub fn a_damaged_update_is_untrusted(
   log: [u8],
@@ -296,7 +296,7 @@ pub fn a_damaged_update_is_untrusted(
     and after.stream.read_bits(0, size) == before.stream.read_bits(0, size)
 }
 
-// Rule 9, for updates that are lost, repeated or out of order. Each of `spans` is where one begins
+// Rule 6, for updates that are lost, repeated or out of order. Each of `spans` is where one begins
 // and ends, and whichever they are, recovery gives the save's readings and perhaps more of my own.
 pub fn stray_updates_are_harmless(
   options: Options,
@@ -347,7 +347,7 @@ fn stream_of(options: Options, readings: [u64]) -> Stream {
   stream
 }
 
-// Rule 12. An update takes at most 24 bytes more than its readings do, raw or in a whole save.
+// Rule 10. An update takes at most 24 bytes more than its readings do, raw or in a whole save.
 pub fn an_update_is_small(stream: Stream, position: Size) -> Bool {
   require position <= stream.size
 
@@ -360,8 +360,8 @@ pub fn an_update_is_small(stream: Stream, position: Size) -> Bool {
   stream.update_from(position).size <= 24 + min(8 * newest.size, whole.size)
 }
 
-// Rule 13. Whether or not a distance can be added, any range reads as it did, from the stream, from
-// its saved bytes and after it has been loaded.
+// Rule 1, for an added distance. Whether or not it can be added, any range reads as it did, from
+// the stream, from its saved bytes and after it has been loaded.
 pub fn a_distance_changes_no_reading(
   stream: Stream,
   distance: Distance,
@@ -405,7 +405,7 @@ pub fn a_late_distance_is_like_any(stream: Stream, distance: Distance, later: [u
   one == other
 }
 
-// Rule 14. Whatever is appended afterward, the call costs a save at most 4 bytes. That goes for any
+// Rule 11. Whatever is appended afterward, the call costs a save at most 4 bytes. That goes for any
 // stream, even one that was loaded from another program's bytes.
 pub fn a_distance_costs_little(stream: Stream, distance: Distance, later: [u64]) -> Bool {
   claim succeeds and result
