@@ -1,9 +1,8 @@
 import ./check/plain
 import ./check/samples { Shape, odd_patterns }
+import ./tests/helpers { Far, Interval, Period }
 
 type Few = Int where 0 <= it <= 700
-type Period = Int where 1 <= it <= 400
-type Interval = Int where 1 <= it <= 900
 
 test "readings come back" {
   var stream = Stream.new()
@@ -191,7 +190,6 @@ test "other streams keep none" {
   expect stream.newest is none
 }
 
-type Far = Int where 3 <= it <= 1200
 type LongInterval = Int where 1 <= it <= 5000
 
 // A read begins a little way from the last one's end, or anywhere. Or else the stream grows.

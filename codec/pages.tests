@@ -1,4 +1,4 @@
-type Length = Int where 0 <= it <= 3 * page_size
+type ByteCount = Int where 0 <= it <= 3 * page_size
 
 fn gathered(pages: Pages, from: Size, to: Size) -> List<u8> {
   var bytes = List<u8>()
@@ -6,7 +6,7 @@ fn gathered(pages: Pages, from: Size, to: Size) -> List<u8> {
   bytes
 }
 
-test "pages agree with a plain list" (steps: [(Length, Bool); 4], a: u32, b: u32) {
+test "pages agree with a plain list" (steps: [(ByteCount, Bool); 4], a: u32, b: u32) {
   var pages = Pages {}, model = List<u8>()
   for (length, shrinks) in steps {
     bytes = List.filled_by(length, i => u8((model.size + i) % 251))

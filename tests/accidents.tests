@@ -4,29 +4,15 @@
 import floatstream { Damaged, Options, OutOfRange, Reader, Stream }
 import /check/plain
 import /check/samples
-
-const options = Options { distances: [1], restart_interval: 256 }
+import ./helpers { counter, flipped, saved }
 
 // Where the parts begin, in a stream that has one distance and four segments.
 const index_at = 33
 const checksums_at = index_at + 4 * 8
 const blocks_at = checksums_at + 4 * 4
 
-fn counter() -> List<u64> { List.filled_by(1000, i => F64(i).bits()) }
-
-fn saved(values: [u64], take with_options: Options = options) -> List<u8> {
-  var stream = Stream.new(with_options)
-  stream.extend_bits(values)
-  stream.to_bytes()
-}
-
 fn start_of(bytes: [u8], segment: Int) -> Int {
   if segment == 4 { bytes.size } else { blocks_at + Int(bytes.load_le64(index_at + 8 * segment)) }
-}
-
-fn flipped(take bytes: List<u8>, at: Int, bit: Int) -> List<u8> {
-  bytes[at] ^= u8(1) << bit
-  bytes
 }
 
 test "the counter is saved in version 2, and comes back" {
@@ -114,18 +100,18 @@ test "zeros in a raw block are refused" {
   expect Reader.open(bytes).read_bits(768, 1000) == values[768..]
 }
 
-fn size_after_changing(at: Int, to: [u8]) -> Int {
+fn size_after_overwriting(at: Int, to: [u8]) -> Int {
   var bytes = saved(counter())
   bytes[at..at + to.size].copy_from(to)
   Reader.open(bytes).size
 }
 
 test "a changed size, distance or version is refused" {
-  expect size_after_changing(4, u64(1000).le_bytes()) == 1000
-  expect size_after_changing(4, u64(1016).le_bytes()) fails :bad_header
-  expect size_after_changing(25, [3]) fails :bad_header
-  expect size_after_changing(3, [1]) fails :trailing_bytes
-  expect size_after_changing(3, [3]) fails :unknown_version(3)
+  expect size_after_overwriting(4, u64(1000).le_bytes()) == 1000
+  expect size_after_overwriting(4, u64(1016).le_bytes()) fails :bad_header
+  expect size_after_overwriting(25, [3]) fails :bad_header
+  expect size_after_overwriting(3, [1]) fails :trailing_bytes
+  expect size_after_overwriting(3, [3]) fails :unknown_version(3)
 }
 
 // The second change can make the length right for version 1, and then no checksum is looked at.

@@ -4,19 +4,9 @@ import floatstream { Distance, Options, Reader, Stream, TooManyDistances }
 import sim
 import tasks
 import /check/plain
+import ./helpers { bits_of, count_to, counter, saved, stream_of, version_1_save }
 
-const options = Options { distances: [1], restart_interval: 256 }
 const long_options = Options { distances: [1], restart_interval: 16_384 }
-
-fn count_to(size: Int) -> List<F64> { List.filled_by(size, i => F64(i)) }
-
-fn stream_of(readings: [F64], take with_options: Options) -> Stream {
-  var stream = Stream.new(with_options)
-  stream.extend(readings)
-  stream
-}
-
-fn counter() -> Stream { stream_of(count_to(1000), options) }
 
 fn with_distance(take stream: Stream, distance: Distance) -> Stream {
   stream.add_distance(distance)
@@ -24,9 +14,9 @@ fn with_distance(take stream: Stream, distance: Distance) -> Stream {
 }
 
 test "a distance is added to a stream that's new, loaded or recovered" {
-  log = stream_of(count_to(600), options).to_bytes() + counter().update_from(600)
+  log = saved(counter()[..600]) + stream_of(counter()).update_from(600)
   stream = with_distance(
-    each(counter(), Stream.from_bytes(counter().to_bytes()), Stream.recover(log).stream),
+    each(stream_of(counter()), Stream.from_bytes(saved(counter())), Stream.recover(log).stream),
     300,
   )
 
@@ -42,15 +32,15 @@ test "a distance is added to a stream that's new, loaded or recovered" {
 
 test "a cycle that begins later takes little room" {
   (steady, cycles) = (List.filled(1024, 20.5), List.filled_by(6000, i => F64(i % 60)))
-  var stream = with_distance(stream_of(steady, long_options), 60)
+  var stream = with_distance(stream_of(bits_of(steady), long_options), 60)
   stream.extend(cycles)
   expect stream.read(0, 7024) == steady + cycles
   expect stream.to_bytes().size == 312
-  expect stream_of(steady + cycles, long_options).to_bytes().size == 14_559
+  expect saved(bits_of(steady + cycles), long_options).size == 14_559
 }
 
 test "predictions reach readings from before the call" {
-  var stream = stream_of(count_to(256), long_options)
+  var stream = stream_of(counter()[..256], long_options)
   expect stream.to_bytes().size == 637
   stream.add_distance(256)
   stream.extend(count_to(256))
@@ -59,9 +49,9 @@ test "predictions reach readings from before the call" {
 }
 
 test "a distance that the stream already has changes nothing" {
-  expect counter().to_bytes().size == 2289
-  expect with_distance(counter(), 1).to_bytes() == counter().to_bytes()
-  once = with_distance(counter(), 300)
+  expect saved(counter()).size == 2289
+  expect with_distance(stream_of(counter()), 1).to_bytes() == saved(counter())
+  once = with_distance(stream_of(counter()), 300)
   expect with_distance(once, 300).to_bytes() == once.to_bytes()
 }
 
@@ -80,15 +70,15 @@ test "a stream has room for 127 distances" {
 test "the last of them predicts like any other, and those that are repeated count" {
   readings = List.filled_by(600, i => F64(i % 60))
   full = List.filled(126, Distance(1))
-  var stream = with_distance(stream_of(readings, Options { distances: full }), 60)
+  var stream = with_distance(stream_of(bits_of(readings), Options { distances: full }), 60)
   expect stream.add_distance(61) fails TooManyDistances {}
-  expect stream.to_bytes() == plain.stream(readings.map(x => x.bits()), full + [60], 16_384)
+  expect stream.to_bytes() == plain.stream(bits_of(readings), full + [60], 16_384)
   expect stream.read(0, 600) == readings
 }
 
 fn try_distance(distance: Int) -> List<Distance> {
   tasks.isolated(() => {
-    var stream = counter()
+    var stream = stream_of(counter())
     stream.add_distance(distance)
     stream.options.distances
   })
@@ -103,17 +93,11 @@ test "a distance outside the format's limits is the caller's mistake" {
 test "a stream that has no distances can be given one" {
   var stream = with_distance(Stream.new(Options { distances: [], restart_interval: 256 }), 1)
   stream.extend(count_to(1000))
-  expect stream.to_bytes() == counter().to_bytes()
+  expect stream.to_bytes() == saved(counter())
 }
 
 test "so can one that's loaded from version 1" {
-  old_bytes: List<u8> = [
-    0x54, 0x46, 0x53, 0x01, 0x04, 0x00, 0x00, 0x00, 0x00, 0x00, 0x00, 0x00, 0x0b, 0x00, 0x00, 0x00,
-    0x00, 0x00, 0x00, 0x00, 0x00, 0x01, 0x00, 0x00, 0x01, 0x01, 0x00, 0x00, 0x00, 0x00, 0x00, 0x00,
-    0x00, 0x00, 0x00, 0x00, 0x00, 0x01, 0x0d, 0x2b, 0x29, 0x2a, 0x80, 0x34, 0x40, 0x40, 0xc0, 0x01,
-  ]
-
-  var stream = with_distance(Stream.from_bytes(old_bytes), 60)
+  var stream = with_distance(Stream.from_bytes(version_1_save), 60)
   stream.append(21.25)
   expect stream.read(0, stream.size) == [20.5, 20.5, 20.75, 21.0, 21.25]
   expect stream.options.distances == [1, 60]
@@ -124,17 +108,18 @@ test "so can one that's loaded from version 1" {
 test "a cycle that began before the call is encoded again, so saving and loading changes nothing" {
   readings = List.filled_by(2000, i => F64(i % 60))
   cut = each(1, 33, 256, 599, 600, 601, 1199, 1500)
-  var stream = stream_of(readings[..cut], Options { distances: [1], restart_interval: 600 })
+  var stream =
+    stream_of(bits_of(readings[..cut]), Options { distances: [1], restart_interval: 600 })
   stream.add_distance(60)
   var loaded = Stream.from_bytes(stream.to_bytes())
   stream.extend(readings[cut..])
   loaded.extend(readings[cut..])
-  expect stream.to_bytes() == plain.stream(readings.map(x => x.bits()), [1, 60], 600)
+  expect stream.to_bytes() == plain.stream(bits_of(readings), [1, 60], 600)
   expect loaded.to_bytes() == stream.to_bytes()
 }
 
 test "a log carries on after the call only if it's replaced with a whole save" {
-  var stream = stream_of(count_to(600), options)
+  var stream = stream_of(counter()[..600])
   old_log = stream.to_bytes()
   stream.add_distance(60)
   new_log = stream.to_bytes()
@@ -147,10 +132,10 @@ test "a log carries on after the call only if it's replaced with a whole save" {
 
   fresh = Stream.recover(new_log + update)
   expect fresh.ending == :complete and fresh.stream.to_bytes() == stream.to_bytes()
-  expect Stream.recover(new_log + counter().update_from(600)).ending == :untrusted
+  expect Stream.recover(new_log + stream_of(counter()).update_from(600)).ending == :untrusted
 }
 
 test "a log carries on as it is if the stream already had the distance" {
-  log = stream_of(count_to(600), options).to_bytes() + with_distance(counter(), 1).update_from(600)
-  expect Stream.recover(log).stream.to_bytes() == counter().to_bytes()
+  log = saved(counter()[..600]) + with_distance(stream_of(counter()), 1).update_from(600)
+  expect Stream.recover(log).stream.to_bytes() == saved(counter())
 }

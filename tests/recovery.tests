@@ -3,25 +3,16 @@
 import floatstream { Damaged, Ending, Options, Reader, Stream }
 import tasks
 import /check/plain_log { Recorded }
+import ./helpers { bits_of, counter, flipped, saved, stream_of, version_1_save }
 
-const options = Options { distances: [1], restart_interval: 256 }
-
-fn counter() -> List<u64> { List.filled_by(1000, i => F64(i).bits()) }
-
-fn stream_of(values: [u64], take with_options: Options = options) -> Stream {
-  var stream = Stream.new(with_options)
-  stream.extend_bits(values)
-  stream
-}
-
-fn saved(size: Int) -> List<u8> { stream_of(counter()[..size]).to_bytes() }
+fn save_of_first(size: Int) -> List<u8> { saved(counter()[..size]) }
 
 fn update(from: Int, to: Int) -> List<u8> { stream_of(counter()[..to]).update_from(from) }
 
 fn a() -> List<u8> { update(600, 601) }
 fn b() -> List<u8> { update(601, 768) }
 fn c() -> List<u8> { update(768, 1000) }
-fn sound_log() -> List<u8> { concat([saved(600), a(), b(), c()]) }
+fn sound_log() -> List<u8> { concat([save_of_first(600), a(), b(), c()]) }
 
 // Where the sound log's save and each of its updates end, and how many readings there are by then.
 fn ends() -> List<(Int, Int)> {
@@ -36,10 +27,10 @@ fn expect_recovers(log: [u8], values: [u64], used: Int, ending: Ending) {
 
 test "a sound log is recovered whole, but can't be loaded or opened" {
   log = sound_log()
-  expect saved(600).size == 1413 and a().size <= 32
+  expect save_of_first(600).size == 1413 and a().size <= 32
   expect_recovers(log, counter(), log.size, :complete)
-  expect Stream.recover(log).stream.to_bytes() == saved(1000)
-  expect saved(1000).size == 2289
+  expect Stream.recover(log).stream.to_bytes() == save_of_first(1000)
+  expect save_of_first(1000).size == 2289
   expect Stream.from_bytes(log) fails :trailing_bytes
   expect Reader.open(log) fails :trailing_bytes
   expect_recovers(log[..1413], counter()[..600], 1413, :complete)
@@ -68,11 +59,6 @@ test "a log that's cut later gives what's wholly there, and can be carried on" {
     mended = concat([log[..used], stream.update_from(size)])
     expect_recovers(mended, values, mended.size, :complete)
   }
-}
-
-fn flipped(take bytes: List<u8>, at: Int, bit: Int) -> List<u8> {
-  bytes[at] ^= u8(1) << bit
-  bytes
 }
 
 fn refusal_to_load(bytes: [u8]) -> Damaged? {
@@ -112,19 +98,24 @@ test "filler after a log is untrusted, unless there's too little to judge" {
 
 test "an update that leaves a gap is untrusted, and nothing after it is used" {
   rest = each(c(), c() + b(), c()[..24], update(602, 768))
-  expect_recovers(concat([saved(600), a(), rest]), counter()[..601], 1413 + a().size, :untrusted)
+  expect_recovers(
+    concat([save_of_first(600), a(), rest]),
+    counter()[..601],
+    1413 + a().size,
+    :untrusted,
+  )
 }
 
 test "an update that begins earlier adds only what's new" {
   log = each(
-    concat([saved(600), a(), b(), b(), a(), c()]),
-    concat([saved(700), a(), b(), c()]),
-    concat([saved(600), update(0, 1000)]),
-    concat([saved(997), update(995, 1000)]),
+    concat([save_of_first(600), a(), b(), b(), a(), c()]),
+    concat([save_of_first(700), a(), b(), c()]),
+    concat([save_of_first(600), update(0, 1000)]),
+    concat([save_of_first(997), update(995, 1000)]),
   )
 
   expect_recovers(log, counter(), log.size, :complete)
-  expect Stream.recover(log).stream.to_bytes() == saved(1000)
+  expect Stream.recover(log).stream.to_bytes() == save_of_first(1000)
 }
 
 fn changed_at(at: Int) -> Stream {
@@ -142,16 +133,16 @@ test "another stream's update is untrusted" {
     stream_of(counter(), Options { distances: [1], restart_interval: 257 }),
   )
 
-  expect_recovers(saved(600) + other.update_from(600), counter()[..600], 1413, :untrusted)
+  expect_recovers(save_of_first(600) + other.update_from(600), counter()[..600], 1413, :untrusted)
 }
 
 test "so it is near the start, where fewer than 256 readings come before it" {
-  log = saved(10) + changed_at(0).update_from(10)
-  expect_recovers(log, counter()[..10], saved(10).size, :untrusted)
+  log = save_of_first(10) + changed_at(0).update_from(10)
+  expect_recovers(log, counter()[..10], save_of_first(10).size, :untrusted)
 }
 
 test "streams that agree for 256 readings aren't told apart" {
-  log = saved(600) + changed_at(343).update_from(600)
+  log = save_of_first(600) + changed_at(343).update_from(600)
   expect_recovers(log, counter(), log.size, :complete)
 }
 
@@ -183,26 +174,20 @@ test "so they do in every piece of a long overlap" {
 }
 
 test "version 1 is refused until it has been loaded and saved" {
-  old_bytes: List<u8> = [
-    0x54, 0x46, 0x53, 0x01, 0x04, 0x00, 0x00, 0x00, 0x00, 0x00, 0x00, 0x00, 0x0b, 0x00, 0x00, 0x00,
-    0x00, 0x00, 0x00, 0x00, 0x00, 0x01, 0x00, 0x00, 0x01, 0x01, 0x00, 0x00, 0x00, 0x00, 0x00, 0x00,
-    0x00, 0x00, 0x00, 0x00, 0x00, 0x01, 0x0d, 0x2b, 0x29, 0x2a, 0x80, 0x34, 0x40, 0x40, 0xc0, 0x01,
-  ]
+  expect Stream.recover(version_1_save) fails :unknown_version(1)
 
-  expect Stream.recover(old_bytes) fails :unknown_version(1)
-
-  var stream = Stream.from_bytes(old_bytes)
+  var stream = Stream.from_bytes(version_1_save)
   var log = stream.to_bytes()
   stream.append(21.25)
   log.extend(stream.update_from(4))
-  expect_recovers(log, [20.5, 20.5, 20.75, 21.0, 21.25].map(x => x.bits()), log.size, :complete)
-  expect Stream.recover(old_bytes + stream.update_from(4)) fails :unknown_version(1)
+  expect_recovers(log, bits_of([20.5, 20.5, 20.75, 21.0, 21.25]), log.size, :complete)
+  expect Stream.recover(version_1_save + stream.update_from(4)) fails :unknown_version(1)
 }
 
 test "a forged update is untrusted unless its body is readings, with the stream's options" {
   recorded = Recorded { values: counter()[..600], distances: [1], restart_interval: 256 }
   newest = stream_of(counter()[600..]).to_bytes()
-  log = saved(600) + recorded.sealed(600, false, newest)
+  log = save_of_first(600) + recorded.sealed(600, false, newest)
   expect_recovers(log, counter(), log.size, :complete)
 
   forged = each(
@@ -213,7 +198,7 @@ test "a forged update is untrusted unless its body is readings, with the stream'
     recorded.sealed(600, false, stream_of(counter()[600..], Options {}).to_bytes()),
   )
 
-  expect_recovers(saved(600) + forged, counter()[..600], 1413, :untrusted)
+  expect_recovers(save_of_first(600) + forged, counter()[..600], 1413, :untrusted)
 }
 
 // Running out of memory ends a program, and no claim covers that. This limit is a quarter of what

@@ -6,19 +6,14 @@ import crc
 import floatstream { Damaged, Distance, Options, Reader, Stream }
 import /check/plain
 import /check/samples { Shape }
+import ./helpers { Length, read_all, saved }
 
-type Length = Int where 0 <= it <= 1500
-type Interval = Int where 1 <= it <= 3000
+// Most of these leave a save with just one segment.
+type SegmentSize = Int where 1 <= it <= 3000
 type SmallChecksum = u32 where it <= 2000
 
 // Where the header's checksum is, if there are two distances.
 const checksum_at = 33
-
-fn saved(values: [u64], take options: Options) -> List<u8> {
-  var stream = Stream.new(options)
-  stream.extend_bits(values)
-  stream.to_bytes()
-}
 
 // Returns the 4 bytes that have to follow these, for the whole to have this CRC-32.
 fn steering(front: [u8], checksum: u32) -> u32 {
@@ -36,15 +31,10 @@ fn steering(front: [u8], checksum: u32) -> u32 {
 
 // Returns options with which the readings' save has this checksum for its header. The second
 // distance is too long to find a reading, so its length changes nothing else.
-fn options_for(values: [u64], interval: Interval, checksum: u32) -> Options {
+fn options_for(values: [u64], interval: SegmentSize, checksum: u32) -> Options {
   draft = saved(values, Options { distances: [1, 0xffff_ffff], restart_interval: interval })
   far = Distance(steering(draft[..checksum_at - 4], checksum))
   Options { distances: [1, far], restart_interval: interval }
-}
-
-fn read_all(bytes: [u8]) -> List<u64> {
-  reader = Reader.open(bytes)
-  reader.read_bits(0, reader.size)
 }
 
 // Damage can make the very bytes that version 1 gave the same readings, and those have to be read.
@@ -59,7 +49,7 @@ fn expect_refused(bytes: [u8], values: [u64]) {
   }
 }
 
-fn expect_second_changes_refused(values: [u64], interval: Interval, checksum: u32) {
+fn expect_second_changes_refused(values: [u64], interval: SegmentSize, checksum: u32) {
   var bytes = saved(values, options_for(values, interval, checksum))
   expect bytes.load_le32(checksum_at) == checksum
   bytes[3] = 1
@@ -78,7 +68,7 @@ fn expect_second_changes_refused(values: [u64], interval: Interval, checksum: u3
 test "it's refused, whichever other byte of the header changes, or wherever it's cut" (
   shape: Shape,
   size: Length,
-  interval: Interval,
+  interval: SegmentSize,
   checksum: SmallChecksum,
   seed: u64,
 ) {

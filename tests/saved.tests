@@ -4,16 +4,7 @@ import floatstream { Damaged, Options, OutOfRange, Reader, Stream }
 import tasks
 import /check/plain { Version }
 import /check/samples { Shape }
-
-type Length = Int where 0 <= it <= 1500
-type Period = Int where 1 <= it <= 400
-type Interval = Int where 1 <= it <= 900
-
-fn saved(values: [u64], take options: Options) -> List<u8> {
-  var stream = Stream.new(options)
-  stream.extend_bits(values)
-  stream.to_bytes()
-}
+import ./helpers { Far, Interval, Length, Period, flipped, read_all, saved, version_1_save }
 
 // Returns bytes of version 1. A test damages those, and then rewrites them in each version, so that
 // no checksum keeps the damage from the code that's being tested.
@@ -52,15 +43,9 @@ test "the format, worked by hand" {
 }
 
 test "bytes of version 1 are read, and are saved again in version 2" {
-  old_bytes: List<u8> = [
-    0x54, 0x46, 0x53, 0x01, 0x04, 0x00, 0x00, 0x00, 0x00, 0x00, 0x00, 0x00, 0x0b, 0x00, 0x00, 0x00,
-    0x00, 0x00, 0x00, 0x00, 0x00, 0x01, 0x00, 0x00, 0x01, 0x01, 0x00, 0x00, 0x00, 0x00, 0x00, 0x00,
-    0x00, 0x00, 0x00, 0x00, 0x00, 0x01, 0x0d, 0x2b, 0x29, 0x2a, 0x80, 0x34, 0x40, 0x40, 0xc0, 0x01,
-  ]
+  expect Reader.open(version_1_save).read(0, 4) == [20.5, 20.5, 20.75, 21.0]
 
-  expect Reader.open(old_bytes).read(0, 4) == [20.5, 20.5, 20.75, 21.0]
-
-  var loaded = Stream.from_bytes(old_bytes)
+  var loaded = Stream.from_bytes(version_1_save)
   loaded.append(21.25)
   var fresh = Stream.new(Options { distances: [1], restart_interval: 256 })
   fresh.extend([20.5, 20.5, 20.75, 21.0, 21.25])
@@ -99,8 +84,6 @@ test "so they are when a segment is many times the longest distance" {
   expect bytes == plain.stream(values, [1, period], 3500)
   expect Reader.open(bytes).read_bits(0, 4000) == values
 }
-
-type Far = Int where 3 <= it <= 1200
 
 test "a read finds its way through any mix of predictors" (
   picks: [u8; 9],
@@ -202,7 +185,8 @@ test "bytes that are cut short, or go on, are refused" {
   expect Reader.open(longer) fails :trailing_bytes
 }
 
-fn size_after_changing(version: Version, at: Int, byte: u8) -> Int {
+// Changes a byte of the example, and gives it checksums to match.
+fn size_after_forging(version: Version, at: Int, byte: u8) -> Int {
   var bytes = example()
   bytes[at] = byte
   bytes = version.rewrite(bytes)
@@ -211,15 +195,15 @@ fn size_after_changing(version: Version, at: Int, byte: u8) -> Int {
 
 test "an impossible header is refused" {
   version = each(Version.all)
-  expect size_after_changing(version, 0, 'X') fails :not_a_stream
-  expect size_after_changing(version, 3, 3) fails :unknown_version(3)
-  expect size_after_changing(version, 3, 0) fails :unknown_version(0)
-  expect size_after_changing(version, 6, 1) fails :bad_header  // So many can't fit in 14 bytes.
-  expect size_after_changing(version, 11, 0xff) fails :bad_header
-  expect size_after_changing(version, 19, 0xff) fails :bad_header
-  expect size_after_changing(version, 20, 0) fails :bad_header  // The restart interval is 0.
-  expect size_after_changing(version, 24, 128) fails :bad_header
-  expect size_after_changing(version, 25, 0) fails :bad_header  // A distance is 0.
+  expect size_after_forging(version, 0, 'X') fails :not_a_stream
+  expect size_after_forging(version, 3, 3) fails :unknown_version(3)
+  expect size_after_forging(version, 3, 0) fails :unknown_version(0)
+  expect size_after_forging(version, 6, 1) fails :bad_header  // So many can't fit in 14 bytes.
+  expect size_after_forging(version, 11, 0xff) fails :bad_header
+  expect size_after_forging(version, 19, 0xff) fails :bad_header
+  expect size_after_forging(version, 20, 0) fails :bad_header  // The restart interval is 0.
+  expect size_after_forging(version, 24, 128) fails :bad_header
+  expect size_after_forging(version, 25, 0) fails :bad_header  // A distance is 0.
 }
 
 // Damage may go unnoticed, but then a Stream has to load and agree with the Reader.
@@ -235,18 +219,11 @@ fn expect_refused_or_consistent(bytes: [u8]) {
   expect read_all(stream.to_bytes()) == values + [7]
 }
 
-fn read_all(bytes: [u8]) -> List<u64> {
-  reader = Reader.open(bytes)
-  reader.read_bits(0, reader.size)
-}
-
 test "no flipped bit causes a crash" {
   version = each(Version.all)
   for at in 0..example().size {
     for bit in 0..8 {
-      var bytes = example()
-      bytes[at] ^= u8(1) << bit
-      expect_refused_or_consistent(version.rewrite(bytes))
+      expect_refused_or_consistent(version.rewrite(flipped(example(), at, bit)))
     }
   }
 }

@@ -3,22 +3,11 @@
 import floatstream { Options, OutOfRange, Stream }
 import /check/plain_log { Recorded }
 import /check/samples { Shape }
-
-type Length = Int where 0 <= it <= 1500
-type Period = Int where 1 <= it <= 400
-type Interval = Int where 1 <= it <= 900
-
-const options = Options { distances: [1], restart_interval: 256 }
-
-fn stream_of(values: [u64], take with_options: Options) -> Stream {
-  var stream = Stream.new(with_options)
-  stream.extend_bits(values)
-  stream
-}
+import ./helpers { Interval, Length, Period, counter, stream_of }
 
 test "an update, worked by hand" {
   // The checksums are from Python's zlib.
-  expect stream_of([5, 6, 0x0807_0605_0403_0201], options).update_from(2) == [
+  expect stream_of([5, 6, 0x0807_0605_0403_0201]).update_from(2) == [
     2, 0, 0, 0, 0, 0, 0, 0, 16, 0, 0, 0, 0, 0, 0, 0,
     0xfa, 0x0f, 0xce, 0xa6, 0x84, 0x09, 0x22, 0xc8,
     1, 2, 3, 4, 5, 6, 7, 8,
@@ -26,11 +15,11 @@ test "an update, worked by hand" {
 }
 
 test "a position outside the stream is refused, and one at its end gives no bytes" {
-  counter = stream_of(List.filled_by(1000, i => F64(i).bits()), options)
+  stream = stream_of(counter())
   position = each(-1, 1001, Int.min_value(), Int.max_value())
-  expect counter.update_from(position) fails OutOfRange { from, to: 1000, size: 1000 }
+  expect stream.update_from(position) fails OutOfRange { from, to: 1000, size: 1000 }
     and from == position
-  expect counter.update_from(1000) == []
+  expect stream.update_from(1000) == []
   expect Stream.new().update_from(0) == []
 }
 
@@ -40,14 +29,14 @@ test "a month that never changes takes 24 bytes more than its whole save" {
   expect stream.update_from(0).size == 386
 }
 
-fn expect_plain_and_small(values: [u64], position: Int, with_options: Options) {
-  update = stream_of(values, with_options).update_from(position)
-  Options { distances, restart_interval } = with_options
+fn expect_plain_and_small(values: [u64], position: Int, options: Options) {
+  update = stream_of(values, options).update_from(position)
+  Options { distances, restart_interval } = options
   recorded = Recorded { values, distances: distances.map(d => Int(d)), restart_interval }
   expect update == recorded.update_from(position)
 
   newest = values[position..]
-  expect update.size <= 24 + min(8 * newest.size, stream_of(newest, with_options).to_bytes().size)
+  expect update.size <= 24 + min(8 * newest.size, stream_of(newest, options).to_bytes().size)
 }
 
 test "an update is the plain encoder's, and is small" (
