@@ -1,5 +1,5 @@
 // Tests of accidental damage, which leaves the checksums as they were. saved.tests has the damage
-// that gets past them.
+// that gets past them, and relabeled.tests has the damage that makes a save pass for version 1.
 
 import floatstream { Damaged, Options, OutOfRange, Reader, Stream }
 import /check/plain
@@ -114,23 +114,6 @@ test "a changed size, distance or version is refused" {
   expect size_after_overwriting(3, [3]) fails :unknown_version(3)
 }
 
-// The second change can make the length right for version 1, and then no checksum is looked at.
-test "the version changed to 1 gives no readings, whichever other byte of the header changes" {
-  size = each(1, 256, 700)
-  var sound = saved(counter()[..size])
-  sound[3] = 1
-  for at in 4..index_at {
-    for byte in 0..256 {
-      var bytes = copy sound
-      bytes[at] = u8(byte)
-      reader = Reader.open(bytes) catch _ { continue }
-      for from in 0..reader.size by reader.options.restart_interval {
-        expect reader.read(from, from + 1) fails :bad_segment(_)
-      }
-    }
-  }
-}
-
 test "every bit of an empty stream is guarded" {
   sound = Stream.new().to_bytes()
   expect sound.size == 49
@@ -175,24 +158,4 @@ test "bytes that belong to no segment aren't saved again" {
   stream = Stream.from_bytes(bytes)
   expect stream.read_bits(0, values.size) == values
   expect stream.to_bytes() == saved(values)
-}
-
-fn first_readings(bytes: [u8], count: Int) -> List<F64> { Reader.open(bytes).read(0, count) }
-
-test "a save that passes for version 1 by its length is refused" {
-  var bytes = saved(List.filled_by(13_861, i => (F64(i) / 100.0).bits()), Options {})
-  expect (bytes.size, bytes[3], bytes[12]) == (96_010, 2, 205)
-  (bytes[3], bytes[12]) = (1, 213)
-  expect first_readings(bytes, 3) fails Damaged(_)
-  expect Stream.from_bytes(bytes) fails Damaged(_)
-}
-
-test "so is one that's cut to that length" {
-  values = List.filled_by(73_316, i => F64(i).bits())
-  var bytes = saved(values, Options { distances: [1], restart_interval: 1_000_000 })
-  expect (bytes.size, bytes[12]) == (169_080, 75)
-  bytes[3] = 1
-  if each(false, true) { bytes.truncate(bytes.size - 8) } else { bytes[12] = 83 }
-  expect first_readings(bytes, 256) fails Damaged(_)
-  expect Stream.from_bytes(bytes) fails Damaged(_)
 }

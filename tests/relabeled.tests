@@ -1,15 +1,55 @@
-// Tests of saves whose version is changed from 2 to 1, so that no checksum would be looked at.
-// Version 1 takes the header's checksum for where the first segment begins. A small one is rare, so
-// these tests choose it.
+// Tests of saves whose version is changed from 2 to 1, so that no checksum would be looked at. A
+// second change can then make the length right for version 1.
 
 import crc
 import floatstream { Damaged, Distance, Options, Reader, Stream }
 import /check/plain
 import /check/samples { Shape }
-import ./helpers { Length, read_all, saved }
+import ./helpers { Length, counter, read_all, saved }
+
+const counter_header_size = 33
+
+test "the version changed to 1 gives no readings, whichever other byte of the header changes" {
+  size = each(1, 256, 700)
+  var sound = saved(counter()[..size])
+  sound[3] = 1
+  for at in 4..counter_header_size {
+    for byte in 0..256 {
+      var bytes = copy sound
+      bytes[at] = u8(byte)
+      reader = Reader.open(bytes) catch _ { continue }
+      for from in 0..reader.size by reader.options.restart_interval {
+        expect reader.read(from, from + 1) fails :bad_segment(_)
+      }
+    }
+  }
+}
+
+fn first_readings(bytes: [u8], count: Int) -> List<F64> { Reader.open(bytes).read(0, count) }
+
+test "a save that passes for version 1 by its length is refused" {
+  var bytes = saved(List.filled_by(13_861, i => (F64(i) / 100.0).bits()), Options {})
+  expect (bytes.size, bytes[3], bytes[12]) == (96_010, 2, 205)
+  (bytes[3], bytes[12]) = (1, 213)
+  expect first_readings(bytes, 3) fails Damaged(_)
+  expect Stream.from_bytes(bytes) fails Damaged(_)
+}
+
+test "so is one that's cut to that length" {
+  values = List.filled_by(73_316, i => F64(i).bits())
+  var bytes = saved(values, Options { distances: [1], restart_interval: 1_000_000 })
+  expect (bytes.size, bytes[12]) == (169_080, 75)
+  bytes[3] = 1
+  if each(false, true) { bytes.truncate(bytes.size - 8) } else { bytes[12] = 83 }
+  expect first_readings(bytes, 256) fails Damaged(_)
+  expect Stream.from_bytes(bytes) fails Damaged(_)
+}
 
 // Most of these leave a save with just one segment.
 type SegmentSize = Int where 1 <= it <= 3000
+
+// Version 1 takes the header's checksum for where the first segment begins. A small one is rare, so
+// the tests below choose it.
 type SmallChecksum = u32 where it <= 2000
 
 // Where the header's checksum is, if there are two distances.
