@@ -31,6 +31,15 @@ test "so do odd doubles" {
   expect stream.read(8, 9)[0].is_nan()
 }
 
+test "a NaN has its own pattern only through the calls for bits" {
+  (marker, usual) = (u64(0x7ff0_0000_0000_0002), u64(0x7ff8_0000_0000_0000))
+  var stream = Stream.new()
+  stream.append(F64.from_bits(marker))
+  stream.append_bits(marker)
+  expect stream.read_bits(0, 2) == [usual, marker]
+  expect stream.read(1, 2)[0].bits() == usual
+}
+
 test "a range outside the stream is refused" {
   var stream = Stream.new()
   stream.extend([1.0, 2.0])

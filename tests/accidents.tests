@@ -66,6 +66,29 @@ test "damage to a segment's last byte costs that segment, and no other" {
   expect reader.read(0, 1001) fails OutOfRange { from: 0, to: 1001, size: 1000 }
 }
 
+test "a read beside a damaged segment succeeds, and a refusal says what's wrong" {
+  bytes = flipped(saved(counter()), 1000, 0)
+  reader = Reader.open(bytes)
+  expect reader.read(255, 256) == [255.0] and reader.read(512, 513) == [512.0]
+  expect reader.read(300, 300) == []
+  expect reader.read(300, 301) fails Damaged(e)
+    and "{e}" == "the segment that begins at reading 256 is damaged"
+  expect reader.read(301, 300) fails OutOfRange(e)
+    and "{e}" == "301..300 isn't a range in a stream of 1000 readings"
+}
+
+test "a save that loses or gains a byte can't be opened or loaded" {
+  var shorter = saved(counter()), longer = saved(counter())
+  _ = shorter.remove(500)
+  longer.insert(500, 0)
+  expect Reader.open(shorter) fails :truncated
+  expect Stream.from_bytes(shorter) fails :truncated
+  expect "{Damaged.truncated}" == "the stream is cut short"
+  expect Reader.open(longer) fails :trailing_bytes
+  expect Stream.from_bytes(longer) fails :trailing_bytes
+  expect "{Damaged.trailing_bytes}" == "there's more data after the stream"
+}
+
 test "damage to where a segment begins costs only it and the one before" {
   bytes = flipped(saved(counter()), index_at + 2 * 8 + each(0, 1, 7), each(0, 7))
   reader = Reader.open(bytes)
@@ -112,6 +135,19 @@ test "a changed size, distance or version is refused" {
   expect size_after_overwriting(25, [3]) fails :bad_header
   expect size_after_overwriting(3, [1]) fails :trailing_bytes
   expect size_after_overwriting(3, [3]) fails :unknown_version(3)
+}
+
+test "a refusal of a header says what's wrong with it" {
+  expect Reader.open("hello") fails Damaged(e) and "{e}" == "these bytes aren't a float stream"
+  expect size_after_overwriting(3, [3]) fails Damaged(e)
+    and "{e}" == "the stream's format has the unknown version 3"
+  expect size_after_overwriting(4, [0]) fails Damaged(e)
+    and "{e}" == "the stream's header is impossible"
+
+  var log = saved(counter())
+  log[3] = 1
+  expect Stream.recover(log) fails Damaged(e)
+    and "{e}" == "version 1 has no checksums, so load and save it to begin a log"
 }
 
 test "every bit of an empty stream is guarded" {

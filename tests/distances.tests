@@ -55,6 +55,17 @@ test "a distance that the stream already has changes nothing" {
   expect with_distance(once, 300).to_bytes() == once.to_bytes()
 }
 
+test "a copy of a stream can be given a distance, and go its own way" {
+  var original = stream_of(counter()[..600])
+  var other = copy original
+  for reading in count_to(1000)[600..] { original.append(reading) }
+  other.add_distance(60)
+  for _ in 0..400 { other.append(7.0) }
+  expect original.options.distances == [1] and original.to_bytes() == saved(counter())
+  expect other.to_bytes().size == 1486
+  expect other.read(599, 601) == [599.0, 7.0]
+}
+
 test "a stream has room for 127 distances" {
   var stream = Stream.new(Options { distances: List.filled_by(126, i => Distance(i + 1)) })
   stream.add_distance(127)

@@ -141,6 +141,14 @@ test "so it is near the start, where fewer than 256 readings come before it" {
   expect_recovers(log, counter()[..10], save_of_first(10).size, :untrusted)
 }
 
+test "but one that isn't all there is cut short, since its readings can't be judged yet" {
+  other = stream_of(counter()[..599] + bits_of([-1.0, 600.0]))
+  log = save_of_first(600) + other.update_from(600)
+  expect log.size == 1445
+  expect_recovers(log, counter()[..600], 1413, :untrusted)
+  expect_recovers(log[..1444], counter()[..600], 1413, :cut_short)
+}
+
 test "streams that agree for 256 readings aren't told apart" {
   log = save_of_first(600) + changed_at(343).update_from(600)
   expect_recovers(log, counter(), log.size, :complete)

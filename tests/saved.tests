@@ -1,6 +1,7 @@
 // Tests of saved streams, through the calls that a user has.
 
-import floatstream { Damaged, Options, OutOfRange, Reader, Stream }
+import floatstream { Damaged, Distance, Options, OutOfRange, Reader, Stream }
+import sim
 import tasks
 import /check/plain { Version }
 import /check/samples { Shape }
@@ -111,6 +112,20 @@ test "the longest distance and restart interval" {
   bytes = saved(values, Options { distances: [0xffff_ffff], restart_interval: 0xffff_ffff })
   expect bytes == plain.stream(values, [0xffff_ffff], 0xffff_ffff)
   expect Reader.open(bytes).read_bits(0, 600) == values
+}
+
+fn make_options(distance_count: Int, restart_interval: Int) -> Options {
+  tasks.isolated(() => Options {
+    distances: List.filled(distance_count, Distance(1)),
+    restart_interval,
+  })
+}
+
+test "options beyond the format's limits panic where they're made" {
+  expect saved([], make_options(127, 0xffff_ffff)).size == 537
+  (distance_count, restart_interval) = each((128, 1), (1, 0), (1, 1 << 32))
+  sim.allow_panics(1)
+  expect make_options(distance_count, restart_interval) fails tasks.StopReport(_)
 }
 
 fn expect_resumes(values: [u64], cut: Int, options: Options) {
