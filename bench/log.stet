@@ -4,17 +4,18 @@
 
 import floatstream { Options, Stream }
 import random
+import /check/usage { Usage }
+import ./columns { Columns }
 
 const day = 1440
 const month = 30 * day
 
 data Mismatch { log: Text }
-type Usage {}
 
-Usage is Shown {
-  fn text(self) -> Text {
-    "the arguments are a number of readings and a number of updates, or there are none"
-  }
+const report = Columns { name_width: 28, cell_width: 12 }
+
+const bad_arguments = Usage {
+  expected: "the arguments are a number of readings and a number of updates, or there are none",
 }
 
 // Returns readings that repeat those of `period` ago, 9 times in 10.
@@ -54,23 +55,25 @@ fn measure(name: Str, options: Options, readings: [F64], size: Int, step: Int) {
   }
 
   bytes = (log.size - save_size) / count
-  print_row(name, ["{count}", "{bytes}", (1e6 * update).to_fixed(2), (1e3 * recover).to_fixed(2)])
-}
-
-fn print_row(name: Str, cells: [Text]) {
-  Console.print(name.pad_end(28) + cells.map(cell => cell.pad_start(12)).join(""))
+  report.print_row(name, [
+    "{count}",
+    "{bytes}",
+    (1e6 * update).to_fixed(2),
+    (1e3 * recover).to_fixed(2),
+  ])
 }
 
 fn main() {
   (size, count) = match Env.args() {
     [] => (10_000_000, 100_000)
-    [first, second] => (first.to_int() else fail Usage {}, second.to_int() else fail Usage {})
-    else => fail Usage {}
+    [first, second] =>
+      (first.to_int() else fail bad_arguments, second.to_int() else fail bad_arguments)
+    else => fail bad_arguments
   }
 
-  if size < 0 or count < day { fail Usage {} }
+  if size < 0 or count < day { fail bad_arguments }
 
-  print_row("log", ["updates", "bytes each", "update us", "recover ms"])
+  report.print_row("log", ["updates", "bytes each", "update us", "recover ms"])
   daily = cycle(max(size + count, month + day), day)
   measure("a month, by the minute", Options {}, daily[..month + day], month, 1)
   measure("a month, by the hour", Options {}, daily[..month + day], month, 60)

@@ -4,15 +4,16 @@
 
 import floatstream { Reader, Stream }
 import random
+import /check/usage { Usage }
+import ./columns { Columns }
 
 type Series = constant | steps | counter | drift | daily | noise
 data Mismatch { series: Series, from: Int }
-type Usage {}
 
-Usage is Shown {
-  fn text(self) -> Text {
-    "the only argument is a number of readings, which is at least 100"
-  }
+const report = Columns { name_width: 10, cell_width: 14 }
+
+const bad_arguments = Usage {
+  expected: "the only argument is a number of readings, which is at least 100",
 }
 
 const short_read_size = 100
@@ -100,23 +101,19 @@ fn time_add_distance(series: Series, stream: Stream, readings: [F64]) -> F64 {
   seconds * 1e9 / F64(readings.size)
 }
 
-fn print_row(name: Str, cells: [Text]) {
-  Console.print(name.pad_end(10) + cells.map(cell => cell.pad_start(14)).join(""))
-}
-
 fn main() {
   size = match Env.args() {
     [] => 10_000_000
-    [count] => count.to_int() else fail Usage {}
-    else => fail Usage {}
+    [count] => count.to_int() else fail bad_arguments
+    else => fail bad_arguments
   }
 
-  if size < short_read_size { fail Usage {} }
+  if size < short_read_size { fail bad_arguments }
 
-  print_row("series", [
+  report.print_row("series", [
     "bytes each", "append ns", "extend ns", "read ns", "read 100 us", "distance ns",
   ])
   for series in Series.all {
-    print_row(series.name, measure(series, size).map(number => number.to_fixed(2)))
+    report.print_row(series.name, measure(series, size).map(number => number.to_fixed(2)))
   }
 }

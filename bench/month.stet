@@ -6,6 +6,7 @@
 import floatstream { Reader, Stream }
 import math { tau }
 import random
+import /check/usage { Usage }
 
 const hour = 60
 const day = 24 * hour
@@ -13,12 +14,9 @@ const month = 30 * day
 const fetches_per_stream = 50
 
 type Kind = seldom | counter | sensor | daily | drift
-type Usage {}
 
-Usage is Shown {
-  fn text(self) -> Text {
-    "the arguments are a number of streams and a number of rounds, or there are none"
-  }
+const bad_arguments = Usage {
+  expected: "the arguments are a number of streams and a number of rounds, or there are none",
 }
 
 // Makes up one stream's readings.
@@ -139,9 +137,10 @@ fn run(count: Size) {
 fn main() {
   (count, rounds) = match Env.args() {
     [] => (2000, 3)
-    [streams, times] => (streams.to_int() else fail Usage {}, times.to_int() else fail Usage {})
-    else => fail Usage {}
+    [streams, times] =>
+      (streams.to_int() else fail bad_arguments, times.to_int() else fail bad_arguments)
+    else => fail bad_arguments
   }
 
-  for _ in 0..rounds { run(Size.of(count) else fail Usage {}) }
+  for _ in 0..rounds { run(Size.of(count) else fail bad_arguments) }
 }

@@ -4,17 +4,14 @@
 
 import ./log_trial
 import ./trial
+import ./usage { Usage }
 
-type Usage {}
-
-Usage is Shown {
-  fn text(self) -> Text { "the arguments are a first seed and a number of trials" }
-}
+const bad_arguments = Usage { expected: "the arguments are a first seed and a number of trials" }
 
 fn main() -> u8 {
-  [first_text, count_text] = Env.args() else fail Usage {}
-  first = first_text.to_int() else fail Usage {}
-  count = count_text.to_int() else fail Usage {}
+  [first_text, count_text] = Env.args() else fail bad_arguments
+  first = first_text.to_int() else fail bad_arguments
+  count = count_text.to_int() else fail bad_arguments
   for seed in first..first + count {
     // One stream in eight is long enough for the default restart interval, and for many pages.
     max_size = if seed % 8 == 0 { 40_000 } else { 5000 }
