@@ -40,7 +40,7 @@ demo/main.stet is a longer example. Build it with `stet build demo/main.stet -o 
 
 **Options.** `distances` says how far back to look for a prediction, and is `[1, 2, 24, 288, 1440]` by default. `restart_interval` is 16,384 by default. A Reader works forward from the last restart point before its range, and checks the whole of each segment that it touches, so a short interval makes its short reads faster. A Stream keeps 25 bytes about each block in memory, and goes straight to the blocks that it needs. Even so, a very long interval can slow its short reads, since it may have to follow the predictions back to the restart point: one took 1.7 ms, in 10 million readings that were predicted from 24 back. On the other hand, no prediction reaches back past a restart point, so a cycle is stored afresh after each. Make the interval several times the longest distance. The format allows up to 127 distances, and each of these numbers can be from 1 to 2^32 - 1.
 
-**The format** is described at the top of codec/saved.stet, codec/checksums.stet, codec/block.stet and codec/codes.stet. `to_bytes` writes version 2, which has a 4-byte CRC-32 for the header and for each segment. A segment is the readings from one restart point to the next. Bytes of version 1 still open, read and load, but they have no checksums, so a flipped bit in them usually gives wrong readings with no warning. To guard them from now on, load them and save them again.
+**The format** is described at the top of codec/save_layout.stet, codec/checksums.stet, codec/block.stet and codec/codes.stet. `to_bytes` writes version 2, which has a 4-byte CRC-32 for the header and for each segment. A segment is the readings from one restart point to the next. Bytes of version 1 still open, read and load, but they have no checksums, so a flipped bit in them usually gives wrong readings with no warning. To guard them from now on, load them and save them again.
 
 **Damage.** If bytes of version 2 are damaged by accident, you get your own readings or a refusal. About one time in four billion slips through, and deliberate forgery isn't noticed.
 - `Reader.open` checks just the header, and fails with `Damaged` if that's damaged.

@@ -326,13 +326,14 @@ pub fn Stream.to_bytes(self) -> List<u8> {
 
   var bytes = header.to_bytes()
   spec head = bytes
-  bytes.reserve_exact(12 * header.segment_count() + header.blocks_size)
+  layout = header.layout()
+  bytes.reserve_exact(layout.end - layout.index_at)
   @finished.write_index(header.restart_interval, edit bytes)
   spec finished_index = bytes
   if @block_start < @size and @is_restart(@block_start) { bytes.put_le_i64(@finished.byte_count()) }
   proof @completes_index(head, finished_index, bytes)
   spec indexed = bytes
-  bytes.grow_by(4 * header.segment_count(), 0)
+  bytes.grow_by(layout.blocks_at - layout.checksums_at, 0)
   @finished.write_blocks(edit bytes)
   bytes.extend(last_block)
   proof @is_laid_out(header, head, indexed, bytes)

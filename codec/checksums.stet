@@ -8,6 +8,7 @@
 
 import crc
 import ./meaning
+import ./save_layout { checksum_size }
 
 // `segments` has 4 bytes for each segment, lowest first.
 pub data Checksums { header: u32, segments: [u8] }
@@ -48,5 +49,5 @@ pub fn of_segment(header: u32, number: Size, blocks: [u8]) -> u32 {
 }
 
 pub fn Checksums.accepts(self, number: Size, blocks: [u8]) -> Bool {
-  @segments.le32(4 * number) == of_segment(@header, number, blocks)
+  @segments.le32(checksum_size * number) == of_segment(@header, number, blocks)
 }

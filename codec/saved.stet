@@ -1,17 +1,7 @@
-// The bytes of a whole stream. Numbers have their lowest byte first.
+// Writes a save's header and checksums, and takes a save apart. save_layout.stet says where each
+// part is.
 //
-//   4 bytes        "TFS" and the format's version, which is 2
-//   8 bytes        how many values there are
-//   8 bytes        how many bytes the blocks take
-//   4 bytes        the restart interval
-//   1 byte         how many distances there are, up to 127
-//   4 bytes each   the distances
-//   4 bytes        the header's checksum, as checksums.stet describes it
-//   8 bytes each   for each segment, where it begins among the blocks
-//   4 bytes each   for each segment, its checksum
-//   the rest       the blocks, as block.stet describes them
-//
-// Version 1 is the same without the checksums. So if damage turns a 2 into a 1, the stream is too
+// Version 1 has no checksums. So if damage turns a 2 into a 1, the stream is too
 // long for its header, and is refused. More damage can make its length right. Its index is then
 // looked for 4 bytes early, so that the header's checksum says where the first segment begins, and
 // each later one seems to begin 2^32 times as far in as it does. Two rules of version 1 catch that.
@@ -27,6 +17,7 @@ import ./block { max_distances }
 import ./checksums { Checksums }
 import ./meaning { Saved }
 import ./replay
+import ./save_layout { SaveLayout, distance_size, distances_at, version_at }
 import ./segments { RestartInterval, Segments }
 import ./sinks { Discard }
 import ./survey { block_size }
@@ -37,7 +28,6 @@ part proofs/saved
 const magic = "TFS"
 const version: u8 = 2
 const unchecked_version: u8 = 1
-const fixed_size = 25
 
 // `bad_segment` has the restart point of the first segment that can't be trusted.
 pub type Damaged =
@@ -71,8 +61,14 @@ pub data Header {
 
 pub fn Header.segment_count(self) -> Size { @size.ceil_div(@restart_interval) }
 
-// No stream with any readings is saved in fewer bytes than a header, an index entry and a checksum.
-pub fn least_size(distance_count: Size) -> Int { fixed_size + 4 * distance_count + 4 + 12 }
+pub inline fn Header.layout(self, has_checksums: Bool = true) -> SaveLayout {
+  SaveLayout.new(@distances.size, @segment_count(), @blocks_size, has_checksums)
+}
+
+// A stream with any readings has a segment, so its save is larger than this.
+pub fn least_size(distance_count: Size) -> Int {
+  SaveLayout.new(distance_count, segment_count: 1, blocks_size: 0).end
+}
 
 pub fn Header.to_bytes(self) -> List<u8> {
   claim @is_sealed(result)
@@ -93,26 +89,6 @@ pub fn Header.to_bytes(self) -> List<u8> {
   out
 }
 
-// Whether these bytes are the header's fields, followed by their checksum.
-pub spec fn Header.is_sealed(self, bytes: [u8]) -> Bool {
-  fields_end = fixed_size + 4 * @distances.size
-  bytes.size == fields_end + 4
-    and @is_written(bytes[..fields_end], @distances.size)
-    and bytes.load_le32(fields_end) == meaning.header_checksum(bytes[..fields_end])
-}
-
-// Whether these bytes are the header, up to the first `count` distances.
-pub spec fn Header.is_written(self, bytes: [u8], count: Int) -> Bool {
-  0 <= count <= @distances.size
-    and bytes.size == fixed_size + 4 * count
-    and bytes[..4] == ['T', 'F', 'S', 2]
-    and bytes.load_le64(4) == @size
-    and bytes.load_le64(12) == @blocks_size
-    and bytes.load_le32(20) == @restart_interval
-    and bytes[24] == @distances.size
-    and every place in 0..count { meaning.distance_at(bytes, place) == @distances[place] }
-}
-
 // Fills in the segments' checksums, in bytes that are otherwise a whole stream with this header.
 pub fn Header.write_checksums(self, edit bytes: [u8]) {
   proved require @begins(bytes), @parts(bytes).unchecked().is_intact()
@@ -121,37 +97,10 @@ pub fn Header.write_checksums(self, edit bytes: [u8]) {
   claim @begins(bytes) and @parts(bytes).is_intact()
   claim @parts(bytes).unchecked() == @parts(old bytes).unchecked()
 
-  index_at = fixed_size + 4 * @distances.size + 4
-  index_end = index_at + 8 * @segment_count()
-  blocks_at = index_end + 4 * @segment_count()
-  segments = @unchecked(bytes[index_at..index_end], bytes[blocks_at..])
-  table = segments.make_checksums(bytes.load_le32(index_at - 4))
-  bytes[index_end..blocks_at].copy_from(table)
-}
-
-// Whether the bytes begin with this header, and are as long as it says.
-pub spec fn Header.begins(self, bytes: [u8]) -> Bool {
-  index_at = fixed_size + 4 * @distances.size + 4
-  bytes.size == index_at + 12 * @segment_count() + @blocks_size and @is_sealed(bytes[..index_at])
-}
-
-pub spec fn Header.parts(self, bytes: [u8]) -> Saved {
-  require @begins(bytes)
-
-  index_at = fixed_size + 4 * @distances.size + 4
-  index_end = index_at + 8 * @segment_count()
-  blocks_at = index_end + 4 * @segment_count()
-  Saved {
-    distances: @distances,
-    interval: @restart_interval,
-    size: @size,
-    index: bytes[index_at..index_end],
-    checksums: meaning.Checksums {
-      header: bytes.load_le32(index_at - 4),
-      segments: bytes[index_end..blocks_at],
-    },
-    blocks: bytes[blocks_at..],
-  }
+  layout = @layout()
+  segments = @unchecked(bytes[layout.index_at..layout.checksums_at], bytes[layout.blocks_at..])
+  table = segments.make_checksums(bytes.load_le32(layout.fields_end))
+  bytes[layout.checksums_at..layout.blocks_at].copy_from(table)
 }
 
 // Returns a stream's header, index, checksums and blocks. After the header, it checks only the
@@ -174,24 +123,22 @@ pub fn split(bytes: [u8]) -> (Header, [u8], Checksums?, [u8]) fails Damaged {
 
   // Without this, the proof takes a long search.
   proof header.is_parsed(bytes)
-  fields_end = fixed_size + 4 * header.distances.size
-  checksum = read_checksum(bytes, fields_end)
-  checksum_size = if checksum is none { 0 } else { 4 }
-  index_at = fields_end + checksum_size
-  index_end = index_at + 8 * header.segment_count()
-  blocks_at = index_end + checksum_size * header.segment_count()
-  end = blocks_at + header.blocks_size
-  if bytes.size < end { fail :truncated }
-  if bytes.size > end { fail :trailing_bytes }
+  layout = header.layout(has_checksums: bytes[version_at] == version)
+  if layout.has_checksums { check_fields(bytes, layout.fields_end) }
+  if bytes.size < layout.end { fail :truncated }
+  if bytes.size > layout.end { fail :trailing_bytes }
 
-  stored = if checksum is some(found) {
-    Checksums { header: found, segments: bytes[index_end..blocks_at] }
+  stored = if layout.has_checksums {
+    Checksums {
+      header: bytes.load_le32(layout.fields_end),
+      segments: bytes[layout.checksums_at..layout.blocks_at],
+    }
   } else {
     none
   }
 
-  (index, blocks) = (bytes[index_at..index_end], bytes[blocks_at..])
-  if checksum is none and header.is_relabeled(bytes, index, blocks) { fail :bad_header }
+  (index, blocks) = (bytes[layout.index_at..layout.checksums_at], bytes[layout.blocks_at..])
+  if not layout.has_checksums and header.is_relabeled(bytes, index, blocks) { fail :bad_header }
   (header, index, stored, blocks)
 }
 
@@ -206,7 +153,7 @@ fn Header.is_relabeled(self, bytes: [u8], index: [u8], blocks: [u8]) -> Bool {
   has_gap = (index.le64(0) else u64(blocks.size)) != 0
   if index.size > 8 or not (has_gap or blocks.first() == 0) { return false }
 
-  fields = bytes[..fixed_size + 4 * @distances.size]
+  fields = bytes[..@layout().fields_end]
   found = bytes.le32(fields.size) else return false
   is_sealed = found == checksums.of_header_in_version_2(fields, blocks.size)
     or found == checksums.of_header_in_version_2(fields, blocks.size - 4 - index.size / 2)
@@ -236,21 +183,16 @@ pub fn front_of(log: [u8]) -> [u8] fails Damaged {
   claim if fails { replay.first_save(log) is none }
 
   header = read_header(log)
-  if log[3] == unchecked_version { fail :unknown_version(unchecked_version) }
-
-  index_at = fixed_size + 4 * header.distances.size + 4
-  log.first_items(index_at + 12 * header.segment_count() + header.blocks_size)
+  if log[version_at] == unchecked_version { fail :unknown_version(unchecked_version) }
+  log.first_items(header.layout().end)
 }
 
-// Checks the header's fields against the checksum that follows them, and returns it if there is
-// one.
-fn read_checksum(bytes: [u8], fields_end: Int) -> u32? fails Damaged {
-  require fixed_size <= fields_end <= bytes.size
+// Checks the header's fields against the checksum that follows them.
+fn check_fields(bytes: [u8], fields_end: Int) fails Damaged {
+  require 0 <= fields_end <= bytes.size
 
-  if bytes[3] == unchecked_version { return none }
   checksum = bytes.le32(fields_end) else fail :truncated
   if checksum != checksums.of_header(bytes[..fields_end]) { fail :bad_header }
-  checksum
 }
 
 fn read_header(bytes: [u8]) -> Header fails Damaged {
@@ -258,16 +200,17 @@ fn read_header(bytes: [u8]) -> Header fails Damaged {
   claim if fails { meaning.parse(replay.front(bytes)) is none }
 
   if not bytes.starts_with(magic) { fail :not_a_stream }
-  if bytes.get(3) is some(number) and number != version and number != unchecked_version {
+  if bytes.get(version_at) is some(number) and number != version and number != unchecked_version {
     fail :unknown_version(number)
   }
 
-  if bytes.size < fixed_size { fail :truncated }
+  if bytes.size < distances_at { fail :truncated }
 
-  size = Size.of(bytes.load_le64(4)) else fail :bad_header
-  blocks_size = Size.of(bytes.load_le64(12)) else fail :bad_header
-  restart_interval = RestartInterval.of(bytes.load_le32(20)) else fail :bad_header
-  distance_count = bytes[24]
+  size = Size.of(bytes.load_le64(save_layout.size_at)) else fail :bad_header
+  blocks_size = Size.of(bytes.load_le64(save_layout.blocks_size_at)) else fail :bad_header
+  restart_interval =
+    RestartInterval.of(bytes.load_le32(save_layout.restart_interval_at)) else fail :bad_header
+  distance_count = bytes[save_layout.distance_count_at]
   if distance_count > max_distances { fail :bad_header }
 
   // A block takes at least a byte. Without this, a few bytes could make a read ask for any amount
@@ -279,7 +222,7 @@ fn read_header(bytes: [u8]) -> Header fails Damaged {
     invariant distances.size == i
       and every n in 0..i { distances[n] == meaning.distance_at(bytes, n) }
 
-    distance = bytes.le32(fixed_size + 4 * i) else fail :truncated
+    distance = bytes.le32(distances_at + distance_size * i) else fail :truncated
     distances.push(Distance.of(distance) else fail :bad_header)
   }
 

@@ -6,6 +6,7 @@ import ./block
 import ./checksums { Checksums }
 import ./meaning { Saved }
 import ./rows
+import ./save_layout { checksum_size, index_entry_size }
 import ./series { Blocks, per_segment }
 import ./sinks { Bits, Sink }
 import ./survey { block_size }
@@ -135,9 +136,10 @@ pub fn Segments.make_checksums(self, header: u32) -> List<u8> {
   claim never panics
   claim are_checksums(result, @saved(), header, @index.size / 8)
 
+  count = @index.size / index_entry_size
   var table = List<u8>()
-  table.reserve_exact(@index.size / 2)
-  for number in 0..@index.size / 8 {
+  table.reserve_exact(checksum_size * count)
+  for number in 0..count {
     (_, bytes) = @find(number) else panic("the index is sound")
     table.put_le32(checksums.of_segment(header, number, bytes))
   }
@@ -201,7 +203,8 @@ fn Segments.find(self, number: Size) -> (Size, [u8])? {
 fn Segments.offset_of(self, segment: Int) -> Int? {
   require 0 <= segment <= 1 << 57
 
-  if 8 * segment == @index.size { @blocks.size } else { @index.le_i64(8 * segment) }
+  at = index_entry_size * segment
+  if at == @index.size { @blocks.size } else { @index.le_i64(at) }
 }
 
 type Segment {

@@ -1,4 +1,55 @@
+// What saved.stet's claims refer to. These work a save's layout out for themselves, so that a slip
+// in save_layout.stet can't change them too.
+
 part of saved
+
+// How many bytes come before the distances.
+const fixed_size = 25
+
+// Whether these bytes are the header's fields, followed by their checksum.
+pub spec fn Header.is_sealed(self, bytes: [u8]) -> Bool {
+  fields_end = fixed_size + 4 * @distances.size
+  bytes.size == fields_end + 4
+    and @is_written(bytes[..fields_end], @distances.size)
+    and bytes.load_le32(fields_end) == meaning.header_checksum(bytes[..fields_end])
+}
+
+// Whether these bytes are the header, up to the first `count` distances.
+pub spec fn Header.is_written(self, bytes: [u8], count: Int) -> Bool {
+  0 <= count <= @distances.size
+    and bytes.size == fixed_size + 4 * count
+    and bytes[..4] == ['T', 'F', 'S', 2]
+    and bytes.load_le64(4) == @size
+    and bytes.load_le64(12) == @blocks_size
+    and bytes.load_le32(20) == @restart_interval
+    and bytes[24] == @distances.size
+    and every place in 0..count { meaning.distance_at(bytes, place) == @distances[place] }
+}
+
+// Whether the bytes begin with this header, and are as long as it says.
+pub spec fn Header.begins(self, bytes: [u8]) -> Bool {
+  index_at = fixed_size + 4 * @distances.size + 4
+  bytes.size == index_at + 12 * @segment_count() + @blocks_size and @is_sealed(bytes[..index_at])
+}
+
+pub spec fn Header.parts(self, bytes: [u8]) -> Saved {
+  require @begins(bytes)
+
+  index_at = fixed_size + 4 * @distances.size + 4
+  index_end = index_at + 8 * @segment_count()
+  blocks_at = index_end + 4 * @segment_count()
+  Saved {
+    distances: @distances,
+    interval: @restart_interval,
+    size: @size,
+    index: bytes[index_at..index_end],
+    checksums: meaning.Checksums {
+      header: bytes.load_le32(index_at - 4),
+      segments: bytes[index_end..blocks_at],
+    },
+    blocks: bytes[blocks_at..],
+  }
+}
 
 pub proof fn Header.reads_back(self, bytes: [u8]) {
   require @begins(bytes), @size <= 256 * @blocks_size
