@@ -10,14 +10,13 @@ pub module
 must only panic explicitly
 
 import ./codec/block { max_distances }
-import ./codec/checksums { Checksums }
 import ./codec/format
 import ./codec/meaning { Saved }
 import ./codec/pages { too_large }
 import ./codec/reading { Reading, patterns }
 import ./codec/replay
 import ./codec/saved { Header }
-import ./codec/segments { Segments }
+import ./codec/segments { Sections, Segments }
 import ./codec/series { Blocks, Series }
 import ./codec/sinks { Bits, Discard, Doubles, History, Sink, Words, are_doubles }
 import ./codec/store { Cursor, Store, has_index }
@@ -596,14 +595,8 @@ fn Stream.scan(self, from: Size, to: Size, edit sink: any Sink) {
 }
 
 // Reads ranges from a saved stream, without copying its bytes.
-pub type Reader {
-  pub readonly options: Options,
-  pub readonly size: Size,
-  index: [u8],
-  checksums: Checksums?,
-  blocks: [u8],
-}
-  claim @index.size == 8 * @size.ceil_div(@options.restart_interval)
+pub type Reader { pub readonly options: Options, pub readonly size: Size, sections: Sections }
+  claim @sections.index.size == 8 * @size.ceil_div(@options.restart_interval)
 
 // This looks only at the header. Damage in a segment is found by the reads that reach it.
 pub fn Reader.open(bytes: [u8]) -> Reader fails Damaged {
@@ -612,9 +605,9 @@ pub fn Reader.open(bytes: [u8]) -> Reader fails Damaged {
   claim succeeds == (meaning.parse(bytes) is not none)
   claim if succeeds { meaning.parse(bytes) == result.saved() }
 
-  (header, index, stored, blocks) = saved.split(bytes)
+  (header, sections) = saved.split(bytes)
   options = Options { distances: header.distances, restart_interval: header.restart_interval }
-  Reader { options, size: header.size, index, checksums: stored, blocks }
+  Reader { options, size: header.size, sections }
 }
 
 // Returns the readings at `from` and after it, up to but not including `to`.
@@ -677,9 +670,7 @@ fn Reader.segments(self) -> Segments {
     distances: @options.distances,
     restart_interval: @options.restart_interval,
     size: @size,
-    index: @index,
-    checksums: @checksums,
-    blocks: @blocks,
+    sections: @sections,
   }
 }
 

@@ -18,7 +18,7 @@ import ./checksums { Checksums }
 import ./meaning { Saved }
 import ./replay
 import ./save_layout { SaveLayout, distance_size, distances_at, version_at }
-import ./segments { RestartInterval, Segments }
+import ./segments { RestartInterval, Sections, Segments }
 import ./sinks { Discard }
 import ./survey { block_size }
 import ./window { Distance }
@@ -98,24 +98,24 @@ pub fn Header.write_checksums(self, edit bytes: [u8]) {
   claim @parts(bytes).unchecked() == @parts(old bytes).unchecked()
 
   layout = @layout()
-  segments = @unchecked(bytes[layout.index_at..layout.checksums_at], bytes[layout.blocks_at..])
+  segments = @segments(Sections { ..sections_of(bytes, layout), checksums: none })
   table = segments.make_checksums(bytes.load_le32(layout.fields_end))
   bytes[layout.checksums_at..layout.blocks_at].copy_from(table)
 }
 
-// Returns a stream's header, index, checksums and blocks. After the header, it checks only the
-// sizes, and that bytes of version 1 weren't of version 2.
-pub fn split(bytes: [u8]) -> (Header, [u8], Checksums?, [u8]) fails Damaged {
+// Takes a save apart. After the header, it checks only the sizes, and that bytes of version 1
+// weren't of version 2.
+pub fn split(bytes: [u8]) -> (Header, Sections) fails Damaged {
   claim succeeds == (meaning.parse(bytes) is not none)
   claim if succeeds {
-    (header, index, stored, blocks) = result
+    (header, sections) = result
     meaning.parse(bytes) == Saved {
       distances: header.distances,
       interval: header.restart_interval,
       size: header.size,
-      index,
-      checksums: checksums.as_saved(stored),
-      blocks,
+      index: sections.index,
+      checksums: checksums.as_saved(sections.checksums),
+      blocks: sections.blocks,
     }
   }
 
@@ -128,26 +128,30 @@ pub fn split(bytes: [u8]) -> (Header, [u8], Checksums?, [u8]) fails Damaged {
   if bytes.size < layout.end { fail :truncated }
   if bytes.size > layout.end { fail :trailing_bytes }
 
-  stored = if layout.has_checksums {
-    Checksums {
-      header: bytes.load_le32(layout.fields_end),
-      segments: bytes[layout.checksums_at..layout.blocks_at],
-    }
+  sections = sections_of(bytes, layout)
+  if not layout.has_checksums and header.is_relabeled(bytes, sections) { fail :bad_header }
+  (header, sections)
+}
+
+inline fn sections_of(bytes: [u8], layout: SaveLayout) -> Sections {
+  SaveLayout { has_checksums, fields_end, index_at, checksums_at, blocks_at, .. } = layout
+  stored = if has_checksums {
+    Checksums { header: bytes.load_le32(fields_end), segments: bytes[checksums_at..blocks_at] }
   } else {
     none
   }
 
-  (index, blocks) = (bytes[layout.index_at..layout.checksums_at], bytes[layout.blocks_at..])
-  if not layout.has_checksums and header.is_relabeled(bytes, index, blocks) { fail :bad_header }
-  (header, index, stored, blocks)
+  Sections { index: bytes[index_at..checksums_at], checksums: stored, blocks: bytes[blocks_at..] }
 }
 
 // Whether bytes of version 1 are a save of version 2 whose version and length are both damaged.
-fn Header.is_relabeled(self, bytes: [u8], index: [u8], blocks: [u8]) -> Bool {
+fn Header.is_relabeled(self, bytes: [u8], sections: Sections) -> Bool {
   require bytes.size >= fixed_size + 4 * @distances.size
-  proved require index.size == 8 * @segment_count()
+  proved require sections.index.size == 8 * @segment_count(), sections.checksums is none
 
-  claim result == meaning.is_relabeled(bytes, @unchecked(index, blocks).saved())
+  claim result == meaning.is_relabeled(bytes, @segments(sections).saved())
+
+  Sections { index, blocks, .. } = sections
 
   // If the checksum was 0, the rest of version 2's first entry begins the blocks.
   has_gap = (index.le64(0) else u64(blocks.size)) != 0
@@ -161,19 +165,12 @@ fn Header.is_relabeled(self, bytes: [u8], index: [u8], blocks: [u8]) -> Bool {
   if has_gap { return true }
 
   var discard = Discard.new()
-  @unchecked(index, blocks).scan(0, @size, edit discard) catch _ { return true }
+  @segments(sections).scan(0, @size, edit discard) catch _ { return true }
   false
 }
 
-fn Header.unchecked(self, index: [u8], blocks: [u8]) -> Segments {
-  Segments {
-    distances: @distances,
-    restart_interval: @restart_interval,
-    size: @size,
-    index,
-    checksums: none,
-    blocks,
-  }
+fn Header.segments(self, sections: Sections) -> Segments {
+  Segments { distances: @distances, restart_interval: @restart_interval, size: @size, sections }
 }
 
 // Returns the whole save at the front of a log, or as much of it as there is. This goes by a header

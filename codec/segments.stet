@@ -22,15 +22,16 @@ const max_bytes_per_value = 9
 // The segment that begins with this value can't be trusted, or can't be decoded.
 pub data BadSegment { restart: Size }
 
-// `blocks` holds `size` values. For each segment, `index` has 8 bytes, lowest first, that say where
-// in `blocks` it begins. Without checksums, any blocks that can be decoded are trusted.
+// What follows a save's header. For each segment, `index` says where in `blocks` it begins. Without
+// checksums, any blocks that can be decoded are trusted.
+pub data Sections { index: [u8], checksums: Checksums?, blocks: [u8] }
+
+// Sections that hold `size` values, and the options that it takes to decode them.
 pub data Segments {
   distances: [Distance],
   restart_interval: RestartInterval,
   size: Size,
-  index: [u8],
-  checksums: Checksums?,
-  blocks: [u8],
+  sections: Sections,
 }
 
 pub spec fn Segments.saved(self) -> Saved {
@@ -38,9 +39,9 @@ pub spec fn Segments.saved(self) -> Saved {
     distances: @distances,
     interval: @restart_interval,
     size: @size,
-    index: @index,
-    checksums: checksums.as_saved(@checksums),
-    blocks: @blocks,
+    index: @sections.index,
+    checksums: checksums.as_saved(@sections.checksums),
+    blocks: @sections.blocks,
   }
 }
 
@@ -92,7 +93,7 @@ pub fn Segments.scan(self, from: Size, to: Size, edit sink: any Sink) fails BadS
 
 // Checks the segments that are whole, and returns their blocks and each one's mark.
 pub fn Segments.whole(self) -> ([u8], List<Mark>) fails BadSegment {
-  proved require @index.size == 8 * @size.ceil_div(@restart_interval)
+  proved require @sections.index.size == 8 * @size.ceil_div(@restart_interval)
 
   claim if @saved().can_read(0, @size) { succeeds }
   claim if succeeds {
@@ -124,19 +125,19 @@ pub fn Segments.whole(self) -> ([u8], List<Mark>) fails BadSegment {
 
   proof meaning.divides(number, @restart_interval, @size - restart)
   end = @offset_of(number) else fail BadSegment { restart }
-  blocks = @blocks.slice(0, end) else fail BadSegment { restart }
+  blocks = @sections.blocks.slice(0, end) else fail BadSegment { restart }
   proof has_all_marks(@saved(), marks)
   (blocks, marks)
 }
 
 // Returns the checksums that these segments need, under a header that has this one.
 pub fn Segments.make_checksums(self, header: u32) -> List<u8> {
-  proved require @index.size == 8 * @size.ceil_div(@restart_interval), @saved().is_intact()
+  proved require @sections.index.size == 8 * @size.ceil_div(@restart_interval), @saved().is_intact()
 
   claim never panics
-  claim are_checksums(result, @saved(), header, @index.size / 8)
+  claim are_checksums(result, @saved(), header, @sections.index.size / 8)
 
-  count = @index.size / index_entry_size
+  count = @sections.index.size / index_entry_size
   var table = List<u8>()
   table.reserve_exact(checksum_size * count)
   for number in 0..count {
@@ -171,7 +172,7 @@ fn Segments.segment(self, number: Size, restart: Size) -> Segment? {
   }
 
   (offset, bytes) = try @find(number)
-  if @checksums is some(stored) and not stored.accepts(number, bytes) { return none }
+  if @sections.checksums is some(stored) and not stored.accepts(number, bytes) { return none }
 
   segment = Segment {
     offset,
@@ -183,7 +184,7 @@ fn Segments.segment(self, number: Size, restart: Size) -> Segment? {
 
   // Bytes from the wrong place can pass for a segment's first blocks, but hardly for all of them.
   is_late = offset > max_bytes_per_value * restart
-  if @checksums is none and is_late and not segment.is_sound() { none } else { segment }
+  if @sections.checksums is none and is_late and not segment.is_sound() { none } else { segment }
 }
 
 // Returns where a segment begins and its bytes, as the index has them.
@@ -192,11 +193,11 @@ fn Segments.find(self, number: Size) -> (Size, [u8])? {
   claim if result is some((offset, bytes)) {
     @saved().start_of(number) == offset
       and @saved().span_of(number) == bytes
-      and offset + bytes.size <= @blocks.size
+      and offset + bytes.size <= @sections.blocks.size
   }
 
   offset = try Size.of(try @offset_of(number))
-  (offset, try @blocks.slice(offset, try @offset_of(number + 1)))
+  (offset, try @sections.blocks.slice(offset, try @offset_of(number + 1)))
 }
 
 // Returns where a segment begins. For the one after the last, that's the end of the blocks.
@@ -204,7 +205,7 @@ fn Segments.offset_of(self, segment: Int) -> Int? {
   require 0 <= segment <= 1 << 57
 
   at = index_entry_size * segment
-  if at == @index.size { @blocks.size } else { @index.le_i64(at) }
+  if at == @sections.index.size { @sections.blocks.size } else { @sections.index.le_i64(at) }
 }
 
 type Segment {

@@ -8,9 +8,7 @@ fn scanned(offsets: [u8], bytes: [u8], from: Size, to: Size) -> List<u64> {
     distances,
     restart_interval: 3,
     size: 6,
-    index: offsets,
-    checksums: none,
-    blocks: bytes,
+    sections: Sections { index: offsets, checksums: none, blocks: bytes },
   }
 
   var bits = Bits { list: [] }
@@ -41,9 +39,7 @@ test "a segment is refused unless it has its own checksum" {
     distances,
     restart_interval: 3,
     size: 6,
-    index,
-    checksums: Checksums { header: 7, segments: stored },
-    blocks,
+    sections: Sections { index, checksums: Checksums { header: 7, segments: stored }, blocks },
   }
 
   var bits = Bits { list: [] }
