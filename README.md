@@ -51,7 +51,7 @@ demo/main.stet is a longer example. Build it with `stet build demo/main.stet -o 
 
 **Bytes that you don't trust.** No call takes a limit on memory, so open a Reader and check its `size` before you read or load them. One byte can stand for 256 readings, and loading them, or even reading one, can take a few times the memory that all of them would. A forged log can ask for as much, and its size isn't known until it has been recovered.
 
-**Another program's bytes.** Loading keeps the blocks of whole segments as they are, even if they could be smaller. Bytes of version 1 that can't be told from a damaged save of version 2 are refused, as codec/saved.stet describes.
+**Another program's bytes.** Loading keeps the blocks of whole segments as they are, even if they could be smaller. Bytes of version 1 that can't be told from a damaged save of version 2 are refused, as codec/relabeled.stet describes.
 
 ## Adding a distance
 If a series takes on a cycle, as when an hourly job is switched on, call `stream.add_distance(60)`. The stream can be new, loaded or recovered. The distance goes at the end of its list, and it keeps its readings and its restart interval. From then on it's the same as a stream that had that distance from the start. So its save is at most 4 bytes larger than it would have been, and is smaller if the cycle has been there for a while.

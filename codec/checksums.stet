@@ -25,22 +25,6 @@ pub fn of_header(fields: [u8]) -> u32 {
   crc.crc32(0, fields)
 }
 
-// Returns the one that a header of version 1 would have in version 2, with this size for its
-// blocks.
-pub fn of_header_in_version_2(fields: [u8], blocks_size: Int) -> u32 {
-  require fields.size >= 20
-
-  claim result == meaning.checksum_in_version_2(fields, blocks_size)
-
-  of_header(concat([
-    fields[..3],
-    [2],
-    fields[4..12],
-    u64.wrap(blocks_size).le_bytes(),
-    fields[20..],
-  ]))
-}
-
 // This carries on from the header's checksum.
 pub fn of_segment(header: u32, number: Size, blocks: [u8]) -> u32 {
   claim result == meaning.segment_checksum(header, number, blocks)

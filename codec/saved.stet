@@ -1,17 +1,5 @@
 // Writes a save's header and checksums, and takes a save apart. save_layout.stet says where each
 // part is.
-//
-// Version 1 has no checksums. So if damage turns a 2 into a 1, the stream is too
-// long for its header, and is refused. More damage can make its length right. Its index is then
-// looked for 4 bytes early, so that the header's checksum says where the first segment begins, and
-// each later one seems to begin 2^32 times as far in as it does. Two rules of version 1 catch that.
-//
-// - Bytes that have no second segment are refused if their header is followed by the checksum that
-//   version 2 would give it, either as it is, or with the blocks' size less the checksums' bytes.
-//   That checksum can be 0, so they're spared if their blocks begin at 0, and either are sound or
-//   don't begin with a zero.
-// - A segment that begins more than 9 bytes in for each earlier value, which is more than raw
-//   blocks take, can be read only if all of it is sound.
 
 import ./block { max_distances }
 import ./checksums { Checksums }
@@ -23,7 +11,7 @@ import ./sinks { Discard }
 import ./survey { block_size }
 import ./window { Distance }
 
-part proofs/saved
+part relabeled, proofs/saved
 
 const magic = "TFS"
 const version: u8 = 2
@@ -142,31 +130,6 @@ inline fn sections_of(bytes: [u8], layout: SaveLayout) -> Sections {
   }
 
   Sections { index: bytes[index_at..checksums_at], checksums: stored, blocks: bytes[blocks_at..] }
-}
-
-// Whether bytes of version 1 are a save of version 2 whose version and length are both damaged.
-fn Header.is_relabeled(self, bytes: [u8], sections: Sections) -> Bool {
-  require bytes.size >= fixed_size + 4 * @distances.size
-  proved require sections.index.size == 8 * @segment_count(), sections.checksums is none
-
-  claim result == meaning.is_relabeled(bytes, @segments(sections).saved())
-
-  Sections { index, blocks, .. } = sections
-
-  // If the checksum was 0, the rest of version 2's first entry begins the blocks.
-  has_gap = (index.le64(0) else u64(blocks.size)) != 0
-  if index.size > 8 or not (has_gap or blocks.first() == 0) { return false }
-
-  fields = bytes[..@layout().fields_end]
-  found = bytes.le32(fields.size) else return false
-  is_sealed = found == checksums.of_header_in_version_2(fields, blocks.size)
-    or found == checksums.of_header_in_version_2(fields, blocks.size - 4 - index.size / 2)
-  if not is_sealed { return false }
-  if has_gap { return true }
-
-  var discard = Discard.new()
-  @segments(sections).scan(0, @size, edit discard) catch _ { return true }
-  false
 }
 
 fn Header.segments(self, sections: Sections) -> Segments {
