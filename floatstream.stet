@@ -18,7 +18,7 @@ import ./codec/replay
 import ./codec/saved { Header }
 import ./codec/segments { Sections, Segments }
 import ./codec/series { Blocks, Series }
-import ./codec/sinks { Bits, Discard, Doubles, History, Sink, Words, are_doubles }
+import ./codec/sinks { Bits, Doubles, History, Sink, Words, are_doubles }
 import ./codec/store { Cursor, Store, has_index }
 import ./codec/survey { block_size }
 import ./codec/update as updates { Update, context_size }
@@ -639,18 +639,22 @@ pub fn Reader.read_bits(self, from: Int, to: Int) -> List<u64> fails OutOfRange 
 const longest_unchecked = 1 << 20
 
 // Returns an empty list with room for a range. A damaged header can promise more readings than
-// memory holds, so a long range is decoded first, to see that they're there.
+// memory holds, so a long range is checked first, to see that they're there.
 fn Reader.room_for<T: Owned>(self, from: Int, to: Int) -> List<T> fails OutOfRange | Damaged {
   claim (fails OutOfRange) == not (0 <= from <= to <= @size)
   claim if fails Damaged(_) { not @saved().can_read(from, to) }
   claim if succeeds { result.is_empty() }
 
-  if 0 <= from <= to <= @size and to - from > longest_unchecked {
-    var discard = Discard.new()
-    @scan(from, to, edit discard)
-  }
-
+  if 0 <= from <= to <= @size and to - from > longest_unchecked { @check(from, to) }
   list_for<T>(from, to, @size)
+}
+
+fn Reader.check(self, from: Size, to: Size) fails Damaged {
+  require from <= to <= @size
+
+  claim succeeds == @saved().can_read(from, to)
+
+  @segments().check(from, to) catch e { fail :bad_segment(e.restart) }
 }
 
 fn Reader.scan(self, from: Size, to: Size, edit sink: any Sink) fails Damaged {

@@ -179,8 +179,7 @@ fn Body.open(update: Update, options: Options) -> Body? {
 
   reader = Reader.open(update.body) catch _ { return none }
   if reader.options != options { return none }
-  var discard = Discard.new()
-  reader.scan(0, reader.size, edit discard) catch _ { return none }
+  reader.check(0, reader.size) catch _ { return none }
   :saved(reader)
 }
 

@@ -31,8 +31,7 @@ fn Header.is_relabeled(self, bytes: [u8], sections: Sections) -> Bool {
   if not @has_checksum_of_version_2(bytes) { return false }
   if has_gap { return true }
 
-  var discard = Discard.new()
-  @segments(sections).scan(0, @size, edit discard) catch _ { return true }
+  @segments(sections).check(0, @size) catch _ { return true }
   false
 }
 

@@ -7,7 +7,6 @@ import ./meaning { Saved }
 import ./replay
 import ./save_layout { SaveLayout, distance_size, distances_at, version_at }
 import ./segments { RestartInterval, Sections, Segments }
-import ./sinks { Discard }
 import ./survey { block_size }
 import ./window { Distance }
 

@@ -8,7 +8,7 @@ import ./meaning { Saved }
 import ./rows
 import ./save_layout { checksum_size, index_entry_size }
 import ./series { Blocks, per_segment }
-import ./sinks { Bits, Sink }
+import ./sinks { Discard, Sink }
 import ./survey { block_size }
 import ./window as windows { Distance, Tail, Window, reach_of }
 
@@ -91,6 +91,30 @@ pub fn Segments.scan(self, from: Size, to: Size, edit sink: any Sink) fails BadS
   }
 }
 
+// Fails just as a scan of `from..to` would, but only looks for damage.
+pub fn Segments.check(self, from: Size, to: Size) fails BadSegment {
+  require from <= to <= @size
+
+  claim succeeds == @saved().can_read(from, to)
+
+  if from == to { return }
+
+  var number = from / @restart_interval, restart = from - from % @restart_interval
+  var window = Window.new(0), marks: List<Mark>? = none
+  while restart < to {
+    invariant restart == number * @restart_interval and restart + @restart_interval > from
+    invariant every n in from / @restart_interval..number { @saved().is_sound(n, to) }
+
+    segment = @segment(number, restart) else fail BadSegment { restart }
+    if not segment.is_sound_to(min(segment.count, to - restart), edit window, edit marks) {
+      fail BadSegment { restart }
+    }
+
+    number += 1
+    restart += @restart_interval
+  }
+}
+
 // Checks the segments that are whole, and returns their blocks and each one's mark.
 pub fn Segments.whole(self) -> ([u8], List<Mark>) fails BadSegment {
   proved require @sections.index.size == 8 * @size.ceil_div(@restart_interval)
@@ -104,7 +128,7 @@ pub fn Segments.whole(self) -> ([u8], List<Mark>) fails BadSegment {
   }
 
   var marks = List<Mark>(), window = Window.new(0)
-  var found: List<Mark>? = List<Mark>(), nothing = Bits { list: [] }
+  var found: List<Mark>? = List<Mark>()
   var number: Size = 0, restart: Size = 0
   while restart + @restart_interval <= @size {
     invariant is_fit(window, @distances, @restart_interval) and found is not none
@@ -112,7 +136,7 @@ pub fn Segments.whole(self) -> ([u8], List<Mark>) fails BadSegment {
     invariant every n in 0..number { @saved().is_sound(n, @size) }
 
     segment = @segment(number, restart) else fail BadSegment { restart }
-    if not segment.read(segment.count, segment.count, edit window, edit found, edit nothing) {
+    if not segment.is_sound_to(segment.count, edit window, edit found) {
       fail BadSegment { restart }
     }
 
@@ -220,8 +244,23 @@ type Segment {
 fn Segment.is_sound(self) -> Bool {
   claim result == @is_readable(@count)
 
-  var window = Window.new(0), marks: List<Mark>? = none, nothing = Bits { list: [] }
-  @read(@count, @count, edit window, edit marks, edit nothing)
+  var window = Window.new(0), marks: List<Mark>? = none
+  @is_sound_to(@count, edit window, edit marks)
+}
+
+// Whether the blocks with the first `to` values can be decoded. Even a read of no values has to go
+// through the blocks before it, and it can skim them.
+fn Segment.is_sound_to(self, to: Size, edit window: Window, edit marks: List<Mark>?) -> Bool {
+  require to <= @count
+
+  proved require is_fit(window, @distances, @restart_interval)
+
+  claim result == @is_readable(to)
+  claim is_fit(window, @distances, @restart_interval) and (marks is none) == (old marks is none)
+  claim if result { @are_marks(marks, (to + 255) / block_size) }
+
+  var discard = Discard.new()
+  @read(to, to, edit window, edit marks, edit discard)
 }
 
 // Gives the sink the values in `from..to`, or returns false if the blocks up to there are damaged.

@@ -30,7 +30,7 @@ pub Bits is Sink {
   fn put(edit self, run: [u64]) { @list.extend(run) }
 }
 
-// Keeps nothing, for a scan that only looks for damage.
+// Keeps nothing, for a read that only looks for damage.
 pub type Discard { bits: ProofOnly<List<u64>> = proof_only([]) }
 
 pub fn Discard.new() -> Discard { Discard {} }
