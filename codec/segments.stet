@@ -48,6 +48,17 @@ pub spec fn Segments.saved(self) -> Saved {
 // Where a block begins among a stream's blocks, and the two values before it.
 pub data Mark { offset: Size, tail: Tail }
 
+// The marks of the blocks that reads have gone through. Only loading wants them, and for any other
+// read the list stays empty.
+type Marks { is_wanted: Bool, list: List<Mark> = [] }
+
+inline fn Marks.wanted() -> Marks { Marks { is_wanted: true } }
+inline fn Marks.unwanted() -> Marks { Marks { is_wanted: false } }
+
+inline fn Marks.note(edit self, mark: Mark) {
+  if @is_wanted { @list.push(mark) }
+}
+
 pub spec fn offsets(marks: [Mark]) -> [Int] { marks.map(mark => Int(mark.offset)) }
 
 pub spec fn are_marks_of(marks: [Mark], blocks: Blocks) -> Bool {
@@ -69,7 +80,7 @@ pub fn Segments.scan(self, from: Size, to: Size, edit sink: any Sink) fails BadS
   if from == to { return }
 
   var number = from / @restart_interval, restart = from - from % @restart_interval
-  var window = Window.new(0), marks: List<Mark>? = none
+  var window = Window.new(0), marks = Marks.unwanted()
   spec was = sink
   while restart < to {
     invariant restart == number * @restart_interval and restart + @restart_interval > from
@@ -100,7 +111,7 @@ pub fn Segments.check(self, from: Size, to: Size) fails BadSegment {
   if from == to { return }
 
   var number = from / @restart_interval, restart = from - from % @restart_interval
-  var window = Window.new(0), marks: List<Mark>? = none
+  var window = Window.new(0), marks = Marks.unwanted()
   while restart < to {
     invariant restart == number * @restart_interval and restart + @restart_interval > from
     invariant every n in from / @restart_interval..number { @saved().is_sound(n, to) }
@@ -127,22 +138,20 @@ pub fn Segments.whole(self) -> ([u8], List<Mark>) fails BadSegment {
       and are_marks_of(found, series.whole(@saved(), offsets(found)))
   }
 
-  var marks = List<Mark>(), window = Window.new(0)
-  var found: List<Mark>? = List<Mark>()
+  var window = Window.new(0), marks = Marks.wanted()
   var number: Size = 0, restart: Size = 0
   while restart + @restart_interval <= @size {
-    invariant is_fit(window, @distances, @restart_interval) and found is not none
+    invariant is_fit(window, @distances, @restart_interval) and marks.is_wanted
     invariant restart == number * @restart_interval and restart <= @size
     invariant every n in 0..number { @saved().is_sound(n, @size) }
 
     segment = @segment(number, restart) else fail BadSegment { restart }
-    if not segment.is_sound_to(segment.count, edit window, edit found) {
+    spec before = marks.list
+    if not segment.is_sound_to(segment.count, edit window, edit marks) {
       fail BadSegment { restart }
     }
 
-    spec before = marks
-    if found is some(list) { marks.extend(list) }
-    proof adds_marks(@saved(), segment, number, before, marks)
+    proof adds_marks(@saved(), segment, number, before, marks.list)
     number += 1
     restart += @restart_interval
   }
@@ -150,8 +159,8 @@ pub fn Segments.whole(self) -> ([u8], List<Mark>) fails BadSegment {
   proof meaning.divides(number, @restart_interval, @size - restart)
   end = @offset_of(number) else fail BadSegment { restart }
   blocks = @sections.blocks.slice(0, end) else fail BadSegment { restart }
-  proof has_all_marks(@saved(), marks)
-  (blocks, marks)
+  proof has_all_marks(@saved(), marks.list)
+  (blocks, take marks.list)
 }
 
 // Returns the checksums that these segments need, under a header that has this one.
@@ -244,27 +253,27 @@ type Segment {
 fn Segment.is_sound(self) -> Bool {
   claim result == @is_readable(@count)
 
-  var window = Window.new(0), marks: List<Mark>? = none
+  var window = Window.new(0), marks = Marks.unwanted()
   @is_sound_to(@count, edit window, edit marks)
 }
 
 // Whether the blocks with the first `to` values can be decoded. Even a read of no values has to go
 // through the blocks before it, and it can skim them.
-fn Segment.is_sound_to(self, to: Size, edit window: Window, edit marks: List<Mark>?) -> Bool {
+fn Segment.is_sound_to(self, to: Size, edit window: Window, edit marks: Marks) -> Bool {
   require to <= @count
 
   proved require is_fit(window, @distances, @restart_interval)
 
   claim result == @is_readable(to)
-  claim is_fit(window, @distances, @restart_interval) and (marks is none) == (old marks is none)
-  claim if result { @are_marks(marks, (to + 255) / block_size) }
+  claim is_fit(window, @distances, @restart_interval) and marks.goes_on_from(old marks)
+  claim if result { @are_marks(marks, old marks, (to + 255) / block_size) }
 
   var discard = Discard.new()
   @read(to, to, edit window, edit marks, edit discard)
 }
 
 // Gives the sink the values in `from..to`, or returns false if the blocks up to there are damaged.
-// If there's a list for marks, it's left with just those blocks' marks.
+// It notes each of those blocks' marks once.
 //
 // Most series are predicted from their last two values, and then those are all that the blocks
 // before the range have to give. A window with no reach counts on that. If a block turns out to
@@ -274,7 +283,7 @@ fn Segment.read(
   from: Size,
   to: Size,
   edit window: Window,
-  edit marks: List<Mark>?,
+  edit marks: Marks,
   edit sink: any Sink,
 ) -> Bool {
   require from <= to <= @count
@@ -282,14 +291,16 @@ fn Segment.read(
   proved require is_fit(window, @distances, @restart_interval)
 
   claim result == @is_readable(to)
-  claim is_fit(window, @distances, @restart_interval) and (marks is none) == (old marks is none)
+  claim is_fit(window, @distances, @restart_interval) and marks.goes_on_from(old marks)
   claim if result { sink.has_taken(old sink, @values()[from..to]) }
-  claim if result { @are_marks(marks, (to + 255) / block_size) }
+  claim if result { @are_marks(marks, old marks, (to + 255) / block_size) }
 
+  earlier_marks = marks.list.size
   reached = @decode(from, to, edit window, edit marks, edit sink) else return false
   if reached >= to { return true }
 
   window = Window.new(reach_of(@distances, @restart_interval))
+  marks.list.truncate(earlier_marks)
   @decode(max(from, reached), to, edit window, edit marks, edit sink) is not none
 }
 
@@ -299,38 +310,39 @@ fn Segment.decode(
   from: Size,
   to: Size,
   edit window: Window,
-  edit marks: List<Mark>?,
+  edit marks: Marks,
   edit sink: any Sink,
 ) -> Size? {
   require from <= to <= @count
 
   proved require is_fit(window, @distances, @restart_interval)
 
-  claim window.reach == old window.reach and (marks is none) == (old marks is none)
+  claim window.reach == old window.reach and marks.goes_on_from(old marks)
   claim if result is none { not @is_readable(to) }
   claim if result is some(reached) {
     reached <= to
       and sink.has_taken(old sink, @values()[from..max(from, reached)])
       and if reached == to {
-        @is_readable(to) and @are_marks(marks, (to + 255) / block_size)
+        @is_readable(to) and @are_marks(marks, old marks, (to + 255) / block_size)
       } else {
         window.reach == 0
       }
   }
 
+  spec earlier = marks
   rows.prefetch(@bytes)
   (skimmed, first_at, tail) =
     @skim(if window.reach == 0 { from / block_size } else { 0 }, edit marks)
   window.restart()
   window.set_tail(tail)
   var at = Int(first_at), start = skimmed * block_size
-  spec (was, reach, keeps_marks) = (sink, window.reach, marks is not none)
+  spec (was, reach) = (sink, window.reach)
   spec var number = Int(skimmed)
   while start < to {
     invariant 0 <= number <= (to + 255) / block_size and start == min(block_size * number, @count)
     invariant @offset_of(number) == at
-      and @are_marks(marks, number)
-      and keeps_marks == (marks is not none)
+      and marks.goes_on_from(earlier)
+      and @are_marks(marks, earlier, number)
     invariant window.reach == reach and (start == @count or window.follows(@values()[..start]))
     invariant sink.has_taken(was, @values()[from..min(max(from, start), to)])
 
@@ -344,7 +356,7 @@ fn Segment.decode(
       return start
     }
 
-    note(edit marks, Mark { offset: @offset + at, tail: window.tail() })
+    marks.note(Mark { offset: @offset + at, tail: window.tail() })
     spec start_at = at
     at += try block.decode(input, count, @distances, edit window)
     proof @decodes_next(number, start_at, to, before, window)
@@ -362,28 +374,23 @@ fn Segment.decode(
 
 // Passes over up to `limit` full blocks, and returns how many, where they end and their last
 // values.
-simd fn Segment.skim(self, limit: Size, edit marks: List<Mark>?) -> (Size, Size, Tail) {
+simd fn Segment.skim(self, limit: Size, edit marks: Marks) -> (Size, Size, Tail) {
   proved require block_size * limit <= @count
 
   claim result.0 <= limit and result.1 <= @bytes.size
   claim @offset_of(result.0) == result.1
     and result.2 == meaning.tail_at(@values(), block_size * result.0)
-  claim @are_marks(marks, result.0) and (marks is none) == (old marks is none)
+  claim @are_marks(marks, old marks, result.0) and marks.goes_on_from(old marks)
 
-  if edit marks is some(list) { list.clear() }
   var at: Size = 0, tail: Tail = [0, 0]
   for done in 0..limit {
     (size, last_two) = block.skim(@bytes[at..], @distances, tail) else return (done, at, tail)
     proof meaning.block_has_values(@bytes, @count, @distances, done, at)
     proof block.skimming_follows(@bytes[at..], @distances, @values(), block_size * done)
-    note(edit marks, Mark { offset: @offset + at, tail })
+    marks.note(Mark { offset: @offset + at, tail })
     at += size
     tail = last_two
   }
 
   (limit, at, tail)
-}
-
-inline fn note(edit marks: List<Mark>?, mark: Mark) {
-  if edit marks is some(list) { list.push(mark) }
 }

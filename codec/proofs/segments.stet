@@ -15,10 +15,16 @@ spec fn is_fit(window: Window, distances: [Distance], restart_interval: RestartI
   window.reach == 0 or windows.is_enough(window.reach, distances, restart_interval)
 }
 
-// Whether the list, if there is one, has the marks of the first `count` blocks.
-spec fn Segment.are_marks(self, marks: List<Mark>?, count: Int) -> Bool {
-  list = marks else return true
-  list.size == count and every block in 0..count { @is_mark(list[block], block) }
+spec fn Marks.goes_on_from(self, was: Marks) -> Bool {
+  @is_wanted == was.is_wanted and was.list.is_prefix_of(@list)
+}
+
+// Whether the marks since `was`, if they're wanted, are those of the first `count` blocks.
+spec fn Segment.are_marks(self, marks: Marks, was: Marks, count: Int) -> Bool {
+  first = was.list.size
+  not marks.is_wanted
+    or (marks.list.size == first + count
+      and every at in first..first + count { @is_mark(marks.list[at], at - first) })
 }
 
 spec fn Segment.is_mark(self, mark: Mark, block: Int) -> Bool {
