@@ -265,7 +265,7 @@ These hold for any options and readings, and cover the vector code. The rules ar
 - **The format,** for the proofs, is what's written in codec/format.stet (writing a block), codec/meaning.stet (reading any bytes), codec/series.stet (a whole stream) and codec/replay.stet (a log). Those call none of the package's code, and take the CRC-32 from Stet's library. That they match the format's description in words is only tested.
 - **The compiler's vector instructions** are only tested to do what the source says.
 
-The rules that involve several calls are in proved.stet. The rest are claims on the calls in floatstream.stet and logs.stet, where `readings` stands for all that a stream has been given. That field is only for claims, and takes no memory. Lemmas are in codec/proofs/, proofs/ and codec/damage.stet.
+The rules that involve several calls are in proved.stet. The rest are claims on the calls in floatstream.stet, reader.stet and logs.stet, where `readings` stands for all that a stream has been given. That field is only for claims, and takes no memory. Lemmas are in codec/proofs/, proofs/ and codec/damage.stet.
 
 A program that imports the package proves some of these again in its first `stet prove`, which takes about a minute on four cores.
 

@@ -67,11 +67,6 @@ fn Rereader.fetch(edit self, stream: Stream, from: Size, to: Size) {
   }
 }
 
-// Returns the first of the newest readings, which can be read with no decoding.
-fn Stream.first_at_hand(self) -> Int {
-  min(@first_held(), @block_start - if @newest is some(kept) { kept.size } else { 0 })
-}
-
 // Compares the values that it's given with a stream's readings, and keeps none of them.
 type Matcher {
   stream: read Stream,
