@@ -121,6 +121,7 @@ inline fn next_flush(flushed: Int, block_end: Int) -> Int {
   min(flushed - flushed % stage_size + stage_size, block_end)
 }
 
+// Stores the block that has just filled, and begins the next.
 fn Stream.finish_block(edit self) {
   require @in_window == @block_length
 
@@ -129,20 +130,66 @@ fn Stream.finish_block(edit self) {
   if not @has_history() { @window = @complete_window() }
   is_last = @is_restart(@size)
   spec (past, block_readings) = (@finished.past(), @readings[@block_start..])
-  proof @finished.takes_block(block_readings)
   edit window = @window else panic("a flush leaves a window")
-  var buffer = [u8(0); block.buffer_size]
-  used = block.encode(window, @block_length, @options.distances, edit buffer)
-  proof encodes(window, @finished, @options, block_readings)
-  @finished.push(buffer[..used], window.tail(), proof_only(block_readings))
-  is_far = block.far_distance(buffer[0], @options.distances) is not none
-  if is_far and @block_start % @options.restart_interval >= longest_walk and @newest is none {
-    @newest = Box.of([])
+  tag = store_block(window, @block_length, @options, edit @finished)
+  if @newest is none and is_slow_to_read(tag, @block_start, @options) { @newest = Box.of([]) }
+  if edit @newest is some(newest) {
+    add_newest(edit newest.value, window.block()[..@block_length])
   }
 
-  if edit @newest is some(kept) {
-    keep_newest(edit kept.value, window.block()[..@block_length])
-  }
+  move_on(edit window, is_last, proof_only(past))
+
+  @block_start = @size
+  @block_length = next_block_length(@size, @options.restart_interval)
+  @in_window = 0
+  @flush_at = next_flush(@size, @size + @block_length)
+}
+
+// Encodes the window's block after the finished ones, and returns its first byte.
+inline fn store_block(window: Window, length: Size, options: Options, edit finished: Store) -> u8 {
+  require 1 <= length <= block_size
+
+  spec past = (old finished).past()
+  spec readings = window.block()[..length]
+  proved require finished.has_options(options.distances, options.restart_interval)
+  proved require has_history_for(window, finished, options)
+  proved require length == min(block_size, options.restart_interval - past.size)
+
+  claim finished.blocks == (old finished).blocks.pushed(readings)
+    and finished.blocks.is_exact() == (old finished).blocks.is_exact()
+  claim finished.past()
+    == if past.size + length == options.restart_interval { [] } else { past + readings }
+
+  proof finished.takes_block(readings)
+  var buffer = [u8(0); block.buffer_size]
+  used = block.encode(window, length, options.distances, edit buffer)
+  proof encodes(window, finished, options, readings)
+  finished.push(buffer[..used], window.tail(), proof_only(readings))
+  buffer[0]
+}
+
+// Whether reading the block that has this first byte could mean a long walk from its restart point.
+inline fn is_slow_to_read(tag: u8, block_start: Size, options: Options) -> Bool {
+  block.far_distance(tag, options.distances) is not none
+    and block_start % options.restart_interval >= longest_walk
+}
+
+fn add_newest(edit newest: List<u64>, readings: [u64]) {
+  require readings.size <= newest_size
+
+  claim newest == (old newest + readings).last_items(newest_size)
+
+  newest.remove_range(0, max(newest.size + readings.size - newest_size, 0))
+  newest.reserve_exact(newest_size - newest.size)
+  newest.extend(readings)
+}
+
+// Readies a window for the next block. `is_last` says whether its own block ended a segment.
+inline fn move_on(edit window: Window, is_last: Bool, past: ProofOnly<List<u64>>) {
+  proved require window.follows(past)
+
+  claim window.reach == old window.reach
+  claim window.follows(if is_last { [] } else { past + (old window).block() })
 
   spec full = window
   if is_last {
@@ -152,22 +199,11 @@ fn Stream.finish_block(edit self) {
     window.advance()
     proof windows.follows_on(full, window, past)
   }
-
-  until_restart = @options.restart_interval - @size % @options.restart_interval
-  @block_start = @size
-  @block_length = u16(min(block_size, until_restart))
-  @in_window = 0
-  @flush_at = next_flush(@size, @size + @block_length)
 }
 
-fn keep_newest(edit newest: List<u64>, readings: [u64]) {
-  require readings.size <= newest_size
-
-  claim newest == (old newest + readings).last_items(newest_size)
-
-  newest.remove_range(0, max(newest.size + readings.size - newest_size, 0))
-  newest.reserve_exact(newest_size - newest.size)
-  newest.extend(readings)
+// A block is full unless a restart point comes first.
+inline fn next_block_length(start: Size, restart_interval: RestartInterval) -> u16 {
+  u16(min(block_size, restart_interval - start % restart_interval))
 }
 
 fn Stream.has_history(self) -> Bool { @window is some(window) and window.reach == @reach() }

@@ -107,8 +107,9 @@ pub type Stream {
     has_history_for(window, @finished, @options)
   }
 
-  claim if @newest is some(kept) {
-    kept.size <= @block_start and kept.value == @readings[@block_start - kept.size..@block_start]
+  claim if @newest is some(newest) {
+    newest.size <= @block_start
+      and newest.value == @readings[@block_start - newest.size..@block_start]
   }
 
   claim every method except [add_distance] {

@@ -176,8 +176,8 @@ test "the newest readings are kept once they're a long way from their restart po
     }
   }
 
-  expect stream.newest is some(kept)
-    and kept.value == values[..stream.block_start].last_items(newest_size)
+  expect stream.newest is some(newest)
+    and newest.value == values[..stream.block_start].last_items(newest_size)
 }
 
 test "so they are if it's an added distance that predicts them" {
@@ -188,8 +188,8 @@ test "so they are if it's an added distance that predicts them" {
 
   stream.add_distance(24)
   expect not stream.has_history()
-  expect stream.newest is some(kept)
-    and kept.value == values[..stream.block_start].last_items(newest_size)
+  expect stream.newest is some(newest)
+    and newest.value == values[..stream.block_start].last_items(newest_size)
 }
 
 test "other streams keep none" {
