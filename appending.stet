@@ -1,5 +1,4 @@
-// Takes a stream's new readings from its stage to its window, and from there to its finished
-// blocks.
+// Moves new readings from a stream's stage to its window, and from there to its finished blocks.
 
 part of floatstream
 

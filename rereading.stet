@@ -47,7 +47,7 @@ fn Rereader.fetch(edit self, stream: Stream, from: Size, to: Size) {
     decreases to - @end()
 
     end = @end()
-    if end < stream.first_at_hand() {
+    if end < stream.whereabouts().first_at_hand {
       if @cursor is none { @cursor = Cursor.new() }
       edit cursor = @cursor else never
       cursor.read_on(

@@ -2,16 +2,27 @@
 
 part of floatstream
 
-// Returns the first of the newest readings, which can be read with no decoding.
-fn Stream.first_at_hand(self) -> Int {
-  min(@first_held(), @block_start - if @newest is some(kept) { kept.size } else { 0 })
+// Where a stream's readings are read from. Each place ends where the next begins.
+data Whereabouts {
+  // The readings before this have to be decoded from the finished blocks. The rest are at hand, and
+  // the first of them are in `newest`, if that goes further back than the window does.
+  first_at_hand: Int,
+
+  // The window has the history that predicts the unfinished block, and then that block.
+  window_start: Int,
+
+  stage_start: Int,
 }
 
-// Returns the first reading in the window, which has the unfinished block and the history that
-// predicts it.
-inline fn Stream.first_held(self) -> Int {
+inline fn Stream.whereabouts(self) -> Whereabouts {
   reach = if @window is some(window) { Int(window.reach) } else { 0 }
-  @block_start - min(reach, @block_start % @options.restart_interval)
+  window_start = @block_start - min(reach, @block_start % @options.restart_interval)
+  newest_start = @block_start - if @newest is some(newest) { newest.size } else { 0 }
+  Whereabouts {
+    first_at_hand: min(newest_start, window_start),
+    window_start,
+    stage_start: @flushed(),
+  }
 }
 
 // Gives the sink the readings in a range.
@@ -21,28 +32,25 @@ fn Stream.scan(self, from: Size, to: Size, edit sink: any Sink) {
   claim sink.has_taken(old sink, @readings[from..to])
 
   spec was = sink
+  Whereabouts { first_at_hand, window_start, stage_start } = @whereabouts()
 
-  first_held = @first_held()
-  if @newest is some(kept) and @block_start - kept.size <= from < min(to, first_held) {
-    first_kept = @block_start - kept.size
-    sink.put(kept.value[from - first_kept..min(to, first_held) - first_kept])
-  } else if from < min(to, first_held) {
-    @finished.scan(
-      @options.distances,
-      @options.restart_interval,
-      from,
-      min(to, first_held),
-      edit sink,
-    )
+  older_end = min(to, window_start)
+  if @newest is some(newest) and first_at_hand <= from < older_end {
+    sink.put(newest.value[from - first_at_hand..older_end - first_at_hand])
+  } else if from < older_end {
+    @finished.scan(@options.distances, @options.restart_interval, from, older_end, edit sink)
   }
 
   if @window is some(window) {
-    var at = max(from, first_held)
-    while at < min(to, @flushed()) {
-      invariant max(from, first_held) <= at <= max(max(from, first_held), min(to, @flushed()))
+    var at = max(from, window_start)
+    while at < min(to, stage_start) {
+      invariant max(from, window_start) <= at <= max(max(from, window_start), min(to, stage_start))
       invariant sink.has_taken(was, @readings[from..min(at, to)])
 
-      end = min(min(to, at + block_size), if at < @block_start { @block_start } else { @flushed() })
+      end = min(
+        min(to, at + block_size),
+        if at < @block_start { @block_start } else { stage_start },
+      )
       proof if at < @block_start {
         windows.has_history(window, @finished.past(), @block_start - at, end - at)
       }
@@ -58,7 +66,7 @@ fn Stream.scan(self, from: Size, to: Size, edit sink: any Sink) {
     }
   }
 
-  if max(from, @flushed()) < to {
-    sink.put(@staged()[max(from - @flushed(), 0)..to - @flushed()])
+  if max(from, stage_start) < to {
+    sink.put(@staged()[max(from - stage_start, 0)..to - stage_start])
   }
 }
