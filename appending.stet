@@ -31,7 +31,7 @@ simd fn Stream.flush(edit self) {
   claim @is_flushed() and @readings == old @readings
 
   first = @flushed() % stage_size
-  if @window is none { @window = Window.new(0) }
+  if @window is none { @window = Window.block_only() }
   edit window = @window else never
   filled = @size - @block_start
   edit room = window.block()[@in_window..filled]
@@ -213,7 +213,7 @@ fn Stream.shrink(edit self) {
 
   @finished.shrink()
   window = @window.take() else return
-  var brief = Window.new(0)
+  var brief = Window.block_only()
   brief.block().copy_from(window.block())
   @window = brief
 }

@@ -74,8 +74,8 @@ pub type Stream {
   stage: [u64; stage_size] = [0; stage_size],
 
   // The unfinished block: where it begins, how many readings it will have, and how many of those
-  // are in the window. A window with too little reach has no history, and gets that from the
-  // finished blocks when it's needed.
+  // are in the window. The window may have just the block, and then gets its history from the
+  // finished blocks when that's needed.
   block_start: Size = 0,
   window: Window? = none,
   block_length: u16,

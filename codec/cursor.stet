@@ -24,7 +24,7 @@ pub type Cursor {
 pub fn Cursor.new() -> Cursor {
   claim result.is_new()
 
-  Cursor { place: Place.new(0, 0), bookmark: Place.new(0, 0) }
+  Cursor { place: Place.first(), bookmark: Place.first() }
 }
 
 // Adds the values from `from` to the end of its block. `all` is the readings of the store's stream.
@@ -88,6 +88,13 @@ fn Place.new(segment: Size, reach: Reach) -> Place {
 
   window = Window.new(reach)
   Place { segment, window }
+}
+
+// Returns the start of a store. Its window gains reach when a block needs that.
+fn Place.first() -> Place {
+  claim result.segment == 0 and result.is_new()
+
+  Place { segment: 0, window: Window.tail_only() }
 }
 
 inline fn Place.leads_to(self, segment: Size, number: Size) -> Bool {

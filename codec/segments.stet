@@ -80,7 +80,7 @@ pub fn Segments.scan(self, from: Size, to: Size, edit sink: any Sink) fails BadS
   if from == to { return }
 
   var number = from / @restart_interval, restart = from - from % @restart_interval
-  var window = Window.new(0), marks = Marks.unwanted()
+  var window = Window.tail_only(), marks = Marks.unwanted()
   spec was = sink
   while restart < to {
     invariant restart == number * @restart_interval and restart + @restart_interval > from
@@ -111,7 +111,7 @@ pub fn Segments.check(self, from: Size, to: Size) fails BadSegment {
   if from == to { return }
 
   var number = from / @restart_interval, restart = from - from % @restart_interval
-  var window = Window.new(0), marks = Marks.unwanted()
+  var window = Window.tail_only(), marks = Marks.unwanted()
   while restart < to {
     invariant restart == number * @restart_interval and restart + @restart_interval > from
     invariant every n in from / @restart_interval..number { @saved().is_sound(n, to) }
@@ -138,7 +138,7 @@ pub fn Segments.whole(self) -> ([u8], List<Mark>) fails BadSegment {
       and are_marks_of(found, series.whole(@saved(), offsets(found)))
   }
 
-  var window = Window.new(0), marks = Marks.wanted()
+  var window = Window.tail_only(), marks = Marks.wanted()
   var number: Size = 0, restart: Size = 0
   while restart + @restart_interval <= @size {
     invariant is_fit(window, @distances, @restart_interval) and marks.is_wanted
@@ -253,7 +253,7 @@ type Segment {
 fn Segment.is_sound(self) -> Bool {
   claim result == @is_readable(@count)
 
-  var window = Window.new(0), marks = Marks.unwanted()
+  var window = Window.tail_only(), marks = Marks.unwanted()
   @is_sound_to(@count, edit window, edit marks)
 }
 
@@ -276,7 +276,7 @@ fn Segment.is_sound_to(self, to: Size, edit window: Window, edit marks: Marks) -
 // It notes each of those blocks' marks once.
 //
 // Most series are predicted from their last two values, and then those are all that the blocks
-// before the range have to give. A window with no reach counts on that. If a block turns out to
+// before the range have to give. A tail-only window counts on that. If a block turns out to
 // look further back, this starts over with a full window, and leaves that for the next segment.
 fn Segment.read(
   self,
@@ -332,7 +332,7 @@ fn Segment.decode(
   spec earlier = marks
   rows.prefetch(@bytes)
   (skimmed, first_at, tail) =
-    @skim(if window.reach == 0 { from / block_size } else { 0 }, edit marks)
+    @skim(if window.is_tail_only() { from / block_size } else { 0 }, edit marks)
   window.restart()
   window.set_tail(tail)
   var at = Int(first_at), start = skimmed * block_size
@@ -352,7 +352,7 @@ fn Segment.decode(
     // This can't fail, but `stet add` uses no claims for the guards of a generic function.
     input = @bytes.slice(at, @bytes.size) else panic("a block ends inside its segment")
     count = min(block_size, @count - start)
-    if window.reach == 0 and block.far_distance(try input.first(), @distances) is not none {
+    if window.is_tail_only() and block.far_distance(try input.first(), @distances) is not none {
       return start
     }
 

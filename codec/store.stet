@@ -160,7 +160,7 @@ pub fn Store.scan(
   var first_block = from / restart_interval * blocks_per_segment
   var restart = from - from % restart_interval
   @bytes.prefetch_table()
-  var plan = Plan.new(), window = Window.new(0)
+  var plan = Plan.new(), window = Window.tail_only()
   spec was = sink
   spec var segment = from / restart_interval
   while restart < to {

@@ -42,8 +42,16 @@ pub fn Window.new(reach: Reach) -> Window {
   Window { reach, values, start: lead_for(reach) }
 }
 
+// Returns a window for decoding blocks that look no further back than their tail.
+pub inline fn Window.tail_only() -> Window { Window.new(0) }
+
+pub inline fn Window.is_tail_only(self) -> Bool { @reach == 0 }
+
+// Returns a window that just holds a block's values, and isn't used to predict them.
+pub inline fn Window.block_only() -> Window { Window.new(0) }
+
 // Returns how far back any of the distances can look, within a segment of this size. It's never 0,
-// since that marks a window that has no history.
+// so the two windows above can be told from one that has a history.
 pub fn reach_of(distances: [Distance], segment_size: Size) -> Reach {
   claim is_enough(result, distances, segment_size)
 
@@ -133,9 +141,9 @@ pub fn Window.advance(edit self) {
   next = @start + block_size
   end = end_for(@reach)
   if next + block_size > end {
-    kept = lead_for(@reach)
-    @values.copy_items(next - kept, 0, kept)
-    @start = kept
+    lead = lead_for(@reach)
+    @values.copy_items(next - lead, 0, lead)
+    @start = lead
     @has_wrapped = true
     return
   }
