@@ -24,7 +24,7 @@ pub fn Stream.update_from(self, position: Int) -> List<u8> fails OutOfRange {
 
   (is_raw, body) = @smallest_body(position)
   update = Update { position, is_raw, body }
-  update.to_bytes(@options.checksum(), @context(position))
+  update.to_bytes(@options.checksum(), @words(updates.context_start(position), position))
 }
 
 // Returns the readings from `position` on, either raw or as a whole save, and whether they're raw.
@@ -109,12 +109,7 @@ fn Stream.take_update(
   }
 
   update = updates.find(bytes, options, @size)
-  context = if update.position < @size {
-    @earlier_context(update.position, edit rereader)
-  } else {
-    @context(update.position)
-  }
-
+  context = @context(update.position, edit rereader)
   if not update.is_intact(bytes, context) { fail :untrusted }
 
   body = Body.open(update, @options) else fail :untrusted
@@ -122,28 +117,6 @@ fn Stream.take_update(
   if not @matches(update.position, body, overlap, edit rereader) { fail :untrusted }
   body.scan(overlap, body.size(), edit self)
   update.size()
-}
-
-// Whether the `count` readings from `position` on are the body's first. They can take far more
-// memory than their bytes do, so they're compared as they're decoded.
-fn Stream.matches(self, position: Size, body: Body, count: Size, edit rereader: Rereader) -> Bool {
-  require position + count <= @size, count <= body.size()
-  proved require body.is_sound(), rereader.suits(@readings, @options.restart_interval)
-
-  claim rereader.suits(@readings, @options.restart_interval)
-  claim result == (@readings[position..position + count] == body.values()[..count])
-
-  if count == 0 { return true }
-  var matcher = Matcher {
-    stream: self,
-    rereader: replace(edit rereader, Rereader {}),
-    position,
-    start: proof_only(position),
-  }
-
-  body.scan(0, count, edit matcher)
-  rereader = take matcher.rereader
-  matcher.is_same
 }
 
 // An update's readings.
@@ -211,30 +184,24 @@ fn Body.scan(self, from: Size, to: Size, edit sink: any Sink) {
   }
 }
 
-// Returns the readings that an update from this position has to follow.
-fn Stream.context(self, position: Size) -> List<u8> {
-  require position <= @size
-
-  claim result == replay.context(@readings, position)
-
-  @words(max(position - context_size, 0), position)
-}
-
-// Returns the same, for an update that repeats some readings.
-fn Stream.earlier_context(self, position: Size, edit rereader: Rereader) -> List<u8> {
+// Returns the readings that an update from this position has to follow, to check it in recovery.
+fn Stream.context(self, position: Size, edit rereader: Rereader) -> List<u8> {
   require position <= @size
   proved require rereader.suits(@readings, @options.restart_interval)
 
   claim rereader.suits(@readings, @options.restart_interval)
   claim result == replay.context(@readings, position)
 
-  from = max(position - context_size, 0)
+  // An update that repeats nothing follows the newest readings, which are usually at hand. Reading
+  // those directly is quicker, and leaves the rereader where the next repeat will want it.
+  from = updates.context_start(position)
+  if position == @size { return @words(from, position) }
+
   rereader.fetch(self, from, position)
-  var words = Words.new(position - from)
-  words.put(rereader.slice(from, position))
-  words.finish()
+  sinks.words_of(rereader.slice(from, position))
 }
 
+// Returns the readings in a range, in 8 bytes each.
 fn Stream.words(self, from: Size, to: Size) -> List<u8> {
   require from <= to <= @size
 

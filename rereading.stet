@@ -1,17 +1,34 @@
-// Reads a stream's earlier readings again, to check updates that repeat them. Those mostly come in
-// order, so this keeps its place from one to the next.
+// Reads a stream's earlier readings again, to check updates that repeat them.
+//
+// Recovery needs those readings twice for such an update. Its checksum covers the 256 before its
+// position, and those that it repeats have to match. A scan for each update could have to follow
+// the predictions all the way back to a restart point. But repeats mostly come in order, so
+// recovery carries on from where the last one ended. Each of these types uses the next.
+//
+// - A Matcher lasts for one update. It's the sink that the update's body is decoded into, and it
+//   compares each run with the stream's own readings.
+// - A Rereader lasts for the whole recovery, and fetches those readings. It holds the recent ones,
+//   since one update's context is what the last one repeated. It reads on from the stream if the
+//   next readings are at hand, and otherwise from its cursor.
+// - A Cursor decodes the finished blocks, one for each call. It chooses between moving its place to
+//   the block and a plain scan, by what each would cost. It has a second place as a bookmark, for a
+//   batch that's repeated many times.
+// - A Place is a window that has been through a segment's blocks, so it can decode the next alone.
+//
+// The last two are in codec/cursor.stet, since they use the inside of a Store.
 
 part of floatstream
 
-// A read keeps at least this many readings before it, since the next update's context is there.
-const kept_size = 4 * context_size
+// A rereader holds at least this many readings from before a fetch, if it has them, since the next
+// update's context may be there. It drops the older ones once there are twice as many.
+const look_back = 4 * context_size
 
 // `recent` has the readings from `first` on, as far as they've been read.
 type Rereader { cursor: Cursor? = none, first: Size = 0, recent: Bits = Bits { list: [] } }
 
 inline fn Rereader.end(self) -> Int { @first + @recent.list.size }
 
-// Whether all that it has kept is of these readings. It still is once more are added.
+// Whether all that it holds is of these readings. It still is once more are added.
 spec fn Rereader.suits(self, readings: [u64], interval: Int) -> Bool {
   @end() <= readings.size
     and @recent.list == readings[@first..@end()]
@@ -37,9 +54,9 @@ fn Rereader.fetch(edit self, stream: Stream, from: Size, to: Size) {
   if not (@first <= from <= @end()) {
     @first = from - from % restart_interval % block_size
     @recent.list.clear()
-  } else if from - @first > 2 * kept_size {
-    @recent.list.remove_range(0, from - kept_size - @first)
-    @first = from - kept_size
+  } else if from - @first > 2 * look_back {
+    @recent.list.remove_range(0, from - look_back - @first)
+    @first = from - look_back
   }
 
   while @end() < to {
@@ -67,7 +84,32 @@ fn Rereader.fetch(edit self, stream: Stream, from: Size, to: Size) {
   }
 }
 
-// Compares the values that it's given with a stream's readings, and keeps none of them.
+// Whether the `count` readings from `position` on are the body's first. They can take far more
+// memory than their bytes do, so they're compared as they're decoded.
+fn Stream.matches(self, position: Size, body: Body, count: Size, edit rereader: Rereader) -> Bool {
+  require position + count <= @size, count <= body.size()
+  proved require body.is_sound(), rereader.suits(@readings, @options.restart_interval)
+
+  claim rereader.suits(@readings, @options.restart_interval)
+  claim result == (@readings[position..position + count] == body.values()[..count])
+
+  if count == 0 { return true }
+
+  // The matcher has to change the rereader, but a record can't hold an `edit`, and a sink's `put`
+  // takes nothing but values. So it owns the rereader for the scan, and then gives it back.
+  var matcher = Matcher {
+    stream: self,
+    rereader: replace(edit rereader, Rereader {}),
+    position,
+    start: proof_only(position),
+  }
+
+  body.scan(0, count, edit matcher)
+  rereader = take matcher.rereader
+  matcher.is_same
+}
+
+// Compares the values that it's given with a stream's readings, and stores none of them.
 type Matcher {
   stream: read Stream,
   rereader: Rereader,

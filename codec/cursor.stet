@@ -2,6 +2,7 @@
 //
 // A scan may have to follow a block's predictions back to the restart point, and the next block's
 // scan does that all over again. A cursor keeps its window, so it only decodes the next block.
+// ../rereading.stet says how recovery uses one.
 
 part of store
 

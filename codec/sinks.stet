@@ -60,6 +60,15 @@ pub fn Words.finish(take self) -> List<u8> {
   take @bytes
 }
 
+// Returns the bytes of values that are already in one piece.
+pub inline fn words_of(values: [u64]) -> List<u8> {
+  claim result == format.words(values)
+
+  var words = Words.new(values.size)
+  words.put(values)
+  words.finish()
+}
+
 pub Words is Sink {
   spec fn taken(self) -> [u64] { @bits }
   Settings = Bool

@@ -37,6 +37,9 @@ pub type UpdateSize = Int where header_size <= it <= 1 << 57
 
 pub fn Update.size(self) -> UpdateSize { header_size + @body.size }
 
+// Returns where the context begins, for an update from this position.
+pub inline fn context_start(position: Size) -> Size { max(position - context_size, 0) }
+
 // Returns the checksum that each header's carries on from.
 pub fn options_checksum(restart_interval: RestartInterval, distances: [Distance]) -> u32 {
   claim result == replay.options_checksum(restart_interval, distances)
