@@ -82,12 +82,6 @@ pub proof fn trims_only_zeros(residual: u64, k: Int) {
   unfold code_of(residual)
 }
 
-pub proof fn word_reads_back(numbers: [u64], bytes: [u8], at: Int, i: Int) {
-  require 0 <= i < numbers.size, 0 <= at, at + 8 * numbers.size <= bytes.size
-  require bytes[at..at + 8 * numbers.size] == words(numbers)
-  claim bytes.load_le64(at + 8 * i) == numbers[i]
-}
-
 pub proof fn lists_grow(residuals: [u64], from: Int, to: Int) {
   require 0 <= from <= to <= residuals.size
   decreases to

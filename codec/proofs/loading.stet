@@ -171,16 +171,3 @@ proof fn blocks_grow(series: Series, count: Int, later: Int) {
 
   if count < later { blocks_grow(series, count, later - 1) }
 }
-
-// A stream can be read whole just if its whole segments and the rest can.
-pub proof fn reads_in_two(saved: Saved) {
-  spec count = saved.size / saved.interval
-  spec last_restart = saved.size - saved.size % saved.interval
-  claim saved.can_read(0, saved.size)
-    == (saved.can_read(last_restart, saved.size)
-      and every segment in 0..count { saved.is_sound(segment, saved.size) })
-  claim if saved.can_read(0, saved.size)
-      and saved.index.size == 8 * saved.size.ceil_div(saved.interval) {
-    saved.start_of(count) is some(end) and end <= saved.blocks.size
-  }
-}

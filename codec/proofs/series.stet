@@ -43,11 +43,6 @@ pub proof fn is_filled(series: Series, count: Int, block: Int) {
   claim (block < count) == (start_of(series.interval, block) < series.readings.size)
 }
 
-pub proof fn starts_valid(blocks: Blocks) {
-  require blocks.series.readings.is_empty(), blocks.bytes.is_empty(), blocks.offsets.is_empty()
-  claim blocks.is_valid() and blocks.is_exact() and start_of(blocks.series.interval, 0) == 0
-}
-
 // A block that's finished doesn't depend on later readings.
 pub proof fn ignores_later(series: Series, longer: Series, block: Int) {
   require block >= 0, longer.interval == series.interval, longer.distances == series.distances

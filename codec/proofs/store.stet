@@ -48,15 +48,6 @@ pub spec fn has_index(out: [u8], before: [u8], blocks: Blocks, count: Int) -> Bo
   }
 }
 
-pub proof fn adds_entry(out: [u8], shorter: [u8], before: [u8], blocks: Blocks, count: Int) {
-  require count >= 0,
-    has_index(shorter, before, blocks, count),
-    shorter.is_prefix_of(out),
-    out.size == shorter.size + 8
-  require out.load_le64(shorter.size) == blocks.offset(count * per_segment(blocks.series.interval))
-  claim has_index(out, before, blocks, count + 1)
-}
-
 pub proof fn Store.has_segment(self, segment: Int) {
   require segment >= 0
 

@@ -65,16 +65,6 @@ pub spec fn Window.remembers(self, was: Window, back: Int) -> Bool {
 }
 
 // Writing to the block leaves the history alone.
-pub proof fn keeps_history(was: Window, now: Window) {
-  require now.is_around(was)
-  claim now.reach == was.reach and now.tail() == was.tail() and now.seen() == was.seen()
-  claim now.is_anchored(now.seen()) == was.is_anchored(was.seen())
-  claim every back in 1..now.reach + 1 {
-    now.knows(back) == was.knows(back)
-      and (not now.knows(back) or now.earlier(back) == was.earlier(back))
-  }
-}
-
 pub proof fn still_follows(was: Window, now: Window, past: [u64]) {
   require now.is_around(was)
   claim if was.follows(past) { now.follows(past) }
@@ -87,40 +77,9 @@ pub proof fn starts_to_follow(window: Window, past: [u64]) {
   claim window.follows(past)
 }
 
-pub proof fn has_tail(window: Window, past: [u64]) {
-  require window.follows(past)
-  claim window.tail() == meaning.tail_at(past, past.size)
-}
-
 pub proof fn follows_on(was: Window, now: Window, past: [u64]) {
   require now.is_after(was), was.follows(past)
   claim now.follows(past + was.block())
-}
-
-// A window needs no values from beyond its reach.
-pub proof fn forgets(window: Window, recent: [u64], past: [u64]) {
-  require window.follows(recent), max(window.reach, 2) <= recent.size <= past.size
-  require past[past.size - recent.size..] == recent
-  claim window.follows(past)
-}
-
-// Where each prediction of the block comes from.
-pub proof fn predicts_from(window: Window, distance: Distance, i: Int) {
-  require 0 <= i < block_size
-
-  spec prediction = window.predictions(distance)[i]
-  claim if distance <= i and distance <= max(window.reach, 2) {
-    prediction == window.block()[i - distance]
-  }
-
-  claim if i < distance <= 2 { prediction == window.tail()[2 - distance + i] }
-  claim if distance <= window.reach and window.knows(distance - i) {
-    prediction == window.earlier(distance - i)
-  }
-
-  claim if window.is_anchored(window.seen()) and window.seen() + i < min(distance, window.reach) {
-    prediction == 0
-  }
 }
 
 // Whether a window's reach is enough for a block that ends here, in its segment.
