@@ -116,6 +116,9 @@ pub fn Segments.check(self, from: Size, to: Size) fails BadSegment {
     invariant restart == number * @restart_interval and restart + @restart_interval > from
     invariant every n in from / @restart_interval..number { @saved().is_sound(n, to) }
 
+    // Without this, the proof takes a long search.
+    invariant is_fit(window, @distances, @restart_interval)
+
     segment = @segment(number, restart) else fail BadSegment { restart }
     if not segment.is_sound_to(min(segment.count, to - restart), edit window, edit marks) {
       fail BadSegment { restart }
