@@ -109,22 +109,26 @@ fn keep_copy(folder: Path, bytes: [u8]) {
 }
 
 // Each call takes the lock out, and puts it back only if it succeeds. So a failure frees the folder
-// for a new start, and a later call has to check that nobody has changed the log since.
-fn Recorder.take_lock(edit self) -> io.Lock? {
-  if @lock is none {
-    var again = Recorder.start(@folder)
-    again.stream.extend_bits(@stream.read_bits(@saved, @stream.size))
-    if again.stream.to_bytes() != @stream.to_bytes() { fail StartAgain {} }
-    self = again
-  }
-
+// for a new start, and this recorder has to resume before it can do more.
+fn Recorder.resume_and_take_lock(edit self) -> io.Lock? {
+  if @lock is none { @resume() }
   @lock.take()
 }
 
-// Call this each minute. The reading is on disk when it returns.
+// Starts again from the log, and adds the readings that weren't written. That has to give this
+// recorder's stream, or else the log has changed.
+fn Recorder.resume(edit self) {
+  var again = Recorder.start(@folder)
+  again.stream.extend_bits(@stream.read_bits(@saved, @stream.size))
+  if again.stream.to_bytes() != @stream.to_bytes() { fail StartAgain {} }
+  self = again
+}
+
+// Call this each minute. The reading is on disk when it returns. If it fails, the recorder has
+// still taken the reading, so don't pass it again.
 fn Recorder.record(edit self, reading: F64) {
   @stream.append(reading)
-  lock = @take_lock()
+  lock = @resume_and_take_lock()
   var log = io.open_appender("{@folder}/log")
   log.cut_to(@used)  // A crash may have left part of an update.
   log.add(@stream.update_from(@saved))
@@ -134,7 +138,7 @@ fn Recorder.record(edit self, reading: F64) {
 
 // Call this each day. If it fails, start again, since the file may or may not have been replaced.
 fn Recorder.replace_log(edit self) {
-  lock = @take_lock()
+  lock = @resume_and_take_lock()
   bytes = @stream.to_bytes()
   io.save("{@folder}/log", bytes)  // A crash leaves either the old log or the new one.
   (@lock, @saved, @used) = (lock, @stream.size, bytes.size)
@@ -142,7 +146,9 @@ fn Recorder.replace_log(edit self) {
 
 // The old log can't take the stream's updates after this. If it fails, start again.
 fn Recorder.add_distance(edit self, distance: Distance) {
-  lock = @take_lock()
+  // Resuming has to come first, while the stream still has the log's options. The lock stays out
+  // until the distance is added, so that a refusal frees the folder as any failure does.
+  lock = @resume_and_take_lock()
   @stream.add_distance(distance)
   @lock = lock
   @replace_log()
