@@ -1,6 +1,6 @@
 #!/bin/sh
-# Runs a monitoring program's month, with and without AVX-512. The checksums are those that the
-# package gave before it was tuned, but each saved stream has 16 more bytes in version 2.
+# Runs a monitoring program's month, with and without AVX-512. Each phase has to give the checksum
+# below. Those for appending and loading count the readings, and the one for saving the bytes.
 set -e
 mkdir -p tmp
 cat > tmp/month.expected <<END
