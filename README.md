@@ -1,9 +1,13 @@
 # floatstream
-A Stet package that stores long series of slowly changing doubles, such as a monitoring program's readings. Each reading is XORed with an earlier one, and the zero bytes at both ends of the result are left out. Every block of 256 readings tries several distances back, and takes whichever is smallest, or is stored raw.
+This Stet package stores long series of slowly changing doubles, such as a monitoring program's readings, in little space. You append readings and read any range of them, and each one comes back bit for bit. The package turns a series into bytes and back, and your program writes the files.
 
-Add it with `stet add DIR metrics/floatstream`, where DIR is this folder.
+Each reading is XORed with an earlier one, and the zero bytes at both ends of the result are left out. Every *block* of 256 readings tries several *distances* back, and takes whichever is smallest, or is stored raw. No prediction reaches back past a *restart point*, and the readings from one of those to the next are a *segment*.
+
+## Keeping a series on disk
+Add the package with `stet add DIR metrics/floatstream`, where DIR is this folder. Put this in src/main.stet, let it use its file with `stet needs src/main.stet --fix`, and run it with `stet run src/main.stet`.
 
 ```stet
+import io
 import metrics/floatstream { Options, Reader, Stream }
 
 fn main() {
@@ -11,61 +15,43 @@ fn main() {
   var stream = Stream.new(Options { distances: [1, 1440], restart_interval: 14_400 })
   stream.append(20.5)
   stream.extend([20.5, 20.75, 21.0])
-  Console.print("{stream.read(1, 3)}")  // [20.5, 20.75]
+  io.save("temperature", stream.to_bytes())
 
-  bytes = stream.to_bytes()
-  Console.print("{Reader.open(bytes).read(3, 4)}")  // [21]
+  // A Reader reads a range of a save, without loading the rest.
+  bytes = io.read("temperature")
+  Console.print("{Reader.open(bytes).read(1, 3)}")  // [20.5, 20.75]
 
+  // To append more, load the save, and then save it again.
   var loaded = Stream.from_bytes(bytes)
-  loaded.append_bits(0x7ff0_0000_0000_0002)  // A NaN that's used as a marker.
-  Console.print(loaded.read_bits(4, 5)[0].hex(16))  // 7ff0000000000002
+  loaded.append(21.25)
+  io.save("temperature", loaded.to_bytes())
+  Console.print("{loaded.read(3, 5)}")  // [21, 21.25]
 }
 ```
-demo/main.stet is a longer example. Build it with `stet build demo/main.stet -o tmp/demo`.
+
+Always replace a save in one step, as `io.save` does, because one that's cut short is refused whole. To put each reading on disk as it arrives, [use a log](#recording-each-reading-as-it-arrives). demo/main.stet is a longer example, which you can build with `stet build demo/main.stet -o tmp/demo`.
 
 | Call | What it does |
 |-|-|
 | `Stream.new(options)` | Makes an empty stream. The options can be left out. |
 | `append(reading)`, `extend(readings)` | Add readings at the end. |
 | `read(from, to)` | Returns the readings in `from..to`, or fails with `OutOfRange`. A Reader has it too. |
-| `size`, `options` | How many readings there are, and how they're stored. A Reader has them too. |
-| `add_distance(distance)` | Adds a distance to its options, or fails with `TooManyDistances`. If it has a log, [replace that](#adding-a-distance) before the next update. |
-| `to_bytes()` | Returns the whole stream as bytes, with checksums. |
-| `Reader.open(bytes)` | Reads saved bytes in place. It and its reads can fail with `Damaged`. |
-| `Stream.from_bytes(bytes)` | Loads saved bytes to append more, or fails with `Damaged`. |
-| `update_from(position)` | Returns the readings from there to the end as bytes for a log, or fails with `OutOfRange`. |
-| `Stream.recover(log)` | Returns a log's stream, how many of its bytes were used and how it ended, or fails with `Damaged`. |
+| `size`, `options` | Say how many readings there are, and how they're stored. A Reader has them too. |
+| `to_bytes()` | Returns a *save*, which is the whole stream as bytes, with checksums. |
+| `Reader.open(bytes)` | Reads a save in place. It and its reads can fail with [`Damaged`](#damaged-saves). |
+| `Stream.from_bytes(bytes)` | Loads a save to append more, or fails with `Damaged`. |
+| `update_from(position)` | Returns an *update*, which is the readings from there to the end as bytes for a log, or fails with `OutOfRange`. |
+| `Stream.recover(log)` | Returns a log's stream, how many of its bytes were used and [how it ended](#recovering-a-log), or fails with `Damaged`. |
+| `add_distance(distance)` | Adds a distance to the options, or fails with `TooManyDistances`. Read [Adding a distance](#adding-a-distance) first if the stream has a log. |
+
+**Options.** `distances` says how far back to look for a prediction, and is `[1, 2, 24, 288, 1440]` by default. `restart_interval` says how many readings a segment has, and is 16,384 by default. A cycle is stored afresh after each restart point, and a distance that's as long as the interval finds nothing, so make the interval several times the longest distance. A short interval makes short reads faster, and a very long one has some [slow cases](#slow-cases).
+
+**Limits.** There can be up to 127 distances, and each distance and the interval can be from 1 to 2^32 - 1. Options outside those limits panic where they're made, and so does such a distance that's to be added. A stream panics if it would have more than 2^56 readings or bytes.
 
 **NaNs.** Stet's `F64` has only one NaN. To keep each NaN's own pattern, use `append_bits`, `extend_bits` and `read_bits`, which take and return a `u64`. The other calls give you Stet's one NaN, with no warning.
 
-**Options.** `distances` says how far back to look for a prediction, and is `[1, 2, 24, 288, 1440]` by default. `restart_interval` is 16,384 by default. A Reader works forward from the last restart point before its range, and checks the whole of each segment that it touches, so a short interval makes its short reads faster. A Stream keeps 25 bytes about each block in memory, and goes straight to the blocks that it needs. Even so, a very long interval can slow its short reads, since it may have to follow the predictions back to the restart point: one took 1.7 ms, in 10 million readings that were predicted from 24 back. On the other hand, no prediction reaches back past a restart point, so a cycle is stored afresh after each. Make the interval several times the longest distance. The format allows up to 127 distances, and each of these numbers can be from 1 to 2^32 - 1.
-
-**The format** is described at the top of codec/save_layout.stet, codec/checksums.stet, codec/block.stet and codec/codes.stet. `to_bytes` writes version 2, which has a 4-byte CRC-32 for the header and for each segment. A segment is the readings from one restart point to the next. Bytes of version 1 still open, read and load, but they have no checksums, so a flipped bit in them usually gives wrong readings with no warning. To guard them from now on, load them and save them again.
-
-**Damage.** If bytes of version 2 are damaged by accident, you get your own readings or a refusal. About one time in four billion slips through, and deliberate forgery isn't noticed.
-- `Reader.open` checks just the header, and fails with `Damaged` if that's damaged.
-- A read fails with `bad_segment`, which has the restart point of the first segment that it can't trust. The other segments can still be read, but damage to where a segment begins can cost the one before it too.
-- `Stream.from_bytes` refuses bytes that are damaged anywhere.
-- If a save's version becomes 1, it's refused, even if another byte of its header changes too or its end is cut off, so that its length suits version 1. Then either `Reader.open` or each read fails. The exception is damage that makes the very bytes of a true save of version 1, as when an empty stream loses its last 4. **Heavier damage can still pass for version 1,** which has no checksums, and give other readings. That takes the version becoming 1, the length being just right, and a third change, as when the header's checksum is wiped too. Even then, what's taken for a segment usually has to decode to its very end.
-- A save that's cut short is refused whole. No call recovers the segments that are left, so replace a file in one step, as `io.save` does.
-
-**Bytes that you don't trust.** No call takes a limit on memory, so open a Reader and check its `size` before you read or load them. One byte can stand for 256 readings, and loading them, or even reading one, can take a few times the memory that all of them would. A forged log can ask for as much, and its size isn't known until it has been recovered.
-
-**Another program's bytes.** Loading keeps the blocks of whole segments as they are, even if they could be smaller. Bytes of version 1 that can't be told from a damaged save of version 2 are refused, as codec/relabeled.stet describes.
-
-## Adding a distance
-If a series takes on a cycle, as when an hourly job is switched on, call `stream.add_distance(60)`. The stream can be new, loaded or recovered. The distance goes at the end of its list, and it keeps its readings and its restart interval. From then on it's the same as a stream that had that distance from the start. So its save is at most 4 bytes larger than it would have been, and is smaller if the cycle has been there for a while.
-
-- **If the stream has a log, replace that with a whole save before you write another update.** An update belongs only in a log that has the same options. Nothing fails when you add one to the old log, but recovery stops there as `untrusted`, and you lose the readings from then on. Nor can the new log take an update that was made before the call. `Recorder.add_distance`, below, shows the order.
-- Only a whole save records the distance. After a crash that came before one, add it again.
-- If the stream already has the distance, the call succeeds and changes nothing. Otherwise, if it has 127, the call fails with `TooManyDistances` and changes nothing. No call removes a distance.
-- A distance has to be from 1 to 2^32 - 1. Any other is your mistake, and panics.
-- No prediction reaches back past a restart point, so a distance only finds a cycle that's shorter than the restart interval.
-- The call encodes every reading again, so its time grows with the stream, and it holds the old blocks and the new until it returns.
-- Each distance takes some time to try on every later block. While a stream is appended to, it keeps at least 8 bytes a reading as far back as its longest distance, or its restart interval if that's less.
-
-## Saving only what's new
-A *log* is a whole save, followed by any number of *updates*, end to end. You do the writing, and remember how far you've saved. This recorder, which is also demo/recorder.stet, writes an update each minute, replaces its log with a whole save each day and when it adds a distance, and starts again after a crash.
+## Recording each reading as it arrives
+A *log* is a whole save, followed by any number of updates, end to end. You do the writing, and remember how far you've saved. This recorder, which is also demo/recorder.stet, runs in the same way as the example above. It writes an update each minute, replaces its log with a whole save each day and when it adds a distance, and starts again after a crash.
 
 ```stet
 import io
@@ -165,11 +151,63 @@ fn main() {
 }
 ```
 
-**One recorder has a folder at a time,** until it's dropped, its process ends in any way, or one of its calls fails. Starting another there fails at once with `:busy`, and changes nothing. After a failed call you can start again, even while you still have the old recorder. The old one can also carry on, if the folder is free and the log is as it left it, and then it writes any reading that it failed to, so don't pass that again. On NFS and SMB, the lock may keep out only programs on the same machine.
+**A `record` that fails has still taken its reading.** Don't pass that reading to the same recorder again, or it's stored twice. Once the trouble is mended, do one of these.
+- Carry on with the next reading. The next call that succeeds writes any that are missing. That needs the folder to be free and the log to be as this recorder left it, and otherwise the call fails with `:busy` or `StartAgain`.
+- Start a new recorder, which you can do even while you still have the old one. It has only what reached the log, and the failed reading may or may not have. So look at its `stream`, and record what's missing.
 
-**Each untrusted log gets a copy of its own,** which is on disk before the log is cut. Only its owner can read it, unless the disk ignores modes, as FAT does. It's named `untrusted-1`, `untrusted-2` and so on, with the first number that's free. No copy is added if a file whose name begins with `untrusted` has the same bytes. The recorder never replaces or removes a copy, so clear them out yourself.
+**One recorder has a folder at a time,** until it's dropped, its process ends in any way, or one of its calls fails. Starting another there fails at once with `:busy`, and changes nothing. On NFS and SMB, the lock may keep out only programs on the same machine.
 
-**Recovery** takes the updates in order, each wholly or not at all, and stops at the first that it can't take. Cut the log to `used` bytes before you add to it. Its `ending` is one of these.
+**Each untrusted log gets a copy of its own,** which is on disk before the log is cut. Only its owner can read it, unless the disk ignores modes, as FAT does. It's named `untrusted-1`, `untrusted-2` and so on, with the first number that's free. No copy is added if a file whose name begins with `untrusted` has the same bytes. The recorder never replaces or removes a copy, so clear them out yourself. If the log's whole save is damaged, starting fails, leaves the log as it is and makes no copy.
+
+## What's proved
+These rules are numbered as in NOTES.md. They hold for any options and readings, and cover the vector code. The next section says where they stop.
+
+1. **Every reading comes back bit for bit.** After any mix of appends, any range reads back from the stream, from a Reader of its save, and from a stream that's loaded from that. Adding a distance changes no reading in any of the three, and all three have the new options.
+2. **Each block that this package encodes is the smallest** of raw and every distance. A tie goes to raw, and then to the first distance. So a stream's options and readings decide its saved bytes, unless it was loaded from foreign bytes.
+3. **A Reader's read needs nothing before its restart point.** A range reads the same whatever is overwritten outside the header and the segments that it touches. A segment includes its checksum, and the index entries that say where it begins and ends. The save has to keep its length.
+4. **Saving, loading and recovering change nothing.** A loaded stream has the same readings and options, and after the same appends it saves the same bytes as one that was never saved. So does a stream that's recovered from the cut log of rule 8, once it's given the missing readings.
+5. **No bytes and no range can make a call panic or loop forever.** That covers reading, loading, recovering, making an update and adding a distance.
+   - A read fails with `OutOfRange` exactly when its range is backwards or isn't inside the stream.
+   - A Reader refuses just the bytes that the format rules out, and otherwise returns what they mean.
+   - Loading succeeds exactly when a Reader could read the whole stream, and then the two agree on every range.
+6. **Some accidents never give other readings,** in version 2.
+   - If one byte of the header is damaged, the save can't be opened or loaded. If one byte of a segment's checksum or blocks is, the save can't be loaded, and each read is refused or right.
+   - If a stream's own updates are lost, repeated or reordered, recovery gives the first so many of its readings. In any log at all, it takes just the updates that have the right checksums, leave no gap and match where they overlap.
+7. **Saves of version 1 give back their readings,** from a Reader or a loaded stream. After any appends, that stream saves the same bytes as one that was never saved.
+8. **A log that's cut gives what's wholly there.** Make a stream and save it at any point, and then add an update after each batch of readings. Wherever that log is cut after the save, recovery gives just the readings of the save and the whole updates, with the right `used` and `ending`. You can also carry on: any log that's recovered, cut to `used` and given the stream's next update is complete.
+9. **An update with one damaged byte is untrusted,** and is never called cut short. Recovery stops just before it, whatever follows.
+10. **An update is small.** It takes at most 24 bytes more than the smaller of 8 bytes a reading, and a whole save of just its readings. The call fails exactly when the position is outside the stream, and returns no bytes at the stream's end.
+11. **Adding a distance costs at most 4 bytes.** After any appends, the save is at most that much larger than it would have been.
+    - The call fails exactly when the distance is new and there are already 127. If it fails, or the distance isn't new, nothing changes.
+    - Otherwise, after any appends, the stream saves the same bytes as one that had the distance from the start.
+
+The rules that involve several calls are in proved.stet, and the rest are claims on the calls in floatstream.stet, reader.stet and logs.stet. There `readings` stands for all that a stream has been given, and takes no memory. The lemmas are in codec/proofs/, proofs/ and codec/damage.stet. Apart from the limits above, the package's calls of `panic` are proved never to be reached. A program that imports the package proves some of this again in its first `stet prove`, which takes about a minute on four cores.
+
+## What's only tested
+- **Other damage** (rules 6 and 9). It's proved that the checksums are always checked. It's only tested that they catch damage to the index or to several bytes, such as the version and the length together, and an update whose stream had other options or differed in the 256 readings before it. Which kind of `Damaged` a refusal reports, and which segment it names, are only tested too.
+- **Foreign bytes** are ones that this package wouldn't have written, such as another program's or damaged ones of version 1. Loading keeps the blocks of their whole segments as they are, even if those could be smaller. So for such a stream, rules 2, 4 and 7 aren't proved of its saved bytes, until it's given a new distance. Its readings and options are still proved to come back, and rule 11 holds.
+- **Updates that go on an old log after a distance is added** aren't covered by rules 4, 6, 8 and 9. That recovery refuses them is only tested.
+- **Memory and speed** aren't proved. That accidental damage can't use up your memory is only tested.
+- **Files** aren't covered by any proof. The recorder, and so rule 12, is only tested.
+- **The format,** for the proofs, is what's written in codec/format.stet (writing a block), codec/meaning.stet (reading any bytes), codec/series.stet (a whole stream) and codec/replay.stet (a log). Those call none of the package's code, and take the CRC-32 from Stet's library. That they match the format's description in words is only tested.
+- **The compiler's vector instructions** are only tested to do what the source says, and only on x86-64.
+
+[The last section](#the-tests) says how these are tested.
+
+## Damaged saves
+If a save of version 2 is damaged by accident, you get your own readings or a refusal. Saves and logs are guarded by checksums, so about one time in four billion slips through, and deliberate forgery isn't noticed.
+- `Reader.open` checks just the header and the length. A read fails with `bad_segment`, which has the restart point of the first segment that it can't trust. The other segments can still be read, but damage to where a segment begins can cost the one before it too.
+- `Stream.from_bytes` refuses a save that's damaged anywhere.
+- A save that has lost or gained a byte anywhere can't be opened or loaded, and no call recovers the segments that are left.
+
+**Version 1 has no checksums.** `to_bytes` writes version 2. Saves of version 1 still open, read and load, but a flipped bit in one usually gives wrong readings with no warning. To guard one from now on, or to begin a log with it, load it and save it again.
+
+**Heavy damage can make a save pass for version 1,** and give other readings. That takes the version becoming 1, the length being just right, and a third change, as when the header's checksum is wiped too. Even then, what's taken for a segment usually has to decode to its very end. If only the version changes, along with one other byte of the header or a cut, either `Reader.open` or each read fails. The exception is damage that makes the very bytes of a true save of version 1, as when an empty stream loses its last 4. Another program's bytes of version 1 are refused too if they can't be told from such damage, as codec/relabeled.stet describes.
+
+**No call takes a limit on memory.** If you don't trust some bytes, open a Reader and check its `size` before you read or load them. One byte can stand for 256 readings, and loading them, or even reading one, can take a few times the memory that all of them would. A forged log can ask for as much, and its size isn't known until it has been recovered.
+
+## Recovering a log
+`Stream.recover` takes the updates in order, each wholly or not at all, and stops at the first that it can't take. Cut the log to `used` bytes before you add to it. Its `ending` is one of these.
 
 | Ending | What it means |
 |-|-|
@@ -178,12 +216,19 @@ fn main() {
 | `untrusted` | An update is damaged or doesn't belong. So are 24 or more zeros, which a power cut can leave. |
 
 - An update that begins earlier than the stream's end, as when a write is repeated, adds only what's new. It doesn't belong unless the readings that overlap match bit for bit.
-- Nor does one that leaves a gap, or whose stream had other options (as after `add_distance`), or differed in the 256 readings before its position. **Streams that agree for those 256 readings aren't told apart,** so any two with the same options can begin an empty log.
-- Damage and other streams are found by checksums, so about one time in four billion slips through.
-- If the whole save is damaged or cut short, recovery fails as loading does. It refuses version 1 as `unknown_version(1)`, so load and save such a stream first.
+- Nor does one that leaves a gap, or whose stream had other options or differed in the 256 readings before its position. **Streams that agree for those 256 readings aren't told apart,** so any two with the same options can begin an empty log.
+- **Damage to the whole save costs the whole log.** Recovery then fails as loading does, and no call gets at the sound segments or the updates. It refuses a save of version 1 as `unknown_version(1)`.
 - `Stream.from_bytes` and `Reader.open` refuse a log that has any updates.
 
-**An update's bytes** are a header of 24 and a body, unless there are no readings, and then it has none. Numbers have their lowest byte first.
+## Adding a distance
+If a series takes on a cycle, as when an hourly job is switched on, call `stream.add_distance(60)`. The stream can be new, loaded or recovered. The distance goes at the end of its list, and no call removes one. The restart interval stays the same. The call encodes every reading again, so its time grows with the stream, and the save shrinks if the cycle has been there for a while. Rule 11 says what it can cost, and when it fails or changes nothing.
+
+**If the stream has a log, replace that with a whole save before you write another update,** as `Recorder.add_distance` does. An update belongs only in a log that has the same options. Nothing fails when you add one to the old log, but recovery stops there as `untrusted`, and you lose the readings from then on. Nor can the new log take an update that was made before the call. Only a whole save records the distance, so after a crash that came before one, add it again.
+
+## The formats
+A save is described at the top of codec/save_layout.stet, codec/checksums.stet, codec/block.stet and codec/codes.stet. It has a 4-byte CRC-32 for its header and for each segment.
+
+An update has a header of 24 bytes and then a body. Numbers have their lowest byte first.
 
 | Bytes | What they hold |
 |-|-|
@@ -194,7 +239,7 @@ fn main() {
 | n | The body: the readings raw, in 8 bytes each, or a whole save of just them with the same options, if that's smaller. |
 
 ## Size and speed
-These times are for one core of an AMD EPYC (Zen 5) with AVX-512. The month's are from a quiet machine, and took up to half as long again on a busy one. With only AVX2, the month below takes about 1.8 times as long.
+These times are for one core of an AMD EPYC (Zen 5) with AVX-512. The month's are from a quiet machine, and took up to half as long again on a busy one. With only AVX2, the month takes about 1.8 times as long.
 
 bench/month.stet is a monitoring program's month: 2,000 streams with the default options, each given a reading a minute for 30 days. Its 86 million readings take 285 MB.
 
@@ -207,11 +252,7 @@ bench/month.stet is a monitoring program's month: 2,000 streams with the default
 | The same from saved bytes | 415 ms |
 | Read each stream whole, and add it to a new one | 125 ms |
 
-Without checksums, saving took 30 ms, loading 55 ms, and the reads from saved bytes 240 ms. A Reader checks a segment each time that a read touches it, at 30 to 55 GB a second. So a short read pays the most: with the longest restart interval, one from an 80 MB stream takes over 2 ms. Saving and loading pay about 10 ns more for each segment, which matters if the interval is just a few readings.
-
-Beyond its encoded bytes, a stream that's being appended to takes about 25 KB, of which 16 KB is the last day's readings. One that was loaded, given a distance or filled by one long `extend` takes about 7 KB until it's appended to.
-
-bench/main.stet times one stream of 10 million readings.
+bench/main.stet times one stream of 10 million readings. Adding a distance to one takes 0.5 to 1.9 ns a reading, so a month of minutes takes under 0.1 ms.
 
 | Series | Bytes a reading | `append` | `extend` | A Reader's long `read`, a reading | Its `read` of 100, anywhere |
 |-|-:|-:|-:|-:|-:|
@@ -224,8 +265,6 @@ bench/main.stet times one stream of 10 million readings.
 
 A Reader checks a range of more than 2^20 readings before it makes room for them, so that a damaged size can't use up your memory. That adds up to 0.5 ns a reading.
 
-Adding a distance to those streams takes 0.5 to 1.9 ns a reading, so a month of minutes takes under 0.1 ms. With 127 distances it took 5 ns a reading, and with a restart interval of 1 it took 300.
-
 bench/log.stet times updates and recovery, on readings that repeat the day before 9 times in 10. These times are from a slower machine, an Intel Xeon on which the month above takes about 2.4 times as long.
 
 | The log | An update takes | Making one | Recovering the log |
@@ -235,69 +274,29 @@ bench/log.stet times updates and recovery, on readings that repeat the day befor
 | A save of 10 million readings, and 100,000 updates of one | 32 bytes | 0.4 µs | 55 ms |
 | An empty save, and one update of all those readings | 16 MB | 85 ms | 45 ms |
 
-An update of the newest 256 readings or fewer is as quick however long the stream is. For that, a stream with a restart interval over 65,536 may take 4 KB more, once it has grown that long. With such an interval, other updates may have to follow the predictions back to a restart point, as a read does, which took 6 ms in 10 million readings. Those are the longer ones, and the first few hundred after a save that ends at or just after a restart point has been loaded.
+An update of the newest 256 readings or fewer is as quick however long the stream is. A batch of updates that's repeated in order is recovered about as quickly with any restart interval. With the longest, bench/repeats.stet recovers a month of seconds and a day's updates twice over in under 0.1 s.
 
-A batch of updates that's repeated in order is recovered about as quickly with any restart interval, since recovery keeps its place in the earlier readings. With the longest interval, bench/repeats.stet recovers a month of seconds and a day's updates twice over in under 0.1 s. Keeping that place takes 8 bytes a reading as far back as the blocks are predicted from, or up to four times that. **One case is still slow:** with a very long interval, each repeated batch that begins earlier than the last one did may have to follow the predictions back to a restart point. So 5,000 repeated updates in a random order, in a million readings, took up to 1 s.
+### Memory
+- A stream keeps 25 bytes about each block, so that a read can go straight to the blocks that it needs.
+- While it's appended to, it keeps at least 8 bytes a reading as far back as its longest distance, or its restart interval if that's less. With the default options it takes about 25 KB beyond its encoded bytes, of which 16 KB is the last day's readings. One that was loaded, given a distance or filled by one long `extend` takes about 7 KB until it's appended to.
+- With a restart interval over 65,536, it may take 4 KB more once it has grown that long, to keep its updates quick.
+- `add_distance` holds the old blocks and the new until it returns.
+- A repeated write can make recovery take more memory than the log would without it. Recovery keeps its place in the earlier readings, which takes 8 bytes a reading as far back as the blocks are predicted from, or up to four times that.
 
-## What's proved
-These hold for any options and readings, and cover the vector code. The rules are numbered as in NOTES.md. Each says how much of that rule is proved, and the gaps that they share follow the list.
+### Slow cases
+A very long restart interval slows these down. All but the first may have to follow the predictions back to a restart point.
+- **A Reader's short read** works forward from its restart point, and checks the whole of each segment that it touches, at 30 to 55 GB a second. One from a segment of 80 MB takes over 2 ms.
+- **A Stream's short read** took 1.7 ms, in 10 million readings that were predicted from 24 back.
+- **An update of more than the newest 256 readings** took 6 ms in 10 million, with an interval over 65,536.
+- **The first few hundred updates after loading** are as slow, if the save ends at or just after a restart point. After a segment of 100 million readings, they took several seconds in all to make, and as long to recover.
+- **Repeated updates that keep going further back** are slow to recover. In a million readings, 5,000 of them in a random order took up to 1 s.
 
-1. **Every reading comes back bit for bit.** After any mix of appends, any range reads back from the stream, from a Reader of its save, and from a stream that's loaded from that. Adding a distance changes no reading in any of the three, and all three have the new options.
-2. **Each block that this package encodes is the smallest** of raw and every distance. A tie goes to raw, and then to the first distance. So a stream's options and readings decide its saved bytes.
-3. **A Reader's read needs nothing before its restart point.** A range reads the same whatever is overwritten outside the header and the segments that it touches. A segment includes its checksum, and the index entries that say where it begins and ends. The save has to keep its length: if a byte is lost or added anywhere, it can't be opened.
-4. **Saving, loading and recovering change nothing.** A loaded stream has the same readings and options, and after the same appends it saves the same bytes as one that was never saved. So does a stream that's recovered from the cut log of rule 8, once it's given the missing readings.
-5. **No bytes and no range can make a call panic or loop forever.** That covers reading, loading, recovering, making an update and adding a distance, but not running out of memory.
-   - A read fails with `OutOfRange` exactly when its range is backwards or isn't inside the stream.
-   - A Reader refuses just the bytes that the format rules out, and otherwise returns what they mean.
-   - Loading succeeds exactly when a Reader could read the whole stream, and then the two agree on every range.
-6. **One damaged byte, or a stray update, never gives other readings,** in version 2.
-   - If the byte is in the header, the save can't be opened or loaded. If it's in a segment's checksum or blocks, the save can't be loaded, and each read is refused or right. The index is only tested.
-   - If a stream's own updates are lost, repeated or reordered, recovery gives the first so many of its readings. In any log at all, it takes just the updates that have the right checksums, leave no gap and match where they overlap.
-7. **Saves of version 1 give back their readings,** from a Reader or a loaded stream. After any appends, that stream saves the same bytes as one that was never saved.
-8. **A log that's cut gives what's wholly there.** Make a stream and save it at any point, and then add an update after each batch of readings. Wherever that log is cut after the save, recovery gives just the readings of the save and the whole updates, with the right `used` and `ending`. You can also carry on: any log that's recovered, cut to `used` and given the stream's next update is complete.
-9. **An update with one damaged byte is untrusted,** and is never called cut short. Recovery stops just before it, whatever follows.
-10. **An update is small.** It takes at most 24 bytes more than the smaller of 8 bytes a reading, and a whole save of just its readings. The call fails exactly when the position is outside the stream, and returns no bytes at the stream's end.
-11. **Adding a distance costs at most 4 bytes.** After any appends, the save is at most that much larger than it would have been.
-    - The call fails exactly when the distance is new and there are already 127. If it fails, or the distance isn't new, nothing changes.
-    - Otherwise, after any appends, the stream saves the same bytes as one that had the distance from the start.
+A restart interval of just a few readings is slow too. Saving and loading take about 10 ns for each segment's checksum, and with an interval of 1, adding a distance took 300 ns a reading. Each distance also takes some time to try on every block, so with 127, adding one took 5 ns a reading.
 
-**Where the proofs stop.**
-- **Other damage** (rules 6 and 9). It's proved that the checksums are always checked. It's only tested that they catch damage to the index or to several bytes, such as the version and the length together, and an update whose stream had other options or differed in the 256 readings before it. About one time in four billion slips through. Streams that differ only further back aren't told apart at all.
-- **Foreign bytes** are ones that this package wouldn't have written, such as another program's or damaged ones of version 1. Loading keeps their whole segments as they are. So for such a stream, rules 2, 4 and 7 aren't proved of its saved bytes, until it's given a new distance. Its readings and options are still proved to come back, and rule 11 holds.
-- **A new distance needs a new log.** Rules 4, 6, 8 and 9 don't cover updates that go on the old one. That recovery refuses those is only tested.
-- **Memory and speed** aren't covered. That accidental damage can't use up your memory is only tested, and forged bytes can.
-- **Files** aren't covered. The recorder above, and so rule 12, is only tested.
-- **Which kind of `Damaged`** a refusal reports, and which segment it names, are only tested.
-- **The format,** for the proofs, is what's written in codec/format.stet (writing a block), codec/meaning.stet (reading any bytes), codec/series.stet (a whole stream) and codec/replay.stet (a log). Those call none of the package's code, and take the CRC-32 from Stet's library. That they match the format's description in words is only tested.
-- **The compiler's vector instructions** are only tested to do what the source says.
-
-The rules that involve several calls are in proved.stet. The rest are claims on the calls in floatstream.stet, reader.stet and logs.stet, where `readings` stands for all that a stream has been given. That field is only for claims, and takes no memory. Lemmas are in codec/proofs/, proofs/ and codec/damage.stet.
-
-A program that imports the package proves some of these again in its first `stet prove`, which takes about a minute on four cores.
-
-## What's checked at run time
-- A stream panics if it would have more than 2^56 readings or bytes.
-- Options outside the format's limits panic where they're made, and so does a distance that's to be added.
-
-The other calls of `panic` in the package are proved never to be reached.
-
-## What's tested
-check/plain.stet is a slow encoder and decoder, written from the format's description. A trial (check/trial.stet) picks random distances, a restart interval and readings that include odd bit patterns. It appends them in random ways, saving and loading as it goes, and compares the bytes and random ranges with the plain codec's. Then it damages the bytes, in two ways.
-- It damages bytes of version 1, and tries them as they are and in version 2 with checksums that match, so that bad headers, indexes and blocks get all the way through. A Reader has to refuse or answer just as the plain decoder does, and a stream that still loads is read anywhere, appended to and saved again.
-- It changes, wipes or overwrites bytes of version 2, and leaves the checksums alone. Loading has to fail, and a read has to fail or give the readings that were saved.
-
-A trial also adds distances between appends, and to some of the damaged streams that still load. The bytes then have to be those that the plain codec gives the longer list.
-
-A trial of a log (check/log_trial.stet) compares random updates with those of check/plain_log.stet. Then it loses, repeats, swaps, cuts, damages and forges them, and recovery has to go just as the plain one does. After an accident, it also has to give the first so many of the readings.
-
-The tests are run as follows.
-- `stet test` runs trials with the vector code a lane at a time, along with each module's own tests and examples worked by hand.
-- tests/accidents.tests flips every bit of a stream, and checks which segment each refusal names. It also moves segments, and swaps in another stream's header.
-- tests/relabeled.tests changes a save's version to 1, along with each other byte of its header and each cut. It chooses the header's checksum so that version 1 would take it for a place in the blocks.
-- tests/saved.tests reads and loads bytes whose header overstates their size, under a limit on memory.
-- tests/recovery.tests cuts a log at every length and flips its every bit. It also recovers damaged and repeated updates under a limit on memory.
-- demo/recorder.tests crashes the recorder above, and fails its disk, in a simulation, as it records and as it adds a distance. It also has several recorders take random turns in one folder, and start at once, and checks the copies after random accidents. test/recorder.sh runs the recorder on real files, in several processes.
-- test/trials.sh runs 3,000 trials of each kind on the real instructions, both with AVX-512, if the machine has it, and without. For more, build check/main.stet, and pass it a first seed and a count.
-- test/month.sh, test/long_series.sh and test/long_log.sh check the benchmarks' answers. The last also fails if updates slow down as their stream grows.
-- test/repeats.sh repeats batches of updates in several ways, and fails if a long restart interval makes their recovery much slower.
+## The tests
+`stet test --scripts` runs all of these but the last. Each script, and each file in tests/, begins by saying what it tries.
+- The trials in check/ compare the package with a slow encoder and decoder, which were written from the formats' descriptions. They use random options, readings and calls, and then damage or forge the saves and logs. test/trials.sh runs 3,000 of each kind on the real vector instructions, with AVX-512 if the machine has it, and without. For more, build check/main.stet, and pass it a first seed and a count.
+- The tests in tests/ flip every bit of a save and of a log, cut them at every length, and make saves pass for version 1. Some run under a limit on memory.
+- demo/recorder.tests crashes the recorder and fails its disk in a simulation, and has several share a folder. test/recorder.sh runs it on real files, in several processes.
+- The other scripts in test/ check the benchmarks' answers. They also fail if updates slow down as their stream grows, or if a long restart interval makes repeated ones much slower to recover.
 - slow/importer.sh adds the package to a new program, and proves and runs the examples above. Run it by hand after you change a proof.

@@ -14,9 +14,10 @@ example() {
 
 example 1 > src/main.stet
 stet add "$package" metrics/floatstream
+stet needs src/main.stet --fix
 stet prove --fresh
 stet run src/main.stet > printed
-printf '[20.5, 20.75]\n[21]\n7ff0000000000002\n' | diff - printed
+printf '[20.5, 20.75]\n[21, 21.25]\n' | diff - printed
 
 # The recorder is the demo's. It's stopped after each first reading, and has to carry on. Each
 # run begins its log with a whole save, of 53 bytes and then 71, and adds an update of 32.
