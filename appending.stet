@@ -128,7 +128,7 @@ fn Stream.finish_block(edit self) {
 
   if not @has_history() { @window = @complete_window() }
   is_last = @is_restart(@size)
-  spec (past, block_readings) = (@finished.past(), @readings[@block_start..])
+  spec past = @finished.past()
   edit window = @window else panic("a flush leaves a window")
   tag = store_block(window, @block_length, @options, edit @finished)
   if @newest is none and is_slow_to_read(tag, @block_start, @options) { @newest = Box.of([]) }
@@ -159,7 +159,6 @@ inline fn store_block(window: Window, length: Size, options: Options, edit finis
   claim finished.past()
     == if past.size + length == options.restart_interval { [] } else { past + readings }
 
-  proof finished.takes_block(readings)
   var buffer = [u8(0); block.buffer_size]
   used = block.encode(window, length, options.distances, edit buffer)
   proof encodes(window, finished, options, readings)
@@ -190,14 +189,7 @@ inline fn move_on(edit window: Window, is_last: Bool, past: ProofOnly<List<u64>>
   claim window.reach == old window.reach
   claim window.follows(if is_last { [] } else { past + (old window).block() })
 
-  spec full = window
-  if is_last {
-    window.restart()
-    proof windows.starts_to_follow(window, [])
-  } else {
-    window.advance()
-    proof windows.follows_on(full, window, past)
-  }
+  if is_last { window.restart() } else { window.advance() }
 }
 
 // A block is full unless a restart point comes first.

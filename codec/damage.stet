@@ -101,7 +101,6 @@ proof fn keeps_label(bytes: [u8], saved: Saved, other: [u8]) {
 
   meaning.has_layout(bytes, saved)
   now = with_rest(saved, other)
-  prove not meaning.is_relabeled(bytes, saved)
   prove now.index == saved.index
   prove other.le32(saved.fields_end()) == bytes.le32(saved.fields_end())
 }

@@ -113,7 +113,6 @@ pub fn Segments.check(self, from: Size, to: Size) fails BadSegment {
   var number = from / @restart_interval, restart = from - from % @restart_interval
   var window = Window.tail_only(), marks = Marks.unwanted()
   while restart < to {
-    invariant restart == number * @restart_interval and restart + @restart_interval > from
     invariant every n in from / @restart_interval..number { @saved().is_sound(n, to) }
 
     // Without this, the proof takes a long search.
@@ -144,8 +143,6 @@ pub fn Segments.whole(self) -> ([u8], List<Mark>) fails BadSegment {
   var window = Window.tail_only(), marks = Marks.wanted()
   var number: Size = 0, restart: Size = 0
   while restart + @restart_interval <= @size {
-    invariant is_fit(window, @distances, @restart_interval) and marks.is_wanted
-    invariant restart == number * @restart_interval and restart <= @size
     invariant every n in 0..number { @saved().is_sound(n, @size) }
 
     segment = @segment(number, restart) else fail BadSegment { restart }

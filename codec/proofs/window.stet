@@ -70,18 +70,6 @@ pub proof fn still_follows(was: Window, now: Window, past: [u64]) {
   claim if was.follows(past) { now.follows(past) }
 }
 
-// A window that has no reach needs only the tail.
-pub proof fn starts_to_follow(window: Window, past: [u64]) {
-  require window.tail() == meaning.tail_at(past, past.size)
-  require window.reach == 0 or (past.is_empty() and window.is_fresh())
-  claim window.follows(past)
-}
-
-pub proof fn follows_on(was: Window, now: Window, past: [u64]) {
-  require now.is_after(was), was.follows(past)
-  claim now.follows(past + was.block())
-}
-
 // Whether a window's reach is enough for a block that ends here, in its segment.
 pub spec fn Window.can_predict(self, distance: Int, end: Int) -> Bool {
   distance <= max(@reach, 2) or end <= @reach
